@@ -1,0 +1,29 @@
+// Small price lists that the tests share, with numbers that are easy to work out by hand.
+import ./money { FineUsd, UnitPrice }
+import ./offer { Offer, Pieces, PriceBreak, Quantity }
+
+pub fn offer_of(multiple: Quantity, stock: Pieces, prices: [(Quantity, UnitPrice)]) -> Offer {
+  Offer { multiple, stock, breaks: prices.map(((from, price)) => PriceBreak { from, price }) }
+}
+
+pub fn tape_offer(stock: Pieces = 100_000) -> Offer {
+  offer_of(1, stock, [(1, 0.10), (100, 0.04), (500, 0.03)])
+}
+
+pub fn reel_offer(stock: Pieces = 100_000) -> Offer {
+  offer_of(1000, stock, [(1000, 0.02), (5000, 0.015)])
+}
+
+// The numbers for a generated offer, which is small enough to try every order of.
+pub data OfferSeed { multiple: u8, stock: u8, breaks: [(u8, u8); 3] }
+
+// Its prices may rise as well as fall, since a buyer can enter either.
+pub fn OfferSeed.offer(self, largest_multiple: Quantity) -> Offer {
+  var breaks = List<PriceBreak>(), from = 0
+  for (gap, price) in @breaks {
+    from += 1 + Int(gap) % 9
+    breaks.push(PriceBreak { from, price: FineUsd.units((1 + Int(price) % 20) * 1000) })
+  }
+
+  Offer { multiple: 1 + Int(@multiple) % largest_multiple, stock: 40 - Int(@stock) % 41, breaks }
+}

@@ -1,0 +1,40 @@
+// Money. One resistor costs a fraction of a cent, so prices have five decimal places, and an amount
+// is rounded to cents only when it becomes a row of the order.
+
+pub type Usd = Decimal(2)
+pub type FineUsd = Decimal(5)
+
+// The upper limit, with the one on stock, keeps every total well inside an Int.
+pub type UnitPrice = FineUsd where 0 < it <= 10_000, "must be above 0, and at most 10,000"
+
+const fine_units_per_cent = 1000
+
+// What `count` pieces come to, to the nearest cent. Half a cent rounds up.
+pub fn extend(price: UnitPrice, count: Size) -> Usd {
+  Usd.units((price.units * count + fine_units_per_cent / 2) / fine_units_per_cent)
+}
+
+pub fn to_float(amount: Usd) -> F64 { F64(amount.units) / 100.0 }
+
+pub fn dollars(amount: Usd) -> Text {
+  sign = if amount < 0 { "−" } else { "" }
+  cents = amount.units.abs()
+  "{sign}${(cents / 100).with_commas()}.{(cents % 100).zero_pad(2)}"
+}
+
+// Writes a price with two decimal places, or as many more as it needs.
+pub fn price_digits(price: UnitPrice) -> Text {
+  var digits = price.text()
+  for _ in 0..3 {
+    if digits.ends_with("0") { digits.truncate(digits.size - 1) }
+  }
+
+  digits
+}
+
+pub fn unit_dollars(price: UnitPrice) -> Text { "${price_digits(price)}" }
+
+expect extend(0.0021, 5000) == 10.50
+expect extend(0.00499, 1) == 0.00 and extend(0.005, 1) == 0.01
+expect dollars(1234.50) == "$1,234.50" and dollars(0.07) == "$0.07" and dollars(-0.07) == "−$0.07"
+expect unit_dollars(0.0021) == "$0.0021" and unit_dollars(100) == "$100.00"
