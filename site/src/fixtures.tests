@@ -1,6 +1,7 @@
 // Small price lists that the tests share, with numbers that are easy to work out by hand.
 import ./money { FineUsd, UnitPrice }
-import ./offer { Offer, Pieces, PriceBreak, Quantity }
+import ./offer { Offer, Packaging, Pieces, PriceBreak, Quantity }
+import ./source { Source }
 
 pub fn offer_of(multiple: Quantity, stock: Pieces, prices: [(Quantity, UnitPrice)]) -> Offer {
   Offer { multiple, stock, breaks: prices.map(((from, price)) => PriceBreak { from, price }) }
@@ -12,6 +13,10 @@ pub fn tape_offer(stock: Pieces = 100_000) -> Offer {
 
 pub fn reel_offer(stock: Pieces = 100_000) -> Offer {
   offer_of(1000, stock, [(1000, 0.02), (5000, 0.015)])
+}
+
+pub fn source_of(packaging: Packaging, terms: Offer, waste: Pieces = 0) -> Source {
+  Source { part_number: "OWN", is_substitute: false, packaging, offer: terms, waste }
 }
 
 // The numbers for a generated offer, which is small enough to try every order of.

@@ -1,0 +1,80 @@
+// One row of the order: a quantity from one source, and what becomes of those pieces.
+import ./money { UnitPrice, Usd }
+import ./offer { Pieces, Quantity }
+import ./source { Source }
+
+// Only this file can make a Purchase, so every one on the page keeps these claims.
+pub type Purchase {
+  pub readonly source: Source,
+  pub readonly quantity: Quantity,
+  pub readonly placed: Quantity,
+  pub readonly loadings: Pieces,
+}
+  // It's within the stock, meets the minimum order, and is a whole number of multiples.
+  claim @source.offer.breaks[0].from <= @quantity <= @source.offer.stock
+  claim @quantity % @source.offer.multiple == 0
+  // It has enough for the pieces that it places, and for the waste of each loading.
+  claim @loadings >= 1 and @placed + @loadings * @source.waste <= @quantity
+  // No loading goes uncounted, since the reels that are counted hold all of those pieces.
+  claim if @source.packaging == :reel {
+    @placed + @loadings * @source.waste <= @loadings * @source.offer.multiple
+  }
+  // No other quantity that's enough would cost less, whether it's larger or smaller.
+  claim every other: Quantity {
+    if other >= @placed + @loadings * @source.waste and @source.offer.sells(other) {
+      @source.offer.cost(@quantity) <= @source.offer.cost(other)
+    }
+  }
+
+// The cheapest order from one source that puts `placed` pieces on boards.
+pub fn Purchase.new(source: Source, placed: Quantity) -> Purchase {
+  require placed <= source.capacity()
+  claim result.source == source and result.placed == placed
+
+  quantity = source.offer.cheapest(source.consumed(placed)) else panic("it's within the capacity")
+  Purchase { source, quantity, placed, loadings: source.loadings(placed) }
+}
+
+pub fn Purchase.wasted(self) -> Pieces { @loadings * @source.waste }
+pub fn Purchase.surplus(self) -> Pieces { @quantity - @placed - @wasted() }
+pub fn Purchase.unit_price(self) -> UnitPrice { @source.offer.unit_price(@quantity) }
+pub fn Purchase.amount(self) -> Usd { money.extend(@unit_price(), @quantity) }
+
+// How many reels or strips arrive.
+pub fn Purchase.packages(self) -> Pieces {
+  if @source.packaging == :reel { @quantity / @source.offer.multiple } else { 1 }
+}
+
+// Where money ends up: on the boards, on the factory's floor, or on a shelf.
+pub data Spend { placed: Usd = 0, wasted: Usd = 0, surplus: Usd = 0 }
+
+pub fn Spend.total(self) -> Usd { @placed + @wasted + @surplus }
+
+pub fn sum_of(spends: [Spend]) -> Spend {
+  Spend {
+    placed: spends.sum(spend => spend.placed),
+    wasted: spends.sum(spend => spend.wasted),
+    surplus: spends.sum(spend => spend.surplus),
+  }
+}
+
+// Each piece is valued at the price that was paid for it. The parts are differences of rounded
+// amounts, so that they add up to the cent.
+pub fn Purchase.spend(self) -> Spend {
+  claim result.total() == @amount()
+  claim result.placed >= 0 and result.wasted >= 0 and result.surplus >= 0
+
+  surplus = money.extend(@unit_price(), @surplus())
+  unplaced = money.extend(@unit_price(), @quantity - @placed)
+  Spend { placed: @amount() - unplaced, wasted: unplaced - surplus, surplus }
+}
+
+// A purchase that costs less than the smallest one that would have done.
+pub data Bargain { enough: Quantity, would_cost: Usd, saving: Usd }
+
+pub fn Purchase.bargain(self) -> Bargain? {
+  enough = try @source.offer.smallest(@placed + @wasted())
+  would_cost = money.extend(@source.offer.unit_price(enough), enough)
+  if would_cost <= @amount() { return none }
+  Bargain { enough, would_cost, saving: would_cost - @amount() }
+}

@@ -1,0 +1,33 @@
+import ./fixtures { reel_offer, source_of, tape_offer }
+
+test "a strip is loaded once, however long it is" {
+  bought = Purchase(source_of(:tape, tape_offer(), waste: 20), 2500)
+  expect (bought.quantity, bought.loadings, bought.wasted(), bought.surplus()) == (2520, 1, 20, 0)
+  expect bought.spend() == Spend { placed: 75.00, wasted: 0.60, surplus: 0 }
+  expect bought.bargain() is none
+}
+
+test "each reel is a loading, so the waste can call for another reel" {
+  reels = source_of(:reel, reel_offer(), waste: 20)
+  expect Purchase(reels, 1960).quantity == 2000
+
+  bought = Purchase(reels, 1961)
+  expect (bought.quantity, bought.wasted(), bought.surplus()) == (3000, 60, 979)
+}
+
+test "a reel that's bought only for its price stays sealed, and is all surplus" {
+  bought = Purchase(source_of(:reel, reel_offer(), waste: 20), 3500)
+  expect (bought.packages(), bought.loadings, bought.surplus()) == (5, 4, 1420)
+  expect bought.spend() == Spend { placed: 52.50, wasted: 1.20, surplus: 21.30 }
+  expect bought.bargain() == Bargain { enough: 4000, would_cost: 80.00, saving: 5.00 }
+}
+
+test "capacity leaves out the waste, and any stock that's less than a reel" {
+  expect source_of(:reel, reel_offer(stock: 2999), waste: 20).capacity() == 1960
+  expect source_of(:tape, tape_offer(stock: 2999), waste: 20).capacity() == 2979
+}
+
+test "a package that the loading would use up supplies nothing" {
+  expect source_of(:reel, reel_offer(), waste: 1000).capacity() == 0
+  expect source_of(:tape, tape_offer(stock: 15), waste: 20).capacity() == 0
+}

@@ -1,0 +1,42 @@
+// An offer as one line of the board sees it, which is with that line's loading waste taken off.
+// Each reel is one loading of the machine, and so is a strip of cut tape, however long it is.
+import ./offer { Offer, Packaging, Pieces }
+
+pub data Source {
+  part_number: Text,
+  is_substitute: Bool,
+  packaging: Packaging,
+  offer: Offer,
+  waste: Pieces,
+}
+
+// How many pieces of an order can end up on boards.
+pub fn Source.usable(self, quantity: Pieces) -> Pieces {
+  match @packaging {
+    :reel => quantity / @offer.multiple * @usable_per_reel()
+    :tape => max(0, quantity - @waste)
+  }
+}
+
+pub fn Source.usable_per_reel(self) -> Pieces { max(0, @offer.multiple - @waste) }
+
+// The most pieces that the whole stock could put on boards.
+pub fn Source.capacity(self) -> Pieces { @usable(@offer.largest() else 0) }
+
+// How many times the machine is loaded to place this many pieces. A spare reel stays sealed.
+pub fn Source.loadings(self, placed: Pieces) -> Pieces {
+  require 1 <= placed <= @capacity()
+
+  match @packaging {
+    :reel => placed.ceil_div(@usable_per_reel())
+    :tape => 1
+  }
+}
+
+// How many pieces the machine gets through to place this many.
+pub fn Source.consumed(self, placed: Pieces) -> Int {
+  require 1 <= placed <= @capacity()
+  claim @offer.largest() is some(most) and result <= most
+
+  placed + @loadings(placed) * @waste
+}
