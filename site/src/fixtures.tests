@@ -1,4 +1,5 @@
 // Small price lists that the tests share, with numbers that are easy to work out by hand.
+import ./board { Line, Part, Substitute }
 import ./money { FineUsd, UnitPrice }
 import ./offer { Offer, Packaging, Pieces, PriceBreak, Quantity }
 import ./source { Source }
@@ -31,4 +32,18 @@ pub fn OfferSeed.offer(self, largest_multiple: Quantity) -> Offer {
   }
 
   Offer { multiple: 1 + Int(@multiple) % largest_multiple, stock: 40 - Int(@stock) % 41, breaks }
+}
+
+// One piece goes on each board, and 20 are lost on each loading.
+pub fn line_of(part: Part, substitutes: List<Substitute> = [], id: Int = 1) -> Line {
+  Line { id, reference: "R{id}", per_board: 1, waste: 20, part, substitutes }
+}
+
+pub fn own_part() -> Part {
+  Part { number: "OWN", reel: reel_offer(), tape: tape_offer() }
+}
+
+// It's a cent a piece, which is cheaper than anything that the line's own part offers.
+pub fn penny_substitute(is_approved: Bool, stock: Pieces = 100_000) -> Substitute {
+  Substitute { part: Part { number: "ALT", tape: offer_of(1, stock, [(1, 0.01)]) }, is_approved }
 }

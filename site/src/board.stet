@@ -1,0 +1,55 @@
+// What the buyer enters: a board's lines, their parts and substitutes, and the size of the build.
+import json { Json }
+import unicode
+import ./offer { Offer, Packaging, Pieces }
+
+pub const max_boards = 1_000_000
+pub const max_per_board = 10_000
+pub const max_substitutes = 20
+
+pub type Boards = Int where 1 <= it <= max_boards, "Build from 1 to 1,000,000 boards."
+pub type PerBoard = Int where 1 <= it <= max_per_board, "must be from 1 to 10,000"
+
+// Part numbers are kept in capitals, so that two spellings of one part share its stock.
+pub type PartNumber = Text where not it.is_blank() and it == it.trim().upper_ascii()
+
+pub fn read_part_number(typed: Str) -> PartNumber? {
+  PartNumber.of(unicode.trim(typed).upper_ascii())
+}
+
+pub data Part { number: PartNumber, reel: Offer? = none, tape: Offer? = none }
+
+pub fn Part.offer_in(self, packaging: Packaging) -> Offer? {
+  match packaging {
+    :reel => @reel
+    :tape => @tape
+  }
+}
+
+// Approval belongs to the line, so a part may be approved on one line and not on another.
+pub data Substitute { part: Part, is_approved: Bool }
+
+// `reference` is the line's designators, such as "R1-R8". `waste` is the pieces lost per loading.
+pub data Line {
+  key id: Int,
+  reference: Text,
+  description: Text = "",
+  per_board: PerBoard,
+  waste: Pieces,
+  part: Part,
+  substitutes: List<Substitute> = [],
+} where substitutes.size <= max_substitutes and repeated_number(part, substitutes) is none
+
+// A part that was listed twice on one line would have its stock counted twice.
+pub fn repeated_number(part: Part, substitutes: [Substitute]) -> PartNumber? {
+  var seen: List<PartNumber> = [part.number]
+  for substitute in substitutes {
+    if seen.has(substitute.part.number) { return substitute.part.number }
+    seen.push(substitute.part.number)
+  }
+
+  none
+}
+
+pub data Board { name: Text, boards: Boards, lines: List<Line> = [] }
+pub Board is Json
