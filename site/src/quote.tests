@@ -1,0 +1,56 @@
+import ./board { Part, max_boards, max_per_board }
+import ./fixtures { line_of, offer_of, own_part, penny_substitute, tape_offer }
+import ./offer { max_pieces }
+
+fn rows(quoted: Quote) -> List<Text> {
+  quoted.lines.flat_map(it => it.purchases.map(bought => {
+    "{it.line.reference} {bought.source.part_number} {bought.quantity}"
+  }))
+}
+
+test "a line buys for every piece on every board, and its money is accounted for" {
+  quoted = quote_build([Line { ..line_of(own_part()), per_board: 4 }], 500)
+
+  // Two reels place 1,960. The other 40 need 60 of tape for $6.00, and 100 cost $4.00.
+  expect rows(quoted) == ["R1 OWN 2000", "R1 OWN 100"]
+  expect quoted.spend() == Spend { placed: 40.80, wasted: 1.60, surplus: 1.60 }
+  expect quoted.total() == 44.00 and quoted.saving() == 2.00
+}
+
+test "approval on one line does nothing for another" {
+  approved = line_of(own_part(), [penny_substitute(true)])
+  unapproved = line_of(own_part(), [penny_substitute(false)], id: 2)
+  expect rows(quote_build([approved, unapproved], 10)) == ["R1 ALT 30", "R2 OWN 30"]
+}
+
+test "a line goes short sooner than use a substitute that isn't approved" {
+  scarce = Part { number: "OWN", tape: tape_offer(stock: 30) }
+  lines = [line_of(scarce, [penny_substitute(false)])]
+  expect quote_build(lines, 10).is_complete()
+  expect not quote_build(lines, 11).is_complete() and rows(quote_build(lines, 11)).is_empty()
+}
+
+test "a part and its substitute together cover what neither could alone" {
+  scarce = Part { number: "OWN", tape: tape_offer(stock: 30) }
+  line = line_of(scarce, [penny_substitute(true, stock: 50)])
+  expect rows(quote_build([line], 35)) == ["R1 OWN 25", "R1 ALT 50"]
+}
+
+test "two lines can't both have the last of a part" {
+  shared = penny_substitute(true, stock: 50)
+  lines = [line_of(own_part(), [shared]), line_of(own_part(), [shared], id: 2)]
+  expect rows(quote_build(lines, 10)) == ["R1 ALT 30", "R2 OWN 30"]
+}
+
+test "a board with no lines costs nothing, and a part with no offers is short" {
+  expect quote_build([], 5).total() == 0
+  expect quote_build([line_of(Part { number: "OWN" })], 1).short_count() == 1
+}
+
+test "the largest numbers that can be entered don't overflow" {
+  dearest = offer_of(1, max_pieces, [(1, 10_000)])
+  part = Part { number: "OWN", reel: dearest, tape: dearest }
+  line = Line { ..line_of(part), per_board: max_per_board, waste: 0 }
+  expect quote_build([line], 20_000).total() == 2_000_000_000_000
+  expect not quote_build([line], max_boards).is_complete()
+}
