@@ -51,5 +51,5 @@ pub fn repeated_number(part: Part, substitutes: [Substitute]) -> PartNumber? {
   none
 }
 
-pub data Board { name: Text, boards: Boards, lines: List<Line> = [] }
+pub data Board { name: Text, lines: List<Line> = [] }
 pub Board is Json

@@ -22,8 +22,16 @@ pub fn dollars(amount: Usd) -> Text {
   "{sign}${(cents / 100).with_commas()}.{(cents % 100).zero_pad(2)}"
 }
 
+// Writes an amount's share for one of `count` boards. Under a dollar it has a third decimal place.
+pub fn each_of(amount: Usd, count: Size) -> Text {
+  require count >= 1
+
+  mills = (amount.units * 20 + count) / (count * 2)
+  if mills < 1000 { "$0.{mills.zero_pad(3)}" } else { dollars(amount.div(count, :half_up)) }
+}
+
 // Writes a price with two decimal places, or as many more as it needs.
-pub fn price_digits(price: UnitPrice) -> Text {
+pub fn price_digits(price: FineUsd) -> Text {
   var digits = price.text()
   for _ in 0..3 {
     if digits.ends_with("0") { digits.truncate(digits.size - 1) }
@@ -32,9 +40,11 @@ pub fn price_digits(price: UnitPrice) -> Text {
   digits
 }
 
-pub fn unit_dollars(price: UnitPrice) -> Text { "${price_digits(price)}" }
+pub fn unit_dollars(price: FineUsd) -> Text { "${price_digits(price)}" }
 
 expect extend(0.0021, 5000) == 10.50
 expect extend(0.00499, 1) == 0.00 and extend(0.005, 1) == 0.01
 expect dollars(1234.50) == "$1,234.50" and dollars(0.07) == "$0.07" and dollars(-0.07) == "−$0.07"
 expect unit_dollars(0.0021) == "$0.0021" and unit_dollars(100) == "$100.00"
+expect each_of(2.00, 3) == "$0.667" and each_of(20.00, 3) == "$6.67"
+expect each_of(99.99, 100) == "$1.00"

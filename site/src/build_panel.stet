@@ -1,0 +1,72 @@
+// The size of the build, and what it comes to.
+import ./board { Boards }
+import ./desk
+import ./money { dollars }
+import ./sizes
+
+const presets: List<Boards> = [10, 100, 250, 1000, 5000]
+
+pub view BuildSize() {
+  // The scale holds still while the slider is dragged, or the thumb would jump under the pointer.
+  var held_top: Boards? = none
+  live stops = sizes.up_to(max(@held_top else 1, sizes.top_for(desk.boards)))
+  live position: Int = @stops.find_last_where(size => size <= desk.boards) else 0
+
+  fn slide_to(stop: Int) {
+    size = @stops.get(stop) else return
+    @held_top = @stops.last()
+    desk.set_boards(size)
+  }
+
+  <div class="build-size">
+    <label>
+      "Boards to build"
+      <input inputmode="numeric" value={desk.boards} on.change={desk.set_boards(value)}/>
+    </label>
+    <div class="segmented" role="group" aria-label="Common build sizes">
+      for size in presets {
+        <button aria-pressed={size == desk.boards} on.click={desk.set_boards(size)}>
+          {size.with_commas()}
+        </button>
+      }
+    </div>
+    <input
+      type="range"
+      aria-label="Build size"
+      aria-valuetext={desk.boards.with_noun("board", "boards")}
+      min="0"
+      max={@stops.size - 1}
+      value={@position}
+      on.input={slide_to(value)}
+      on.blur={@held_top = none}
+    />
+  </div>
+}
+
+pub view Totals() {
+  live spend = desk.quoted.spend()
+  live is_complete = desk.quoted.is_complete()
+
+  <dl class="totals">
+    <div>
+      <dt>
+        if @is_complete { "Order total" } else { "Total so far" }
+      </dt>
+      <dd>{dollars(@spend.total())}</dd>
+    </div>
+    <div>
+      <dt>"Per board"</dt>
+      <dd>
+        if @is_complete { {money.each_of(@spend.total(), desk.boards)} } else { "—" }
+      </dd>
+    </div>
+    <div class="in-surplus">
+      <dt>"Left in surplus"</dt>
+      <dd>{dollars(@spend.surplus)}</dd>
+    </div>
+    <div class="in-waste">
+      <dt>"Lost in loading"</dt>
+      <dd>{dollars(@spend.wasted)}</dd>
+    </div>
+  </dl>
+}

@@ -1,0 +1,11 @@
+.order-total {
+  text-align: end;
+  padding-inline: 0.75rem;
+  color: var(--muted-foreground);
+}
+
+.order-total strong {
+  margin-inline-start: 0.5rem;
+  font-size: 1.35rem;
+  color: var(--foreground);
+}

@@ -1,0 +1,55 @@
+import extra/data_table { column }
+import ./desk
+import ./money
+import ./order { OrderRow }
+
+pub view OrderSheet() {
+  live columns = [
+    column("reference", "Line"),
+    column("part_number", "Part"),
+    column("packaging", "Packaging"),
+    column("placed", "Placed"),
+    column("wasted", "Waste"),
+    column("surplus", "Surplus"),
+    column("quantity", "Order"),
+    column("unit_price", "Each"),
+    column("amount", "Amount"),
+  ]
+  live table = data_table.table(order.rows(desk.quoted), row => row.id, @columns, is_paged: false)
+  live short = desk.quoted.lines.filter(it => it.is_short()).map(it => it.line.reference)
+
+  <section id="order" class="panel" aria-label="The order">
+    <header>
+      <h2>"Order for {desk.boards.with_noun("board", "boards")}"</h2>
+    </header>
+    if not @short.is_empty() {
+      <p class="alert danger">
+        "This order is incomplete. There isn't enough stock for {@short.join("; ")}."
+      </p>
+    }
+    <data_table.Table table={@table} label="Order" empty="There's nothing to order.">
+      view cell(row, field) { <OrderCell row={row} field={field}/> }
+    </data_table.Table>
+    <p class="order-total">
+      if @short.is_empty() { "Total " } else { "Total so far " }
+      <strong>{money.dollars(desk.quoted.total())}</strong>
+    </p>
+  </section>
+}
+
+view OrderCell(row: OrderRow, field: Str) {
+  match field {
+    "reference" => <b>{row.reference}</b>
+    "part_number" => {
+      <span class="part-number">{row.part_number}</span>
+      if row.is_substitute { " " <span class="badge">"substitute"</span> }
+    }
+    "packaging" => "{row.packaging}"
+    "placed" => "{row.placed.with_commas()}"
+    "wasted" => "{row.wasted.with_commas()}"
+    "surplus" => "{row.surplus.with_commas()}"
+    "quantity" => <b>{row.quantity.with_commas()}</b>
+    "unit_price" => "{money.unit_dollars(row.unit_price)}"
+    else => "{money.dollars(row.amount)}"
+  }
+}

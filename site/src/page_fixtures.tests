@@ -1,0 +1,42 @@
+// A two-line board for the page tests, and ways to read the page back.
+import json
+import test_tabs { BrowserTab, css, open_blank_tab }
+import ./board { Board, Line, Part }
+import ./fixtures { line_of, offer_of, own_part, penny_substitute }
+
+// R1 takes 4 a board and wastes 20 a loading. Its tape is 10¢, or 4¢ from 100 and 3¢ from 500, and
+// its reels of 1,000 are 2¢, or 1.5¢ from 5,000. Its substitute is 1¢, but isn't approved.
+// U1 takes 1 a board and wastes 2. It's cut in fives at $1, or 80¢ from 100, with 3,000 in stock.
+pub fn test_board() -> Board {
+  chip = Part { number: "CHIP", tape: offer_of(5, 3000, [(5, 1.00), (100, 0.80)]) }
+  Board {
+    name: "Test board",
+    lines: [
+      Line { ..line_of(own_part(), [penny_substitute(false)]), per_board: 4 },
+      Line { id: 2, reference: "U1", description: "Chip", per_board: 1, waste: 2, part: chip },
+    ],
+  }
+}
+
+pub fn open_board(boards: Int, shown: Board = test_board()) -> BrowserTab {
+  tab = open_blank_tab()
+  tab.store(:local, "board", json.encode(shown))
+  tab.store(:local, "boards", "{boards}")
+  tab.visit("/")
+  tab
+}
+
+pub fn build(tab: BrowserTab, boards: Str) {
+  tab.type("Boards to build", boards)
+  tab.press("enter")
+}
+
+// The total, the cost per board, the surplus and the waste.
+pub fn totals(tab: BrowserTab) -> List<Text> { tab.texts(css(".totals dd")) }
+
+pub fn order_rows(tab: BrowserTab) -> List<Text> {
+  tab.texts(css("#order tbody td"))
+    .filter(cell => not cell.is_empty())
+    .chunks(9)
+    .map(row => row.join(" | "))
+}
