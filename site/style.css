@@ -43,3 +43,15 @@ section > header { display: flex; flex-wrap: wrap; align-items: center; gap: 0.5
 section > header > :first-child { margin-inline-end: auto; }
 h2 { font-size: 1.1rem; }
 .part-number { font-family: ui-monospace, "DejaVu Sans Mono", monospace; font-size: 0.92em; }
+
+.bench { display: grid; grid-template-columns: minmax(0, 1fr); align-items: start; gap: 1.25rem; }
+.parts { display: grid; grid-template-columns: minmax(0, 1fr); gap: 0.6rem; outline: none; }
+
+@media screen and (width >= 62rem) {
+  .bench { grid-template-columns: minmax(0, 9fr) minmax(0, 11fr); }
+}
+
+/* Where there's room, the size and the chart stay in view while the parts scroll by. */
+@media screen and (width >= 62rem) and (height >= 46rem) {
+  .overview { position: sticky; top: 0.75rem; }
+}

@@ -44,3 +44,10 @@ pub fn packaging_words(bought: Purchase) -> Text {
     :tape => "Cut tape"
   }
 }
+
+pub fn quantity_words(bought: Purchase) -> Text {
+  match bought.source.packaging {
+    :reel => packaging_words(bought)
+    :tape => "{bought.quantity.with_commas()} on cut tape"
+  }
+}

@@ -1,0 +1,90 @@
+// One line of the board, with the packages that were picked for it.
+import icons { Icon }
+import ./money { dollars }
+import ./order
+import ./package_art { Packages }
+import ./purchase { Purchase }
+import ./quote { LineQuote }
+
+pub view LineCard(quoted: LineQuote) {
+  live line = quoted.line
+
+  <article class="line" class.short={quoted.is_short()} aria-label={@line.reference}>
+    <header>
+      <hgroup>
+        <h3><span class="reference">{@line.reference}</span> " {@line.description}"</h3>
+        <p>
+          "{@line.per_board.with_commas()} a board, {quoted.need.with_commas()} in all"
+          " · {@line.waste.with_commas()} lost per loading"
+        </p>
+      </hgroup>
+      <LineCost quoted={quoted}/>
+    </header>
+    if not quoted.is_short() {
+      <ul class="purchases">
+        for at, bought in quoted.purchases key at { <Bought bought={bought}/> }
+      </ul>
+    }
+    <Notes quoted={quoted}/>
+  </article>
+}
+
+view LineCost(quoted: LineQuote) {
+  live spend = quoted.spend()
+
+  <div class="cost">
+    if quoted.is_short() {
+      <span class="badge danger">"Short"</span>
+    } else {
+      <strong>{dollars(@spend.total())}</strong>
+      if @spend.surplus > 0 { <small>"{dollars(@spend.surplus)} surplus"</small> }
+    }
+  </div>
+}
+
+view Bought(bought: Purchase) {
+  <li>
+    <Packages bought={bought}/>
+    <div>
+      <p class="what">
+        <b>{order.quantity_words(bought)}</b>
+        " at {money.unit_dollars(bought.unit_price())}"
+      </p>
+      <p class="which">
+        <span class="part-number">{bought.source.part_number}</span>
+        if bought.source.is_substitute { " " <span class="badge">"substitute"</span> }
+      </p>
+    </div>
+  </li>
+}
+
+view Notes(quoted: LineQuote) {
+  if quoted.is_short() {
+    <p class="note bad"><Icon name={icons.triangle_alert}/><span>{shortage(quoted)}</span></p>
+  }
+  for at, bought in quoted.purchases key at {
+    bargain = bought.bargain() else continue
+    <p class="note good">
+      <Icon name={icons.trending_down}/>
+      <span>
+        <b>"More costs less. "</b>
+        "{bargain.enough.with_commas()} would do, for {dollars(bargain.would_cost)}, but "
+        "{bought.quantity.with_commas()} cost {dollars(bought.amount())}."
+      </span>
+    </p>
+  }
+  if not quoted.is_cheapest {
+    <p class="note">
+      <Icon name={icons.info}/>
+      <span>
+        "Too many mixes cost nearly the same to try them all. This is the best one found."
+      </span>
+    </p>
+  }
+}
+
+fn shortage(quoted: LineQuote) -> Text {
+  boards = (quoted.available / quoted.line.per_board).with_noun("board", "boards")
+  missing = (quoted.need - quoted.available).with_noun("piece", "pieces")
+  "Short by {missing}, so nothing is ordered. The approved stock that's left covers {boards}."
+}

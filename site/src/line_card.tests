@@ -1,0 +1,48 @@
+import test_tabs { css, role }
+import ./page_fixtures { build, open_board }
+
+with test_tabs
+
+test "each card gives its packages, its cost and its surplus" {
+  tab = open_board(500)
+  expect tab.texts(css(".line hgroup p")) == [
+    "4 a board, 2,000 in all · 20 lost per loading",
+    "1 a board, 500 in all · 2 lost per loading",
+  ]
+  expect tab.texts(css(".what"))
+    == ["2 reels of 1,000 at $0.02", "100 on cut tape at $0.04", "505 on cut tape at $0.80"]
+  expect tab.texts(css(".cost strong")) == ["$44.00", "$404.00"]
+  expect tab.texts(css(".cost small")) == ["$1.60 surplus", "$2.40 surplus"]
+}
+
+test "a card says when it ordered more to pay less, and only then" {
+  tab = open_board(85)
+  expect tab.texts(css(".note.good"))
+    == ["More costs less. 90 would do, for $90.00, but 100 cost $80.00."]
+  build(tab, "75")
+  expect tab.count(css(".note.good")) == 0
+}
+
+test "a reel is drawn in the shares that are wasted, placed and left" {
+  tab = open_board(200)
+  expect tab.is_visible(role(:img, "Reel: 800 placed, 20 wasted, 180 surplus"))
+  expect tab.attribute(css(".line .wound.wasted"), "stroke-dasharray") == "2.0 100"
+  expect tab.attribute(css(".line .wound.placed"), "stroke-dasharray") == "80.0 100"
+  expect tab.attribute(css(".line .wound.placed"), "stroke-dashoffset") == "-2"
+  expect tab.attribute(css(".line .wound.surplus"), "stroke-dasharray") == "18.0 100"
+}
+
+test "so is a strip" {
+  tab = open_board(1)
+  expect tab.is_visible(role(:img, "Strip: 1 placed, 2 wasted, 2 surplus"))
+  expect tab.attribute(css("[aria-label=U1] .carrier.placed"), "x") == "16"
+  expect tab.attribute(css("[aria-label=U1] .carrier.placed"), "width") == "8"
+}
+
+test "a short line says how far its stock goes" {
+  tab = open_board(50_000)
+  expect tab.texts(css(".note.bad")) == [
+    "Short by 2,020 pieces, so nothing is ordered. The approved stock that's left covers 49,495 boards.",
+    "Short by 47,002 pieces, so nothing is ordered. The approved stock that's left covers 2,998 boards.",
+  ]
+}
