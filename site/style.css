@@ -19,6 +19,8 @@
 
 body { background: var(--paper); font-variant-numeric: tabular-nums; }
 
+p, dl, figure { margin: 0; }
+
 main {
   display: grid;
   grid-template-columns: minmax(0, 1fr);
@@ -30,6 +32,7 @@ main {
 }
 
 .panel {
+  --background: var(--card);
   display: grid;
   grid-template-columns: minmax(0, 1fr);
   gap: 0.9rem;

@@ -1,4 +1,6 @@
 import test_tabs { css, open_tab }
+import ./board { Board }
+import ./fixtures { line_of, own_part }
 import ./page_fixtures { build, open_board, order_rows, totals }
 
 with test_tabs
@@ -43,4 +45,12 @@ test "when stock runs out, the order says so and gives no cost per board" {
   expect tab.is_visible("This order is incomplete. There isn't enough stock for U1.")
   expect tab.texts(css(".order-total")) == ["Total so far $190.24"]
   expect totals(tab)[1] == "—"
+}
+
+test "a long order has all its rows, even once it's sorted" {
+  lines = List.filled_by(60, at => line_of(own_part(), id: at + 1))
+  tab = open_board(10, Board { name: "Long", lines })
+  tab.click("Line")
+  tab.click("Line")
+  expect order_rows(tab).size == 60 and order_rows(tab)[0].starts_with("R60 |")
 }

@@ -15,7 +15,16 @@ pub view OrderSheet() {
     column("unit_price", "Each"),
     column("amount", "Amount"),
   ]
-  live table = data_table.table(order.rows(desk.quoted), row => row.id, @columns, is_paged: false)
+
+  // One long page keeps each column as wide as its cells, so no part number is cut off.
+  var query = data_table.Query { page_size: 1_000_000 }
+  live table = data_table.table(
+    order.rows(desk.quoted),
+    row => row.id,
+    @columns,
+    @query,
+    on.query: @query = value,
+  )
   live short = desk.quoted.lines.filter(it => it.is_short()).map(it => it.line.reference)
 
   <section id="order" class="panel" aria-label="The order">

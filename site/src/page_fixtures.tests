@@ -35,8 +35,5 @@ pub fn build(tab: BrowserTab, boards: Str) {
 pub fn totals(tab: BrowserTab) -> List<Text> { tab.texts(css(".totals dd")) }
 
 pub fn order_rows(tab: BrowserTab) -> List<Text> {
-  tab.texts(css("#order tbody td"))
-    .filter(cell => not cell.is_empty())
-    .chunks(9)
-    .map(row => row.join(" | "))
+  tab.texts(css("#order tbody td")).chunks(9).map(row => row.join(" | "))
 }
