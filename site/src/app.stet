@@ -1,5 +1,6 @@
 // Reels and Cut Tape quotes a circuit board's parts as a mix of full reels and cut tape.
 import ./build_panel { BuildSize, Totals }
+import ./chart { Chart }
 import ./desk
 import ./line_card { LineCard }
 import ./order_sheet { OrderSheet }
@@ -14,6 +15,7 @@ view Page() {
         <section class="panel overview" aria-label="The build">
           <BuildSize/>
           <Totals/>
+          <Chart/>
         </section>
         <Parts/>
       </div>

@@ -1,0 +1,56 @@
+import test_tabs { BrowserTab, css }
+import ./page_fixtures { build, open_board }
+
+with test_tabs
+
+fn corners_of(tab: BrowserTab, selector: Str) -> List<Text> {
+  written = tab.attribute(css(selector), "points") else ""
+  written.split(' ').list().map(it => "{it}")
+}
+
+// The test board's axis runs from three quarters of $0.86, its least for placed parts, to a tenth
+// over $7.40, which is what one board costs.
+fn spot_for(boards: F64, cost: F64) -> Text {
+  up = 100.0 * (cost / (0.86 * 0.75)).ln() / (7.40 * 1.1 / (0.86 * 0.75)).ln()
+  "{(25.0 * boards.log10()).to_fixed(2)},{(100.0 - up).to_fixed(2)}"
+}
+
+test "the line and its bands go through costs that were worked out by hand" {
+  tab = open_board(20)
+  line = corners_of(tab, ".costs polyline")
+  expect line.first() == spot_for(1.0, 7.40) and line.has(spot_for(500.0, 0.896))
+  expect corners_of(tab, ".costs .wasted").has(spot_for(500.0, 0.888))
+  expect corners_of(tab, ".costs .placed").has(spot_for(500.0, 0.8816))
+  expect tab.texts(css(".rule")) == ["$1", "$2", "$3", "$5"]
+  expect tab.texts(css(".size-tick")) == ["1", "10", "100", "1,000", "10,000"]
+}
+
+test "the line stops where the stock does" {
+  tab = open_board(5000)
+  expect corners_of(tab, ".costs polyline").last() == spot_for(2998.0, 2590.08 / 2998.0)
+  expect tab.is_visible("Not enough stock")
+  expect tab.texts(css(".readout")) == ["5,000 boards: not enough stock"]
+}
+
+test "the surplus is drawn as a share of the most that any size leaves" {
+  // At 860 boards, five reels leave 1,480 pieces at 1.5¢, and there are 3 spare chips at 80¢.
+  tab = open_board(20)
+  expect tab.texts(css(".plots h3 small")) == ["highest shown: $24.60"]
+  expect corners_of(tab, ".surpluses polygon").has("67.47,83.74")
+}
+
+test "the axis grows for a large build" {
+  tab = open_board(20)
+  build(tab, "1000000")
+  expect tab.texts(css(".size-tick")).last() == "1,000,000"
+}
+
+test "pointing reads off a size, and clicking builds it" {
+  tab = open_board(500)
+  expect tab.texts(css(".readout")) == ["500 boards: $0.896 each, $448.00 in all, $4.00 in surplus"]
+  tab.hover(css(".plots"))
+  expect tab.texts(css(".readout")) == ["100 boards: $0.990 each, $99.00 in all, $4.80 in surplus"]
+  expect tab.value("Boards to build") == "500"
+  tab.click(css(".plots"))
+  expect tab.value("Boards to build") == "100"
+}

@@ -1,0 +1,30 @@
+// Keeps the curve of costs up to date. That takes a few hundred quotes, so on a large board it's
+// done in slices, and the page stays usable meanwhile.
+import ./curve { Sample }
+import ./desk
+import ./sizes
+
+const slice_time = 25ms
+
+var traced = List<Sample>()
+
+pub var is_busy = true
+pub live top = sizes.top_for(desk.boards)
+pub live current = curve.sample_of(desk.quoted)
+pub live samples = curve.including(@traced, @current)
+
+task trace_curve {
+  restart on desk.lines, @top
+
+  @is_busy = true
+  var found = List<Sample>(), slice_start = Clock.monotonic()
+  for size in sizes.up_to(@top) {
+    curve.extend_to(edit found, desk.lines, size)
+    if Clock.monotonic() - slice_start > slice_time {
+      await sleep(1ms)
+      slice_start = Clock.monotonic()
+    }
+  }
+
+  (@traced, @is_busy) = (found, false)
+}
