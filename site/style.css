@@ -58,3 +58,23 @@ h2 { font-size: 1.1rem; }
 @media screen and (width >= 62rem) and (height >= 46rem) {
   .overview { position: sticky; top: 0.75rem; }
 }
+
+.note {
+  --tone: var(--muted-foreground);
+  display: flex;
+  align-items: center;
+  gap: 0.5rem;
+  padding: 0.35rem 0.6rem;
+  border-radius: 6px;
+  background: color-mix(in srgb, var(--tone) 11%, transparent);
+  font-size: 0.87rem;
+}
+
+.note > span { flex: 1; }
+.note > svg { flex: none; color: var(--tone); }
+.note.good { --tone: var(--placed); }
+.note.bad { --tone: var(--wasted); }
+.note.idea { --tone: light-dark(#c98200, var(--surplus)); }
+.note > button { flex: none; }
+.tips { display: grid; gap: 0.4rem; }
+.tips:empty { display: none; }

@@ -1,10 +1,12 @@
 // Reels and Cut Tape quotes a circuit board's parts as a mix of full reels and cut tape.
+import ./advice
 import ./build_panel { BuildSize, Totals }
 import ./chart { Chart }
 import ./desk
 import ./line_card { LineCard }
 import ./order_sheet { OrderSheet }
 import ./package_art { Legend }
+import ./tips { Tips }
 import ./top_bar { TopBar }
 
 view Page() {
@@ -16,6 +18,7 @@ view Page() {
           <BuildSize/>
           <Totals/>
           <Chart/>
+          <Tips/>
         </section>
         <Parts/>
       </div>
@@ -27,6 +30,8 @@ view Page() {
 view Parts() {
   <section class="parts" aria-label="Parts" tabindex="-1">
     <header><h2>"Parts"</h2><Legend/></header>
-    for quoted in desk.quoted.lines key quoted.line.id { <LineCard quoted={quoted}/> }
+    for review in advice.reviews(desk.quoted) key review.quoted.line.id {
+      <LineCard review={review}/>
+    }
   </section>
 }

@@ -51,5 +51,12 @@ pub fn repeated_number(part: Part, substitutes: [Substitute]) -> PartNumber? {
   none
 }
 
+pub fn Line.approve(edit self, number: Str) {
+  @substitutes = @substitutes.map(it => Substitute {
+    ..it,
+    is_approved: it.is_approved or it.part.number == number,
+  })
+}
+
 pub data Board { name: Text, lines: List<Line> = [] }
 pub Board is Json

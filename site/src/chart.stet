@@ -63,8 +63,10 @@ pub view Chart() {
       <h2>"Cost per board " <small>"by build size, on log scales"</small></h2>
       <Readout shown={@shown}/>
     </figcaption>
+    // The slider above does the same job for a keyboard.
     <div
       class="plots"
+      role="presentation"
       on.pointermove={if not event.touch { @hovered = nearest(event).map(it => Int(it.boards)) }}
       on.pointerleave={@hovered = none}
       on.click={pick(event)}

@@ -16,3 +16,11 @@ pub live boards = @saved_boards.value
 pub live quoted = quote.quote_build(@lines, @boards)
 
 pub fn set_boards(count: Boards) { @saved_boards.set(count) }
+
+pub fn approve(line_id: Int, number: Str) {
+  @saved_board.change(it => {
+    for edit line in it.lines {
+      if line.id == line_id { line.approve(number) }
+    }
+  })
+}

@@ -33,19 +33,3 @@ hgroup p, .which { font-size: 0.82rem; color: var(--muted-foreground); }
 
 /* A strip gets a reel's height, so that the cards hold still while the size is dragged. */
 .purchases li { display: flex; flex-wrap: wrap; align-items: center; gap: 0 0.75rem; min-height: 3.9rem; margin: 0; }
-
-.note {
-  --tone: var(--muted-foreground);
-  display: flex;
-  align-items: center;
-  gap: 0.5rem;
-  padding: 0.35rem 0.6rem;
-  border-radius: 6px;
-  background: color-mix(in srgb, var(--tone) 11%, transparent);
-  font-size: 0.87rem;
-}
-
-.note > span { flex: 1; }
-.note > :global(svg) { flex: none; color: var(--tone); }
-.good { --tone: var(--placed); }
-.bad { --tone: var(--wasted); }

@@ -1,31 +1,37 @@
 // One line of the board, with the packages that were picked for it.
 import icons { Icon }
+import ./advice { Approval, MoreForLess, Review }
+import ./board { Line }
+import ./desk
 import ./money { dollars }
 import ./order
 import ./package_art { Packages }
 import ./purchase { Purchase }
 import ./quote { LineQuote }
 
-pub view LineCard(quoted: LineQuote) {
-  live line = quoted.line
+pub view LineCard(review: Review) {
+  live quoted = review.quoted
+  live line = @quoted.line
 
-  <article class="line" class.short={quoted.is_short()} aria-label={@line.reference}>
+  <article class="line" class.short={@quoted.is_short()} aria-label={@line.reference}>
     <header>
       <hgroup>
         <h3><span class="reference">{@line.reference}</span> " {@line.description}"</h3>
         <p>
-          "{@line.per_board.with_commas()} a board, {quoted.need.with_commas()} in all"
+          "{@line.per_board.with_commas()} a board, {@quoted.need.with_commas()} in all"
           " · {@line.waste.with_commas()} lost per loading"
         </p>
       </hgroup>
-      <LineCost quoted={quoted}/>
+      <LineCost quoted={@quoted}/>
     </header>
-    if not quoted.is_short() {
+    if not @quoted.is_short() {
       <ul class="purchases">
-        for at, bought in quoted.purchases key at { <Bought bought={bought}/> }
+        for at, bought in @quoted.purchases key at { <Bought bought={bought}/> }
       </ul>
     }
-    <Notes quoted={quoted}/>
+    <Warnings quoted={@quoted}/>
+    for at, found in review.more_for_less() key at { <MoreForLessNote found={found}/> }
+    for approval in review.worth_approving { <ApprovalNote line={@line} approval={approval}/> }
   </article>
 }
 
@@ -58,20 +64,47 @@ view Bought(bought: Purchase) {
   </li>
 }
 
-view Notes(quoted: LineQuote) {
+view MoreForLessNote(found: MoreForLess) {
+  carrier = if found.packaging == :tape { "tape" } else { "reels" }
+
+  <p class="note good">
+    <Icon name={icons.trending_down}/>
+    <span>
+      <b>"More costs less. "</b>
+      "{found.enough.with_commas()} on {carrier} would do, for {dollars(found.would_cost)}, but "
+      "these {found.pieces.with_commas()} cost {dollars(found.cost)}."
+    </span>
+  </p>
+}
+
+view ApprovalNote(line: Line, approval: Approval) {
+  <p class="note idea">
+    <Icon name={icons.lock}/>
+    <span>
+      <span class="part-number">{approval.number}</span>
+      " isn't approved for this line. "
+      if approval.saving is some(saving) {
+        "It would save {dollars(saving)} here."
+      } else {
+        "It would end the shortage."
+      }
+    </span>
+    <button
+      class="small"
+      aria-label="Approve {approval.number} for {line.reference}"
+      on.click={
+        // The second half of a double click would land on the next substitute's button.
+        if event.click_count <= 1 { desk.approve(line.id, approval.number) }
+      }
+    >
+      "Approve"
+    </button>
+  </p>
+}
+
+view Warnings(quoted: LineQuote) {
   if quoted.is_short() {
     <p class="note bad"><Icon name={icons.triangle_alert}/><span>{shortage(quoted)}</span></p>
-  }
-  for at, bought in quoted.purchases key at {
-    bargain = bought.bargain() else continue
-    <p class="note good">
-      <Icon name={icons.trending_down}/>
-      <span>
-        <b>"More costs less. "</b>
-        "{bargain.enough.with_commas()} would do, for {dollars(bargain.would_cost)}, but "
-        "{bought.quantity.with_commas()} cost {dollars(bought.amount())}."
-      </span>
-    </p>
   }
   if not quoted.is_cheapest {
     <p class="note">

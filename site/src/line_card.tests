@@ -1,5 +1,5 @@
 import test_tabs { css, role }
-import ./page_fixtures { build, open_board }
+import ./page_fixtures { build, open_board, order_rows }
 
 with test_tabs
 
@@ -17,10 +17,16 @@ test "each card gives its packages, its cost and its surplus" {
 
 test "a card says when it ordered more to pay less, and only then" {
   tab = open_board(85)
-  expect tab.texts(css(".note.good"))
-    == ["More costs less. 90 would do, for $90.00, but 100 cost $80.00."]
+  expect tab.texts(css(".line .good"))
+    == ["More costs less. 90 on tape would do, for $90.00, but these 100 cost $80.00."]
+  build(tab, "200")
+  expect tab.texts(css(".line .good"))
+    == ["More costs less. 820 on tape would do, for $24.60, but these 1,000 cost $20.00."]
+  build(tab, "900")
+  expect tab.texts(css(".line .good"))
+    == ["More costs less. 4,000 on reels would do, for $80.00, but these 5,000 cost $75.00."]
   build(tab, "75")
-  expect tab.count(css(".note.good")) == 0
+  expect tab.count(css(".line .good")) == 0
 }
 
 test "a reel is drawn in the shares that are wasted, placed and left" {
@@ -41,8 +47,19 @@ test "so is a strip" {
 
 test "a short line says how far its stock goes" {
   tab = open_board(50_000)
-  expect tab.texts(css(".note.bad")) == [
+  expect tab.texts(css(".line .bad")) == [
     "Short by 2,020 pieces, so nothing is ordered. The approved stock that's left covers 49,495 boards.",
     "Short by 47,002 pieces, so nothing is ordered. The approved stock that's left covers 2,998 boards.",
   ]
+}
+
+test "a cheaper substitute is pointed out, and is bought only once it's approved" {
+  tab = open_board(500)
+  expect tab.texts(css(".line .idea > span"))
+    == ["ALT isn't approved for this line. It would save $23.80 here."]
+  expect not tab.has_text(css("#order"), "ALT")
+  tab.click("Approve ALT for R1")
+  expect order_rows(tab)[0]
+    == "R1 | ALT substitute | Cut tape | 2,000 | 20 | 0 | 2,020 | $0.01 | $20.20"
+  expect tab.count(css(".line .idea")) == 0
 }

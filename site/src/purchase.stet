@@ -70,11 +70,11 @@ pub fn Purchase.spend(self) -> Spend {
 }
 
 // A purchase that costs less than the smallest one that would have done.
-pub data Bargain { enough: Quantity, would_cost: Usd, saving: Usd }
+pub data Bargain { enough: Quantity, would_cost: Usd }
 
 pub fn Purchase.bargain(self) -> Bargain? {
   enough = try @source.offer.smallest(@placed + @wasted())
   would_cost = money.extend(@source.offer.unit_price(enough), enough)
   if would_cost <= @amount() { return none }
-  Bargain { enough, would_cost, saving: would_cost - @amount() }
+  Bargain { enough, would_cost }
 }

@@ -19,7 +19,7 @@ test "a reel that's bought only for its price stays sealed, and is all surplus" 
   bought = Purchase(source_of(:reel, reel_offer(), waste: 20), 3500)
   expect (bought.packages(), bought.loadings, bought.surplus()) == (5, 4, 1420)
   expect bought.spend() == Spend { placed: 52.50, wasted: 1.20, surplus: 21.30 }
-  expect bought.bargain() == Bargain { enough: 4000, would_cost: 80.00, saving: 5.00 }
+  expect bought.bargain() == Bargain { enough: 4000, would_cost: 80.00 }
 }
 
 test "capacity leaves out the waste, and any stock that's less than a reel" {

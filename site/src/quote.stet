@@ -19,8 +19,11 @@ pub data LineQuote {
 pub fn LineQuote.is_short(self) -> Bool { @available < @need }
 pub fn LineQuote.spend(self) -> Spend { purchase.sum_of(@purchases.map(it => it.spend())) }
 
-// What the line saves by ordering more than is enough.
-pub fn LineQuote.saving(self) -> Usd { @purchases.sum(it => it.bargain()?.saving else 0) }
+pub fn LineQuote.pieces(self) -> Int { @purchases.sum(it => it.quantity) }
+
+pub fn LineQuote.cost(self) -> Usd? {
+  if @is_short() { none } else { @spend().total() }
+}
 
 pub data Quote { boards: Boards, lines: List<LineQuote> }
 
@@ -28,7 +31,6 @@ pub fn Quote.short_count(self) -> Size { @lines.count(it => it.is_short()) }
 pub fn Quote.is_complete(self) -> Bool { @short_count() == 0 }
 pub fn Quote.spend(self) -> Spend { purchase.sum_of(@lines.map(it => it.spend())) }
 pub fn Quote.total(self) -> Usd { @spend().total() }
-pub fn Quote.saving(self) -> Usd { @lines.sum(it => it.saving()) }
 
 spec fn covers(quoted: LineQuote, line: Line, boards: Boards) -> Bool {
   placed = quoted.purchases.sum(bought => Int(bought.placed))
@@ -75,7 +77,7 @@ pub fn quote_build(lines: [Line], boards: Boards) -> Quote {
   Quote { boards, lines: quotes }
 }
 
-fn quote_line(line: Line, boards: Boards, taken: Taken) -> LineQuote {
+pub fn quote_line(line: Line, boards: Boards, taken: Taken) -> LineQuote {
   claim covers(result, line, boards)
   claim every bought in result.purchases {
     supply.is_allowed(bought.source, line, supply.gone(supply.item_of(bought.source), taken))
@@ -91,7 +93,7 @@ fn quote_line(line: Line, boards: Boards, taken: Taken) -> LineQuote {
   LineQuote { line, need, available, purchases, is_cheapest: found.is_cheapest }
 }
 
-fn take_stock(edit taken: Taken, purchases: [Purchase]) {
+pub fn take_stock(edit taken: Taken, purchases: [Purchase]) {
   claim every item: Item {
     supply.gone(item, taken) == supply.gone(item, old taken) + pieces_of(item, purchases)
   }

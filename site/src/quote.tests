@@ -14,7 +14,7 @@ test "a line buys for every piece on every board, and its money is accounted for
   // Two reels place 1,960. The other 40 need 60 of tape for $6.00, and 100 cost $4.00.
   expect rows(quoted) == ["R1 OWN 2000", "R1 OWN 100"]
   expect quoted.spend() == Spend { placed: 40.80, wasted: 1.60, surplus: 1.60 }
-  expect quoted.total() == 44.00 and quoted.saving() == 2.00
+  expect quoted.total() == 44.00 and quoted.lines[0].purchases[1].bargain()?.would_cost == 6.00
 }
 
 test "approval on one line does nothing for another" {

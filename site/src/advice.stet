@@ -1,0 +1,99 @@
+// What a buyer might do differently, found by quoting it. None of this changes the order.
+import ./board { Line, Part, Substitute }
+import ./curve { Priced, Sample }
+import ./money { Usd }
+import ./offer { Packaging }
+import ./quote { LineQuote, Quote }
+import ./supply { Taken }
+
+// A line's quote, beside the other ways to buy it.
+pub data Review { quoted: LineQuote, tape_only: LineQuote, worth_approving: List<Approval> }
+
+// `saving` is none if the line is short without this substitute.
+pub data Approval { key number: Text, saving: Usd? }
+
+pub fn reviews(whole: Quote) -> List<Review> {
+  var found = List<Review>(), taken: Taken = Map()
+  for quoted in whole.lines {
+    tape_only = quote.quote_line(only_in(:tape, quoted.line), whole.boards, taken)
+    worth_approving = quoted.line.substitutes.filter_map(substitute => {
+      if substitute.is_approved { return none }
+      var line = quoted.line
+      line.approve(substitute.part.number)
+      approval(substitute.part.number, quoted, quote.quote_line(line, whole.boards, taken))
+    })
+
+    found.push(Review { quoted, tape_only, worth_approving })
+    quote.take_stock(edit taken, quoted.purchases)
+  }
+
+  found
+}
+
+fn approval(number: Str, before: LineQuote, after: LineQuote) -> Approval? {
+  cost = try after.cost()
+  was = before.cost() else return Approval { number, saving: none }
+  if cost < was { Approval { number, saving: was - cost } } else { none }
+}
+
+// The line as it would be if its parts came in just one packaging.
+pub fn only_in(packaging: Packaging, line: Line) -> Line {
+  substitutes = line.substitutes.map(it => Substitute { ..it, part: part_in(packaging, it.part) })
+  Line { ..line, part: part_in(packaging, line.part), substitutes }
+}
+
+fn part_in(packaging: Packaging, part: Part) -> Part {
+  match packaging {
+    :reel => Part { ..part, tape: none }
+    :tape => Part { ..part, reel: none }
+  }
+}
+
+// The line gets `pieces` for `cost`, where `enough` would have cost `would_cost`.
+pub data MoreForLess { enough: Int, packaging: Packaging, would_cost: Usd, pieces: Int, cost: Usd }
+
+// That's either a larger quantity of one packaging, or whole reels in place of a shorter strip.
+pub fn Review.more_for_less(self) -> List<MoreForLess> {
+  same_packaging = @quoted.purchases.filter_map(bought => {
+    bargain = try bought.bargain()
+    MoreForLess {
+      enough: bargain.enough,
+      packaging: bought.source.packaging,
+      would_cost: bargain.would_cost,
+      pieces: bought.quantity,
+      cost: bought.amount(),
+    }
+  })
+
+  if same_packaging.is_empty() and @reels_for_tape() is some(swap) {
+    [swap]
+  } else {
+    same_packaging
+  }
+}
+
+fn Review.reels_for_tape(self) -> MoreForLess? {
+  if @quoted.purchases.any(bought => bought.source.packaging == :tape) { return none }
+  (cost, would_cost) = (try @quoted.cost(), try @tape_only.cost())
+  (pieces, enough) = (@quoted.pieces(), @tape_only.pieces())
+  if pieces <= enough or cost >= would_cost { return none }
+  MoreForLess { enough, packaging: :tape, would_cost, pieces, cost }
+}
+
+// How many boards an order has the parts for, once its surplus is used.
+pub fn boards_covered(whole: Quote) -> Int? {
+  whole.lines
+    .map(it => {
+      it.purchases.sum(bought => bought.source.usable(bought.quantity)) / it.line.per_board
+    })
+    .min()
+}
+
+// The build with the lowest cost per board, of those up to a quarter larger, if it saves over 2%.
+pub fn better_size(samples: [Sample], current: Sample) -> Priced? {
+  now = Priced { boards: current.boards, spend: try current.spend }
+  nearby =
+    curve.priced(samples).filter(it => now.boards < it.boards <= (now.boards * 5).ceil_div(4))
+  best = try nearby.min_by(it => it.per_board())
+  if best.per_board() < 0.98 * now.per_board() { best } else { none }
+}

@@ -1,0 +1,27 @@
+import test_tabs { css }
+import ./page_fixtures { open_board, totals }
+
+with test_tabs
+
+test "the surplus is offered as extra boards, which cost nothing more" {
+  tab = open_board(90)
+  expect tab.texts(css(".tips span")) == ["This same order has the parts for 98 boards."]
+  expect totals(tab)[0] == "$95.00"
+  tab.click("Build 98")
+  expect totals(tab)[0] == "$95.00" and tab.count(css(".tips .good")) == 0
+}
+
+test "a slightly larger build is offered when it's cheaper by the board" {
+  // Twenty boards cost $29, and 23 cost $29.48.
+  tab = open_board(20)
+  expect tab.texts(css(".tips span")) == ["For $0.48 more, 23 boards come to $1.28 each."]
+  tab.click("Build 23")
+  expect totals(tab)[..2] == ["$29.48", "$1.28"]
+}
+
+test "a short build offers the largest that the stock allows" {
+  tab = open_board(5000)
+  expect tab.texts(css(".tips span")) == ["1 line is short of stock."]
+  tab.click("Build 2,998")
+  expect totals(tab)[0] == "$2,590.08"
+}
