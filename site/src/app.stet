@@ -1,37 +1,55 @@
 // Reels and Cut Tape quotes a circuit board's parts as a mix of full reels and cut tape.
-import ./advice
+import widgets/shortcuts { Command }
+import widgets/toasts
+import widgets/tooltips
 import ./build_panel { BuildSize, Totals }
 import ./chart { Chart }
 import ./desk
-import ./line_card { LineCard }
 import ./order_sheet { OrderSheet }
-import ./package_art { Legend }
+import ./parts_list { Parts }
 import ./tips { Tips }
 import ./top_bar { TopBar }
 
+type Shortcut = undo | redo
+
+const commands: List<Command<Shortcut>> = [
+  Command { id: :undo, label: "Undo", keys: "mod+z" },
+  Command { id: :redo, label: "Redo", keys: "mod+shift+z" },
+]
+
 view Page() {
-  <div>
+  var listener = shortcuts.Listener()
+
+  fn press(event: KeyEvent) {
+    pressed = @listener.press(event, commands) else return
+    match pressed {
+      :undo => desk.step_back()
+      :redo => desk.step_forward()
+    }
+  }
+
+  <div on.keydown={press(event)}>
     <TopBar/>
     <main>
+      if desk.is_unreadable {
+        <p class="alert warning">
+          "The board that this browser saved couldn't be read, so this is the sample."
+        </p>
+      }
       <div class="bench">
         <section class="panel overview" aria-label="The build">
           <BuildSize/>
           <Totals/>
-          <Chart/>
-          <Tips/>
+          if not desk.lines.is_empty() {
+            <Chart/>
+            <Tips/>
+          }
         </section>
         <Parts/>
       </div>
       <OrderSheet/>
     </main>
+    <toasts.ToastList/>
+    <tooltips.Tooltips/>
   </div>
-}
-
-view Parts() {
-  <section class="parts" aria-label="Parts" tabindex="-1">
-    <header><h2>"Parts"</h2><Legend/></header>
-    for review in advice.reviews(desk.quoted) key review.quoted.line.id {
-      <LineCard review={review}/>
-    }
-  </section>
 }

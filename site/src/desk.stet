@@ -1,26 +1,62 @@
 // The board that's being quoted and the size of its build, which are saved in the browser. Other
 // files can change them only through the functions here.
 import storage
-import ./board { Boards }
+import extra/undo
+import ./board { Board, Boards }
 import ./quote
 import ./sample
 
 const first_build: Boards = 250
 
-live saved_board = storage.slot("board", sample.firefly_badge())
+var history = undo.History<Board>.new(max_steps: 100)
+
+// Undo mustn't erase what another tab has saved.
+live saved_board =
+  storage.slot("board", sample.firefly_badge(), on.outside_change: @history.clear())
+
 live saved_boards = storage.slot<Boards>("boards", first_build)
 
 pub live name = @saved_board.value.name
 pub live lines = @saved_board.value.lines
 pub live boards = @saved_boards.value
 pub live quoted = quote.quote_build(@lines, @boards)
+pub live is_unreadable = @saved_board.is_unreadable
+pub live can_undo = @history.can_undo()
+pub live can_redo = @history.can_redo()
 
 pub fn set_boards(count: Boards) { @saved_boards.set(count) }
+pub fn open(other: Board) { change(it => it = copy other) }
+pub fn remove_line(id: Int) { change(it => it.lines.retain(line => line.id != id)) }
+
+pub fn rename(typed: Str) {
+  if not typed.is_blank() { change(it => it.name = typed.trim()) }
+}
 
 pub fn approve(line_id: Int, number: Str) {
-  @saved_board.change(it => {
+  change(it => {
     for edit line in it.lines {
       if line.id == line_id { line.approve(number) }
     }
   })
+}
+
+// Saves a change to the board as one step of Undo.
+fn change(make_change: pure fn(edit Board)) {
+  before = @saved_board.change(it => {
+    unchanged = copy it
+    make_change(edit it)
+    unchanged
+  })
+
+  if before != @saved_board.value { @history.record(before) }
+}
+
+pub fn step_back() {
+  var shown = copy @saved_board.value
+  if @history.undo(edit shown) { @saved_board.set(shown) }
+}
+
+pub fn step_forward() {
+  var shown = copy @saved_board.value
+  if @history.redo(edit shown) { @saved_board.set(shown) }
 }

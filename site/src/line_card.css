@@ -33,3 +33,11 @@ hgroup p, .which { font-size: 0.82rem; color: var(--muted-foreground); }
 
 /* A strip gets a reel's height, so that the cards hold still while the size is dragged. */
 .purchases li { display: flex; flex-wrap: wrap; align-items: center; gap: 0 0.75rem; min-height: 3.9rem; margin: 0; }
+
+.buttons { display: flex; margin: -0.3rem -0.5rem 0 0; color: var(--muted-foreground); }
+
+@media (width < 36rem) {
+  header { flex-wrap: wrap; align-items: center; }
+  hgroup { flex-basis: 100%; }
+  .cost { display: flex; flex: 1; flex-wrap: wrap; align-items: baseline; gap: 0 0.5rem; }
+}

@@ -9,7 +9,8 @@ import ./package_art { Packages }
 import ./purchase { Purchase }
 import ./quote { LineQuote }
 
-pub view LineCard(review: Review) {
+// `children` are its buttons.
+pub view LineCard(review: Review, children: view()) {
   live quoted = review.quoted
   live line = @quoted.line
 
@@ -23,6 +24,7 @@ pub view LineCard(review: Review) {
         </p>
       </hgroup>
       <LineCost quoted={@quoted}/>
+      <div class="buttons">children()</div>
     </header>
     if not @quoted.is_short() {
       <ul class="purchases">

@@ -16,3 +16,4 @@ hgroup { flex: 1 1 15rem; }
 h1 { font-size: 1.3rem; line-height: 1.15; }
 hgroup p { margin: 0; font-size: 0.85rem; color: #b5d6cf; }
 .tools { display: flex; flex-wrap: wrap; align-items: center; gap: 0.25rem; background: none; }
+input { width: clamp(9rem, 36vw, 14rem); background: #ffffff14; border-color: #ffffff70; font-weight: 600; }

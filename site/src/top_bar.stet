@@ -1,6 +1,12 @@
+import icons { Icon }
+import widgets/menus
+import widgets/toasts
+import ./board { Board }
 import ./desk
+import ./icon_button { IconButton }
 import ./package_art { Reel }
 import ./packages { Lot }
+import ./sample
 
 pub view TopBar() {
   <header class="top-bar">
@@ -11,6 +17,39 @@ pub view TopBar() {
       <h1>"Reels and Cut Tape"</h1>
       <p>"A parts quote that notices when ordering more costs less"</p>
     </hgroup>
-    <div class="tools dark">{desk.name}</div>
+    <Tools/>
   </header>
+}
+
+view Tools() {
+  <div class="tools dark">
+    <input aria-label="Board name" value={desk.name} on.change={desk.rename(value)}/>
+    <IconButton
+      label="Undo"
+      icon={icons.undo_2}
+      disabled={not desk.can_undo}
+      on.click={desk.step_back()}
+    />
+    <IconButton
+      label="Redo"
+      icon={icons.redo_2}
+      disabled={not desk.can_redo}
+      on.click={desk.step_forward()}
+    />
+    <menus.Menu class="ghost">
+      view label() { "Board" <Icon name={icons.chevron_down}/> }
+      <menus.MenuItem on.click={switch_to(Board { name: "Untitled board" })}>
+        "Start a blank board"
+      </menus.MenuItem>
+      <menus.MenuItem on.click={switch_to(sample.firefly_badge())}>
+        "Open the sample board"
+      </menus.MenuItem>
+    </menus.Menu>
+  </div>
+}
+
+fn switch_to(other: Board) {
+  if other.name == desk.name and other.lines == desk.lines { return }
+  toasts.show("This replaces “{desk.name}”. Undo brings that back.")
+  desk.open(other)
 }

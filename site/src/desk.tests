@@ -1,0 +1,63 @@
+import test_tabs { css, open_blank_tab, open_tab }
+import ./page_fixtures { open_board, totals }
+
+with test_tabs
+
+test "removing a line can be undone and redone" {
+  tab = open_board(500)
+  expect tab.is_disabled("Undo")
+  tab.click("Remove R1")
+  expect totals(tab)[0] == "$404.00"
+  tab.click("Undo")
+  expect tab.texts(css(".reference")) == ["R1", "U1"]
+  tab.press("ctrl+shift+z")
+  expect tab.texts(css(".reference")) == ["U1"]
+  tab.press("ctrl+z")
+  expect totals(tab)[0] == "$448.00"
+}
+
+test "an approval can be undone, and the chart follows it both ways" {
+  tab = open_board(500)
+  at_first = tab.texts(css(".plots h3 small"))
+  tab.click("Approve ALT for R1")
+  expect tab.texts(css(".plots h3 small")) == ["highest shown: $14.40"]
+  tab.click("Undo")
+  expect tab.texts(css(".plots h3 small")) == at_first
+}
+
+test "a blank board says what to do, and doesn't lose the old one" {
+  tab = open_board(500)
+  tab.click("Board")
+  tab.click("Start a blank board")
+  expect tab.is_visible("No parts yet") and tab.is_visible("There's nothing to order.")
+  tab.click("Undo")
+  expect tab.value("Board name") == "Test board"
+}
+
+test "a new name is kept, and a blank one is turned down" {
+  tab = open_board(500)
+  tab.type("Board name", " Rev B ")
+  tab.press("enter")
+  tab.type("Board name", "  ")
+  tab.press("enter")
+  tab.reload()
+  expect tab.value("Board name") == "Rev B"
+}
+
+test "two tabs share the board, and one's Undo can't erase the other's work" {
+  first = open_board(500)
+  second = open_tab("/")
+  first.click("Approve ALT for R1")
+  second.click("Remove U1")
+  expect totals(first)[0] == "$20.20" and totals(second)[0] == "$20.20"
+  expect first.is_disabled("Undo")
+}
+
+test "a saved board that can't be read is reported" {
+  tab = open_blank_tab()
+  tab.store(:local, "board", "not a board")
+  tab.visit("/")
+  expect tab.is_visible(
+    "The board that this browser saved couldn't be read, so this is the sample."
+  )
+}
