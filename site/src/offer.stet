@@ -6,9 +6,9 @@ pub const max_pieces = 100_000_000
 pub type Pieces = Int where 0 <= it <= max_pieces, "must be from 0 to 100,000,000"
 pub type Quantity = Int where 1 <= it <= max_pieces, "must be from 1 to 100,000,000"
 
-pub table Packaging | label: Str {
-  reel              | "Full reel"
-  tape              | "Cut tape"
+pub table Packaging | label: Str  | multiple_label: Str {
+  reel              | "Full reel" | "Pieces per reel"
+  tape              | "Cut tape"  | "Order multiple"
 }
 
 // An order of at least `from` pieces pays `price` for every one of them.
