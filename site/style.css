@@ -42,7 +42,7 @@ main {
   background: var(--card);
 }
 
-section > header { display: flex; flex-wrap: wrap; align-items: center; gap: 0.5rem; }
+section > header { display: flex; flex-wrap: wrap; align-items: center; gap: 0.5rem 1rem; margin: 0; }
 section > header > :first-child { margin-inline-end: auto; }
 h2 { font-size: 1.1rem; }
 .part-number { font-family: ui-monospace, "DejaVu Sans Mono", monospace; font-size: 0.92em; }

@@ -1,4 +1,5 @@
 // Reels and Cut Tape quotes a circuit board's parts as a mix of full reels and cut tape.
+import widgets/dialog
 import widgets/shortcuts { Command }
 import widgets/toasts
 import widgets/tooltips
@@ -49,6 +50,7 @@ view Page() {
       </div>
       <OrderSheet/>
     </main>
+    <dialog.ConfirmDialog/>
     <toasts.ToastList/>
     <tooltips.Tooltips/>
   </div>

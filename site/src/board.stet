@@ -60,3 +60,14 @@ pub fn Line.approve(edit self, number: Str) {
 
 pub data Board { name: Text, lines: List<Line> = [] }
 pub Board is Json
+
+// Puts a line in the place of `original`. It goes at the end if it's new, or if that has gone.
+pub fn Board.save_line(edit self, line: Line, original: Line?) {
+  // Another board may have been opened meanwhile, in which the same id is some other line's.
+  place = @lines.find_where(it => it.id == original?.id and it.reference == original?.reference)
+  if place is some(at) {
+    @lines[at] = Line { ..line, id: @lines[at].id }
+  } else {
+    @lines.push(Line { ..line, id: 1 + (@lines.map(it => it.id).max() else 0) })
+  }
+}

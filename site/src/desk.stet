@@ -2,7 +2,7 @@
 // files can change them only through the functions here.
 import storage
 import extra/undo
-import ./board { Board, Boards }
+import ./board { Board, Boards, Line }
 import ./quote
 import ./sample
 
@@ -26,6 +26,7 @@ pub live can_redo = @history.can_redo()
 
 pub fn set_boards(count: Boards) { @saved_boards.set(count) }
 pub fn open(other: Board) { change(it => it = copy other) }
+pub fn save_line(line: Line, original: Line?) { change(it => it.save_line(line, original)) }
 pub fn remove_line(id: Int) { change(it => it.lines.retain(line => line.id != id)) }
 
 pub fn rename(typed: Str) {

@@ -97,6 +97,11 @@ pub fn LineEntry.to_line(self, id: Int) -> Line {
   }
 }
 
+pub fn LineEntry.mistake(self) -> Mistake? {
+  _ = @to_line(0) catch found { return found }
+  none
+}
+
 fn PartEntry.to_part(self, earlier: [Substitute]) -> Part {
   number = board.read_part_number(@number)
     else fail Mistake { field: "number", message: "Enter the part number." }
@@ -112,7 +117,7 @@ fn PartEntry.to_part(self, earlier: [Substitute]) -> Part {
   }
 
   if not @tape.is_sold and not @reel.is_sold {
-    fail Mistake { field: "tape-sold", message: "Tick cut tape, full reel or both for {number}." }
+    fail Mistake { field: "sold-tape", message: "Tick cut tape, full reel or both for {number}." }
   }
 
   tape = @tape.to_offer(:tape)
@@ -122,8 +127,8 @@ fn PartEntry.to_part(self, earlier: [Substitute]) -> Part {
 fn OfferEntry.to_offer(self, packaging: Packaging) -> Offer? {
   if not @is_sold { return none }
   multiple =
-    count_in(@multiple, 1, max_pieces, "{packaging.name}-multiple", packaging.multiple_label)
-  stock = count_in(@stock, 0, max_pieces, "{packaging.name}-stock", "Stock")
+    count_in(@multiple, 1, max_pieces, "multiple-{packaging.name}", packaging.multiple_label)
+  stock = count_in(@stock, 0, max_pieces, "stock-{packaging.name}", "Stock")
   Offer { multiple, stock, breaks: read_breaks(@breaks, packaging) }
 }
 
@@ -132,14 +137,14 @@ fn read_breaks(rows: [BreakEntry], packaging: Packaging) -> List<PriceBreak> {
   var breaks = List<PriceBreak>()
   for at, row in rows {
     if row.is_blank() { continue }
-    field = "{packaging.name}-from-{at}"
+    field = "from-{packaging.name}-{at}"
     from = count_in(row.from, 1, max_pieces, field, "A price's quantity")
     if breaks.any(it => it.from == from) {
       fail Mistake { field, message: "There are two prices from {from.with_commas()}." }
     }
 
     price = read_price(row.price) else fail Mistake {
-      field: "{packaging.name}-price-{at}",
+      field: "price-{packaging.name}-{at}",
       message: "A price has to be from 0.00001 to 10000, with a point and at most five decimals.",
     }
 
@@ -147,7 +152,7 @@ fn read_breaks(rows: [BreakEntry], packaging: Packaging) -> List<PriceBreak> {
   }
 
   if breaks.is_empty() {
-    fail Mistake { field: "{packaging.name}-from-0", message: "{packaging.label} needs a price." }
+    fail Mistake { field: "from-{packaging.name}-0", message: "{packaging.label} needs a price." }
   }
 
   breaks.sorted_by(it => it.from)

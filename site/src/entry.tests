@@ -5,8 +5,8 @@ import ./sample
 fn blamed(spoil: fn(edit LineEntry)) -> (Text, Size?) {
   var typed = LineEntry.of(line_of(own_part(), [penny_substitute(true)]))
   spoil(edit typed)
-  _ = typed.to_line(1) catch mistake { return (mistake.field, mistake.part) }
-  ("nothing", none)
+  mistake = typed.mistake() else return ("nothing", none)
+  (mistake.field, mistake.part)
 }
 
 test "a line reads back from its entry" {
@@ -36,10 +36,10 @@ test "each mistake names its field and its part" {
   expect blamed(it => it.per_board = "0") == ("per-board", none)
   expect blamed(it => it.waste = "-1") == ("waste", none)
   expect blamed(it => it.parts[1].number = " own") == ("number", 1)
-  expect blamed(it => it.parts[1].tape.is_sold = false) == ("tape-sold", 1)
-  expect blamed(it => it.parts[0].reel.multiple = "0") == ("reel-multiple", 0)
-  expect blamed(it => it.parts[0].reel.stock = "") == ("reel-stock", 0)
-  expect blamed(it => it.parts[0].reel.breaks.clear()) == ("reel-from-0", 0)
-  expect blamed(it => it.parts[0].tape.breaks[2].from = "100") == ("tape-from-2", 0)
-  expect blamed(it => it.parts[0].tape.breaks[1].price = "") == ("tape-price-1", 0)
+  expect blamed(it => it.parts[1].tape.is_sold = false) == ("sold-tape", 1)
+  expect blamed(it => it.parts[0].reel.multiple = "0") == ("multiple-reel", 0)
+  expect blamed(it => it.parts[0].reel.stock = "") == ("stock-reel", 0)
+  expect blamed(it => it.parts[0].reel.breaks.clear()) == ("from-reel-0", 0)
+  expect blamed(it => it.parts[0].tape.breaks[2].from = "100") == ("from-tape-2", 0)
+  expect blamed(it => it.parts[0].tape.breaks[1].price = "") == ("price-tape-1", 0)
 }

@@ -1,16 +1,33 @@
 import icons { Icon }
 import ./advice
+import ./board { Line }
 import ./desk
 import ./icon_button { IconButton }
 import ./line_card { LineCard }
+import ./line_editor { LineEditor }
 import ./package_art { Legend }
 
+type Opened = nothing | editor(Line?)
+
 pub view Parts() {
+  var opened = Opened.nothing
+
   <section class="parts" aria-label="Parts" tabindex="-1">
-    <header><h2>"Parts"</h2><Legend/></header>
+    <header>
+      <h2>"Parts"</h2>
+      <Legend/>
+      <button class="primary" on.click={@opened = :editor(none)}>
+        <Icon name={icons.plus}/>"Add a line"
+      </button>
+    </header>
     for review in advice.reviews(desk.quoted) key review.quoted.line.id {
       line = review.quoted.line
       <LineCard review={review}>
+        <IconButton
+          label="Edit {line.reference}"
+          icon={icons.pencil}
+          on.click={@opened = :editor(line)}
+        />
         // The second half of a double click would land on the next line's button.
         <IconButton
           label="Remove {line.reference}"
@@ -27,4 +44,12 @@ pub view Parts() {
       </div>
     }
   </section>
+  match @opened {
+    :nothing => {}
+    :editor(line) => <LineEditor
+      key={line?.id else 0}
+      original={line}
+      on.close={@opened = :nothing}
+    />
+  }
 }

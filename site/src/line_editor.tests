@@ -1,0 +1,100 @@
+import test_tabs { BrowserTab, css, open_tab, role }
+import ./page_fixtures { open_board, order_rows, totals }
+
+with test_tabs
+
+fn fill(tab: BrowserTab, entries: [(Text, Text)]) {
+  for (target, text) in entries { tab.type(target, text) }
+}
+
+test "a new line is typed in, with a row appearing for each next price" {
+  tab = open_board(100)
+  tab.click("Add a line")
+  tab.click("Full reel")
+  fill(tab, [
+    ("Reference", "C1-C3"), ("Pieces per board", "3"), ("Waste per loading", "10"),
+    ("Part number", "cap-1"), (css("#stock-tape"), "5,000"),
+    ("Cut tape quantity 1", "1"), ("Cut tape price 1", "$0.50"),
+    ("Cut tape quantity 2", "100"), ("Cut tape price 2", ".2"),
+    ("Pieces per reel", "250"), (css("#stock-reel"), "1000"),
+    ("Full reel quantity 1", "250"), ("Full reel price 1", "0.1"),
+  ])
+  tab.click("Save line")
+  tab.reload()
+  expect order_rows(tab)[2..] == [
+    "C1-C3 | CAP-1 | 1 reel of 250 | 240 | 10 | 0 | 250 | $0.10 | $25.00",
+    "C1-C3 | CAP-1 | Cut tape | 60 | 10 | 30 | 100 | $0.20 | $20.00",
+  ]
+}
+
+test "a changed line keeps its place, and the change can be undone" {
+  tab = open_board(500)
+  tab.click("Edit R1")
+  tab.type("Waste per loading", "0")
+  tab.press("enter")
+  expect tab.texts(css(".cost strong")) == ["$40.00", "$404.00"]
+  tab.click("Undo")
+  expect tab.texts(css(".cost strong")) == ["$44.00", "$404.00"]
+}
+
+test "a new substitute isn't bought until it's approved, nor after that's withdrawn" {
+  tab = open_board(500)
+  tab.click("Edit U1")
+  tab.click("Add a substitute")
+  fill(tab, [
+    ("Part number", "CLONE"),
+    ("Pieces in stock", "900"),
+    ("Cut tape quantity 1", "1"),
+    ("Cut tape price 1", "0.5"),
+  ])
+  tab.click("Save line")
+  expect totals(tab)[0] == "$448.00"
+  for total in ["$295.00", "$448.00"] {
+    tab.click("Edit U1")
+    tab.click(role(:tab, "CLONE"))
+    tab.click("Approved for this line")
+    tab.click("Save line")
+    expect totals(tab)[0] == total
+  }
+}
+
+test "a half-filled substitute stops the save, and the focus goes to what's missing" {
+  tab = open_board(500)
+  tab.click("Edit U1")
+  tab.click("Add a substitute")
+  tab.type("Part number", "CLONE")
+  tab.click(role(:tab, "CHIP"))
+  tab.click("Save line")
+  expect tab.texts(css("form [role=alert]"))
+    == ["Stock has to be a whole number from 0 to 100,000,000."]
+  expect tab.value("Part number") == "CLONE" and tab.is_focused("Pieces in stock")
+
+  tab.click("Remove substitute")
+  expect tab.count(css("form [role=alert]")) == 0
+  tab.click("Save line")
+  expect tab.count(css("form")) == 0 and tab.is_disabled("Undo")
+}
+
+test "Escape asks before it throws changes away" {
+  tab = open_board(500)
+  tab.click("Edit R1")
+  tab.type("Pieces per board", "9")
+  tab.press("escape")
+  tab.click("Keep editing")
+  expect tab.value("Pieces per board") == "9"
+  tab.press("escape")
+  tab.click("Discard")
+  tab.click("Edit R1")
+  expect tab.value("Pieces per board") == "4"
+  tab.press("escape")
+  expect tab.count(css("form")) == 0
+}
+
+test "a line that another tab removes meanwhile is still saved" {
+  tab = open_board(500)
+  tab.click("Edit R1")
+  tab.type("Reference", "R7")
+  open_tab("/").click("Remove R1")
+  tab.click("Save line")
+  expect tab.texts(css(".reference")) == ["U1", "R7"]
+}
