@@ -78,3 +78,11 @@ h2 { font-size: 1.1rem; }
 .note > button { flex: none; }
 .tips { display: grid; gap: 0.4rem; }
 .tips:empty { display: none; }
+
+/* The axes that both charts share. */
+.rule, .rule span, .size-tick, .cursor { position: absolute; }
+.rule, .size-tick { font-size: 0.75rem; color: var(--muted-foreground); white-space: nowrap; }
+.rule { inset-inline: 0; border-top: 1px solid color-mix(in srgb, var(--foreground) 11%, transparent); }
+.rule span { right: calc(100% + 0.35rem); translate: 0 -50%; }
+.size-tick { top: calc(100% + 0.2rem); translate: -50%; }
+.cursor { inset-block: 0; border-left: 1px dashed var(--muted-foreground); }

@@ -22,15 +22,8 @@ polyline {
   vector-effect: non-scaling-stroke;
 }
 
-.rule, .rule span, .size-tick, .cursor, .dot, .gap { position: absolute; }
-.rule, .size-tick, .gap { font-size: 0.75rem; color: var(--muted-foreground); }
-.rule { inset-inline: 0; border-top: 1px solid color-mix(in srgb, var(--foreground) 11%, transparent); }
-.rule span { right: calc(100% + 0.35rem); translate: 0 -50%; }
-.size-tick { top: calc(100% + 0.2rem); translate: -50%; white-space: nowrap; }
-.rule span { white-space: nowrap; }
-.cursor { inset-block: 0; border-left: 1px dashed var(--muted-foreground); }
-
 .dot {
+  position: absolute;
   width: 0.7rem;
   height: 0.7rem;
   translate: -50% 50%;
@@ -40,6 +33,7 @@ polyline {
 }
 
 .gap {
+  position: absolute;
   inset-block: 0;
   display: grid;
   place-content: center;
@@ -47,4 +41,4 @@ polyline {
   background: repeating-linear-gradient(135deg, var(--border) 0 1px, transparent 1px 7px);
 }
 
-.gap span { writing-mode: vertical-rl; background: var(--card); }
+.gap span { writing-mode: vertical-rl; font-size: 0.75rem; color: var(--muted-foreground); background: var(--card); }

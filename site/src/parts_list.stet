@@ -6,8 +6,9 @@ import ./icon_button { IconButton }
 import ./line_card { LineCard }
 import ./line_editor { LineEditor }
 import ./package_art { Legend }
+import ./why_dialog { WhyDialog }
 
-type Opened = nothing | editor(Line?)
+type Opened = nothing | editor(Line?) | comparison(line_id: Int)
 
 pub view Parts() {
   var opened = Opened.nothing
@@ -23,6 +24,11 @@ pub view Parts() {
     for review in advice.reviews(desk.quoted) key review.quoted.line.id {
       line = review.quoted.line
       <LineCard review={review}>
+        <IconButton
+          label="Compare ways to buy {line.reference}"
+          icon={icons.chart_line}
+          on.click={@opened = :comparison(line.id)}
+        />
         <IconButton
           label="Edit {line.reference}"
           icon={icons.pencil}
@@ -46,6 +52,7 @@ pub view Parts() {
   </section>
   match @opened {
     :nothing => {}
+    :comparison(id) => <WhyDialog line_id={id} on.close={@opened = :nothing}/>
     :editor(line) => <LineEditor
       key={line?.id else 0}
       original={line}

@@ -33,6 +33,12 @@ pub fn Scale.multiples(self, leads: [F64]) -> List<F64> {
   found
 }
 
+// Up to five evenly spaced round values for a plain axis, of which the last is at least `most`.
+pub fn even_ticks(most: F64) -> List<F64> {
+  step = Scale { low: most / 5.0, high: most }.multiples([1.0, 2.0, 5.0])[0]
+  List.filled_by((most / step).ceil().to_int_clamped(1, 6), at => F64(at + 1) * step)
+}
+
 // A point's `up` is measured from the bottom of the chart.
 pub data Spot { across: F64, up: F64 }
 

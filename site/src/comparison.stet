@@ -1,0 +1,55 @@
+// One line bought in each of three ways, at this size of build and at those around it.
+import ./advice
+import ./board { Boards, Line, max_boards }
+import ./money { Usd }
+import ./quote { LineQuote, Quote }
+import ./supply { Taken }
+
+pub table Way | label: Str {
+  mix         | "Best mix"
+  tape        | "Cut tape only"
+  reels       | "Reels only"
+}
+
+// `costs` has the line's cost at each size, for as long as the stock lasts.
+pub data Outcome { key way: Way, quoted: LineQuote, costs: List<(Boards, Usd)> }
+
+const most_sizes = 240
+
+// The comparison runs from one board to this many.
+pub fn top_for(boards: Boards) -> Boards { (Int(boards) * 4).clamp(20, max_boards) }
+
+// At every size, the line has the stock that earlier lines leave it in this build.
+pub fn compare(whole: Quote, position: Size) -> List<Outcome> {
+  var taken: Taken = Map()
+  for earlier in whole.lines[..position] { quote.take_stock(edit taken, earlier.purchases) }
+
+  Way.all.map(way => {
+    line = restricted(whole.lines[position].line, way)
+    Outcome {
+      way,
+      quoted: quote.quote_line(line, whole.boards, taken),
+      costs: costs_up_to(top_for(whole.boards), line, taken),
+    }
+  })
+}
+
+fn restricted(line: Line, way: Way) -> Line {
+  match way {
+    :mix => line
+    :tape => advice.only_in(:tape, line)
+    :reels => advice.only_in(:reel, line)
+  }
+}
+
+fn costs_up_to(top: Boards, line: Line, taken: Taken) -> List<(Boards, Usd)> {
+  count = min(top, most_sizes)
+  var costs = List<(Boards, Usd)>()
+  for step in 1..=count {
+    boards: Boards = top * step / count
+    cost = quote.quote_line(line, boards, taken).cost() else break
+    costs.push((boards, cost))
+  }
+
+  costs
+}

@@ -1,0 +1,49 @@
+import test_tabs { BrowserTab, css, open_tab }
+import ./board { Board }
+import ./fixtures { line_of, own_part, penny_substitute }
+import ./page_fixtures { open_board }
+
+with test_tabs
+
+fn passes_through(tab: BrowserTab, way: Str, spot: Str) -> Bool {
+  tab.attribute(css("polyline.way-{way}"), "points")?.contains(" {spot} ") == true
+}
+
+test "the mix is set beside tape alone and reels alone" {
+  tab = open_board(500)
+  tab.click("Compare ways to buy R1")
+  expect tab.texts(css(".price")) == ["$44.00", "$60.60 +$16.60", "$60.00 +$16.00"]
+  expect tab.texts(css(".contents"))
+    == ["2 reels of 1,000 + 100 on cut tape", "2,020 on cut tape", "3 reels of 1,000"]
+  expect tab.texts(css(".way > small"))
+    == ["$1.60 in surplus", "$0.00 in surplus", "$18.80 in surplus"]
+
+  // Tape for 2,000 boards is $240.60, so the chart goes up to $250.
+  expect tab.texts(css(".staircase .rule")) == ["$50", "$100", "$150", "$200", "$250"]
+  expect passes_through(tab, "mix", "25.00,82.40")
+  expect passes_through(tab, "tape", "25.00,75.76")
+  expect passes_through(tab, "reels", "25.00,76.00")
+}
+
+test "a way that can't supply the build has no price" {
+  tab = open_board(500)
+  tab.click("Compare ways to buy U1")
+  expect tab.texts(css(".price")) == ["$404.00", "$404.00", "Not enough on offer"]
+}
+
+test "stock that an earlier line took isn't on offer here" {
+  shared = penny_substitute(true, stock: 30)
+  lines = [line_of(own_part(), [shared]), line_of(own_part(), [shared], id: 2)]
+  tab = open_board(10, Board { name: "Shared", lines })
+  tab.click("Compare ways to buy R2")
+  expect tab.texts(css(".price"))[0] == "$3.00"
+}
+
+test "it closes for good if another tab removes its line" {
+  tab = open_board(500)
+  tab.click("Compare ways to buy U1")
+  other = open_tab("/")
+  other.click("Remove U1")
+  other.click("Undo")
+  expect tab.count(css(".price")) == 0 and tab.count(css(".line")) == 2
+}
