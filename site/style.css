@@ -44,7 +44,7 @@ main {
 
 section > header { display: flex; flex-wrap: wrap; align-items: center; gap: 0.5rem 1rem; margin: 0; }
 section > header > :first-child { margin-inline-end: auto; }
-h2 { font-size: 1.1rem; }
+h2 { margin: 0; font-size: 1.1rem; }
 .part-number { font-family: ui-monospace, "DejaVu Sans Mono", monospace; font-size: 0.92em; }
 
 .bench { display: grid; grid-template-columns: minmax(0, 1fr); align-items: start; gap: 1.25rem; }
@@ -86,3 +86,19 @@ h2 { font-size: 1.1rem; }
 .rule span { right: calc(100% + 0.35rem); translate: 0 -50%; }
 .size-tick { top: calc(100% + 0.2rem); translate: -50%; }
 .cursor { inset-block: 0; border-left: 1px dashed var(--muted-foreground); }
+
+/* On paper, the quote is its totals, its chart and its order. */
+@media screen {
+  .paper-only { display: none; }
+}
+
+@media print {
+  :root { --background: white; font-size: 13px; print-color-adjust: exact; }
+  body { background: none; }
+  main, .bench, .panel { display: block; padding: 0; border: 0; }
+  #order { margin-top: 2.5rem; }
+  #order td { height: 2.2rem; padding-block: 0.2rem; }
+  #order td:nth-child(-n + 2) { white-space: normal; }
+  .panel > * { margin-block: 0.8rem; }
+  .parts, .tips, .screen-only { display: none; }
+}

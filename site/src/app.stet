@@ -32,6 +32,9 @@ view Page() {
   <div on.keydown={press(event)}>
     <TopBar/>
     <main>
+      <h1 class="paper-only">
+        "{desk.name}: parts for {desk.boards.with_noun("board", "boards")}"
+      </h1>
       if desk.is_unreadable {
         <p class="alert warning">
           "The board that this browser saved couldn't be read, so this is the sample."

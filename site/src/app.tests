@@ -14,8 +14,8 @@ test "the order mixes reels and tape, and its figures add up" {
   tab = open_board(500)
   expect order_rows(tab) == [
     "R1 | OWN | 2 reels of 1,000 | 1,960 | 40 | 0 | 2,000 | $0.02 | $40.00",
-    "R1 | OWN | Cut tape | 40 | 20 | 40 | 100 | $0.04 | $4.00",
-    "U1 | CHIP | Cut tape | 500 | 2 | 3 | 505 | $0.80 | $404.00",
+    "R1 | OWN | Cut tape | 40 | 20 | ($1.60) 40 | 100 | $0.04 | $4.00",
+    "U1 | CHIP | Cut tape | 500 | 2 | ($2.40) 3 | 505 | $0.80 | $404.00",
   ]
   expect totals(tab) == ["$448.00", "$0.896", "$4.00", "$3.20"]
   expect tab.texts(css(".order-total")) == ["Total $448.00"]
@@ -53,4 +53,26 @@ test "a long order has all its rows, even once it's sorted" {
   tab.click("Line")
   tab.click("Line")
   expect order_rows(tab).size == 60 and order_rows(tab)[0].starts_with("R60 |")
+}
+
+test "the order downloads as a spreadsheet, which names any short line" {
+  tab = open_board(3000)
+  tab.click("Download CSV")
+  expect tab.downloads().map(it => it.name) == ["Test board order for 3000.csv"]
+  expect tab.downloads()[0].body.starts_with("\u{feff}")
+  expect tab.downloads()[0].body.utf8_lossy().lines() == [
+    "Reference,Part number,Packaging,Quantity,Unit price,Amount",
+    `R1,OWN,"12 reels of 1,000",12000,0.015,180.00`,
+    "R1,OWN,Cut tape,260,0.04,10.40",
+    "U1,CHIP,NOT ENOUGH STOCK,0,,",
+  ]
+}
+
+test "a printout has the board's name, the chart and the order, and no controls" {
+  tab = open_board(500)
+  expect tab.is_visible("Add a line") and tab.is_visible("Print")
+  tab.set_printing(true)
+  expect tab.is_visible("Test board: parts for 500 boards") and tab.is_visible(css(".chart"))
+  expect order_rows(tab).size == 3
+  expect not tab.is_visible("Add a line") and not tab.is_visible("Print")
 }

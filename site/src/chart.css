@@ -42,3 +42,8 @@ polyline {
 }
 
 .gap span { writing-mode: vertical-rl; font-size: 0.75rem; color: var(--muted-foreground); background: var(--card); }
+
+@media print {
+  .chart { break-inside: avoid; }
+  .costs { height: 16rem; }
+}

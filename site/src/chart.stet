@@ -2,6 +2,7 @@
 import ./curve { Priced, Sample }
 import ./desk
 import ./money { Usd, dollars }
+import ./package_art { Legend }
 import ./packages { Fate }
 import ./purchase { Spend }
 import ./scale { Scale, Spot }
@@ -62,6 +63,7 @@ pub view Chart() {
     <figcaption>
       <h2>"Cost per board " <small>"by build size, on log scales"</small></h2>
       <Readout shown={@shown}/>
+      <div class="paper-only"><Legend/></div>
     </figcaption>
     // The slider above does the same job for a keyboard.
     <div

@@ -136,6 +136,7 @@ view PartTabs(edit parts: List<PartEntry>, edit open_part: Int) {
     </button>
   </div>
   <tabs.Panel id="parts">
+    // allow(old-index): it never waits, and it's replaced whenever a part is removed.
     <PartFields
       key={@open_part}
       part={edit @parts[@open_part]}

@@ -23,7 +23,7 @@ test "a new line is typed in, with a row appearing for each next price" {
   tab.reload()
   expect order_rows(tab)[2..] == [
     "C1-C3 | CAP-1 | 1 reel of 250 | 240 | 10 | 0 | 250 | $0.10 | $25.00",
-    "C1-C3 | CAP-1 | Cut tape | 60 | 10 | 30 | 100 | $0.20 | $20.00",
+    "C1-C3 | CAP-1 | Cut tape | 60 | 10 | ($6.00) 30 | 100 | $0.20 | $20.00",
   ]
 }
 

@@ -1,4 +1,5 @@
 // The order as a supplier would read it, with a row for each purchase.
+import csv
 import fields
 import ./money { FineUsd, Usd }
 import ./purchase { Purchase }
@@ -50,4 +51,29 @@ pub fn quantity_words(bought: Purchase) -> Text {
     :reel => packaging_words(bought)
     :tape => "{bought.quantity.with_commas()} on cut tape"
   }
+}
+
+// A short line gets a row too, so that the file can't be taken for a whole order.
+pub fn to_csv(quoted: Quote) -> Text {
+  var file = csv.Writer.for_people(',')
+  file.write_row(["Reference", "Part number", "Packaging", "Quantity", "Unit price", "Amount"])
+  for row in rows(quoted) {
+    price = money.price_digits(row.unit_price)
+    file.write_row([
+      row.reference,
+      row.part_number,
+      row.packaging,
+      "{row.quantity}",
+      price,
+      row.amount.text(),
+    ])
+  }
+
+  for it in quoted.lines {
+    if it.is_short() {
+      file.write_row([it.line.reference, it.line.part.number, "NOT ENOUGH STOCK", "0", "", ""])
+    }
+  }
+
+  file.take_text()
 }

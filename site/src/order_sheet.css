@@ -1,6 +1,5 @@
 .order-total {
   text-align: end;
-  padding-inline: 0.75rem;
   color: var(--muted-foreground);
 }
 
@@ -9,3 +8,5 @@
   font-size: 1.35rem;
   color: var(--foreground);
 }
+
+small { color: var(--surplus-text); }

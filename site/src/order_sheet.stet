@@ -1,7 +1,9 @@
+import icons { Icon }
 import extra/data_table { column }
 import ./desk
 import ./money
 import ./order { OrderRow }
+import ./spreadsheets
 
 pub view OrderSheet() {
   live columns = [
@@ -30,6 +32,16 @@ pub view OrderSheet() {
   <section id="order" class="panel" aria-label="The order">
     <header>
       <h2>"Order for {desk.boards.with_noun("board", "boards")}"</h2>
+      <button
+        class="screen-only"
+        disabled={desk.lines.is_empty()}
+        on.click={spreadsheets.download_order()}
+      >
+        <Icon name={icons.download}/>"Download CSV"
+      </button>
+      <button class="screen-only" on.click={Window.print()}>
+        <Icon name={icons.printer}/>"Print"
+      </button>
     </header>
     if not @short.is_empty() {
       <p class="alert danger">
@@ -56,7 +68,10 @@ view OrderCell(row: OrderRow, field: Str) {
     "packaging" => "{row.packaging}"
     "placed" => "{row.placed.with_commas()}"
     "wasted" => "{row.wasted.with_commas()}"
-    "surplus" => "{row.surplus.with_commas()}"
+    "surplus" => {
+      if row.surplus > 0 { <small>"({money.dollars(row.surplus_value)})"</small> " " }
+      "{row.surplus.with_commas()}"
+    }
     "quantity" => <b>{row.quantity.with_commas()}</b>
     "unit_price" => "{money.unit_dollars(row.unit_price)}"
     else => "{money.dollars(row.amount)}"

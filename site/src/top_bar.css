@@ -17,3 +17,7 @@ h1 { font-size: 1.3rem; line-height: 1.15; }
 hgroup p { margin: 0; font-size: 0.85rem; color: #b5d6cf; }
 .tools { display: flex; flex-wrap: wrap; align-items: center; gap: 0.25rem; background: none; }
 input { width: clamp(9rem, 36vw, 14rem); background: #ffffff14; border-color: #ffffff70; font-weight: 600; }
+
+@media print {
+  .top-bar { display: none; }
+}

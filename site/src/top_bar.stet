@@ -45,6 +45,7 @@ view Tools() {
         "Open the sample board"
       </menus.MenuItem>
     </menus.Menu>
+    <a class="button ghost" href="#order"><Icon name={icons.receipt_text}/>"See the order"</a>
   </div>
 }
 
