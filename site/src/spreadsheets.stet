@@ -1,7 +1,14 @@
-// The files that the page offers to download.
+// The spreadsheets that go in and out of the page.
 import browser
+import uploads
+import widgets/dialog
+import ./board { Board }
 import ./desk
 import ./order
+import ./parts_file
+import ./sample
+
+pub fn download_parts(shown: Board) { download(shown.name, parts_file.write(shown.lines)) }
 
 pub fn download_order() {
   download("{desk.name} order for {desk.boards}", order.to_csv(desk.quoted))
@@ -9,3 +16,52 @@ pub fn download_order() {
 
 // Excel needs the byte order mark to read µ and Ω.
 fn download(name: Str, text: Str) { Files.download(File(["\u{feff}{text}"], "{name}.csv")) }
+
+pub view ImportDialog(on.open: Board, on.close) {
+  var problem: Text? = none
+
+  action open_file(files: List<File>) {
+    restart if running
+
+    file = files.first() else return
+    name = Files.name(file)
+    text = await Files.read_text(file) else {
+      @problem = "{name} isn't UTF-8 text. Save it from your spreadsheet as “CSV UTF-8”."
+      return
+    }
+
+    lines = parts_file.read(text) catch unreadable {
+      @problem = "{name} wasn't opened. {unreadable.message}"
+      return
+    }
+
+    await on.open(Board { name: name.cut_last('.').0, lines })
+  }
+
+  <dialog.Dialog aria-labelledby="import-title" on.close={on.close()}>
+    <div class="stack">
+      <h2 id="import-title">"Open a parts list"</h2>
+      <p>
+        "It's a CSV file with a row for each part. The role is " <code>"main"</code>
+        ", or for a substitute " <code>"approved"</code> " or " <code>"not approved"</code>
+        ", and prices look like " <code>"1=0.10; 100=0.04"</code> ". "
+        <button class="link" on.click={download_parts(sample.firefly_badge())}>
+          "Download an example"
+        </button>
+      </p>
+      <uploads.DropZone class="empty" on.files={open_file(value)}>
+        <p>"Drop a file here, or"</p>
+        <uploads.FileButton
+          class="primary"
+          accept=".csv"
+          multiple={false}
+          on.files={open_file(value)}
+        >
+          "Choose a file"
+        </uploads.FileButton>
+      </uploads.DropZone>
+      if @problem is some(message) { <p class="alert danger" role="alert">{message}</p> }
+      <button on.click={on.close()}>"Cancel"</button>
+    </div>
+  </dialog.Dialog>
+}

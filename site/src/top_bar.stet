@@ -7,6 +7,7 @@ import ./icon_button { IconButton }
 import ./package_art { Reel }
 import ./packages { Lot }
 import ./sample
+import ./spreadsheets
 
 pub view TopBar() {
   <header class="top-bar">
@@ -22,6 +23,8 @@ pub view TopBar() {
 }
 
 view Tools() {
+  var is_importing = false
+
   <div class="tools dark">
     <input aria-label="Board name" value={desk.name} on.change={desk.rename(value)}/>
     <IconButton
@@ -36,17 +39,36 @@ view Tools() {
       disabled={not desk.can_redo}
       on.click={desk.step_forward()}
     />
-    <menus.Menu class="ghost">
-      view label() { "Board" <Icon name={icons.chevron_down}/> }
-      <menus.MenuItem on.click={switch_to(Board { name: "Untitled board" })}>
-        "Start a blank board"
-      </menus.MenuItem>
-      <menus.MenuItem on.click={switch_to(sample.firefly_badge())}>
-        "Open the sample board"
-      </menus.MenuItem>
-    </menus.Menu>
+    <BoardMenu on.import_file={@is_importing = true}/>
     <a class="button ghost" href="#order"><Icon name={icons.receipt_text}/>"See the order"</a>
   </div>
+  if @is_importing {
+    <spreadsheets.ImportDialog
+      on.open={
+        switch_to(value)
+        @is_importing = false
+      }
+      on.close={@is_importing = false}
+    />
+  }
+}
+
+view BoardMenu(on.import_file) {
+  <menus.Menu class="ghost">
+    view label() { "Board" <Icon name={icons.chevron_down}/> }
+    <menus.MenuItem on.click={switch_to(Board { name: "Untitled board" })}>
+      "Start a blank board"
+    </menus.MenuItem>
+    <menus.MenuItem on.click={switch_to(sample.firefly_badge())}>
+      "Open the sample board"
+    </menus.MenuItem>
+    <menus.MenuItem on.click={on.import_file()}>"Open a parts list…"</menus.MenuItem>
+    <menus.MenuItem
+      on.click={spreadsheets.download_parts(Board { name: desk.name, lines: desk.lines })}
+    >
+      "Save the parts list"
+    </menus.MenuItem>
+  </menus.Menu>
 }
 
 fn switch_to(other: Board) {

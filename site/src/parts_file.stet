@@ -1,0 +1,130 @@
+// A board's lines as a spreadsheet, with a row for each part. A row whose role is "main" begins a
+// line, and a substitute's row gives the reference of the line above it that it's for.
+import csv
+import ./board { Line }
+import ./entry { BreakEntry, LineEntry, OfferEntry, PartEntry }
+
+const columns: List<Text> = [
+  "Reference", "Description", "Per board", "Waste per loading", "Part number", "Role",
+  "Tape multiple", "Tape stock", "Tape prices", "Reel size", "Reel stock", "Reel prices",
+]
+
+table Role   | words: Str {
+  main       | "main"
+  approved   | "approved"
+  unapproved | "not approved"
+}
+
+pub data Unreadable { message: Text }
+
+pub fn write(lines: [Line]) -> Text {
+  // Text columns are marked so that a spreadsheet won't turn a part number like 0402 into 402.
+  var file = csv.Writer.for_people(',', [:words, :words, :general, :general, :words])
+  file.write_row(columns)
+  for line in lines.map(LineEntry.of) {
+    for at, part in line.parts {
+      role: Role = if at == 0 { :main } else if part.is_approved { :approved } else { :unapproved }
+      shown = if at == 0 { line } else { LineEntry { reference: line.reference } }
+      start: List<Text> = [
+        shown.reference,
+        shown.description,
+        shown.per_board,
+        shown.waste,
+        part.number,
+        role.words,
+      ]
+      file.write_row(start + offer_cells(part.tape) + offer_cells(part.reel))
+    }
+  }
+
+  file.take_text()
+}
+
+fn offer_cells(terms: OfferEntry) -> List<Text> {
+  [terms.multiple, terms.stock, terms.breaks.map(it => "{it.from}={it.price}").join("; ")]
+}
+
+// A line as the file has it, with the row that each of its parts is on.
+type Gathered { typed: LineEntry, rows: List<Size> }
+
+// Reads every line, or else fails with the first thing that's wrong.
+pub fn read(text: Str) -> List<Line> {
+  gathered = gather(text) catch csv.ParseError(problem) { fail Unreadable { message: "{problem}" } }
+  if gathered.is_empty() { fail Unreadable { message: "It has no parts in it." } }
+
+  var lines = List<Line>()
+  for at, found in gathered {
+    line = found.typed.to_line(at + 1) catch mistake {
+      fail on_row(found.rows[mistake.part else 0], mistake.message)
+    }
+
+    lines.push(line)
+  }
+
+  lines
+}
+
+fn gather(text: Str) -> List<Gathered> {
+  var file = csv.named_reader(text, ','), gathered = List<Gathered>()
+  if columns.first_where(name => not file.names.has(name)) is some(missing) {
+    fail Unreadable { message: "It has no column called “{missing}”." }
+  }
+
+  while file.next() {
+    if not file.row.all(it => it.is_blank()) { add_row(edit gathered, file) }
+  }
+
+  gathered
+}
+
+fn add_row(edit gathered: List<Gathered>, file: csv.Reader) {
+  reference = cell(file, "Reference")
+  role = Role.all.first_where(it => cell(file, "Role").equals_no_case_ascii(it.words))
+    else fail on_row(file.row_number, "The role has to be main, approved or not approved.")
+
+  if role == :main {
+    typed = LineEntry {
+      reference,
+      description: cell(file, "Description"),
+      per_board: cell(file, "Per board"),
+      waste: cell(file, "Waste per loading"),
+    }
+
+    gathered.push(Gathered { typed, rows: [] })
+  }
+
+  at = gathered.find_last_where(it => it.typed.reference == reference)
+    else fail on_row(file.row_number, "No main part above it has the reference “{reference}”.")
+  gathered[at].rows.push(file.row_number)
+  gathered[at].typed.parts.push(PartEntry {
+    number: cell(file, "Part number"),
+    is_approved: role == :approved,
+    tape: offer_from(
+      cell(file, "Tape multiple"),
+      cell(file, "Tape stock"),
+      cell(file, "Tape prices"),
+    ),
+    reel: offer_from(cell(file, "Reel size"), cell(file, "Reel stock"), cell(file, "Reel prices")),
+  })
+}
+
+fn offer_from(multiple: Str, stock: Str, prices: Str) -> OfferEntry {
+  breaks = prices.split(';').list().map(pair => {
+    (from, price) = pair.cut('=')
+    BreakEntry { from, price: price else "" }
+  })
+
+  OfferEntry {
+    is_sold: [multiple, stock, prices].any(it => not it.is_empty()),
+    multiple,
+    stock,
+    breaks,
+  }
+}
+
+fn cell(file: csv.Reader, name: Str) -> Text {
+  written = csv.unescape_formula(file.get(name) else panic("the columns were checked"))
+  written.trim()
+}
+
+fn on_row(row: Size, message: Str) -> Unreadable { Unreadable { message: "Row {row}: {message}" } }
