@@ -45,10 +45,15 @@ main {
 section > header { display: flex; flex-wrap: wrap; align-items: center; gap: 0.5rem 1rem; margin: 0; }
 section > header > :first-child { margin-inline-end: auto; }
 h2 { margin: 0; font-size: 1.1rem; }
+.small-print { font-size: 0.82rem; color: var(--muted-foreground); }
 .part-number { font-family: ui-monospace, "DejaVu Sans Mono", monospace; font-size: 0.92em; }
 
 .bench { display: grid; grid-template-columns: minmax(0, 1fr); align-items: start; gap: 1.25rem; }
 .parts { display: grid; grid-template-columns: minmax(0, 1fr); gap: 0.6rem; outline: none; }
+
+@media (width < 36rem) {
+  .parts > header .legend { order: 1; flex-basis: 100%; }
+}
 
 @media screen and (width >= 62rem) {
   .bench { grid-template-columns: minmax(0, 9fr) minmax(0, 11fr); }

@@ -52,6 +52,12 @@ view Page() {
         <Parts/>
       </div>
       <OrderSheet/>
+      <p class="small-print">
+        "Each reel and each strip counts as one loading. Surplus is valued at the price paid. Shipping and tax aren't included. "
+        <span class="screen-only">
+          "Your board is saved in this browser only, and the sample's prices are made up."
+        </span>
+      </p>
     </main>
     <dialog.ConfirmDialog/>
     <toasts.ToastList/>

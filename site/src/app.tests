@@ -1,5 +1,5 @@
-import test_tabs { css, open_tab }
-import ./board { Board }
+import test_tabs { becomes_true, css, open_tab }
+import ./board { Board, Part }
 import ./fixtures { line_of, own_part }
 import ./page_fixtures { build, open_board, order_rows, totals }
 
@@ -30,6 +30,21 @@ test "the size can be typed, picked or slid to, and is kept after a reload" {
   tab.type("Build size", "6")
   tab.reload()
   expect tab.value("Boards to build") == "7"
+}
+
+test "a typed size counts at once, so that the next click lands where it was aimed" {
+  tab = open_board(100)
+  tab.type("Boards to build", "1,200")
+  expect tab.is_visible("Order for 1,200 boards")
+  tab.click("10")
+  expect tab.value("Boards to build") == "10"
+}
+
+test "a size that's spoiled partway through goes back to what it was" {
+  tab = open_board(500)
+  tab.type("Boards to build", "2")
+  tab.type("Boards to build", "2.5")
+  expect tab.is_visible("Order for 500 boards")
 }
 
 test "a size that makes no sense leaves the quote alone" {
@@ -75,4 +90,28 @@ test "a printout has the board's name, the chart and the order, and no controls"
   expect tab.is_visible("Test board: parts for 500 boards") and tab.is_visible(css(".chart"))
   expect order_rows(tab).size == 3
   expect not tab.is_visible("Add a line") and not tab.is_visible("Print")
+}
+
+test "the page and its dialogs fit a phone" {
+  tab = open_tab("/")
+  tab.resize(360, 740)
+  expect not tab.overflows_horizontally(css("html"))
+  tab.click(each("Edit U2", "Compare ways to buy U2"))
+  expect not tab.overflows_horizontally(css("dialog[open]"))
+}
+
+test "clicking and typing at random never breaks the page" {
+  set_time_limit(120s)
+  tab = open_board(500)
+  simulate(only: [], () => tab.run_random_steps(40))
+}
+
+test "a board of 150 lines is quoted and charted" {
+  set_time_limit(120s)
+  lines = List.filled_by(150, at => line_of(Part { ..own_part(), number: "P{at}" }, id: at + 1))
+  tab = open_board(2000, Board { name: "Large", lines })
+  expect totals(tab) == ["$6,600.00", "$3.30", "$240.00", "$240.00"]
+  tab.click("100")
+  expect totals(tab)[0] == "$720.00"
+  expect becomes_true(10s, () => tab.count(css(".chart:not(.stale) polyline")) == 1)
 }

@@ -13,6 +13,7 @@ label input {
   padding-block: 0.15rem;
 }
 
+input:invalid { color: var(--wasted-text); }
 input[type="range"] { flex: 1 0 100%; max-width: none; }
 
 .totals {

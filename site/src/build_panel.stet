@@ -19,10 +19,7 @@ pub view BuildSize() {
   }
 
   <div class="build-size">
-    <label>
-      "Boards to build"
-      <input inputmode="numeric" value={desk.boards} on.change={desk.set_boards(value)}/>
-    </label>
+    <SizeField/>
     <div class="segmented" role="group" aria-label="Common build sizes">
       for size in presets {
         <button aria-pressed={size == desk.boards} on.click={desk.set_boards(size)}>
@@ -41,6 +38,23 @@ pub view BuildSize() {
       on.blur={@held_top = none}
     />
   </div>
+}
+
+// The quote follows each key. If it waited for the focus to leave, the page would change under the
+// click that took the focus, and that click could miss.
+view SizeField() {
+  var typed: Boards = desk.boards
+
+  task follow_other_controls {
+    restart on desk.boards
+
+    @typed = desk.boards
+  }
+
+  <label>
+    "Boards to build"
+    <input inputmode="numeric" value={edit @typed} on.input={desk.set_boards(@typed)}/>
+  </label>
 }
 
 pub view Totals() {

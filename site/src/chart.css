@@ -1,6 +1,6 @@
 small, .readout { font-size: 0.82rem; font-weight: 400; color: var(--muted-foreground); }
 .readout b { color: var(--foreground); }
-h3 { margin: 0.6rem 0 0.35rem; font-size: 0.88rem; }
+h3 { position: relative; z-index: 1; width: fit-content; background: var(--card); margin: 0.6rem 0 0.35rem; font-size: 0.88rem; }
 
 /* The labels are HTML, and the shapes stretch under them, so text is one size at any width. */
 .plots { position: relative; margin: 0.6rem 1.1rem 1.3rem 2.6rem; cursor: crosshair; user-select: none; }

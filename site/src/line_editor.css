@@ -1,4 +1,12 @@
-.editor { width: 48rem; max-width: calc(100vw - 1rem); margin-top: min(5vh, 3rem); padding-bottom: 0; }
+.editor {
+  width: 48rem;
+  max-width: calc(100vw - 1rem);
+  max-height: 94dvh;
+  margin-top: 3dvh;
+  padding-bottom: 0;
+  scroll-padding-bottom: 8rem;
+}
+
 form { display: grid; grid-template-columns: minmax(0, 1fr); gap: 0.9rem; max-width: none; }
 .line-fields { display: grid; grid-template-columns: 1fr 1.8fr 1fr 1fr; gap: 0.4rem 0.75rem; }
 .line-fields input { width: 100%; min-width: 0; }

@@ -10,3 +10,7 @@
 }
 
 small { color: var(--surplus-text); }
+
+@media (width < 36rem) {
+  h2 { flex-basis: 100%; }
+}

@@ -10,8 +10,8 @@ pub view OrderSheet() {
     column("reference", "Line"),
     column("part_number", "Part"),
     column("packaging", "Packaging"),
-    column("placed", "Placed"),
-    column("wasted", "Waste"),
+    column("placed", "Placed", cell_class: "wide-only"),
+    column("wasted", "Waste", cell_class: "wide-only"),
     column("surplus", "Surplus"),
     column("quantity", "Order"),
     column("unit_price", "Each"),
@@ -27,7 +27,7 @@ pub view OrderSheet() {
     @query,
     on.query: @query = value,
   )
-  live short = desk.quoted.lines.filter(it => it.is_short()).map(it => it.line.reference)
+  live short = desk.quoted.short_references()
 
   <section id="order" class="panel" aria-label="The order">
     <header>

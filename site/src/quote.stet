@@ -27,10 +27,13 @@ pub fn LineQuote.cost(self) -> Usd? {
 
 pub data Quote { boards: Boards, lines: List<LineQuote> }
 
-pub fn Quote.short_count(self) -> Size { @lines.count(it => it.is_short()) }
-pub fn Quote.is_complete(self) -> Bool { @short_count() == 0 }
+pub fn Quote.is_complete(self) -> Bool { not @lines.any(it => it.is_short()) }
 pub fn Quote.spend(self) -> Spend { purchase.sum_of(@lines.map(it => it.spend())) }
 pub fn Quote.total(self) -> Usd { @spend().total() }
+
+pub fn Quote.short_references(self) -> List<Text> {
+  @lines.filter(it => it.is_short()).map(it => it.line.reference)
+}
 
 spec fn covers(quoted: LineQuote, line: Line, boards: Boards) -> Bool {
   placed = quoted.purchases.sum(bought => Int(bought.placed))

@@ -44,7 +44,7 @@ test "two lines can't both have the last of a part" {
 
 test "a board with no lines costs nothing, and a part with no offers is short" {
   expect quote_build([], 5).total() == 0
-  expect quote_build([line_of(Part { number: "OWN" })], 1).short_count() == 1
+  expect quote_build([line_of(Part { number: "OWN" })], 1).short_references() == ["R1"]
 }
 
 test "the largest numbers that can be entered don't overflow" {

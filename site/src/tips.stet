@@ -17,7 +17,7 @@ view Shortage() {
 
   <p class="note bad" role="status">
     <Icon name={icons.triangle_alert}/>
-    <span>"{desk.quoted.short_count().with_noun("line is", "lines are")} short of stock."</span>
+    <span>"Short of stock: {desk.quoted.short_references().join("; ")}"</span>
     if not tracer.is_busy and @largest is some(sample) { <BuildButton boards={sample.boards}/> }
   </p>
 }

@@ -21,7 +21,7 @@ test "a slightly larger build is offered when it's cheaper by the board" {
 
 test "a short build offers the largest that the stock allows" {
   tab = open_board(5000)
-  expect tab.texts(css(".tips span")) == ["1 line is short of stock."]
+  expect tab.texts(css(".tips span")) == ["Short of stock: U1"]
   tab.click("Build 2,998")
   expect totals(tab)[0] == "$2,590.08"
 }

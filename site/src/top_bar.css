@@ -21,3 +21,8 @@ input { width: clamp(9rem, 36vw, 14rem); background: #ffffff14; border-color: #f
 @media print {
   .top-bar { display: none; }
 }
+
+@media (width < 36rem) {
+  .tools { flex: 1 1 100%; flex-wrap: nowrap; gap: 0; }
+  input { flex: 1; width: 0; min-width: 0; }
+}

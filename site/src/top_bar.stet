@@ -40,7 +40,9 @@ view Tools() {
       on.click={desk.step_forward()}
     />
     <BoardMenu on.import_file={@is_importing = true}/>
-    <a class="button ghost" href="#order"><Icon name={icons.receipt_text}/>"See the order"</a>
+    <a class="button ghost" href="#order" aria-label="See the order">
+      <Icon name={icons.receipt_text}/><span class="wide-only">"See the order"</span>
+    </a>
   </div>
   if @is_importing {
     <spreadsheets.ImportDialog
