@@ -1,5 +1,5 @@
-import ./board { Part, max_boards, max_per_board }
-import ./fixtures { line_of, offer_of, own_part, penny_substitute, tape_offer }
+import ./board { Part, Substitute, max_boards, max_per_board }
+import ./fixtures { OfferSeed, line_of, offer_of, own_part, penny_substitute, tape_offer }
 import ./offer { max_pieces }
 
 fn rows(quoted: Quote) -> List<Text> {
@@ -53,4 +53,37 @@ test "the largest numbers that can be entered don't overflow" {
   line = Line { ..line_of(part), per_board: max_per_board, waste: 0 }
   expect quote_build([line], 20_000).total() == 2_000_000_000_000
   expect not quote_build([line], max_boards).is_complete()
+}
+
+// This reads the order as a supplier and an assembler would, from its quantities alone.
+test "no order oversells a part, or starves a machine" (
+  seeds: [OfferSeed; 3],
+  drawn: u8,
+  lost: u8,
+) {
+  (boards, waste) = (1 + Int(drawn) % 30, Int(lost) % 4)
+  own = Part { number: "OWN", reel: seeds[0].offer(12), tape: seeds[1].offer(3) }
+  other = Part { number: "ALT", tape: seeds[2].offer(3) }
+  lines = List.filled_by(3, at => {
+    Line { ..line_of(own, [Substitute { part: other, is_approved: at != 1 }], id: at), waste }
+  })
+
+  var sold: Taken = Map()
+  for at, quoted in quote_build(lines, boards).lines {
+    var placeable = 0
+    for bought in quoted.purchases {
+      (number, packaging) = supply.item_of(bought.source)
+      expect number == "OWN" or at != 1
+
+      part = if number == "OWN" { own } else { other }
+      stated = part.offer_in(packaging) else panic("that isn't on offer")
+      sold.get_or_insert((number, packaging), 0) += bought.quantity
+      expect supply.gone((number, packaging), sold) <= stated.stock
+
+      loadings = if packaging == :reel { Int(bought.quantity) / stated.multiple } else { 1 }
+      placeable += bought.quantity - loadings * waste
+    }
+
+    expect quoted.is_short() or placeable >= boards
+  }
 }
