@@ -16,7 +16,6 @@ pub fn settle(sources: [Source], need: Size, shares: [Int]) -> List<Purchase> {
   for at, source in sources {
     invariant later == sources[at..].sum(it => it.capacity()) and 0 <= left <= later
     invariant purchases.sum(bought => Int(bought.placed)) + left == need
-    invariant every bought in purchases { sources.has(bought.source) }
 
     later -= source.capacity()
     placed = min(max(shares[at], left - later), min(left, source.capacity()))

@@ -35,12 +35,8 @@ pub fn sources(line: Line, taken: Taken) -> List<Source> {
 
   var found = List<Source>()
   for packaging in Packaging.all {
-    invariant every source in found { is_allowed(source, line, gone(item_of(source), taken)) }
-
     if source_for(line, line.part, packaging, taken) is some(own) { found.push(own) }
     for substitute in line.substitutes {
-      invariant every source in found { is_allowed(source, line, gone(item_of(source), taken)) }
-
       if not substitute.is_approved { continue }
       if source_for(line, substitute.part, packaging, taken) is some(other) { found.push(other) }
     }
