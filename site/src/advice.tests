@@ -36,3 +36,9 @@ test "a better size is a little larger, and clearly cheaper by the board" {
   expect better_size([now, slightly, distant], now) is none
   expect better_size([now, slightly, clearly, distant], now)?.boards == 125
 }
+
+test "a substitute isn't suggested once an earlier line has taken its stock" {
+  first = line_of(own_part(), [penny_substitute(true, stock: 30)])
+  second = line_of(own_part(), [penny_substitute(false, stock: 30)], id: 2)
+  expect reviews(quote.quote_build([first, second], 10))[1].worth_approving.is_empty()
+}

@@ -52,6 +52,12 @@ pub fn repeated_number(part: Part, substitutes: [Substitute]) -> PartNumber? {
 }
 
 pub fn Line.approve(edit self, number: Str) {
+  // Approving one substitute never approves another.
+  claim @substitutes.size == (old @substitutes).size
+  claim every at, was in old @substitutes {
+    if was.part.number == number { @substitutes[at].is_approved } else { @substitutes[at] == was }
+  }
+
   @substitutes = @substitutes.map(it => Substitute {
     ..it,
     is_approved: it.is_approved or it.part.number == number,

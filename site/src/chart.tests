@@ -54,3 +54,11 @@ test "pointing reads off a size, and clicking builds it" {
   tab.click(css(".plots"))
   expect tab.value("Boards to build") == "100"
 }
+
+test "the dots and the dashed line mark the build" {
+  tab = open_board(500)
+  expect spot_for(500.0, 0.896) == "67.47,87.04"
+  expect tab.attribute(css(".plots .cursor"), "style")?.contains("left: 67.47") == true
+  expect tab.attribute(css(".costs .dot"), "style")?.contains("bottom: 12.96") == true
+  expect tab.attribute(css(".surpluses .dot"), "style")?.contains("bottom: 16.26") == true
+}

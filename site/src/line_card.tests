@@ -63,3 +63,7 @@ test "a cheaper substitute is pointed out, and is bought only once it's approved
     == "R1 | ALT substitute | Cut tape | 2,000 | 20 | 0 | 2,020 | $0.01 | $20.20"
   expect tab.count(css(".line .idea")) == 0
 }
+
+test "reels that end up alike are drawn once, with their count" {
+  expect open_board(500).texts(css(".lot .count")) == ["×2"]
+}
