@@ -9,8 +9,15 @@ pub type UnitPrice = FineUsd where 0 < it <= 10_000, "must be above 0, and at mo
 
 const fine_units_per_cent = 1000
 
-// What `count` pieces come to, to the nearest cent. Half a cent rounds up.
+// Whether an amount is the nearest cent to one in thousandths of a cent. Half a cent rounds up.
+pub spec fn is_to_the_cent(amount: Usd, exact: Int) -> Bool {
+  -500 < amount.units * 1000 - exact <= 500
+}
+
+// What `count` pieces come to.
 pub fn extend(price: UnitPrice, count: Size) -> Usd {
+  claim is_to_the_cent(result, price.units * count)
+
   Usd.units((price.units * count + fine_units_per_cent / 2) / fine_units_per_cent)
 }
 

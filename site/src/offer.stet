@@ -34,6 +34,12 @@ pub fn Offer.sells(self, quantity: Int) -> Bool {
   @breaks[0].from <= quantity <= @stock and quantity % @multiple == 0
 }
 
+// Whether a break is the last one that a quantity reaches. This goes by the breaks' quantities, and
+// not by their places in the list as the code does.
+pub spec fn Offer.is_last_reached(self, step: PriceBreak, quantity: Int) -> Bool {
+  step.from <= quantity and every other in @breaks { not (step.from < other.from <= quantity) }
+}
+
 // The position of the last break that a quantity reaches, or 0 if it's under the minimum order.
 fn Offer.tier(self, quantity: Int) -> Size {
   claim result < @breaks.size and (result == 0 or @breaks[result].from <= quantity)
@@ -42,10 +48,26 @@ fn Offer.tier(self, quantity: Int) -> Size {
   @breaks.find_last_where(step => step.from <= quantity) else 0
 }
 
-pub fn Offer.unit_price(self, quantity: Int) -> UnitPrice { @breaks[@tier(quantity)].price }
+pub fn Offer.unit_price(self, quantity: Int) -> UnitPrice {
+  claim every step in @breaks {
+    if @is_last_reached(step, quantity) { result == step.price }
+  }
+
+  claim if quantity >= @breaks[0].from {
+    any step in @breaks { @is_last_reached(step, quantity) }
+  }
+
+  @breaks[@tier(quantity)].price
+}
 
 // The exact cost, in the units of a UnitPrice.
-pub fn Offer.cost(self, quantity: Pieces) -> Int { quantity * @unit_price(quantity).units }
+pub fn Offer.cost(self, quantity: Pieces) -> Int {
+  claim every step in @breaks {
+    if @is_last_reached(step, quantity) { result == quantity * step.price.units }
+  }
+
+  quantity * @unit_price(quantity).units
+}
 
 // The least that can be ordered to get `wanted` pieces, or none if there isn't the stock.
 pub fn Offer.smallest(self, wanted: Int) -> Quantity? {

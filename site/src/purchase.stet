@@ -37,8 +37,24 @@ pub fn Purchase.new(source: Source, placed: Quantity) -> Purchase {
 
 pub fn Purchase.wasted(self) -> Pieces { @loadings * @source.waste }
 pub fn Purchase.surplus(self) -> Pieces { @quantity - @placed - @wasted() }
-pub fn Purchase.unit_price(self) -> UnitPrice { @source.offer.unit_price(@quantity) }
-pub fn Purchase.amount(self) -> Usd { money.extend(@unit_price(), @quantity) }
+
+pub fn Purchase.unit_price(self) -> UnitPrice {
+  // A row pays the price of the last break that it reaches.
+  claim any step in @source.offer.breaks {
+    @source.offer.is_last_reached(step, @quantity) and result == step.price
+  }
+
+  @source.offer.unit_price(@quantity)
+}
+
+pub fn Purchase.amount(self) -> Usd {
+  claim money.is_to_the_cent(result, @quantity * @unit_price().units)
+
+  // So the cost by which quantities are compared is the one that's charged.
+  claim money.is_to_the_cent(result, @source.offer.cost(@quantity))
+
+  money.extend(@unit_price(), @quantity)
+}
 
 // How many reels or strips arrive.
 pub fn Purchase.packages(self) -> Pieces {
@@ -63,6 +79,14 @@ pub fn sum_of(spends: [Spend]) -> Spend {
 pub fn Purchase.spend(self) -> Spend {
   claim result.total() == @amount()
   claim result.placed >= 0 and result.wasted >= 0 and result.surplus >= 0
+
+  // The surplus is what's neither placed nor lost in loading.
+  spec left_over = @quantity - @placed - @loadings * @source.waste
+  claim money.is_to_the_cent(result.surplus, left_over * @unit_price().units)
+  claim money.is_to_the_cent(
+    result.wasted + result.surplus,
+    (@quantity - @placed) * @unit_price().units,
+  )
 
   surplus = money.extend(@unit_price(), @surplus())
   unplaced = money.extend(@unit_price(), @quantity - @placed)

@@ -1,4 +1,4 @@
-import ./fixtures { reel_offer, source_of, tape_offer }
+import ./fixtures { offer_of, reel_offer, source_of, tape_offer }
 
 test "a strip is loaded once, however long it is" {
   bought = Purchase(source_of(:tape, tape_offer(), waste: 20), 2500)
@@ -30,4 +30,10 @@ test "capacity leaves out the waste, and any stock that's less than a reel" {
 test "a package that the loading would use up supplies nothing" {
   expect source_of(:reel, reel_offer(), waste: 1000).capacity() == 0
   expect source_of(:tape, tape_offer(stock: 15), waste: 20).capacity() == 0
+}
+
+test "every piece of a row pays its break's price, and the row is rounded once" {
+  strip = source_of(:tape, offer_of(1, 9000, [(1, 0.0049), (1000, 0.00487), (5000, 0.0048)]))
+  expect [1, 50, 990, 1000, 1500, 5000].map(placed => Purchase(strip, placed).amount())
+    == [0.00, 0.25, 4.85, 4.87, 7.31, 24.00]
 }
