@@ -92,14 +92,16 @@ pub fn Offer.largest(self) -> Quantity? {
   if quantity >= @breaks[0].from { quantity } else { none }
 }
 
-// The cheapest order that has at least `wanted` pieces. Of two that cost the same, it's the
-// smaller.
+// The cheaper of two orders is preferred. Of two that cost the same, it's the smaller.
+pub spec fn Offer.is_preferred(self, chosen: Quantity, other: Quantity) -> Bool {
+  if other < chosen { @cost(chosen) < @cost(other) } else { @cost(chosen) <= @cost(other) }
+}
+
+// The cheapest order that has at least `wanted` pieces.
 pub fn Offer.cheapest(self, wanted: Int) -> Quantity? {
   claim if result is some(chosen) { chosen >= wanted and @sells(chosen) }
   claim every other: Quantity {
-    if other >= wanted and @sells(other) {
-      result is some(chosen) and @cost(chosen) <= @cost(other)
-    }
+    if other >= wanted and @sells(other) { result is some(chosen) and @is_preferred(chosen, other) }
   }
 
   // Between two breaks the cost only rises, so the first quantity at each is the one to try.
@@ -107,12 +109,15 @@ pub fn Offer.cheapest(self, wanted: Int) -> Quantity? {
   for at, step in @breaks {
     invariant best >= wanted and @sells(best)
     invariant every other: Quantity {
-      if other >= wanted and @sells(other) and @tier(other) < at { @cost(best) <= @cost(other) }
+      if other >= wanted and @sells(other) {
+        if @tier(other) < at { @is_preferred(best, other) } else { best <= other }
+      }
     }
 
+    prove every later in at..@breaks.size { step.from <= @breaks[later].from }
     candidate = @smallest(max(wanted, step.from)) else continue
     prove every other: Quantity {
-      if other >= candidate and @tier(other) == at { @cost(candidate) <= @cost(other) }
+      if other >= candidate and @tier(other) == at { @is_preferred(candidate, other) }
     }
 
     if @cost(candidate) < @cost(best) { best = candidate }

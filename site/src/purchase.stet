@@ -19,10 +19,22 @@ pub type Purchase {
   claim if @source.packaging == :reel {
     @placed + @loadings * @source.waste <= @loadings * @source.offer.multiple
   }
+  // None is counted that isn't needed. A strip is loaded once, and one reel fewer wouldn't do.
+  claim match @source.packaging {
+    :tape => @loadings == 1
+    :reel => (@loadings - 1) * (@source.offer.multiple - @source.waste) < @placed
+  }
   // No other quantity that's enough would cost less, whether it's larger or smaller.
   claim every other: Quantity {
     if other >= @placed + @loadings * @source.waste and @source.offer.sells(other) {
       @source.offer.cost(@quantity) <= @source.offer.cost(other)
+    }
+  }
+  // The buyer never overpays, and never gets extra pieces unless that saves money. This holds
+  // whatever `loadings` says, since it judges the other quantity by its own packages.
+  claim every other: Quantity {
+    if @source.yields(other) >= @placed and @source.offer.sells(other) {
+      @source.offer.is_preferred(@quantity, other)
     }
   }
 

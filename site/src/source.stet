@@ -1,6 +1,6 @@
 // An offer as one line of the board sees it, which is with that line's loading waste taken off.
 // Each reel is one loading of the machine, and so is a strip of cut tape, however long it is.
-import ./offer { Offer, Packaging, Pieces }
+import ./offer { Offer, Packaging, Pieces, Quantity }
 
 pub data Source {
   part_number: Text,
@@ -10,8 +10,25 @@ pub data Source {
   waste: Pieces,
 }
 
+// What's left of an order once every one of its packages has been loaded.
+pub spec fn after_waste(
+  quantity: Int,
+  packaging: Packaging,
+  multiple: Quantity,
+  waste: Pieces,
+) -> Int {
+  packages = if packaging == :reel { quantity / multiple } else { 1 }
+  max(0, quantity - packages * waste)
+}
+
+pub spec fn Source.yields(self, quantity: Int) -> Int {
+  after_waste(quantity, @packaging, @offer.multiple, @waste)
+}
+
 // How many pieces of an order can end up on boards.
 pub fn Source.usable(self, quantity: Pieces) -> Pieces {
+  claim if quantity % @offer.multiple == 0 { result == @yields(quantity) }
+
   match @packaging {
     :reel => quantity / @offer.multiple * @usable_per_reel()
     :tape => max(0, quantity - @waste)
