@@ -56,6 +56,8 @@ These are **only tested**:
 - **Lines that name the same part share its stock,** in the order that they're listed. Each buys
   what's cheapest for itself and keeps its surplus, which can leave a later line short. To pool a
   part, put it on one line. Part numbers are kept in capitals.
+- **Where lines state different stock for a part, the lowest figure holds** for all of them, even
+  if it's on a substitute that isn't approved. Each line keeps its own prices and multiples.
 - **A break's price applies to the whole row,** and the first break is the minimum order. Reels and
   tape don't count toward each other's breaks.
 - **Prices are in dollars,** to five places, with no shipping or tax. Mixes are compared exactly, and
@@ -67,7 +69,7 @@ These are **only tested**:
 ## The code
 
 It's all in site/src. The rules have no vars or views, and build on each other in this order:
-`offer`, `source`, `purchase`, `supply`, `search`, `plan` and `quote`. The search only suggests how
+`offer`, `source`, `purchase`, `stock`, `supply`, `search`, `plan` and `quote`. The search only suggests how
 to share out a line, and `plan` turns any suggestion into an order that keeps the rules. `desk` and
 `tracer` hold the state, and the views start at `app`.
 

@@ -4,7 +4,6 @@ import ./curve { Priced, Sample }
 import ./money { Usd }
 import ./offer { Packaging }
 import ./quote { LineQuote, Quote }
-import ./supply { Taken }
 
 // A line's quote, beside the other ways to buy it.
 pub data Review { quoted: LineQuote, tape_only: LineQuote, worth_approving: List<Approval> }
@@ -13,18 +12,18 @@ pub data Review { quoted: LineQuote, tape_only: LineQuote, worth_approving: List
 pub data Approval { key number: Text, saving: Usd? }
 
 pub fn reviews(whole: Quote) -> List<Review> {
-  var found = List<Review>(), taken: Taken = Map()
+  var found = List<Review>(), shelf = whole.opening_stock()
   for quoted in whole.lines {
-    tape_only = quote.quote_line(only_in(:tape, quoted.line), whole.boards, taken)
+    tape_only = quote.quote_line(only_in(:tape, quoted.line), whole.boards, shelf)
     worth_approving = quoted.line.substitutes.filter_map(substitute => {
       if substitute.is_approved { return none }
       var line = quoted.line
       line.approve(substitute.part.number)
-      approval(substitute.part.number, quoted, quote.quote_line(line, whole.boards, taken))
+      approval(substitute.part.number, quoted, quote.quote_line(line, whole.boards, shelf))
     })
 
     found.push(Review { quoted, tape_only, worth_approving })
-    quote.take_stock(edit taken, quoted.purchases)
+    quote.take_stock(edit shelf, quoted.purchases)
   }
 
   found

@@ -3,7 +3,7 @@ import ./advice
 import ./board { Boards, Line, max_boards }
 import ./money { Usd }
 import ./quote { LineQuote, Quote }
-import ./supply { Taken }
+import ./stock { Stock }
 
 pub table Way | label: Str {
   mix         | "Best mix"
@@ -21,15 +21,15 @@ pub fn top_for(boards: Boards) -> Boards { (Int(boards) * 4).clamp(20, max_board
 
 // At every size, the line has the stock that earlier lines leave it in this build.
 pub fn compare(whole: Quote, position: Size) -> List<Outcome> {
-  var taken: Taken = Map()
-  for earlier in whole.lines[..position] { quote.take_stock(edit taken, earlier.purchases) }
+  var shelf = whole.opening_stock()
+  for earlier in whole.lines[..position] { quote.take_stock(edit shelf, earlier.purchases) }
 
   Way.all.map(way => {
     line = restricted(whole.lines[position].line, way)
     Outcome {
       way,
-      quoted: quote.quote_line(line, whole.boards, taken),
-      costs: costs_up_to(top_for(whole.boards), line, taken),
+      quoted: quote.quote_line(line, whole.boards, shelf),
+      costs: costs_up_to(top_for(whole.boards), line, shelf),
     }
   })
 }
@@ -42,12 +42,12 @@ fn restricted(line: Line, way: Way) -> Line {
   }
 }
 
-fn costs_up_to(top: Boards, line: Line, taken: Taken) -> List<(Boards, Usd)> {
+fn costs_up_to(top: Boards, line: Line, shelf: Stock) -> List<(Boards, Usd)> {
   count = min(top, most_sizes)
   var costs = List<(Boards, Usd)>()
   for step in 1..=count {
     boards: Boards = top * step / count
-    cost = quote.quote_line(line, boards, taken).cost() else break
+    cost = quote.quote_line(line, boards, shelf).cost() else break
     costs.push((boards, cost))
   }
 

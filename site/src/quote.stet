@@ -4,7 +4,8 @@ import ./money { Usd }
 import ./plan
 import ./purchase { Purchase, Spend }
 import ./search
-import ./supply { Item, Taken }
+import ./stock { Item, Stock }
+import ./supply
 
 // `available` is the most pieces that the line's approved stock could put on boards. A line that
 // needs more than that is short, and buys nothing.
@@ -31,6 +32,9 @@ pub fn Quote.is_complete(self) -> Bool { not @lines.any(it => it.is_short()) }
 pub fn Quote.spend(self) -> Spend { purchase.sum_of(@lines.map(it => it.spend())) }
 pub fn Quote.total(self) -> Usd { @spend().total() }
 
+// The stock before any line has bought from it.
+pub fn Quote.opening_stock(self) -> Stock { Stock.stated_on(@lines.map(it => it.line)) }
+
 pub fn Quote.short_references(self) -> List<Text> {
   @lines.filter(it => it.is_short()).map(it => it.line.reference)
 }
@@ -53,9 +57,10 @@ spec fn ordered(item: Item, lines: [LineQuote]) -> Int {
 }
 
 // Whether a line buys only what it's allowed to, from the stock that `earlier` lines have left.
-spec fn keeps_to_supply(quoted: LineQuote, earlier: [LineQuote]) -> Bool {
+spec fn keeps_to_supply(quoted: LineQuote, opening: Stock, earlier: [LineQuote]) -> Bool {
   every bought in quoted.purchases {
-    supply.is_allowed(bought.source, quoted.line, ordered(supply.item_of(bought.source), earlier))
+    item = supply.item_of(bought.source)
+    supply.is_allowed(bought.source, quoted.line, opening.left(item) - ordered(item, earlier))
   }
 }
 
@@ -63,30 +68,36 @@ spec fn keeps_to_supply(quoted: LineQuote, earlier: [LineQuote]) -> Bool {
 pub fn quote_build(lines: [Line], boards: Boards) -> Quote {
   claim result.boards == boards and result.lines.size == lines.size
   claim every at, quoted in result.lines { covers(quoted, lines[at], boards) }
-  claim every at, quoted in result.lines { keeps_to_supply(quoted, result.lines[..at]) }
+  claim every at, quoted in result.lines {
+    keeps_to_supply(quoted, Stock.stated_on(lines), result.lines[..at])
+  }
 
-  var quotes = List<LineQuote>(), taken: Taken = Map()
+  var quotes = List<LineQuote>(), shelf = Stock.stated_on(lines)
+  spec opening = shelf
   for done, line in lines {
     invariant quotes.size == done
-    invariant every item: Item { supply.gone(item, taken) == ordered(item, quotes) }
-    invariant every at, it in quotes { covers(it, lines[at], boards) }
-    invariant every at, it in quotes { keeps_to_supply(it, quotes[..at]) }
+    invariant every item: Item {
+      shelf.left(item) == opening.left(item) - ordered(item, quotes)
+    }
 
-    quoted = quote_line(line, boards, taken)
-    take_stock(edit taken, quoted.purchases)
+    invariant every at, it in quotes { covers(it, lines[at], boards) }
+    invariant every at, it in quotes { keeps_to_supply(it, opening, quotes[..at]) }
+
+    quoted = quote_line(line, boards, shelf)
+    take_stock(edit shelf, quoted.purchases)
     quotes.push(quoted)
   }
 
   Quote { boards, lines: quotes }
 }
 
-pub fn quote_line(line: Line, boards: Boards, taken: Taken) -> LineQuote {
+pub fn quote_line(line: Line, boards: Boards, shelf: Stock) -> LineQuote {
   claim covers(result, line, boards)
   claim every bought in result.purchases {
-    supply.is_allowed(bought.source, line, supply.gone(supply.item_of(bought.source), taken))
+    supply.is_allowed(bought.source, line, shelf.left(supply.item_of(bought.source)))
   }
 
-  sources = supply.sources(line, taken)
+  sources = supply.sources(line, shelf)
   need: Size = line.per_board * boards
   available = plan.capacity(sources)
   if available < need { return LineQuote { line, need, available } }
@@ -96,16 +107,16 @@ pub fn quote_line(line: Line, boards: Boards, taken: Taken) -> LineQuote {
   LineQuote { line, need, available, purchases, is_cheapest: found.is_cheapest }
 }
 
-pub fn take_stock(edit taken: Taken, purchases: [Purchase]) {
+pub fn take_stock(edit shelf: Stock, purchases: [Purchase]) {
   claim every item: Item {
-    supply.gone(item, taken) == supply.gone(item, old taken) + pieces_of(item, purchases)
+    shelf.left(item) == (old shelf).left(item) - pieces_of(item, purchases)
   }
 
   for at, bought in purchases {
     invariant every item: Item {
-      supply.gone(item, taken) == supply.gone(item, old taken) + pieces_of(item, purchases[..at])
+      shelf.left(item) == (old shelf).left(item) - pieces_of(item, purchases[..at])
     }
 
-    taken.get_or_insert(supply.item_of(bought.source), 0) += bought.quantity
+    shelf.remove(supply.item_of(bought.source), bought.quantity)
   }
 }

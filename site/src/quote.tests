@@ -1,6 +1,6 @@
 import ./board { Part, Substitute, max_boards, max_per_board }
 import ./fixtures { OfferSeed, line_of, offer_of, own_part, penny_substitute, tape_offer }
-import ./offer { max_pieces }
+import ./offer { Pieces, max_pieces }
 
 fn rows(quoted: Quote) -> List<Text> {
   quoted.lines.flat_map(it => it.purchases.map(bought => {
@@ -42,6 +42,19 @@ test "two lines can't both have the last of a part" {
   expect rows(quote_build(lines, 10)) == ["R1 ALT 30", "R2 OWN 30"]
 }
 
+fn on_tape(stock: Pieces, id: Int) -> Line {
+  Line { ..line_of(Part { number: "OWN", tape: tape_offer(stock) }, id: id), waste: 0 }
+}
+
+test "lines that disagree about a part's stock keep to the lowest figure, wherever it's listed" {
+  (first, second) = each((50, 1000), (1000, 50))
+  lines = [on_tape(first, 1), on_tape(second, 2)]
+  expect rows(quote_build(lines, 25)) == ["R1 OWN 25", "R2 OWN 25"]
+  expect rows(quote_build(lines, 40)) == ["R1 OWN 40"]
+  expect quote_build(lines, 40).short_references() == ["R2"]
+  expect quote_build(lines, 51).short_references() == ["R1", "R2"]
+}
+
 test "a board with no lines costs nothing, and a part with no offers is short" {
   expect quote_build([], 5).total() == 0
   expect quote_build([line_of(Part { number: "OWN" })], 1).short_references() == ["R1"]
@@ -68,7 +81,7 @@ test "no order oversells a part, or starves a machine" (
     Line { ..line_of(own, [Substitute { part: other, is_approved: at != 1 }], id: at), waste }
   })
 
-  var sold: Taken = Map()
+  var sold = Map<Item, Int>()
   for at, quoted in quote_build(lines, boards).lines {
     var placeable = 0
     for bought in quoted.purchases {
@@ -78,7 +91,7 @@ test "no order oversells a part, or starves a machine" (
       part = if number == "OWN" { own } else { other }
       stated = part.offer_in(packaging) else panic("that isn't on offer")
       sold.get_or_insert((number, packaging), 0) += bought.quantity
-      expect supply.gone((number, packaging), sold) <= stated.stock
+      expect sold[(number, packaging)] <= stated.stock
 
       loadings = if packaging == :reel { Int(bought.quantity) / stated.multiple } else { 1 }
       placeable += bought.quantity - loadings * waste

@@ -1,8 +1,11 @@
 import ./board
 import ./fixtures { line_of, own_part, penny_substitute }
+import ./offer { Pieces }
 
-fn listed(line: Line, taken: Taken = Map()) -> List<Text> {
-  sources(line, taken).map(it => "{it.part_number} {it.packaging.name} {it.offer.stock}")
+fn listed(line: Line, taken: List<(Item, Pieces)> = []) -> List<Text> {
+  var shelf = Stock.stated_on([line])
+  for (item, count) in taken { shelf.remove(item, count) }
+  sources(line, shelf).map(it => "{it.part_number} {it.packaging.name} {it.offer.stock}")
 }
 
 test "a substitute is a source only once it's approved" {
@@ -12,9 +15,7 @@ test "a substitute is a source only once it's approved" {
 }
 
 test "what earlier lines took comes off the stock of that part and packaging" {
-  var taken: Taken = Map()
-  taken[("OWN", :tape)] = 400
-  taken[("ALT", :tape)] = 200_000
+  taken: List<(Item, Pieces)> = [(("OWN", :tape), 400), (("ALT", :tape), 100_000)]
   expect listed(line_of(own_part(), [penny_substitute(true)]), taken)
     == ["OWN reel 100000", "OWN tape 99600", "ALT tape 0"]
 }
