@@ -57,7 +57,8 @@ These are **only tested**:
   what's cheapest for itself and keeps its surplus, which can leave a later line short. To pool a
   part, put it on one line. Part numbers are kept in capitals.
 - **Where lines state different stock for a part, the lowest figure holds** for all of them, even
-  if it's on a substitute that isn't approved. Each line keeps its own prices and multiples.
+  if it's on a substitute that isn't approved. A line whose figure is overruled says so, and names
+  the other line. Each line keeps its own prices and multiples.
 - **A break's price applies to the whole row,** and the first break is the minimum order. Reels and
   tape don't count toward each other's breaks.
 - **Prices are in dollars,** to five places, with no shipping or tax. Mixes are compared exactly, and

@@ -4,16 +4,23 @@ import ./curve { Priced, Sample }
 import ./money { Usd }
 import ./offer { Packaging }
 import ./quote { LineQuote, Quote }
+import ./stock { Overruled }
 
 // A line's quote, beside the other ways to buy it.
-pub data Review { quoted: LineQuote, tape_only: LineQuote, worth_approving: List<Approval> }
+pub data Review {
+  quoted: LineQuote,
+  tape_only: LineQuote,
+  worth_approving: List<Approval>,
+  overruled: List<Overruled>,
+}
 
 // `saving` is none if the line is short without this substitute.
 pub data Approval { key number: Text, saving: Usd? }
 
 pub fn reviews(whole: Quote) -> List<Review> {
   var found = List<Review>(), shelf = whole.opening_stock()
-  for quoted in whole.lines {
+  overruled = stock.overruled(whole.lines.map(it => it.line))
+  for at, quoted in whole.lines {
     tape_only = quote.quote_line(only_in(:tape, quoted.line), whole.boards, shelf)
     worth_approving = quoted.line.substitutes.filter_map(substitute => {
       if substitute.is_approved { return none }
@@ -22,7 +29,7 @@ pub fn reviews(whole: Quote) -> List<Review> {
       approval(substitute.part.number, quoted, quote.quote_line(line, whole.boards, shelf))
     })
 
-    found.push(Review { quoted, tape_only, worth_approving })
+    found.push(Review { quoted, tape_only, worth_approving, overruled: overruled[at] })
     quote.take_stock(edit shelf, quoted.purchases)
   }
 

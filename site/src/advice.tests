@@ -42,3 +42,12 @@ test "a substitute isn't suggested once an earlier line has taken its stock" {
   second = line_of(own_part(), [penny_substitute(false, stock: 30)], id: 2)
   expect reviews(quote.quote_build([first, second], 10))[1].worth_approving.is_empty()
 }
+
+test "its saving goes by the lowest stock that's stated, even on a later line" {
+  first = line_of(own_part(), [penny_substitute(false)])
+  second = line_of(own_part(), [penny_substitute(false, stock: 29)], id: 2)
+
+  // Those 29 place 9 for $0.29, and the last piece takes $2.10 of OWN. OWN alone would be $3.00.
+  expect reviews(quote.quote_build([first, second], 10))[0].worth_approving
+    == [Approval { number: "ALT", saving: 0.61 }]
+}

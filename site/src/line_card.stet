@@ -4,10 +4,12 @@ import ./advice { Approval, MoreForLess, Review }
 import ./board { Line }
 import ./desk
 import ./money { dollars }
+import ./offer { Packaging }
 import ./order
 import ./package_art { Packages }
 import ./purchase { Purchase }
 import ./quote { LineQuote }
+import ./stock { Overruled }
 
 // `children` are its buttons.
 pub view LineCard(review: Review, children: view()) {
@@ -32,6 +34,7 @@ pub view LineCard(review: Review, children: view()) {
       </ul>
     }
     <Warnings quoted={@quoted}/>
+    for at, figure in review.overruled key at { <OverruledNote figure={figure}/> }
     for at, found in review.more_for_less() key at { <MoreForLessNote found={found}/> }
     for approval in review.worth_approving { <ApprovalNote line={@line} approval={approval}/> }
   </article>
@@ -66,14 +69,31 @@ view Bought(bought: Purchase) {
   </li>
 }
 
-view MoreForLessNote(found: MoreForLess) {
-  carrier = if found.packaging == :tape { "tape" } else { "reels" }
+view OverruledNote(figure: Overruled) {
+  (number, packaging) = figure.item
 
+  <p class="note idea overruled">
+    <Icon name={icons.triangle_alert}/>
+    <span>
+      "This line states {figure.stated.with_commas()} of "
+      <span class="part-number">{number}</span>
+      " in stock on {carrier(packaging)}, but {figure.reference} states {figure.lowest.with_commas()}. "
+      "The lower figure is used."
+    </span>
+  </p>
+}
+
+table carrier(packaging: Packaging) -> Str {
+  :tape => "tape"
+  :reel => "reels"
+}
+
+view MoreForLessNote(found: MoreForLess) {
   <p class="note good">
     <Icon name={icons.trending_down}/>
     <span>
       <b>"More costs less. "</b>
-      "{found.enough.with_commas()} on {carrier} would do, for {dollars(found.would_cost)}, but "
+      "{found.enough.with_commas()} on {carrier(found.packaging)} would do, for {dollars(found.would_cost)}, but "
       "these {found.pieces.with_commas()} cost {dollars(found.cost)}."
     </span>
   </p>

@@ -1,4 +1,6 @@
 import test_tabs { css, role }
+import ./board { Board, Line, Part }
+import ./fixtures { line_of, own_part, penny_substitute, reel_offer, tape_offer }
 import ./page_fixtures { build, open_board, order_rows }
 
 with test_tabs
@@ -66,4 +68,43 @@ test "a cheaper substitute is pointed out, and is bought only once it's approved
 
 test "reels that end up alike are drawn once, with their count" {
   expect open_board(500).texts(css(".lot .count")) == ["×2"]
+}
+
+test "a line says when another states less stock, until they agree" {
+  first = line_of(Part { number: "OWN", tape: tape_offer(stock: 50) })
+  second = line_of(Part { number: "OWN", tape: tape_offer(stock: 1000) }, id: 2)
+  tab = open_board(40, Board {
+    name: "At odds",
+    lines: [first, second].map(it => Line { ..it, waste: 0 }),
+  })
+
+  expect order_rows(tab) == ["R1 | OWN | Cut tape | 40 | 0 | 0 | 40 | $0.10 | $4.00"]
+  expect tab.is_visible("This order is incomplete. There isn't enough stock for R2.")
+  expect tab.count(css("[aria-label=R1] .note")) == 0
+  expect tab.texts(css("[aria-label=R2] .note")) == [
+    "Short by 30 pieces, so nothing is ordered. The approved stock that's left covers 10 boards.",
+    "This line states 1,000 of OWN in stock on tape, but R1 states 50. The lower figure is used.",
+  ]
+
+  tab.click("Edit R1")
+  tab.type("Pieces in stock", "1000")
+  tab.click("Save line")
+  expect order_rows(tab).size == 2 and tab.count(css(".line .note")) == 0
+}
+
+test "each overruled figure names the line that states the least" {
+  lines = [
+    line_of(own_part(), [penny_substitute(true, stock: 900)]),
+    line_of(
+      Part { number: "OWN", reel: reel_offer(stock: 5000) },
+      [penny_substitute(false, stock: 70)],
+      id: 2,
+    ),
+    line_of(Part { number: "OWN", reel: reel_offer(stock: 2000) }, id: 3),
+  ]
+  expect open_board(10, Board { name: "At odds", lines }).texts(css(".overruled")) == [
+    "This line states 100,000 of OWN in stock on reels, but R3 states 2,000. The lower figure is used.",
+    "This line states 900 of ALT in stock on tape, but R2 states 70. The lower figure is used.",
+    "This line states 5,000 of OWN in stock on reels, but R3 states 2,000. The lower figure is used.",
+  ]
 }

@@ -34,6 +34,20 @@ pub fn Stock.remove(edit self, item: Item, count: Pieces) {
   @pieces[item] = @left(item) - count
 }
 
+// A figure of one line's that isn't used, because the line at `reference` states only `lowest`.
+pub data Overruled { item: Item, stated: Pieces, lowest: Pieces, reference: Text }
+
+// Has a list for each line.
+pub fn overruled(lines: [Line]) -> List<List<Overruled>> {
+  (opening, stated) = (Stock.stated_on(lines), lines.map(figures))
+  stated.map(of_line => of_line.filter_map(figure => {
+    lowest = Figure { item: figure.item, pieces: opening.left(figure.item) }
+    if figure == lowest { return none }
+    at = stated.find_where(it => it.has(lowest)) else panic("some line states the lowest figure")
+    Overruled { item: figure.item, stated: figure.pieces, lowest: lowest.pieces, reference: lines[at].reference }
+  }))
+}
+
 type Figure { item: Item, pieces: Pieces }
 
 fn figures(line: Line) -> List<Figure> {

@@ -39,6 +39,16 @@ test "stock that an earlier line took isn't on offer here" {
   expect tab.texts(css(".price"))[0] == "$3.00"
 }
 
+test "nor is stock that a later line says isn't there" {
+  lines = [
+    line_of(own_part(), [penny_substitute(true)]),
+    line_of(own_part(), [penny_substitute(true, stock: 29)], id: 2),
+  ]
+  tab = open_board(10, Board { name: "At odds", lines })
+  tab.click("Compare ways to buy R1")
+  expect tab.texts(css(".contents"))[0] == "21 on cut tape + 29 on cut tape"
+}
+
 test "it closes for good if another tab removes its line" {
   tab = open_board(500)
   tab.click("Compare ways to buy U1")
