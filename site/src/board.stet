@@ -42,6 +42,10 @@ pub data Line {
 
 // A part that was listed twice on one line would have its stock counted twice.
 pub fn repeated_number(part: Part, substitutes: [Substitute]) -> PartNumber? {
+  claim (result is none)
+    == (substitutes.all_distinct(it => it.part.number)
+      and every it in substitutes { it.part.number != part.number })
+
   var seen: List<PartNumber> = [part.number]
   for substitute in substitutes {
     if seen.has(substitute.part.number) { return substitute.part.number }

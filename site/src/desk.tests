@@ -1,5 +1,6 @@
+import json
 import test_tabs { css, open_blank_tab, open_tab }
-import ./page_fixtures { open_board, totals }
+import ./page_fixtures { open_board, test_board, totals }
 
 with test_tabs
 
@@ -56,6 +57,23 @@ test "two tabs share the board, and one's Undo can't erase the other's work" {
 test "a saved board that can't be read is reported" {
   tab = open_blank_tab()
   tab.store(:local, "board", "not a board")
+  tab.visit("/")
+  expect tab.is_visible(
+    "The board that this browser saved couldn't be read, so this is the sample."
+  )
+}
+
+// The proofs take these for granted, so they have to be checked on the way in.
+test "so is one that lists a part twice on a line, or whose terms make no sense" {
+  (good, bad) = each(
+    (`"ALT"`, `"OWN"`),
+    (`"ALT"`, `"own"`),
+    (`"from":500,`, `"from":100,`),
+    (`"multiple":5,`, `"multiple":0,`),
+    (`"stock":3000,`, `"stock":-1,`),
+  )
+  tab = open_blank_tab()
+  tab.store(:local, "board", json.encode(test_board()).replace(good, bad))
   tab.visit("/")
   expect tab.is_visible(
     "The board that this browser saved couldn't be read, so this is the sample."

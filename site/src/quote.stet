@@ -1,6 +1,7 @@
 // The order for one size of build.
 import ./board { Boards, Line }
 import ./money { Usd }
+import ./offer { Pieces }
 import ./plan
 import ./purchase { Purchase, Spend }
 import ./search
@@ -44,6 +45,10 @@ spec fn covers(quoted: LineQuote, line: Line, boards: Boards) -> Bool {
   quoted.line == line and placed == if quoted.is_short() { 0 } else { line.per_board * boards }
 }
 
+spec fn has_one_row_each(purchases: [Purchase]) -> Bool {
+  purchases.all_distinct(bought => supply.item_of(bought.source))
+}
+
 spec fn pieces_of(item: Item, purchases: [Purchase]) -> Int {
   purchases.sum(bought => if supply.item_of(bought.source) == item {
     Int(bought.quantity)
@@ -72,6 +77,17 @@ pub fn quote_build(lines: [Line], boards: Boards) -> Quote {
     keeps_to_supply(quoted, Stock.stated_on(lines), result.lines[..at])
   }
 
+  claim every quoted in result.lines { has_one_row_each(quoted.purchases) }
+
+  // The supplier is never asked for more of a part than any line says there is.
+  claim every line in lines {
+    every item: Item {
+      every pieces: Pieces {
+        if stock.states(line, item, pieces) { ordered(item, result.lines) <= pieces }
+      }
+    }
+  }
+
   var quotes = List<LineQuote>(), shelf = Stock.stated_on(lines)
   spec opening = shelf
   for done, line in lines {
@@ -82,6 +98,7 @@ pub fn quote_build(lines: [Line], boards: Boards) -> Quote {
 
     invariant every at, it in quotes { covers(it, lines[at], boards) }
     invariant every at, it in quotes { keeps_to_supply(it, opening, quotes[..at]) }
+    invariant every it in quotes { has_one_row_each(it.purchases) }
 
     quoted = quote_line(line, boards, shelf)
     take_stock(edit shelf, quoted.purchases)
@@ -92,7 +109,8 @@ pub fn quote_build(lines: [Line], boards: Boards) -> Quote {
 }
 
 pub fn quote_line(line: Line, boards: Boards, shelf: Stock) -> LineQuote {
-  claim covers(result, line, boards)
+  claim covers(result, line, boards) and has_one_row_each(result.purchases)
+  claim every item: Item { pieces_of(item, result.purchases) <= shelf.left(item) }
   claim every bought in result.purchases {
     supply.is_allowed(bought.source, line, shelf.left(supply.item_of(bought.source)))
   }

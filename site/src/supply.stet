@@ -26,14 +26,28 @@ pub spec fn is_allowed(source: Source, line: Line, left: Int) -> Bool {
 // The reels come first, since they're loaded first and tape makes up the rest.
 pub fn sources(line: Line, shelf: Stock) -> List<Source> {
   claim every source in result { is_allowed(source, line, shelf.left(item_of(source))) }
+  claim result.all_distinct(item_of)
+
+  sources_in(:reel, line, shelf) + sources_in(:tape, line, shelf)
+}
+
+fn sources_in(packaging: Packaging, line: Line, shelf: Stock) -> List<Source> {
+  claim every source in result {
+    source.packaging == packaging and is_allowed(source, line, shelf.left(item_of(source)))
+  }
+
+  claim result.all_distinct(item_of)
 
   var found = List<Source>()
-  for packaging in Packaging.all {
-    if source_for(line, line.part, packaging, shelf) is some(own) { found.push(own) }
-    for substitute in line.substitutes {
-      if not substitute.is_approved { continue }
-      if source_for(line, substitute.part, packaging, shelf) is some(other) { found.push(other) }
+  if source_for(line, line.part, packaging, shelf) is some(own) { found.push(own) }
+  for at, substitute in line.substitutes {
+    invariant found.all_distinct(item_of)
+    invariant every source in found {
+      every later in line.substitutes[at..] { source.part_number != later.part.number }
     }
+
+    if not substitute.is_approved { continue }
+    if source_for(line, substitute.part, packaging, shelf) is some(other) { found.push(other) }
   }
 
   found
