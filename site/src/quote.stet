@@ -1,24 +1,53 @@
 // The order for one size of build.
 import ./board { Boards, Line }
 import ./money { Usd }
-import ./offer { Pieces }
+import ./offer { Packaging, Pieces, Quantity }
 import ./plan
 import ./purchase { Purchase, Spend }
 import ./search
+import ./source { Source }
 import ./stock { Item, Stock }
 import ./supply
 
 // `available` is the most pieces that the line's approved stock could put on boards. A line that
 // needs more than that is short, and buys nothing.
-pub data LineQuote {
-  line: Line,
-  need: Size,
-  available: Int,
-  purchases: List<Purchase> = [],
-  is_cheapest: Bool = true,
+pub type LineQuote {
+  pub readonly line: Line,
+  pub readonly need: Size,
+  pub readonly available: Int,
+  pub readonly purchases: List<Purchase> = [],
+  pub readonly is_cheapest: Bool = true,
+  sources: ProofOnly<List<Source>>,
+}
+  // Every approved offer is considered, once, and all that it could place is counted as available.
+  claim every packaging: Packaging { supply.has_every_offer(@sources, @line, packaging) }
+  claim @sources.all_distinct(supply.item_of)
+  claim @available == @sources.sum(source => source.capacity())
+  // It buys only from those, and has one row at most for each part and packaging.
+  claim every bought in @purchases { @sources.has(bought.source) }
+  claim @purchases.all_distinct(bought => supply.item_of(bought.source))
+
+// How many pieces some order would put on boards. A quantity that isn't sold brings none.
+spec fn placeable(order: Map<Item, Quantity>, source: Source) -> Int {
+  quantity = order.get(supply.item_of(source)) else return 0
+  if source.offer.sells(quantity) { source.yields(quantity) } else { 0 }
 }
 
-pub fn LineQuote.is_short(self) -> Bool { @available < @need }
+pub fn LineQuote.is_short(self) -> Bool {
+  // A buyer is never told that a line is short when some order would have covered it.
+  claim every order: Map<Item, Quantity> {
+    if result { @sources.sum(source => placeable(order, source)) < @need }
+  }
+
+  prove every order: Map<Item, Quantity> {
+    @sources.sum(source => placeable(order, source)) <= @available
+  } by {
+    sum_le(@sources, source => placeable(order, source), source => source.capacity())
+  }
+
+  @available < @need
+}
+
 pub fn LineQuote.spend(self) -> Spend { purchase.sum_of(@purchases.map(it => it.spend())) }
 
 pub fn LineQuote.pieces(self) -> Int { @purchases.sum(it => it.quantity) }
@@ -42,11 +71,9 @@ pub fn Quote.short_references(self) -> List<Text> {
 
 spec fn covers(quoted: LineQuote, line: Line, boards: Boards) -> Bool {
   placed = quoted.purchases.sum(bought => Int(bought.placed))
-  quoted.line == line and placed == if quoted.is_short() { 0 } else { line.per_board * boards }
-}
-
-spec fn has_one_row_each(purchases: [Purchase]) -> Bool {
-  purchases.all_distinct(bought => supply.item_of(bought.source))
+  quoted.line == line
+    and quoted.need == line.per_board * boards
+    and placed == if quoted.is_short() { 0 } else { quoted.need }
 }
 
 spec fn pieces_of(item: Item, purchases: [Purchase]) -> Int {
@@ -61,11 +88,12 @@ spec fn ordered(item: Item, lines: [LineQuote]) -> Int {
   lines.sum(quoted => pieces_of(item, quoted.purchases))
 }
 
-// Whether a line buys only what it's allowed to, from the stock that `earlier` lines have left.
+// Whether a line is offered only what it may buy, with exactly the stock that `earlier` lines have
+// left.
 spec fn keeps_to_supply(quoted: LineQuote, opening: Stock, earlier: [LineQuote]) -> Bool {
-  every bought in quoted.purchases {
-    item = supply.item_of(bought.source)
-    supply.is_allowed(bought.source, quoted.line, opening.left(item) - ordered(item, earlier))
+  every source in quoted.sources {
+    item = supply.item_of(source)
+    supply.is_allowed(source, quoted.line, opening.left(item) - ordered(item, earlier))
   }
 }
 
@@ -76,8 +104,6 @@ pub fn quote_build(lines: [Line], boards: Boards) -> Quote {
   claim every at, quoted in result.lines {
     keeps_to_supply(quoted, Stock.stated_on(lines), result.lines[..at])
   }
-
-  claim every quoted in result.lines { has_one_row_each(quoted.purchases) }
 
   // The supplier is never asked for more of a part than any line says there is.
   claim every line in lines {
@@ -98,7 +124,6 @@ pub fn quote_build(lines: [Line], boards: Boards) -> Quote {
 
     invariant every at, it in quotes { covers(it, lines[at], boards) }
     invariant every at, it in quotes { keeps_to_supply(it, opening, quotes[..at]) }
-    invariant every it in quotes { has_one_row_each(it.purchases) }
 
     quoted = quote_line(line, boards, shelf)
     take_stock(edit shelf, quoted.purchases)
@@ -109,20 +134,29 @@ pub fn quote_build(lines: [Line], boards: Boards) -> Quote {
 }
 
 pub fn quote_line(line: Line, boards: Boards, shelf: Stock) -> LineQuote {
-  claim covers(result, line, boards) and has_one_row_each(result.purchases)
+  claim covers(result, line, boards)
   claim every item: Item { pieces_of(item, result.purchases) <= shelf.left(item) }
-  claim every bought in result.purchases {
-    supply.is_allowed(bought.source, line, shelf.left(supply.item_of(bought.source)))
+  claim every source in result.sources {
+    supply.is_allowed(source, line, shelf.left(supply.item_of(source)))
   }
 
   sources = supply.sources(line, shelf)
   need: Size = line.per_board * boards
   available = plan.capacity(sources)
-  if available < need { return LineQuote { line, need, available } }
+  if available < need {
+    return LineQuote { line, need, available, sources: proof_only(sources) }
+  }
 
   found = search.cheapest_shares(sources, need)
   purchases = plan.settle(sources, need, found.shares)
-  LineQuote { line, need, available, purchases, is_cheapest: found.is_cheapest }
+  LineQuote {
+    line,
+    need,
+    available,
+    purchases,
+    is_cheapest: found.is_cheapest,
+    sources: proof_only(sources),
+  }
 }
 
 pub fn take_stock(edit shelf: Stock, purchases: [Purchase]) {

@@ -38,7 +38,16 @@ pub fn Source.usable(self, quantity: Pieces) -> Pieces {
 pub fn Source.usable_per_reel(self) -> Pieces { max(0, @offer.multiple - @waste) }
 
 // The most pieces that the whole stock could put on boards.
-pub fn Source.capacity(self) -> Pieces { @usable(@offer.largest() else 0) }
+pub fn Source.capacity(self) -> Pieces {
+  claim every quantity: Quantity {
+    if @offer.sells(quantity) { @yields(quantity) <= result }
+  }
+
+  claim result == 0
+    or any quantity: Quantity { @offer.sells(quantity) and @yields(quantity) == result }
+
+  @usable(@offer.largest() else 0)
+}
 
 // How many times the machine is loaded to place this many pieces. A spare reel stays sealed.
 pub fn Source.loadings(self, placed: Pieces) -> Pieces {

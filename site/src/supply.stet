@@ -20,13 +20,27 @@ pub spec fn is_allowed(source: Source, line: Line, left: Int) -> Bool {
     substitute.is_approved and is_offered(source, substitute.part, left)
   }
 
-  source.waste == line.waste and (is_offered(source, line.part, left) or is_approved)
+  source.waste == line.waste
+    and if source.is_substitute { is_approved } else { is_offered(source, line.part, left) }
+}
+
+spec fn has_offer(found: [Source], part: Part, packaging: Packaging) -> Bool {
+  part.offer_in(packaging) is none
+    or any source in found { item_of(source) == (part.number, packaging) }
+}
+
+// Whether nothing that the line may buy in this packaging has been left out.
+pub spec fn has_every_offer(found: [Source], line: Line, packaging: Packaging) -> Bool {
+  has_offer(found, line.part, packaging) and every substitute in line.substitutes {
+    if substitute.is_approved { has_offer(found, substitute.part, packaging) }
+  }
 }
 
 // The reels come first, since they're loaded first and tape makes up the rest.
 pub fn sources(line: Line, shelf: Stock) -> List<Source> {
   claim every source in result { is_allowed(source, line, shelf.left(item_of(source))) }
   claim result.all_distinct(item_of)
+  claim every packaging: Packaging { has_every_offer(result, line, packaging) }
 
   sources_in(:reel, line, shelf) + sources_in(:tape, line, shelf)
 }
@@ -37,11 +51,17 @@ fn sources_in(packaging: Packaging, line: Line, shelf: Stock) -> List<Source> {
   }
 
   claim result.all_distinct(item_of)
+  claim has_every_offer(result, line, packaging)
 
   var found = List<Source>()
   if source_for(line, line.part, packaging, shelf) is some(own) { found.push(own) }
   for at, substitute in line.substitutes {
     invariant found.all_distinct(item_of)
+    invariant has_offer(found, line.part, packaging)
+    invariant every it in line.substitutes[..at] {
+      if it.is_approved { has_offer(found, it.part, packaging) }
+    }
+
     invariant every source in found {
       every later in line.substitutes[at..] { source.part_number != later.part.number }
     }
