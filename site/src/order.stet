@@ -1,9 +1,10 @@
 // The order as a supplier would read it, with a row for each purchase.
 import csv
 import fields
+import ./board { Line }
 import ./money { FineUsd, Usd }
 import ./purchase { Purchase }
-import ./quote { Quote }
+import ./quote { LineQuote, Quote }
 
 pub data OrderRow {
   id: Text,
@@ -22,10 +23,39 @@ pub data OrderRow {
 
 pub OrderRow is fields.Fields
 
+spec fn shows(row: OrderRow, line: Line, bought: Purchase) -> Bool {
+  row.reference == line.reference
+    and row.part_number == bought.source.part_number
+    and row.is_substitute == bought.source.is_substitute
+    and row.quantity == bought.quantity
+    and row.placed == bought.placed
+    and row.wasted == bought.loadings * bought.source.waste
+    and row.placed + row.wasted + row.surplus == row.quantity
+    and row.unit_price == bought.unit_price()
+    and money.is_to_the_cent(row.amount, row.quantity * row.unit_price.units)
+}
+
 pub fn rows(quoted: Quote) -> List<OrderRow> {
-  quoted.lines.flat_map(it => it.purchases.map(bought => OrderRow {
-    id: "{it.line.id} {bought.source.part_number} {bought.source.packaging.name}",
-    reference: it.line.reference,
+  // Someone who adds up the rows gets the total that's printed under them.
+  claim result.sum(row => row.amount.units) == quoted.lines.sum(it => it.charged())
+  claim result.size == quoted.lines.sum(it => it.purchases.size)
+  claim every it in quoted.lines {
+    every bought in it.purchases {
+      any row in result { shows(row, it.line, bought) }
+    }
+  }
+
+  quoted.lines.flat_map(rows_of)
+}
+
+fn rows_of(quoted: LineQuote) -> List<OrderRow> {
+  claim result.size == quoted.purchases.size
+    and result.sum(row => row.amount.units) == quoted.charged()
+  claim every at, bought in quoted.purchases { shows(result[at], quoted.line, bought) }
+
+  quoted.purchases.map(bought => OrderRow {
+    id: "{quoted.line.id} {bought.source.part_number} {bought.source.packaging.name}",
+    reference: quoted.line.reference,
     part_number: bought.source.part_number,
     is_substitute: bought.source.is_substitute,
     packaging: packaging_words(bought),
@@ -36,7 +66,7 @@ pub fn rows(quoted: Quote) -> List<OrderRow> {
     wasted: bought.wasted(),
     surplus: bought.surplus(),
     surplus_value: bought.spend().surplus,
-  }))
+  })
 }
 
 pub fn packaging_words(bought: Purchase) -> Text {

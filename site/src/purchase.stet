@@ -78,7 +78,13 @@ pub data Spend { placed: Usd = 0, wasted: Usd = 0, surplus: Usd = 0 }
 
 pub fn Spend.total(self) -> Usd { @placed + @wasted + @surplus }
 
+pub spec fn cents(spend: Spend) -> Int {
+  spend.placed.units + spend.wasted.units + spend.surplus.units
+}
+
 pub fn sum_of(spends: [Spend]) -> Spend {
+  claim cents(result) == spends.sum(cents)
+
   Spend {
     placed: spends.sum(spend => spend.placed),
     wasted: spends.sum(spend => spend.wasted),

@@ -48,7 +48,14 @@ pub fn LineQuote.is_short(self) -> Bool {
   @available < @need
 }
 
-pub fn LineQuote.spend(self) -> Spend { purchase.sum_of(@purchases.map(it => it.spend())) }
+pub spec fn LineQuote.charged(self) -> Int { @purchases.sum(it => it.amount().units) }
+pub spec fn LineQuote.in_surplus(self) -> Int { @purchases.sum(it => it.spend().surplus.units) }
+
+pub fn LineQuote.spend(self) -> Spend {
+  claim purchase.cents(result) == @charged() and result.surplus.units == @in_surplus()
+
+  purchase.sum_of(@purchases.map(it => it.spend()))
+}
 
 pub fn LineQuote.pieces(self) -> Int { @purchases.sum(it => it.quantity) }
 
@@ -59,8 +66,19 @@ pub fn LineQuote.cost(self) -> Usd? {
 pub data Quote { boards: Boards, lines: List<LineQuote> }
 
 pub fn Quote.is_complete(self) -> Bool { not @lines.any(it => it.is_short()) }
-pub fn Quote.spend(self) -> Spend { purchase.sum_of(@lines.map(it => it.spend())) }
-pub fn Quote.total(self) -> Usd { @spend().total() }
+
+pub fn Quote.spend(self) -> Spend {
+  claim purchase.cents(result) == @lines.sum(it => it.charged())
+  claim result.surplus.units == @lines.sum(it => it.in_surplus())
+
+  purchase.sum_of(@lines.map(it => it.spend()))
+}
+
+pub fn Quote.total(self) -> Usd {
+  claim result.units == @lines.sum(it => it.charged())
+
+  @spend().total()
+}
 
 // The stock before any line has bought from it.
 pub fn Quote.opening_stock(self) -> Stock { Stock.stated_on(@lines.map(it => it.line)) }
