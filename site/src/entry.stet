@@ -70,6 +70,14 @@ fn offer_entry(stated: Offer?) -> OfferEntry {
 // Fails with the first Mistake, going from the top of the form down.
 pub fn LineEntry.to_line(self, id: Int) -> Line {
   require @parts.size >= 1
+  claim if succeeds { result.id == id }
+
+  // A substitute is approved just if it was entered as approved.
+  claim if succeeds {
+    result.substitutes.size == @parts.size - 1 and every at, substitute in result.substitutes {
+      substitute.is_approved == @parts[at + 1].is_approved
+    }
+  }
 
   reference = unicode.trim(@reference)
   if reference.is_empty() {

@@ -43,3 +43,14 @@ test "each mistake names its field and its part" {
   expect blamed(it => it.parts[0].tape.breaks[2].from = "100") == ("from-tape-2", 0)
   expect blamed(it => it.parts[0].tape.breaks[1].price = "") == ("price-tape-1", 0)
 }
+
+fn add_substitutes(edit typed: LineEntry, count: Size) {
+  for at in 0..count {
+    typed.parts.push(PartEntry { ..typed.parts[1], number: "ALT{at}" })
+  }
+}
+
+test "a line takes 20 substitutes, and no more" {
+  expect blamed(it => add_substitutes(edit it, 19)) == ("nothing", none)
+  expect blamed(it => add_substitutes(edit it, 20)) == ("number", 21)
+}

@@ -108,3 +108,10 @@ test "each overruled figure names the line that states the least" {
     "This line states 5,000 of OWN in stock on reels, but R3 states 2,000. The lower figure is used.",
   ]
 }
+
+test "approving a substitute on one line doesn't approve it on another" {
+  lines = List.filled_by(2, at => line_of(own_part(), [penny_substitute(false)], id: at + 1))
+  tab = open_board(10, Board { name: "Twins", lines })
+  tab.click("Approve ALT for R2")
+  expect tab.texts(css("#order .part-number")) == ["OWN", "ALT"]
+}

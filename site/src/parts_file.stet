@@ -49,11 +49,15 @@ type Gathered { typed: LineEntry, rows: List<Size> }
 
 // Reads every line, or else fails with the first thing that's wrong.
 pub fn read(text: Str) -> List<Line> {
+  claim if succeeds { result.all_distinct(line => line.id) }
+
   gathered = gather(text) catch csv.ParseError(problem) { fail Unreadable { message: "{problem}" } }
   if gathered.is_empty() { fail Unreadable { message: "It has no parts in it." } }
 
   var lines = List<Line>()
   for at, found in gathered {
+    invariant lines.all_distinct(it => it.id) and every it in lines { it.id <= at }
+
     line = found.typed.to_line(at + 1) catch mistake {
       fail on_row(found.rows[mistake.part else 0], mistake.message)
     }
