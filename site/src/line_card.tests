@@ -1,6 +1,6 @@
 import test_tabs { css, role }
-import ./board { Board, Line, Part }
-import ./fixtures { line_of, own_part, penny_substitute, reel_offer, tape_offer }
+import ./board { Board, Line, Part, Substitute }
+import ./fixtures { line_of, offer_of, own_part, penny_substitute, reel_offer, tape_offer }
 import ./page_fixtures { build, open_board, order_rows }
 
 with test_tabs
@@ -114,4 +114,20 @@ test "approving a substitute on one line doesn't approve it on another" {
   tab = open_board(10, Board { name: "Twins", lines })
   tab.click("Approve ALT for R2")
   expect tab.texts(css("#order .part-number")) == ["OWN", "ALT"]
+}
+
+test "a line says when the search stopped early, and only then" {
+  by_twos = offer_of(2, 40, [(1, 0.01)])
+  substitutes = List.filled_by(3, at => Substitute {
+    part: Part { number: "ALT{at}", tape: by_twos },
+    is_approved: true,
+  })
+
+  line = Line { ..line_of(Part { number: "OWN", tape: by_twos }, substitutes), waste: 0 }
+  tab = open_board(61, Board { name: "All alike", lines: [line] })
+  expect tab.texts(css(".line .note"))
+    == ["Too many mixes cost nearly the same to try them all. This is the best one found."]
+  expect tab.texts(css(".cost strong")) == ["$0.62"]
+  build(tab, "60")
+  expect tab.count(css(".line .note")) == 0
 }

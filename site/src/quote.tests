@@ -1,6 +1,9 @@
+import random
 import ./board { Part, Substitute, max_boards, max_per_board }
 import ./fixtures { OfferSeed, line_of, offer_of, own_part, penny_substitute, tape_offer }
-import ./offer { Pieces, max_pieces }
+import ./offer { Offer, max_pieces }
+import ./random_boards { Limits, random_board }
+import ./slow_model { offers_on, slow_costs }
 
 fn rows(quoted: Quote) -> List<Text> {
   quoted.lines.flat_map(it => it.purchases.map(bought => {
@@ -98,5 +101,43 @@ test "no order oversells a part, or starves a machine" (
     }
 
     expect quoted.is_short() or placeable >= boards
+  }
+}
+
+test "each line is short, or costs, just as trying every order says" (seed: u64) {
+  var rng = random.new(seed), left = Map<Item, Pieces>()
+  lines = random_board(edit rng, Limits { stock: 60, price: 0.20, per_board: 3 })
+  for (it, _) in lines.flat_map(offers_on) {
+    item = (it.part_number, it.packaging)
+    left[item] = min(it.offer.stock, left.get(item) else max_pieces)
+  }
+
+  boards = 1 + rng.below(20)
+  for at, quoted in quote_build(lines, boards).lines {
+    approved = offers_on(lines[at]).filter_map(((it, is_approved)) => {
+      if not is_approved { return none }
+      Source { ..it, offer: Offer { ..it.offer, stock: left[(it.part_number, it.packaging)] } }
+    })
+
+    need = Int(lines[at].per_board) * boards
+    cheapest = slow_costs(approved, need)[need]
+    expect quoted.is_short() == (cheapest is none)
+    expect quoted.purchases.sum(it => it.quantity * it.unit_price().units) == (cheapest else 0)
+    for it in quoted.purchases {
+      left[(it.source.part_number, it.source.packaging)] -= it.quantity
+    }
+  }
+}
+
+// The claims say nothing of a quote that panics, and the search's arithmetic isn't proved.
+test "boards near the limits get a quote, and no one offer alone would be cheaper" (seed: u64) {
+  var rng = random.new(seed)
+  lines =
+    random_board(edit rng, Limits { stock: max_pieces, price: 10_000, per_board: max_per_board })
+  first = quote_build(lines, 1 + rng.below(10_000)).lines[0]
+  for it in supply.sources(lines[0], Stock.stated_on(lines)) {
+    if first.need > it.capacity() { continue }
+    expect first.purchases.sum(bought => bought.source.offer.cost(bought.quantity))
+      <= it.offer.cost(Purchase(it, first.need).quantity)
   }
 }

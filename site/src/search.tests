@@ -3,6 +3,7 @@ import ./fixtures { OfferSeed, offer_of, reel_offer, source_of, tape_offer }
 import ./money { FineUsd }
 import ./offer { Packaging, Quantity }
 import ./plan
+import ./slow_model { slow_costs }
 
 fn bought(sources: [Source], need: Size) -> List<Text> {
   purchases = plan.settle(sources, need, cheapest_shares(sources, need).shares)
@@ -45,28 +46,6 @@ test "equal prices can use up the search, after it has found the cheapest answer
   by_twos = source_of(:tape, offer_of(2, 40, [(1, 0.01)]))
   found = cheapest_shares([by_twos, by_twos, by_twos, by_twos], 61)
   expect not found.is_cheapest and found.shares.sum() == 62
-}
-
-// The lowest cost of each need up to `most`, found by trying every order from every source. It
-// works out prices and waste for itself, so that it shares no mistake with the search.
-fn slow_costs(sources: [Source], most: Size) -> List<Int?> {
-  var costs: List<Int?> = List.filled_by(most + 1, need => if need == 0 { 0 } else { none })
-  for source in sources {
-    before = copy costs
-    terms = source.offer
-    for packs in 1..=terms.stock / terms.multiple {
-      quantity = Int(packs) * terms.multiple
-      reached = terms.breaks.last_where(step => step.from <= quantity) else continue
-      gain = quantity - source.waste * (if source.packaging == :reel { Int(packs) } else { 1 })
-      if gain <= 0 { continue }
-      for need in 1..=most {
-        total = (before[max(0, need - gain)] else continue) + quantity * reached.price.units
-        costs[need] = min(total, costs[need] else total)
-      }
-    }
-  }
-
-  costs
 }
 
 fn expect_cheapest(sources: [Source], most: Size, every_nth: Quantity, max_branches: Size) {
