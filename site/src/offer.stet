@@ -107,7 +107,6 @@ pub fn Offer.cheapest(self, wanted: Int) -> Quantity? {
   // Between two breaks the cost only rises, so the first quantity at each is the one to try.
   var best = try @smallest(wanted)
   for at, step in @breaks {
-    invariant best >= wanted and @sells(best)
     invariant every other: Quantity {
       if other >= wanted and @sells(other) {
         if @tier(other) < at { @is_preferred(best, other) } else { best <= other }

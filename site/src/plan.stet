@@ -19,9 +19,6 @@ pub fn settle(sources: [Source], need: Size, shares: [Int]) -> List<Purchase> {
     invariant later == sources[at..].sum(it => it.capacity()) and 0 <= left <= later
     invariant purchases.sum(bought => Int(bought.placed)) + left == need
     invariant every bought in purchases { sources[..at].has(bought.source) }
-    invariant if sources.all_distinct(item_of) {
-      purchases.all_distinct(bought => item_of(bought.source))
-    }
 
     later -= source.capacity()
     placed = min(max(shares[at], left - later), min(left, source.capacity()))

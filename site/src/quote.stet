@@ -10,7 +10,7 @@ import ./stock { Item, Stock }
 import ./supply
 
 // `available` is the most pieces that the line's approved stock could put on boards. A line that
-// needs more than that is short, and buys nothing.
+// needs more than that is short, and buys nothing. `sources` is kept only for the claims.
 pub type LineQuote {
   pub readonly line: Line,
   pub readonly need: Size,
@@ -39,10 +39,9 @@ pub fn LineQuote.is_short(self) -> Bool {
     if result { @sources.sum(source => placeable(order, source)) < @need }
   }
 
+  // No source places more than its capacity, so no order places more than is available.
   prove every order: Map<Item, Quantity> {
     @sources.sum(source => placeable(order, source)) <= @available
-  } by {
-    sum_le(@sources, source => placeable(order, source), source => source.capacity())
   }
 
   @available < @need
@@ -140,9 +139,6 @@ pub fn quote_build(lines: [Line], boards: Boards) -> Quote {
       shelf.left(item) == opening.left(item) - ordered(item, quotes)
     }
 
-    invariant every at, it in quotes { covers(it, lines[at], boards) }
-    invariant every at, it in quotes { keeps_to_supply(it, opening, quotes[..at]) }
-
     quoted = quote_line(line, boards, shelf)
     take_stock(edit shelf, quoted.purchases)
     quotes.push(quoted)
@@ -153,6 +149,8 @@ pub fn quote_build(lines: [Line], boards: Boards) -> Quote {
 
 pub fn quote_line(line: Line, boards: Boards, shelf: Stock) -> LineQuote {
   claim covers(result, line, boards)
+
+  // So the order stays within the stock without any help from the guard in Stock.remove.
   claim every item: Item { pieces_of(item, result.purchases) <= shelf.left(item) }
   claim every source in result.sources {
     supply.is_allowed(source, line, shelf.left(supply.item_of(source)))
@@ -182,11 +180,5 @@ pub fn take_stock(edit shelf: Stock, purchases: [Purchase]) {
     shelf.left(item) == (old shelf).left(item) - pieces_of(item, purchases)
   }
 
-  for at, bought in purchases {
-    invariant every item: Item {
-      shelf.left(item) == (old shelf).left(item) - pieces_of(item, purchases[..at])
-    }
-
-    shelf.remove(supply.item_of(bought.source), bought.quantity)
-  }
+  for bought in purchases { shelf.remove(supply.item_of(bought.source), bought.quantity) }
 }

@@ -56,12 +56,14 @@ fn sources_in(packaging: Packaging, line: Line, shelf: Stock) -> List<Source> {
   var found = List<Source>()
   if source_for(line, line.part, packaging, shelf) is some(own) { found.push(own) }
   for at, substitute in line.substitutes {
-    invariant found.all_distinct(item_of)
+    // Nothing that's approved has been passed over so far.
     invariant has_offer(found, line.part, packaging)
     invariant every it in line.substitutes[..at] {
       if it.is_approved { has_offer(found, it.part, packaging) }
     }
 
+    // A line names no part twice, so the substitutes that are still to come are all new.
+    invariant found.all_distinct(item_of)
     invariant every source in found {
       every later in line.substitutes[at..] { source.part_number != later.part.number }
     }
