@@ -20,6 +20,9 @@ pub fn read_part_number(typed: Str) -> PartNumber? {
 pub data Part { number: PartNumber, reel: Offer? = none, tape: Offer? = none }
 
 pub fn Part.offer_in(self, packaging: Packaging) -> Offer? {
+  // The claims about stock and prices find a part's terms through this, just as the code does.
+  claim result == if packaging == :reel { @reel } else { @tape }
+
   match packaging {
     :reel => @reel
     :tape => @tape

@@ -31,6 +31,7 @@ spec fn shows(row: OrderRow, line: Line, bought: Purchase) -> Bool {
     and row.placed == bought.placed
     and row.wasted == bought.loadings * bought.source.waste
     and row.placed + row.wasted + row.surplus == row.quantity
+    and row.surplus_value == bought.spend().surplus
     and row.unit_price == bought.unit_price()
     and money.is_to_the_cent(row.amount, row.quantity * row.unit_price.units)
 }
