@@ -28,24 +28,44 @@ It opens on a sample board, whose prices are made up. Your changes are saved in 
 
 These are **proved**, for every board and build size that gets a quote:
 
-- A line that isn't marked short buys enough for the whole build, plus the waste of every reel and
-  strip that's loaded. A line that's marked short buys nothing.
-- Each row of the order meets its minimum and its order multiple, and is within the stated stock,
-  less what earlier lines took of it.
-- No other quantity of a row's part and packaging, larger or smaller, would supply that row's pieces
-  for less.
-- A line buys only its own part, or a substitute that's approved on that line.
-- A row's money in placed parts, waste and surplus adds up to its amount, and none of it is negative.
+- **Enough.** A line that isn't marked short buys enough for the whole build, plus the waste of each
+  loading. A strip is loaded once, and reels as few times as will supply the row's pieces.
+- **Short only when it must be.** A line is marked short only if no order of its own part and its
+  approved substitutes, in either packaging, could cover it from the stock that earlier lines left.
+  It then buys nothing.
+- **Within the stock.** The whole order never has more of a part and packaging than any line states
+  is in stock. The stock that the lines share is exactly the lowest of those figures.
+- **On the supplier's terms.** Each row meets its minimum and its order multiple, and a line has one
+  row at most for each part and packaging.
+- **At the listed price.** A row pays the price of the last break that it reaches. Its amount is that
+  price times its quantity, to the nearest cent, and half a cent rounds up.
+- **More when it costs less.** No other quantity of a row's part and packaging, larger or smaller,
+  would supply that row's pieces for less, and no smaller one would for the same.
+- **Approved parts only.** A line buys only its own part, or a substitute that's approved on that
+  line. Approving one of a line's substitutes leaves its others alone.
+- **The money adds up.** A row's money in placed parts, waste and surplus adds up to its amount, none
+  of it is negative, and its surplus is valued at the price paid. The order has a row for each
+  purchase, and its total and its money in surplus are the sums of theirs.
+
+The proofs stop in these places:
+
+- They take the lines in turn. They don't say that the whole board couldn't be bought for less, or a
+  shortage avoided, if an earlier line bought differently.
+- They begin with a board that has been read, and end with the order's rows and totals as numbers.
+- They don't say that a quote never panics, as it would if a sum overflowed.
 
 These are **only tested**:
 
-- The mix of reels, tape and substitutes is the cheapest for its line. The search is compared with a
-  model that tries every order. Many equal prices can make it stop early, after 2,000 branches. The
-  line then says so, and the proved rules still hold.
-- A line is marked short only when the approved stock that's left can't cover it.
-- A line has one row at most for each part and packaging, so the whole order is within the stock.
-- Rounding to cents, the totals, the charts, the drawings, the tips, reading what's typed or
-  imported, saving, Undo, and all else that the page shows.
+- The mix of reels, tape and substitutes is the cheapest for its line. Single lines and whole boards
+  are compared with a model that tries every order. Many equal prices can make the search stop early,
+  after 2,000 branches. The line then says so, and the proved rules still hold.
+- Boards with numbers up to the limits get a quote.
+- Reading what's typed or imported, saving, Undo, and that an Approve button reaches only its line.
+- The cost per board, the charts, the drawings, the tips, the comparison, the warnings about stock, a
+  row's words for its packaging, the CSV files, and all else that the page shows.
+
+These are **checked as the page runs**, whenever a line is entered, imported or loaded: its numbers
+are within the limits, its breaks ascend, and it names no part twice. The proofs rely on that.
 
 ## Where the brief was silent
 
@@ -70,9 +90,9 @@ These are **only tested**:
 ## The code
 
 It's all in site/src. The rules have no vars or views, and build on each other in this order:
-`offer`, `source`, `purchase`, `stock`, `supply`, `search`, `plan` and `quote`. The search only suggests how
-to share out a line, and `plan` turns any suggestion into an order that keeps the rules. `desk` and
-`tracer` hold the state, and the views start at `app`.
+`offer`, `source`, `purchase`, `stock`, `supply`, `search`, `plan` and `quote`. The search only
+suggests how to share out a line, and `plan` turns any suggestion into an order that keeps the
+rules. `desk` and `tracer` hold the state, and the views start at `app`.
 
 The page uses Stet's look, data table, undo, uploads, icons, dialogs, tabs, menus, toasts, tooltips
 and shortcuts. It leaves the data table's editable grid, which might have held the price breaks. That
