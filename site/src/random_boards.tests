@@ -1,4 +1,5 @@
-// Boards whose three lines share three parts, and disagree about their stock, prices and packagings.
+// Boards whose three lines share three parts, and disagree about their stock, prices and
+// packagings.
 import random { Rng }
 import ./board { Line, Part, PartNumber, PerBoard, Substitute }
 import ./fixtures { line_of, offer_of }

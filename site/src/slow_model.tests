@@ -10,7 +10,14 @@ pub fn offers_on(line: Line) -> List<(Source, Bool)> {
   for at, it in [Substitute { part: line.part, is_approved: true }] + line.substitutes {
     for (packaging, stated) in [(Packaging.reel, it.part.reel), (Packaging.tape, it.part.tape)] {
       terms = stated else continue
-      listed = Source { part_number: it.part.number, is_substitute: at > 0, packaging, offer: terms, waste: line.waste }
+      listed = Source {
+        part_number: it.part.number,
+        is_substitute: at > 0,
+        packaging,
+        offer: terms,
+        waste: line.waste,
+      }
+
       found.push((listed, it.is_approved))
     }
   }
