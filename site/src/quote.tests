@@ -45,6 +45,23 @@ test "two lines can't both have the last of a part" {
   expect rows(quote_build(lines, 10)) == ["R1 ALT 30", "R2 OWN 30"]
 }
 
+test "a line passes up a cheaper substitute that a later line can't do without" {
+  shared = penny_substitute(true, stock: 50)
+  lines = [line_of(own_part(), [shared]), line_of(shared.part, id: 2)]
+  expect rows(quote_build(lines, 25)) == ["R1 OWN 45", "R2 ALT 45"]
+}
+
+fn twins(stock: Pieces) -> List<Line> {
+  List.filled_by(2, at => line_of(Part { number: "OWN", tape: tape_offer(stock) }, id: at + 1))
+}
+
+test "a line doesn't buy surplus that a later line needs, even to pay less" {
+  // 45 pieces cost $4.50, and 100 cost $4.00.
+  expect rows(quote_build(twins(each(90, 100, 144)), 25)) == ["R1 OWN 45", "R2 OWN 45"]
+  expect rows(quote_build(twins(145), 25)) == ["R1 OWN 100", "R2 OWN 45"]
+  expect rows(quote_build(twins(89), 25)) == ["R1 OWN 45"]
+}
+
 fn on_tape(stock: Pieces, id: Int) -> Line {
   Line { ..line_of(Part { number: "OWN", tape: tape_offer(stock) }, id: id), waste: 0 }
 }
