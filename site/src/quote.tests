@@ -3,7 +3,7 @@ import ./board { Part, Substitute, max_boards, max_per_board }
 import ./fixtures { OfferSeed, line_of, offer_of, own_part, penny_substitute, tape_offer }
 import ./offer { Offer, max_pieces }
 import ./random_boards { Limits, random_board }
-import ./slow_model { offers_on, slow_costs }
+import ./slow_model { can_cover, lowest_stock, offers_on, slow_costs }
 
 fn rows(quoted: Quote) -> List<Text> {
   quoted.lines.flat_map(it => it.purchases.map(bought => {
@@ -143,6 +143,24 @@ test "each line is short, or costs, just as trying every order says" (seed: u64)
     for it in quoted.purchases {
       left[(it.source.part_number, it.source.packaging)] -= it.quantity
     }
+  }
+}
+
+test "no order at all would cover a short line as well as the lines that are covered" (seed: u64) {
+  var rng = random.new(seed)
+  lines = random_board(edit rng, Limits { stock: 30, price: 0.20, per_board: 3 })
+
+  // Lines compete the most just after the first of them goes short.
+  var shortages = 0
+  for boards in 1..=200 {
+    quoted = quote_build(lines, boards)
+    covered = quoted.lines.filter(it => not it.is_short()).map(it => it.line)
+    for it in quoted.lines {
+      expect not (it.is_short() and can_cover([it.line] + covered, boards, lowest_stock(lines)))
+    }
+
+    if not quoted.is_complete() { shortages += 1 }
+    if shortages == 3 { break }
   }
 }
 

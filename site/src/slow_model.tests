@@ -3,6 +3,7 @@
 import ./board { Line, Substitute }
 import ./offer { Packaging }
 import ./source { Source }
+import ./stock { Item }
 
 // Every offer that's listed on a line, with whether the line may buy it.
 pub fn offers_on(line: Line) -> List<(Source, Bool)> {
@@ -44,4 +45,48 @@ pub fn slow_costs(sources: [Source], most: Size) -> List<Int?> {
   }
 
   costs
+}
+
+// Whether any order at all covers every one of these lines from this stock. Prices don't come
+// into it.
+pub fn can_cover(lines: [Line], boards: Int, left: Map<Item, Int>) -> Bool {
+  line = lines.first() else return true
+  approved = offers_on(line).filter(it => it.1).map(it => it.0)
+  can_finish(approved, line.per_board * boards, lines[1..], boards, left)
+}
+
+// Tries each order from the first source, up to the one that would leave nothing missing.
+fn can_finish(
+  sources: [Source],
+  missing: Int,
+  later: [Line],
+  boards: Int,
+  left: Map<Item, Int>,
+) -> Bool {
+  if missing <= 0 { return can_cover(later, boards, left) }
+  source = sources.first() else return false
+  item: Item = (source.part_number, source.packaging)
+  terms = source.offer
+  for packs in 1..=left[item] / terms.multiple {
+    quantity = Int(packs) * terms.multiple
+    gain = quantity - source.waste * (if source.packaging == :reel { Int(packs) } else { 1 })
+    if quantity < terms.breaks[0].from or gain <= 0 { continue }
+    var rest = copy left
+    rest[item] -= quantity
+    if can_finish(sources[1..], missing - gain, later, boards, rest) { return true }
+    if gain >= missing { break }
+  }
+
+  can_finish(sources[1..], missing, later, boards, left)
+}
+
+// The lowest figure that any line gives for each item.
+pub fn lowest_stock(lines: [Line]) -> Map<Item, Int> {
+  var lowest = Map<Item, Int>()
+  for (it, _) in lines.flat_map(offers_on) {
+    item = (it.part_number, it.packaging)
+    lowest[item] = min(it.offer.stock, lowest.get(item) else it.offer.stock)
+  }
+
+  lowest
 }
