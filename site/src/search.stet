@@ -64,11 +64,6 @@ fn point_at(source: Source, quantity: Pieces) -> Point {
   Point { quantity, usable: source.usable(quantity), cost: source.offer.cost(quantity) }
 }
 
-// The smallest order that puts this many pieces on boards.
-fn smallest_for(source: Source, placed: Pieces) -> Pieces {
-  source.offer.smallest(source.consumed(placed)) else panic("it's within the capacity")
-}
-
 // These run from ordering nothing to the cheapest order that meets the whole need, if there is one.
 fn corners(source: Source, need: Size) -> List<Point> {
   var points: List<Point> = [point_at(source, 0)]
@@ -76,7 +71,7 @@ fn corners(source: Source, need: Size) -> List<Point> {
   if most_placed == 0 { return points }
 
   terms = source.offer
-  first = smallest_for(source, 1)
+  first = source.smallest_for(1)
   last = terms.cheapest(source.consumed(most_placed)) else panic("it's within the capacity")
   var quantities: List<Int> = [first]
   for step in terms.breaks {
@@ -112,7 +107,7 @@ fn estimate(sources: [Source], branch: Branch, need: Size) -> Estimate? {
     }
 
     floor = total_cost(orders) + blend_cost(orders[at], corner, left)
-    orders[at] = point_at(sources[at], smallest_for(sources[at], orders[at].usable + left))
+    orders[at] = point_at(sources[at], sources[at].smallest_for(orders[at].usable + left))
     return Estimate { orders, floor, rounded: at }
   }
 }

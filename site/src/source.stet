@@ -66,3 +66,8 @@ pub fn Source.consumed(self, placed: Pieces) -> Int {
 
   placed + @loadings(placed) * @waste
 }
+
+// The smallest order that puts this many pieces on boards.
+pub fn Source.smallest_for(self, placed: Pieces) -> Pieces {
+  @offer.smallest(@consumed(placed)) else panic("it's within the capacity")
+}

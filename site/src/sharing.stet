@@ -1,0 +1,165 @@
+// Finds a way to share out the stock that covers a line which the others have left short. It
+// ignores prices, and like the search it only makes a suggestion.
+//
+// The lines take turns, and each takes no more than it needs. If one can't, it asks another to give
+// up the difference. Either that line can do without those pieces or it can't, so both are tried,
+// and a line that has nobody left to ask can't be covered.
+import ./offer { Pieces }
+import ./source { Source }
+import ./stock { Item }
+import ./supply { item_of }
+
+// The work is counted in offers looked at. Showing that there's no way can take far more of it than
+// finding one, so the search stops here, and the line stays short.
+pub const usual_max_steps = 20_000
+
+// How much of each item one line gets.
+pub type Share = List<(Item, Pieces)>
+
+// `sources` have the whole stock, before any line has bought. A short line's `share` is empty.
+pub data Demand { need: Size, sources: List<Source>, share: Share }
+
+// Returns a share for each line, or none if it can't cover any more lines than have a share now.
+// Short lines are tried in order, and no line loses its share to another.
+pub fn cover_more(take demands: List<Demand>, max_steps: Size = usual_max_steps) -> List<Share>? {
+  var hopeful = List<Size>(), has_gained = false
+  for at, it in demands {
+    if it.share.is_empty() and it.need <= it.sources.sum(source => source.capacity()) {
+      hopeful.push(at)
+    }
+  }
+
+  for short in hopeful {
+    group = competitors(demands, short)
+    shares = share_out(group.map(at => demands[at]), max_steps / hopeful.size) else continue
+    for place, at in group { demands[at].share = shares[place] }
+    has_gained = true
+  }
+
+  if has_gained { demands.map(it => it.share) } else { none }
+}
+
+// A short line, then the covered lines that may buy any item that it may, and so on from those.
+fn competitors(demands: [Demand], short: Size) -> List<Size> {
+  var group: List<Size> = [short], items = Set<Item>(), done = 0
+  while done < group.size {
+    for at in group[done..] {
+      for source in demands[at].sources { items.add(item_of(source)) }
+    }
+
+    done = group.size
+    for at, it in demands {
+      if it.share.is_empty() or group[..done].has(at) { continue }
+      if it.sources.any(source => items.has(item_of(source))) { group.push(at) }
+    }
+  }
+
+  group
+}
+
+// One line's use of one offer. `shelf` is the position of the item's stock.
+type Draw { line: Size, shelf: Size, source: Source }
+
+// The orders that a draw may still be given. `low` is 0, or a quantity that's sold.
+type Range { low: Pieces, high: Pieces }
+
+type Attempt = covered(List<Pieces>) | hopeless | ask(draw: Size, to_keep: Pieces)
+
+fn share_out(group: [Demand], max_steps: Size) -> List<Share>? {
+  var draws = List<Draw>(), shelves = Map<Item, Size>(), stocks = List<Int>()
+  for line, demand in group {
+    for source in demand.sources {
+      shelf = shelves.get_or_insert(item_of(source), stocks.size)
+      if shelf == stocks.size { stocks.push(source.offer.stock) }
+      draws.push(Draw { line, shelf, source })
+    }
+  }
+
+  // Each line loads the machine at least once.
+  if group.sum(it => Int(it.need) + it.sources[0].waste) > stocks.sum() { return none }
+
+  // Giving way usually works, so the fewer lines that refuse to, the sooner a branch is tried.
+  var pending = Deque<List<Range>>()
+  pending.push_back(draws.map(it => Range { low: 0, high: it.source.offer.stock }))
+  for _ in 0..=max_steps / draws.size {
+    ranges = try pending.pop_front()
+    match attempt(group, draws, ranges, stocks) {
+      :covered(quantities) => return shares_of(group.size, draws, quantities)
+      :hopeless => {}
+      :ask(at, to_keep) => {
+        more = draws[at].source.offer.smallest(to_keep + 1) else panic("it had more than that")
+        pending.push_front(narrowed(ranges, at, Range { ..ranges[at], high: to_keep }))
+        pending.push_back(narrowed(ranges, at, Range { ..ranges[at], low: more }))
+      }
+    }
+  }
+
+  none
+}
+
+fn attempt(group: [Demand], draws: [Draw], ranges: [Range], stocks: [Int]) -> Attempt {
+  var quantities = ranges.map(it => it.low), left: List<Int> = copy stocks, first = 0
+  for at, it in draws { left[it.shelf] -= quantities[at] }
+
+  for demand in group {
+    end = first + demand.sources.size
+    var missing = Int(demand.need)
+    for at in first..end { missing -= draws[at].source.usable(quantities[at]) }
+
+    // A part-used reel strands the most stock, so it's the last resort.
+    for may_leave_some in [false, true] {
+      for at in first..end {
+        Draw { shelf, source, .. } = draws[at]
+        per_reel = if source.packaging == :reel { max(1, source.usable_per_reel()) } else { 1 }
+        wanted = if may_leave_some { missing } else { missing / per_reel * per_reel }
+        room = min(ranges[at].high, quantities[at] + left[shelf])
+        raised = raise(source, quantities[at], wanted, room)
+        missing -= source.usable(raised) - source.usable(quantities[at])
+        left[shelf] -= raised - quantities[at]
+        quantities[at] = raised
+      }
+    }
+
+    if missing > 0 {
+      for at in first..end {
+        Draw { shelf, source, .. } = draws[at]
+        more = raise(source, quantities[at], missing, ranges[at].high) - quantities[at]
+        if more == 0 { continue }
+        for rival in reverse 0..first {
+          if draws[rival].shelf == shelf and quantities[rival] > ranges[rival].low {
+            return :ask(rival, max(ranges[rival].low, quantities[rival] - (more - left[shelf])))
+          }
+        }
+      }
+
+      return :hopeless
+    }
+
+    first = end
+  }
+
+  :covered(quantities)
+}
+
+// The least order that places `missing` more pieces than `quantity` does, or as many more as an
+// order of up to `most` can.
+fn raise(source: Source, quantity: Pieces, missing: Int, most: Pieces) -> Pieces {
+  largest = most / source.offer.multiple * source.offer.multiple
+  if not source.offer.sells(largest) { return quantity }
+  placed = min(source.usable(quantity) + missing, source.usable(largest))
+  if placed <= source.usable(quantity) { quantity } else { source.smallest_for(placed) }
+}
+
+fn narrowed(take ranges: List<Range>, at: Size, range: Range) -> List<Range> {
+  ranges[at] = range
+  ranges
+}
+
+fn shares_of(lines: Size, draws: [Draw], quantities: [Pieces]) -> List<Share> {
+  var shares = List.filled(lines, Share())
+  for at, it in draws {
+    if quantities[at] > 0 { shares[it.line].push((item_of(it.source), quantities[at])) }
+  }
+
+  shares
+}

@@ -1,0 +1,64 @@
+import random
+import ./fixtures { offer_of, source_of }
+import ./offer { Packaging, Quantity }
+
+fn on_offer(
+  number: Str,
+  stock: Pieces,
+  packaging: Packaging = :tape,
+  multiple: Quantity = 1,
+  waste: Pieces = 0,
+) -> Source {
+  Source {
+    ..source_of(packaging, offer_of(multiple, stock, [(1, 0.01)]), waste),
+    part_number: number,
+  }
+}
+
+fn tape(number: Str, pieces: Pieces) -> Share { [((number, :tape), pieces)] }
+
+test "each line of a chain moves over, and a line that has no part in it is left alone" {
+  (a, b, c, d) = (on_offer("A", 10), on_offer("B", 10), on_offer("C", 10), on_offer("D", 50))
+  demands = [
+    Demand { need: 10, sources: [b, a], share: tape("B", 10) },
+    Demand { need: 10, sources: [d], share: tape("D", 50) },
+    Demand { need: 10, sources: [c, b], share: tape("C", 10) },
+    Demand { need: 10, sources: [c], share: [] },
+  ]
+  expect cover_more(demands) == [tape("A", 10), tape("D", 50), tape("B", 10), tape("C", 10)]
+}
+
+test "a covered line keeps its place, and then the first short line that fits gets what's spare" {
+  a = on_offer("A", 100)
+  demands = [
+    Demand { need: 40, sources: [a], share: tape("A", 100) },
+    Demand { need: 61, sources: [a], share: [] },
+    Demand { need: 50, sources: [a], share: [] },
+    Demand { need: 50, sources: [a], share: [] },
+  ]
+  expect cover_more(demands) == [tape("A", 40), [], tape("A", 50), []]
+  expect cover_more(demands[..2]) is none
+}
+
+test "a search that's cut short suggests nothing" {
+  (a, b, c) = (on_offer("A", 10), on_offer("B", 10), on_offer("C", 10))
+  demands = [
+    Demand { need: 10, sources: [c], share: tape("C", 10) },
+    Demand { need: 10, sources: [c, b, a], share: [] },
+  ]
+  expect cover_more(demands, max_steps: 0) is none and cover_more(demands) is not none
+}
+
+test "ten lines fit into just the reels and tape that they need" (seed: u64) {
+  var rng = random.new(seed)
+  orders = List.filled_by(10, _ => (rng.below(5), 100 + rng.below(2900)))
+  sources = [
+    on_offer("A", orders.sum(it => it.0 * 3000), :reel, 3000, waste: 30),
+    on_offer("A", orders.sum(it => it.1), waste: 30),
+  ]
+
+  demands =
+    orders.map(((reels, strip)) => Demand { need: reels * 2970 + strip - 30, sources, share: [] })
+  shares = cover_more(demands) else panic("they fit")
+  expect shares.map(share => share.sum(it => Int(it.1))) == orders.map(it => it.0 * 3000 + it.1)
+}
