@@ -30,9 +30,9 @@ These are **proved**, for every board and build size that gets a quote:
 
 - **Enough.** A line that isn't marked short buys enough for the whole build, plus the waste of each
   loading. A strip is loaded once, and reels as few times as will supply the row's pieces.
-- **Short only when it must be.** A line is marked short only if no order of its own part and its
-  approved substitutes, in either packaging, could cover it from the stock that earlier lines left.
-  It then buys nothing.
+- **Short only after trying every offer.** Lines buy in the order that they're listed. A line is
+  marked short only if no order of its own part and its approved substitutes, in either packaging,
+  could cover it from the stock that earlier lines left. It then buys nothing.
 - **Within the stock.** The whole order never has more of a part and packaging than any line states
   is in stock. The stock that the lines share is exactly the lowest of those figures.
 - **On the supplier's terms.** Each row meets its minimum and its order multiple, and a line has one
@@ -49,8 +49,10 @@ These are **proved**, for every board and build size that gets a quote:
 
 The proofs stop in these places:
 
-- They take the lines in turn. They don't say that the whole board couldn't be bought for less, or a
-  shortage avoided, if an earlier line bought differently.
+- They don't say that the whole board couldn't be bought for less, or a shortage avoided, if an
+  earlier line bought differently.
+- Where lines give way to one that would be short, "more when it costs less" is proved only within
+  the stock that isn't held for later lines. The other rules hold in full.
 - They begin with a board that has been read, and end with the order's rows and totals as numbers.
 - They don't say that a quote never panics, as it would if a sum overflowed.
 
@@ -59,13 +61,18 @@ These are **only tested**:
 - The mix of reels, tape and substitutes is the cheapest for its line. Single lines and whole boards
   are compared with a model that tries every order. Many equal prices can make the search stop early,
   after 2,000 branches. The line then says so, and the proved rules still hold.
+- Lines give way to a short line whenever that would cover it, and give up no more than the others
+  buy. Small boards are compared with a model that tries every order of the whole board. This search
+  can stop early too, where several lines compete for several parts with little to spare. The line
+  then stays short, and the page doesn't say that the search stopped.
 - Boards with numbers up to the limits get a quote.
 - Reading what's typed or imported, saving, Undo, and that an Approve button reaches only its line.
 - The cost per board, the charts, the drawings, the tips, the comparison, the warnings about stock, a
   row's words for its packaging, the CSV files, and all else that the page shows.
 
 These are **checked as the page runs**, whenever a line is entered, imported or loaded: its numbers
-are within the limits, its breaks ascend, and it names no part twice. The proofs rely on that.
+are within the limits, its breaks ascend, and it names no part twice. The proofs rely on that. On
+every quote, it's checked that lines give way only if that ends a shortage and causes none.
 
 ## Where the brief was silent
 
@@ -74,8 +81,10 @@ are within the limits, its breaks ascend, and it names no part twice. The proofs
 - **A line may mix its own part with approved substitutes.** On a tie, it keeps to its own part.
 - **A short line orders nothing.** The order is marked incomplete, and has no cost per board.
 - **Lines that name the same part share its stock,** in the order that they're listed. Each buys
-  what's cheapest for itself and keeps its surplus, which can leave a later line short. To pool a
-  part, put it on one line. Part numbers are kept in capitals.
+  what's cheapest for itself and keeps its surplus. To pool a part, put it on one line. Part numbers
+  are kept in capitals.
+- **Buying enough comes before paying less.** A line passes up a larger, cheaper quantity, or a
+  cheaper substitute, if a line would otherwise be short. It never goes short itself to make room.
 - **Where lines state different stock for a part, the lowest figure holds** for all of them, even
   if it's on a substitute that isn't approved. A line whose figure is overruled says so, and names
   the other line. Each line keeps its own prices and multiples.
@@ -90,9 +99,10 @@ are within the limits, its breaks ascend, and it names no part twice. The proofs
 ## The code
 
 It's all in site/src. The rules have no vars or views, and build on each other in this order:
-`offer`, `source`, `purchase`, `stock`, `supply`, `search`, `plan` and `quote`. The search only
-suggests how to share out a line, and `plan` turns any suggestion into an order that keeps the
-rules. `desk` and `tracer` hold the state, and the views start at `app`.
+`offer`, `source`, `purchase`, `stock`, `supply`, `search`, `plan`, `sharing` and `quote`. `search`
+only suggests how to share out a line, and `sharing` how to share out the stock. `plan` and `quote`
+turn any suggestion into an order that keeps the rules. `desk` and `tracer` hold the state, and the
+views start at `app`.
 
 The page uses Stet's look, data table, undo, uploads, icons, dialogs, tabs, menus, toasts, tooltips
 and shortcuts. It leaves the data table's editable grid, which might have held the price breaks. That

@@ -17,14 +17,21 @@ test "the curve goes up to the very last board that there's stock for" {
   expect priced(samples).map(it => it.spend.total()) == [3.00, 4.80, 14.28]
 }
 
-test "a gap can close again, once an earlier line moves to reels and frees the shared tape" {
+test "there's no gap where an earlier line can move to reels and free the shared tape" {
   tape = tape_offer(stock: 900)
   first = line_of(Part { number: "OWN", reel: reel_offer(), tape })
   second = line_of(Part { number: "OWN", tape }, id: 2)
 
-  // From 381 boards the first line takes 500 of the tape, and from 647 it takes a reel.
-  expect sizes_in(traced([first, second], [100, 500, 700]))
-    == [[100, 380], [381, 500, 646], [647, 700]]
+  // From 381 to 646 boards, the first line would sooner have 500 or more of the tape.
+  expect sizes_in(traced([first, second], [100, 500, 700, 900]))
+    == [[100, 500, 700, 880], [881, 900]]
+}
+
+// That can happen where the search for a way to share the stock stops early.
+test "a gap can close again" {
+  var samples: List<Sample> = [Sample { boards: 100, spend: none }]
+  extend_to(edit samples, [line_of(own_part())], 500)
+  expect sizes_in(samples) == [[100], [101, 500]]
 }
 
 test "the build's own size goes in once, in order" {

@@ -5,6 +5,7 @@ import ./offer { Packaging, Pieces, Quantity }
 import ./plan
 import ./purchase { Purchase, Spend }
 import ./search
+import ./sharing { Demand, Share }
 import ./source { Source }
 import ./stock { Item, Stock }
 import ./supply
@@ -58,6 +59,10 @@ pub fn LineQuote.spend(self) -> Spend {
 
 pub fn LineQuote.pieces(self) -> Int { @purchases.sum(it => it.quantity) }
 
+fn LineQuote.share(self) -> Share {
+  @purchases.map(it => (supply.item_of(it.source), it.quantity))
+}
+
 pub fn LineQuote.cost(self) -> Usd? {
   if @is_short() { none } else { @spend().total() }
 }
@@ -105,30 +110,111 @@ spec fn ordered(item: Item, lines: [LineQuote]) -> Int {
   lines.sum(quoted => pieces_of(item, quoted.purchases))
 }
 
-// Whether a line is offered only what it may buy, with exactly the stock that `earlier` lines have
-// left.
-spec fn keeps_to_supply(quoted: LineQuote, opening: Stock, earlier: [LineQuote]) -> Bool {
-  every source in quoted.sources {
-    item = supply.item_of(source)
-    supply.is_allowed(source, quoted.line, opening.left(item) - ordered(item, earlier))
+// The supplier is never asked for more of a part than any line says there is.
+spec fn is_within_stock(quoted: Quote, lines: [Line]) -> Bool {
+  every line in lines {
+    every item: Item {
+      every pieces: Pieces {
+        if stock.states(line, item, pieces) { ordered(item, quoted.lines) <= pieces }
+      }
+    }
   }
 }
 
-// Lines that share a part draw on its stock in the order that they're listed.
-pub fn quote_build(lines: [Line], boards: Boards) -> Quote {
-  claim result.boards == boards and result.lines.size == lines.size
-  claim every at, quoted in result.lines { covers(quoted, lines[at], boards) }
-  claim every at, quoted in result.lines {
-    keeps_to_supply(quoted, Stock.stated_on(lines), result.lines[..at])
+// Whether each line is quoted, and buys only what it may.
+spec fn is_quote_for(quoted: Quote, lines: [Line], boards: Boards) -> Bool {
+  quoted.boards == boards and quoted.lines.size == lines.size and every at, it in quoted.lines {
+    covers(it, lines[at], boards)
+      and every source in it.sources { supply.is_allowed(source, it.line, source.offer.stock) }
+  }
+}
+
+// Lines that share a part draw on its stock in the order that they're listed. If that leaves one
+// short, the others give way to it where they can, even if they then pay more.
+pub fn quote_build(
+  lines: [Line],
+  boards: Boards,
+  max_steps: Size = sharing.usual_max_steps,
+) -> Quote {
+  claim is_quote_for(result, lines, boards)
+  claim is_within_stock(result, lines)
+
+  // No line gives way unless that ends a shortage, and none goes short by it.
+  spec unshared = quote_in_turn(lines, boards, [])
+  claim result == unshared or has_fewer_short(result, unshared)
+
+  in_turn = quote_in_turn(lines, boards, [])
+  if in_turn.is_complete() { return in_turn }
+  opening = Stock.stated_on(lines)
+  demands = in_turn.lines.map(it => Demand {
+    need: it.need,
+    sources: supply.sources(it.line, opening),
+    share: it.share(),
+  })
+
+  shares = sharing.cover_more(demands, max_steps) else return in_turn
+  shared = quote_around(lines, boards, shares)
+  if has_fewer_short(shared, in_turn) { shared } else { in_turn }
+}
+
+fn has_fewer_short(after: Quote, before: Quote) -> Bool {
+  claim result
+    == (after.lines.size == before.lines.size
+      and (every at, it in after.lines {
+        if it.is_short() { before.lines[at].is_short() }
+      })
+      and any at, it in after.lines { not it.is_short() and before.lines[at].is_short() })
+
+  if after.lines.size != before.lines.size { return false }
+  var has_gained = false
+  for at, it in after.lines {
+    if it.is_short() == before.lines[at].is_short() { continue }
+    if it.is_short() { return false }
+    has_gained = true
   }
 
-  // The supplier is never asked for more of a part than any line says there is.
-  claim every line in lines {
-    every item: Item {
-      every pieces: Pieces {
-        if stock.states(line, item, pieces) { ordered(item, result.lines) <= pieces }
-      }
-    }
+  has_gained
+}
+
+// Two or three rounds are usual. The limit is there in case lines keep trading equal offers.
+const max_rounds = 10
+
+// Each line buys what's cheapest while leaving later lines their shares. It may not buy its own
+// share, which an earlier line could then use, so this is repeated until nothing changes.
+fn quote_around(lines: [Line], boards: Boards, take shares: List<Share>) -> Quote {
+  claim is_quote_for(result, lines, boards)
+  claim is_within_stock(result, lines)
+
+  var rounds = 0
+  loop {
+    quoted = quote_in_turn(lines, boards, sharing.held_back(shares))
+    bought = quoted.lines.map(it => it.share())
+    rounds += 1
+    if bought == shares or rounds == max_rounds { return quoted }
+    shares = bought
+  }
+}
+
+// Whether a line is offered exactly the stock that `earlier` lines have left, less what's held.
+spec fn keeps_to_supply(
+  quoted: LineQuote,
+  opening: Stock,
+  earlier: [LineQuote],
+  held: Stock?,
+) -> Bool {
+  every source in quoted.sources {
+    item = supply.item_of(source)
+    set_aside = if held is some(it) { Int(it.left(item)) } else { 0 }
+    source.offer.stock == max(0, opening.left(item) - ordered(item, earlier) - set_aside)
+  }
+}
+
+// `held` has the stock that each line must leave on the shelf, or is empty if there's none.
+fn quote_in_turn(lines: [Line], boards: Boards, held: [Stock]) -> Quote {
+  claim is_quote_for(result, lines, boards)
+  claim is_within_stock(result, lines)
+  claim every at, quoted in result.lines {
+    keeps_to_supply(quoted, Stock.stated_on(lines), result.lines[..at], held.get(at))
   }
 
   var quotes = List<LineQuote>(), shelf = Stock.stated_on(lines)
@@ -139,7 +225,12 @@ pub fn quote_build(lines: [Line], boards: Boards) -> Quote {
       shelf.left(item) == opening.left(item) - ordered(item, quotes)
     }
 
-    quoted = quote_line(line, boards, shelf)
+    quoted = if held.get(done) is some(set_aside) {
+      quote_line(line, boards, shelf.without(set_aside))
+    } else {
+      quote_line(line, boards, shelf)
+    }
+
     take_stock(edit shelf, quoted.purchases)
     quotes.push(quoted)
   }

@@ -48,7 +48,7 @@ test "two lines can't both have the last of a part" {
 test "a line passes up a cheaper substitute that a later line can't do without" {
   shared = penny_substitute(true, stock: 50)
   lines = [line_of(own_part(), [shared]), line_of(shared.part, id: 2)]
-  expect rows(quote_build(lines, 25)) == ["R1 OWN 45", "R2 ALT 45"]
+  expect rows(quote_build(lines, 25)) == ["R1 OWN 100", "R2 ALT 45"]
 }
 
 fn twins(stock: Pieces) -> List<Line> {
@@ -121,39 +121,57 @@ test "no order oversells a part, or starves a machine" (
   }
 }
 
-test "each line is short, or costs, just as trying every order says" (seed: u64) {
-  var rng = random.new(seed), left = Map<Item, Pieces>()
-  lines = random_board(edit rng, Limits { stock: 60, price: 0.20, per_board: 3 })
-  for (it, _) in lines.flat_map(offers_on) {
-    item = (it.part_number, it.packaging)
-    left[item] = min(it.offer.stock, left.get(item) else max_pieces)
+// Checks a line against every order that it could make from the stock that's `left`.
+fn expect_cheapest(quoted: LineQuote, line: Line, boards: Boards, left: Map<Item, Int>) {
+  approved = offers_on(line).filter_map(((it, is_approved)) => {
+    if not is_approved { return none }
+    Source { ..it, offer: Offer { ..it.offer, stock: left[(it.part_number, it.packaging)] } }
+  })
+
+  need = Int(line.per_board) * boards
+  cheapest = slow_costs(approved, need)[need]
+  expect quoted.is_short() == (cheapest is none)
+  expect quoted.purchases.sum(it => it.quantity * it.unit_price().units) == (cheapest else 0)
+}
+
+fn left_after(quotes: [LineQuote], lines: [Line]) -> Map<Item, Int> {
+  var left = lowest_stock(lines)
+  for it in quotes.flat_map(quoted => quoted.purchases) {
+    left[(it.source.part_number, it.source.packaging)] -= it.quantity
   }
 
-  boards = 1 + rng.below(20)
-  for at, quoted in quote_build(lines, boards).lines {
-    approved = offers_on(lines[at]).filter_map(((it, is_approved)) => {
-      if not is_approved { return none }
-      Source { ..it, offer: Offer { ..it.offer, stock: left[(it.part_number, it.packaging)] } }
-    })
+  left
+}
 
-    need = Int(lines[at].per_board) * boards
-    cheapest = slow_costs(approved, need)[need]
-    expect quoted.is_short() == (cheapest is none)
-    expect quoted.purchases.sum(it => it.quantity * it.unit_price().units) == (cheapest else 0)
-    for it in quoted.purchases {
-      left[(it.source.part_number, it.source.packaging)] -= it.quantity
+test "taken in turn, each line is short, or costs, just as trying every order says" (seed: u64) {
+  var rng = random.new(seed)
+  lines = random_board(edit rng, Limits { stock: 60, price: 0.20, per_board: 3 })
+  boards = 1 + rng.below(20)
+  quotes = quote_in_turn(lines, boards, []).lines
+  for at, it in quotes {
+    expect_cheapest(it, lines[at], boards, left_after(quotes[..at], lines))
+  }
+}
+
+test "a line that gives way gives up no more than the other lines buy" (seed: u64) {
+  var rng = random.new(seed)
+  lines = random_board(edit rng, Limits { stock: 60, price: 0.20, per_board: 3 })
+  for boards in 1..=20 {
+    quotes = quote_build(lines, boards).lines
+    for at, it in quotes {
+      expect_cheapest(it, lines[at], boards, left_after(quotes[..at] + quotes[at + 1..], lines))
     }
   }
 }
 
-test "no order at all would cover a short line as well as the lines that are covered" (seed: u64) {
+fn expect_no_needless_shortage(seed: u64, max_steps: Size) {
   var rng = random.new(seed)
   lines = random_board(edit rng, Limits { stock: 30, price: 0.20, per_board: 3 })
 
   // Lines compete the most just after the first of them goes short.
   var shortages = 0
   for boards in 1..=200 {
-    quoted = quote_build(lines, boards)
+    quoted = quote_build(lines, boards, max_steps)
     covered = quoted.lines.filter(it => not it.is_short()).map(it => it.line)
     for it in quoted.lines {
       expect not (it.is_short() and can_cover([it.line] + covered, boards, lowest_stock(lines)))
@@ -164,12 +182,25 @@ test "no order at all would cover a short line as well as the lines that are cov
   }
 }
 
+test "no order at all would cover a short line as well as the lines that are covered" (seed: u64) {
+  set_time_limit(120s)
+
+  // About one such board in 3,000 needs more than the usual steps, so the search is given room.
+  expect_no_needless_shortage(seed, 500_000)
+}
+
+test "the usual steps are enough for two boards that have many ways to give up a few pieces" {
+  expect_no_needless_shortage(each(1146, 12_499_050), sharing.usual_max_steps)
+}
+
 // The claims say nothing of a quote that panics, and the search's arithmetic isn't proved.
 test "boards near the limits get a quote, and no one offer alone would be cheaper" (seed: u64) {
   var rng = random.new(seed)
   lines =
     random_board(edit rng, Limits { stock: max_pieces, price: 10_000, per_board: max_per_board })
-  first = quote_build(lines, 1 + rng.below(10_000)).lines[0]
+  boards = 1 + rng.below(10_000)
+  expect quote_build(lines, boards).lines.size == lines.size
+  first = quote_in_turn(lines, boards, []).lines[0]
   for it in supply.sources(lines[0], Stock.stated_on(lines)) {
     if first.need > it.capacity() { continue }
     expect first.purchases.sum(bought => bought.source.offer.cost(bought.quantity))

@@ -2,11 +2,11 @@
 // ignores prices, and like the search it only makes a suggestion.
 //
 // The lines take turns, and each takes no more than it needs. If one can't, it asks another to give
-// up the difference. Either that line can do without those pieces or it can't, so both are tried,
-// and a line that has nobody left to ask can't be covered.
+// up the difference. That line may give all of it, none or some, and each of those is a branch. A
+// branch ends when a line has nobody left to ask.
 import ./offer { Pieces }
 import ./source { Source }
-import ./stock { Item }
+import ./stock { Item, Stock }
 import ./supply { item_of }
 
 // The work is counted in offers looked at. Showing that there's no way can take far more of it than
@@ -39,6 +39,17 @@ pub fn cover_more(take demands: List<Demand>, max_steps: Size = usual_max_steps)
   if has_gained { demands.map(it => it.share) } else { none }
 }
 
+// For each line, the stock that the lines after it are counting on.
+pub fn held_back(shares: [Share]) -> List<Stock> {
+  var held = List<Stock>(), later = Stock()
+  for share in reverse shares {
+    held.push(copy later)
+    for (item, count) in share { later.add(item, count) }
+  }
+
+  held.reversed()
+}
+
 // A short line, then the covered lines that may buy any item that it may, and so on from those.
 fn competitors(demands: [Demand], short: Size) -> List<Size> {
   var group: List<Size> = [short], items = Set<Item>(), done = 0
@@ -63,7 +74,7 @@ type Draw { line: Size, shelf: Size, source: Source }
 // The orders that a draw may still be given. `low` is 0, or a quantity that's sold.
 type Range { low: Pieces, high: Pieces }
 
-type Attempt = covered(List<Pieces>) | hopeless | ask(draw: Size, to_keep: Pieces)
+type Attempt = covered(List<Pieces>) | hopeless | ask(draw: Size, has: Pieces, to_keep: Pieces)
 
 fn share_out(group: [Demand], max_steps: Size) -> List<Share>? {
   var draws = List<Draw>(), shelves = Map<Item, Size>(), stocks = List<Int>()
@@ -79,17 +90,21 @@ fn share_out(group: [Demand], max_steps: Size) -> List<Share>? {
   if group.sum(it => Int(it.need) + it.sources[0].waste) > stocks.sum() { return none }
 
   // Giving way usually works, so the fewer lines that refuse to, the sooner a branch is tried.
-  var pending = Deque<List<Range>>()
+  // There are many ways to give up just some of the pieces, so those come last.
+  var pending = Deque<List<Range>>(), partial = Deque<List<Range>>()
   pending.push_back(draws.map(it => Range { low: 0, high: it.source.offer.stock }))
   for _ in 0..=max_steps / draws.size {
-    ranges = try pending.pop_front()
+    ranges = pending.pop_front() else try partial.pop_front()
     match attempt(group, draws, ranges, stocks) {
       :covered(quantities) => return shares_of(group.size, draws, quantities)
       :hopeless => {}
-      :ask(at, to_keep) => {
+      :ask(at, has, to_keep) => {
         more = draws[at].source.offer.smallest(to_keep + 1) else panic("it had more than that")
         pending.push_front(narrowed(ranges, at, Range { ..ranges[at], high: to_keep }))
-        pending.push_back(narrowed(ranges, at, Range { ..ranges[at], low: more }))
+        pending.push_back(narrowed(ranges, at, Range { ..ranges[at], low: has }))
+        if more < has {
+          partial.push_back(narrowed(ranges, at, Range { low: more, high: has - 1 }))
+        }
       }
     }
   }
@@ -127,7 +142,8 @@ fn attempt(group: [Demand], draws: [Draw], ranges: [Range], stocks: [Int]) -> At
         if more == 0 { continue }
         for rival in reverse 0..first {
           if draws[rival].shelf == shelf and quantities[rival] > ranges[rival].low {
-            return :ask(rival, max(ranges[rival].low, quantities[rival] - (more - left[shelf])))
+            has = quantities[rival]
+            return :ask(rival, has, max(ranges[rival].low, has - (more - left[shelf])))
           }
         }
       }
