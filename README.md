@@ -85,6 +85,7 @@ every quote, it's checked that lines give way only if that ends a shortage and c
   are kept in capitals.
 - **Buying enough comes before paying less.** A line passes up a larger, cheaper quantity, or a
   cheaper substitute, if a line would otherwise be short. It never goes short itself to make room.
+- **A line's tips and its comparison use only the stock that the other lines leave it.**
 - **Where lines state different stock for a part, the lowest figure holds** for all of them, even
   if it's on a substitute that isn't approved. A line whose figure is overruled says so, and names
   the other line. Each line keeps its own prices and multiples.

@@ -17,10 +17,12 @@ pub data Review {
 // `saving` is none if the line is short without this substitute.
 pub data Approval { key number: Text, saving: Usd? }
 
+// Each line's other ways are quoted from the stock that the rest of the order leaves it.
 pub fn reviews(whole: Quote) -> List<Review> {
-  var found = List<Review>(), shelf = whole.opening_stock()
+  var found = List<Review>(), shelf = whole.unsold()
   overruled = stock.overruled(whole.lines.map(it => it.line))
   for at, quoted in whole.lines {
+    quote.put_back(edit shelf, quoted.purchases)
     tape_only = quote.quote_line(only_in(:tape, quoted.line), whole.boards, shelf)
     worth_approving = quoted.line.substitutes.filter_map(substitute => {
       if substitute.is_approved { return none }

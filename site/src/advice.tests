@@ -43,6 +43,12 @@ test "a substitute isn't suggested once an earlier line has taken its stock" {
   expect reviews(quote.quote_build([first, second], 10))[1].worth_approving.is_empty()
 }
 
+test "nor if a later line needs that stock" {
+  first = line_of(own_part(), [penny_substitute(false, stock: 30)])
+  second = line_of(penny_substitute(false, stock: 30).part, id: 2)
+  expect reviews(quote.quote_build([first, second], 10))[0].worth_approving.is_empty()
+}
+
 test "its saving goes by the lowest stock that's stated, even on a later line" {
   first = line_of(own_part(), [penny_substitute(false)])
   second = line_of(own_part(), [penny_substitute(false, stock: 29)], id: 2)

@@ -19,16 +19,17 @@ const most_sizes = 240
 // The comparison runs from one board to this many.
 pub fn top_for(boards: Boards) -> Boards { (Int(boards) * 4).clamp(20, max_boards) }
 
-// At every size, the line has the stock that earlier lines leave it in this build.
+// At every size, the line has the stock that the other lines leave it in this build.
 pub fn compare(whole: Quote, position: Size) -> List<Outcome> {
-  var shelf = whole.opening_stock()
-  for earlier in whole.lines[..position] { quote.take_stock(edit shelf, earlier.purchases) }
+  chosen = whole.lines[position]
+  var shelf = whole.unsold()
+  quote.put_back(edit shelf, chosen.purchases)
 
   Way.all.map(way => {
-    line = restricted(whole.lines[position].line, way)
+    line = restricted(chosen.line, way)
     Outcome {
       way,
-      quoted: quote.quote_line(line, whole.boards, shelf),
+      quoted: if way == :mix { chosen } else { quote.quote_line(line, whole.boards, shelf) },
       costs: costs_up_to(top_for(whole.boards), line, shelf),
     }
   })

@@ -84,8 +84,12 @@ pub fn Quote.total(self) -> Usd {
   @spend().total()
 }
 
-// The stock before any line has bought from it.
-pub fn Quote.opening_stock(self) -> Stock { Stock.stated_on(@lines.map(it => it.line)) }
+// The stock that no line has bought.
+pub fn Quote.unsold(self) -> Stock {
+  var shelf = Stock.stated_on(@lines.map(it => it.line))
+  for it in @lines { take_stock(edit shelf, it.purchases) }
+  shelf
+}
 
 pub fn Quote.short_references(self) -> List<Text> {
   @lines.filter(it => it.is_short()).map(it => it.line.reference)
@@ -272,4 +276,8 @@ pub fn take_stock(edit shelf: Stock, purchases: [Purchase]) {
   }
 
   for bought in purchases { shelf.remove(supply.item_of(bought.source), bought.quantity) }
+}
+
+pub fn put_back(edit shelf: Stock, purchases: [Purchase]) {
+  for bought in purchases { shelf.add(supply.item_of(bought.source), bought.quantity) }
 }

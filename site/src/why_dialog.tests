@@ -39,6 +39,14 @@ test "stock that an earlier line took isn't on offer here" {
   expect tab.texts(css(".price"))[0] == "$3.00"
 }
 
+test "nor is stock that a later line needs" {
+  shared = penny_substitute(true, stock: 30)
+  lines = [line_of(own_part(), [shared]), line_of(shared.part, id: 2)]
+  tab = open_board(10, Board { name: "Shared", lines })
+  tab.click("Compare ways to buy R1")
+  expect tab.texts(css(".price")) == ["$3.00", "$3.00", "$20.00 +$17.00"]
+}
+
 test "nor is stock that a later line says isn't there" {
   lines = [
     line_of(own_part(), [penny_substitute(true)]),
