@@ -98,3 +98,29 @@ test "a line that another tab removes meanwhile is still saved" {
   tab.click("Save line")
   expect tab.texts(css(".reference")) == ["U1", "R7"]
 }
+
+test "a form that was opened earlier doesn't bring back an approval that another tab withdrew" {
+  tab = open_board(500)
+  tab.click("Approve ALT for R1")
+  tab.click("Edit R1")
+  tab.type("Description", "Pull-ups")
+  other = open_tab("/")
+  other.click("Edit R1")
+  other.click(role(:tab, "ALT"))
+  other.click("Approved for this line")
+  other.click("Save line")
+  tab.press_in("Description", "enter")
+  expect other.texts(css("#order .part-number")) == ["OWN", "OWN", "CHIP"]
+  expect tab.value("Description") == "Pull-ups"
+}
+
+test "nor does it order a line twice once another tab has changed its reference" {
+  tab = open_board(500)
+  tab.click("Edit R1")
+  other = open_tab("/")
+  other.click("Edit R1")
+  other.type("Reference", "R1-R4")
+  other.click("Save line")
+  tab.press_in("Description", "enter")
+  expect other.texts(css(".reference")) == ["R1-R4", "U1"]
+}
