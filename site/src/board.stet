@@ -78,8 +78,11 @@ pub Board is Json
 pub fn Board.save_line(edit self, line: Line, original: Line?) {
   // An approval finds its line by id, so two lines with one id would share their approvals.
   claim if (old @lines).all_distinct(it => it.id) { @lines.all_distinct(it => it.id) }
-  claim every at, was in old @lines { was.id == original?.id or @lines[at] == was }
   claim any saved in @lines { saved == Line { ..line, id: saved.id } }
+
+  // Nothing is overwritten that the person hasn't seen, and an edit never doubles its line.
+  claim every at, was in old @lines { was == original or @lines[at] == was }
+  claim if (old @lines).any(it => it.id == original?.id) { @lines.size == (old @lines).size }
 
   // Another board may have been opened meanwhile, in which the same id is some other line's.
   place = @lines.find_where(it => it.id == original?.id and it.reference == original?.reference)
