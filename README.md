@@ -19,6 +19,7 @@ It opens on a sample board, whose prices are made up. Your changes are saved in 
   is colored by what's placed, what's lost in loading and what's left over.
 - **Add a line** for each part, with its waste per loading, stock, order multiples, price breaks and
   substitutes. A substitute starts out unapproved, and the page says when approving it would help.
+  If another tab changes a line while its form is open, you choose whether to replace that.
 - **Press a line's chart button** to compare its mix with tape alone and reels alone.
 - **Print** the chart and the order, or download the order as CSV.
 - **The Board menu** starts a blank board, and saves or opens a parts list as CSV. Changes to the
@@ -46,6 +47,9 @@ These are **proved**, for every board and build size that gets a quote:
 - **The money adds up.** A row's money in placed parts, waste and surplus adds up to its amount, none
   of it is negative, and its surplus is valued at the price paid. The order has a row for each
   purchase, and its total and its money in surplus are the sums of theirs.
+
+It's also proved that saving a line overwrites only a line that's exactly the one it was meant to
+replace, and changes nothing if that line has been edited meanwhile.
 
 The proofs stop in these places:
 

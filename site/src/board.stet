@@ -74,21 +74,37 @@ pub fn Line.approve(edit self, number: Str) {
 pub data Board { name: Text, lines: List<Line> = [] }
 pub Board is Json
 
+// The line that now has `original`'s id, if that's no longer the same. Another tab may have edited
+// it, or opened a board in which the id is some other line's.
+pub fn changed_line(lines: [Line], original: Line?) -> Line? {
+  was = try original
+  if lines.has(was) { none } else { lines.first_where(it => it.id == was.id) }
+}
+
 // Puts a line in the place of `original`. It goes at the end if it's new, or if that has gone.
-pub fn Board.save_line(edit self, line: Line, original: Line?) {
-  // An approval finds its line by id, so two lines with one id would share their approvals.
-  claim if (old @lines).all_distinct(it => it.id) { @lines.all_distinct(it => it.id) }
-  claim any saved in @lines { saved == Line { ..line, id: saved.id } }
+// Returns false if `original` has been changed meanwhile.
+pub fn Board.save_line(edit self, line: Line, original: Line?) -> Bool {
+  spec was_there = (old @lines).any(it => it.id == original?.id)
+  claim result == (not was_there or (old @lines).any(it => it == original))
+  claim if result {
+    any saved in @lines { saved == Line { ..line, id: saved.id } }
+  } else {
+    self == old self
+  }
 
   // Nothing is overwritten that the person hasn't seen, and an edit never doubles its line.
   claim every at, was in old @lines { was == original or @lines[at] == was }
-  claim if (old @lines).any(it => it.id == original?.id) { @lines.size == (old @lines).size }
+  claim if was_there { @lines.size == (old @lines).size }
 
-  // Another board may have been opened meanwhile, in which the same id is some other line's.
-  place = @lines.find_where(it => it.id == original?.id and it.reference == original?.reference)
-  if place is some(at) {
+  // An approval finds its line by id, so two lines with one id would share their approvals.
+  claim if (old @lines).all_distinct(it => it.id) { @lines.all_distinct(it => it.id) }
+
+  if changed_line(@lines, original) is not none { return false }
+  if @lines.find_where(it => it == original) is some(at) {
     @lines[at] = Line { ..line, id: @lines[at].id }
   } else {
     @lines.push(Line { ..line, id: 1 + (@lines.map(it => it.id).max() else 0) })
   }
+
+  true
 }

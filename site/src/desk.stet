@@ -26,8 +26,10 @@ pub live can_redo = @history.can_redo()
 
 pub fn set_boards(count: Boards) { @saved_boards.set(count) }
 pub fn open(other: Board) { change(it => it = copy other) }
-pub fn save_line(line: Line, original: Line?) { change(it => it.save_line(line, original)) }
 pub fn remove_line(id: Int) { change(it => it.lines.retain(line => line.id != id)) }
+
+// Returns false, and saves nothing, if `original` has been changed meanwhile.
+pub fn save_line(line: Line, original: Line?) -> Bool { change(it => it.save_line(line, original)) }
 
 pub fn rename(typed: Str) {
   if not typed.is_blank() { change(it => it.name = typed.trim()) }
@@ -42,14 +44,14 @@ pub fn approve(line_id: Int, number: Str) {
 }
 
 // Saves a change to the board as one step of Undo.
-fn change(make_change: pure fn(edit Board)) {
-  before = @saved_board.change(it => {
+fn change<R: Owned>(make_change: pure fn(edit Board) -> R) -> R {
+  (before, outcome) = @saved_board.change(it => {
     unchanged = copy it
-    make_change(edit it)
-    unchanged
+    (unchanged, make_change(edit it))
   })
 
   if before != @saved_board.value { @history.record(before) }
+  outcome
 }
 
 pub fn step_back() {

@@ -1,5 +1,6 @@
 // The dialog in which a line is added or changed. The board isn't touched until it's saved.
 import icons { Icon }
+import unicode
 import widgets/dialog
 import widgets/tabs
 import ./board { Line, max_substitutes }
@@ -25,8 +26,9 @@ pub view LineEditor(original: Line?, on.close) {
 
   // The message goes as soon as its mistake is mended.
   live mistake = if @typed.mistake() == @reported { @reported } else { none }
+  live changed = board.changed_line(desk.lines, original)
 
-  fn save() {
+  fn save(in_place_of: Line?) {
     line = @typed.to_line(0) catch found {
       @open_part = found.part else @open_part
       Window.focus(found.field)
@@ -34,8 +36,7 @@ pub view LineEditor(original: Line?, on.close) {
       return
     }
 
-    desk.save_line(line, original)
-    on.close()
+    if desk.save_line(line, in_place_of) { on.close() }
   }
 
   fn may_leave() -> Bool {
@@ -56,14 +57,26 @@ pub view LineEditor(original: Line?, on.close) {
     aria-labelledby="editor-title"
     on.close={if await may_leave() { await on.close() }}
   >
-    <form on.submit={save()} autocomplete="off">
+    <form on.submit={save(original)} autocomplete="off">
       <h2 id="editor-title">{@title}</h2>
       <LineFields typed={edit @typed}/>
       <PartTabs parts={edit @typed.parts} open_part={edit @open_part}/>
       <footer>
         if @mistake is some(found) { <p class="danger" role="alert">{found.message}</p> }
+        if @changed is not none {
+          <p class="danger" role="alert">
+            "Another tab has changed this line since you opened it."
+          </p>
+        }
         <button type="button" on.click={on.close()}>"Cancel"</button>
-        <button class="primary">"Save line"</button>
+        if @changed is some(theirs) {
+          <button type="button" on.click={save(none)}>"Add as a new line"</button>
+          <button type="button" on.click={save(theirs)}>
+            "Replace {unicode.truncate(theirs.reference, 20)}"
+          </button>
+        } else {
+          <button class="primary">"Save line"</button>
+        }
       </footer>
     </form>
   </dialog.AlertDialog>

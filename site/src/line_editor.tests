@@ -124,3 +124,18 @@ test "nor does it order a line twice once another tab has changed its reference"
   tab.press_in("Description", "enter")
   expect other.texts(css(".reference")) == ["R1-R4", "U1"]
 }
+
+test "it says that the line has changed, and can replace that or be added beside it" {
+  (choice, references) = each(("Replace R1-R4", "R9 U1"), ("Add as a new line", "R1-R4 U1 R9"))
+  tab = open_board(500)
+  tab.click("Edit R1")
+  tab.type("Reference", "R9")
+  other = open_tab("/")
+  other.click("Edit R1")
+  other.type("Reference", "R1-R4")
+  other.click("Save line")
+  expect tab.texts(css("form [role=alert]"))
+    == ["Another tab has changed this line since you opened it."]
+  tab.click(choice)
+  expect other.texts(css(".reference")).join(" ") == references and tab.count(css("form")) == 0
+}
