@@ -90,6 +90,21 @@ test "Escape asks before it throws changes away" {
   expect tab.count(css("form")) == 0
 }
 
+test "so does a reload, and only while there are changes to lose" {
+  tab = open_board(500)
+  tab.click("Edit R1")
+  tab.reload()
+  tab.click("Edit R1")
+  tab.type("Pieces per board", "9")
+  tab.click("Save line")
+  tab.reload()
+  expect tab.browser_messages().is_empty()
+  tab.click(each("Edit R1", "Add a line"))
+  tab.type("Cut tape price 1", "0.07")
+  tab.reload()
+  expect tab.browser_messages() == ["Leave site?"]
+}
+
 test "a line that another tab removes meanwhile is still saved" {
   tab = open_board(500)
   tab.click("Edit R1")
