@@ -1,5 +1,6 @@
 // The dialog in which a line is added or changed. The board isn't touched until it's saved.
 import icons { Icon }
+import router
 import unicode
 import widgets/dialog
 import widgets/tabs
@@ -26,7 +27,14 @@ pub view LineEditor(original: Line?, on.close) {
 
   // The message goes as soon as its mistake is mended.
   live mistake = if @typed.mistake() == @reported { @reported } else { none }
-  live changed = board.changed_line(desk.lines, original)
+  live theirs = board.changed_line(desk.lines, original)
+  live has_changes = @typed != first_entry(original)
+
+  task guard_changes {
+    run while @has_changes
+
+    await router.ask_before_leaving("Discard your changes?")
+  }
 
   fn save(in_place_of: Line?) {
     line = @typed.to_line(0) catch found {
@@ -40,7 +48,7 @@ pub view LineEditor(original: Line?, on.close) {
   }
 
   fn may_leave() -> Bool {
-    @typed == first_entry(original)
+    not @has_changes
       or await dialog.confirm(
         "Discard your changes?",
         accept: "Discard",
@@ -63,13 +71,13 @@ pub view LineEditor(original: Line?, on.close) {
       <PartTabs parts={edit @typed.parts} open_part={edit @open_part}/>
       <footer>
         if @mistake is some(found) { <p class="danger" role="alert">{found.message}</p> }
-        if @changed is not none {
+        if @theirs is not none {
           <p class="danger" role="alert">
             "Another tab has changed this line since you opened it."
           </p>
         }
         <button type="button" on.click={on.close()}>"Cancel"</button>
-        if @changed is some(theirs) {
+        if @theirs is some(theirs) {
           <button type="button" on.click={save(none)}>"Add as a new line"</button>
           <button type="button" on.click={save(theirs)}>
             "Replace {unicode.truncate(theirs.reference, 20)}"
