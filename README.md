@@ -97,6 +97,8 @@ every quote, it's checked that lines give way only if that ends a shortage and c
   tape don't count toward each other's breaks.
 - **Prices are in dollars,** to five places, with no shipping or tax. Mixes are compared exactly, and
   each row is then rounded to the cent. Surplus is valued at the price paid.
+- **The CSV files are written for a spreadsheet.** A part number or reference that one would take for
+  a number, such as 0022232021, has a `'` before it. One that looks like a date, such as MAR-6, hasn't.
 - **The chart joins a few hundred quoted sizes,** so it can miss a narrow step between two of them.
 - **The limits** are 1,000,000 boards, 10,000 of a part on a board, 100,000,000 in stock, $10,000 a
   piece, and 20 substitutes on a line.

@@ -86,7 +86,8 @@ pub fn quantity_words(bought: Purchase) -> Text {
 
 // A short line gets a row too, so that the file can't be taken for a whole order.
 pub fn to_csv(quoted: Quote) -> Text {
-  var file = csv.Writer.for_people(',')
+  // Text columns are marked so that a spreadsheet won't turn a part number like 0402 into 402.
+  var file = csv.Writer.for_people(',', [:words, :words])
   file.write_row(["Reference", "Part number", "Packaging", "Quantity", "Unit price", "Amount"])
   for row in rows(quoted) {
     price = money.price_digits(row.unit_price)
