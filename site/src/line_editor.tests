@@ -27,6 +27,17 @@ test "a new line is typed in, with a row appearing for each next price" {
   ]
 }
 
+test "a part number that's pasted with an invisible character is still the same part" {
+  tab = open_board(2000)
+  tab.click("Add a line")
+  fill(tab, [
+    ("Reference", "U2"), ("Waste per loading", "2"), ("Part number", "CHIP\u{200b}"),
+    ("Pieces in stock", "3000"), ("Cut tape quantity 1", "1"), ("Cut tape price 1", "1"),
+  ])
+  tab.click("Save line")
+  expect tab.is_visible("This order is incomplete. There isn't enough stock for U2.")
+}
+
 test "a changed line keeps its place, and the change can be undone" {
   tab = open_board(500)
   tab.click("Edit R1")
