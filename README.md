@@ -86,7 +86,8 @@ every quote, it's checked that lines give way only if that ends a shortage and c
 - **A short line orders nothing.** The order is marked incomplete, and has no cost per board.
 - **Lines that name the same part share its stock,** in the order that they're listed. Each buys
   what's cheapest for itself and keeps its surplus. To pool a part, put it on one line. Part numbers
-  are kept in capitals.
+  are read in capitals, with plain dashes and spaces and no invisible characters. Letters of different
+  alphabets that look alike are still different.
 - **Buying enough comes before paying less.** A line passes up a larger, cheaper quantity, or a
   cheaper substitute, if a line would otherwise be short. It never goes short itself to make room.
 - **A line's tips and its comparison use only the stock that the other lines leave it.**

@@ -13,8 +13,21 @@ pub type PerBoard = Int where 1 <= it <= max_per_board, "must be from 1 to 10,00
 // Part numbers are kept in capitals, so that two spellings of one part share its stock.
 pub type PartNumber = Text where not it.is_blank() and it == it.trim().upper_ascii()
 
+// Pasted text often has invisible characters, or other forms of a space, a dash or a letter.
 pub fn read_part_number(typed: Str) -> PartNumber? {
-  PartNumber.of(unicode.trim(typed).upper_ascii())
+  var plain = ""
+  for character in unicode.nfkd(typed).chars {
+    if not unicode.is_default_ignorable(character) { plain.push_char(usual_form(character)) }
+  }
+
+  PartNumber.of(unicode.words(unicode.nfc(plain)).join(" "))
+}
+
+fn usual_form(character: Char) -> Char {
+  if character == '−' or unicode.category(character) == :dash_punctuation { return '-' }
+
+  // The capital of the μ in 10μF would pass for an M.
+  if character == 'μ' { character } else { unicode.upper_char(character) }
 }
 
 pub data Part { number: PartNumber, reel: Offer? = none, tape: Offer? = none }
