@@ -1,5 +1,5 @@
 import test_tabs { becomes_true, css, open_tab }
-import ./board { Board, Part }
+import ./board { Board, Line, Part }
 import ./fixtures { line_of, own_part }
 import ./page_fixtures { build, open_board, order_rows, totals }
 
@@ -90,6 +90,17 @@ test "a printout has the board's name, the chart and the order, and no controls"
   expect tab.is_visible("Test board: parts for 500 boards") and tab.is_visible(css(".chart"))
   expect order_rows(tab).size == 3
   expect not tab.is_visible("Add a line") and not tab.is_visible("Print")
+}
+
+// It's how a circuit design program lists them, with no space at which to wrap.
+fn forty_capacitors() -> Text { List.filled_by(40, at => "C{at + 1}").join(",") }
+
+test "a long reference doesn't push the quantities and amounts off the paper" {
+  line = Line { ..line_of(own_part()), reference: forty_capacitors() }
+  tab = open_board(10, Board { name: "Long", lines: [line] })
+  tab.resize(720, 1000)
+  tab.set_printing(true)
+  expect tab.bounding_box(css("#order table")).width <= 720.0
 }
 
 test "the page and its dialogs fit a phone" {
