@@ -111,6 +111,37 @@ test "the page and its dialogs fit a phone" {
   expect not tab.overflows_horizontally(css("dialog[open]"))
 }
 
+// Its name, references, descriptions and part numbers are all long, and its second line is short.
+fn wordy_board() -> Board {
+  long = forty_capacitors()
+  first = Line {
+    ..line_of(Part { ..own_part(), number: long }),
+    reference: long,
+    description: long,
+  }
+
+  Board {
+    name: long,
+    lines: [first, Line { ..first, id: 2, reference: "{long}X", per_board: 1000 }],
+  }
+}
+
+test "no text that's typed makes the printout wider than the paper" {
+  tab = open_board(1000, wordy_board())
+  tab.resize(720, 1000)
+  tab.set_printing(true)
+  expect tab.bounding_box(css("#order table")).width <= 720.0
+  expect not tab.overflows_horizontally(css("html"))
+}
+
+test "nor the page or a dialog wider than the screen" {
+  tab = open_board(1000, wordy_board())
+  tab.resize(each(360, 1280), 740)
+  expect not tab.overflows_horizontally(css("html"))
+  tab.click("{each("Edit", "Compare ways to buy")} {forty_capacitors()}")
+  expect not tab.overflows_horizontally(css("dialog[open]"))
+}
+
 test "clicking and typing at random never breaks the page" {
   set_time_limit(120s)
   tab = open_board(500)
