@@ -21,6 +21,9 @@ body { background: var(--paper); font-variant-numeric: tabular-nums; }
 
 p, dl, figure { margin: 0; }
 
+/* A reference such as C1,C2,C3 can run on with no space at which to wrap. */
+h1, h2, .note > span, .alert { overflow-wrap: anywhere; }
+
 main {
   display: grid;
   grid-template-columns: minmax(0, 1fr);
@@ -101,6 +104,8 @@ h2 { margin: 0; font-size: 1.1rem; }
   :root { --background: white; font-size: 13px; print-color-adjust: exact; }
   body { background: none; }
   main, .bench, .panel { display: block; padding: 0; border: 0; }
+  /* The table and the chart's last label reach a little past their panels. */
+  main { padding-inline: 0.8rem; }
   #order { margin-top: 2.5rem; }
   #order td { height: 2.2rem; padding-block: 0.2rem; }
   #order td:nth-child(-n + 2) { white-space: normal; }

@@ -11,6 +11,19 @@
 
 small { color: var(--surplus-text); }
 
+/* Long text wraps, so that it can't push the quantities and amounts out of sight. */
+.designators, .part-number {
+  display: inline-block;
+  max-width: 14rem;
+  white-space: normal;
+  overflow-wrap: break-word;
+}
+
+@media print {
+  .designators { max-width: 8rem; }
+}
+
 @media (width < 36rem) {
+  .part-number { max-width: 12rem; }
   h2 { flex-basis: 100%; }
 }

@@ -60,7 +60,7 @@ pub view OrderSheet() {
 
 view OrderCell(row: OrderRow, field: Str) {
   match field {
-    "reference" => <b>{row.reference}</b>
+    "reference" => <b class="designators">{row.reference}</b>
     "part_number" => {
       <span class="part-number">{row.part_number}</span>
       if row.is_substitute { " " <span class="badge">"substitute"</span> }
