@@ -48,6 +48,18 @@ test "equal prices can use up the search, after it has found the cheapest answer
   expect not found.is_cheapest and found.shares.sum() == 62
 }
 
+test "among nine approved parts, it finds the one with enough reels to reach a break" {
+  reels = List.filled_by(9, at => {
+    terms = offer_of(5000, if at == 8 { 35_000 } else { 10_000 }, [(5000, 0.003), (25_000, 0.002)])
+    source_of(:reel, terms, 60)
+  })
+
+  strip = source_of(:tape, offer_of(1, 5000, [(1, 0.10), (100, 0.011), (1000, 0.006)]), 60)
+
+  // Three reels and a strip would do, for $53.04, but five reels are $50.00.
+  expect bought(reels + List.filled(9, strip), 16_100) == ["OWN reel 25000"]
+}
+
 fn expect_cheapest(sources: [Source], most: Size, every_nth: Quantity, max_branches: Size) {
   for need, cost in slow_costs(sources, most) {
     if need % every_nth != 0 { continue }
