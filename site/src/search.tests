@@ -105,3 +105,23 @@ test "nothing is cheaper, with prices that fall as a supplier's do" {
 
   expect_cheapest(sources, 1500, 7, usual_max_branches)
 }
+
+test "wherever it stops, no one offer would cover the need for less" (
+  seeds: [OfferSeed; 6],
+  waste: u8,
+  drawn: u8,
+) {
+  sources = List.filled_by(6, at => {
+    packaging = if at < 3 { Packaging.reel } else { Packaging.tape }
+    source = source_of(packaging, seeds[at].offer(if at < 3 { 12 } else { 3 }), Int(waste) % 4)
+    if at % 3 > 0 { as_substitute(source) } else { source }
+  })
+
+  need = 1 + Int(drawn) % 40
+  cheapest = sources.filter_map(it => slow_costs([it], need)[need]).min() else return
+  for max_branches in 0..6 {
+    shares = cheapest_shares(sources, need, max_branches).shares
+    expect plan.settle(sources, need, shares).sum(it => it.source.offer.cost(it.quantity))
+      <= cheapest
+  }
+}
