@@ -63,8 +63,9 @@ The proofs stop in these places:
 These are **only tested**:
 
 - The mix of reels, tape and substitutes is the cheapest for its line. Single lines and whole boards
-  are compared with a model that tries every order. Many equal prices can make the search stop early,
-  after 2,000 branches. The line then says so, and the proved rules still hold.
+  are compared with a model that tries every order. Many substitutes or equal prices can make the
+  search stop early, after 2,000 branches. The line then says so, and the proved rules still hold. Its
+  mix may not be the cheapest, but costs no more than any one offer alone.
 - Lines give way to a short line whenever that would cover it, and give up no more than the others
   buy. Small boards are compared with a model that tries every order of the whole board. This search
   can stop early too, where several lines compete for several parts with little to spare. The line

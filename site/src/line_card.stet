@@ -131,9 +131,7 @@ view Warnings(quoted: LineQuote) {
   if not quoted.is_cheapest {
     <p class="note">
       <Icon name={icons.info}/>
-      <span>
-        "Too many mixes cost nearly the same to try them all. This is the best one found."
-      </span>
+      <span>"There are too many mixes to try them all, so there may be a cheaper one."</span>
     </p>
   }
 }

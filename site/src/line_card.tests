@@ -126,7 +126,7 @@ test "a line says when the search stopped early, and only then" {
   line = Line { ..line_of(Part { number: "OWN", tape: by_twos }, substitutes), waste: 0 }
   tab = open_board(61, Board { name: "All alike", lines: [line] })
   expect tab.texts(css(".line .note"))
-    == ["Too many mixes cost nearly the same to try them all. This is the best one found."]
+    == ["There are too many mixes to try them all, so there may be a cheaper one."]
   expect tab.texts(css(".cost strong")) == ["$0.62"]
   build(tab, "60")
   expect tab.count(css(".line .note")) == 0

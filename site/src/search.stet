@@ -9,8 +9,8 @@
 import ./offer { Pieces }
 import ./source { Source }
 
-// A line usually takes a dozen branches. Sources whose prices are equal can take thousands, only
-// to show that mixing them gains nothing, so the search stops here and says that it did.
+// A line usually takes a dozen branches. Many sources, or equal prices, can take thousands, so the
+// search stops here and says that it did.
 const usual_max_branches = 2000
 
 // `shares` has how many pieces each source can put on boards. `is_cheapest` is false if the search
@@ -55,7 +55,18 @@ pub fn cheapest_shares(
     }
   }
 
-  Found { shares, is_cheapest: pending.is_empty() }
+  if pending.is_empty() { return Found { shares, is_cheapest: true } }
+
+  // The branches that weren't reached may hold the simplest orders, which use just one source.
+  for at, points in everything {
+    alone = points[points.size - 1]
+    if alone.usable >= need and alone.cost < best_cost {
+      best_cost = alone.cost
+      shares = List.filled_by(sources.size, other => if other == at { alone.usable } else { 0 })
+    }
+  }
+
+  Found { shares, is_cheapest: false }
 }
 
 fn total_cost(orders: [Point]) -> Int { orders.sum(order => order.cost) }
