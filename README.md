@@ -58,7 +58,7 @@ The proofs stop in these places:
 - Where lines give way to one that would be short, "more when it costs less" is proved only within
   the stock that isn't held for later lines. The other rules hold in full.
 - They begin with a board that has been read, and end with the order's rows and totals as numbers.
-- They don't say that a quote never panics, as it would if a sum overflowed.
+- They don't say that a quote never panics, as it would if its total passed $92 quadrillion.
 
 These are **only tested**:
 

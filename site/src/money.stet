@@ -4,7 +4,7 @@
 pub type Usd = Decimal(2)
 pub type FineUsd = Decimal(5)
 
-// The upper limit, with the one on stock, keeps every total well inside an Int.
+// The upper limit, with the one on stock, keeps a line's cost well inside an Int.
 pub type UnitPrice = FineUsd where 0 < it <= 10_000, "must be above 0, and at most 10,000"
 
 const fine_units_per_cent = 1000
@@ -33,8 +33,8 @@ pub fn dollars(amount: Usd) -> Text {
 pub fn each_of(amount: Usd, count: Size) -> Text {
   require count >= 1
 
-  mills = (amount.units * 20 + count) / (count * 2)
-  if mills < 1000 { "$0.{mills.zero_pad(3)}" } else { dollars(amount.div(count, :half_up)) }
+  mills = (i128(amount.units) * 20 + count) / (count * 2)
+  if mills < 1000 { "$0.{Int(mills).zero_pad(3)}" } else { dollars(amount.div(count, :half_up)) }
 }
 
 // Writes a price with two decimal places, or as many more as it needs.
