@@ -31,9 +31,10 @@ These are **proved**, for every board and build size that gets a quote:
 
 - **Enough.** A line that isn't marked short buys enough for the whole build, plus the waste of each
   loading. A strip is loaded once, and reels as few times as will supply the row's pieces.
-- **Short only after trying every offer.** Lines buy in the order that they're listed. A line is
+- **Short only after trying every offer.** The lines first buy in turn, each for itself. A line is
   marked short only if no order of its own part and its approved substitutes, in either packaging,
-  could cover it from the stock that earlier lines left. It then buys nothing.
+  could then cover it from the stock that earlier lines left. It buys nothing, and the order counts
+  as incomplete and names it.
 - **Within the stock.** The whole order never has more of a part and packaging than any line states
   is in stock. The stock that the lines share is exactly the lowest of those figures.
 - **On the supplier's terms.** Each row meets its minimum and its order multiple, and a line has one
@@ -43,7 +44,7 @@ These are **proved**, for every board and build size that gets a quote:
 - **More when it costs less.** No other quantity of a row's part and packaging, larger or smaller,
   would supply that row's pieces for less, and no smaller one would for the same.
 - **Approved parts only.** A line buys only its own part, or a substitute that's approved on that
-  line. Approving one of a line's substitutes leaves its others alone.
+  line. Approving one of a line's substitutes changes nothing else on the line.
 - **The money adds up.** A row's money in placed parts, waste and surplus adds up to its amount, none
   of it is negative, and its surplus is valued at the price paid. The order has a row for each
   purchase, and its total and its money in surplus are the sums of theirs.

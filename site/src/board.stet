@@ -78,6 +78,10 @@ pub fn Line.approve(edit self, number: Str) {
     if was.part.number == number { @substitutes[at].is_approved } else { @substitutes[at] == was }
   }
 
+  // Nor does it change any part's terms, or the rest of the line.
+  claim every at, was in old @substitutes { @substitutes[at].part == was.part }
+  claim self == Line { ..old self, substitutes: @substitutes }
+
   @substitutes = @substitutes.map(it => Substitute {
     ..it,
     is_approved: it.is_approved or it.part.number == number,

@@ -69,7 +69,11 @@ pub fn LineQuote.cost(self) -> Usd? {
 
 pub data Quote { boards: Boards, lines: List<LineQuote> }
 
-pub fn Quote.is_complete(self) -> Bool { not @lines.any(it => it.is_short()) }
+pub fn Quote.is_complete(self) -> Bool {
+  claim result == every it in @lines { it.available >= it.need }
+
+  not @lines.any(it => it.is_short())
+}
 
 pub fn Quote.spend(self) -> Spend {
   claim purchase.cents(result) == @lines.sum(it => it.charged())
@@ -92,6 +96,12 @@ pub fn Quote.unsold(self) -> Stock {
 }
 
 pub fn Quote.short_references(self) -> List<Text> {
+  // The printed order never passes for a whole one while a line is missing from it.
+  claim result.is_empty() == @is_complete()
+  claim every it in @lines {
+    if it.is_short() { result.has(it.line.reference) }
+  }
+
   @lines.filter(it => it.is_short()).map(it => it.line.reference)
 }
 
@@ -224,7 +234,6 @@ fn quote_in_turn(lines: [Line], boards: Boards, held: [Stock]) -> Quote {
   var quotes = List<LineQuote>(), shelf = Stock.stated_on(lines)
   spec opening = shelf
   for done, line in lines {
-    invariant quotes.size == done
     invariant every item: Item {
       shelf.left(item) == opening.left(item) - ordered(item, quotes)
     }
