@@ -11,6 +11,19 @@ been tried only in Chromium.
     stet prove          # proves the claims
     stet release        # writes the site to site/dist
 
+## Open questions for the owner
+
+- **Should buying enough come before paying less?** The brief asks for both, and they clash when one
+  line's larger, cheaper quantity is stock that another needs. Here the first line gives way.
+- **Should lines that name the same part be pooled?** They aren't, so two lines that need 45 pieces
+  each may both buy 100 to reach a break, where one order of 100 would do.
+- **Should an unapproved substitute's stock figure count toward the lowest?** It does, so a 0 there
+  makes another line short. The warning is on the substitute's card, and isn't printed.
+- **Should replacing the board ask first?** It doesn't, since Undo brings the old one back. But a
+  reload, or a change in another tab, then loses it for good.
+- **Should a substitute have its own waste?** It uses its line's. In a parts list, the waste and the
+  pieces per board on a substitute's row are ignored without a warning.
+
 ## Using it
 
 It opens on a sample board, whose prices are made up. Your changes are saved in the browser.
@@ -100,8 +113,9 @@ every quote, it's checked that lines give way only if that ends a shortage and c
   tape don't count toward each other's breaks.
 - **Prices are in dollars,** to five places, with no shipping or tax. Mixes are compared exactly, and
   each row is then rounded to the cent. Surplus is valued at the price paid.
-- **The CSV files are written for a spreadsheet.** A part number or reference that one would take for
-  a number, such as 0022232021, has a `'` before it. One that looks like a date, such as MAR-6, hasn't.
+- **The CSV files are written for a spreadsheet.** A part number or reference that one would take
+  for a number, such as 0022232021, has a `'` before it. One that looks like a date, such as MAR-6,
+  hasn't.
 - **The chart joins a few hundred quoted sizes,** so it can miss a narrow step between two of them.
 - **The limits** are 1,000,000 boards, 10,000 of a part on a board, 100,000,000 in stock, $10,000 a
   piece, and 20 substitutes on a line.
