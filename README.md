@@ -11,19 +11,6 @@ been tried only in Chromium.
     stet prove          # proves the claims
     stet release        # writes the site to site/dist
 
-## Open questions for the owner
-
-- **Should buying enough come before paying less?** The brief asks for both, and they clash when one
-  line's larger, cheaper quantity is stock that another needs. Here the first line gives way.
-- **Should lines that name the same part be pooled?** They aren't, so two lines that need 45 pieces
-  each may both buy 100 to reach a break, where one order of 100 would do.
-- **Should an unapproved substitute's stock figure count toward the lowest?** It does, so a 0 there
-  makes another line short. The warning is on the substitute's card, and isn't printed.
-- **Should replacing the board ask first?** It doesn't, since Undo brings the old one back. But a
-  reload, or a change in another tab, then loses it for good.
-- **Should a substitute have its own waste?** It uses its line's. In a parts list, the waste and the
-  pieces per board on a substitute's row are ignored without a warning.
-
 ## Using it
 
 It opens on a sample board, whose prices are made up. Your changes are saved in the browser.
@@ -39,6 +26,25 @@ It opens on a sample board, whose prices are made up. Your changes are saved in 
   board can be undone until the page is reloaded or another tab changes it.
 
 ## The rules
+
+The owner has settled these:
+
+- **Buying enough comes before paying less.** A line passes up a larger, cheaper quantity, or a
+  cheaper substitute, if a line would otherwise be short. It never goes short itself to make room.
+- **Each reel is one loading, and so is each strip,** however long. Splicing isn't assumed. A spare
+  reel stays sealed, and is all surplus.
+- **A short line orders nothing.** The order is marked incomplete, and has no cost per board.
+- **Lines that name the same part aren't pooled.** They share its stock, in the order that they're
+  listed. Each buys what's cheapest for itself and keeps its surplus. To pool a part, put it on one
+  line.
+- **Where lines state different stock for a part, the lowest figure holds** for all of them, even
+  if it's on a substitute that isn't approved. A line whose figure is overruled says so, and names
+  the other line. The printout carries each of those warnings. Each line keeps its own prices and
+  multiples.
+- **Replacing the board asks first,** and names the board that would go. That's so for a blank board,
+  the sample and an opened parts list. Cancel changes nothing, and Undo still works after a yes.
+  Nothing is asked if the present board has no lines or is the untouched sample, if nothing would
+  change, or if the file is refused.
 
 These are **proved**, for every board and build size that gets a quote:
 
@@ -95,20 +101,10 @@ every quote, it's checked that lines give way only if that ends a shortage and c
 
 ## Where the brief was silent
 
-- **Each reel is one loading, and so is each strip,** however long. Splicing isn't assumed. A spare
-  reel stays sealed, and is all surplus.
 - **A line may mix its own part with approved substitutes.** On a tie, it keeps to its own part.
-- **A short line orders nothing.** The order is marked incomplete, and has no cost per board.
-- **Lines that name the same part share its stock,** in the order that they're listed. Each buys
-  what's cheapest for itself and keeps its surplus. To pool a part, put it on one line. Part numbers
-  are read in capitals, with plain dashes and spaces and no invisible characters. Letters of different
-  alphabets that look alike are still different.
-- **Buying enough comes before paying less.** A line passes up a larger, cheaper quantity, or a
-  cheaper substitute, if a line would otherwise be short. It never goes short itself to make room.
 - **A line's tips and its comparison use only the stock that the other lines leave it.**
-- **Where lines state different stock for a part, the lowest figure holds** for all of them, even
-  if it's on a substitute that isn't approved. A line whose figure is overruled says so, and names
-  the other line. Each line keeps its own prices and multiples.
+- **Part numbers are read in capitals,** with plain dashes and spaces and no invisible characters.
+  Letters of different alphabets that look alike are still different.
 - **A break's price applies to the whole row,** and the first break is the minimum order. Reels and
   tape don't count toward each other's breaks.
 - **Prices are in dollars,** to five places, with no shipping or tax. Mixes are compared exactly, and
