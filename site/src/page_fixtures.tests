@@ -3,6 +3,7 @@ import json
 import test_tabs { BrowserTab, css, open_blank_tab }
 import ./board { Board, Line, Part }
 import ./fixtures { line_of, offer_of, own_part, penny_substitute }
+import ./parts_file
 
 // R1 takes 4 a board and wastes 20 a loading. Its tape is 10¢, or 4¢ from 100 and 3¢ from 500, and
 // its reels of 1,000 are 2¢, or 1.5¢ from 5,000. Its substitute is 1¢, but isn't approved.
@@ -16,6 +17,13 @@ pub fn test_board() -> Board {
       Line { id: 2, reference: "U1", description: "Chip", per_board: 1, waste: 2, part: chip },
     ],
   }
+}
+
+// A parts list with these rows under its headings.
+pub fn parts_list(rows: [Str]) -> Text { parts_file.write([]) + rows.join("\n") }
+
+pub fn board_of(rows: [Str]) -> Board {
+  Board { name: "Listed", lines: parts_file.read(parts_list(rows)) }
 }
 
 pub fn open_board(boards: Int, shown: Board = test_board()) -> BrowserTab {
@@ -36,4 +44,11 @@ pub fn totals(tab: BrowserTab) -> List<Text> { tab.texts(css(".totals dd")) }
 
 pub fn order_rows(tab: BrowserTab) -> List<Text> {
   tab.texts(css("#order tbody td")).chunks(9).map(row => row.join(" | "))
+}
+
+// Presses a download's button, and returns the file's rows without its headings.
+pub fn downloaded_rows(tab: BrowserTab, button: Str) -> List<Text> {
+  tab.click(button)
+  files = tab.downloads()
+  files[files.size - 1].body.utf8_lossy().lines()[1..].map(row => "{row}")
 }

@@ -1,0 +1,62 @@
+import test_tabs { css }
+import ./page_fixtures { board_of, downloaded_rows, open_board, order_rows }
+
+with test_tabs
+
+// At 100 boards there's a whole order, which takes every piece. The search stops before it finds
+// it.
+const tight_rows: List<Str> = [
+  "R1,,1,5,P0,main,10,310,1=0.70,,,",
+  "R2,,2,0,P0,main,10,310,1=0.70,,,",
+  "R2,,,,P1,approved,1,300,1=0.70,,,",
+  "R3,,3,10,P0,main,10,310,1=0.70,,,",
+  "R3,,,,P1,approved,1,300,1=0.70,,,",
+  "R3,,,,P2,approved,1,715,1=0.50,,,",
+  "R4,,3,0,P2,main,1,715,1=0.50,,,",
+  "R4,,,,P0,approved,10,310,1=0.70,,,",
+  "R4,,,,P1,approved,1,300,1=0.70,,,",
+  "R5,,4,5,P2,main,1,715,1=0.50,,,",
+]
+
+const doubt = "the stock might still cover it if shared out another way"
+
+test "a shortage that the page hasn't settled isn't stated as fact" {
+  tab = open_board(100, board_of(tight_rows))
+  expect tab.has_text(css("[aria-label=R5]"), doubt)
+  expect tab.has_text(css(".tips"), doubt)
+  expect downloaded_rows(tab, "Download CSV").last() == "R5,P2,SHORT: {doubt},0,,"
+  expect not order_rows(tab).any(row => row.starts_with("R5"))
+  expect tab.has_text(css(".order-total"), "Total so far")
+
+  tab.set_printing(each(false, true))
+  expect tab.texts(css("#order .alert")) == ["This order is incomplete. R5 is short, but {doubt}."]
+}
+
+test "nor is it where the ways to buy the line are compared" {
+  tab = open_board(100, board_of(tight_rows))
+  tab.click("Compare ways to buy R5")
+  expect tab.has_text(css("dialog[open]"), doubt)
+}
+
+test "a certain shortage has no such note" {
+  (boards, short, rows) = each(
+    (60, "U2", "U1,CHIP,Cut tape,60,1.00,60.00 U2,CHIP,NOT ENOUGH STOCK,0,,"),
+    (101, "U1; U2", "U1,CHIP,NOT ENOUGH STOCK,0,, U2,CHIP,NOT ENOUGH STOCK,0,,"),
+  )
+  tab = open_board(boards, board_of([
+    "U1,,1,0,CHIP,main,1,100,1=1,,,", "U2,,1,0,CHIP,main,1,100,1=1,,,",
+  ]))
+  expect tab.is_visible("This order is incomplete. There isn't enough stock for {short}.")
+  expect downloaded_rows(tab, "Download CSV").join(" ") == rows
+  tab.click("Compare ways to buy U2")
+  expect not tab.has_text(css("body"), "might still")
+}
+
+test "a board with both kinds tells them apart" {
+  tab = open_board(100, board_of(["U1,,1,0,CHIP,main,1,99,1=1,,,"] + tight_rows))
+  expect tab.texts(css("#order .alert"))
+    == ["This order is incomplete. There isn't enough stock for U1. R5 is short, but {doubt}."]
+  expect not tab.has_text(css("[aria-label=U1]"), doubt)
+  expect downloaded_rows(tab, "Download CSV").filter(row => row.ends_with(",0,,"))
+    == ["U1,CHIP,NOT ENOUGH STOCK,0,,", "R5,P2,SHORT: {doubt},0,,"]
+}
