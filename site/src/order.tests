@@ -1,5 +1,8 @@
+import random
 import ./board { Part }
 import ./fixtures { line_of, own_part }
+import ./random_boards { Limits, random_board, tight_board }
+import ./slow_model { can_cover, lowest_stock }
 
 // The reference and the part number of a line's row, both when it's covered and when it's short.
 fn cells_for(text: Str) -> List<List<Text>> {
@@ -17,4 +20,40 @@ test "a part number that a spreadsheet would take for a number is marked as text
 test "any other is left as it is" {
   text = each("RC0603FR-07330RL", "1N4148", "7447709100")
   expect cells_for(text) == List.filled(2, ["{text}", "{text}"])
+}
+
+// The lines that the file calls short without any doubt.
+fn certainly_short(quoted: Quote) -> List<Line> {
+  written = csv.rows(to_csv(quoted), ',') catch problem { panic("{problem}") }
+  quoted.lines.map(it => it.line).filter(line => {
+    written.any(row => row[0] == line.reference and row[2] == "NOT ENOUGH STOCK")
+  })
+}
+
+test "wherever the search stops, a line is called short outright only if no order covers it" (
+  seed: u64,
+) {
+  set_time_limit(120s)
+  var rng = random.new(seed)
+  lines = random_board(edit rng, Limits { stock: 30, price: 0.20, per_board: 3 })
+
+  // Lines compete the most just after the first of them goes short.
+  var shortages = 0
+  for boards in 1..=200 {
+    quoted = quote.quote_build(lines, boards, rng.below(100))
+    covered = quoted.lines.filter(it => not it.is_short()).map(it => it.line)
+    for line in certainly_short(quoted) {
+      expect not can_cover([line] + covered, boards, lowest_stock(lines))
+    }
+
+    if not quoted.is_complete() { shortages += 1 }
+    if shortages == 3 { break }
+  }
+}
+
+test "no line is called short outright on a board that has a whole order" (seed: u64) {
+  set_time_limit(120s)
+  var rng = random.new(seed)
+  lines = tight_board(edit rng, 2 + rng.below(9))
+  expect certainly_short(quote.quote_build(lines, 1)).map(it => it.reference) == []
 }

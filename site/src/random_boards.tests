@@ -1,5 +1,4 @@
-// Boards whose three lines share three parts, and disagree about their stock, prices and
-// packagings.
+// Boards whose lines share three parts.
 import random { Rng }
 import ./board { Line, Part, PartNumber, PerBoard, Substitute }
 import ./fixtures { line_of, offer_of }
@@ -9,6 +8,7 @@ import ./offer { Offer, Quantity }
 // The largest numbers that a board may have.
 pub data Limits { stock: Quantity, price: UnitPrice, per_board: PerBoard }
 
+// Its three lines disagree about the stock, the prices and the packagings.
 pub fn random_board(edit rng: Rng, most: Limits) -> List<Line> {
   var lines = List<Line>(), numbers: List<PartNumber> = ["A", "B", "C"]
   for id in 0..3 {
@@ -34,4 +34,42 @@ fn random_offer(edit rng: Rng, largest_multiple: Quantity, most: Limits) -> Offe
     (minimum, FineUsd.units(1 + rng.below(most.price.units))),
     (minimum + 1 + rng.below(most.stock / 3), FineUsd.units(1 + rng.below(most.price.units))),
   ])
+}
+
+// It's made from a whole order for one board, and the stock is just what that order takes.
+pub fn tight_board(edit rng: Rng, line_count: Size) -> List<Line> {
+  numbers: List<PartNumber> = ["A", "B", "C"]
+  multiples = numbers.map(_ => 1 + rng.below(10))
+  var stocks = List.filled(3, 0)
+  var drawn = List<(List<Int>, Int, Int)>()
+  var choices: List<Int> = [0, 1, 2]
+  for _ in 0..line_count {
+    rng.shuffle(edit choices)
+    (listed, waste) = (choices[..1 + rng.below(3)], rng.below(10))
+    var need = 0
+    for at in listed[rng.below(listed.size)..] {
+      quantity = multiples[at] * (10 + rng.below(50))
+      stocks[at] += quantity
+      need += quantity - waste
+    }
+
+    drawn.push((listed, need, waste))
+  }
+
+  parts = List.filled_by(3, at => Substitute {
+    part: Part {
+      number: numbers[at],
+      tape: offer_of(multiples[at], stocks[at], [(1, FineUsd.units(1000 * (at + 1)))]),
+    },
+    is_approved: true,
+  })
+
+  List.filled_by(line_count, id => {
+    (listed, per_board, waste) = drawn[id]
+    Line {
+      ..line_of(parts[listed[0]].part, listed[1..].map(at => parts[at]), id: id),
+      per_board,
+      waste,
+    }
+  })
 }
