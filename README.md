@@ -34,6 +34,13 @@ The owner has settled these:
 - **Each reel is one loading, and so is each strip,** however long. Splicing isn't assumed. A spare
   reel stays sealed, and is all surplus.
 - **A short line orders nothing.** The order is marked incomplete, and has no cost per board.
+- **A shortage is stated as fact only if no order could cover the line** together with the lines that
+  are covered. The search for a way to share out the stock stops after looking at about 20,000 offers
+  in a quote, divided equally among the short lines that would have enough on their own. Where it
+  stops without settling a line, the page says that the stock might still cover it if shared out
+  another way. That's on the line's card and its comparison, under the chart, in the order's warning
+  on screen and on paper, and in the line's row in the order's CSV. The line is short all the same.
+  The chart marks both kinds of shortage alike.
 - **Lines that name the same part aren't pooled.** They share its stock, in the order that they're
   listed. Each buys what's cheapest for itself and keeps its surplus. To pool a part, put it on one
   line.
@@ -53,7 +60,7 @@ These are **proved**, for every board and build size that gets a quote:
 - **Short only after trying every offer.** The lines first buy in turn, each for itself. A line is
   marked short only if no order of its own part and its approved substitutes, in either packaging,
   could then cover it from the stock that earlier lines left. It buys nothing, and the order counts
-  as incomplete and names it.
+  as incomplete and names it, among either the certain shortages or the unsettled ones.
 - **Within the stock.** The whole order never has more of a part and packaging than any line states
   is in stock. The stock that the lines share is exactly the lowest of those figures.
 - **On the supplier's terms.** Each row meets its minimum and its order multiple, and a line has one
@@ -88,8 +95,9 @@ These are **only tested**:
   mix may not be the cheapest, but costs no more than any one offer alone.
 - Lines give way to a short line whenever that would cover it, and give up no more than the others
   buy. Small boards are compared with a model that tries every order of the whole board. This search
-  can stop early too, where several lines compete for several parts with little to spare. The line
-  then stays short, and the page doesn't say that the search stopped.
+  can stop early too, where several lines compete for several parts.
+- A shortage that's stated as fact is certain. That's compared with the same model, wherever the
+  search stops, and tried on boards of up to ten lines whose whole order takes every piece.
 - Boards with numbers up to the limits get a quote.
 - Reading what's typed or imported, saving, Undo, and that an Approve button reaches only its line.
 - The cost per board, the charts, the drawings, the tips, the comparison, the warnings about stock, a
@@ -121,8 +129,8 @@ every quote, it's checked that lines give way only if that ends a shortage and c
 It's all in site/src. The rules have no vars or views, and build on each other in this order:
 `offer`, `source`, `purchase`, `stock`, `supply`, `search`, `plan`, `sharing` and `quote`. `search`
 only suggests how to share out a line, and `sharing` how to share out the stock. `plan` and `quote`
-turn any suggestion into an order that keeps the rules. `desk` and `tracer` hold the state, and the
-views start at `app`.
+turn any suggestion into an order that keeps the rules, but take `sharing`'s word that a shortage is
+certain. `desk` and `tracer` hold the state, and the views start at `app`.
 
 The page uses Stet's look, data table, undo, uploads, icons, dialogs, tabs, menus, toasts, tooltips
 and shortcuts. It leaves the data table's editable grid, which might have held the price breaks. That

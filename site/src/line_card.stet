@@ -128,6 +128,12 @@ view Warnings(quoted: LineQuote) {
   if quoted.is_short() {
     <p class="note bad"><Icon name={icons.triangle_alert}/><span>{shortage(quoted)}</span></p>
   }
+  if quoted.is_unsettled {
+    <p class="note idea">
+      <Icon name={icons.info}/>
+      <span>"There are too many ways to try them all, so {quote.unsettled_words}."</span>
+    </p>
+  }
   if not quoted.is_cheapest {
     <p class="note">
       <Icon name={icons.info}/>

@@ -84,6 +84,11 @@ pub fn quantity_words(bought: Purchase) -> Text {
   }
 }
 
+pub fn unsettled_sentence(references: [Text]) -> Text {
+  each_of = if references.size > 1 { "Each of " } else { "" }
+  "{each_of}{references.join("; ")} is short, but {quote.unsettled_words}."
+}
+
 // A short line gets a row too, so that the file can't be taken for a whole order.
 pub fn to_csv(quoted: Quote) -> Text {
   // Text columns are marked so that a spreadsheet won't turn a part number like 0402 into 402.
@@ -102,9 +107,9 @@ pub fn to_csv(quoted: Quote) -> Text {
   }
 
   for it in quoted.lines {
-    if it.is_short() {
-      file.write_row([it.line.reference, it.line.part.number, "NOT ENOUGH STOCK", "0", "", ""])
-    }
+    if not it.is_short() { continue }
+    why = if it.is_unsettled { "SHORT: {quote.unsettled_words}" } else { "NOT ENOUGH STOCK" }
+    file.write_row([it.line.reference, it.line.part.number, why, "0", "", ""])
   }
 
   file.take_text()

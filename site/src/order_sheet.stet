@@ -27,7 +27,7 @@ pub view OrderSheet() {
     @query,
     on.query: @query = value,
   )
-  live short = desk.quoted.short_references()
+  live is_complete = desk.quoted.is_complete()
 
   <section id="order" class="panel" aria-label="The order">
     <header>
@@ -43,19 +43,27 @@ pub view OrderSheet() {
         <Icon name={icons.printer}/>"Print"
       </button>
     </header>
-    if not @short.is_empty() {
-      <p class="alert danger">
-        "This order is incomplete. There isn't enough stock for {@short.join("; ")}."
-      </p>
-    }
+    if not @is_complete { <Incomplete/> }
     <data_table.Table table={@table} label="Order" empty="There's nothing to order.">
       view cell(row, field) { <OrderCell row={row} field={field}/> }
     </data_table.Table>
     <p class="order-total">
-      if @short.is_empty() { "Total " } else { "Total so far " }
+      if @is_complete { "Total " } else { "Total so far " }
       <strong>{money.dollars(desk.quoted.total())}</strong>
     </p>
   </section>
+}
+
+view Incomplete() {
+  live short = desk.quoted.shortages()
+
+  <p class="alert danger">
+    "This order is incomplete."
+    if not @short.certain.is_empty() {
+      " There isn't enough stock for {@short.certain.join("; ")}."
+    }
+    if not @short.unsettled.is_empty() { " {order.unsettled_sentence(@short.unsettled)}" }
+  </p>
 }
 
 view OrderCell(row: OrderRow, field: Str) {

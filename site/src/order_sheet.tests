@@ -5,7 +5,7 @@ with test_tabs
 
 // At 100 boards there's a whole order, which takes every piece. The search stops before it finds
 // it.
-const tight_rows: List<Str> = [
+const tight_rows: List<Text> = [
   "R1,,1,5,P0,main,10,310,1=0.70,,,",
   "R2,,2,0,P0,main,10,310,1=0.70,,,",
   "R2,,,,P1,approved,1,300,1=0.70,,,",
@@ -56,7 +56,15 @@ test "a board with both kinds tells them apart" {
   tab = open_board(100, board_of(["U1,,1,0,CHIP,main,1,99,1=1,,,"] + tight_rows))
   expect tab.texts(css("#order .alert"))
     == ["This order is incomplete. There isn't enough stock for U1. R5 is short, but {doubt}."]
+  expect tab.texts(css(".tips span")) == ["Short of stock: U1. R5 is short, but {doubt}."]
   expect not tab.has_text(css("[aria-label=U1]"), doubt)
   expect downloaded_rows(tab, "Download CSV").filter(row => row.ends_with(",0,,"))
     == ["U1,CHIP,NOT ENOUGH STOCK,0,,", "R5,P2,SHORT: {doubt},0,,"]
+}
+
+test "several unsettled lines share one sentence" {
+  twins = tight_rows.map(row => row.replace("R", "C").replace("P", "Q"))
+  tab = open_board(100, board_of(tight_rows + twins))
+  expect tab.texts(css("#order .alert"))
+    == ["This order is incomplete. Each of R5; C5 is short, but {doubt}."]
 }

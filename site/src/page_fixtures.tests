@@ -20,9 +20,9 @@ pub fn test_board() -> Board {
 }
 
 // A parts list with these rows under its headings.
-pub fn parts_list(rows: [Str]) -> Text { parts_file.write([]) + rows.join("\n") }
+pub fn parts_list(rows: [Text]) -> Text { parts_file.write([]) + rows.join("\n") }
 
-pub fn board_of(rows: [Str]) -> Board {
+pub fn board_of(rows: [Text]) -> Board {
   Board { name: "Listed", lines: parts_file.read(parts_list(rows)) }
 }
 

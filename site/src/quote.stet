@@ -11,15 +11,19 @@ import ./stock { Item, Stock }
 import ./supply
 
 // `available` is the most pieces that the line's approved stock could put on boards. A line that
-// needs more than that is short, and buys nothing. `sources` is kept only for the claims.
+// needs more than that is short, and buys nothing. Its shortage `is_unsettled` if the other lines
+// might yet have made room for it. `sources` is kept only for the claims.
 pub type LineQuote {
   pub readonly line: Line,
   pub readonly need: Size,
   pub readonly available: Int,
   pub readonly purchases: List<Purchase> = [],
   pub readonly is_cheapest: Bool = true,
+  pub readonly is_unsettled: Bool = false,
   sources: ProofOnly<List<Source>>,
 }
+  // Only a short line is ever in doubt.
+  claim if @is_unsettled { @available < @need }
   // Every approved offer is considered, once, and all that it could place is counted as available.
   claim every packaging: Packaging { supply.has_every_offer(@sources, @line, packaging) }
   claim @sources.all_distinct(supply.item_of)
@@ -47,6 +51,9 @@ pub fn LineQuote.is_short(self) -> Bool {
 
   @available < @need
 }
+
+// Wherever a line is called short, these words go with it if that's unsettled.
+pub const unsettled_words = "the stock might still cover it if shared out another way"
 
 pub spec fn LineQuote.charged(self) -> Int { @purchases.sum(it => it.amount().units) }
 pub spec fn LineQuote.in_surplus(self) -> Int { @purchases.sum(it => it.spend().surplus.units) }
@@ -95,14 +102,33 @@ pub fn Quote.unsold(self) -> Stock {
   shelf
 }
 
-pub fn Quote.short_references(self) -> List<Text> {
+// The references of the short lines.
+pub data Shortages { certain: List<Text>, unsettled: List<Text> }
+
+pub fn Quote.shortages(self) -> Shortages {
   // The printed order never passes for a whole one while a line is missing from it.
-  claim result.is_empty() == @is_complete()
+  claim (result.certain.is_empty() and result.unsettled.is_empty()) == @is_complete()
   claim every it in @lines {
-    if it.is_short() { result.has(it.line.reference) }
+    if it.is_unsettled {
+      result.unsettled.has(it.line.reference)
+    } else if it.is_short() {
+      result.certain.has(it.line.reference)
+    }
   }
 
-  @lines.filter(it => it.is_short()).map(it => it.line.reference)
+  // Nor does it state a shortage as fact that isn't settled.
+  claim every reference in result.certain {
+    any it in @lines {
+      it.line.reference == reference and it.is_short() and not it.is_unsettled
+    }
+  }
+
+  Shortages {
+    certain: @lines
+      .filter(it => it.is_short() and not it.is_unsettled)
+      .map(it => it.line.reference),
+    unsettled: @lines.filter(it => it.is_unsettled).map(it => it.line.reference),
+  }
 }
 
 spec fn covers(quoted: LineQuote, line: Line, boards: Boards) -> Bool {
@@ -155,7 +181,7 @@ pub fn quote_build(
 
   // No line gives way unless that ends a shortage, and none goes short by it.
   spec unshared = quote_in_turn(lines, boards, [])
-  claim result == unshared or has_fewer_short(result, unshared)
+  claim is_same_but_for_doubts(result, unshared) or has_fewer_short(result, unshared)
 
   in_turn = quote_in_turn(lines, boards, [])
   if in_turn.is_complete() { return in_turn }
@@ -166,9 +192,33 @@ pub fn quote_build(
     share: it.share(),
   })
 
-  shares = sharing.cover_more(demands, max_steps) else return in_turn
+  found = sharing.cover_more(demands, max_steps)
+  shares = found.shares else return with_doubts(in_turn, found.ruled_out)
   shared = quote_around(lines, boards, shares)
-  if has_fewer_short(shared, in_turn) { shared } else { in_turn }
+  if has_fewer_short(shared, in_turn) { return with_doubts(shared, found.ruled_out) }
+
+  // What was ruled out beside those shares may be possible without them.
+  with_doubts(in_turn, [])
+}
+
+spec fn is_same_but_for_doubts(after: Quote, before: Quote) -> Bool {
+  after.boards == before.boards
+    and after.lines.size == before.lines.size
+    and every at, it in before.lines {
+      after.lines[at]
+        == LineQuote { ..it, is_unsettled: after.lines[at].is_unsettled and it.is_short() }
+    }
+}
+
+// A shortage is unsettled unless covering its line has been ruled out.
+fn with_doubts(take quoted: Quote, ruled_out: [Size]) -> Quote {
+  claim is_same_but_for_doubts(result, quoted)
+  claim every at, it in result.lines {
+    it.is_unsettled == (it.is_short() and not ruled_out.has(at))
+  }
+
+  for at, edit it in quoted.lines { it.is_unsettled = it.is_short() and not ruled_out.has(at) }
+  quoted
 }
 
 fn has_fewer_short(after: Quote, before: Quote) -> Bool {

@@ -71,13 +71,13 @@ test "lines that disagree about a part's stock keep to the lowest figure, wherev
   lines = [on_tape(first, 1), on_tape(second, 2)]
   expect rows(quote_build(lines, 25)) == ["R1 OWN 25", "R2 OWN 25"]
   expect rows(quote_build(lines, 40)) == ["R1 OWN 40"]
-  expect quote_build(lines, 40).short_references() == ["R2"]
-  expect quote_build(lines, 51).short_references() == ["R1", "R2"]
+  expect quote_build(lines, 40).shortages() == Shortages { certain: ["R2"], unsettled: [] }
+  expect quote_build(lines, 51).shortages() == Shortages { certain: ["R1", "R2"], unsettled: [] }
 }
 
 test "a board with no lines costs nothing, and a part with no offers is short" {
   expect quote_build([], 5).total() == 0
-  expect quote_build([line_of(Part { number: "OWN" })], 1).short_references() == ["R1"]
+  expect quote_build([line_of(Part { number: "OWN" })], 1).shortages().certain == ["R1"]
 }
 
 test "the largest numbers that can be entered don't overflow" {

@@ -1,5 +1,6 @@
 // Finds a way to share out the stock that covers a line which the others have left short. It
-// ignores prices, and like the search it only makes a suggestion.
+// ignores prices, and like the search it only makes a suggestion. Its word that there's no way is
+// trusted, though, so it has to try every branch before it says so.
 //
 // The lines take turns, and each takes no more than it needs. If one can't, it asks another to give
 // up the difference. That line may give all of it, none or some, and each of those is a branch. A
@@ -10,7 +11,7 @@ import ./stock { Item, Stock }
 import ./supply { item_of }
 
 // The work is counted in offers looked at. Showing that there's no way can take far more of it than
-// finding one, so the search stops here, and the line stays short.
+// finding one, so the search stops here, and the line's shortage is left unsettled.
 pub const usual_max_steps = 20_000
 
 // How much of each item one line gets.
@@ -19,24 +20,35 @@ pub type Share = List<(Item, Pieces)>
 // `sources` have the whole stock, before any line has bought. A short line's `share` is empty.
 pub data Demand { need: Size, sources: List<Source>, share: Share }
 
-// Returns a share for each line, or none if it can't cover any more lines than have a share now.
+// `shares` has one for each line, or is none if no more lines are covered than before. `ruled_out`
+// has the positions of the lines that no order could cover together with those that have a share.
+pub data Findings { shares: List<Share>?, ruled_out: List<Size> }
+
 // Short lines are tried in order, and no line loses its share to another.
-pub fn cover_more(take demands: List<Demand>, max_steps: Size = usual_max_steps) -> List<Share>? {
-  var hopeful = List<Size>(), has_gained = false
+pub fn cover_more(take demands: List<Demand>, max_steps: Size = usual_max_steps) -> Findings {
+  var hopeful = List<Size>(), ruled_out = List<Size>(), has_gained = false
   for at, it in demands {
-    if it.share.is_empty() and it.need <= it.sources.sum(source => source.capacity()) {
+    if not it.share.is_empty() { continue }
+    if it.need <= it.sources.sum(source => source.capacity()) {
       hopeful.push(at)
+    } else {
+      ruled_out.push(at)
     }
   }
 
   for short in hopeful {
     group = competitors(demands, short)
-    shares = share_out(group.map(at => demands[at]), max_steps / hopeful.size) else continue
-    for place, at in group { demands[at].share = shares[place] }
-    has_gained = true
+    match share_out(group.map(at => demands[at]), max_steps / hopeful.size) {
+      :shared(shares) => {
+        for place, at in group { demands[at].share = shares[place] }
+        has_gained = true
+      }
+      :no_way => ruled_out.push(short)
+      :stopped => {}
+    }
   }
 
-  if has_gained { demands.map(it => it.share) } else { none }
+  Findings { shares: if has_gained { demands.map(it => it.share) } else { none }, ruled_out }
 }
 
 // For each line, the stock that the lines after it are counting on.
@@ -76,7 +88,9 @@ type Range { low: Pieces, high: Pieces }
 
 type Attempt = covered(List<Pieces>) | hopeless | ask(draw: Size, has: Pieces, to_keep: Pieces)
 
-fn share_out(group: [Demand], max_steps: Size) -> List<Share>? {
+type Outcome = shared(List<Share>) | no_way | stopped
+
+fn share_out(group: [Demand], max_steps: Size) -> Outcome {
   var draws = List<Draw>(), shelves = Map<Item, Size>(), stocks = List<Int>()
   for line, demand in group {
     for source in demand.sources {
@@ -87,16 +101,16 @@ fn share_out(group: [Demand], max_steps: Size) -> List<Share>? {
   }
 
   // Each line loads the machine at least once.
-  if group.sum(it => Int(it.need) + it.sources[0].waste) > stocks.sum() { return none }
+  if group.sum(it => Int(it.need) + it.sources[0].waste) > stocks.sum() { return :no_way }
 
   // Giving way usually works, so the fewer lines that refuse to, the sooner a branch is tried.
   // There are many ways to give up just some of the pieces, so those come last.
   var pending = Deque<List<Range>>(), partial = Deque<List<Range>>()
   pending.push_back(draws.map(it => Range { low: 0, high: it.source.offer.stock }))
   for _ in 0..=max_steps / draws.size {
-    ranges = pending.pop_front() else try partial.pop_front()
+    ranges = pending.pop_front() else partial.pop_front() else break
     match attempt(group, draws, ranges, stocks) {
-      :covered(quantities) => return shares_of(group.size, draws, quantities)
+      :covered(quantities) => return :shared(shares_of(group.size, draws, quantities))
       :hopeless => {}
       :ask(at, has, to_keep) => {
         more = draws[at].source.offer.smallest(to_keep + 1) else panic("it had more than that")
@@ -109,7 +123,7 @@ fn share_out(group: [Demand], max_steps: Size) -> List<Share>? {
     }
   }
 
-  none
+  if pending.is_empty() and partial.is_empty() { :no_way } else { :stopped }
 }
 
 fn attempt(group: [Demand], draws: [Draw], ranges: [Range], stocks: [Int]) -> Attempt {

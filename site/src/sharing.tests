@@ -25,7 +25,7 @@ test "each line of a chain moves over, and a line that has no part in it is left
     Demand { need: 10, sources: [c, b], share: tape("C", 10) },
     Demand { need: 10, sources: [c], share: [] },
   ]
-  expect cover_more(demands) == [tape("A", 10), tape("D", 50), tape("B", 10), tape("C", 10)]
+  expect cover_more(demands).shares == [tape("A", 10), tape("D", 50), tape("B", 10), tape("C", 10)]
 }
 
 test "a covered line keeps its place, and then the first short line that fits gets what's spare" {
@@ -36,17 +36,28 @@ test "a covered line keeps its place, and then the first short line that fits ge
     Demand { need: 50, sources: [a], share: [] },
     Demand { need: 50, sources: [a], share: [] },
   ]
-  expect cover_more(demands) == [tape("A", 40), [], tape("A", 50), []]
-  expect cover_more(demands[..2]) is none
+  expect cover_more(demands).shares == [tape("A", 40), [], tape("A", 50), []]
+  expect cover_more(demands).ruled_out == [1, 3]
+  expect cover_more(demands[..2]) == Findings { shares: none, ruled_out: [1] }
 }
 
-test "a search that's cut short suggests nothing" {
+test "a search that's cut short suggests nothing, and rules nothing out" {
   (a, b, c) = (on_offer("A", 10), on_offer("B", 10), on_offer("C", 10))
   demands = [
     Demand { need: 10, sources: [c], share: tape("C", 10) },
     Demand { need: 10, sources: [c, b, a], share: [] },
   ]
-  expect cover_more(demands, max_steps: 0) is none and cover_more(demands) is not none
+  expect cover_more(demands, max_steps: 0) == Findings { shares: none, ruled_out: [] }
+  expect cover_more(demands).shares is not none
+}
+
+test "a line is ruled out once every branch has been tried, though there are pieces enough" {
+  reels = on_offer("A", 30, :reel, 10)
+  demands = [
+    Demand { need: 11, sources: [reels], share: [(("A", :reel), 20)] },
+    Demand { need: 11, sources: [reels], share: [] },
+  ]
+  expect cover_more(demands) == Findings { shares: none, ruled_out: [1] }
 }
 
 test "ten lines fit into just the reels and tape that they need" (seed: u64) {
@@ -59,6 +70,6 @@ test "ten lines fit into just the reels and tape that they need" (seed: u64) {
 
   demands =
     orders.map(((reels, strip)) => Demand { need: reels * 2970 + strip - 30, sources, share: [] })
-  shares = cover_more(demands) else panic("they fit")
+  shares = cover_more(demands).shares else panic("they fit")
   expect shares.map(share => share.sum(it => Int(it.1))) == orders.map(it => it.0 * 3000 + it.1)
 }

@@ -4,6 +4,7 @@ import ./advice
 import ./board { Boards }
 import ./desk
 import ./money { dollars }
+import ./order
 import ./tracer
 
 pub view Tips() {
@@ -13,11 +14,18 @@ pub view Tips() {
 }
 
 view Shortage() {
+  live short = desk.quoted.shortages()
   live largest = tracer.samples.last_where(it => it.boards < desk.boards and it.spend is not none)
 
   <p class="note bad" role="status">
     <Icon name={icons.triangle_alert}/>
-    <span>"Short of stock: {desk.quoted.short_references().join("; ")}"</span>
+    <span>
+      if not @short.certain.is_empty() {
+        "Short of stock: {@short.certain.join("; ")}"
+        if not @short.unsettled.is_empty() { ". " }
+      }
+      if not @short.unsettled.is_empty() { {order.unsettled_sentence(@short.unsettled)} }
+    </span>
     if not tracer.is_busy and @largest is some(sample) { <BuildButton boards={sample.boards}/> }
   </p>
 }

@@ -37,6 +37,9 @@ view Ways(outcomes: [Outcome], on.close) {
       </hgroup>
       <IconButton label="Close" icon={icons.x} on.click={on.close()}/>
     </header>
+    if @best.is_unsettled {
+      <p class="note idea"><span>{order.unsettled_sentence([@best.line.reference])}</span></p>
+    }
     <ul class="ways">
       for outcome in outcomes { <WayCard outcome={outcome} best={@best.cost()}/> }
     </ul>
