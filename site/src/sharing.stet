@@ -100,8 +100,12 @@ fn share_out(group: [Demand], max_steps: Size) -> Outcome {
     }
   }
 
-  // Each line loads the machine at least once.
-  if group.sum(it => Int(it.need) + it.sources[0].waste) > stocks.sum() { return :no_way }
+  // A plain shortage shows in the sums, either for all the items or for the short line's own.
+  own = Set.of(group[0].sources.map(item_of))
+  if least_taken(group, Set.of(shelves.keys())) > stocks.sum()
+      or least_taken(group, own) > group[0].sources.sum(it => Int(it.offer.stock)) {
+    return :no_way
+  }
 
   // Giving way usually works, so the fewer lines that refuse to, the sooner a branch is tried.
   // There are many ways to give up just some of the pieces, so those come last.
@@ -124,6 +128,17 @@ fn share_out(group: [Demand], max_steps: Size) -> Outcome {
   }
 
   if pending.is_empty() and partial.is_empty() { :no_way } else { :stopped }
+}
+
+// How many pieces the lines must take from these items, even if each had all the others to itself.
+fn least_taken(group: [Demand], items: Set<Item>) -> Int {
+  group.sum(it => {
+    elsewhere =
+      it.sources.sum(source => if items.has(item_of(source)) { 0 } else { source.capacity() })
+
+    // A line that takes any loads the machine at least once.
+    if it.need > elsewhere { it.need - elsewhere + it.sources[0].waste } else { 0 }
+  })
 }
 
 fn attempt(group: [Demand], draws: [Draw], ranges: [Range], stocks: [Int]) -> Attempt {

@@ -60,6 +60,17 @@ test "a line is ruled out once every branch has been tried, though there are pie
   expect cover_more(demands) == Findings { shares: none, ruled_out: [1] }
 }
 
+test "a plain shortage is ruled out at once, though a rival has plenty of some other part" {
+  (a, b, c) = (on_offer("A", 5000), on_offer("B", 5000), on_offer("C", 500_000))
+  need: Size = each(4000, 4001, 6000)
+  demands = [
+    Demand { need: 6000, sources: [a, b], share: tape("A", 5000) + tape("B", 1000) },
+    Demand { need, sources: [a, b], share: [] },
+    Demand { need: 6000, sources: [c, a], share: tape("C", 6000) },
+  ]
+  expect cover_more(demands, max_steps: 0).ruled_out.has(1) == (need > 4000)
+}
+
 test "ten lines fit into just the reels and tape that they need" (seed: u64) {
   var rng = random.new(seed)
   orders = List.filled_by(10, _ => (rng.below(5), 100 + rng.below(2900)))
