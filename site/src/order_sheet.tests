@@ -68,3 +68,17 @@ test "several unsettled lines share one sentence" {
   expect tab.texts(css("#order .alert"))
     == ["This order is incomplete. Each of R5; C5 is short, but {doubt}."]
 }
+
+test "the supplier's file has the part numbers that the supplier lists" {
+  tab = open_board(10, board_of([
+    "J1,,1,0,0022232021,main,1,1000,1=0.20,,,",
+    "J2,,1,0,1-1734248-5,main,1,1000,1=0.20,,,",
+  ]))
+
+  expect downloaded_rows(tab, "Download CSV") == [
+    `"J1","'0022232021","Cut tape","10","0.20","2.00"`,
+    `"J2","'1-1734248-5","Cut tape","10","0.20","2.00"`,
+  ]
+  expect downloaded_rows(tab, "CSV for a supplier's upload")
+    == ["J1,0022232021,Cut tape,10,0.20,2.00", "J2,1-1734248-5,Cut tape,10,0.20,2.00"]
+}
