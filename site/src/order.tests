@@ -1,4 +1,4 @@
-import random
+import random { Rng }
 import ./board { Part }
 import ./fixtures { line_of, own_part }
 import ./random_boards { Limits, random_board, tight_board }
@@ -56,4 +56,23 @@ test "no line is called short outright on a board that has a whole order" (seed:
   var rng = random.new(seed)
   lines = tight_board(edit rng, 2 + rng.below(9))
   expect certainly_short(quote.quote_build(lines, 1)).map(it => it.reference) == []
+}
+
+// Text made of what a spreadsheet or a CSV reader would take for something else.
+fn awkward_text(edit rng: Rng) -> Text {
+  pieces: List<Text> = ["0", "17", "-", "+", "=", "@", "E", "'", ",", ";", `"`, "A B", "TRUE", "μ"]
+  List.filled_by(1 + rng.below(4), _ => pieces[rng.below(pieces.size)]).join("")
+}
+
+test "a supplier reads every name as the page has it, unless it could run as a formula" (
+  seed: u64,
+) {
+  var rng = random.new(seed)
+  (reference, number) = (awkward_text(edit rng), awkward_text(edit rng))
+  line = Line { ..line_of(Part { ..own_part(), number }), reference }
+  expected = [reference, number].map(it => if "=+-@".bytes.has(it[0]) { "'{it}" } else { it })
+
+  // The line is covered at one size, and short at the other.
+  file = to_csv(quote.quote_build([line], each(1, 1_000_000)))
+  expect csv.rows(file, ',')[1][..2] == expected
 }
