@@ -21,7 +21,8 @@ It opens on a sample board, whose prices are made up. Your changes are saved in 
   substitutes. A substitute starts out unapproved, and the page says when approving it would help.
   If another tab changes a line while its form is open, you choose whether to replace that.
 - **Press a line's chart button** to compare its mix with tape alone and reels alone.
-- **Print** the chart and the order, or download the order as CSV.
+- **Print** the chart and the order, or download the order as CSV, for a spreadsheet or for a
+  supplier's upload.
 - **The Board menu** starts a blank board, and saves or opens a parts list as CSV. Changes to the
   board can be undone until the page is reloaded or another tab changes it.
 
@@ -39,7 +40,7 @@ The owner has settled these:
   in a quote, divided equally among the short lines that would have enough on their own. Where it
   stops without settling a line, the page says that the stock might still cover it if shared out
   another way. That's on the line's card and its comparison, under the chart, in the order's warning
-  on screen and on paper, and in the line's row in the order's CSV. The line is short all the same.
+  on screen and on paper, and in the line's row in both order files. The line is short all the same.
   The chart marks both kinds of shortage alike.
 - **Lines that name the same part aren't pooled.** They share its stock, in the order that they're
   listed. Each buys what's cheapest for itself and keeps its surplus. To pool a part, put it on one
@@ -48,6 +49,9 @@ The owner has settled these:
   if it's on a substitute that isn't approved. A line whose figure is overruled says so, and names
   the other line. The printout carries each of those warnings. Each line keeps its own prices and
   multiples.
+- **Both order files have the page's rows, quantities and amounts,** and a row for each short line.
+  The supplier's has each part number and reference exactly as the page shows it, except that one
+  beginning with `=`, `+`, `-` or `@` has a `'` before it, so that a spreadsheet can't run it.
 - **Replacing the board asks first,** and names the board that would go. That's so for a blank board,
   the sample and an opened parts list. Cancel changes nothing, and Undo still works after a yes.
   Nothing is asked if the present board has no lines or is the untouched sample, if nothing would
@@ -117,9 +121,9 @@ every quote, it's checked that lines give way only if that ends a shortage and c
   tape don't count toward each other's breaks.
 - **Prices are in dollars,** to five places, with no shipping or tax. Mixes are compared exactly, and
   each row is then rounded to the cent. Surplus is valued at the price paid.
-- **The CSV files are written for a spreadsheet.** A part number or reference that one would take
-  for a number, such as 0022232021, has a `'` before it. One that looks like a date, such as MAR-6,
-  hasn't.
+- **The parts list and the spreadsheet's order file mark text as text.** A part number or reference
+  that a spreadsheet would take for a number, such as 0022232021, has a `'` before it. One that looks
+  like a date, such as MAR-6, hasn't. The supplier's file is plain UTF-8, with no byte order mark.
 - **The chart joins a few hundred quoted sizes,** so it can miss a narrow step between two of them.
 - **The limits** are 1,000,000 boards, 10,000 of a part on a board, 100,000,000 in stock, $10,000 a
   piece, and 20 substitutes on a line.

@@ -72,7 +72,7 @@ test "a long order has all its rows, even once it's sorted" {
 
 test "the order downloads as a spreadsheet, which names any short line" {
   tab = open_board(3000)
-  tab.click("Download CSV")
+  tab.click("CSV for a spreadsheet")
   expect tab.downloads().map(it => it.name) == ["Test board order for 3000.csv"]
   expect tab.downloads()[0].body.starts_with("\u{feff}")
   expect tab.downloads()[0].body.utf8_lossy().lines() == [

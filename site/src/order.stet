@@ -89,14 +89,33 @@ pub fn unsettled_sentence(references: [Text]) -> Text {
   "{each_of}{references.join("; ")} is short, but {quote.unsettled_words}."
 }
 
-// A short line gets a row too, so that the file can't be taken for a whole order.
-pub fn to_csv(quoted: Quote) -> Text {
+pub fn spreadsheet_csv(quoted: Quote) -> Text {
   // Text columns are marked so that a spreadsheet won't turn a part number like 0402 into 402.
   var file = csv.Writer.for_people(',', [:words, :words])
-  file.write_row(["Reference", "Part number", "Packaging", "Quantity", "Unit price", "Amount"])
+  for cells in file_rows(quoted) { file.write_row(cells) }
+  file.take_text()
+}
+
+// A supplier's upload looks each part number up exactly as it's written.
+pub fn supplier_csv(quoted: Quote) -> Text {
+  var file = csv.Writer.for_programs(',')
+  for cells in file_rows(quoted) { file.write_row(cells.map(it => without_formula(it))) }
+  file.take_text()
+}
+
+// Someone may still open the supplier's file in a spreadsheet, which would run such a cell.
+fn without_formula(cell: Str) -> Text {
+  if cell.bytes.first() is some('=' | '+' | '-' | '@') { "'{cell}" } else { "{cell}" }
+}
+
+// A short line gets a row too, so that neither file can be taken for a whole order.
+fn file_rows(quoted: Quote) -> List<List<Text>> {
+  var found: List<List<Text>> = [
+    ["Reference", "Part number", "Packaging", "Quantity", "Unit price", "Amount"],
+  ]
   for row in rows(quoted) {
     price = money.price_digits(row.unit_price)
-    file.write_row([
+    found.push([
       row.reference,
       row.part_number,
       row.packaging,
@@ -109,8 +128,8 @@ pub fn to_csv(quoted: Quote) -> Text {
   for it in quoted.lines {
     if not it.is_short() { continue }
     why = if it.is_unsettled { "SHORT: {quote.unsettled_words}" } else { "NOT ENOUGH STOCK" }
-    file.write_row([it.line.reference, it.line.part.number, why, "0", "", ""])
+    found.push([it.line.reference, it.line.part.number, why, "0", "", ""])
   }
 
-  file.take_text()
+  found
 }

@@ -8,7 +8,7 @@ import ./slow_model { can_cover, lowest_stock }
 fn cells_for(text: Str) -> List<List<Text>> {
   line = Line { ..line_of(Part { ..own_part(), number: text }), reference: text }
   [1, 1_000_000].map(boards => {
-    csv.rows(to_csv(quote.quote_build([line], boards)), ',')[1][..2].map(it => copy it)
+    csv.rows(spreadsheet_csv(quote.quote_build([line], boards)), ',')[1][..2].map(it => copy it)
   })
 }
 
@@ -24,7 +24,7 @@ test "any other is left as it is" {
 
 // The lines that the file calls short without any doubt.
 fn certainly_short(quoted: Quote) -> List<Line> {
-  written = csv.rows(to_csv(quoted), ',') catch problem { panic("{problem}") }
+  written = csv.rows(spreadsheet_csv(quoted), ',') catch problem { panic("{problem}") }
   quoted.lines.map(it => it.line).filter(line => {
     written.any(row => row[0] == line.reference and row[2] == "NOT ENOUGH STOCK")
   })
@@ -73,6 +73,6 @@ test "a supplier reads every name as the page has it, unless it could run as a f
   expected = [reference, number].map(it => if "=+-@".bytes.has(it[0]) { "'{it}" } else { it })
 
   // The line is covered at one size, and short at the other.
-  file = to_csv(quote.quote_build([line], each(1, 1_000_000)))
+  file = supplier_csv(quote.quote_build([line], each(1, 1_000_000)))
   expect csv.rows(file, ',')[1][..2] == expected
 }

@@ -37,7 +37,14 @@ pub view OrderSheet() {
         disabled={desk.lines.is_empty()}
         on.click={spreadsheets.download_order()}
       >
-        <Icon name={icons.download}/>"Download CSV"
+        <Icon name={icons.download}/>"CSV for a spreadsheet"
+      </button>
+      <button
+        class="screen-only"
+        disabled={desk.lines.is_empty()}
+        on.click={spreadsheets.download_supplier_order()}
+      >
+        <Icon name={icons.download}/>"CSV for a supplier's upload"
       </button>
       <button class="screen-only" on.click={Window.print()}>
         <Icon name={icons.printer}/>"Print"

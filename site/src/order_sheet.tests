@@ -1,5 +1,9 @@
+import csv
+import random
 import test_tabs { css }
+import ./board { Board }
 import ./page_fixtures { board_of, downloaded_rows, open_board, order_rows }
+import ./random_boards { Limits, random_board }
 
 with test_tabs
 
@@ -18,13 +22,14 @@ const tight_rows: List<Text> = [
   "R5,,4,5,P2,main,1,715,1=0.50,,,",
 ]
 
+const downloads: List<Text> = ["CSV for a spreadsheet", "CSV for a supplier's upload"]
 const doubt = "the stock might still cover it if shared out another way"
 
 test "a shortage that the page hasn't settled isn't stated as fact" {
   tab = open_board(100, board_of(tight_rows))
   expect tab.has_text(css("[aria-label=R5]"), doubt)
   expect tab.has_text(css(".tips"), doubt)
-  expect downloaded_rows(tab, "Download CSV").last() == "R5,P2,SHORT: {doubt},0,,"
+  expect downloaded_rows(tab, each(downloads)).last() == "R5,P2,SHORT: {doubt},0,,"
   expect not order_rows(tab).any(row => row.starts_with("R5"))
   expect tab.has_text(css(".order-total"), "Total so far")
 
@@ -47,7 +52,7 @@ test "a certain shortage has no such note" {
     "U1,,1,0,CHIP,main,1,100,1=1,,,", "U2,,1,0,CHIP,main,1,100,1=1,,,",
   ]))
   expect tab.is_visible("This order is incomplete. There isn't enough stock for {short}.")
-  expect downloaded_rows(tab, "Download CSV").join(" ") == rows
+  expect downloaded_rows(tab, each(downloads)).join(" ") == rows
   tab.click("Compare ways to buy U2")
   expect not tab.has_text(css("body"), "might still")
 }
@@ -58,7 +63,7 @@ test "a board with both kinds tells them apart" {
     == ["This order is incomplete. There isn't enough stock for U1. R5 is short, but {doubt}."]
   expect tab.texts(css(".tips span")) == ["Short of stock: U1. R5 is short, but {doubt}."]
   expect not tab.has_text(css("[aria-label=U1]"), doubt)
-  expect downloaded_rows(tab, "Download CSV").filter(row => row.ends_with(",0,,"))
+  expect downloaded_rows(tab, each(downloads)).filter(row => row.ends_with(",0,,"))
     == ["U1,CHIP,NOT ENOUGH STOCK,0,,", "R5,P2,SHORT: {doubt},0,,"]
 }
 
@@ -75,10 +80,30 @@ test "the supplier's file has the part numbers that the supplier lists" {
     "J2,,1,0,1-1734248-5,main,1,1000,1=0.20,,,",
   ]))
 
-  expect downloaded_rows(tab, "Download CSV") == [
+  expect downloaded_rows(tab, "CSV for a spreadsheet") == [
     `"J1","'0022232021","Cut tape","10","0.20","2.00"`,
     `"J2","'1-1734248-5","Cut tape","10","0.20","2.00"`,
   ]
   expect downloaded_rows(tab, "CSV for a supplier's upload")
     == ["J1,0022232021,Cut tape,10,0.20,2.00", "J2,1-1734248-5,Cut tape,10,0.20,2.00"]
+  expect tab.downloads().map(it => it.name)
+    == ["Listed order for 10.csv", "Listed order for 10 to upload.csv"]
+  expect tab.downloads()[1].body
+    .starts_with("Reference,Part number,Packaging,Quantity,Unit price,Amount\r\n")
+}
+
+test "both files have the page's rows, and then one for each short line" {
+  var rng = random.new(each(0..8))
+  lines = random_board(edit rng, Limits { stock: 600, price: 0.20, per_board: 3 })
+  tab = open_board(1 + rng.below(250), Board { name: "Drawn", lines })
+  ordered = tab.texts(css("#order tbody td")).chunks(9).filter(it => it.size == 9).map(it => {
+    "{it[0]} {it[1].replace(" substitute", "")} {it[2]} {it[6]} {it[7]} {it[8]}"
+  })
+
+  short = tab.texts(css(".line.short .reference"))
+  for button in downloads {
+    written = csv.rows(downloaded_rows(tab, button).join("\n"), ',')
+    expect written[..ordered.size].map(it => "{it[..4].join(" ")} ${it[4]} ${it[5]}") == ordered
+    expect written[ordered.size..].map(it => "{it[0]} {it[3]}") == short.map(it => "{it} 0")
+  }
 }

@@ -10,9 +10,14 @@ import ./sample
 
 pub fn download_parts(shown: Board) { download(shown.name, parts_file.write(shown.lines)) }
 
-pub fn download_order() {
-  download("{desk.name} order for {desk.boards}", order.to_csv(desk.quoted))
+pub fn download_order() { download(order_name(), order.spreadsheet_csv(desk.quoted)) }
+
+// It has no byte order mark, which a program could take for part of the first heading.
+pub fn download_supplier_order() {
+  Files.download(File([order.supplier_csv(desk.quoted)], "{order_name()} to upload.csv"))
 }
+
+fn order_name() -> Text { "{desk.name} order for {desk.boards}" }
 
 // Excel needs the byte order mark to read µ and Ω.
 fn download(name: Str, text: Str) { Files.download(File(["\u{feff}{text}"], "{name}.csv")) }
