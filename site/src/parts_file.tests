@@ -1,3 +1,4 @@
+import random { Rng }
 import ./board { Part }
 import ./fixtures { line_of, own_part }
 import ./sample
@@ -37,4 +38,38 @@ test "what's wrong is reported with its row" {
   expect complaint([good_row, "R1,,,,B,approved,1,10,,,,"]) == "Row 3: Cut tape needs a price."
   expect complaint([`R1,"open`]) != "none"
   expect read("Part,Qty\nA,1") fails Unreadable { message: "It has no column called “Reference”." }
+}
+
+// A cell for a row of a line whose figure is `figure`, and whether it agrees with that.
+fn figure_cell(edit rng: Rng, figure: Int) -> (Text, Bool) {
+  match rng.below(12) {
+    0 => ("{rng.below(2) * (figure + 1)}", false)
+    1 => ("many", false)
+    2..=4 => ("{figure}", true)
+    5 => (" 0{figure}", true)
+    6 => ("\"{figure.with_commas()}\"", true)
+    7 => ("\u{a0}", true)
+    else => ("", true)
+  }
+}
+
+test "a list opens just if every figure on it is the one that its line uses" (seed: u64) {
+  var rng = random.new(seed), rows = List<Text>(), wrong_rows = List<Int>()
+  figures = List.filled_by(2, _ => (1 + rng.below(2000), 1 + rng.below(2000)))
+  for at, (per_board, waste) in figures {
+    rows.push("R{at},,{per_board},{waste},OWN,main,1,10,1=1,,,")
+  }
+
+  for number in 0..3 {
+    at = rng.below(2)
+    (per_board, waste) =
+      (figure_cell(edit rng, figures[at].0), figure_cell(edit rng, figures[at].1))
+    role = if rng.below(2) == 0 { "approved" } else { "not approved" }
+    rows.push("R{at},,{per_board.0},{waste.0},ALT{number},{role},1,10,1=1,,,")
+    if not (per_board.1 and waste.1) { wrong_rows.push(rows.size + 1) }
+  }
+
+  said = complaint(rows.map(row => row[..]))
+  expect (said == "none") == wrong_rows.is_empty()
+  expect said == "none" or wrong_rows.any(row => said.starts_with("Row {row}: A substitute uses"))
 }
