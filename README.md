@@ -49,6 +49,9 @@ The owner has settled these:
   if it's on a substitute that isn't approved. A line whose figure is overruled says so, and names
   the other line. The printout carries each of those warnings. Each line keeps its own prices and
   multiples.
+- **A substitute uses its line's waste and pieces per board.** A parts list is refused if a
+  substitute's row gives anything else for either, and the message names the row and the line's
+  figure. A blank cell, or the same number, is fine.
 - **Both order files have the page's rows, quantities and amounts,** and a row for each short line.
   The supplier's has each part number and reference exactly as the page shows it, except that one
   beginning with `=`, `+`, `-` or `@` has a `'` before it, so that a spreadsheet can't run it.

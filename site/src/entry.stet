@@ -175,7 +175,7 @@ fn count_in(typed: Str, low: Int, high: Int, field: Str, label: Str) -> Int {
 }
 
 // Commas have to be where thousands put them, so that "2,5" isn't taken for 25.
-fn read_count(typed: Str) -> Int? {
+pub fn read_count(typed: Str) -> Int? {
   text = unicode.trim(typed)
   count = try text.replace(",", "").to_int()
   if text.has(',') and text != count.with_commas() { none } else { count }

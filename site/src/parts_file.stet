@@ -1,6 +1,7 @@
 // A board's lines as a spreadsheet, with a row for each part. A row whose role is "main" begins a
 // line, and a substitute's row gives the reference of the line above it that it's for.
 import csv
+import unicode
 import ./board { Line }
 import ./entry { BreakEntry, LineEntry, OfferEntry, PartEntry }
 
@@ -45,7 +46,8 @@ fn offer_cells(terms: OfferEntry) -> List<Text> {
 }
 
 // A line as the file has it, with the row that each of its parts is on.
-type Gathered { typed: LineEntry, rows: List<Size> }
+type Gathered { typed: LineEntry, rows: List<Row> }
+type Row { number: Size, per_board: Text, waste: Text }
 
 // Reads every line, or else fails with the first thing that's wrong.
 pub fn read(text: Str) -> List<Line> {
@@ -59,13 +61,27 @@ pub fn read(text: Str) -> List<Line> {
     invariant lines.all_distinct(it => it.id) and every it in lines { it.id <= at }
 
     line = found.typed.to_line(at + 1) catch mistake {
-      fail on_row(found.rows[mistake.part else 0], mistake.message)
+      fail on_row(found.rows[mistake.part else 0].number, mistake.message)
+    }
+
+    for row in found.rows[1..] {
+      check_figure(row.number, row.per_board, line.per_board, "pieces per board")
+      check_figure(row.number, row.waste, line.waste, "waste per loading")
     }
 
     lines.push(line)
   }
 
   lines
+}
+
+// A substitute has no figures of its own, so a different one on its row would be dropped unseen.
+fn check_figure(row: Size, written: Str, figure: Int, label: Str) {
+  if unicode.trim(written).is_empty() or entry.read_count(written) == figure { return }
+  fail on_row(
+    row,
+    "A substitute uses its line's {label}, which is {figure.with_commas()}. Give the same number, or leave the cell blank.",
+  )
 }
 
 fn gather(text: Str) -> List<Gathered> {
@@ -86,20 +102,15 @@ fn add_row(edit gathered: List<Gathered>, file: csv.Reader) {
   role = Role.all.first_where(it => cell(file, "Role").equals_no_case_ascii(it.words))
     else fail on_row(file.row_number, "The role has to be main, approved or not approved.")
 
+  (per_board, waste) = (cell(file, "Per board"), cell(file, "Waste per loading"))
   if role == :main {
-    typed = LineEntry {
-      reference,
-      description: cell(file, "Description"),
-      per_board: cell(file, "Per board"),
-      waste: cell(file, "Waste per loading"),
-    }
-
+    typed = LineEntry { reference, description: cell(file, "Description"), per_board, waste }
     gathered.push(Gathered { typed, rows: [] })
   }
 
   at = gathered.find_last_where(it => it.typed.reference == reference)
     else fail on_row(file.row_number, "No main part above it has the reference “{reference}”.")
-  gathered[at].rows.push(file.row_number)
+  gathered[at].rows.push(Row { number: file.row_number, per_board, waste })
   gathered[at].typed.parts.push(PartEntry {
     number: cell(file, "Part number"),
     is_approved: role == :approved,
