@@ -45,6 +45,13 @@ test "a new name is kept, and a blank one is turned down" {
   expect tab.value("Board name") == "Rev B"
 }
 
+test "a reload asks first while a new name is being typed" {
+  tab = open_board(500)
+  tab.type("Board name", "Rev B")
+  tab.reload()
+  expect tab.browser_messages() == ["Leave site?"]
+}
+
 test "two tabs share the board, and one's Undo can't erase the other's work" {
   first = open_board(500)
   second = open_tab("/")
