@@ -92,6 +92,21 @@ test "a printout has the board's name, the chart and the order, and no controls"
   expect not tab.is_visible("Add a line") and not tab.is_visible("Print")
 }
 
+// The Tab key finds the fields, so one that's added later is tried too.
+test "a reload never loses what's typed in any field without asking" {
+  (stops, is_editing) = (each(0..24), each(false, true))
+  tab = open_board(500)
+  if is_editing { tab.click("Edit U1") }
+  for _ in 0..stops { tab.press("tab") }
+  field = css("input:focus:not([type=range]):not([type=checkbox])")
+  if tab.count(field) == 0 { return }
+
+  label = tab.name_of(field)
+  tab.type(field, "77")
+  tab.reload()
+  expect tab.browser_messages() == ["Leave site?"] or tab.value(label) == "77"
+}
+
 // It's how a circuit design program lists them, with no space at which to wrap.
 fn forty_capacitors() -> Text { List.filled_by(40, at => "C{at + 1}").join(",") }
 
