@@ -13,7 +13,8 @@ been tried only in Chromium.
 
 ## Using it
 
-It opens on a sample board, whose prices are made up. Your changes are saved in the browser.
+It opens on a sample board, whose prices are made up. Your changes are saved in the browser,
+and it asks before you leave with a line or the board's name half typed.
 
 - **Choose a build size** by typing, dragging the slider or clicking the chart. Each reel and strip
   is colored by what's placed, what's lost in loading and what's left over.

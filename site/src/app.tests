@@ -94,17 +94,24 @@ test "a printout has the board's name, the chart and the order, and no controls"
 
 // The Tab key finds the fields, so one that's added later is tried too.
 test "a reload never loses what's typed in any field without asking" {
-  (stops, is_editing) = (each(0..24), each(false, true))
-  tab = open_board(500)
-  if is_editing { tab.click("Edit U1") }
-  for _ in 0..stops { tab.press("tab") }
+  set_time_limit(120s)
+  (tab, is_editing) = (open_board(500), each(false, true))
   field = css("input:focus:not([type=range]):not([type=checkbox])")
-  if tab.count(field) == 0 { return }
+  var labels = Set<Text>()
+  if is_editing { tab.click("Edit U1") }
+  for _ in 0..24 {
+    if tab.count(field) == 1 { labels.add(tab.name_of(field)) }
+    tab.press("tab")
+  }
 
-  label = tab.name_of(field)
-  tab.type(field, "77")
-  tab.reload()
-  expect tab.browser_messages() == ["Leave site?"] or tab.value(label) == "77"
+  expect labels.size >= 2
+  for label in labels {
+    asked = tab.browser_messages().size
+    tab.type(label, "77")
+    tab.reload()
+    expect tab.browser_messages().size > asked or tab.value(label) == "77"
+    if is_editing { tab.click("Edit U1") }
+  }
 }
 
 // It's how a circuit design program lists them, with no space at which to wrap.

@@ -52,6 +52,29 @@ test "a reload asks first while a new name is being typed" {
   expect tab.browser_messages() == ["Leave site?"]
 }
 
+test "a finished name is one step of Undo, and leaves nothing to ask about" {
+  tab = open_board(500)
+  tab.type("Board name", "Rev B")
+  tab.press(each("enter", "tab"))
+  tab.click("Undo")
+  expect tab.value("Board name") == "Test board" and tab.is_disabled("Undo")
+  tab.click("Redo")
+  tab.reload()
+  expect tab.value("Board name") == "Rev B" and tab.browser_messages().is_empty()
+}
+
+test "nor does a name that's typed back as it was, which then follows another tab's" {
+  tab = open_board(500)
+  tab.type("Board name", "Test board")
+  tab.press("tab")
+  other = open_tab("/")
+  other.type("Board name", "Rev C")
+  other.press("enter")
+  expect tab.value("Board name") == "Rev C"
+  tab.reload()
+  expect tab.browser_messages().is_empty()
+}
+
 test "two tabs share the board, and one's Undo can't erase the other's work" {
   first = open_board(500)
   second = open_tab("/")

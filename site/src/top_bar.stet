@@ -1,4 +1,5 @@
 import icons { Icon }
+import router
 import widgets/menus
 import widgets/toasts
 import ./board { Board }
@@ -26,7 +27,7 @@ view Tools() {
   var is_importing = false
 
   <div class="tools dark">
-    <input aria-label="Board name" value={desk.name} on.change={desk.rename(value)}/>
+    <NameField/>
     <IconButton
       label="Undo"
       icon={icons.undo_2}
@@ -53,6 +54,30 @@ view Tools() {
       on.close={@is_importing = false}
     />
   }
+}
+
+// The name is saved once it's finished, so that a rename is one step of Undo.
+view NameField() {
+  var unsaved: Text? = none
+
+  task guard_name {
+    run while @unsaved is some(typed) and typed != desk.name
+
+    await router.ask_before_leaving("Discard the new name?")
+  }
+
+  fn finish() {
+    if @unsaved is some(typed) { desk.rename(typed) }
+    @unsaved = none
+  }
+
+  <input
+    aria-label="Board name"
+    value={@unsaved else desk.name}
+    on.input={@unsaved = value}
+    on.change={finish()}
+    on.blur={finish()}
+  />
 }
 
 view BoardMenu(on.import_file) {
