@@ -59,7 +59,7 @@ The owner has settled these:
 - **Replacing the board asks first,** and names the board that would go. That's so for a blank board,
   the sample and an opened parts list. Cancel changes nothing, and Undo still works after a yes.
   Nothing is asked if the present board has no lines or is the untouched sample, if nothing would
-  change, or if the file is refused.
+  change, or if the file is refused. If another tab changes the board before the yes, it asks again.
 
 These are **proved**, for every board and build size that gets a quote:
 
@@ -84,7 +84,9 @@ These are **proved**, for every board and build size that gets a quote:
   purchase, and its total and its money in surplus are the sums of theirs.
 
 It's also proved that saving a line overwrites only a line that's exactly the one it was meant to
-replace, and changes nothing if that line has been edited meanwhile.
+replace, and changes nothing if that line has been edited meanwhile. And the function that replaces
+the board is called only after a yes to a question about that board, unless it has no lines or is the
+untouched sample. That the Board menu uses that function, and what the question says, are only tested.
 
 The proofs stop in these places:
 

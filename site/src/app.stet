@@ -8,8 +8,17 @@ import ./chart { Chart }
 import ./desk
 import ./order_sheet { OrderSheet }
 import ./parts_list { Parts }
+import ./replacing
+import ./sample
 import ./tips { Tips }
 import ./top_bar { TopBar }
+
+// A board that's been worked on is never replaced without a yes to a question about that board.
+claim before desk.replace_board(seen, other) {
+  seen.lines.is_empty()
+    or replacing.are_alike(seen, sample.firefly_badge())
+    or (desk.may_replace(seen, other) returned true and dialog.confirm returned true)
+}
 
 type Shortcut = undo | redo
 

@@ -2,8 +2,11 @@
 // files can change them only through the functions here.
 import storage
 import extra/undo
+import widgets/dialog
+import widgets/toasts
 import ./board { Board, Boards, Line }
 import ./quote
+import ./replacing
 import ./sample
 
 const first_build: Boards = 250
@@ -25,11 +28,39 @@ pub live can_undo = @history.can_undo()
 pub live can_redo = @history.can_redo()
 
 pub fn set_boards(count: Boards) { @saved_boards.set(count) }
-pub fn open(other: Board) { change(it => it = copy other) }
 pub fn remove_line(id: Int) { change(it => it.lines.retain(line => line.id != id)) }
 
 // Returns false, and saves nothing, if `original` has been changed meanwhile.
 pub fn save_line(line: Line, original: Line?) -> Bool { change(it => it.save_line(line, original)) }
+
+// A yes is for the board that was asked about, so if another tab changes that, this asks again.
+pub action open(other: Board) {
+  queue if running
+
+  loop {
+    seen = copy @saved_board.value
+    if replacing.are_alike(seen, other) { return }
+    if replacing.holds_work(seen) and not await may_replace(seen, other) { return }
+    if replace_board(seen, other) {
+      toasts.show("This replaces “{seen.name}”. Undo brings that back.")
+      return
+    }
+  }
+}
+
+pub fn may_replace(seen: Board, other: Board) -> Bool {
+  await dialog.confirm(
+    "Replace “{seen.name}”?",
+    detail: "“{other.name}” would take its place. Undo brings it back, but not after a reload.",
+    accept: "Replace",
+    is_destructive: true,
+  )
+}
+
+// The claim in app.stet says when this may be called.
+pub fn replace_board(seen: Board, other: Board) -> Bool {
+  change(it => replacing.swap(edit it, seen, other))
+}
 
 pub fn rename(typed: Str) {
   if not typed.is_blank() { change(it => it.name = typed.trim()) }

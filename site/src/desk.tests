@@ -30,6 +30,7 @@ test "a blank board says what to do, and doesn't lose the old one" {
   tab = open_board(500)
   tab.click("Board")
   tab.click("Start a blank board")
+  tab.click("Replace")
   expect tab.is_visible("No parts yet") and tab.is_visible("There's nothing to order.")
   tab.click("Undo")
   expect tab.value("Board name") == "Test board"

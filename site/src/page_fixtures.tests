@@ -39,6 +39,16 @@ pub fn build(tab: BrowserTab, boards: Str) {
   tab.press("enter")
 }
 
+pub fn choose(tab: BrowserTab, item: Str) {
+  tab.click("Board")
+  tab.click(item)
+}
+
+pub fn drop_file(tab: BrowserTab, name: Str, contents: [u8]) {
+  tab.add_file(name, "text/csv", contents)
+  tab.drop_files(css(".drop-zone"), [name])
+}
+
 // The total, the cost per board, the surplus and the waste.
 pub fn totals(tab: BrowserTab) -> List<Text> { tab.texts(css(".totals dd")) }
 

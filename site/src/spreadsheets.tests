@@ -1,24 +1,15 @@
-import test_tabs { BrowserTab, css }
+import test_tabs { css }
 import ./board { Board }
-import ./page_fixtures { open_board, order_rows, parts_list, totals }
+import ./page_fixtures { choose, drop_file, open_board, order_rows, parts_list, totals }
 
 with test_tabs
-
-fn choose(tab: BrowserTab, item: Str) {
-  tab.click("Board")
-  tab.click(item)
-}
-
-fn drop_file(tab: BrowserTab, name: Str, contents: [u8]) {
-  tab.add_file(name, "text/csv", contents)
-  tab.drop_files(css(".drop-zone"), [name])
-}
 
 test "a saved parts list opens again as the same quote" {
   tab = open_board(500)
   choose(tab, "Save the parts list")
   saved = tab.downloads()[0]
   choose(tab, "Start a blank board")
+  tab.click("Replace")
   choose(tab, "Open a parts list…")
   drop_file(tab, saved.name, saved.body)
   expect totals(tab)[0] == "$448.00" and tab.value("Board name") == "Test board"

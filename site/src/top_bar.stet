@@ -1,7 +1,6 @@
 import icons { Icon }
 import router
 import widgets/menus
-import widgets/toasts
 import ./board { Board }
 import ./desk
 import ./icon_button { IconButton }
@@ -48,8 +47,8 @@ view Tools() {
   if @is_importing {
     <spreadsheets.ImportDialog
       on.open={
-        switch_to(value)
         @is_importing = false
+        desk.open(value)
       }
       on.close={@is_importing = false}
     />
@@ -83,10 +82,10 @@ view NameField() {
 view BoardMenu(on.import_file) {
   <menus.Menu class="ghost">
     view label() { "Board" <Icon name={icons.chevron_down}/> }
-    <menus.MenuItem on.click={switch_to(Board { name: "Untitled board" })}>
+    <menus.MenuItem on.click={desk.open(Board { name: "Untitled board" })}>
       "Start a blank board"
     </menus.MenuItem>
-    <menus.MenuItem on.click={switch_to(sample.firefly_badge())}>
+    <menus.MenuItem on.click={desk.open(sample.firefly_badge())}>
       "Open the sample board"
     </menus.MenuItem>
     <menus.MenuItem on.click={on.import_file()}>"Open a parts list…"</menus.MenuItem>
@@ -96,10 +95,4 @@ view BoardMenu(on.import_file) {
       "Save the parts list"
     </menus.MenuItem>
   </menus.Menu>
-}
-
-fn switch_to(other: Board) {
-  if other.name == desk.name and other.lines == desk.lines { return }
-  toasts.show("This replaces “{desk.name}”. Undo brings that back.")
-  desk.open(other)
 }
