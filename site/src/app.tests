@@ -1,6 +1,6 @@
 import test_tabs { becomes_true, css, open_tab }
 import ./board { Board, Line, Part }
-import ./fixtures { line_of, own_part }
+import ./fixtures { line_of, own_part, tape_offer }
 import ./page_fixtures { build, open_board, order_rows, totals }
 
 with test_tabs
@@ -133,7 +133,8 @@ test "the page and its dialogs fit a phone" {
   expect not tab.overflows_horizontally(css("dialog[open]"))
 }
 
-// Its name, references, descriptions and part numbers are all long, and its second line is short.
+// Its name, references, descriptions and part numbers are all long. Its second line is short, and
+// has a stock figure that's overruled.
 fn wordy_board() -> Board {
   long = forty_capacitors()
   first = Line {
@@ -142,9 +143,10 @@ fn wordy_board() -> Board {
     description: long,
   }
 
+  part = Part { ..first.part, tape: tape_offer(stock: 200_000) }
   Board {
     name: long,
-    lines: [first, Line { ..first, id: 2, reference: "{long}X", per_board: 1000 }],
+    lines: [first, Line { ..first, id: 2, reference: "{long}X", per_board: 1000, part }],
   }
 }
 

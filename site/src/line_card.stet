@@ -34,7 +34,9 @@ pub view LineCard(review: Review, children: view()) {
       </ul>
     }
     <Warnings quoted={@quoted}/>
-    for at, figure in review.overruled key at { <OverruledNote figure={figure}/> }
+    for at, figure in review.overruled key at {
+      <OverruledNote subject="This line" figure={figure}/>
+    }
     for at, found in review.more_for_less() key at { <MoreForLessNote found={found}/> }
     for approval in review.worth_approving { <ApprovalNote line={@line} approval={approval}/> }
   </article>
@@ -69,13 +71,14 @@ view Bought(bought: Purchase) {
   </li>
 }
 
-view OverruledNote(figure: Overruled) {
+// `subject` is what to call the line whose figure it is.
+pub view OverruledNote(subject: Str, figure: Overruled) {
   (number, packaging) = figure.item
 
   <p class="note idea overruled">
     <Icon name={icons.triangle_alert}/>
     <span>
-      "This line states {figure.stated.with_commas()} of "
+      "{subject} states {figure.stated.with_commas()} of "
       <span class="part-number">{number}</span>
       " in stock on {carrier(packaging)}, but {figure.reference} states {figure.lowest.with_commas()}. "
       "The lower figure is used."

@@ -21,6 +21,7 @@ small { color: var(--surplus-text); }
 
 @media print {
   .designators { max-width: 8rem; }
+  .stock-warnings { display: grid; gap: 0.3rem; }
 }
 
 @media (width < 36rem) {

@@ -1,9 +1,11 @@
 import icons { Icon }
 import extra/data_table { column }
 import ./desk
+import ./line_card { OverruledNote }
 import ./money
 import ./order { OrderRow }
 import ./spreadsheets
+import ./stock
 
 pub view OrderSheet() {
   live columns = [
@@ -58,7 +60,19 @@ pub view OrderSheet() {
       if @is_complete { "Total " } else { "Total so far " }
       <strong>{money.dollars(desk.quoted.total())}</strong>
     </p>
+    <StockWarnings/>
   </section>
+}
+
+// The cards have these on the screen, but they aren't printed.
+view StockWarnings() {
+  <div class="paper-only stock-warnings">
+    for at, figures in stock.overruled(desk.lines) key at {
+      for place, figure in figures key place {
+        <OverruledNote subject={desk.lines[at].reference} figure={figure}/>
+      }
+    }
+  </div>
 }
 
 view Incomplete() {

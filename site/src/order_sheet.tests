@@ -107,3 +107,33 @@ test "both files have the page's rows, and then one for each short line" {
     expect written[ordered.size..].map(it => "{it[0]} {it[3]}") == short.map(it => "{it} 0")
   }
 }
+
+test "the printout says why an unapproved substitute's figure leaves a line short" {
+  tab = open_board(25, board_of([
+    "U1,,1,0,X,main,1,50,1=1,,,",
+    "U1,,,,Y,not approved,1,0,1=1,,,",
+    "U2,,1,0,Y,main,1,1000,1=1,,,",
+  ]))
+
+  expect tab.texts(css("#order .overruled")).is_empty()
+  tab.set_printing(true)
+  expect order_rows(tab) == ["U1 | X | Cut tape | 25 | 0 | 0 | 25 | $1.00 | $25.00"]
+  expect tab.texts(css("#order .alert"))
+    == ["This order is incomplete. There isn't enough stock for U2."]
+  expect tab.texts(css(".overruled"))
+    == ["U2 states 1,000 of Y in stock on tape, but U1 states 0. The lower figure is used."]
+}
+
+test "it has every warning that the cards have, even when the order is whole" {
+  var rng = random.new(each(0..3))
+  lines = random_board(edit rng, Limits { stock: 600, price: 0.20, per_board: 3 })
+  tab = open_board(1, Board { name: "Drawn", lines })
+  on_cards = lines.flat_map(line => {
+    tab.texts(css("[aria-label={line.reference}] .overruled"))
+      .map(it => it.replace("This line", line.reference))
+  })
+
+  expect tab.is_visible("Order total") and not on_cards.is_empty()
+  tab.set_printing(true)
+  expect tab.texts(css(".overruled")) == on_cards
+}
