@@ -51,7 +51,7 @@ pub action open(other: Board) {
 pub fn may_replace(seen: Board, other: Board) -> Bool {
   await dialog.confirm(
     "Replace “{seen.name}”?",
-    detail: "“{other.name}” would take its place. Undo brings it back, but not after a reload.",
+    detail: "“{other.name}” would take its place. You can undo that, but not after a reload.",
     accept: "Replace",
     is_destructive: true,
   )

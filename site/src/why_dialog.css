@@ -2,6 +2,7 @@
 header { display: flex; align-items: start; justify-content: space-between; }
 h3 { font-size: 0.9rem; }
 small { color: var(--muted-foreground); }
+.note { margin-bottom: 0.6rem; }
 
 .way-mix { --way: color-mix(in srgb, var(--placed) 45%, transparent); --thickness: 7px; }
 .way-tape { --way: light-dark(#7c3aed, #b99cfb); --thickness: 2px; }
