@@ -86,7 +86,8 @@ These are **proved**, for every board and build size that gets a quote:
 It's also proved that saving a line overwrites only a line that's exactly the one it was meant to
 replace, and changes nothing if that line has been edited meanwhile. And the function that replaces
 the board is called only after a yes to a question about that board, unless it has no lines or is the
-untouched sample. That the Board menu uses that function, and what the question says, are only tested.
+untouched sample. That proof rests on Stet's experimental model of a page. That the Board menu uses
+that function, and what the question says, are only tested.
 
 The proofs stop in these places:
 

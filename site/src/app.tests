@@ -1,7 +1,7 @@
 import test_tabs { becomes_true, css, open_tab }
 import ./board { Board, Line, Part }
 import ./fixtures { line_of, own_part, tape_offer }
-import ./page_fixtures { build, open_board, order_rows, totals }
+import ./page_fixtures { build, choose, open_board, order_rows, totals }
 
 with test_tabs
 
@@ -163,6 +163,13 @@ test "nor the page or a dialog wider than the screen" {
   tab.resize(each(360, 1280), 740)
   expect not tab.overflows_horizontally(css("html"))
   tab.click("{each("Edit", "Compare ways to buy")} {forty_capacitors()}")
+  expect not tab.overflows_horizontally(css("dialog[open]"))
+}
+
+test "nor the question before the board is replaced" {
+  tab = open_board(1000, wordy_board())
+  tab.resize(360, 740)
+  choose(tab, "Start a blank board")
   expect not tab.overflows_horizontally(css("dialog[open]"))
 }
 
