@@ -61,6 +61,35 @@ The owner has settled these:
   Nothing is asked if the present board has no lines or is the untouched sample, if nothing would
   change, or if the file is refused. If another tab changes the board before the yes, it asks again.
 
+And these, for the shelf:
+
+- **The shelf is a list of up to 1,000 lots.** A lot is one reel or strip: a part number, and 1 to
+  100,000,000 pieces. Lots never merge. The shelf starts empty, is saved in the browser, and stays
+  when the board is replaced. Undo covers its changes and the board's, in one sequence.
+- **Its CSV file has the columns `Part number,Pieces`.** Opening one replaces the shelf, and asks
+  first unless that's empty. A bad file is refused whole, naming the row.
+- **A quote uses the shelf first,** even where that saves nothing. Lines take turns as listed. Each
+  uses lots of its own part, and then of its approved substitutes as listed. Among one part's lots,
+  it loads the smallest that would finish the line, or else the largest, and repeats. It buys only
+  what it still needs, and that purchase's surplus serves no other line of the build.
+- **Each lot that a line loads is one loading,** and loses that line's waste. A lot no larger than
+  the waste is passed over. What remains is there for later lines.
+- **Lines give way on the shelf as they do on stock.** A short line takes nothing from it.
+- **Shelf pieces cost nothing,** and count in none of the money figures. They're on the cards and the
+  pick list, and in neither order file. Whenever the shelf is used, the screen and the printout say
+  so, and give the total without it or say that the order would then be incomplete.
+- **With "Use the shelf" off, a quote is as it would be with an empty shelf.** The switch starts on,
+  and is remembered.
+- **"Record this build" asks first,** naming the board and the build size. A yes takes the pick list's
+  placed and wasted pieces out of their lots, drops empty lots, and shelves the order's surplus: a lot
+  for each sealed reel, and one for what's left of each opened reel and each strip. The suppliers'
+  stock stays as typed. It's one step of Undo, and one yes records one build. If another tab changes
+  the quote or the shelf before the yes, it asks again.
+- **Recording is refused, saying why,** while a line is short or if the shelf would pass 1,000 lots.
+  Quoting, printing and downloading never change the shelf.
+- **No piece appears or vanishes.** No lot gives more than it holds, or serves a line that its part
+  isn't approved for. Every covered line has enough, from shelf and order together.
+
 These are **proved**, for every board and build size that gets a quote:
 
 - **Enough.** A line that isn't marked short buys enough for the whole build, plus the waste of each
