@@ -19,20 +19,20 @@ pub data Approval { key number: Text, saving: Usd? }
 
 // Each line's other ways are quoted from the stock that the rest of the order leaves it.
 pub fn reviews(whole: Quote) -> List<Review> {
-  var found = List<Review>(), shelf = whole.unsold()
+  var found = List<Review>(), unsold = whole.unsold()
   overruled = stock.overruled(whole.lines.map(it => it.line))
   for at, quoted in whole.lines {
-    quote.put_back(edit shelf, quoted.purchases)
-    tape_only = quote.quote_line(only_in(:tape, quoted.line), whole.boards, shelf)
+    quote.put_back(edit unsold, quoted.purchases)
+    tape_only = quote.quote_line(only_in(:tape, quoted.line), whole.boards, unsold)
     worth_approving = quoted.line.substitutes.filter_map(substitute => {
       if substitute.is_approved { return none }
       var line = quoted.line
       line.approve(substitute.part.number)
-      approval(substitute.part.number, quoted, quote.quote_line(line, whole.boards, shelf))
+      approval(substitute.part.number, quoted, quote.quote_line(line, whole.boards, unsold))
     })
 
     found.push(Review { quoted, tape_only, worth_approving, overruled: overruled[at] })
-    quote.take_stock(edit shelf, quoted.purchases)
+    quote.take_stock(edit unsold, quoted.purchases)
   }
 
   found

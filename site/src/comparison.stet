@@ -22,15 +22,15 @@ pub fn top_for(boards: Boards) -> Boards { (Int(boards) * 4).clamp(20, max_board
 // At every size, the line has the stock that the other lines leave it in this build.
 pub fn compare(whole: Quote, position: Size) -> List<Outcome> {
   chosen = whole.lines[position]
-  var shelf = whole.unsold()
-  quote.put_back(edit shelf, chosen.purchases)
+  var unsold = whole.unsold()
+  quote.put_back(edit unsold, chosen.purchases)
 
   Way.all.map(way => {
     line = restricted(chosen.line, way)
     Outcome {
       way,
-      quoted: if way == :mix { chosen } else { quote.quote_line(line, whole.boards, shelf) },
-      costs: costs_up_to(top_for(whole.boards), line, shelf),
+      quoted: if way == :mix { chosen } else { quote.quote_line(line, whole.boards, unsold) },
+      costs: costs_up_to(top_for(whole.boards), line, unsold),
     }
   })
 }
@@ -43,12 +43,12 @@ fn restricted(line: Line, way: Way) -> Line {
   }
 }
 
-fn costs_up_to(top: Boards, line: Line, shelf: Stock) -> List<(Boards, Usd)> {
+fn costs_up_to(top: Boards, line: Line, unsold: Stock) -> List<(Boards, Usd)> {
   count = min(top, most_sizes)
   var costs = List<(Boards, Usd)>()
   for step in 1..=count {
     boards: Boards = top * step / count
-    cost = quote.quote_line(line, boards, shelf).cost() else break
+    cost = quote.quote_line(line, boards, unsold).cost() else break
     costs.push((boards, cost))
   }
 

@@ -67,7 +67,7 @@ test "a cheaper substitute is pointed out, and is bought only once it's approved
 }
 
 test "reels that end up alike are drawn once, with their count" {
-  expect open_board(500).texts(css(".lot .count")) == ["×2"]
+  expect open_board(500).texts(css(".batch .count")) == ["×2"]
 }
 
 test "a line says when another states less stock, until they agree" {

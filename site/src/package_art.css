@@ -3,7 +3,7 @@
 .surplus { --fate: var(--surplus); }
 
 .packages { display: flex; align-items: center; gap: 0.3rem; flex: none; }
-.lot { position: relative; }
+.batch { position: relative; }
 svg { display: block; }
 
 .reel { --flange: light-dark(#e2e0d9, #3d4542); width: var(--reel-size, 3.9rem); }

@@ -1,26 +1,26 @@
 // Pictures of reels and strips, colored by what becomes of the pieces on them.
-import ./packages { Fate, Lot }
+import ./packages { Fate, Batch }
 import ./purchase { Purchase }
 
 pub view Packages(bought: Purchase) {
   <div class="packages">
-    for at, lot in packages.lots(bought) key at {
-      <div class="lot">
-        if bought.source.packaging == :reel { <Reel lot={lot}/> } else { <Strip lot={lot}/> }
-        if lot.count > 1 { <span class="count">"×{lot.count.with_commas()}"</span> }
+    for at, batch in packages.batches(bought) key at {
+      <div class="batch">
+        if bought.source.packaging == :reel { <Reel batch={batch}/> } else { <Strip batch={batch}/> }
+        if batch.count > 1 { <span class="count">"×{batch.count.with_commas()}"</span> }
       </div>
     }
   </div>
 }
 
-fn describe(lot: Lot) -> Text {
-  "{lot.placed.with_commas()} placed, {lot.wasted.with_commas()} wasted, {lot.surplus.with_commas()} surplus"
+fn describe(batch: Batch) -> Text {
+  "{batch.placed.with_commas()} placed, {batch.wasted.with_commas()} wasted, {batch.surplus.with_commas()} surplus"
 }
 
-pub view Reel(lot: Lot) {
-  <svg class="reel" viewBox="-32 -32 64 64" role="img" aria-label="Reel: {describe(lot)}">
+pub view Reel(batch: Batch) {
+  <svg class="reel" viewBox="-32 -32 64 64" role="img" aria-label="Reel: {describe(batch)}">
     <circle class="flange" r="31"/>
-    for stretch in lot.stretches() {
+    for stretch in batch.stretches() {
       <circle
         class="wound {stretch.fate.name}"
         r="20"
@@ -43,17 +43,17 @@ pub view Reel(lot: Lot) {
 const pocket_pitch = 8
 
 // A longer strip is drawn longer, by two pockets for each digit of its length.
-view Strip(lot: Lot) {
-  live pockets = 3 + 2 * min("{lot.pieces()}".size, 5)
+view Strip(batch: Batch) {
+  live pockets = 3 + 2 * min("{batch.pieces()}".size, 5)
   live width = F64(@pockets * pocket_pitch)
 
   <svg
     viewBox="0 0 {@width} 22"
     width={@width * 1.15}
     role="img"
-    aria-label="Strip: {describe(lot)}"
+    aria-label="Strip: {describe(batch)}"
   >
-    for stretch in lot.stretches() {
+    for stretch in batch.stretches() {
       <rect
         class="carrier {stretch.fate.name}"
         x={stretch.start * @width}

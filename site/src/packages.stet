@@ -2,23 +2,27 @@
 import ./purchase { Purchase }
 
 // `count` packages that all end up alike. The other fields are the pieces on each of them.
-pub data Lot { count: Int, placed: Int = 0, wasted: Int = 0, surplus: Int = 0 }
+pub data Batch { count: Int, placed: Int = 0, wasted: Int = 0, surplus: Int = 0 }
 
-pub fn Lot.pieces(self) -> Int { @placed + @wasted + @surplus }
+pub fn Batch.pieces(self) -> Int { @placed + @wasted + @surplus }
 
-// Reels come in up to three lots: those that are emptied, one that's part used, and sealed ones.
-pub fn lots(bought: Purchase) -> List<Lot> {
+// Reels come in up to three batches: those that are emptied, one that's part used, and sealed ones.
+pub fn batches(bought: Purchase) -> List<Batch> {
   wasted = bought.source.waste
   if bought.source.packaging == :tape {
-    return [Lot { count: 1, placed: bought.placed, wasted, surplus: bought.surplus() }]
+    return [Batch { count: 1, placed: bought.placed, wasted, surplus: bought.surplus() }]
   }
 
   usable = bought.source.usable_per_reel()
   rest = bought.placed % usable
-  emptied = Lot { count: bought.placed / usable, placed: usable, wasted }
-  part_used = Lot { count: min(rest, 1), placed: rest, wasted, surplus: usable - rest }
-  sealed = Lot { count: bought.packages() - bought.loadings, surplus: bought.source.offer.multiple }
-  [emptied, part_used, sealed].filter(lot => lot.count > 0)
+  emptied = Batch { count: bought.placed / usable, placed: usable, wasted }
+  part_used = Batch { count: min(rest, 1), placed: rest, wasted, surplus: usable - rest }
+  sealed = Batch {
+    count: bought.packages() - bought.loadings,
+    surplus: bought.source.offer.multiple,
+  }
+
+  [emptied, part_used, sealed].filter(batch => batch.count > 0)
 }
 
 pub table Fate | label: Str {
@@ -31,7 +35,7 @@ pub table Fate | label: Str {
 pub data Stretch { key fate: Fate, start: F64, length: F64 }
 
 // They come in the order that the machine meets them.
-pub fn Lot.stretches(self) -> List<Stretch> {
+pub fn Batch.stretches(self) -> List<Stretch> {
   var found = List<Stretch>(), start = 0.0
   for (fate, pieces) in [(Fate.wasted, @wasted), (Fate.placed, @placed), (Fate.surplus, @surplus)] {
     length = F64(pieces) / F64(@pieces())

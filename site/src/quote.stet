@@ -97,9 +97,9 @@ pub fn Quote.total(self) -> Usd {
 
 // The stock that no line has bought.
 pub fn Quote.unsold(self) -> Stock {
-  var shelf = Stock.stated_on(@lines.map(it => it.line))
-  for it in @lines { take_stock(edit shelf, it.purchases) }
-  shelf
+  var unsold = Stock.stated_on(@lines.map(it => it.line))
+  for it in @lines { take_stock(edit unsold, it.purchases) }
+  unsold
 }
 
 // The references of the short lines.
@@ -273,7 +273,7 @@ spec fn keeps_to_supply(
   }
 }
 
-// `held` has the stock that each line must leave on the shelf, or is empty if there's none.
+// `held` has the stock that each line must leave unsold, or is empty if there's none.
 fn quote_in_turn(lines: [Line], boards: Boards, held: [Stock]) -> Quote {
   claim is_quote_for(result, lines, boards)
   claim is_within_stock(result, lines)
@@ -281,36 +281,36 @@ fn quote_in_turn(lines: [Line], boards: Boards, held: [Stock]) -> Quote {
     keeps_to_supply(quoted, Stock.stated_on(lines), result.lines[..at], held.get(at))
   }
 
-  var quotes = List<LineQuote>(), shelf = Stock.stated_on(lines)
-  spec opening = shelf
+  var quotes = List<LineQuote>(), unsold = Stock.stated_on(lines)
+  spec opening = unsold
   for done, line in lines {
     invariant every item: Item {
-      shelf.left(item) == opening.left(item) - ordered(item, quotes)
+      unsold.left(item) == opening.left(item) - ordered(item, quotes)
     }
 
     quoted = if held.get(done) is some(set_aside) {
-      quote_line(line, boards, shelf.without(set_aside))
+      quote_line(line, boards, unsold.without(set_aside))
     } else {
-      quote_line(line, boards, shelf)
+      quote_line(line, boards, unsold)
     }
 
-    take_stock(edit shelf, quoted.purchases)
+    take_stock(edit unsold, quoted.purchases)
     quotes.push(quoted)
   }
 
   Quote { boards, lines: quotes }
 }
 
-pub fn quote_line(line: Line, boards: Boards, shelf: Stock) -> LineQuote {
+pub fn quote_line(line: Line, boards: Boards, unsold: Stock) -> LineQuote {
   claim covers(result, line, boards)
 
   // So the order stays within the stock without any help from the guard in Stock.remove.
-  claim every item: Item { pieces_of(item, result.purchases) <= shelf.left(item) }
+  claim every item: Item { pieces_of(item, result.purchases) <= unsold.left(item) }
   claim every source in result.sources {
-    supply.is_allowed(source, line, shelf.left(supply.item_of(source)))
+    supply.is_allowed(source, line, unsold.left(supply.item_of(source)))
   }
 
-  sources = supply.sources(line, shelf)
+  sources = supply.sources(line, unsold)
   need: Size = line.per_board * boards
   available = plan.capacity(sources)
   if available < need {
@@ -329,14 +329,16 @@ pub fn quote_line(line: Line, boards: Boards, shelf: Stock) -> LineQuote {
   }
 }
 
-pub fn take_stock(edit shelf: Stock, purchases: [Purchase]) {
+pub fn take_stock(edit unsold: Stock, purchases: [Purchase]) {
   claim every item: Item {
-    shelf.left(item) == (old shelf).left(item) - pieces_of(item, purchases)
+    unsold.left(item) == (old unsold).left(item) - pieces_of(item, purchases)
   }
 
-  for bought in purchases { shelf.remove(supply.item_of(bought.source), bought.quantity) }
+  for bought in purchases {
+    unsold.remove(supply.item_of(bought.source), bought.quantity)
+  }
 }
 
-pub fn put_back(edit shelf: Stock, purchases: [Purchase]) {
-  for bought in purchases { shelf.add(supply.item_of(bought.source), bought.quantity) }
+pub fn put_back(edit unsold: Stock, purchases: [Purchase]) {
+  for bought in purchases { unsold.add(supply.item_of(bought.source), bought.quantity) }
 }

@@ -80,8 +80,8 @@ fn competitors(demands: [Demand], short: Size) -> List<Size> {
   group
 }
 
-// One line's use of one offer. `shelf` is the position of the item's stock.
-type Draw { line: Size, shelf: Size, source: Source }
+// One line's use of one offer. `pool` is the position of the item's stock.
+type Draw { line: Size, pool: Size, source: Source }
 
 // The orders that a draw may still be given. `low` is 0, or a quantity that's sold.
 type Range { low: Pieces, high: Pieces }
@@ -91,18 +91,18 @@ type Attempt = covered(List<Pieces>) | hopeless | ask(draw: Size, has: Pieces, t
 type Outcome = shared(List<Share>) | no_way | stopped
 
 fn share_out(group: [Demand], max_steps: Size) -> Outcome {
-  var draws = List<Draw>(), shelves = Map<Item, Size>(), stocks = List<Int>()
+  var draws = List<Draw>(), pools = Map<Item, Size>(), stocks = List<Int>()
   for line, demand in group {
     for source in demand.sources {
-      shelf = shelves.get_or_insert(item_of(source), stocks.size)
-      if shelf == stocks.size { stocks.push(source.offer.stock) }
-      draws.push(Draw { line, shelf, source })
+      pool = pools.get_or_insert(item_of(source), stocks.size)
+      if pool == stocks.size { stocks.push(source.offer.stock) }
+      draws.push(Draw { line, pool, source })
     }
   }
 
   // A plain shortage shows in the sums, either for all the items or for the short line's own.
   own = Set.of(group[0].sources.map(item_of))
-  if least_taken(group, Set.of(shelves.keys())) > stocks.sum()
+  if least_taken(group, Set.of(pools.keys())) > stocks.sum()
       or least_taken(group, own) > group[0].sources.sum(it => Int(it.offer.stock)) {
     return :no_way
   }
@@ -143,7 +143,7 @@ fn least_taken(group: [Demand], items: Set<Item>) -> Int {
 
 fn attempt(group: [Demand], draws: [Draw], ranges: [Range], stocks: [Int]) -> Attempt {
   var quantities = ranges.map(it => it.low), left: List<Int> = copy stocks, first = 0
-  for at, it in draws { left[it.shelf] -= quantities[at] }
+  for at, it in draws { left[it.pool] -= quantities[at] }
 
   for demand in group {
     end = first + demand.sources.size
@@ -153,26 +153,26 @@ fn attempt(group: [Demand], draws: [Draw], ranges: [Range], stocks: [Int]) -> At
     // A part-used reel strands the most stock, so it's the last resort.
     for may_leave_some in [false, true] {
       for at in first..end {
-        Draw { shelf, source, .. } = draws[at]
+        Draw { pool, source, .. } = draws[at]
         per_reel = if source.packaging == :reel { max(1, source.usable_per_reel()) } else { 1 }
         wanted = if may_leave_some { missing } else { missing / per_reel * per_reel }
-        room = min(ranges[at].high, quantities[at] + left[shelf])
+        room = min(ranges[at].high, quantities[at] + left[pool])
         raised = raise(source, quantities[at], wanted, room)
         missing -= source.usable(raised) - source.usable(quantities[at])
-        left[shelf] -= raised - quantities[at]
+        left[pool] -= raised - quantities[at]
         quantities[at] = raised
       }
     }
 
     if missing > 0 {
       for at in first..end {
-        Draw { shelf, source, .. } = draws[at]
+        Draw { pool, source, .. } = draws[at]
         more = raise(source, quantities[at], missing, ranges[at].high) - quantities[at]
         if more == 0 { continue }
         for rival in reverse 0..first {
-          if draws[rival].shelf == shelf and quantities[rival] > ranges[rival].low {
+          if draws[rival].pool == pool and quantities[rival] > ranges[rival].low {
             has = quantities[rival]
-            return :ask(rival, has, max(ranges[rival].low, has - (more - left[shelf])))
+            return :ask(rival, has, max(ranges[rival].low, has - (more - left[pool])))
           }
         }
       }

@@ -23,7 +23,7 @@ pub spec fn states(line: Line, item: Item, pieces: Int) -> Bool {
 }
 
 // Where lines disagree, the lowest figure holds, since no other is safe whichever line is right.
-// An unapproved substitute's figure counts too, as it's about the same shelf.
+// An unapproved substitute's figure counts too, as it's about the same stock.
 pub fn Stock.stated_on(lines: [Line]) -> Stock {
   // It's never more than any line states, and it's a figure that one of them does state.
   claim every line in lines {

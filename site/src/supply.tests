@@ -3,9 +3,9 @@ import ./fixtures { line_of, own_part, penny_substitute }
 import ./offer { Pieces }
 
 fn listed(line: Line, taken: List<(Item, Pieces)> = []) -> List<Text> {
-  var shelf = Stock.stated_on([line])
-  for (item, count) in taken { shelf.remove(item, count) }
-  sources(line, shelf).map(it => "{it.part_number} {it.packaging.name} {it.offer.stock}")
+  var unsold = Stock.stated_on([line])
+  for (item, count) in taken { unsold.remove(item, count) }
+  sources(line, unsold).map(it => "{it.part_number} {it.packaging.name} {it.offer.stock}")
 }
 
 test "a substitute is a source only once it's approved" {

@@ -5,14 +5,14 @@ import ./board { Board }
 import ./desk
 import ./icon_button { IconButton }
 import ./package_art { Reel }
-import ./packages { Lot }
+import ./packages { Batch }
 import ./sample
 import ./spreadsheets
 
 pub view TopBar() {
   <header class="top-bar">
     <div class="logo" aria-hidden="true">
-      <Reel lot={Lot { count: 1, placed: 62, wasted: 6, surplus: 32 }}/>
+      <Reel batch={Batch { count: 1, placed: 62, wasted: 6, surplus: 32 }}/>
     </div>
     <hgroup>
       <h1>"Reels and Cut Tape"</h1>
