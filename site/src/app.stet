@@ -10,6 +10,7 @@ import ./order_sheet { OrderSheet }
 import ./parts_list { Parts }
 import ./replacing
 import ./sample
+import ./shelf_panel { ShelfPanel }
 import ./tips { Tips }
 import ./top_bar { TopBar }
 
@@ -49,6 +50,11 @@ view Page() {
           "The board that this browser saved couldn't be read, so this is the sample."
         </p>
       }
+      if desk.is_shelf_unreadable {
+        <p class="alert warning">
+          "The shelf that this browser saved couldn't be read, so this one is empty."
+        </p>
+      }
       <div class="bench">
         <section class="panel overview" aria-label="The build">
           <BuildSize/>
@@ -61,10 +67,11 @@ view Page() {
         <Parts/>
       </div>
       <OrderSheet/>
+      <ShelfPanel/>
       <p class="small-print">
         "Each reel and each strip counts as one loading. Surplus is valued at the price paid. Shipping and tax aren't included. "
         <span class="screen-only">
-          "Your board is saved in this browser only, and the sample's prices are made up."
+          "Your board and shelf are saved in this browser only, and the sample's prices are made up."
         </span>
       </p>
     </main>

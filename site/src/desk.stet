@@ -1,29 +1,39 @@
-// The board that's being quoted and the size of its build, which are saved in the browser. Other
-// files can change them only through the functions here.
+// The board that's being quoted, the size of its build and the shelf, which are saved in the
+// browser. Other files can change them only through the functions here.
 import storage
 import extra/undo
 import widgets/dialog
 import widgets/toasts
 import ./board { Board, Boards, Line }
+import ./offer { Quantity }
 import ./quote
 import ./replacing
 import ./sample
+import ./shelf { Lot, Shelf }
 
 const first_build: Boards = 250
 
-var history = undo.History<Board>.new(max_steps: 100)
+// What Undo brings back.
+type Work { board: Board, shelf: Shelf }
+
+var history = undo.History<Work>.new(max_steps: 100)
 
 // Undo mustn't erase what another tab has saved.
 live saved_board =
   storage.slot("board", sample.firefly_badge(), on.outside_change: @history.clear())
 
+live saved_shelf = storage.slot("shelf", Shelf {}, on.outside_change: @history.clear())
 live saved_boards = storage.slot<Boards>("boards", first_build)
+
+live work = Work { board: @saved_board.value, shelf: @saved_shelf.value }
 
 pub live name = @saved_board.value.name
 pub live lines = @saved_board.value.lines
 pub live boards = @saved_boards.value
+pub live lots = @saved_shelf.value.lots
 pub live quoted = quote.quote_build(@lines, @boards)
 pub live is_unreadable = @saved_board.is_unreadable
+pub live is_shelf_unreadable = @saved_shelf.is_unreadable
 pub live can_undo = @history.can_undo()
 pub live can_redo = @history.can_redo()
 
@@ -81,16 +91,43 @@ fn change<R: Owned>(make_change: pure fn(edit Board) -> R) -> R {
     (unchanged, make_change(edit it))
   })
 
-  if before != @saved_board.value { @history.record(before) }
+  if before != @saved_board.value { @history.record(Work { ..@work, board: before }) }
+  outcome
+}
+
+// Returns false if the shelf is full.
+pub fn add_lot(lot: Lot) -> Bool { change_shelf(it => it.add(lot)) }
+
+// Returns false, and saves nothing, if the lot has been changed meanwhile.
+pub fn recount_lot(at: Size, seen: Lot, pieces: Quantity) -> Bool {
+  change_shelf(it => it.recount(at, seen, pieces))
+}
+
+pub fn remove_lot(at: Size, seen: Lot) { change_shelf(it => it.remove(at, seen)) }
+
+// Saves a change to the shelf as one step of Undo.
+fn change_shelf<R: Owned>(make_change: pure fn(edit Shelf) -> R) -> R {
+  (before, outcome) = @saved_shelf.change(it => {
+    unchanged = copy it
+    (unchanged, make_change(edit it))
+  })
+
+  if before != @saved_shelf.value { @history.record(Work { ..@work, shelf: before }) }
   outcome
 }
 
 pub fn step_back() {
-  var shown = copy @saved_board.value
-  if @history.undo(edit shown) { @saved_board.set(shown) }
+  var shown = copy @work
+  if @history.undo(edit shown) { restore(shown) }
 }
 
 pub fn step_forward() {
-  var shown = copy @saved_board.value
-  if @history.redo(edit shown) { @saved_board.set(shown) }
+  var shown = copy @work
+  if @history.redo(edit shown) { restore(shown) }
+}
+
+// A step changes the board or the shelf, and what's saved of the other is left alone.
+fn restore(step: Work) {
+  if step.board != @saved_board.value { @saved_board.set(step.board) }
+  if step.shelf != @saved_shelf.value { @saved_shelf.set(step.shelf) }
 }

@@ -1,8 +1,9 @@
-// A line as the text that someone typed, which may be half finished, and how it's read as a Line.
+// A line or a lot as the text that someone typed, which may be half finished, and how it's read.
 import unicode
 import ./board { Line, Part, Substitute, max_per_board, max_substitutes }
 import ./money { FineUsd, UnitPrice }
 import ./offer { Offer, Packaging, PriceBreak, max_pieces }
+import ./shelf { Lot }
 
 pub data BreakEntry { from: Text = "", price: Text = "" }
 
@@ -164,6 +165,15 @@ fn read_breaks(rows: [BreakEntry], packaging: Packaging) -> List<PriceBreak> {
   }
 
   breaks.sorted_by(it => it.from)
+}
+
+pub data LotEntry { number: Text = "", pieces: Text = "" }
+
+// Fails with the first Mistake.
+pub fn LotEntry.to_lot(self) -> Lot {
+  number = board.read_part_number(@number)
+    else fail Mistake { field: "lot-number", message: "Enter the part number." }
+  Lot { number, pieces: count_in(@pieces, 1, max_pieces, "lot-pieces", "Pieces") }
 }
 
 fn count_in(typed: Str, low: Int, high: Int, field: Str, label: Str) -> Int {

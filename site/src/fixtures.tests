@@ -1,7 +1,8 @@
 // Small price lists that the tests share, with numbers that are easy to work out by hand.
-import ./board { Line, Part, Substitute }
+import ./board { Line, Part, PartNumber, Substitute }
 import ./money { FineUsd, UnitPrice }
 import ./offer { Offer, Packaging, Pieces, PriceBreak, Quantity }
+import ./shelf { Lot }
 import ./source { Source }
 
 pub fn offer_of(multiple: Quantity, stock: Pieces, prices: [(Quantity, UnitPrice)]) -> Offer {
@@ -46,4 +47,8 @@ pub fn own_part() -> Part {
 // It's a cent a piece, which is cheaper than anything that the line's own part offers.
 pub fn penny_substitute(is_approved: Bool, stock: Pieces = 100_000) -> Substitute {
   Substitute { part: Part { number: "ALT", tape: offer_of(1, stock, [(1, 0.01)]) }, is_approved }
+}
+
+pub fn lots_of(number: PartNumber, sizes: [Quantity]) -> List<Lot> {
+  sizes.map(pieces => Lot { number, pieces })
 }

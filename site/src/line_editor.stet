@@ -19,6 +19,15 @@ fn first_entry(original: Line?) -> LineEntry {
   LineEntry { ..typed, parts: typed.parts.map(it => with_spare_rows(it)) }
 }
 
+pub fn may_discard() -> Bool {
+  await dialog.confirm(
+    "Discard your changes?",
+    accept: "Discard",
+    decline: "Keep editing",
+    is_destructive: true,
+  )
+}
+
 // `original` is none for a new line.
 pub view LineEditor(original: Line?, on.close) {
   var typed = first_entry(original)
@@ -47,23 +56,13 @@ pub view LineEditor(original: Line?, on.close) {
     if desk.save_line(line, in_place_of) { on.close() }
   }
 
-  fn may_leave() -> Bool {
-    not @has_changes
-      or await dialog.confirm(
-        "Discard your changes?",
-        accept: "Discard",
-        decline: "Keep editing",
-        is_destructive: true,
-      )
-  }
-
   live title = if original is some(line) { "Edit {line.reference}" } else { "New line" }
 
   <dialog.AlertDialog
     class="editor"
     role="dialog"
     aria-labelledby="editor-title"
-    on.close={if await may_leave() { await on.close() }}
+    on.close={if not @has_changes or await may_discard() { await on.close() }}
   >
     <form on.submit={save(original)} autocomplete="off">
       <h2 id="editor-title">{@title}</h2>

@@ -4,6 +4,7 @@ import test_tabs { BrowserTab, css, open_blank_tab }
 import ./board { Board, Line, Part }
 import ./fixtures { line_of, offer_of, own_part, penny_substitute }
 import ./parts_file
+import ./shelf { Lot, Shelf }
 
 // R1 takes 4 a board and wastes 20 a loading. Its tape is 10¢, or 4¢ from 100 and 3¢ from 500, and
 // its reels of 1,000 are 2¢, or 1.5¢ from 5,000. Its substitute is 1¢, but isn't approved.
@@ -26,10 +27,11 @@ pub fn board_of(rows: [Text]) -> Board {
   Board { name: "Listed", lines: parts_file.read(parts_list(rows)) }
 }
 
-pub fn open_board(boards: Int, shown: Board = test_board()) -> BrowserTab {
+pub fn open_board(boards: Int, shown: Board = test_board(), lots: [Lot] = []) -> BrowserTab {
   tab = open_blank_tab()
   tab.store(:local, "board", json.encode(shown))
   tab.store(:local, "boards", "{boards}")
+  if not lots.is_empty() { tab.store(:local, "shelf", json.encode(Shelf { lots })) }
   tab.visit("/")
   tab
 }
@@ -54,6 +56,18 @@ pub fn totals(tab: BrowserTab) -> List<Text> { tab.texts(css(".totals dd")) }
 
 pub fn order_rows(tab: BrowserTab) -> List<Text> {
   tab.texts(css("#order tbody td")).chunks(9).map(row => row.join(" | "))
+}
+
+pub fn add_lot(tab: BrowserTab, number: Str, pieces: Str) {
+  tab.click("Add a lot")
+  tab.type("Part number", number)
+  tab.type("Pieces", pieces)
+  tab.click("Save lot")
+}
+
+// Each lot's part number and pieces.
+pub fn shelf_rows(tab: BrowserTab) -> List<Text> {
+  tab.texts(css("#shelf tbody td")).chunks(3).filter(row => row.size == 3).map(row => row[..2].join(" "))
 }
 
 // Presses a download's button, and returns the file's rows without its headings.
