@@ -21,6 +21,12 @@ claim before desk.replace_board(seen, other) {
     or (desk.may_replace(seen, other) returned true and dialog.confirm returned true)
 }
 
+// Nor is a shelf that has anything on it.
+claim before desk.replace_shelf(seen, other) {
+  seen.lots.is_empty()
+    or (desk.may_replace_shelf(seen, other) returned true and dialog.confirm returned true)
+}
+
 type Shortcut = undo | redo
 
 const commands: List<Command<Shortcut>> = [

@@ -67,7 +67,7 @@ pub fn may_replace(seen: Board, other: Board) -> Bool {
   )
 }
 
-// The claim in app.stet says when this may be called.
+// A claim in app.stet says when this may be called.
 pub fn replace_board(seen: Board, other: Board) -> Bool {
   change(it => replacing.swap(edit it, seen, other))
 }
@@ -104,6 +104,29 @@ pub fn recount_lot(at: Size, seen: Lot, pieces: Quantity) -> Bool {
 }
 
 pub fn remove_lot(at: Size, seen: Lot) { change_shelf(it => it.remove(at, seen)) }
+
+// As with the board, a yes is for the shelf that was asked about.
+pub action open_shelf(other: Shelf) {
+  queue if running
+
+  loop {
+    seen = copy @saved_shelf.value
+    if not seen.lots.is_empty() and not await may_replace_shelf(seen, other) { return }
+    if replace_shelf(seen, other) { return }
+  }
+}
+
+pub fn may_replace_shelf(seen: Shelf, other: Shelf) -> Bool {
+  await dialog.confirm(
+    "Replace the shelf's {seen.lots.size.with_noun("lot", "lots")}?",
+    detail: "The file has {other.lots.size.with_noun("lot", "lots")}. You can undo that, but not after a reload.",
+    accept: "Replace",
+    is_destructive: true,
+  )
+}
+
+// A claim in app.stet says when this may be called.
+pub fn replace_shelf(seen: Shelf, other: Shelf) -> Bool { change_shelf(it => it.swap(seen, other)) }
 
 // Saves a change to the shelf as one step of Undo.
 fn change_shelf<R: Owned>(make_change: pure fn(edit Shelf) -> R) -> R {

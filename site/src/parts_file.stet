@@ -137,9 +137,9 @@ fn offer_from(multiple: Str, stock: Str, prices: Str) -> OfferEntry {
   }
 }
 
-fn cell(file: csv.Reader, name: Str) -> Text {
+pub fn cell(file: csv.Reader, name: Str) -> Text {
   written = csv.unescape_formula(file.get(name) else panic("the columns were checked"))
   written.trim()
 }
 
-fn on_row(row: Size, message: Str) -> Unreadable { Unreadable { message: "Row {row}: {message}" } }
+pub fn on_row(row: Size, message: Str) -> Unreadable { Unreadable { message: "Row {row}: {message}" } }

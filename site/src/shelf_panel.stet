@@ -6,11 +6,12 @@ import ./desk
 import ./icon_button { IconButton }
 import ./lot_editor { LotEditor }
 import ./shelf { Lot }
+import ./spreadsheets
 
 data LotRow { at: Size, number: Text, pieces: Int }
 LotRow is fields.Fields
 
-type Opened = nothing | editor((Size, Lot)?)
+type Opened = nothing | editor((Size, Lot)?) | file
 
 pub view ShelfPanel() {
   var opened = Opened.nothing
@@ -19,6 +20,10 @@ pub view ShelfPanel() {
     <header>
       <h2>"Shelf " <small>{desk.lots.size.with_noun("lot", "lots")}</small></h2>
       <button on.click={@opened = :editor(none)}><Icon name={icons.plus}/>"Add a lot"</button>
+      <button on.click={@opened = :file}><Icon name={icons.upload}/>"Open a shelf…"</button>
+      <button on.click={spreadsheets.download_shelf()}>
+        <Icon name={icons.download}/>"Save the shelf"
+      </button>
     </header>
     if desk.lots.is_empty() {
       <p class="muted">
@@ -31,6 +36,13 @@ pub view ShelfPanel() {
   match @opened {
     :nothing => {}
     :editor(original) => <LotEditor original={original} on.close={@opened = :nothing}/>
+    :file => <spreadsheets.ShelfImportDialog
+      on.open={
+        @opened = :nothing
+        desk.open_shelf(value)
+      }
+      on.close={@opened = :nothing}
+    />
   }
 }
 

@@ -1,6 +1,6 @@
-import test_tabs { css, open_blank_tab, open_tab }
+import test_tabs { BrowserTab, css, open_blank_tab, open_tab }
 import ./fixtures { lots_of }
-import ./page_fixtures { add_lot, choose, open_board, shelf_rows }
+import ./page_fixtures { add_lot, choose, drop_file, open_board, shelf_rows }
 
 with test_tabs
 
@@ -104,4 +104,55 @@ test "a saved shelf that can't be read is reported, and undoing a board's change
   tab.click("Undo")
   expect tab.is_visible("The shelf that this browser saved couldn't be read, so this one is empty.")
   expect tab.stored(:local, "shelf") == saved
+}
+
+fn open_file(tab: BrowserTab, contents: [u8]) {
+  tab.click("Open a shelf…")
+  drop_file(tab, "Mine.csv", contents)
+}
+
+fn questions(tab: BrowserTab) -> List<Text> { tab.texts(css("dialog[open] h2")) }
+
+test "a file fills an empty shelf without a question, and a bad one changes nothing" {
+  three: List<Text> = ["0022232021 40", "A 300", "A 300"]
+  tab = open_tab("/")
+  open_file(tab, "Part number,Pieces\n0022232021,40\nA,300\nA,300\n")
+  expect questions(tab).is_empty() and shelf_rows(tab) == three
+
+  tab.click("Save the shelf")
+  tab.click("Remove lot 3, A")
+  open_file(tab, tab.downloads()[0].body)
+  tab.click("Replace")
+  choose(tab, "Start a blank board")
+  tab.reload()
+  expect tab.is_visible("No parts yet") and shelf_rows(tab) == three
+
+  open_file(tab, "Part number,Pieces\nB,5\n{each("A,0", "A,2.5")}\n")
+  expect tab.texts(css("dialog [role=alert]"))
+    == ["Mine.csv wasn't opened. Row 3: Pieces has to be a whole number from 1 to 100,000,000."]
+  tab.click("Cancel")
+  expect shelf_rows(tab) == three
+}
+
+test "a shelf that has lots is replaced only after a yes, which can be undone" {
+  tab = open_board(500, lots: lots_of("A", [5, 6]))
+  open_file(tab, "Part number,Pieces\nB,7\n")
+  expect questions(tab) == ["Replace the shelf's 2 lots?"]
+  tab.click("Cancel")
+  expect shelf_rows(tab) == ["A 5", "A 6"] and tab.is_disabled("Undo")
+  open_file(tab, "Part number,Pieces\nB,7\n")
+  tab.click("Replace")
+  expect shelf_rows(tab) == ["B 7"]
+  tab.click("Undo")
+  expect shelf_rows(tab) == ["A 5", "A 6"]
+}
+
+test "that yes doesn't cover a lot that another tab added meanwhile" {
+  tab = open_board(500, lots: lots_of("A", [5]))
+  open_file(tab, "Part number,Pieces\nB,7\n")
+  add_lot(open_tab("/"), "C", "8")
+  tab.click("Replace")
+  expect questions(tab) == ["Replace the shelf's 2 lots?"]
+  tab.click("Cancel")
+  expect shelf_rows(tab) == ["A 5", "C 8"]
 }

@@ -5,10 +5,14 @@ import widgets/dialog
 import ./board { Board }
 import ./desk
 import ./order
-import ./parts_file
+import ./parts_file { Unreadable }
 import ./sample
+import ./shelf { Shelf }
+import ./shelf_file
 
 pub fn download_parts(shown: Board) { download(shown.name, parts_file.write(shown.lines)) }
+
+pub fn download_shelf() { download("Shelf", shelf_file.write(desk.lots)) }
 
 pub fn download_order() { download(order_name(), order.spreadsheet_csv(desk.quoted)) }
 
@@ -25,6 +29,59 @@ fn download(name: Str, text: Str) { Files.download(File(["\u{feff}{text}"], "{na
 pub view ImportDialog(on.open: Board, on.close) {
   var problem: Text? = none
 
+  fn open_list(file: TextFile) {
+    lines = parts_file.read(file.text) catch unreadable {
+      @problem = file.refusal(unreadable)
+      return
+    }
+
+    on.open(Board { name: file.name.cut_last('.').0, lines })
+  }
+
+  <FileDialog
+    title="Open a parts list"
+    problem={edit @problem}
+    on.read={open_list(value)}
+    on.close={on.close()}
+  >
+    "It's a CSV file with a row for each part. The role is " <code>"main"</code>
+    ", or for a substitute " <code>"approved"</code> " or " <code>"not approved"</code>
+    ", and prices look like " <code>"1=0.10; 100=0.04"</code> ". "
+    <button class="link" on.click={download_parts(sample.firefly_badge())}>
+      "Download an example"
+    </button>
+  </FileDialog>
+}
+
+pub view ShelfImportDialog(on.open: Shelf, on.close) {
+  var problem: Text? = none
+
+  fn open_shelf(file: TextFile) {
+    other = shelf_file.read(file.text) catch unreadable {
+      @problem = file.refusal(unreadable)
+      return
+    }
+
+    on.open(other)
+  }
+
+  <FileDialog
+    title="Open a shelf"
+    problem={edit @problem}
+    on.read={open_shelf(value)}
+    on.close={on.close()}
+  >
+    "It's a CSV file with the columns " <code>"Part number,Pieces"</code>
+    " and a row for each lot. It replaces the whole shelf."
+  </FileDialog>
+}
+
+type TextFile { name: Text, text: Text }
+
+fn TextFile.refusal(self, why: Unreadable) -> Text { "{@name} wasn't opened. {why.message}" }
+
+// `children` say what the file should have in it.
+view FileDialog(title: Str, edit problem: Text?, children: view(), on.read: TextFile, on.close) {
   action open_file(files: List<File>) {
     restart if running
 
@@ -35,25 +92,13 @@ pub view ImportDialog(on.open: Board, on.close) {
       return
     }
 
-    lines = parts_file.read(text) catch unreadable {
-      @problem = "{name} wasn't opened. {unreadable.message}"
-      return
-    }
-
-    await on.open(Board { name: name.cut_last('.').0, lines })
+    await on.read(TextFile { name, text })
   }
 
   <dialog.Dialog aria-labelledby="import-title" on.close={on.close()}>
     <div class="stack">
-      <h2 id="import-title">"Open a parts list"</h2>
-      <p>
-        "It's a CSV file with a row for each part. The role is " <code>"main"</code>
-        ", or for a substitute " <code>"approved"</code> " or " <code>"not approved"</code>
-        ", and prices look like " <code>"1=0.10; 100=0.04"</code> ". "
-        <button class="link" on.click={download_parts(sample.firefly_badge())}>
-          "Download an example"
-        </button>
-      </p>
+      <h2 id="import-title">{title}</h2>
+      <p>children()</p>
       <uploads.DropZone class="empty" on.files={open_file(value)}>
         <p>"Drop a file here, or"</p>
         <uploads.FileButton
