@@ -4,6 +4,7 @@ import ./board { Line, Part, PartNumber, PerBoard, Substitute }
 import ./fixtures { line_of, offer_of }
 import ./money { FineUsd, UnitPrice }
 import ./offer { Offer, Quantity }
+import ./shelf { Lot }
 
 // The largest numbers that a board may have.
 pub data Limits { stock: Quantity, price: UnitPrice, per_board: PerBoard }
@@ -71,5 +72,14 @@ pub fn tight_board(edit rng: Rng, line_count: Size) -> List<Line> {
       per_board,
       waste,
     }
+  })
+}
+
+// Up to `most_lots` lots of those three parts.
+pub fn random_lots(edit rng: Rng, most_lots: Size, most_pieces: Quantity) -> List<Lot> {
+  numbers: List<PartNumber> = ["A", "B", "C"]
+  List.filled_by(rng.below(most_lots + 1), _ => Lot {
+    number: numbers[rng.below(3)],
+    pieces: 1 + rng.below(most_pieces),
   })
 }

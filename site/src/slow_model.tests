@@ -90,3 +90,23 @@ pub fn lowest_stock(lines: [Line]) -> Map<Item, Int> {
 
   lowest
 }
+
+// What a line takes from lots of these sizes, as each one's position and the pieces that it places.
+pub fn slow_picks(line: Line, need: Int, lots: [(Text, Int)]) -> List<(Int, Int)> {
+  var picks = List<(Int, Int)>(), missing = need, left = lots.map(it => it.1)
+  approved = line.substitutes.filter(it => it.is_approved).map(it => it.part.number)
+  for number in [line.part.number] + approved {
+    while missing > 0 {
+      open = List.filled_by(lots.size, at => at)
+        .filter(at => lots[at].0 == number and left[at] > line.waste)
+      finishing = open.filter(at => left[at] >= missing + line.waste)
+      chosen = finishing.min_by(at => left[at]) else open.min_by(at => -left[at]) else break
+      placed = min(missing, left[chosen] - line.waste)
+      picks.push((chosen, placed))
+      left[chosen] -= placed + line.waste
+      missing -= placed
+    }
+  }
+
+  picks
+}
