@@ -5,7 +5,7 @@ import ./offer { Packaging, Pieces, Quantity }
 import ./plan
 import ./purchase { Purchase, Spend }
 import ./search
-import ./sharing { Demand, Share }
+import ./sharing { Demand, Pool, Share }
 import ./source { Source }
 import ./stock { Item, Stock }
 import ./supply
@@ -67,7 +67,7 @@ pub fn LineQuote.spend(self) -> Spend {
 pub fn LineQuote.pieces(self) -> Int { @purchases.sum(it => it.quantity) }
 
 fn LineQuote.share(self) -> Share {
-  @purchases.map(it => (supply.item_of(it.source), it.quantity))
+  @purchases.map(it => (Pool.stock(supply.item_of(it.source)), it.quantity))
 }
 
 pub fn LineQuote.cost(self) -> Usd? {

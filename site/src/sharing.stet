@@ -1,24 +1,35 @@
-// Finds a way to share out the stock that covers a line which the others have left short. It
-// ignores prices, and like the search it only makes a suggestion. Its word that there's no way is
-// trusted, though, so it has to try every branch before it says so.
+// Finds a way to share out the stock and the shelf that covers a line which the others have left
+// short. It ignores prices, and like the search it only makes a suggestion. Its word that there's
+// no way is trusted, though, so it has to try every branch before it says so.
 //
 // The lines take turns, and each takes no more than it needs. If one can't, it asks another to give
 // up the difference. That line may give all of it, none or some, and each of those is a branch. A
 // branch ends when a line has nobody left to ask.
-import ./offer { Pieces }
+import ./offer { Offer, Pieces, PriceBreak }
+import ./picking { Held, Loadable }
 import ./source { Source }
 import ./stock { Item, Stock }
 import ./supply { item_of }
 
-// The work is counted in offers looked at. Showing that there's no way can take far more of it than
-// finding one, so the search stops here, and the line's shortage is left unsettled.
+// The work is counted in offers and lots looked at. Showing that there's no way can take far more
+// of it than finding one, so the search stops here, and the line's shortage is left unsettled.
 pub const usual_max_steps = 20_000
 
-// How much of each item one line gets.
-pub type Share = List<(Item, Pieces)>
+// What lines draw on: a supplier's stock of an item, or the lot at a position on the shelf.
+pub type Pool = stock(Item) | lot(Size)
 
-// `sources` have the whole stock, before any line has bought. A short line's `share` is empty.
-pub data Demand { need: Size, sources: List<Source>, share: Share }
+// How much of each pool one line gets.
+pub type Share = List<(Pool, Pieces)>
+
+// `sources` have the whole stock and `lots` are whole too, as they are before any line's turn.
+// Loading one of those loses `lot_waste`. A short line's `share` is empty.
+pub data Demand {
+  need: Size,
+  sources: List<Source>,
+  share: Share,
+  lots: List<Loadable> = [],
+  lot_waste: Pieces = 0,
+}
 
 // `shares` has one for each line, or is none if no more lines are covered than before. `ruled_out`
 // has the positions of the lines that no order could cover together with those that have a share.
@@ -29,18 +40,20 @@ pub fn cover_more(take demands: List<Demand>, max_steps: Size = usual_max_steps)
   var hopeful = List<Size>(), ruled_out = List<Size>(), has_gained = false
   for at, it in demands {
     if not it.share.is_empty() { continue }
-    if it.need <= it.sources.sum(source => source.capacity()) {
+    if it.need
+        <= it.sources.sum(source => source.capacity()) + picking.capacity(it.lots, it.lot_waste) {
       hopeful.push(at)
     } else {
       ruled_out.push(at)
     }
   }
 
+  if hopeful.is_empty() { return Findings { shares: none, ruled_out } }
+  outline = Outline(demands)
   for short in hopeful {
-    group = competitors(demands, short)
-    match share_out(group.map(at => demands[at]), max_steps / hopeful.size) {
+    match make_room(demands, outline, short, max_steps / hopeful.size) {
       :shared(shares) => {
-        for place, at in group { demands[at].share = shares[place] }
+        for (at, share) in shares { demands[at].share = share }
         has_gained = true
       }
       :no_way => ruled_out.push(short)
@@ -56,31 +69,116 @@ pub fn held_back(shares: [Share]) -> List<Stock> {
   var held = List<Stock>(), later = Stock()
   for share in reverse shares {
     held.push(copy later)
-    for (item, count) in share { later.add(item, count) }
+    for (pool, count) in share {
+      if pool is :stock(item) { later.add(item, count) }
+    }
   }
 
   held.reversed()
 }
 
-// A short line, then the covered lines that may buy any item that it may, and so on from those.
-fn competitors(demands: [Demand], short: Size) -> List<Size> {
-  var group: List<Size> = [short], items = Set<Item>(), done = 0
+// And the pieces on the shelf that they're counting on.
+pub fn lots_held_back(shares: [Share]) -> List<Held> {
+  var held = List<Held>(), later = Held()
+  for share in reverse shares {
+    held.push(copy later)
+    for (pool, count) in share {
+      if pool is :lot(at) { later.get_or_insert(at, 0) += count }
+    }
+  }
+
+  held.reversed()
+}
+
+// A pool, except that all of a part's lots count as one, since there may be a great many.
+type Supply = stock(Item) | shelf(Text)
+
+// `capacities` has the most that each line could place from each of its supplies. `totals` has the
+// pieces in each supply, less the least that loading each of its lots would waste.
+type Outline { capacities: List<List<(Supply, Int)>>, totals: Map<Supply, Int> }
+
+fn Outline.new(demands: [Demand]) -> Outline {
+  var capacities = List<List<(Supply, Int)>>(), totals = Map<Supply, Int>()
+  var counted = Map<Size, Int>()
+  for demand in demands {
+    var of_line = List<(Supply, Int)>(), by_part = Map<Text, Int>()
+    for source in demand.sources {
+      of_line.push((:stock(item_of(source)), source.capacity()))
+      totals[:stock(item_of(source))] = source.offer.stock
+    }
+
+    for it in demand.lots {
+      usable = it.free - demand.lot_waste
+      by_part.get_or_insert(it.number, 0) += usable
+      more = usable - (counted.get(it.lot) else 0)
+      if more <= 0 { continue }
+      totals.get_or_insert(:shelf(it.number), 0) += more
+      counted[it.lot] = usable
+    }
+
+    for number, usable in by_part { of_line.push((:shelf(number), usable)) }
+    capacities.push(of_line)
+  }
+
+  Outline { capacities, totals }
+}
+
+fn Outline.supplies(self, lines: [Size]) -> Set<Supply> {
+  Set.of(lines.flat_map(at => @capacities[at].map(it => it.0)))
+}
+
+// `shared` has the position of each line that took part, and its share.
+type Outcome = shared(List<(Size, Share)>) | no_way | stopped
+
+fn make_room(demands: [Demand], outline: Outline, short: Size, max_steps: Size) -> Outcome {
+  group = competitors(demands, outline, short)
+
+  // A plain shortage shows in the sums, either for all the supplies or for the short line's own.
+  for supplies in [outline.supplies(group), outline.supplies([short])] {
+    needed = group.sum(at => least_taken(demands[at], outline.capacities[at], supplies))
+    if needed > supplies.map(it => outline.totals[it]).sum() { return :no_way }
+  }
+
+  lot_count = group.sum(at => demands[at].lots.size)
+  if lot_count == 0 { return share_out(demands, group, max_steps) }
+  if lot_count > max_steps { return :stopped }
+
+  // With the lines as they're listed, each keeps its turn at the shelf until it's asked for a lot.
+  // That's one lot at a time, so where many have to move it's quicker to serve the short line
+  // first.
+  in_turn = share_out(demands, group.sorted(), max_steps / 2)
+  if in_turn is :stopped { share_out(demands, group, max_steps / 2) } else { in_turn }
+}
+
+// A short line, then the covered lines that may use any supply that it may, and so on from those.
+fn competitors(demands: [Demand], outline: Outline, short: Size) -> List<Size> {
+  var group: List<Size> = [short], supplies = Set<Supply>(), done = 0
   while done < group.size {
     for at in group[done..] {
-      for source in demands[at].sources { items.add(item_of(source)) }
+      for (it, _) in outline.capacities[at] { supplies.add(it) }
     }
 
     done = group.size
     for at, it in demands {
       if it.share.is_empty() or group[..done].has(at) { continue }
-      if it.sources.any(source => items.has(item_of(source))) { group.push(at) }
+      if outline.capacities[at].any(((supply, _)) => supplies.has(supply)) { group.push(at) }
     }
   }
 
   group
 }
 
-// One line's use of one offer. `pool` is the position of the item's stock.
+// How many pieces a line must take from these supplies, even if it had all the others to itself.
+fn least_taken(demand: Demand, capacities: [(Supply, Int)], supplies: Set<Supply>) -> Int {
+  elsewhere = capacities.sum(((it, capacity)) => if supplies.has(it) { 0 } else { capacity })
+  if demand.need <= elsewhere { return 0 }
+
+  // It loads the machine at least once. If that may be a lot, the totals have allowed for it.
+  may_be_lot = capacities.any(((it, _)) => it is :shelf(_) and supplies.has(it))
+  demand.need - elsewhere + if may_be_lot { 0 } else { demand.sources[0].waste }
+}
+
+// One line's use of one offer or lot. `pool` is the position of what it draws on.
 type Draw { line: Size, pool: Size, source: Source }
 
 // The orders that a draw may still be given. `low` is 0, or a quantity that's sold.
@@ -88,23 +186,32 @@ type Range { low: Pieces, high: Pieces }
 
 type Attempt = covered(List<Pieces>) | hopeless | ask(draw: Size, has: Pieces, to_keep: Pieces)
 
-type Outcome = shared(List<Share>) | no_way | stopped
+// A lot is like cut tape: any length can be taken, and it's loaded once. Its price is never read.
+fn as_source(lot: Loadable, waste: Pieces) -> Source {
+  Source {
+    part_number: lot.number,
+    is_substitute: lot.rank > 0,
+    packaging: :tape,
+    offer: Offer { multiple: 1, stock: lot.free, breaks: [PriceBreak { from: 1, price: 1 }] },
+    waste,
+  }
+}
 
-fn share_out(group: [Demand], max_steps: Size) -> Outcome {
-  var draws = List<Draw>(), pools = Map<Item, Size>(), stocks = List<Int>()
-  for line, demand in group {
-    for source in demand.sources {
-      pool = pools.get_or_insert(item_of(source), stocks.size)
+// The lots come last, so that a line asks for stock before it asks for a place on the shelf.
+fn Demand.offers(self) -> List<(Pool, Source)> {
+  @sources.map(it => (Pool.stock(item_of(it)), it))
+    + @lots.map(it => (Pool.lot(it.lot), as_source(it, @lot_waste)))
+}
+
+// `group` has the positions of the lines, in the order that they take their turns.
+fn share_out(demands: [Demand], group: [Size], max_steps: Size) -> Outcome {
+  var draws = List<Draw>(), pools = Map<Pool, Size>(), stocks = List<Int>()
+  for line in group {
+    for (drawn_on, source) in demands[line].offers() {
+      pool = pools.get_or_insert(drawn_on, stocks.size)
       if pool == stocks.size { stocks.push(source.offer.stock) }
       draws.push(Draw { line, pool, source })
     }
-  }
-
-  // A plain shortage shows in the sums, either for all the items or for the short line's own.
-  own = Set.of(group[0].sources.map(item_of))
-  if least_taken(group, Set.of(pools.keys())) > stocks.sum()
-      or least_taken(group, own) > group[0].sources.sum(it => Int(it.offer.stock)) {
-    return :no_way
   }
 
   // Giving way usually works, so the fewer lines that refuse to, the sooner a branch is tried.
@@ -113,8 +220,8 @@ fn share_out(group: [Demand], max_steps: Size) -> Outcome {
   pending.push_back(draws.map(it => Range { low: 0, high: it.source.offer.stock }))
   for _ in 0..=max_steps / draws.size {
     ranges = pending.pop_front() else partial.pop_front() else break
-    match attempt(group, draws, ranges, stocks) {
-      :covered(quantities) => return :shared(shares_of(group.size, draws, quantities))
+    match attempt(demands, group, draws, ranges, stocks) {
+      :covered(quantities) => return :shared(shares_of(draws, pools.keys(), quantities))
       :hopeless => {}
       :ask(at, has, to_keep) => {
         more = draws[at].source.offer.smallest(to_keep + 1) else panic("it had more than that")
@@ -130,25 +237,38 @@ fn share_out(group: [Demand], max_steps: Size) -> Outcome {
   if pending.is_empty() and partial.is_empty() { :no_way } else { :stopped }
 }
 
-// How many pieces the lines must take from these items, even if each had all the others to itself.
-fn least_taken(group: [Demand], items: Set<Item>) -> Int {
-  group.sum(it => {
-    elsewhere =
-      it.sources.sum(source => if items.has(item_of(source)) { 0 } else { source.capacity() })
-
-    // A line that takes any loads the machine at least once.
-    if it.need > elsewhere { it.need - elsewhere + it.sources[0].waste } else { 0 }
-  })
-}
-
-fn attempt(group: [Demand], draws: [Draw], ranges: [Range], stocks: [Int]) -> Attempt {
+fn attempt(
+  demands: [Demand],
+  group: [Size],
+  draws: [Draw],
+  ranges: [Range],
+  stocks: [Int],
+) -> Attempt {
   var quantities = ranges.map(it => it.low), left: List<Int> = copy stocks, first = 0
   for at, it in draws { left[it.pool] -= quantities[at] }
 
-  for demand in group {
-    end = first + demand.sources.size
+  for line in group {
+    demand = demands[line]
+    first_lot = first + demand.sources.size
+    end = first_lot + demand.lots.size
     var missing = Int(demand.need)
     for at in first..end { missing -= draws[at].source.usable(quantities[at]) }
+
+    // It picks from the shelf first, as it would in a quote.
+    var open = List<Loadable>()
+    for at in first_lot..end {
+      pieces = left[draws[at].pool]
+      free = min(ranges[at].high, pieces)
+      if quantities[at] == 0 and free > demand.lot_waste {
+        open.push(Loadable { ..demand.lots[at - first_lot], lot: at, pieces, free })
+      }
+    }
+
+    for it in picking.pick(open, max(0, missing), demand.lot_waste) {
+      quantities[it.lot] = it.taken()
+      left[draws[it.lot].pool] -= it.taken()
+      missing -= it.placed
+    }
 
     // A part-used reel strands the most stock, so it's the last resort.
     for may_leave_some in [false, true] {
@@ -200,11 +320,13 @@ fn narrowed(take ranges: List<Range>, at: Size, range: Range) -> List<Range> {
   ranges
 }
 
-fn shares_of(lines: Size, draws: [Draw], quantities: [Pieces]) -> List<Share> {
-  var shares = List.filled(lines, Share())
+fn shares_of(draws: [Draw], pools: [Pool], quantities: [Pieces]) -> List<(Size, Share)> {
+  var shares = Map<Size, Share>()
   for at, it in draws {
-    if quantities[at] > 0 { shares[it.line].push((item_of(it.source), quantities[at])) }
+    if quantities[at] > 0 {
+      shares.get_or_insert(it.line, []).push((pools[it.pool], quantities[at]))
+    }
   }
 
-  shares
+  shares.map((line, share) => (line, share))
 }

@@ -15,7 +15,7 @@ fn on_offer(
   }
 }
 
-fn tape(number: Str, pieces: Pieces) -> Share { [((number, :tape), pieces)] }
+fn tape(number: Str, pieces: Pieces) -> Share { [(:stock((number, :tape)), pieces)] }
 
 test "each line of a chain moves over, and a line that has no part in it is left alone" {
   (a, b, c, d) = (on_offer("A", 10), on_offer("B", 10), on_offer("C", 10), on_offer("D", 50))
@@ -54,7 +54,7 @@ test "a search that's cut short suggests nothing, and rules nothing out" {
 test "a line is ruled out once every branch has been tried, though there are pieces enough" {
   reels = on_offer("A", 30, :reel, 10)
   demands = [
-    Demand { need: 11, sources: [reels], share: [(("A", :reel), 20)] },
+    Demand { need: 11, sources: [reels], share: [(:stock(("A", :reel)), 20)] },
     Demand { need: 11, sources: [reels], share: [] },
   ]
   expect cover_more(demands) == Findings { shares: none, ruled_out: [1] }
@@ -83,4 +83,49 @@ test "ten lines fit into just the reels and tape that they need" (seed: u64) {
     orders.map(((reels, strip)) => Demand { need: reels * 2970 + strip - 30, sources, share: [] })
   shares = cover_more(demands).shares else panic("they fit")
   expect shares.map(share => share.sum(it => Int(it.1))) == orders.map(it => it.0 * 3000 + it.1)
+}
+
+fn lots_of_x(sizes: [Pieces]) -> List<Loadable> {
+  List.filled_by(sizes.size, lot => {
+    Loadable { lot, number: "X", rank: 0, pieces: sizes[lot], free: sizes[lot] }
+  })
+}
+
+fn lot(at: Size, pieces: Pieces) -> Share { [(:lot(at), pieces)] }
+
+test "a line gives up only the part of a lot that the short line can't buy" {
+  (x, y, lots) = (on_offer("X", 25), on_offer("Y", 1000), lots_of_x([60]))
+  demands = [
+    Demand { need: 60, sources: [x, y], lots, share: lot(0, 60) },
+    Demand { need: 60, sources: [x], lots, share: [] },
+  ]
+  expect cover_more(demands).shares == [tape("Y", 35) + lot(0, 25), tape("X", 25) + lot(0, 35)]
+}
+
+test "it keeps its lot if giving up surplus stock is enough" {
+  (x, lots) = (on_offer("X", 100), lots_of_x([60]))
+  demands = [
+    Demand { need: 80, sources: [x], lots, share: tape("X", 100) + lot(0, 60) },
+    Demand { need: 80, sources: [x], lots, share: [] },
+  ]
+  expect cover_more(demands).shares == [tape("X", 20) + lot(0, 60), tape("X", 80)]
+}
+
+test "a thousand lots can change hands" {
+  lots = lots_of_x(List.filled(1000, 10))
+  demands = [
+    Demand { need: 10_000, sources: [on_offer("Y", 10_000)], lots, share: lot(0, 10) },
+    Demand { need: 10_000, sources: [], lots, share: [] },
+  ]
+  expect cover_more(demands).shares?.map(it => it.size) == [1, 1000]
+}
+
+test "the sums allow for the waste of loading each lot" {
+  lots = lots_of_x(List.filled(40, 10))
+  need: Size = each(140, 141)
+  demands = [
+    Demand { need: 140, sources: [], lots, lot_waste: 3, share: lot(0, 10) },
+    Demand { need, sources: [], lots, lot_waste: 3, share: [] },
+  ]
+  expect cover_more(demands, max_steps: 0).ruled_out.has(1) == (need > 140)
 }
