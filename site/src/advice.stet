@@ -3,6 +3,7 @@ import ./board { Line, Part, Substitute }
 import ./curve { Priced, Sample }
 import ./money { Usd }
 import ./offer { Packaging }
+import ./picking
 import ./quote { LineQuote, Quote }
 import ./stock { Overruled }
 
@@ -17,22 +18,26 @@ pub data Review {
 // `saving` is none if the line is short without this substitute.
 pub data Approval { key number: Text, saving: Usd? }
 
-// Each line's other ways are quoted from the stock that the rest of the order leaves it.
+// Each line's other ways are quoted from the stock and the lots that the rest of the order leaves
+// it.
 pub fn reviews(whole: Quote) -> List<Review> {
-  var found = List<Review>(), unsold = whole.unsold()
+  var found = List<Review>(), unsold = whole.unsold(), lots = copy whole.lots
+  held = whole.lots_held()
   overruled = stock.overruled(whole.lines.map(it => it.line))
   for at, quoted in whole.lines {
     quote.put_back(edit unsold, quoted.purchases)
-    tape_only = quote.quote_line(only_in(:tape, quoted.line), whole.boards, unsold)
+    tape_only = quote.quote_line(only_in(:tape, quoted.line), whole.boards, unsold, lots, held[at])
     worth_approving = quoted.line.substitutes.filter_map(substitute => {
       if substitute.is_approved { return none }
       var line = quoted.line
       line.approve(substitute.part.number)
-      approval(substitute.part.number, quoted, quote.quote_line(line, whole.boards, unsold))
+      approved = quote.quote_line(line, whole.boards, unsold, lots, held[at])
+      approval(substitute.part.number, quoted, approved)
     })
 
     found.push(Review { quoted, tape_only, worth_approving, overruled: overruled[at] })
     quote.take_stock(edit unsold, quoted.purchases)
+    picking.take_picks(edit lots, quoted.picks)
   }
 
   found

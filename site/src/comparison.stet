@@ -2,6 +2,7 @@
 import ./advice
 import ./board { Boards, Line, max_boards }
 import ./money { Usd }
+import ./picking { Held, Remnant }
 import ./quote { LineQuote, Quote }
 import ./stock { Stock }
 
@@ -19,18 +20,20 @@ const most_sizes = 240
 // The comparison runs from one board to this many.
 pub fn top_for(boards: Boards) -> Boards { (Int(boards) * 4).clamp(20, max_boards) }
 
-// At every size, the line has the stock that the other lines leave it in this build.
+// At every size, the line has the stock and the lots that the other lines leave it in this build.
 pub fn compare(whole: Quote, position: Size) -> List<Outcome> {
   chosen = whole.lines[position]
-  var unsold = whole.unsold()
+  var unsold = whole.unsold(), lots = copy whole.lots
   quote.put_back(edit unsold, chosen.purchases)
+  for earlier in whole.lines[..position] { picking.take_picks(edit lots, earlier.picks) }
+  held = whole.lots_held()[position]
 
   Way.all.map(way => {
     line = restricted(chosen.line, way)
     Outcome {
       way,
-      quoted: if way == :mix { chosen } else { quote.quote_line(line, whole.boards, unsold) },
-      costs: costs_up_to(top_for(whole.boards), line, unsold),
+      quoted: if way == :mix { chosen } else { quote.quote_line(line, whole.boards, unsold, lots, held) },
+      costs: costs_up_to(top_for(whole.boards), line, unsold, lots, held),
     }
   })
 }
@@ -43,12 +46,12 @@ fn restricted(line: Line, way: Way) -> Line {
   }
 }
 
-fn costs_up_to(top: Boards, line: Line, unsold: Stock) -> List<(Boards, Usd)> {
+fn costs_up_to(top: Boards, line: Line, unsold: Stock, lots: [Remnant], held: Held) -> List<(Boards, Usd)> {
   count = min(top, most_sizes)
   var costs = List<(Boards, Usd)>()
   for step in 1..=count {
     boards: Boards = top * step / count
-    cost = quote.quote_line(line, boards, unsold).cost() else break
+    cost = quote.quote_line(line, boards, unsold, lots, held).cost() else break
     costs.push((boards, cost))
   }
 

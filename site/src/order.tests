@@ -40,7 +40,7 @@ test "wherever the search stops, a line is called short outright only if no orde
   // Lines compete the most just after the first of them goes short.
   var shortages = 0
   for boards in 1..=200 {
-    quoted = quote.quote_build(lines, boards, rng.below(100))
+    quoted = quote.quote_build(lines, boards, max_steps: rng.below(100))
     covered = quoted.lines.filter(it => not it.is_short()).map(it => it.line)
     for line in certainly_short(quoted) {
       expect not can_cover([line] + covered, boards, lowest_stock(lines))

@@ -2,21 +2,26 @@
 import ./board { Boards, Line }
 import ./money { Usd }
 import ./offer { Packaging, Pieces, Quantity }
+import ./picking { Held, Pick, Remnant }
 import ./plan
 import ./purchase { Purchase, Spend }
 import ./search
 import ./sharing { Demand, Pool, Share }
+import ./shelf { Lot }
 import ./source { Source }
 import ./stock { Item, Stock }
 import ./supply
 
-// `available` is the most pieces that the line's approved stock could put on boards. A line that
-// needs more than that is short, and buys nothing. Its shortage `is_unsettled` if the other lines
-// might yet have made room for it. `sources` is kept only for the claims.
+// `available` is the most pieces that the line's approved stock and lots could put on boards, and
+// `on_shelf` is the lots' part of that. A line that needs more is short, and takes and buys
+// nothing. Its shortage `is_unsettled` if the other lines might yet have made room for it.
+// `sources` is kept only for the claims.
 pub type LineQuote {
   pub readonly line: Line,
   pub readonly need: Size,
   pub readonly available: Int,
+  pub readonly on_shelf: Int,
+  pub readonly picks: List<Pick> = [],
   pub readonly purchases: List<Purchase> = [],
   pub readonly is_cheapest: Bool = true,
   pub readonly is_unsettled: Bool = false,
@@ -27,10 +32,15 @@ pub type LineQuote {
   // Every approved offer is considered, once, and all that it could place is counted as available.
   claim every packaging: Packaging { supply.has_every_offer(@sources, @line, packaging) }
   claim @sources.all_distinct(supply.item_of)
-  claim @available == @sources.sum(source => source.capacity())
+  claim @available == @on_shelf + @sources.sum(source => source.capacity())
   // It buys only from those, and has one row at most for each part and packaging.
   claim every bought in @purchases { @sources.has(bought.source) }
   claim @purchases.all_distinct(bought => supply.item_of(bought.source))
+  // No lot serves a line that its part isn't approved for, and each loses the line's waste, once.
+  claim every it in @picks {
+    picking.may_use(@line, it.number) and it.wasted == @line.waste
+  }
+  claim @picks.all_distinct(it => it.lot)
 
 // How many pieces some order would put on boards. A quantity that isn't sold brings none.
 spec fn placeable(order: Map<Item, Quantity>, source: Source) -> Int {
@@ -41,12 +51,14 @@ spec fn placeable(order: Map<Item, Quantity>, source: Source) -> Int {
 pub fn LineQuote.is_short(self) -> Bool {
   // A buyer is never told that a line is short when some order would have covered it.
   claim every order: Map<Item, Quantity> {
-    if result { @sources.sum(source => placeable(order, source)) < @need }
+    if result {
+      @on_shelf + @sources.sum(source => placeable(order, source)) < @need
+    }
   }
 
   // No source places more than its capacity, so no order places more than is available.
   prove every order: Map<Item, Quantity> {
-    @sources.sum(source => placeable(order, source)) <= @available
+    @on_shelf + @sources.sum(source => placeable(order, source)) <= @available
   }
 
   @available < @need
@@ -67,14 +79,23 @@ pub fn LineQuote.spend(self) -> Spend {
 pub fn LineQuote.pieces(self) -> Int { @purchases.sum(it => it.quantity) }
 
 fn LineQuote.share(self) -> Share {
-  @purchases.map(it => (Pool.stock(supply.item_of(it.source)), it.quantity))
+  bought: Share = @purchases.map(it => (:stock(supply.item_of(it.source)), it.quantity))
+  bought + @picks.map(it => (Pool.lot(it.lot), it.taken()))
 }
 
 pub fn LineQuote.cost(self) -> Usd? {
   if @is_short() { none } else { @spend().total() }
 }
 
-pub data Quote { boards: Boards, lines: List<LineQuote> }
+// `lots` are the shelf's, before any line's turn.
+pub data Quote { boards: Boards, lines: List<LineQuote>, lots: List<Remnant> }
+
+pub fn Quote.uses_shelf(self) -> Bool { @lines.any(it => not it.picks.is_empty()) }
+
+fn Quote.shares(self) -> List<Share> { @lines.map(it => it.share()) }
+
+// For each line, the pieces on the shelf that the lines after it take.
+pub fn Quote.lots_held(self) -> List<Held> { sharing.lots_held_back(@shares()) }
 
 pub fn Quote.is_complete(self) -> Bool {
   claim result == every it in @lines { it.available >= it.need }
@@ -135,7 +156,9 @@ spec fn covers(quoted: LineQuote, line: Line, boards: Boards) -> Bool {
   placed = quoted.purchases.sum(bought => Int(bought.placed))
   quoted.line == line
     and quoted.need == line.per_board * boards
-    and placed == if quoted.is_short() { 0 } else { quoted.need }
+    and placed + picking.placed_by(quoted.picks)
+      == (if quoted.is_short() { 0 } else { quoted.need })
+    and if quoted.is_short() { quoted.picks.is_empty() }
 }
 
 spec fn pieces_of(item: Item, purchases: [Purchase]) -> Int {
@@ -169,32 +192,51 @@ spec fn is_quote_for(quoted: Quote, lines: [Line], boards: Boards) -> Bool {
   }
 }
 
-// Lines that share a part draw on its stock in the order that they're listed. If that leaves one
-// short, the others give way to it where they can, even if they then pay more.
+pub spec fn taken_from(lot: Int, lines: [LineQuote]) -> Int {
+  lines.sum(it => picking.taken_from(lot, it.picks))
+}
+
+// No lot gives more than it holds, and each pick finds in its lot just what earlier lines left.
+pub spec fn is_within_shelf(quoted: Quote, lots: [Lot]) -> Bool {
+  (every at, lot in lots { taken_from(at, quoted.lines) <= lot.pieces })
+    and every turn, line in quoted.lines {
+      every it in line.picks {
+        lots.get(it.lot) is some(lot)
+          and it.number == lot.number
+          and it.had == lot.pieces - taken_from(it.lot, quoted.lines[..turn])
+      }
+    }
+}
+
+// Lines that share a part draw on its lots and its stock in the order that they're listed. If that
+// leaves one short, the others give way to it where they can, even if they then pay more.
 pub fn quote_build(
   lines: [Line],
   boards: Boards,
+  lots: [Lot] = [],
   max_steps: Size = sharing.usual_max_steps,
 ) -> Quote {
   claim is_quote_for(result, lines, boards)
-  claim is_within_stock(result, lines)
+  claim is_within_stock(result, lines) and is_within_shelf(result, lots)
 
   // No line gives way unless that ends a shortage, and none goes short by it.
-  spec unshared = quote_in_turn(lines, boards, [])
+  spec unshared = quote_in_turn(lines, boards, lots, [])
   claim is_same_but_for_doubts(result, unshared) or has_fewer_short(result, unshared)
 
-  in_turn = quote_in_turn(lines, boards, [])
+  in_turn = quote_in_turn(lines, boards, lots, [])
   if in_turn.is_complete() { return in_turn }
   opening = Stock.stated_on(lines)
   demands = in_turn.lines.map(it => Demand {
     need: it.need,
     sources: supply.sources(it.line, opening),
     share: it.share(),
+    lots: picking.loadable(it.line, in_turn.lots, Held()),
+    lot_waste: it.line.waste,
   })
 
   found = sharing.cover_more(demands, max_steps)
   shares = found.shares else return with_doubts(in_turn, found.ruled_out)
-  shared = quote_around(lines, boards, shares)
+  shared = quote_around(lines, boards, lots, shares)
   if has_fewer_short(shared, in_turn) { return with_doubts(shared, found.ruled_out) }
 
   // What was ruled out beside those shares may be possible without them.
@@ -203,6 +245,7 @@ pub fn quote_build(
 
 spec fn is_same_but_for_doubts(after: Quote, before: Quote) -> Bool {
   after.boards == before.boards
+    and after.lots == before.lots
     and after.lines.size == before.lines.size
     and every at, it in before.lines {
       after.lines[at]
@@ -245,14 +288,15 @@ const max_rounds = 10
 
 // Each line buys what's cheapest while leaving later lines their shares. It may not buy its own
 // share, which an earlier line could then use, so this is repeated until nothing changes.
-fn quote_around(lines: [Line], boards: Boards, take shares: List<Share>) -> Quote {
+fn quote_around(lines: [Line], boards: Boards, lots: [Lot], take shares: List<Share>) -> Quote {
   claim is_quote_for(result, lines, boards)
-  claim is_within_stock(result, lines)
+  claim is_within_stock(result, lines) and is_within_shelf(result, lots)
 
   var rounds = 0
   loop {
-    quoted = quote_in_turn(lines, boards, sharing.held_back(shares))
-    bought = quoted.lines.map(it => it.share())
+    quoted =
+      quote_in_turn(lines, boards, lots, sharing.held_back(shares), sharing.lots_held_back(shares))
+    bought = quoted.shares()
     rounds += 1
     if bought == shares or rounds == max_rounds { return quoted }
     shares = bought
@@ -273,35 +317,50 @@ spec fn keeps_to_supply(
   }
 }
 
-// `held` has the stock that each line must leave unsold, or is empty if there's none.
-fn quote_in_turn(lines: [Line], boards: Boards, held: [Stock]) -> Quote {
+// `held` has the stock that each line must leave unsold, and `lots_held` what it must leave on the
+// shelf. They're empty if there's none.
+fn quote_in_turn(
+  lines: [Line],
+  boards: Boards,
+  lots: [Lot],
+  held: [Stock],
+  lots_held: [Held] = [],
+) -> Quote {
   claim is_quote_for(result, lines, boards)
-  claim is_within_stock(result, lines)
+  claim is_within_stock(result, lines) and is_within_shelf(result, lots)
   claim every at, quoted in result.lines {
     keeps_to_supply(quoted, Stock.stated_on(lines), result.lines[..at], held.get(at))
   }
 
-  var quotes = List<LineQuote>(), unsold = Stock.stated_on(lines)
+  var quotes = List<LineQuote>(), unsold = Stock.stated_on(lines), left = picking.remnants_of(lots)
   spec opening = unsold
   for done, line in lines {
     invariant every item: Item {
       unsold.left(item) == opening.left(item) - ordered(item, quotes)
     }
 
+    to_leave = lots_held.get(done) else Held()
     quoted = if held.get(done) is some(set_aside) {
-      quote_line(line, boards, unsold.without(set_aside))
+      quote_line(line, boards, unsold.without(set_aside), left, to_leave)
     } else {
-      quote_line(line, boards, unsold)
+      quote_line(line, boards, unsold, left, to_leave)
     }
 
     take_stock(edit unsold, quoted.purchases)
+    picking.take_picks(edit left, quoted.picks)
     quotes.push(quoted)
   }
 
-  Quote { boards, lines: quotes }
+  Quote { boards, lines: quotes, lots: picking.remnants_of(lots) }
 }
 
-pub fn quote_line(line: Line, boards: Boards, unsold: Stock) -> LineQuote {
+pub fn quote_line(
+  line: Line,
+  boards: Boards,
+  unsold: Stock,
+  lots: [Remnant],
+  held: Held,
+) -> LineQuote {
   claim covers(result, line, boards)
 
   // So the order stays within the stock without any help from the guard in Stock.remove.
@@ -310,20 +369,34 @@ pub fn quote_line(line: Line, boards: Boards, unsold: Stock) -> LineQuote {
     supply.is_allowed(source, line, unsold.left(supply.item_of(source)))
   }
 
-  sources = supply.sources(line, unsold)
-  need: Size = line.per_board * boards
-  available = plan.capacity(sources)
-  if available < need {
-    return LineQuote { line, need, available, sources: proof_only(sources) }
+  // The shelf comes first, so a line buys only once its lots have placed all that they can.
+  claim every it in result.picks {
+    lots.get(it.lot) == Remnant { number: it.number, pieces: it.had }
   }
 
-  found = search.cheapest_shares(sources, need)
-  purchases = plan.settle(sources, need, found.shares)
+  claim if held.is_empty() { result.on_shelf == picking.all_it_could_place(line, lots) }
+  claim if not result.is_short() {
+    picking.placed_by(result.picks) == min(result.need, result.on_shelf)
+  }
+
+  sources = supply.sources(line, unsold)
+  loadable = picking.loadable(line, lots, held)
+  need: Size = line.per_board * boards
+  on_shelf = picking.capacity(loadable, line.waste)
+  available = on_shelf + plan.capacity(sources)
+  if available < need {
+    return LineQuote { line, need, available, on_shelf, sources: proof_only(sources) }
+  }
+
+  to_buy: Size = max(0, need - on_shelf)
+  found = search.cheapest_shares(sources, to_buy)
   LineQuote {
     line,
     need,
     available,
-    purchases,
+    on_shelf,
+    picks: picking.pick(loadable, need, line.waste),
+    purchases: plan.settle(sources, to_buy, found.shares),
     is_cheapest: found.is_cheapest,
     sources: proof_only(sources),
   }

@@ -1,9 +1,9 @@
 import random
 import ./board { Part, Substitute, max_boards, max_per_board }
-import ./fixtures { OfferSeed, line_of, offer_of, own_part, penny_substitute, tape_offer }
+import ./fixtures { OfferSeed, line_of, lots_of, offer_of, own_part, penny_substitute, tape_offer }
 import ./offer { Offer, max_pieces }
-import ./random_boards { Limits, random_board }
-import ./slow_model { can_cover, lowest_stock, offers_on, slow_costs }
+import ./random_boards { Limits, random_board, random_lots, tight_board }
+import ./slow_model { can_cover, lowest_stock, offers_on, slow_costs, slow_picks }
 
 fn rows(quoted: Quote) -> List<Text> {
   quoted.lines.flat_map(it => it.purchases.map(bought => {
@@ -121,14 +121,22 @@ test "no order oversells a part, or starves a machine" (
   }
 }
 
-// Checks a line against every order that it could make from the stock that's `left`.
-fn expect_cheapest(quoted: LineQuote, line: Line, boards: Boards, left: Map<Item, Int>) {
+// Checks a line against every order that it could make from the stock that's `left`, once it has
+// used those `lots`.
+fn expect_cheapest(
+  quoted: LineQuote,
+  line: Line,
+  boards: Boards,
+  left: Map<Item, Int>,
+  lots: [(Text, Int)] = [],
+) {
   approved = offers_on(line).filter_map(((it, is_approved)) => {
     if not is_approved { return none }
     Source { ..it, offer: Offer { ..it.offer, stock: left[(it.part_number, it.packaging)] } }
   })
 
-  need = Int(line.per_board) * boards
+  whole_need = Int(line.per_board) * boards
+  need = whole_need - slow_picks(line, whole_need, lots).sum(it => it.1)
   cheapest = slow_costs(approved, need)[need]
   expect quoted.is_short() == (cheapest is none)
   expect quoted.purchases.sum(it => it.quantity * it.unit_price().units) == (cheapest else 0)
@@ -147,7 +155,7 @@ test "taken in turn, each line is short, or costs, just as trying every order sa
   var rng = random.new(seed)
   lines = random_board(edit rng, Limits { stock: 60, price: 0.20, per_board: 3 })
   boards = 1 + rng.below(20)
-  quotes = quote_in_turn(lines, boards, []).lines
+  quotes = quote_in_turn(lines, boards, [], []).lines
   for at, it in quotes {
     expect_cheapest(it, lines[at], boards, left_after(quotes[..at], lines))
   }
@@ -171,7 +179,7 @@ fn expect_no_needless_shortage(seed: u64, max_steps: Size) {
   // Lines compete the most just after the first of them goes short.
   var shortages = 0
   for boards in 1..=200 {
-    quoted = quote_build(lines, boards, max_steps)
+    quoted = quote_build(lines, boards, max_steps: max_steps)
     covered = quoted.lines.filter(it => not it.is_short()).map(it => it.line)
     for it in quoted.lines {
       expect not (it.is_short() and can_cover([it.line] + covered, boards, lowest_stock(lines)))
@@ -200,10 +208,78 @@ test "boards near the limits get a quote, and no one offer alone would be cheape
     random_board(edit rng, Limits { stock: max_pieces, price: 10_000, per_board: max_per_board })
   boards = 1 + rng.below(10_000)
   expect quote_build(lines, boards).lines.size == lines.size
-  first = quote_in_turn(lines, boards, []).lines[0]
+  first = quote_in_turn(lines, boards, [], []).lines[0]
   for it in supply.sources(lines[0], Stock.stated_on(lines)) {
     if first.need > it.capacity() { continue }
     expect first.purchases.sum(bought => bought.source.offer.cost(bought.quantity))
       <= it.offer.cost(Purchase(it, first.need).quantity)
   }
+}
+
+fn lots_after(quotes: [LineQuote], lots: [Lot]) -> List<(Text, Int)> {
+  var left: List<(Text, Int)> = lots.map(it => (it.number, it.pieces))
+  for it in quotes.flat_map(quoted => quoted.picks) { left[it.lot].1 -= it.placed + it.wasted }
+  left
+}
+
+test "taken in turn, each line picks by the rule, and buys the rest as cheaply as it can" (
+  seed: u64,
+) {
+  var rng = random.new(seed)
+  lines = random_board(edit rng, Limits { stock: 60, price: 0.20, per_board: 3 })
+  (boards, lots) = (1 + rng.below(25), random_lots(edit rng, 8, 25))
+  quotes = quote_in_turn(lines, boards, lots, []).lines
+  for at, it in quotes {
+    left = lots_after(quotes[..at], lots)
+    expect_cheapest(it, lines[at], boards, left_after(quotes[..at], lines), left)
+    expect it.picks.map(picked => (Int(picked.lot), Int(picked.placed)))
+      == if it.is_short() { [] } else { slow_picks(lines[at], it.need, left) }
+  }
+}
+
+test "a line that gives way on the shelf gives up no more than the other lines take" (seed: u64) {
+  set_time_limit(120s)
+  var rng = random.new(seed)
+  lines = random_board(edit rng, Limits { stock: 30, price: 0.20, per_board: 3 })
+  lots = random_lots(edit rng, 6, 25)
+  for boards in 1..=30 {
+    quotes = quote_build(lines, boards, lots).lines
+    for at, it in quotes {
+      others = quotes[..at] + quotes[at + 1..]
+      expect_cheapest(it, lines[at], boards, left_after(others, lines), lots_after(others, lots))
+    }
+  }
+}
+
+test "no use of the shelf would cover a line that's called short outright" (seed: u64) {
+  set_time_limit(120s)
+  var rng = random.new(seed)
+  lines = random_board(edit rng, Limits { stock: 15, price: 0.20, per_board: 2 })
+    .map(it => Line { ..it, waste: rng.below(3) })
+  (lots, max_steps) =
+    (random_lots(edit rng, 3, 9), if rng.below(2) == 0 { rng.below(200) } else { 2_000_000 })
+
+  var shortages = 0
+  for boards in 1..=200 {
+    quoted = quote_build(lines, boards, lots, max_steps)
+    covered = quoted.lines.filter(it => not it.is_short()).map(it => it.line)
+    for it in quoted.lines {
+      // With room to finish, the search settles every shortage.
+      if it.is_unsettled and max_steps < 200 { continue }
+      expect not it.is_unsettled
+      expect not (it.is_short()
+        and can_cover([it.line] + covered, boards, lowest_stock(lines), lots_after([], lots)))
+    }
+
+    if not quoted.is_complete() { shortages += 1 }
+    if shortages == 2 { break }
+  }
+}
+
+test "lines that give way elsewhere on the board change no other line's picks" {
+  chip = Part { number: "CHIP", tape: tape_offer() }
+  others = [(3, 4), (4, 14)].map(((id, per_board)) => Line { ..line_of(chip, id: id), per_board })
+  quoted = quote_build(twins(90) + others, 25, lots_of("CHIP", [300, 500]))
+  expect rows(quoted) == ["R1 OWN 45", "R2 OWN 45"]
+  expect quoted.lines.flat_map(it => it.picks.map(picked => Int(picked.had))) == [300, 500]
 }

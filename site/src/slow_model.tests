@@ -47,12 +47,34 @@ pub fn slow_costs(sources: [Source], most: Size) -> List<Int?> {
   costs
 }
 
-// Whether any order at all covers every one of these lines from this stock. Prices don't come
-// into it.
-pub fn can_cover(lines: [Line], boards: Int, left: Map<Item, Int>) -> Bool {
+// Whether any order at all covers every one of these lines from this stock and these lots, which
+// are each a part number and its pieces. Prices don't come into it.
+pub fn can_cover(lines: [Line], boards: Int, left: Map<Item, Int>, lots: [(Text, Int)] = []) -> Bool {
   line = lines.first() else return true
-  approved = offers_on(line).filter(it => it.1).map(it => it.0)
-  can_finish(approved, line.per_board * boards, lines[1..], boards, left)
+  can_load(0, line.per_board * boards, lines, boards, left, lots)
+}
+
+// Tries each number of pieces that the first line could place from the lot at this position.
+fn can_load(at: Size, missing: Int, lines: [Line], boards: Int, left: Map<Item, Int>, lots: [(Text, Int)]) -> Bool {
+  line = lines[0]
+  if at == lots.size {
+    approved = offers_on(line).filter(it => it.1).map(it => it.0)
+    return can_finish(approved, missing, lines[1..], boards, left, lots)
+  }
+
+  if approved_parts(line).has(lots[at].0) {
+    for placed in 1..=min(missing, lots[at].1 - line.waste) {
+      var rest: List<(Text, Int)> = copy lots
+      rest[at].1 -= placed + line.waste
+      if can_load(at + 1, missing - placed, lines, boards, left, rest) { return true }
+    }
+  }
+
+  can_load(at + 1, missing, lines, boards, left, lots)
+}
+
+fn approved_parts(line: Line) -> List<Text> {
+  [line.part.number] + line.substitutes.filter(it => it.is_approved).map(it => it.part.number)
 }
 
 // Tries each order from the first source, up to the one that would leave nothing missing.
@@ -62,8 +84,9 @@ fn can_finish(
   later: [Line],
   boards: Int,
   left: Map<Item, Int>,
+  lots: [(Text, Int)],
 ) -> Bool {
-  if missing <= 0 { return can_cover(later, boards, left) }
+  if missing <= 0 { return can_cover(later, boards, left, lots) }
   source = sources.first() else return false
   item: Item = (source.part_number, source.packaging)
   terms = source.offer
@@ -73,11 +96,11 @@ fn can_finish(
     if quantity < terms.breaks[0].from or gain <= 0 { continue }
     var rest = copy left
     rest[item] -= quantity
-    if can_finish(sources[1..], missing - gain, later, boards, rest) { return true }
+    if can_finish(sources[1..], missing - gain, later, boards, rest, lots) { return true }
     if gain >= missing { break }
   }
 
-  can_finish(sources[1..], missing, later, boards, left)
+  can_finish(sources[1..], missing, later, boards, left, lots)
 }
 
 // The lowest figure that any line gives for each item.
@@ -94,8 +117,7 @@ pub fn lowest_stock(lines: [Line]) -> Map<Item, Int> {
 // What a line takes from lots of these sizes, as each one's position and the pieces that it places.
 pub fn slow_picks(line: Line, need: Int, lots: [(Text, Int)]) -> List<(Int, Int)> {
   var picks = List<(Int, Int)>(), missing = need, left = lots.map(it => it.1)
-  approved = line.substitutes.filter(it => it.is_approved).map(it => it.part.number)
-  for number in [line.part.number] + approved {
+  for number in approved_parts(line) {
     while missing > 0 {
       open = List.filled_by(lots.size, at => at)
         .filter(at => lots[at].0 == number and left[at] > line.waste)
