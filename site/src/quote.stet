@@ -223,6 +223,24 @@ pub fn quote_build(
   spec unshared = quote_in_turn(lines, boards, lots, [])
   claim is_same_but_for_doubts(result, unshared) or has_fewer_short(result, unshared)
 
+  quoted = quote_sharing(lines, boards, lots, max_steps)
+  if lots.is_empty() or not quoted.lines.any(it => it.is_unsettled) { return quoted }
+
+  // Lots give the search more to try, so it may have stopped where it wouldn't without them.
+  bought = quote_sharing(lines, boards, [], max_steps).shares()
+  retried = quote_around(lines, boards, lots, bought)
+  if not has_fewer_short(retried, quoted) { return quoted }
+  positions: List<Size> = List.filled_by(lines.size, at => at)
+  with_doubts(retried, positions.filter(at => not quoted.lines[at].is_unsettled))
+}
+
+fn quote_sharing(lines: [Line], boards: Boards, lots: [Lot], max_steps: Size) -> Quote {
+  claim is_quote_for(result, lines, boards)
+  claim is_within_stock(result, lines) and is_within_shelf(result, lots)
+
+  spec unshared = quote_in_turn(lines, boards, lots, [])
+  claim is_same_but_for_doubts(result, unshared) or has_fewer_short(result, unshared)
+
   in_turn = quote_in_turn(lines, boards, lots, [])
   if in_turn.is_complete() { return in_turn }
   opening = Stock.stated_on(lines)

@@ -264,9 +264,9 @@ test "no use of the shelf would cover a line that's called short outright" (seed
     quoted = quote_build(lines, boards, lots, max_steps)
     covered = quoted.lines.filter(it => not it.is_short()).map(it => it.line)
     for it in quoted.lines {
-      // With room to finish, the search settles every shortage.
+      // Given room, the search finds a way if there is one, though it may not show that there's
+      // none.
       if it.is_unsettled and max_steps < 200 { continue }
-      expect not it.is_unsettled
       expect not (it.is_short()
         and can_cover([it.line] + covered, boards, lowest_stock(lines), lots_after([], lots)))
     }
@@ -282,4 +282,53 @@ test "lines that give way elsewhere on the board change no other line's picks" {
   quoted = quote_build(twins(90) + others, 25, lots_of("CHIP", [300, 500]))
   expect rows(quoted) == ["R1 OWN 45", "R2 OWN 45"]
   expect quoted.lines.flat_map(it => it.picks.map(picked => Int(picked.had))) == [300, 500]
+}
+
+fn expect_no_harm_from_lots(seed: u64) {
+  var rng = random.new(seed)
+  lines = tight_board(edit rng, 2 + rng.below(5))
+  lots = random_lots(edit rng, 60, 15)
+  expect quote_build(lines, 1, lots).is_complete() or not quote_build(lines, 1).is_complete()
+}
+
+test "a board that can be bought whole without the shelf is whole with it" (seed: u64) {
+  set_time_limit(120s)
+  expect_no_harm_from_lots(seed)
+}
+
+test "even where the lots make the search stop" { expect_no_harm_from_lots(911) }
+
+fn expect_turns_kept(seed: u64, max_steps: Size) {
+  var rng = random.new(seed)
+  lines = random_board(edit rng, Limits { stock: 30, price: 0.20, per_board: 3 })
+  lots = random_lots(edit rng, 4, 15)
+  for boards in 1..=30 {
+    quoted = quote_build(lines, boards, lots, max_steps)
+    if not quoted.is_complete() { break }
+
+    // These lines need just what's missing once each has had its turn at the shelf.
+    var left = lots_after([], lots), to_buy = List<Line>(), has_lost_turn = false
+    for it in quoted.lines {
+      picks = slow_picks(it.line, it.need, left)
+      for (at, placed) in picks { left[at].1 -= placed + it.line.waste }
+      missing = it.need - picks.sum(picked => picked.1)
+      if missing > 0 { to_buy.push(Line { ..it.line, per_board: missing }) }
+      if it.picks.map(picked => (Int(picked.lot), Int(picked.placed))) != picks {
+        has_lost_turn = true
+      }
+    }
+
+    expect not (has_lost_turn and can_cover(to_buy, 1, lowest_stock(lines)))
+  }
+}
+
+test "no line loses its turn at the shelf if sharing out the stock would do" (seed: u64) {
+  set_time_limit(120s)
+
+  // About one such board in 1,000 needs more than the usual steps, so the search is given room.
+  expect_turns_kept(seed, 2_000_000)
+}
+
+test "the usual steps are enough for a board on which asking for a lot would work too" {
+  expect_turns_kept(6_778_888_993_866_304_019, sharing.usual_max_steps)
 }

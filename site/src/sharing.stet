@@ -143,11 +143,14 @@ fn make_room(demands: [Demand], outline: Outline, short: Size, max_steps: Size) 
   if lot_count == 0 { return share_out(demands, group, max_steps) }
   if lot_count > max_steps { return :stopped }
 
-  // With the lines as they're listed, each keeps its turn at the shelf until it's asked for a lot.
-  // That's one lot at a time, so where many have to move it's quicker to serve the short line
+  // It's best if every line keeps its turn at the shelf. Failing that, they keep it until they're
+  // asked for a lot. That's one lot at a time, so where many have to move, the short line goes
   // first.
-  in_turn = share_out(demands, group.sorted(), max_steps / 2)
-  if in_turn is :stopped { share_out(demands, group, max_steps / 2) } else { in_turn }
+  (as_listed, steps) = (group.sorted(), max_steps / 3)
+  stock_only = share_out(demands, as_listed, steps, may_ask_for_lots: false)
+  if stock_only is :shared(_) { return stock_only }
+  in_turn = share_out(demands, as_listed, steps)
+  if in_turn is :stopped { share_out(demands, group, steps) } else { in_turn }
 }
 
 // A short line, then the covered lines that may use any supply that it may, and so on from those.
@@ -204,7 +207,12 @@ fn Demand.offers(self) -> List<(Pool, Source)> {
 }
 
 // `group` has the positions of the lines, in the order that they take their turns.
-fn share_out(demands: [Demand], group: [Size], max_steps: Size) -> Outcome {
+fn share_out(
+  demands: [Demand],
+  group: [Size],
+  max_steps: Size,
+  may_ask_for_lots: Bool = true,
+) -> Outcome {
   var draws = List<Draw>(), pools = Map<Pool, Size>(), stocks = List<Int>()
   for line in group {
     for (drawn_on, source) in demands[line].offers() {
@@ -220,7 +228,7 @@ fn share_out(demands: [Demand], group: [Size], max_steps: Size) -> Outcome {
   pending.push_back(draws.map(it => Range { low: 0, high: it.source.offer.stock }))
   for _ in 0..=max_steps / draws.size {
     ranges = pending.pop_front() else partial.pop_front() else break
-    match attempt(demands, group, draws, ranges, stocks) {
+    match attempt(demands, group, draws, ranges, stocks, may_ask_for_lots) {
       :covered(quantities) => return :shared(shares_of(draws, pools.keys(), quantities))
       :hopeless => {}
       :ask(at, has, to_keep) => {
@@ -243,6 +251,7 @@ fn attempt(
   draws: [Draw],
   ranges: [Range],
   stocks: [Int],
+  may_ask_for_lots: Bool,
 ) -> Attempt {
   var quantities = ranges.map(it => it.low), left: List<Int> = copy stocks, first = 0
   for at, it in draws { left[it.pool] -= quantities[at] }
@@ -252,7 +261,7 @@ fn attempt(
     first_lot = first + demand.sources.size
     end = first_lot + demand.lots.size
     var missing = Int(demand.need)
-    for at in first..end { missing -= draws[at].source.usable(quantities[at]) }
+    for at in first_lot..end { missing -= draws[at].source.usable(quantities[at]) }
 
     // It picks from the shelf first, as it would in a quote.
     var open = List<Loadable>()
@@ -270,6 +279,8 @@ fn attempt(
       missing -= it.placed
     }
 
+    for at in first..first_lot { missing -= draws[at].source.usable(quantities[at]) }
+
     // A part-used reel strands the most stock, so it's the last resort.
     for may_leave_some in [false, true] {
       for at in first..end {
@@ -285,7 +296,7 @@ fn attempt(
     }
 
     if missing > 0 {
-      for at in first..end {
+      for at in first..(if may_ask_for_lots { end } else { first_lot }) {
         Draw { pool, source, .. } = draws[at]
         more = raise(source, quantities[at], missing, ranges[at].high) - quantities[at]
         if more == 0 { continue }
