@@ -106,9 +106,9 @@ h2 { margin: 0; font-size: 1.1rem; }
   main, .bench, .panel { display: block; padding: 0; border: 0; }
   /* The table and the chart's last label reach a little past their panels. */
   main { padding-inline: 0.8rem; }
-  #order { margin-top: 2.5rem; }
-  #order td { height: 2.2rem; padding-block: 0.2rem; }
-  #order td:nth-child(-n + 2) { white-space: normal; }
+  #order, #pick-list { margin-top: 2.5rem; }
+  :is(#order, #pick-list) td { height: 2.2rem; padding-block: 0.2rem; }
+  :is(#order, #pick-list) td:nth-child(-n + 2) { white-space: normal; }
   .panel > * { margin-block: 0.8rem; }
   .parts, .tips, .screen-only { display: none; }
 }

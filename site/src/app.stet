@@ -3,11 +3,12 @@ import widgets/dialog
 import widgets/shortcuts { Command }
 import widgets/toasts
 import widgets/tooltips
-import ./build_panel { BuildSize, Totals }
+import ./build_panel { BuildSize, ShelfNote, ShelfSwitch, Totals }
 import ./chart { Chart }
 import ./desk
 import ./order_sheet { OrderSheet }
 import ./parts_list { Parts }
+import ./pick_list { PickList }
 import ./replacing
 import ./sample
 import ./shelf_panel { ShelfPanel }
@@ -64,7 +65,9 @@ view Page() {
       <div class="bench">
         <section class="panel overview" aria-label="The build">
           <BuildSize/>
+          <ShelfSwitch/>
           <Totals/>
+          <ShelfNote/>
           if not desk.lines.is_empty() {
             <Chart/>
             <Tips/>
@@ -73,6 +76,7 @@ view Page() {
         <Parts/>
       </div>
       <OrderSheet/>
+      if desk.quoted.uses_shelf() { <PickList/> }
       <ShelfPanel/>
       <p class="small-print">
         "Each reel and each strip counts as one loading. Surplus is valued at the price paid. Shipping and tax aren't included. "

@@ -6,7 +6,7 @@
   gap: 0.6rem 1rem;
 }
 
-label input {
+.build-size label input {
   width: 9.5rem;
   font-size: 1.6rem;
   font-weight: 700;
@@ -15,6 +15,9 @@ label input {
 
 input:invalid { color: var(--wasted-text); }
 input[type="range"] { flex: 1 0 100%; max-width: none; }
+
+.shelf-switch { display: flex; flex-wrap: wrap; align-items: center; justify-content: space-between; gap: 0 1rem; }
+.shelf-switch a { font-size: 0.87rem; }
 
 .totals {
   display: flex;

@@ -1,4 +1,5 @@
 // The size of the build, and what it comes to.
+import icons { Icon }
 import ./board { Boards }
 import ./desk
 import ./money { dollars }
@@ -55,6 +56,32 @@ view SizeField() {
     "Boards to build"
     <input inputmode="numeric" value={edit @typed} on.input={desk.set_boards(@typed)}/>
   </label>
+}
+
+pub view ShelfSwitch() {
+  <div class="shelf-switch screen-only">
+    <label>
+      <input type="checkbox" role="switch" checked={desk.is_shelf_on} on.change={desk.switch_shelf(checked)}/>
+      "Use the shelf"
+    </label>
+    <a href="#shelf">"{desk.lots.size.with_noun("lot", "lots")} on the shelf"</a>
+  </div>
+}
+
+pub view ShelfNote() {
+  if desk.quoted.uses_shelf() {
+    <p class="note good shelf-note">
+      <Icon name={icons.archive}/>
+      <span>
+        "This quote uses pieces from the shelf, which cost nothing. Without the shelf, "
+        if desk.without_shelf.is_complete() {
+          "the total would be {dollars(desk.without_shelf.total())}."
+        } else {
+          "the order would be incomplete."
+        }
+      </span>
+    </p>
+  }
 }
 
 pub view Totals() {

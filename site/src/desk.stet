@@ -24,6 +24,7 @@ live saved_board =
 
 live saved_shelf = storage.slot("shelf", Shelf {}, on.outside_change: @history.clear())
 live saved_boards = storage.slot<Boards>("boards", first_build)
+live saved_switch = storage.slot("use-shelf", true)
 
 live work = Work { board: @saved_board.value, shelf: @saved_shelf.value }
 
@@ -31,13 +32,17 @@ pub live name = @saved_board.value.name
 pub live lines = @saved_board.value.lines
 pub live boards = @saved_boards.value
 pub live lots = @saved_shelf.value.lots
-pub live quoted = quote.quote_build(@lines, @boards)
+pub live is_shelf_on = @saved_switch.value
+pub live lots_in_use: List<Lot> = if @is_shelf_on { @lots } else { [] }
+pub live quoted = quote.quote_build(@lines, @boards, @lots_in_use)
+pub live without_shelf = quote.quote_build(@lines, @boards)
 pub live is_unreadable = @saved_board.is_unreadable
 pub live is_shelf_unreadable = @saved_shelf.is_unreadable
 pub live can_undo = @history.can_undo()
 pub live can_redo = @history.can_redo()
 
 pub fn set_boards(count: Boards) { @saved_boards.set(count) }
+pub fn switch_shelf(is_on: Bool) { @saved_switch.set(is_on) }
 pub fn remove_line(id: Int) { change(it => it.lines.retain(line => line.id != id)) }
 
 // Returns false, and saves nothing, if `original` has been changed meanwhile.

@@ -34,6 +34,8 @@ hgroup p, .which { font-size: 0.82rem; color: var(--muted-foreground); }
 /* A strip gets a reel's height, so that the cards hold still while the size is dragged. */
 .purchases li { display: flex; flex-wrap: wrap; align-items: center; gap: 0 0.75rem; min-height: 3.9rem; margin: 0; }
 
+.from-shelf > :global(svg) { width: 2rem; height: 2rem; color: var(--placed); }
+
 .buttons { display: flex; margin: -0.3rem -0.5rem 0 0; color: var(--muted-foreground); }
 
 @media (width < 36rem) {

@@ -7,6 +7,7 @@ import ./money { dollars }
 import ./offer { Packaging }
 import ./order
 import ./package_art { Packages }
+import ./picking { Pick }
 import ./purchase { Purchase }
 import ./quote { LineQuote }
 import ./stock { Overruled }
@@ -30,6 +31,9 @@ pub view LineCard(review: Review, children: view()) {
     </header>
     if not @quoted.is_short() {
       <ul class="purchases">
+        for picks in picking.by_part(@quoted.picks) key picks[0].number {
+          <FromShelf picks={picks} line={@line}/>
+        }
         for at, bought in @quoted.purchases key at { <Bought bought={bought}/> }
       </ul>
     }
@@ -53,6 +57,26 @@ view LineCost(quoted: LineQuote) {
       if @spend.surplus > 0 { <small>"{dollars(@spend.surplus)} surplus"</small> }
     }
   </div>
+}
+
+// The picks are all of one part.
+view FromShelf(picks: [Pick], line: Line) {
+  (placed, wasted) = (picks.sum(it => Int(it.placed)), picks.sum(it => Int(it.wasted)))
+
+  <li class="from-shelf">
+    <Icon name={icons.archive}/>
+    <div>
+      <p class="what">
+        <b>"{(placed + wasted).with_commas()} off the shelf"</b>
+        " from {picks.size.with_noun("lot", "lots")}"
+      </p>
+      <p class="which">
+        <span class="part-number">{picks[0].number}</span>
+        if picks[0].number != line.part.number { " " <span class="badge">"substitute"</span> }
+        " · {placed.with_commas()} placed, {wasted.with_commas()} wasted"
+      </p>
+    </div>
+  </li>
 }
 
 view Bought(bought: Purchase) {
@@ -148,5 +172,9 @@ view Warnings(quoted: LineQuote) {
 fn shortage(quoted: LineQuote) -> Text {
   boards = (quoted.available / quoted.line.per_board).with_noun("board", "boards")
   missing = (quoted.need - quoted.available).with_noun("piece", "pieces")
+  if quoted.on_shelf > 0 {
+    return "Short by {missing}, so nothing is ordered or taken from the shelf. The approved stock and lots that are left cover {boards}."
+  }
+
   "Short by {missing}, so nothing is ordered. The approved stock that's left covers {boards}."
 }

@@ -1,8 +1,9 @@
-// The order as a supplier would read it, with a row for each purchase.
+// The order as a supplier would read it, with a row for each purchase, and the pick list.
 import csv
 import fields
 import ./board { Line }
 import ./money { FineUsd, Usd }
+import ./picking { Pick }
 import ./purchase { Purchase }
 import ./quote { LineQuote, Quote }
 
@@ -68,6 +69,40 @@ fn rows_of(quoted: LineQuote) -> List<OrderRow> {
     surplus: bought.surplus(),
     surplus_value: bought.spend().surplus,
   })
+}
+
+// One loading of a lot, which `had` this many pieces then.
+pub data PickRow {
+  id: Text,
+  reference: Text,
+  part_number: Text,
+  is_substitute: Bool,
+  had: Int,
+  placed: Int,
+  wasted: Int,
+  left: Int,
+}
+
+pub PickRow is fields.Fields
+
+pub fn pick_rows(quoted: Quote) -> List<PickRow> {
+  claim result.size == quoted.lines.sum(it => it.picks.size)
+  claim every row in result { row.placed + row.wasted + row.left == row.had and row.left >= 0 }
+
+  quoted.lines.flat_map(it => it.picks.map(picked => pick_row(it.line, picked)))
+}
+
+fn pick_row(line: Line, picked: Pick) -> PickRow {
+  PickRow {
+    id: "{line.id} {picked.lot}",
+    reference: line.reference,
+    part_number: picked.number,
+    is_substitute: picked.number != line.part.number,
+    had: picked.had,
+    placed: picked.placed,
+    wasted: picked.wasted,
+    left: picked.left(),
+  }
 }
 
 pub fn packaging_words(bought: Purchase) -> Text {

@@ -2,7 +2,7 @@
 import json
 import test_tabs { BrowserTab, css, open_blank_tab }
 import ./board { Board, Line, Part }
-import ./fixtures { line_of, offer_of, own_part, penny_substitute }
+import ./fixtures { line_of, lots_of, offer_of, own_part, penny_substitute }
 import ./parts_file
 import ./shelf { Lot, Shelf }
 
@@ -58,6 +58,10 @@ pub fn order_rows(tab: BrowserTab) -> List<Text> {
   tab.texts(css("#order tbody td")).chunks(9).map(row => row.join(" | "))
 }
 
+pub fn pick_rows(tab: BrowserTab) -> List<Text> {
+  tab.texts(css("#pick-list tbody td")).chunks(6).map(row => row.join(" | "))
+}
+
 pub fn add_lot(tab: BrowserTab, number: Str, pieces: Str) {
   tab.click("Add a lot")
   tab.type("Part number", number)
@@ -75,4 +79,25 @@ pub fn downloaded_rows(tab: BrowserTab, button: Str) -> List<Text> {
   tab.click(button)
   files = tab.downloads()
   files[files.size - 1].body.utf8_lossy().lines()[1..].map(row => "{row}")
+}
+
+// R1 takes A at 10¢, and wastes 5.
+pub fn open_resistor(boards: Int) -> BrowserTab {
+  open_board(boards, board_of(["R1,,1,5,A,main,1,100000,1=0.10,,,"]), lots_of("A", [5, 40, 300, 500]))
+}
+
+// U1 and U2 each take CHIP and waste 2. It's $1, or 40¢ from 100, and there's one lot of 100.
+pub fn open_two_chips(boards: Int) -> BrowserTab {
+  rows = ["U1", "U2"].map(it => "{it},,1,2,CHIP,main,1,100000,1=1; 100=0.40,,,")
+  open_board(boards, board_of(rows), lots_of("CHIP", [100]))
+}
+
+// U1 and U2 both take X, which is sold out but for a lot of 60. U1 may have Y at $2 instead.
+pub fn open_rivals(boards: Int) -> BrowserTab {
+  rows: List<Text> = [
+    "U1,,1,0,X,main,1,0,1=1,,,",
+    "U1,,,,Y,approved,1,100000,1=2,,,",
+    "U2,,1,0,X,main,1,0,1=1,,,",
+  ]
+  open_board(boards, board_of(rows), lots_of("X", [60]))
 }

@@ -118,6 +118,12 @@ pub fn pick(lots: [Loadable], need: Size, waste: Pieces) -> List<Pick> {
   picks
 }
 
+pub fn by_part(picks: [Pick]) -> List<List<Pick>> {
+  var found = Map<Text, List<Pick>>()
+  for it in picks { found.get_or_insert(it.number, []).push(it) }
+  found.values()
+}
+
 // How many pieces these picks take out of the lot at a position.
 pub spec fn taken_from(lot: Int, picks: [Pick]) -> Int {
   picks.sum(it => if it.lot == lot { it.placed + it.wasted } else { 0 })

@@ -1,0 +1,9 @@
+/* Long text wraps, so that it can't push the counts out of sight. */
+.designators, .part-number {
+  display: inline-block;
+  max-width: 12rem;
+  white-space: normal;
+  overflow-wrap: break-word;
+}
+
+h2 { break-after: avoid; }
