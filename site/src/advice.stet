@@ -3,7 +3,7 @@ import ./board { Line, Part, Substitute }
 import ./curve { Priced, Sample }
 import ./money { Usd }
 import ./offer { Packaging }
-import ./picking
+import ./picking { Held }
 import ./quote { LineQuote, Quote }
 import ./stock { Overruled }
 
@@ -21,7 +21,7 @@ pub data Approval { key number: Text, saving: Usd? }
 // Each line's other ways are quoted from the stock and the lots that the rest of the order leaves
 // it.
 pub fn reviews(whole: Quote) -> List<Review> {
-  var found = List<Review>(), unsold = whole.unsold(), lots = copy whole.lots
+  var found = List<Review>(), unsold = whole.unsold(), lots = picking.remnants_of(whole.lots)
   held = whole.lots_held()
   overruled = stock.overruled(whole.lines.map(it => it.line))
   for at, quoted in whole.lines {
@@ -32,7 +32,12 @@ pub fn reviews(whole: Quote) -> List<Review> {
       var line = quoted.line
       line.approve(substitute.part.number)
       approved = quote.quote_line(line, whole.boards, unsold, lots, held[at])
-      approval(substitute.part.number, quoted, approved)
+      worth = try approval(substitute.part.number, quoted, approved)
+      if worth.saving is none or not would_displace(approved, worth.number, whole.lines[at + 1..]) {
+        return worth
+      }
+
+      Approval { ..worth, saving: try saving_in_all(whole, at, line) }
     })
 
     found.push(Review { quoted, tape_only, worth_approving, overruled: overruled[at] })
@@ -47,6 +52,23 @@ fn approval(number: Str, before: LineQuote, after: LineQuote) -> Approval? {
   cost = try after.cost()
   was = before.cost() else return Approval { number, saving: none }
   if cost < was { Approval { number, saving: was - cost } } else { none }
+}
+
+// Whether the line wants more of a part's lots than later lines leave it. Once that part was
+// approved, it would take theirs, and they might pay more than it saved.
+fn would_displace(approved: LineQuote, number: Str, later: [LineQuote]) -> Bool {
+  not approved.purchases.is_empty()
+    and approved.picks.any(it => it.number == number)
+    and later.any(it => it.picks.any(picked => picked.number == number))
+}
+
+// What the whole order would save with this line at that position, if anything.
+fn saving_in_all(whole: Quote, position: Size, line: Line) -> Usd? {
+  var lines = whole.lines.map(it => it.line)
+  lines[position] = copy line
+  after = quote.quote_build(lines, whole.boards, whole.lots)
+  if after.shortages() != whole.shortages() or after.total() >= whole.total() { return none }
+  whole.total() - after.total()
 }
 
 // The line as it would be if its parts came in just one packaging.
@@ -93,13 +115,47 @@ fn Review.reels_for_tape(self) -> MoreForLess? {
   MoreForLess { enough, packaging: :tape, would_cost, pieces, cost }
 }
 
-// How many boards an order has the parts for, once its surplus is used.
+// How many boards an order has the parts for, once its surplus and the rest of the shelf are used.
 pub fn boards_covered(whole: Quote) -> Int? {
-  whole.lines
-    .map(it => {
-      it.purchases.sum(bought => bought.source.usable(bought.quantity)) / it.line.per_board
-    })
+  var low = try whole.lines.map(it => boards_with(it, picking.placed_by(it.picks))).min()
+  lots = picking.remnants_of(whole.lots)
+  var high = try whole.lines
+    .map(
+      it => boards_with(
+        it,
+        picking.capacity(picking.loadable(it.line, lots, Held()), it.line.waste),
+      )
+    )
     .min()
+
+  // Lines may share what's left on the shelf, so it's somewhere between those.
+  while low < high {
+    middle = (low + high + 1) / 2
+    if stretches_to(whole, middle) { low = middle } else { high = middle - 1 }
+  }
+
+  low
+}
+
+// How many boards a line's purchases would do for, along with these pieces from the shelf.
+fn boards_with(quoted: LineQuote, from_shelf: Int) -> Int {
+  bought = quoted.purchases.sum(it => Int(it.source.usable(it.quantity)))
+  (bought + from_shelf) / quoted.line.per_board
+}
+
+fn stretches_to(whole: Quote, boards: Size) -> Bool {
+  var lots = picking.remnants_of(whole.lots)
+  for it in whole.lines {
+    picks = picking.pick(
+      picking.loadable(it.line, lots, Held()),
+      it.line.per_board * boards,
+      it.line.waste,
+    )
+    if boards_with(it, picking.placed_by(picks)) < boards { return false }
+    picking.take_picks(edit lots, picks)
+  }
+
+  true
 }
 
 // The build with the lowest cost per board, of those up to a quarter larger, if it saves over 2%.

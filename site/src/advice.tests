@@ -1,5 +1,8 @@
-import ./fixtures { line_of, offer_of, own_part, penny_substitute, tape_offer }
+import random
+import ./fixtures { line_of, lots_of, offer_of, own_part, penny_substitute, tape_offer }
+import ./page_fixtures { board_of }
 import ./purchase { Spend }
+import ./random_boards { Limits, random_board, random_lots }
 
 fn approvals(line: Line) -> List<Approval> {
   reviews(quote.quote_build([line], 10))[0].worth_approving
@@ -56,4 +59,46 @@ test "its saving goes by the lowest stock that's stated, even on a later line" {
   // Those 29 place 9 for $0.29, and the last piece takes $2.10 of OWN. OWN alone would be $3.00.
   expect reviews(quote.quote_build([first, second], 10))[0].worth_approving
     == [Approval { number: "ALT", saving: 0.61 }]
+}
+
+// U1 takes X at $1, and Y isn't approved for it. U2 takes Y, of which there's a lot of 100.
+fn advice_on_y(boards: Int, price: Str, is_u1_first: Bool) -> List<Usd?> {
+  lines = board_of([
+    "U1,,1,0,X,main,1,1000,1=1,,,",
+    "U1,,,,Y,not approved,1,1000,1={price},,,",
+    "U2,,1,0,Y,main,1,1000,1={price},,,",
+  ]).lines
+
+  listed = if is_u1_first { lines } else { lines.reversed() }
+  reviews(quote.quote_build(listed, boards, lots_of("Y", [100])))
+    .flat_map(it => it.worth_approving.map(worth => worth.saving))
+}
+
+test "a substitute's lot is worth only what the other lines leave of it" {
+  expect advice_on_y(50, "5", each(true, false)) == [50.00]
+  expect advice_on_y(70, "5", false) == [30.00]
+  expect advice_on_y(100, "5", each(true, false)).is_empty()
+}
+
+test "and less what a later line would then have to buy" {
+  // U1 would take 70 and save $70, and U2 would buy 40.
+  expect advice_on_y(70, "1.50", true) == [10.00]
+  expect advice_on_y(70, "5", true).is_empty()
+}
+
+test "the order and the shelf do cover as many boards as they're said to" (seed: u64) {
+  var rng = random.new(seed)
+  lines = random_board(edit rng, Limits { stock: 600, price: 0.20, per_board: 3 })
+  quoted = quote.quote_build(lines, 1 + rng.below(30), random_lots(edit rng, 8, 150))
+  if not quoted.is_complete() { return }
+  covered = boards_covered(quoted) else panic("it has lines")
+  expect covered >= quoted.boards
+
+  // That many boards take no more pieces than there are, whichever lines the lots go to.
+  expect lines.sum(it => it.per_board * covered)
+    <= quoted.lines.sum(it => it.pieces()) + quoted.lots.sum(it => Int(it.pieces))
+  for at, it in quote.quote_build(lines, covered, quoted.lots).lines {
+    bought = quoted.lines[at].purchases.sum(row => Int(row.source.usable(row.quantity)))
+    expect it.purchases.sum(row => Int(row.placed)) <= bought
+  }
 }

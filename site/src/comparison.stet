@@ -23,7 +23,7 @@ pub fn top_for(boards: Boards) -> Boards { (Int(boards) * 4).clamp(20, max_board
 // At every size, the line has the stock and the lots that the other lines leave it in this build.
 pub fn compare(whole: Quote, position: Size) -> List<Outcome> {
   chosen = whole.lines[position]
-  var unsold = whole.unsold(), lots = copy whole.lots
+  var unsold = whole.unsold(), lots = picking.remnants_of(whole.lots)
   quote.put_back(edit unsold, chosen.purchases)
   for earlier in whole.lines[..position] { picking.take_picks(edit lots, earlier.picks) }
   held = whole.lots_held()[position]

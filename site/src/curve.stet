@@ -3,6 +3,7 @@ import ./board { Boards, Line }
 import ./money { Usd }
 import ./purchase { Spend }
 import ./quote { Quote }
+import ./shelf { Lot }
 
 // `spend` is none for a build that's short, since part of a board has no fair price.
 pub data Sample { boards: Boards, spend: Spend? }
@@ -17,10 +18,10 @@ pub fn sample_of(quoted: Quote) -> Sample {
 
 // Adds the next size. If the stock runs out or comes back since the last one, it first adds the two
 // sizes between which that happens.
-pub fn extend_to(edit samples: List<Sample>, lines: [Line], boards: Boards) {
-  next = sample_of(quote.quote_build(lines, boards))
+pub fn extend_to(edit samples: List<Sample>, lines: [Line], boards: Boards, lots: [Lot] = []) {
+  next = sample_of(quote.quote_build(lines, boards, lots))
   if samples.last() is some(last) and (last.spend is none) != (next.spend is none) {
-    (before, after) = edge_between(lines, last, next)
+    (before, after) = edge_between(lines, lots, last, next)
     if before.boards > last.boards { samples.push(before) }
     if after.boards < next.boards { samples.push(after) }
   }
@@ -28,9 +29,14 @@ pub fn extend_to(edit samples: List<Sample>, lines: [Line], boards: Boards) {
   samples.push(next)
 }
 
-fn edge_between(lines: [Line], take low: Sample, take high: Sample) -> (Sample, Sample) {
+fn edge_between(
+  lines: [Line],
+  lots: [Lot],
+  take low: Sample,
+  take high: Sample,
+) -> (Sample, Sample) {
   while high.boards - low.boards > 1 {
-    middle = sample_of(quote.quote_build(lines, (low.boards + high.boards) / 2))
+    middle = sample_of(quote.quote_build(lines, (low.boards + high.boards) / 2, lots))
     if (middle.spend is none) == (low.spend is none) { low = middle } else { high = middle }
   }
 

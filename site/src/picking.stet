@@ -70,7 +70,7 @@ pub fn loadable(line: Line, lots: [Remnant], held: Held) -> List<Loadable> {
 // The most pieces that these lots could put on boards.
 pub fn capacity(lots: [Loadable], waste: Pieces) -> Int { lots.sum(it => it.free - waste) }
 
-pub spec fn placed_by(picks: [Pick]) -> Int { picks.sum(it => Int(it.placed)) }
+pub fn placed_by(picks: [Pick]) -> Int { picks.sum(it => Int(it.placed)) }
 
 spec fn is_from(picked: Pick, lot: Loadable) -> Bool {
   (picked.lot, picked.number, picked.had) == (lot.lot, lot.number, lot.pieces)

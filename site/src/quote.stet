@@ -88,7 +88,7 @@ pub fn LineQuote.cost(self) -> Usd? {
 }
 
 // `lots` are the shelf's, before any line's turn.
-pub data Quote { boards: Boards, lines: List<LineQuote>, lots: List<Remnant> }
+pub data Quote { boards: Boards, lines: List<LineQuote>, lots: List<Lot> }
 
 pub fn Quote.uses_shelf(self) -> Bool { @lines.any(it => not it.picks.is_empty()) }
 
@@ -243,12 +243,12 @@ fn quote_sharing(lines: [Line], boards: Boards, lots: [Lot], max_steps: Size) ->
 
   in_turn = quote_in_turn(lines, boards, lots, [])
   if in_turn.is_complete() { return in_turn }
-  opening = Stock.stated_on(lines)
+  (opening, whole_lots) = (Stock.stated_on(lines), picking.remnants_of(lots))
   demands = in_turn.lines.map(it => Demand {
     need: it.need,
     sources: supply.sources(it.line, opening),
     share: it.share(),
-    lots: picking.loadable(it.line, in_turn.lots, Held()),
+    lots: picking.loadable(it.line, whole_lots, Held()),
     lot_waste: it.line.waste,
   })
 
@@ -369,7 +369,7 @@ fn quote_in_turn(
     quotes.push(quoted)
   }
 
-  Quote { boards, lines: quotes, lots: picking.remnants_of(lots) }
+  Quote { boards, lines: quotes, lots }
 }
 
 pub fn quote_line(

@@ -36,7 +36,16 @@ view SpareBoards() {
   if covered > desk.boards {
     <p class="note good">
       <Icon name={icons.gift}/>
-      <span>"This same order has the parts for {covered.with_commas()} boards."</span>
+      <span>
+        if not desk.quoted.uses_shelf() {
+          "This same order has"
+        } else if desk.quoted.lines.all(it => it.purchases.is_empty()) {
+          "The shelf has"
+        } else {
+          "This same order and the shelf have"
+        }
+        " the parts for {covered.with_commas()} boards."
+      </span>
       <BuildButton boards={covered}/>
     </p>
   }

@@ -1,5 +1,5 @@
 import test_tabs { css }
-import ./page_fixtures { open_board, totals }
+import ./page_fixtures { open_board, open_resistor, open_rivals, open_two_chips, totals }
 
 with test_tabs
 
@@ -24,4 +24,29 @@ test "a short build offers the largest that the stock allows" {
   expect tab.texts(css(".tips span")) == ["Short of stock: U1"]
   tab.click("Build 2,998")
   expect totals(tab)[0] == "$2,590.08"
+}
+
+test "what's left on the shelf is offered as extra boards too" {
+  tab = open_resistor(100)
+  expect tab.texts(css(".tips span")) == ["The shelf has the parts for 825 boards."]
+  tab.click("Build 825")
+  expect totals(tab)[0] == "$0.00" and tab.count(css(".tips .good")) == 0
+}
+
+test "a lot that two lines share is counted once" {
+  expect open_two_chips(20).texts(css(".tips .good span"))
+    == ["The shelf has the parts for 48 boards."]
+
+  // U1 could have all of the lot, since U2 buys 100.
+  tab = open_two_chips(70)
+  expect tab.texts(css(".tips .good span"))
+    == ["This same order and the shelf have the parts for 98 boards."]
+  tab.click("Build 98")
+  expect totals(tab)[0] == "$40.00"
+}
+
+test "the largest build that's offered counts on the shelf" {
+  tab = open_rivals(61)
+  tab.click("Build 60")
+  expect totals(tab)[0] == "$120.00"
 }

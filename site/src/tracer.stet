@@ -14,12 +14,12 @@ pub live current = curve.sample_of(desk.quoted)
 pub live samples = curve.including(@traced, @current)
 
 task trace_curve {
-  restart on desk.lines, @top
+  restart on desk.lines, desk.lots_in_use, @top
 
   @is_busy = true
   var found = List<Sample>(), slice_start = Clock.monotonic()
   for size in sizes.up_to(@top) {
-    curve.extend_to(edit found, desk.lines, size)
+    curve.extend_to(edit found, desk.lines, size, desk.lots_in_use)
     if Clock.monotonic() - slice_start > slice_time {
       await sleep(1ms)
       slice_start = Clock.monotonic()

@@ -7,6 +7,7 @@ import ./icon_button { IconButton }
 import ./money { Usd, dollars }
 import ./order
 import ./package_art { Packages }
+import ./quote { LineQuote }
 import ./scale { Spot }
 
 pub view WhyDialog(line_id: Int, on.close) {
@@ -59,12 +60,19 @@ view WayCard(outcome: Outcome, best: Usd?) {
       <div class="pictures">
         for at, bought in outcome.quoted.purchases key at { <Packages bought={bought}/> }
       </div>
-      <p class="contents">{outcome.quoted.purchases.map(order.quantity_words).join(" + ")}</p>
+      <p class="contents">{contents(outcome.quoted)}</p>
       <small>"{dollars(outcome.quoted.spend().surplus)} in surplus"</small>
     } else {
       <p class="price muted">"Not enough on offer"</p>
     }
   </li>
+}
+
+fn contents(quoted: LineQuote) -> Text {
+  var words = quoted.purchases.map(order.quantity_words)
+  taken = quoted.picks.sum(it => Int(it.taken()))
+  if taken > 0 { words.insert(0, "{taken.with_commas()} off the shelf") }
+  words.join(" + ")
 }
 
 view Staircase(outcomes: [Outcome]) {

@@ -1,7 +1,7 @@
 import test_tabs { BrowserTab, css, open_tab }
 import ./board { Board }
-import ./fixtures { line_of, own_part, penny_substitute }
-import ./page_fixtures { open_board }
+import ./fixtures { line_of, lots_of, own_part, penny_substitute }
+import ./page_fixtures { open_board, open_rivals, open_two_chips }
 
 with test_tabs
 
@@ -64,4 +64,29 @@ test "it closes for good if another tab removes its line" {
   other.click("Remove U1")
   other.click("Undo")
   expect tab.count(css(".price")) == 0 and tab.count(css(".line")) == 2
+}
+
+test "every way uses the shelf first" {
+  // The lot places 1,000 of the 2,000.
+  tab = open_board(500, lots: lots_of("OWN", [1020]))
+  tab.click("Compare ways to buy R1")
+  expect tab.texts(css(".price")) == ["$24.00", "$30.60 +$6.60", "$40.00 +$16.00"]
+  expect tab.texts(css(".contents")) == [
+    "1,020 off the shelf + 1 reel of 1,000 + 40 on cut tape",
+    "1,020 off the shelf + 1,020 on cut tape",
+    "1,020 off the shelf + 2 reels of 1,000",
+  ]
+  expect passes_through(tab, each("mix", "tape", "reels"), "12.50,100.00")
+}
+
+test "but only what the other lines leave on it" {
+  tab = open_two_chips(70)
+  tab.click("Compare ways to buy U2")
+  expect tab.texts(css(".contents")) == List.filled(2, "28 off the shelf + 100 on cut tape")
+}
+
+test "even if they're listed later" {
+  tab = open_rivals(60)
+  tab.click("Compare ways to buy U1")
+  expect tab.texts(css(".price")) == ["$120.00", "$120.00", "Not enough on offer"]
 }
