@@ -8,7 +8,8 @@ h3 { position: relative; z-index: 1; width: fit-content; background: var(--card)
 .plot { position: relative; border-bottom: 1px solid var(--muted-foreground); }
 .costs { height: clamp(12rem, 100vh - 38rem, 22rem); }
 .surpluses { height: 3.2rem; }
-svg { display: block; width: 100%; height: 100%; }
+svg { display: block; width: 100%; height: 100%; overflow: visible; }
+.zero { bottom: 0; }
 
 .placed { fill: color-mix(in srgb, var(--placed) 45%, var(--card)); }
 .wasted { fill: color-mix(in srgb, var(--wasted) 70%, var(--card)); }

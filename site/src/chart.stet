@@ -12,13 +12,24 @@ live points = curve.priced(tracer.samples)
 live runs = curve.runs(tracer.samples)
 live size_axis = Scale { low: 1.0, high: F64(tracer.top) }
 live cost_axis = axis_for(@points)
+live has_free_sizes = @points.any(it => it.spend.total() == 0)
 live most_surplus = @points.map(it => it.spend.surplus).max() else 0
 
 // A logarithmic axis can't reach zero, so it stops at the smallest price there can be.
 fn axis_for(shown: [Priced]) -> Scale {
-  lowest = shown.map(it => it.each(it.spend.placed)).filter(cost => cost > 0.0).min() else 0.00001
+  costs = shown.flat_map(it => [it.each(it.spend.placed), it.per_board()])
+  lowest = costs.filter(cost => cost > 0.0).min() else 0.00001
   highest = shown.map(it => it.per_board()).max() else 0.0
   Scale { low: lowest * 0.75, high: max(lowest, highest) * 1.1 }
+}
+
+// If some sizes cost nothing, the foot of the plot is $0.00, and the axis starts this far above it.
+const zero_room = 12.0
+
+fn height_of(cost: F64) -> F64 {
+  place = @cost_axis.place(cost)
+  if not @has_free_sizes { return place }
+  if cost == 0.0 { 0.0 } else { zero_room + place * (100.0 - zero_room) / 100.0 }
 }
 
 fn across(boards: Int) -> F64 { @size_axis.place(F64(boards)) }
@@ -33,10 +44,7 @@ fn stacked_to(fate: Fate, spend: Spend) -> Usd {
 }
 
 fn cost_spot(point: Priced, fate: Fate) -> Spot {
-  Spot {
-    across: across(point.boards),
-    up: @cost_axis.place(point.each(stacked_to(fate, point.spend))),
-  }
+  Spot { across: across(point.boards), up: height_of(point.each(stacked_to(fate, point.spend))) }
 }
 
 fn surplus_spot(point: Priced) -> Spot {
@@ -112,9 +120,10 @@ view CostPlot(shown: Sample) {
         <polyline points={scale.line_through(run.map(it => cost_spot(it, :surplus)))}/>
       }
     </svg>
-    if not @points.is_empty() {
+    if @has_free_sizes { <div class="rule zero"><span>"$0.00"</span></div> }
+    if @points.any(it => it.spend.total() > 0) {
       for at, cost in @cost_axis.ticks(7) key at {
-        <div class="rule" style.bottom="{@cost_axis.place(cost)}%">
+        <div class="rule" style.bottom="{height_of(cost)}%">
           <span>{scale.tick_dollars(cost)}</span>
         </div>
       }

@@ -1,5 +1,7 @@
 import test_tabs { BrowserTab, css }
-import ./page_fixtures { build, open_board }
+import ./fixtures { lots_of }
+import ./page_fixtures { build, open_board, open_resistor }
+import ./sizes
 
 with test_tabs
 
@@ -61,4 +63,26 @@ test "the dots and the dashed line mark the build" {
   expect tab.attribute(css(".plots .cursor"), "style")?.contains("left: 67.47") == true
   expect tab.attribute(css(".costs .dot"), "style")?.contains("bottom: 12.96") == true
   expect tab.attribute(css(".surpluses .dot"), "style")?.contains("bottom: 16.26") == true
+}
+
+test "sizes that the shelf covers run along a line for $0.00, clear of all that cost something" {
+  tab = open_resistor(100)
+  expect tab.texts(css(".readout")) == ["100 boards: $0.000 each, $0.00 in all, $0.00 in surplus"]
+  expect tab.texts(css(".rule")).first() == "$0.00"
+
+  // The lots cover 825 boards.
+  heights = corners_of(tab, ".costs polyline").filter_map(it => it.cut(',').1?.to_float())
+  free = sizes.up_to(10_000).count(size => size <= 825)
+  expect heights[..free].all(it => it == 100.0) and heights[free..].all(it => it < 88.0)
+
+  tab.click("Use the shelf")
+  expect not tab.texts(css(".rule")).has("$0.00")
+  expect not corners_of(tab, ".costs polyline").any(it => it.ends_with(",100.00"))
+}
+
+test "the chart has only that line if every size is free" {
+  tab = open_board(100, lots: lots_of("OWN", [1_000_000]) + lots_of("CHIP", [1_000_000]))
+  expect tab.texts(css(".rule")) == ["$0.00"]
+  line = corners_of(tab, ".costs polyline")
+  expect (line.first(), line.last()) == (some("0.00,100.00"), some("100.00,100.00"))
 }
