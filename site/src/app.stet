@@ -28,6 +28,11 @@ claim before desk.replace_shelf(seen, other) {
     or (desk.may_replace_shelf(seen, other) returned true and dialog.confirm returned true)
 }
 
+// And no build is recorded without a yes to a question about that build.
+claim before desk.shelve(seen, after) {
+  desk.may_record(seen, after) returned true and dialog.confirm returned true
+}
+
 type Shortcut = undo | redo
 
 const commands: List<Command<Shortcut>> = [

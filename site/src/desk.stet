@@ -7,6 +7,7 @@ import widgets/toasts
 import ./board { Board, Boards, Line }
 import ./offer { Quantity }
 import ./quote
+import ./recording { Build }
 import ./replacing
 import ./sample
 import ./shelf { Lot, Shelf }
@@ -27,6 +28,13 @@ live saved_boards = storage.slot<Boards>("boards", first_build)
 live saved_switch = storage.slot("use-shelf", true)
 
 live work = Work { board: @saved_board.value, shelf: @saved_shelf.value }
+
+live this_build = Build {
+  board: @saved_board.value,
+  boards: @boards,
+  shelf: @saved_shelf.value,
+  is_shelf_on: @is_shelf_on,
+}
 
 pub live name = @saved_board.value.name
 pub live lines = @saved_board.value.lines
@@ -132,6 +140,51 @@ pub fn may_replace_shelf(seen: Shelf, other: Shelf) -> Bool {
 
 // A claim in app.stet says when this may be called.
 pub fn replace_shelf(seen: Shelf, other: Shelf) -> Bool { change_shelf(it => it.swap(seen, other)) }
+
+// A yes is for the build that was asked about, so if another tab changes that, this asks again.
+pub action record_build() {
+  skip if running
+
+  loop {
+    seen = copy @this_build
+    after = seen.shelf_after() catch refusal {
+      toasts.show(recording.reason(refusal), kind: :error, duration: 10s)
+      return
+    }
+
+    if not await may_record(seen, after) { return }
+    if shelve(seen, after) {
+      toasts.show(
+        "The build is recorded. The shelf has {after.lots.size.with_noun("lot", "lots")}."
+      )
+      return
+    }
+  }
+}
+
+pub fn may_record(seen: Build, after: Shelf) -> Bool {
+  await dialog.confirm(
+    "Record {seen.boards.with_noun("board", "boards")} of “{seen.board.name}”?",
+    detail: "Any pieces on the pick list come off the shelf, and the order's surplus goes on it. That leaves {after.lots.size.with_noun("lot", "lots")}. You can undo that, but not after a reload.",
+    accept: "Record",
+  )
+}
+
+// Returns false, and saves nothing, if the build is no longer the one that was `seen`. A claim in
+// app.stet says when this may be called.
+pub fn shelve(seen: Build, after: Shelf) -> Bool {
+  // Another tab may have saved something that this one hasn't yet heard of.
+  @saved_board.read_again()
+  @saved_boards.read_again()
+  @saved_switch.read_again()
+  if @this_build != seen or not @saved_shelf.change(it => it.swap(seen.shelf, after)) {
+    return false
+  }
+
+  // It's a step even if the shelf ends up as it was, or Undo would take back something else.
+  @history.record(Work { board: seen.board, shelf: seen.shelf })
+  true
+}
 
 // Saves a change to the shelf as one step of Undo.
 fn change_shelf<R: Owned>(make_change: pure fn(edit Shelf) -> R) -> R {

@@ -1,6 +1,11 @@
 import json
-import test_tabs { css, open_blank_tab, open_tab }
-import ./page_fixtures { open_board, test_board, totals }
+import test_tabs { BrowserTab, css, open_blank_tab, open_tab }
+import ./fixtures { lots_of }
+import ./page_fixtures {
+  board_of, build, open_board, open_resistor, open_rivals, open_two_chips, pick_rows, shelf_rows,
+  test_board, totals,
+}
+import ./sample
 
 with test_tabs
 
@@ -109,4 +114,130 @@ test "so is one that lists a part twice on a line, or whose terms make no sense"
   expect tab.is_visible(
     "The board that this browser saved couldn't be read, so this is the sample."
   )
+}
+
+fn record(tab: BrowserTab) {
+  tab.click("Record this build")
+  tab.click("Record")
+}
+
+fn questions(tab: BrowserTab) -> List<Text> { tab.texts(css("dialog[open] h2")) }
+
+test "recording asks first, and then drops the emptied lots and leaves the board as typed" {
+  tab = open_resistor(900)
+  typed = tab.stored(:local, "board")
+  tab.click("Record this build")
+  expect questions(tab) == ["Record 900 boards of “Listed”?"]
+  tab.click("Cancel")
+  expect shelf_rows(tab).size == 4 and tab.is_disabled("Undo")
+  record(tab)
+  tab.reload()
+  expect shelf_rows(tab) == ["A 5"] and tab.stored(:local, "board") == typed
+}
+
+fn open_capacitor() -> BrowserTab {
+  open_board(400, board_of(["C1,,7,50,CAP,main,,,,10000,100000,10000=0.0021"]))
+}
+
+test "a reel lasts for several builds, and each is one step of Undo" {
+  tab = open_capacitor()
+  var seen = List<Text>()
+  for _ in 0..3 {
+    cost = totals(tab)[0]
+    record(tab)
+    seen.push("{cost} leaves {shelf_rows(tab).join(", ")}")
+  }
+
+  expect seen == ["$21.00 leaves CAP 7,150", "$0.00 leaves CAP 4,300", "$0.00 leaves CAP 1,450"]
+  expect pick_rows(tab) == ["C1 | CAP | 1,450 | 1,400 | 50 | 0"] and totals(tab)[0] == "$21.00"
+  record(tab)
+  expect shelf_rows(tab) == ["CAP 8,550"]
+  tab.click("Undo")
+  expect shelf_rows(tab) == ["CAP 1,450"]
+}
+
+test "two lines empty a lot, and what's left of a strip takes its place" {
+  tab = open_two_chips(70)
+  record(tab)
+  expect shelf_rows(tab) == ["CHIP 54"]
+}
+
+test "a board that was saved before there was a shelf opens with one that's empty, and can fill it" {
+  tab = open_board(250, sample.firefly_badge())
+  expect tab.has_text(css("#shelf"), "The shelf is empty.") and totals(tab)[0] == "$880.61"
+  record(tab)
+  expect totals(tab)[0] == "$719.71"
+  expect tab.has_text(css(".shelf-note"), "Without the shelf, the total would be $880.61.")
+}
+
+test "a build with a short line isn't recorded" {
+  tab = open_rivals(61)
+  tab.click("Record this build")
+  expect tab.has_text(
+    css(".toasts"),
+    "can't be recorded while a line is short. There isn't enough stock for U2.",
+  )
+  expect questions(tab).is_empty() and shelf_rows(tab) == ["X 60"]
+}
+
+test "nor is one that would overfill the shelf" {
+  tab = open_board(500, lots: lots_of("OTHER", List.filled(999, 1)))
+  tab.click("Record this build")
+  expect tab.has_text(
+    css(".toasts"),
+    "The shelf would have 1,001 lots, and it holds 1,000 at most.",
+  )
+  expect questions(tab).is_empty() and tab.is_disabled("Undo")
+}
+
+test "double clicks record one build" {
+  tab = open_capacitor()
+  tab.double_click("Record this build")
+  tab.double_click("Record")
+  expect questions(tab).is_empty() and shelf_rows(tab) == ["CAP 7,150"]
+}
+
+test "a build that leaves the shelf as it was is a step of Undo too" {
+  tab = open_board(3)
+  tab.click("Remove R1")
+  record(tab)
+  tab.click("Undo")
+  expect shelf_rows(tab).is_empty() and tab.texts(css(".reference")) == ["U1"]
+}
+
+test "it asks again if another tab changes the board, the size, the switch or the shelf" {
+  tab = open_board(500)
+  tab.click("Record this build")
+  other = open_tab("/")
+  match each(0..4) {
+    0 => other.click("Approve ALT for R1")
+    1 => build(other, "501")
+    2 => other.click("Use the shelf")
+    else => page_fixtures.add_lot(other, "Z", "1")
+  }
+
+  saved = tab.stored(:local, "shelf")
+  tab.click("Record")
+  expect questions(tab) == ["Record {other.value("Boards to build")} boards of “Test board”?"]
+  expect tab.stored(:local, "shelf") == saved
+  tab.click("Record")
+  expect questions(tab).is_empty() and tab.stored(:local, "shelf") != saved
+}
+
+test "when two tabs ask at once, the second yes is asked for again and is a second build" {
+  (first, second) = (open_capacitor(), open_tab("/"))
+  for tab in [first, second] { tab.click("Record this build") }
+  for tab in [first, second] { tab.click("Record") }
+  expect questions(second).size == 1 and shelf_rows(first) == ["CAP 7,150"]
+  second.click("Record")
+  expect shelf_rows(first) == ["CAP 4,300"] and first.is_disabled("Undo")
+}
+
+test "one yes records a build when the browser has no room to save" {
+  tab = open_board(500)
+  tab.set_storage_full(true)
+  tab.click("Remove R1")
+  build(tab, "501")
+  record(tab)
+  expect questions(tab).is_empty() and shelf_rows(tab) == ["CHIP 2"]
 }

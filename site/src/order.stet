@@ -5,7 +5,7 @@ import ./board { Line }
 import ./money { FineUsd, Usd }
 import ./picking { Pick }
 import ./purchase { Purchase }
-import ./quote { LineQuote, Quote }
+import ./quote { LineQuote, Quote, Shortages }
 
 pub data OrderRow {
   id: Text,
@@ -122,6 +122,14 @@ pub fn quantity_words(bought: Purchase) -> Text {
 pub fn unsettled_sentence(references: [Text]) -> Text {
   each_of = if references.size > 1 { "Each of " } else { "" }
   "{each_of}{references.join("; ")} is short, but {quote.unsettled_words}."
+}
+
+// Each sentence has a space before it.
+pub fn shortage_sentences(short: Shortages) -> Text {
+  var words = ""
+  if not short.certain.is_empty() { words.add(" There isn't enough stock for {short.certain.join("; ")}.") }
+  if not short.unsettled.is_empty() { words.add(" {unsettled_sentence(short.unsettled)}") }
+  words
 }
 
 pub fn spreadsheet_csv(quoted: Quote) -> Text {

@@ -51,8 +51,15 @@ pub view OrderSheet() {
       <button class="screen-only" on.click={Window.print()}>
         <Icon name={icons.printer}/>"Print"
       </button>
+      <button class="screen-only" disabled={desk.lines.is_empty()} on.click={desk.record_build()}>
+        <Icon name={icons.archive}/>"Record this build"
+      </button>
     </header>
-    if not @is_complete { <Incomplete/> }
+    if not @is_complete {
+      <p class="alert danger">
+        "This order is incomplete.{order.shortage_sentences(desk.quoted.shortages())}"
+      </p>
+    }
     <data_table.Table table={@table} label="Order" empty="There's nothing to order.">
       view cell(row, field) { <OrderCell row={row} field={field}/> }
     </data_table.Table>
@@ -73,18 +80,6 @@ view StockWarnings() {
       }
     }
   </div>
-}
-
-view Incomplete() {
-  live short = desk.quoted.shortages()
-
-  <p class="alert danger">
-    "This order is incomplete."
-    if not @short.certain.is_empty() {
-      " There isn't enough stock for {@short.certain.join("; ")}."
-    }
-    if not @short.unsettled.is_empty() { " {order.unsettled_sentence(@short.unsettled)}" }
-  </p>
 }
 
 view OrderCell(row: OrderRow, field: Str) {

@@ -1,5 +1,6 @@
 // What's on the shelf once a build has been made.
 import ./board { Board, Boards }
+import ./order
 import ./packages
 import ./picking { Pick, Remnant }
 import ./purchase { Purchase }
@@ -14,6 +15,13 @@ pub fn Build.quoted(self) -> Quote {
 }
 
 pub type Refusal = short(Shortages) | too_many_lots(Int)
+
+pub fn reason(refusal: Refusal) -> Text {
+  match refusal {
+    :too_many_lots(count) => "This build can't be recorded. The shelf would have {count.with_commas()} lots, and it holds {max_lots.with_commas()} at most."
+    :short(lines) => "This build can't be recorded while a line is short.{order.shortage_sentences(lines)}"
+  }
+}
 
 pub fn Build.shelf_after(self) -> Shelf {
   quoted = @quoted()

@@ -1,5 +1,4 @@
 import random
-import ./order
 import ./fixtures { lots_of }
 import ./page_fixtures { board_of }
 import ./random_boards { Limits, random_board, random_lots }
