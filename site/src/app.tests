@@ -1,7 +1,7 @@
 import test_tabs { becomes_true, css, open_tab }
 import ./board { Board, Line, Part }
-import ./fixtures { line_of, own_part, tape_offer }
-import ./page_fixtures { build, choose, open_board, order_rows, totals }
+import ./fixtures { line_of, lots_of, own_part, tape_offer }
+import ./page_fixtures { build, choose, open_board, open_two_chips, order_rows, pick_rows, totals }
 
 with test_tabs
 
@@ -173,9 +173,32 @@ test "nor the question before the board is replaced" {
   expect not tab.overflows_horizontally(css("dialog[open]"))
 }
 
+test "a printout has the pick list, and neither the shelf nor its controls" {
+  tab = open_two_chips(70)
+  controls: List<Text> = ["Use the shelf", "Record this build", "Add a lot", "Pieces now"]
+  expect controls.all(it => tab.is_visible(it))
+  tab.set_printing(true)
+  expect pick_rows(tab).size == 2 and not controls.any(it => tab.is_visible(it))
+}
+
+test "a long part number on the shelf widens neither the paper, a phone's page nor its dialogs" {
+  long = forty_capacitors()
+  tab = open_board(10, wordy_board(), lots_of(long, [100_000_000]))
+  tab.resize(720, 1000)
+  tab.set_printing(true)
+  expect tab.bounding_box(css("#pick-list table")).width <= 720.0
+  expect not tab.overflows_horizontally(css("html"))
+  tab.set_printing(false)
+  tab.resize(360, 740)
+  expect not tab.overflows_horizontally(css("html"))
+  expect tab.bounding_box(css("#shelf table")).width <= 360.0
+  tab.click(each("Recount lot 1, {long}", "Open a shelf…", "Record this build"))
+  expect not tab.overflows_horizontally(css("dialog[open]"))
+}
+
 test "clicking and typing at random never breaks the page" {
   set_time_limit(120s)
-  tab = open_board(500)
+  tab = open_board(500, lots: lots_of("OWN", [15, 900]) + lots_of("ALT", [2500]))
   simulate(only: [], () => tab.run_random_steps(40))
 }
 

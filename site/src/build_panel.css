@@ -36,5 +36,5 @@ dd { margin: 0; font-size: 1.45rem; font-weight: 700; letter-spacing: -0.02em; }
 }
 
 @media print {
-  .build-size { display: none; }
+  .build-size, .shelf-switch { display: none; }
 }

@@ -59,7 +59,7 @@ view SizeField() {
 }
 
 pub view ShelfSwitch() {
-  <div class="shelf-switch screen-only">
+  <div class="shelf-switch">
     <label>
       <input type="checkbox" role="switch" checked={desk.is_shelf_on} on.change={desk.switch_shelf(checked)}/>
       "Use the shelf"

@@ -49,7 +49,7 @@ pub view ShelfPanel() {
 view Lots(lots: [Lot], on.recount: Size) {
   live columns = [
     column("number", "Part"),
-    column("pieces", "Pieces left", searchable: false),
+    column("pieces", "Pieces now", searchable: false),
     data_table.actions_column("Changes", width: 96),
   ]
 

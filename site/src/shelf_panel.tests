@@ -21,7 +21,7 @@ test "lots are added, recounted and removed, and never merge" {
 
 test "a button reaches its own lot once the table is sorted or searched" {
   tab = open_board(500, lots: lots_of("B", [30, 10]) + lots_of("A", [20]))
-  tab.click("Pieces left")
+  tab.click("Pieces now")
   tab.click("Remove lot 2, B")
   tab.type("Find a part", "a")
   tab.click("Recount lot 2, A")
