@@ -117,7 +117,7 @@ fn Review.reels_for_tape(self) -> MoreForLess? {
 
 // How many boards an order has the parts for, once its surplus and the rest of the shelf are used.
 pub fn boards_covered(whole: Quote) -> Int? {
-  var low = try whole.lines.map(it => boards_with(it, picking.placed_by(it.picks))).min()
+  var low = try whole.lines.map(it => boards_with(it, picking.count_placed(it.picks))).min()
   lots = picking.remnants_of(whole.lots)
   var high = try whole.lines
     .map(
@@ -151,7 +151,7 @@ fn stretches_to(whole: Quote, boards: Size) -> Bool {
       it.line.per_board * boards,
       it.line.waste,
     )
-    if boards_with(it, picking.placed_by(picks)) < boards { return false }
+    if boards_with(it, picking.count_placed(picks)) < boards { return false }
     picking.take_picks(edit lots, picks)
   }
 

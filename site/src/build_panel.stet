@@ -61,7 +61,12 @@ view SizeField() {
 pub view ShelfSwitch() {
   <div class="shelf-switch">
     <label>
-      <input type="checkbox" role="switch" checked={desk.is_shelf_on} on.change={desk.switch_shelf(checked)}/>
+      <input
+        type="checkbox"
+        role="switch"
+        checked={desk.is_shelf_on}
+        on.change={desk.switch_shelf(checked)}
+      />
       "Use the shelf"
     </label>
     <a href="#shelf">"{desk.lots.size.with_noun("lot", "lots")} on the shelf"</a>

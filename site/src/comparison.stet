@@ -32,7 +32,11 @@ pub fn compare(whole: Quote, position: Size) -> List<Outcome> {
     line = restricted(chosen.line, way)
     Outcome {
       way,
-      quoted: if way == :mix { chosen } else { quote.quote_line(line, whole.boards, unsold, lots, held) },
+      quoted: if way == :mix {
+        chosen
+      } else {
+        quote.quote_line(line, whole.boards, unsold, lots, held)
+      },
       costs: costs_up_to(top_for(whole.boards), line, unsold, lots, held),
     }
   })
@@ -46,7 +50,13 @@ fn restricted(line: Line, way: Way) -> Line {
   }
 }
 
-fn costs_up_to(top: Boards, line: Line, unsold: Stock, lots: [Remnant], held: Held) -> List<(Boards, Usd)> {
+fn costs_up_to(
+  top: Boards,
+  line: Line,
+  unsold: Stock,
+  lots: [Remnant],
+  held: Held,
+) -> List<(Boards, Usd)> {
   count = min(top, most_sizes)
   var costs = List<(Boards, Usd)>()
   for step in 1..=count {

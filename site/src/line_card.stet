@@ -61,7 +61,7 @@ view LineCost(quoted: LineQuote) {
 
 // The picks are all of one part.
 view FromShelf(picks: [Pick], line: Line) {
-  (placed, wasted) = (picking.placed_by(picks), picks.sum(it => Int(it.wasted)))
+  (placed, wasted) = (picking.count_placed(picks), picks.sum(it => Int(it.wasted)))
 
   <li class="from-shelf">
     <Icon name={icons.archive}/>

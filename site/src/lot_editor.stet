@@ -52,8 +52,12 @@ pub view LotEditor(original: (Size, Lot)?, on.close) {
       if original is none {
         <label>"Part number" <input id="lot-number" value={edit @typed.number}/></label>
       }
-      <label>"Pieces" <input id="lot-pieces" inputmode="numeric" value={edit @typed.pieces}/></label>
-      <small class="muted">"A lot is one reel or one strip, and loading it loses the line's waste."</small>
+      <label>
+        "Pieces" <input id="lot-pieces" inputmode="numeric" value={edit @typed.pieces}/>
+      </label>
+      <small class="muted">
+        "A lot is one reel or one strip, and loading it loses the line's waste."
+      </small>
       if @problem is some(message) { <p class="danger" role="alert">{message}</p> }
       <footer>
         <button type="button" on.click={on.close()}>"Cancel"</button>

@@ -85,9 +85,22 @@ pub data PickRow {
 
 pub PickRow is fields.Fields
 
+spec fn shows_pick(row: PickRow, line: Line, picked: Pick) -> Bool {
+  row.reference == line.reference
+    and row.part_number == picked.number
+    and row.had == picked.had
+    and row.placed == picked.placed
+    and row.wasted == picked.wasted
+    and row.placed + row.wasted + row.left == row.had
+}
+
 pub fn pick_rows(quoted: Quote) -> List<PickRow> {
   claim result.size == quoted.lines.sum(it => it.picks.size)
-  claim every row in result { row.placed + row.wasted + row.left == row.had and row.left >= 0 }
+  claim every it in quoted.lines {
+    every picked in it.picks {
+      any row in result { shows_pick(row, it.line, picked) }
+    }
+  }
 
   quoted.lines.flat_map(it => it.picks.map(picked => pick_row(it.line, picked)))
 }
@@ -127,7 +140,10 @@ pub fn unsettled_sentence(references: [Text]) -> Text {
 // Each sentence has a space before it.
 pub fn shortage_sentences(short: Shortages) -> Text {
   var words = ""
-  if not short.certain.is_empty() { words.add(" There isn't enough stock for {short.certain.join("; ")}.") }
+  if not short.certain.is_empty() {
+    words.add(" There isn't enough stock for {short.certain.join("; ")}.")
+  }
+
   if not short.unsettled.is_empty() { words.add(" {unsettled_sentence(short.unsettled)}") }
   words
 }

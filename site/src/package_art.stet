@@ -6,7 +6,11 @@ pub view Packages(bought: Purchase) {
   <div class="packages">
     for at, batch in packages.batches(bought) key at {
       <div class="batch">
-        if bought.source.packaging == :reel { <Reel batch={batch}/> } else { <Strip batch={batch}/> }
+        if bought.source.packaging == :reel {
+          <Reel batch={batch}/>
+        } else {
+          <Strip batch={batch}/>
+        }
         if batch.count > 1 { <span class="count">"×{batch.count.with_commas()}"</span> }
       </div>
     }

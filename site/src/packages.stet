@@ -8,6 +8,10 @@ pub fn Batch.pieces(self) -> Int { @placed + @wasted + @surplus }
 
 // Reels come in up to three batches: those that are emptied, one that's part used, and sealed ones.
 pub fn batches(bought: Purchase) -> List<Batch> {
+  claim result.sum(it => it.count * it.surplus)
+    == bought.quantity - bought.placed - bought.loadings * bought.source.waste
+  claim every it in result { it.count >= 1 and it.surplus >= 0 }
+
   wasted = bought.source.waste
   if bought.source.packaging == :tape {
     return [Batch { count: 1, placed: bought.placed, wasted, surplus: bought.surplus() }]
@@ -15,6 +19,8 @@ pub fn batches(bought: Purchase) -> List<Batch> {
 
   usable = bought.source.usable_per_reel()
   rest = bought.placed % usable
+  prove bought.loadings == bought.placed / usable + min(rest, 1)
+  prove bought.quantity == bought.packages() * bought.source.offer.multiple
   emptied = Batch { count: bought.placed / usable, placed: usable, wasted }
   part_used = Batch { count: min(rest, 1), placed: rest, wasted, surplus: usable - rest }
   sealed = Batch {

@@ -71,7 +71,10 @@ pub fn add_lot(tab: BrowserTab, number: Str, pieces: Str) {
 
 // Each lot's part number and pieces.
 pub fn shelf_rows(tab: BrowserTab) -> List<Text> {
-  tab.texts(css("#shelf tbody td")).chunks(3).filter(row => row.size == 3).map(row => row[..2].join(" "))
+  tab.texts(css("#shelf tbody td"))
+    .chunks(3)
+    .filter(row => row.size == 3)
+    .map(row => row[..2].join(" "))
 }
 
 // Presses a download's button, and returns the file's rows without its headings.
@@ -83,7 +86,11 @@ pub fn downloaded_rows(tab: BrowserTab, button: Str) -> List<Text> {
 
 // R1 takes A at 10¢, and wastes 5.
 pub fn open_resistor(boards: Int) -> BrowserTab {
-  open_board(boards, board_of(["R1,,1,5,A,main,1,100000,1=0.10,,,"]), lots_of("A", [5, 40, 300, 500]))
+  open_board(
+    boards,
+    board_of(["R1,,1,5,A,main,1,100000,1=0.10,,,"]),
+    lots_of("A", [5, 40, 300, 500]),
+  )
 }
 
 // U1 and U2 each take CHIP and waste 2. It's $1, or 40¢ from 100, and there's one lot of 100.

@@ -142,4 +142,6 @@ pub fn cell(file: csv.Reader, name: Str) -> Text {
   written.trim()
 }
 
-pub fn on_row(row: Size, message: Str) -> Unreadable { Unreadable { message: "Row {row}: {message}" } }
+pub fn on_row(row: Size, message: Str) -> Unreadable {
+  Unreadable { message: "Row {row}: {message}" }
+}

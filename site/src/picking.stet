@@ -42,9 +42,13 @@ pub spec fn is_loadable(it: Loadable, line: Line, lots: [Remnant]) -> Bool {
   lots.get(it.lot) == Remnant { number: it.number, pieces: it.pieces } and may_use(line, it.number)
 }
 
+pub spec fn could_place(line: Line, number: Text, pieces: Int) -> Int {
+  if may_use(line, number) { max(0, pieces - line.waste) } else { 0 }
+}
+
 // The most that a line could put on boards if it had these lots to itself.
 pub spec fn all_it_could_place(line: Line, lots: [Remnant]) -> Int {
-  lots.sum(it => if may_use(line, it.number) { max(0, it.pieces - line.waste) } else { 0 })
+  lots.sum(it => could_place(line, it.number, it.pieces))
 }
 
 // A lot is passed over if loading it would waste all that's free.
@@ -52,11 +56,17 @@ pub fn loadable(line: Line, lots: [Remnant], held: Held) -> List<Loadable> {
   claim every it in result { is_loadable(it, line, lots) and it.free > line.waste }
   claim result.all_distinct(it => it.lot)
   claim if held.is_empty() {
-    capacity(result, line.waste) == all_it_could_place(line, lots)
+    room_in(result, line.waste) == all_it_could_place(line, lots)
   }
 
   var found = List<Loadable>()
   for lot, it in lots {
+    invariant if held.is_empty() {
+      room_in(found, line.waste) == all_it_could_place(line, lots[..lot])
+    }
+
+    invariant found.all_distinct(it => it.lot) and every earlier in found { earlier.lot < lot }
+
     rank = rank_on(line, it.number) else continue
     free = it.pieces - (held.get(lot) else 0)
     if free > line.waste {
@@ -67,10 +77,17 @@ pub fn loadable(line: Line, lots: [Remnant], held: Held) -> List<Loadable> {
   found
 }
 
-// The most pieces that these lots could put on boards.
-pub fn capacity(lots: [Loadable], waste: Pieces) -> Int { lots.sum(it => it.free - waste) }
+pub spec fn room_in(lots: [Loadable], waste: Pieces) -> Int { lots.sum(it => it.free - waste) }
 
-pub fn placed_by(picks: [Pick]) -> Int { picks.sum(it => Int(it.placed)) }
+// The most pieces that these lots could put on boards.
+pub fn capacity(lots: [Loadable], waste: Pieces) -> Int {
+  claim result == room_in(lots, waste)
+
+  lots.sum(it => it.free - waste)
+}
+
+pub spec fn placed_by(picks: [Pick]) -> Int { picks.sum(it => Int(it.placed)) }
+pub fn count_placed(picks: [Pick]) -> Int { picks.sum(it => Int(it.placed)) }
 
 spec fn is_from(picked: Pick, lot: Loadable) -> Bool {
   (picked.lot, picked.number, picked.had) == (lot.lot, lot.number, lot.pieces)
@@ -80,42 +97,52 @@ spec fn is_from(picked: Pick, lot: Loadable) -> Bool {
 // repeats. Of two that are alike, it takes the one that's first on the shelf.
 pub fn pick(lots: [Loadable], need: Size, waste: Pieces) -> List<Pick> {
   require lots.all(it => it.free > waste)
-  claim placed_by(result) == min(need, capacity(lots, waste))
+  claim placed_by(result) == min(need, room_in(lots, waste))
   claim every picked in result {
     picked.wasted == waste and any it in lots { is_from(picked, it) }
   }
 
   claim if lots.all_distinct(it => it.lot) { result.all_distinct(it => it.lot) }
 
+  if need == 0 { return [] }
   in_order = lots.sorted_by(it => (it.rank, -it.free))
+  prove room_in(in_order, waste) == room_in(lots, waste)
+  prove if lots.all_distinct(it => it.lot) { in_order.all_distinct(it => it.lot) }
   var picks = List<Pick>(), missing = Int(need)
   for at, largest in in_order {
-    if missing == 0 { break }
+    invariant placed_by(picks) + missing == need and missing > 0
+    invariant placed_by(picks) == room_in(in_order[..at], waste)
+    invariant picks.size == at
+      and every turn, picked in picks { picked.wasted == waste and is_from(picked, in_order[turn]) }
+
+    if largest.free - waste < missing {
+      picks.push(largest.load(largest.free - waste, waste))
+      missing -= largest.free - waste
+      continue
+    }
 
     // "Smallest" goes by the whole lot, so that holding back what a line wouldn't have taken
     // doesn't change its choice.
-    chosen = if largest.free - waste < missing {
-      largest
-    } else {
-      in_order[at..]
-          .filter(it => it.rank == largest.rank and it.free - waste >= missing)
-          .min_by(it => (it.pieces, it.lot))
-        else panic("the largest would finish it")
+    smallest = in_order[at..]
+        .filter(it => it.rank == largest.rank and it.free - waste >= missing)
+        .min_by(it => (it.pieces, it.lot))
+      else panic("the largest would finish it")
+    prove room_in(in_order[at + 1..], waste) >= 0
+    prove room_in(in_order, waste) >= need
+    prove in_order[at..].has(smallest)
+    prove if lots.all_distinct(it => it.lot) {
+      every picked in picks { picked.lot != smallest.lot }
     }
 
-    placed = min(missing, chosen.free - waste)
-    picks.push(Pick {
-      lot: chosen.lot,
-      number: chosen.number,
-      had: chosen.pieces,
-      placed,
-      wasted: waste,
-    })
-
-    missing -= placed
+    picks.push(smallest.load(missing, waste))
+    return picks
   }
 
   picks
+}
+
+fn Loadable.load(self, placed: Quantity, wasted: Pieces) -> Pick {
+  Pick { lot: @lot, number: @number, had: @pieces, placed, wasted }
 }
 
 pub fn by_part(picks: [Pick]) -> List<List<Pick>> {

@@ -184,28 +184,35 @@ spec fn is_within_stock(quoted: Quote, lines: [Line]) -> Bool {
   }
 }
 
-// Whether each line is quoted, and buys only what it may.
-spec fn is_quote_for(quoted: Quote, lines: [Line], boards: Boards) -> Bool {
-  quoted.boards == boards and quoted.lines.size == lines.size and every at, it in quoted.lines {
-    covers(it, lines[at], boards)
-      and every source in it.sources { supply.is_allowed(source, it.line, source.offer.stock) }
-  }
+spec fn is_line_for(quoted: LineQuote, line: Line, boards: Boards) -> Bool {
+  covers(quoted, line, boards)
+    and every source in quoted.sources { supply.is_allowed(source, line, source.offer.stock) }
 }
 
-pub spec fn taken_from(lot: Int, lines: [LineQuote]) -> Int {
+// Whether each line is quoted, and buys only what it may.
+spec fn is_quote_for(quoted: Quote, lines: [Line], boards: Boards) -> Bool {
+  quoted.boards == boards
+    and quoted.lines.size == lines.size
+    and every at, it in quoted.lines { is_line_for(it, lines[at], boards) }
+}
+
+spec fn taken_from(lot: Int, lines: [LineQuote]) -> Int {
   lines.sum(it => picking.taken_from(lot, it.picks))
 }
 
-// No lot gives more than it holds, and each pick finds in its lot just what earlier lines left.
-pub spec fn is_within_shelf(quoted: Quote, lots: [Lot]) -> Bool {
+// Whether each pick is of a lot that's there, and finds in it just what `earlier` lines have left.
+spec fn finds_what_is_left(quoted: LineQuote, lots: [Lot], earlier: [LineQuote]) -> Bool {
+  every it in quoted.picks {
+    it.lot < lots.size
+      and it.number == lots[it.lot].number
+      and it.had == lots[it.lot].pieces - taken_from(it.lot, earlier)
+  }
+}
+
+// No lot gives more than it holds.
+spec fn is_within_shelf(quoted: Quote, lots: [Lot]) -> Bool {
   (every at, lot in lots { taken_from(at, quoted.lines) <= lot.pieces })
-    and every turn, line in quoted.lines {
-      every it in line.picks {
-        lots.get(it.lot) is some(lot)
-          and it.number == lot.number
-          and it.had == lot.pieces - taken_from(it.lot, quoted.lines[..turn])
-      }
-    }
+    and every turn, it in quoted.lines { finds_what_is_left(it, lots, quoted.lines[..turn]) }
 }
 
 // Lines that share a part draw on its lots and its stock in the order that they're listed. If that
@@ -335,6 +342,13 @@ spec fn keeps_to_supply(
   }
 }
 
+// Whether a line counts all that it could place from the lots that `earlier` lines have left.
+spec fn counts_every_lot(quoted: LineQuote, lots: [Lot], earlier: [LineQuote]) -> Bool {
+  quoted.on_shelf == range_list(0, lots.size).sum(at => {
+    picking.could_place(quoted.line, lots[at].number, lots[at].pieces - taken_from(at, earlier))
+  })
+}
+
 // `held` has the stock that each line must leave unsold, and `lots_held` what it must leave on the
 // shelf. They're empty if there's none.
 fn quote_in_turn(
@@ -350,11 +364,25 @@ fn quote_in_turn(
     keeps_to_supply(quoted, Stock.stated_on(lines), result.lines[..at], held.get(at))
   }
 
+  claim if lots_held.is_empty() {
+    every at, quoted in result.lines { counts_every_lot(quoted, lots, result.lines[..at]) }
+  }
+
   var quotes = List<LineQuote>(), unsold = Stock.stated_on(lines), left = picking.remnants_of(lots)
   spec opening = unsold
   for done, line in lines {
     invariant every item: Item {
       unsold.left(item) == opening.left(item) - ordered(item, quotes)
+    }
+
+    invariant every at, it in quotes { is_line_for(it, lines[at], boards) }
+    invariant left.size == lots.size and every at, lot in lots {
+      left[at].number == lot.number and left[at].pieces == lot.pieces - taken_from(at, quotes)
+    }
+
+    invariant every turn, it in quotes { finds_what_is_left(it, lots, quotes[..turn]) }
+    invariant if lots_held.is_empty() {
+      every turn, it in quotes { counts_every_lot(it, lots, quotes[..turn]) }
     }
 
     to_leave = lots_held.get(done) else Held()
@@ -364,6 +392,7 @@ fn quote_in_turn(
       quote_line(line, boards, unsold, left, to_leave)
     }
 
+    prove if lots_held.is_empty() { counts_every_lot(quoted, lots, quotes) }
     take_stock(edit unsold, quoted.purchases)
     picking.take_picks(edit left, quoted.picks)
     quotes.push(quoted)

@@ -49,13 +49,25 @@ pub fn slow_costs(sources: [Source], most: Size) -> List<Int?> {
 
 // Whether any order at all covers every one of these lines from this stock and these lots, which
 // are each a part number and its pieces. Prices don't come into it.
-pub fn can_cover(lines: [Line], boards: Int, left: Map<Item, Int>, lots: [(Text, Int)] = []) -> Bool {
+pub fn can_cover(
+  lines: [Line],
+  boards: Int,
+  left: Map<Item, Int>,
+  lots: [(Text, Int)] = [],
+) -> Bool {
   line = lines.first() else return true
   can_load(0, line.per_board * boards, lines, boards, left, lots)
 }
 
 // Tries each number of pieces that the first line could place from the lot at this position.
-fn can_load(at: Size, missing: Int, lines: [Line], boards: Int, left: Map<Item, Int>, lots: [(Text, Int)]) -> Bool {
+fn can_load(
+  at: Size,
+  missing: Int,
+  lines: [Line],
+  boards: Int,
+  left: Map<Item, Int>,
+  lots: [(Text, Int)],
+) -> Bool {
   line = lines[0]
   if at == lots.size {
     approved = offers_on(line).filter(it => it.1).map(it => it.0)
@@ -119,7 +131,8 @@ pub fn slow_picks(line: Line, need: Int, lots: [(Text, Int)]) -> List<(Int, Int)
   var picks = List<(Int, Int)>(), missing = need, left = lots.map(it => it.1)
   for number in approved_parts(line) {
     while missing > 0 {
-      open = List.filled_by(lots.size, at => at)
+      open = List
+        .filled_by(lots.size, at => at)
         .filter(at => lots[at].0 == number and left[at] > line.waste)
       finishing = open.filter(at => left[at] >= missing + line.waste)
       chosen = finishing.min_by(at => left[at]) else open.min_by(at => -left[at]) else break
