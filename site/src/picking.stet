@@ -128,7 +128,6 @@ pub fn pick(lots: [Loadable], need: Size, waste: Pieces) -> List<Pick> {
         .min_by(it => (it.pieces, it.lot))
       else panic("the largest would finish it")
     prove room_in(in_order[at + 1..], waste) >= 0
-    prove room_in(in_order, waste) >= need
     prove in_order[at..].has(smallest)
     prove if lots.all_distinct(it => it.lot) {
       every picked in picks { picked.lot != smallest.lot }

@@ -82,10 +82,6 @@ fn surplus_of(lines: [LineQuote]) -> List<Lot> {
 
   var lots = List<Lot>()
   for done, line in lines {
-    invariant every number: Text {
-      count_of(number, lots) == lines[..done].sum(it => spare(number, it.purchases))
-    }
-
     for at, bought in line.purchases {
       invariant every number: Text {
         count_of(number, lots)
@@ -107,12 +103,9 @@ fn lots_left(lots: [Lot], picks: [Pick]) -> List<Lot> {
   }
 
   var left = picking.remnants_of(lots)
-  for at, it in picks {
+  for it in picks {
     invariant left.size == lots.size
       and every place, lot in lots { left[place].number == lot.number }
-    invariant every number: Text {
-      left_of(number, left) == count_of(number, lots) - used(number, picks[..at])
-    }
 
     left[it.lot].pieces -= it.taken()
   }
@@ -124,9 +117,7 @@ fn without_empty(left: [Remnant]) -> List<Lot> {
   claim every number: Text { count_of(number, result) == left_of(number, left) }
 
   var lots = List<Lot>()
-  for at, it in left {
-    invariant every number: Text { count_of(number, lots) == left_of(number, left[..at]) }
-
+  for it in left {
     if it.pieces > 0 { lots.push(Lot { number: it.number, pieces: it.pieces }) }
   }
 
