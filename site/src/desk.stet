@@ -42,7 +42,7 @@ pub live boards = @saved_boards.value
 pub live lots = @saved_shelf.value.lots
 pub live is_shelf_on = @saved_switch.value
 pub live lots_in_use: List<Lot> = if @is_shelf_on { @lots } else { [] }
-pub live quoted = quote.quote_build(@lines, @boards, @lots_in_use)
+pub live quoted = @this_build.quoted()
 pub live without_shelf = quote.quote_build(@lines, @boards)
 pub live is_unreadable = @saved_board.is_unreadable
 pub live is_shelf_unreadable = @saved_shelf.is_unreadable
