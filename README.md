@@ -1,7 +1,8 @@
 # Reels and Cut Tape
 
 A parts quote for a circuit board. It buys each part as a mix of full reels and cut tape, notices
-when ordering more costs less, and shows the money that's left sitting in surplus.
+when ordering more costs less, and shows the money that's left sitting in surplus. It keeps a shelf
+of the parts that you have, and uses those before it buys.
 
 It's a web page with no server, written in Stet. Stet's pages are experimental, and this one has
 been tried only in Chromium.
@@ -14,7 +15,7 @@ been tried only in Chromium.
 ## Using it
 
 It opens on a sample board, whose prices are made up. Your changes are saved in the browser,
-and it asks before you leave with a line or the board's name half typed.
+and it asks before you leave with a line, a lot or the board's name half typed.
 
 - **Choose a build size** by typing, dragging the slider or clicking the chart. Each reel and strip
   is colored by what's placed, what's lost in loading and what's left over.
@@ -22,10 +23,12 @@ and it asks before you leave with a line or the board's name half typed.
   substitutes. A substitute starts out unapproved, and the page says when approving it would help.
   If another tab changes a line while its form is open, you choose whether to replace that.
 - **Press a line's chart button** to compare its mix with tape alone and reels alone.
-- **Print** the chart and the order, or download the order as CSV, for a spreadsheet or for a
-  supplier's upload.
+- **Print** the chart, the order and the pick list, or download the order as CSV, for a spreadsheet
+  or for a supplier's upload.
+- **The shelf** is at the foot of the page. Add, recount and remove its lots there, or save and open
+  it as CSV. "Use the shelf" is above the totals, and "Record this build" is above the order.
 - **The Board menu** starts a blank board, and saves or opens a parts list as CSV. Changes to the
-  board can be undone until the page is reloaded or another tab changes it.
+  board and the shelf can be undone until the page is reloaded or another tab changes either.
 
 ## The rules
 
@@ -38,7 +41,7 @@ The owner has settled these:
 - **A short line orders nothing.** The order is marked incomplete, and has no cost per board.
 - **A shortage is stated as fact only if no order could cover the line** together with the lines that
   are covered. The search for a way to share out the stock stops after looking at about 20,000 offers
-  in a quote, divided equally among the short lines that would have enough on their own. Where it
+  and lots, divided equally among the short lines that would have enough on their own. Where it
   stops without settling a line, the page says that the stock might still cover it if shared out
   another way. That's on the line's card and its comparison, under the chart, in the order's warning
   on screen and on paper, and in the line's row in both order files. The line is short all the same.
@@ -92,12 +95,21 @@ And these, for the shelf:
 
 These are **proved**, for every board and build size that gets a quote:
 
-- **Enough.** A line that isn't marked short buys enough for the whole build, plus the waste of each
-  loading. A strip is loaded once, and reels as few times as will supply the row's pieces.
-- **Short only after trying every offer.** The lines first buy in turn, each for itself. A line is
-  marked short only if no order of its own part and its approved substitutes, in either packaging,
-  could then cover it from the stock that earlier lines left. It buys nothing, and the order counts
-  as incomplete and names it, among either the certain shortages or the unsettled ones.
+- **Enough.** A line that isn't marked short has enough for the whole build, from the shelf and the
+  order together, plus the waste of each loading. A strip or a lot is loaded once, and reels as few
+  times as will supply the row's pieces.
+- **Short only after trying every offer and lot.** The lines first take turns, each for itself. A line
+  is marked short only if no order of its own part and its approved substitutes, in either packaging,
+  could then cover it from the stock and the lots that earlier lines left. It buys nothing and takes
+  nothing from the shelf, and the order counts as incomplete and names it, among either the certain
+  shortages or the unsettled ones.
+- **The shelf comes first.** On its turn, a line buys only what its approved lots can't place.
+- **Within the shelf.** No lot gives more than it holds. The pick list has a row for each loading,
+  with just the pieces that earlier lines left in that lot, and its placed, wasted and left add up
+  to those.
+- **No piece appears or vanishes.** The shelf that's worked out for a recorded build has, of each
+  part, what it had, plus what was bought, less what was placed and wasted. None is worked out while
+  a line is short.
 - **Within the stock.** The whole order never has more of a part and packaging than any line states
   is in stock. The stock that the lines share is exactly the lowest of those figures.
 - **On the supplier's terms.** Each row meets its minimum and its order multiple, and a line has one
@@ -106,8 +118,8 @@ These are **proved**, for every board and build size that gets a quote:
   price times its quantity, to the nearest cent, and half a cent rounds up.
 - **More when it costs less.** No other quantity of a row's part and packaging, larger or smaller,
   would supply that row's pieces for less, and no smaller one would for the same.
-- **Approved parts only.** A line buys only its own part, or a substitute that's approved on that
-  line. Approving one of a line's substitutes changes nothing else on the line.
+- **Approved parts only.** A line buys, or takes from the shelf, only its own part or a substitute
+  that's approved on that line. Approving one of a line's substitutes changes nothing else on it.
 - **The money adds up.** A row's money in placed parts, waste and surplus adds up to its amount, none
   of it is negative, and its surplus is valued at the price paid. The order has a row for each
   purchase, and its total and its money in surplus are the sums of theirs.
@@ -115,16 +127,20 @@ These are **proved**, for every board and build size that gets a quote:
 It's also proved that saving a line overwrites only a line that's exactly the one it was meant to
 replace, and changes nothing if that line has been edited meanwhile. And the function that replaces
 the board is called only after a yes to a question about that board, unless it has no lines or is the
-untouched sample. That proof rests on Stet's experimental model of a page. That the Board menu uses
-that function, and what the question says, are only tested.
+untouched sample. So are the one that replaces a shelf that has lots, and the one that records a
+build. Those proofs rest on Stet's experimental model of a page. That the buttons use those
+functions, what the questions say, and that one yes records one build, are only tested. Adding,
+recounting or removing a lot is proved to change no other lot.
 
 The proofs stop in these places:
 
 - They don't say that the whole board couldn't be bought for less, or a shortage avoided, if an
   earlier line bought differently.
 - Where lines give way to one that would be short, "more when it costs less" is proved only within
-  the stock that isn't held for later lines. The other rules hold in full.
-- They begin with a board that has been read, and end with the order's rows and totals as numbers.
+  the stock that isn't held for later lines. That a line then uses all of the shelf that isn't held
+  is only tested. The other rules hold in full.
+- They begin with a board and a shelf that have been read, and end with the rows, totals and lots as
+  numbers.
 - They don't say that a quote never panics, as it would if its total passed $92 quadrillion.
 
 These are **only tested**:
@@ -138,41 +154,63 @@ These are **only tested**:
   can stop early too, where several lines compete for several parts.
 - A shortage that's stated as fact is certain. That's compared with the same model, wherever the
   search stops, and tried on boards of up to ten lines whose whole order takes every piece.
+- Which lots a line picks, and in what order. That's compared with a model of the rule's wording.
+- Lines give way on the shelf whenever that would cover a short line, and keep their turns at it if
+  sharing out the stock would do. Both are compared with a model that tries every use of every lot,
+  and both can be missed where the search stops early. A board that can be bought whole without the
+  shelf is whole with it.
+- How a build's surplus is divided into lots, and that a whole build is refused only if the shelf
+  would pass 1,000 of them.
 - Boards with numbers up to the limits get a quote.
 - Reading what's typed or imported, saving, Undo, and that an Approve button reaches only its line.
 - The cost per board, the charts, the drawings, the tips, the comparison, the warnings about stock, a
   row's words for its packaging, the CSV files, and all else that the page shows.
 
 These are **checked as the page runs**, whenever a line is entered, imported or loaded: its numbers
-are within the limits, its breaks ascend, and it names no part twice. The proofs rely on that. On
-every quote, it's checked that lines give way only if that ends a shortage and causes none.
+are within the limits, its breaks ascend, and it names no part twice. A lot's pieces and the number
+of lots are checked in the same way. The proofs rely on that. On every quote, it's checked that lines
+give way only if that ends a shortage and causes none.
 
 ## Where the brief was silent
 
 - **A line may mix its own part with approved substitutes.** On a tie, it keeps to its own part.
-- **A line's tips and its comparison use only the stock that the other lines leave it.**
+- **A line's tips and its comparison use only the stock and the lots that the other lines leave it.**
+  A lot has no packaging, so all three ways in the comparison use the shelf first. If approving a
+  substitute would take the last of its lots from a later line, the saving shown is the whole
+  order's, and there's no advice if that's nothing.
+- **Giving way on the shelf is the last resort.** Lines first try to share out the stock alone. A line
+  may give up just part of a lot. If the search stops with a shortage unsettled, it's run once more
+  without the shelf, and the lines keep to that sharing of the stock if it covers more of them.
+- **Of two equal lots, the one that's first on the shelf is loaded.** New lots go at the end.
+- **A build can be recorded with the switch off.** Its surplus is shelved, and no lot is touched. A
+  recording is a step of Undo even if it leaves the shelf as it was. The switch isn't one.
+- **A shelf's file may have no lots,** and then empties the shelf. Other columns are ignored.
 - **Part numbers are read in capitals,** with plain dashes and spaces and no invisible characters.
   Letters of different alphabets that look alike are still different.
 - **A break's price applies to the whole row,** and the first break is the minimum order. Reels and
   tape don't count toward each other's breaks.
 - **Prices are in dollars,** to five places, with no shipping or tax. Mixes are compared exactly, and
   each row is then rounded to the cent. Surplus is valued at the price paid.
-- **The parts list and the spreadsheet's order file mark text as text.** A part number or reference
-  that a spreadsheet would take for a number, such as 0022232021, has a `'` before it. One that looks
-  like a date, such as MAR-6, hasn't. The supplier's file is plain UTF-8, with no byte order mark.
+- **The parts list, the shelf's file and the spreadsheet's order file mark text as text.** A part
+  number or reference that a spreadsheet would take for a number, such as 0022232021, has a `'` before
+  it. One that looks like a date, such as MAR-6, hasn't. The supplier's file is plain UTF-8, with no
+  byte order mark.
 - **The chart joins a few hundred quoted sizes,** so it can miss a narrow step between two of them.
+  Sizes that cost nothing run along a line for $0.00, under the logarithmic axis.
 - **The limits** are 1,000,000 boards, 10,000 of a part on a board, 100,000,000 in stock, $10,000 a
   piece, and 20 substitutes on a line.
 
 ## The code
 
 It's all in site/src. The rules have no vars or views, and build on each other in this order:
-`offer`, `source`, `purchase`, `stock`, `supply`, `search`, `plan`, `sharing` and `quote`. `search`
-only suggests how to share out a line, and `sharing` how to share out the stock. `plan` and `quote`
-turn any suggestion into an order that keeps the rules, but take `sharing`'s word that a shortage is
-certain. `desk` and `tracer` hold the state, and the views start at `app`.
+`offer`, `source`, `purchase`, `stock`, `supply`, `search`, `plan`, `shelf`, `picking`, `sharing`,
+`quote` and `recording`. `search` only suggests how to share out a line, and `sharing` how to share
+out the stock and the shelf. `plan` and `quote` turn any suggestion into an order that keeps the
+rules, but take `sharing`'s word that a shortage is certain. `desk` and `tracer` hold the state, and
+the views start at `app`.
 
 The page uses Stet's look, data table, undo, uploads, icons, dialogs, tabs, menus, toasts, tooltips
 and shortcuts. It leaves the data table's editable grid, which might have held the price breaks. That
-refuses a cell as soon as it's wrong, where this form keeps half-typed rows until Save. The charts are
-drawn by hand, since Stet has no part for them here.
+refuses a cell as soon as it's wrong, where this form keeps half-typed rows until Save. It
+leaves the grid for the shelf too, since adding a lot needs a form anyway, and a recount shares that.
+The charts are drawn by hand, since Stet has no part for them here.
