@@ -12,6 +12,13 @@ been tried only in Chromium.
     stet prove          # proves the claims
     stet release        # writes the site to site/dist
 
+## A question for the owner
+
+**Should a combined line approve a substitute that only some of its lines approved?** For now it
+doesn't. The ticket is silent, and the brief allows a substitute only on a line that it's approved
+for. So the substitute is listed, but is approved only if every one of the lines approved it. The card
+says so beforehand, its total allows for that, and you can approve it again afterward.
+
 ## Using it
 
 It opens on a sample board, whose prices are made up. Your changes are saved in the browser,
@@ -48,7 +55,7 @@ The owner has settled these:
   The chart marks both kinds of shortage alike.
 - **Lines that name the same part aren't pooled.** They share its stock, in the order that they're
   listed. Each buys what's cheapest for itself and keeps its surplus. To pool a part, put it on one
-  line.
+  line, as "Combine these lines" does.
 - **Where lines state different stock for a part, the lowest figure holds** for all of them, even
   if it's on a substitute that isn't approved. A line whose figure is overruled says so, and names
   the other line. The printout carries each of those warnings. Each line keeps its own prices and
@@ -92,6 +99,23 @@ And these, for the shelf:
   Quoting, printing and downloading never change the shelf.
 - **No piece appears or vanishes.** No lot gives more than it holds, or serves a line that its part
   isn't approved for. Every covered line has enough, from shelf and order together.
+
+And these, for combining lines:
+
+- **Where lines have the same own part, the first one's card offers to combine them.** It names the
+  others, and gives the order's total as it would then be at this build size, or says that the order
+  would be incomplete. It's there even if nothing would be saved, and isn't printed. A part that's
+  merely another line's substitute doesn't count.
+- **One line takes their place, where the first one was.** Its reference is theirs, joined by ", ",
+  and its description is the first that isn't blank. Its pieces per board are their sum, and its waste
+  is the largest of theirs. It lists each of their substitutes once, in the order that they first
+  appear. For each part and packaging, it has the prices and multiple of the first of them that offers
+  it, and the lowest stock that any of them states.
+- **Lines are combined only by that button.** Nothing is asked, it's one step of Undo, and the result
+  is an ordinary line. If that would pass 10,000 pieces a board or 20 substitutes, the card says
+  which, in place of the button and the total.
+- **Combining changes no other line and nothing on the shelf,** and the board takes as many pieces as
+  before. The total beside the button is the one that pressing it gives.
 
 These are **proved**, for every board and build size that gets a quote:
 
