@@ -1,0 +1,63 @@
+// Putting one line in the place of all those that have the same own part.
+import ./board { Board, Line, Part, PartNumber, Substitute, max_per_board, max_substitutes }
+import ./offer { Offer, Packaging }
+
+// What the one line would have, where that's more than a line may.
+pub data TooLarge { per_board: Int?, substitutes: Int? }
+
+// Puts one line where the first of those with this own part was, and removes the rest.
+pub fn combine(edit shown: Board, number: PartNumber) {
+  first = shown.lines.find_where(it => it.part.number == number) else return
+  line = as_one(shown.lines.filter(it => it.part.number == number))
+  later = shown.lines[first + 1..].filter(it => it.part.number != number)
+  shown.lines = shown.lines[..first] + [line] + later
+}
+
+pub fn as_one(lines: [Line]) -> Line {
+  require lines.size >= 1 and lines.all(it => it.part.number == lines[0].part.number)
+
+  (per_board, substitutes) = (lines.sum(it => Int(it.per_board)), substitutes_of(lines))
+  if per_board > max_per_board or substitutes.size > max_substitutes {
+    fail TooLarge {
+      per_board: if per_board > max_per_board { per_board } else { none },
+      substitutes: if substitutes.size > max_substitutes { Int(substitutes.size) } else { none },
+    }
+  }
+
+  Line {
+    id: lines[0].id,
+    reference: lines.map(it => it.reference).join(", "),
+    description: lines.first_where(it => not it.description.is_blank())?.description else "",
+    per_board,
+    waste: lines.map(it => it.waste).max() else panic("there's a line"),
+    part: merged(lines[0].part.number, lines.map(it => it.part)),
+    substitutes,
+  }
+}
+
+// Any piece of the one line may go in any of the places that these lines had. So a substitute stays
+// approved only if they all approve it.
+fn substitutes_of(lines: [Line]) -> List<Substitute> {
+  listed = lines.flat_map(line => line.substitutes.map(it => it.part))
+  var numbers = List<PartNumber>()
+  for part in listed { numbers.push_unique(part.number) }
+  numbers.map(number => Substitute {
+    part: merged(number, listed.filter(it => it.number == number)),
+    is_approved: lines.all(line => approves(line, number)),
+  })
+}
+
+fn approves(line: Line, number: Str) -> Bool {
+  line.substitutes.any(it => it.is_approved and it.part.number == number)
+}
+
+// `listings` are one part, as each of the lines has it.
+fn merged(number: PartNumber, listings: [Part]) -> Part {
+  Part { number, reel: merged_offer(listings, :reel), tape: merged_offer(listings, :tape) }
+}
+
+fn merged_offer(listings: [Part], packaging: Packaging) -> Offer? {
+  offers = listings.filter_map(it => it.offer_in(packaging))
+  stock = try offers.map(it => it.stock).min()
+  Offer { ..offers[0], stock }
+}
