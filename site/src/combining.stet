@@ -1,19 +1,57 @@
 // Putting one line in the place of all those that have the same own part.
 import ./board { Board, Line, Part, PartNumber, Substitute, max_per_board, max_substitutes }
+import ./money { Usd }
 import ./offer { Offer, Packaging }
+import ./recording { Build }
 
 // What the one line would have, where that's more than a line may.
 pub data TooLarge { per_board: Int?, substitutes: Int? }
 
+// `others` are the references of the lines after the first. `losing_approval` has the substitutes
+// that some of the lines approve, and the one line wouldn't.
+pub data Proposal {
+  number: PartNumber,
+  others: List<Text>,
+  too_large: TooLarge? = none,
+  losing_approval: List<PartNumber> = [],
+}
+
+// Has one for each part that's the own part of several lines, under the first one's id.
+pub fn proposals(lines: [Line]) -> Map<Int, Proposal> {
+  groups = lines.group_by(it => it.part.number).values().filter(it => it.size > 1)
+  Map.of(groups, it => (it[0].id, proposal_for(it)))
+}
+
+fn proposal_for(lines: [Line]) -> Proposal {
+  (number, others) = (lines[0].part.number, lines[1..].map(it => it.reference))
+  one = as_one(lines) catch too_large { return Proposal { number, others, too_large } }
+  unapproved = one.substitutes.filter(it => not it.is_approved).map(it => it.part.number)
+  losing_approval = unapproved.filter(it => lines.any(line => approves(line, it)))
+  Proposal { number, others, losing_approval }
+}
+
+pub fn combined(build: Build, number: PartNumber) -> Build {
+  var after = copy build
+  combine(edit after.board, number) catch _ { panic("lines that are too large have no button") }
+  after
+}
+
+// It's none if the order would be incomplete. The whole board is quoted again, since the one line
+// may leave other lines more or less of the stock and the shelf.
+pub fn total_after(build: Build, number: PartNumber) -> Usd? {
+  quoted = combined(build, number).quoted()
+  if quoted.is_complete() { quoted.total() } else { none }
+}
+
 // Puts one line where the first of those with this own part was, and removes the rest.
-pub fn combine(edit shown: Board, number: PartNumber) {
+fn combine(edit shown: Board, number: PartNumber) {
   first = shown.lines.find_where(it => it.part.number == number) else return
   line = as_one(shown.lines.filter(it => it.part.number == number))
   later = shown.lines[first + 1..].filter(it => it.part.number != number)
   shown.lines = shown.lines[..first] + [line] + later
 }
 
-pub fn as_one(lines: [Line]) -> Line {
+fn as_one(lines: [Line]) -> Line {
   require lines.size >= 1 and lines.all(it => it.part.number == lines[0].part.number)
 
   (per_board, substitutes) = (lines.sum(it => Int(it.per_board)), substitutes_of(lines))

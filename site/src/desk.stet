@@ -4,7 +4,8 @@ import storage
 import extra/undo
 import widgets/dialog
 import widgets/toasts
-import ./board { Board, Boards, Line }
+import ./board { Board, Boards, Line, PartNumber }
+import ./combining
 import ./offer { Quantity }
 import ./quote
 import ./recording { Build }
@@ -29,7 +30,7 @@ live saved_switch = storage.slot("use-shelf", true)
 
 live work = Work { board: @saved_board.value, shelf: @saved_shelf.value }
 
-live this_build = Build {
+pub live this_build = Build {
   board: @saved_board.value,
   boards: @boards,
   shelf: @saved_shelf.value,
@@ -95,6 +96,24 @@ pub fn approve(line_id: Int, number: Str) {
       if line.id == line_id { line.approve(number) }
     }
   })
+}
+
+// The button gave a total for the build that's shown, so it's good for that build only.
+pub fn combine_lines(number: PartNumber) {
+  seen = copy @this_build
+  after = combining.combined(seen, number)
+  if not is_still(seen) or not change(it => replacing.swap(edit it, seen.board, after.board)) {
+    toasts.show("Another tab has changed the quote, so the lines weren't combined.")
+  }
+}
+
+// Another tab may have saved something that this one hasn't yet heard of.
+fn is_still(seen: Build) -> Bool {
+  @saved_board.read_again()
+  @saved_boards.read_again()
+  @saved_shelf.read_again()
+  @saved_switch.read_again()
+  @this_build == seen
 }
 
 // Saves a change to the board as one step of Undo.
@@ -173,11 +192,7 @@ pub fn may_record(seen: Build, after: Shelf) -> Bool {
 // Returns false, and saves nothing, if the build is no longer the one that was `seen`. A claim in
 // app.stet says when this may be called.
 pub fn shelve(seen: Build, after: Shelf) -> Bool {
-  // Another tab may have saved something that this one hasn't yet heard of.
-  @saved_board.read_again()
-  @saved_boards.read_again()
-  @saved_switch.read_again()
-  if @this_build != seen or not @saved_shelf.change(it => it.swap(seen.shelf, after)) {
+  if not is_still(seen) or not @saved_shelf.change(it => it.swap(seen.shelf, after)) {
     return false
   }
 

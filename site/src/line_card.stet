@@ -2,6 +2,8 @@
 import icons { Icon }
 import ./advice { Approval, MoreForLess, Review }
 import ./board { Line }
+import ./combine_offer { CombineOffer }
+import ./combining { Proposal }
 import ./desk
 import ./money { dollars }
 import ./offer { Packaging }
@@ -13,7 +15,7 @@ import ./quote { LineQuote }
 import ./stock { Overruled }
 
 // `children` are its buttons.
-pub view LineCard(review: Review, children: view()) {
+pub view LineCard(review: Review, proposal: Proposal?, children: view()) {
   live quoted = review.quoted
   live line = @quoted.line
 
@@ -43,6 +45,7 @@ pub view LineCard(review: Review, children: view()) {
     }
     for at, found in review.more_for_less() key at { <MoreForLessNote found={found}/> }
     for approval in review.worth_approving { <ApprovalNote line={@line} approval={approval}/> }
+    if proposal is some(it) { <CombineOffer proposal={it}/> }
   </article>
 }
 

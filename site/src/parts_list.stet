@@ -1,6 +1,7 @@
 import icons { Icon }
 import ./advice
 import ./board { Line }
+import ./combining
 import ./desk
 import ./icon_button { IconButton }
 import ./line_card { LineCard }
@@ -12,6 +13,7 @@ type Opened = nothing | editor(Line?) | comparison(line_id: Int)
 
 pub view Parts() {
   var opened = Opened.nothing
+  live proposals = combining.proposals(desk.lines)
 
   <section class="parts" aria-label="Parts" tabindex="-1">
     <header>
@@ -23,7 +25,7 @@ pub view Parts() {
     </header>
     for review in advice.reviews(desk.quoted) key review.quoted.line.id {
       line = review.quoted.line
-      <LineCard review={review}>
+      <LineCard review={review} proposal={@proposals.get(line.id)}>
         <IconButton
           label="Compare ways to buy {line.reference}"
           icon={icons.chart_line}

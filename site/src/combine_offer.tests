@@ -1,0 +1,201 @@
+import test_tabs { BrowserTab, css, open_tab }
+import ./fixtures { lots_of }
+import ./page_fixtures {
+  board_of, build, choose, drop_file, open_board, order_rows, shelf_rows, totals,
+}
+
+with test_tabs
+
+const button = "Combine these lines"
+
+fn references(tab: BrowserTab) -> List<Text> { tab.texts(css(".reference")) }
+fn outcomes(tab: BrowserTab) -> List<Text> { tab.texts(css(".combine-offer .outcome")) }
+
+// What the cards say, apart from their buttons and totals.
+fn remarks(tab: BrowserTab) -> List<Text> { tab.texts(css(".combine-offer > p:not(.action)")) }
+
+// The rows of the parts list that the page saves, without their quotation marks.
+fn saved_rows(tab: BrowserTab) -> List<Text> {
+  tab.click("Board")
+  page_fixtures.downloaded_rows(tab, "Save the parts list").map(row => row.replace("\"", ""))
+}
+
+fn open_capacitors() -> BrowserTab {
+  rows: List<Text> = [
+    "C1,,2,50,CAP,main,,,,10000,100000,10000=0.0021",
+    "R1,,1,0,RES,main,1,100000,1=0.01,,,",
+    "C2,100 nF,3,50,CAP,main,,,,10000,100000,10000=0.0021",
+    "C3,Bypass,2,50,CAP,main,,,,10000,100000,10000=0.0021",
+  ]
+  open_board(400, board_of(rows))
+}
+
+test "three lines of one capacitor become one, which buys one reel and can be saved" {
+  tab = open_capacitors()
+  expect totals(tab)[0] == "$67.00" and tab.count(button) == 1
+  expect tab.texts(css("[aria-label=C1] .combine-offer button")) == [button]
+  expect remarks(tab) == ["CAP is also on C2; C3."]
+  expect outcomes(tab) == ["The order's total would be $25.00."]
+  tab.click(button)
+  expect tab.count(css("dialog[open]")) == 0 and tab.count(css(".combine-offer")) == 0
+  cards: List<Text> = [
+    "C1, C2, C3 100 nF",
+    "7 a board, 2,800 in all · 50 lost per loading",
+    "R1",
+    "1 a board, 400 in all · 0 lost per loading",
+  ]
+  expect tab.texts(css(".line hgroup > *")) == cards and totals(tab)[0] == "$25.00"
+
+  choose(tab, "Save the parts list")
+  saved = tab.downloads()[0]
+  choose(tab, "Start a blank board")
+  tab.click("Replace")
+  choose(tab, "Open a parts list…")
+  drop_file(tab, saved.name, saved.body)
+  expect tab.texts(css(".line hgroup > *")) == cards and totals(tab)[0] == "$25.00"
+}
+
+test "combining is one step of Undo" {
+  tab = open_capacitors()
+  before = tab.stored(:local, "board")
+  tab.click(button)
+  if each(false, true) { tab.click("Undo") } else { tab.press("ctrl+z") }
+  expect tab.stored(:local, "board") == before and tab.is_disabled("Undo")
+  expect references(tab) == ["C1", "R1", "C2", "C3"] and totals(tab)[0] == "$67.00"
+  tab.click("Redo")
+  expect references(tab) == ["C1, C2, C3", "R1"] and totals(tab)[0] == "$25.00"
+}
+
+test "the combined line can be edited, and is there after a reload" {
+  tab = open_capacitors()
+  tab.click(button)
+  tab.click("Edit C1, C2, C3")
+  tab.type("Pieces per board", "25")
+  tab.click("Save line")
+  tab.reload()
+  expect references(tab) == ["C1, C2, C3", "R1"] and totals(tab)[0] == "$46.00"
+}
+
+test "it has the largest waste, the first prices, the lowest stock and every packaging" {
+  rows: List<Text> = [
+    "U1,,1,2,CHIP,main,1,500,1=1,,,",
+    "U2,,1,5,CHIP,main,1,400,1=0.90,100,100000,100=0.80",
+  ]
+  tab = open_board(60, board_of(rows))
+  expect totals(tab)[0] == "$120.50" and outcomes(tab) == ["The order's total would be $110.00."]
+  tab.click(button)
+  expect saved_rows(tab) == ["U1, U2,,2,5,CHIP,main,1,400,1=1.00,100,100000,100=0.80"]
+  expect tab.texts(css(".what")) == ["1 reel of 100 at $0.80", "30 on cut tape at $1.00"]
+  expect totals(tab)[0] == "$110.00"
+}
+
+test "it lists each substitute once, and is offered even if it saves nothing" {
+  rows: List<Text> = [
+    "U1,,1,0,X,main,1,50,1=1,,,",
+    "U1,,,,Y,approved,1,100000,1=2,,,",
+    "U2,,1,0,X,main,1,50,1=1,,,",
+    "U2,,,,Z,not approved,1,100000,1=0.50,,,",
+    "U2,,,,Y,approved,1,100000,1=2,,,",
+  ]
+  tab = open_board(40, board_of(rows))
+  expect totals(tab)[0] == "$110.00" and outcomes(tab) == ["The order's total would be $110.00."]
+  expect remarks(tab) == ["X is also on U2."]
+  tab.click(button)
+  expect saved_rows(tab)[1..]
+    == ["U1, U2,,,,Y,approved,1,100000,1=2.00,,,", "U1, U2,,,,Z,not approved,1,100000,1=0.50,,,"]
+  expect order_rows(tab) == [
+    "U1, U2 | X | Cut tape | 50 | 0 | 0 | 50 | $1.00 | $50.00",
+    "U1, U2 | Y substitute | Cut tape | 30 | 0 | 0 | 30 | $2.00 | $60.00",
+  ]
+}
+
+test "a substitute that only one line approves isn't used for both until it's approved again" {
+  rows: List<Text> = [
+    "U1,,1,0,X,main,1,100000,1=1,,,",
+    "U1,,,,Y,approved,1,100000,1=0.50,,,",
+    "U2,,1,0,X,main,1,100000,1=1,,,",
+    each("", "U2,,,,Y,not approved,1,100000,1=0.50,,,"),
+  ]
+  tab = open_board(10, board_of(rows), lots_of("Y", [4]))
+  expect totals(tab)[0] == "$13.00" and outcomes(tab) == ["The order's total would be $20.00."]
+  expect remarks(tab)[1]
+    == "The combined line wouldn't approve Y, which only some of these lines approve."
+  tab.click(button)
+  expect order_rows(tab) == ["U1, U2 | X | Cut tape | 20 | 0 | 0 | 20 | $1.00 | $20.00"]
+  tab.click("Approve Y for U1, U2")
+  expect totals(tab)[0] == "$8.00"
+}
+
+test "the total follows the shelf's switch, and the shelf is left alone" {
+  rows = ["R1", "R2"].map(it => "{it},,1,5,A,main,1,100000,1=0.10,,,")
+  tab = open_board(50, board_of(rows), lots_of("A", [105]))
+  expect totals(tab)[0] == "$1.00" and outcomes(tab) == ["The order's total would be $0.00."]
+  tab.click("Use the shelf")
+  expect totals(tab)[0] == "$11.00" and outcomes(tab) == ["The order's total would be $10.50."]
+  is_shelf_on = each(false, true)
+  if is_shelf_on { tab.click("Use the shelf") }
+  tab.click(button)
+  expect totals(tab)[0] == if is_shelf_on { "$0.00" } else { "$10.50" }
+  expect shelf_rows(tab) == ["A 105"]
+}
+
+test "combining may end a shortage, and works even if it doesn't" {
+  tab = open_board(50, board_of(["U1", "U2"].map(it => "{it},,1,10,X,main,1,110,1=1,,,")))
+  expect tab.texts(css(".short .reference")) == ["U2"]
+  expect outcomes(tab) == ["The order's total would be $110.00."]
+  build(tab, "51")
+  expect outcomes(tab) == ["The order would be incomplete."]
+  tab.click(button)
+  expect tab.texts(css(".short .reference")) == ["U1, U2"]
+}
+
+test "there's no total while some other line would be short" {
+  tab = open_capacitors()
+  tab.click("Edit R1")
+  tab.type("Pieces in stock", "399")
+  tab.click("Save line")
+  expect outcomes(tab) == ["The order would be incomplete."]
+}
+
+// U1 takes 5,000 a board, and lists the substitutes from S0 to S14. U2's begin at S5.
+fn open_large(per_board: Int, substitutes: Size) -> BrowserTab {
+  var rows: List<Text> = [
+    "U1,,5000,0,A,main,1,100000,1=1,,,",
+    "U2,,{per_board},0,A,main,1,100000,1=1,,,",
+  ]
+  for at in 0..substitutes {
+    if at < 15 { rows.push("U1,,,,S{at},not approved,1,10,1=2,,,") }
+    if at >= 5 { rows.push("U2,,,,S{at},not approved,1,10,1=2,,,") }
+  }
+
+  open_board(1, board_of(rows))
+}
+
+test "lines can be combined right up to the limits" {
+  tab = open_large(5000, each(0, 20))
+  tab.click(button)
+  expect references(tab) == ["U1, U2"] and totals(tab)[0] == "$10,000.00"
+}
+
+test "past them, the card says which, in place of the button and the total" {
+  pieces = "A line takes 10,000 a board at most, and they take 10,001."
+  parts = "A line has 20 substitutes at most, and they list 21."
+  (tab, words) = match each(0..3) {
+    0 => (open_large(5001, 0), "{pieces}")
+    1 => (open_large(5000, 21), "{parts}")
+    else => (open_large(5001, 21), "{pieces} {parts}")
+  }
+
+  expect remarks(tab) == ["A is also on U2.", "These lines can't be combined. {words}"]
+  expect tab.count(button) == 0 and outcomes(tab).is_empty()
+}
+
+test "a part that's merely another line's substitute doesn't count, and the sample has no button" {
+  rows: List<Text> = [
+    "U1,,1,0,X,main,1,100000,1=1,,,",
+    "U1,,,,Y,approved,1,100000,1=1,,,",
+    "U2,,1,0,Y,main,1,100000,1=1,,,",
+  ]
+  tab = if each(false, true) { open_board(10, board_of(rows)) } else { open_tab("/") }
+  expect references(tab).size >= 2 and tab.count(css(".combine-offer")) == 0
+}
