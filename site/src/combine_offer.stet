@@ -1,9 +1,10 @@
 // The foot of the first card of those that have the same own part.
 import icons { Icon }
-import ./board { max_per_board, max_substitutes }
+import ./board { PartNumber, max_per_board, max_substitutes }
 import ./combining { Proposal, TooLarge }
 import ./desk
 import ./money { dollars }
+import ./previews
 
 pub view CombineOffer(proposal: Proposal) {
   <div class="combine-offer">
@@ -26,19 +27,19 @@ pub view CombineOffer(proposal: Proposal) {
   </div>
 }
 
-view CombineButton(number: board.PartNumber) {
-  live total = combining.total_after(desk.this_build, number)
-
+view CombineButton(number: PartNumber) {
   <p class="action">
     // The second half of a double click could land on another card's button.
     <button class="small" on.click={if event.click_count <= 1 { desk.combine_lines(number) }}>
       <Icon name={icons.merge}/>"Combine these lines"
     </button>
     <span class="outcome">
-      if @total is some(total) {
-        "The order's total would be " <b>{dollars(total)}</b> "."
-      } else {
-        "The order would be incomplete."
+      match previews.totals.get(number) {
+        none => "Working out the total…"
+        some(none) => "The order would be incomplete."
+        some(some(total)) => {
+          "The order's total would be " <b>{dollars(total)}</b> "."
+        }
       }
     </span>
   </p>

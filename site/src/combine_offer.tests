@@ -1,4 +1,4 @@
-import test_tabs { BrowserTab, css, open_tab }
+import test_tabs { BrowserTab, becomes_true, css, open_tab }
 import ./fixtures { lots_of }
 import ./page_fixtures {
   board_of, build, choose, drop_file, open_board, order_rows, shelf_rows, totals,
@@ -198,4 +198,15 @@ test "a part that's merely another line's substitute doesn't count, and the samp
   ]
   tab = if each(false, true) { open_board(10, board_of(rows)) } else { open_tab("/") }
   expect references(tab).size >= 2 and tab.count(css(".combine-offer")) == 0
+}
+
+test "each of a large board's buttons has its own total, which follows the size" {
+  set_time_limit(120s)
+  rows = List.filled_by(100, at => "R{at},,1,{1 + at % 50},P{at % 50},main,1,100000,1=1,,,")
+  tab = open_board(1, board_of(rows))
+  tab.click("10")
+
+  // The lines place 1,000 pieces and waste 2,550, and combining two saves one of their loadings.
+  expected = List.filled_by(50, at => "The order's total would be ${(3549 - at).with_commas()}.00.")
+  expect becomes_true(10s, () => outcomes(tab) == expected)
 }

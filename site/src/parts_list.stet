@@ -1,19 +1,18 @@
 import icons { Icon }
 import ./advice
 import ./board { Line }
-import ./combining
 import ./desk
 import ./icon_button { IconButton }
 import ./line_card { LineCard }
 import ./line_editor { LineEditor }
 import ./package_art { Legend }
+import ./previews
 import ./why_dialog { WhyDialog }
 
 type Opened = nothing | editor(Line?) | comparison(line_id: Int)
 
 pub view Parts() {
   var opened = Opened.nothing
-  live proposals = combining.proposals(desk.lines)
 
   <section class="parts" aria-label="Parts" tabindex="-1">
     <header>
@@ -25,7 +24,7 @@ pub view Parts() {
     </header>
     for review in advice.reviews(desk.quoted) key review.quoted.line.id {
       line = review.quoted.line
-      <LineCard review={review} proposal={@proposals.get(line.id)}>
+      <LineCard review={review} proposal={previews.proposals.get(line.id)}>
         <IconButton
           label="Compare ways to buy {line.reference}"
           icon={icons.chart_line}

@@ -4,7 +4,7 @@ import ./curve { Sample }
 import ./desk
 import ./sizes
 
-const slice_time = 25ms
+pub const slice_time = 25ms
 
 var traced = List<Sample>()
 
