@@ -1,8 +1,13 @@
+import json
+import random
 import test_tabs { BrowserTab, becomes_true, css, open_tab }
+import ./board { Board }
 import ./fixtures { lots_of }
 import ./page_fixtures {
   board_of, build, choose, drop_file, open_board, order_rows, shelf_rows, totals,
 }
+import ./random_boards { Limits, random_board, random_lots }
+import ./shelf { Shelf }
 
 with test_tabs
 
@@ -209,4 +214,79 @@ test "each of a large board's buttons has its own total, which follows the size"
   // The lines place 1,000 pieces and waste 2,550, and combining two saves one of their loadings.
   expected = List.filled_by(50, at => "The order's total would be ${(3549 - at).with_commas()}.00.")
   expect becomes_true(10s, () => outcomes(tab) == expected)
+}
+
+// Each run takes a couple of seconds, so it has twenty seeds.
+test "the total beside any button is the one that pressing it gives" {
+  set_time_limit(120s)
+  var rng = random.new(u64(each(0..20)))
+  most = Limits { stock: 300, price: 0.20, per_board: 4 }
+  var lines = random_board(edit rng, most) + random_board(edit rng, most)
+  for at, edit line in lines { (line.id, line.reference) = (at, "R{at}") }
+  tab = open_board(1, Board { name: "Drawn", lines }, random_lots(edit rng, 4, 60))
+  build(tab, "{1 + rng.below(30)}")
+  if rng.below(3) == 0 { tab.click("Use the shelf") }
+  lots = shelf_rows(tab)
+  while tab.count(button) > 0 {
+    cards = tab.texts(css(".line:has(.combine-offer) .reference"))
+    at = rng.below(cards.size)
+    said = outcomes(tab)[at]
+    tab.press_in(css("[aria-label={cards[at]}] .combine-offer button"), "enter")
+    if tab.is_visible("Order total") {
+      expect said == "The order's total would be {totals(tab)[0]}."
+    } else {
+      expect said == "The order would be incomplete."
+    }
+  }
+
+  expect references(tab).size <= 3 and shelf_rows(tab) == lots
+}
+
+test "the total follows another tab, and so do the lines once they're combined" {
+  (first, second) = (open_capacitors(), open_tab("/"))
+  second.click("Remove R1")
+  expect outcomes(first) == ["The order's total would be $21.00."]
+  first.click(button)
+  expect references(second) == ["C1, C2, C3"] and totals(second)[0] == "$21.00"
+  expect second.count(button) == 0 and second.is_disabled("Undo")
+}
+
+test "a press does nothing but say so if another tab has just changed the quote" {
+  tab = open_capacitors()
+  board = tab.stored(:local, "board") else panic("it was stored")
+  (key, value) = each(
+    ("board", board.replace(`"per_board":3`, `"per_board":30`)),
+    ("boards", "4000"),
+    ("shelf", json.encode(Shelf { lots: lots_of("CAP", [5000]) })),
+    ("use-shelf", "false"),
+  )
+  tab.store(:local, key, value, is_heard: false)
+  tab.click(button)
+  expect tab.has_text(css(".toasts"), "Another tab has changed the quote")
+  expect references(tab).size == 4 and tab.stored(:local, key) == value
+  said = outcomes(tab)
+  tab.click(button)
+  expect references(tab).size == 2 and said == ["The order's total would be {totals(tab)[0]}."]
+}
+
+test "lines are combined when the browser has no room to save" {
+  tab = open_capacitors()
+  tab.set_storage_full(true)
+  tab.click("Remove R1")
+  tab.click(button)
+  expect references(tab) == ["C1, C2, C3"] and totals(tab)[0] == "$21.00"
+}
+
+test "a double click combines one set of lines" {
+  rows = List.filled_by(4, at => "R{at},,1,0,P{at % 2},main,1,100000,1=1,,,")
+  tab = open_board(10, board_of(rows))
+  tab.double_click(css("[aria-label=R0] .combine-offer button"))
+  expect references(tab) == ["R0, R2", "R1", "R3"]
+}
+
+test "none of it is printed" {
+  tab = open_capacitors()
+  expect tab.is_visible(css(".combine-offer"))
+  tab.set_printing(true)
+  expect not tab.is_visible(css(".combine-offer"))
 }
