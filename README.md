@@ -30,6 +30,7 @@ and it asks before you leave with a line, a lot or the board's name half typed.
   substitutes. A substitute starts out unapproved, and the page says when approving it would help.
   If another tab changes a line while its form is open, you choose whether to replace that.
 - **Press a line's chart button** to compare its mix with tape alone and reels alone.
+- **Press "Combine these lines"** where several lines take one part, to buy for them together.
 - **Print** the chart, the order and the pick list, or download the order as CSV, for a spreadsheet
   or for a supplier's upload.
 - **The shelf** is at the foot of the page. Add, recount and remove its lots there, or save and open
@@ -156,6 +157,15 @@ build. Those proofs rest on Stet's experimental model of a page. That the button
 functions, what the questions say, and that one yes records one build, are only tested. Adding,
 recounting or removing a lot is proved to change no other lot.
 
+Of the board that's worked out for combined lines, it's proved that:
+
+- One line has their part, where the first of them was. The other lines are unchanged and in order,
+  the board takes as many pieces as before, and the shelf is the same.
+- That line lists each of their substitutes once, may use one just if all of them could, and allows
+  for no less waste than any of them.
+- Lines are too large to combine just if they'd pass 10,000 pieces a board or 20 substitutes.
+- The total that's worked out for the button is that board's, and there's none if a line is short.
+
 The proofs stop in these places:
 
 - They don't say that the whole board couldn't be bought for less, or a shortage avoided, if an
@@ -185,6 +195,10 @@ These are **only tested**:
   shelf is whole with it.
 - How a build's surplus is divided into lots, and that a whole build is refused only if the shelf
   would pass 1,000 of them.
+- A combined line's reference, description, prices and stock, the order of its substitutes, and that
+  its waste is no more than the largest. Those are compared with a model that retypes the lines.
+- Which cards offer to combine, and that a press saves the very board whose total was beside the
+  button. That's tried on drawn boards and shelves, and with two tabs.
 - Boards with numbers up to the limits get a quote.
 - Reading what's typed or imported, saving, Undo, and that an Approve button reaches only its line.
 - The cost per board, the charts, the drawings, the tips, the comparison, the warnings about stock, a
@@ -209,6 +223,10 @@ give way only if that ends a shortage and causes none.
 - **A build can be recorded with the switch off.** Its surplus is shelved, and no lot is touched. A
   recording is a step of Undo even if it leaves the shelf as it was. The switch isn't one.
 - **A shelf's file may have no lots,** and then empties the shelf. Other columns are ignored.
+- **On a large board, the totals for combining take a moment.** Until they're ready the cards say so,
+  and never show an earlier one. The buttons work meanwhile.
+- **If another tab has changed the quote just before "Combine these lines" is pressed,** nothing is
+  combined. The page says so, and shows the new total.
 - **Part numbers are read in capitals,** with plain dashes and spaces and no invisible characters.
   Letters of different alphabets that look alike are still different.
 - **A break's price applies to the whole row,** and the first break is the minimum order. Reels and
@@ -228,10 +246,10 @@ give way only if that ends a shortage and causes none.
 
 It's all in site/src. The rules have no vars or views, and build on each other in this order:
 `offer`, `source`, `purchase`, `stock`, `supply`, `search`, `plan`, `shelf`, `picking`, `sharing`,
-`quote` and `recording`. `search` only suggests how to share out a line, and `sharing` how to share
-out the stock and the shelf. `plan` and `quote` turn any suggestion into an order that keeps the
-rules, but take `sharing`'s word that a shortage is certain. `desk` and `tracer` hold the state, and
-the views start at `app`.
+`quote`, `recording` and `combining`. `search` only suggests how to share out a line, and `sharing`
+how to share out the stock and the shelf. `plan` and `quote` turn any suggestion into an order that
+keeps the rules, but take `sharing`'s word that a shortage is certain. `desk`, `tracer` and
+`previews` hold the state, and the views start at `app`.
 
 The page uses Stet's look, data table, undo, uploads, icons, dialogs, tabs, menus, toasts, tooltips
 and shortcuts. It leaves the data table's editable grid, which might have held the price breaks. That
