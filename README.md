@@ -118,16 +118,18 @@ And these, for combining lines:
 - **Combining changes no other line and nothing on the shelf,** and the board takes as many pieces as
   before. The total beside the button is the one that pressing it gives.
 
+## What's proved, and what's tested
+
 These are **proved**, for every board and build size that gets a quote:
 
 - **Enough.** A line that isn't marked short has enough for the whole build, from the shelf and the
   order together, plus the waste of each loading. A strip or a lot is loaded once, and reels as few
   times as will supply the row's pieces.
 - **Short only after trying every offer and lot.** The lines first take turns, each for itself. A line
-  is marked short only if no order of its own part and its approved substitutes, in either packaging,
-  could then cover it from the stock and the lots that earlier lines left. It buys nothing and takes
-  nothing from the shelf, and the order counts as incomplete and names it, among either the certain
-  shortages or the unsettled ones.
+  is marked short only if it couldn't be covered on its turn, from the stock and the lots that earlier
+  lines left. That counts its own part and its approved substitutes, in either packaging.
+- **A short line is left out, and named.** It buys nothing and takes nothing from the shelf, and the
+  order counts as incomplete.
 - **The shelf comes first.** On its turn, a line buys only what its approved lots can't place.
 - **Within the shelf.** No lot gives more than it holds. The pick list has a row for each loading,
   with just the pieces that earlier lines left in that lot, and its placed, wasted and left add up
@@ -141,41 +143,44 @@ These are **proved**, for every board and build size that gets a quote:
   row at most for each part and packaging.
 - **At the listed price.** A row pays the price of the last break that it reaches. Its amount is that
   price times its quantity, to the nearest cent, and half a cent rounds up.
-- **More when it costs less.** No other quantity of a row's part and packaging, larger or smaller,
-  would supply that row's pieces for less, and no smaller one would for the same.
+- **More when it costs less.** A row orders the cheapest quantity of its part and packaging that
+  supplies its pieces, within the stock that's left for its line. On a tie, it orders the smaller.
 - **Approved parts only.** A line buys, or takes from the shelf, only its own part or a substitute
   that's approved on that line. Approving one of a line's substitutes changes nothing else on it.
 - **The money adds up.** A row's money in placed parts, waste and surplus adds up to its amount, none
   of it is negative, and its surplus is valued at the price paid. The order has a row for each
   purchase, and its total and its money in surplus are the sums of theirs.
 
-It's also proved that saving a line overwrites only a line that's exactly the one it was meant to
-replace, and changes nothing if that line has been edited meanwhile. And the function that replaces
-the board is called only after a yes to a question about that board, unless it has no lines or is the
-untouched sample. So are the one that replaces a shelf that has lots, and the one that records a
-build. Those proofs rest on Stet's experimental model of a page. That the buttons use those
-functions, what the questions say, and that one yes records one build, are only tested. Adding,
-recounting or removing a lot is proved to change no other lot.
+These are proved of changes to the board and the shelf:
 
-Of the board that's worked out for combined lines, it's proved that:
-
-- One line has their part, where the first of them was. The other lines are unchanged and in order,
-  the board takes as many pieces as before, and the shelf is the same.
-- That line lists each of their substitutes once, may use one just if all of them could, and allows
-  for no less waste than any of them.
-- Lines are too large to combine just if they'd pass 10,000 pieces a board or 20 substitutes.
-- The total that's worked out for the button is that board's, and there's none if a line is short.
+- **Saving a line overwrites only the line that you saw.** If another tab has edited it meanwhile,
+  nothing is saved until you choose. But if that line has gone, yours is added at the end without a
+  question, even if it went by being combined or the board was replaced.
+- **Adding, recounting or removing a lot changes no other lot.**
+- **It asks first.** Replacing the board, replacing the shelf and recording a build each need a yes to
+  a question about that board, shelf or build. An empty board, the untouched sample and an empty shelf
+  need none. This proof rests on Stet's experimental model of a page.
+- **Combining leaves one line for the part,** where the first one was. The other lines are unchanged
+  and in order, the board takes as many pieces as before, and the shelf is the same.
+- **The combined line is safe for each line that it replaces.** It may use no part that any of them
+  couldn't, and allows for no less waste. That it keeps their substitutes, and the approvals that they
+  share, is proved of steps along the way, and only tested of the finished board.
+- **Lines are too large to combine** exactly when they'd pass 10,000 pieces a board or 20 substitutes.
+- **The total for combining is the combined board's,** and there's none if a line would be short.
 
 The proofs stop in these places:
 
-- They don't say that the whole board couldn't be bought for less, or a shortage avoided, if an
-  earlier line bought differently.
-- Where lines give way to one that would be short, "more when it costs less" is proved only within
-  the stock that isn't held for later lines. That a line then uses all of the shelf that isn't held
-  is only tested. The other rules hold in full.
-- They begin with a board and a shelf that have been read, and end with the rows, totals and lots as
-  numbers.
-- They don't say that a quote never panics, as it would if its total passed $92 quadrillion.
+- **They don't say that the order is the cheapest.** The board might cost much less, or a shortage be
+  avoided, if an earlier line bought differently.
+- **They don't say which lines give way to a short one, or how much.** A line can lose its turn at the
+  stock when that helps no short line, and pay much more (see [REVIEWS.md](REVIEWS.md)). Where lines
+  give way, "more when it costs less" holds only within the stock that isn't kept for later lines, and
+  "the shelf comes first" is only tested. The other rules hold in full.
+- **They cover the working out, and not the page around it.** It's only tested that the page quotes
+  the board, size and shelf that you chose, obeys "Use the shelf", and shows the figures that were
+  worked out. So is that each button does what it says, what each question says, and that one yes
+  records one build.
+- **They don't say that every board gets a quote.** One whose total passed $92 quadrillion wouldn't.
 
 These are **only tested**:
 
@@ -206,8 +211,8 @@ These are **only tested**:
 
 These are **checked as the page runs**, whenever a line is entered, imported or loaded: its numbers
 are within the limits, its breaks ascend, and it names no part twice. A lot's pieces and the number
-of lots are checked in the same way. The proofs rely on that. On every quote, it's checked that lines
-give way only if that ends a shortage and causes none.
+of lots are checked in the same way. The proofs rely on that. When lines give way, it's checked that
+the order as a whole has fewer short lines, and no new one. It isn't checked that each had to give way.
 
 ## Where the brief was silent
 
