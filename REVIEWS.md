@@ -88,3 +88,59 @@ These look deliberate, but could hurt a user.
 - **A search that stops early can miss the cheapest mix.** The card says so, but the cards aren't
   printed. With 6 to 20 substitutes at close prices, 8 of 12 lines stopped early, and the worst paid
   $104.72 where $102.80 would do.
+
+## 2027-01-08, second review, of ddc4094
+
+I drove the built page in Chromium, looking where the review above didn't. I found one more bug, and
+changed no code. The four above are still open.
+
+**Tried, and found right:**
+
+- About 9,500 drawn boards of 1 to 5 lines, most with a shelf, against a separate checker. On 6,500, each
+  line's mix was the cheapest from the stock that the others left it. On the other 3,000, each
+  whole order's lines kept their turns at the shelf wherever the stock allowed (two boards were too hard
+  to check), and adding two unrelated lines that compete for stock changed no row.
+- Of about 2,700 shortages stated as fact, 2,300 were certain, and the checker gave up on the rest.
+  Over 4,300 presses of a tip's "Build" button, and 590 of "It would end the shortage", did as they said.
+- Real PDFs: in dark mode, from a phone's width, with long text and large amounts, and of 47 pages.
+- Undo after another tab's change, in a tab that was frozen or brought back by Back. Ctrl+Z inside a
+  form, a held Enter on Record and Remove, and recounting and removing on a sorted, searched shelf.
+- A $38 trillion order. And 500 lines with 500 lots and 375 unapproved substitutes, which take 7 s to
+  resize.
+
+The rows below go under the same headings as above.
+
+### Bug
+
+**5. "It would save $60.00 here", and Approve takes a later line's lot and costs $540.00 more.** This
+is like bug 2, but on the shelf, where README.md promises to catch it. With lots of 80, 30 and 30 of Y,
+build 60 of:
+
+    U1,,1,0,X,main,1,100000,1=1,,,
+    U1,,,,Y,not approved,1,100000,1=10,,,
+    U2,,1,20,Y,main,1,100000,1=10,,,
+
+- Right: no advice to approve Y. README.md says "If approving a substitute would take the last of its
+  lots from a later line, the saving shown is the whole order's, and there's no advice if that's
+  nothing." The shelf's ticket, in 10ed15e, has the advice allow for the shelf.
+- Seen: the total is **$60.00**, and U1's card offers the saving. After Approve it's **$600.00**, as U1
+  loads the lot of 80, and U2 uses up the other two and buys 60. With lots of 80, 30 and 29, the page
+  rightly gives no advice.
+- It also happens when the later line has the only lot. Make Y $0.90 on both lines, and leave just the
+  lot of 80. The card says "It would save $6.00 here", and Approve takes the total from **$60.00** to
+  **$72.00**.
+
+### For the owner to decide
+
+These look deliberate, but could hurt a user.
+
+- **No tip says that an approval would end another line's shortage.** U1 and U2 each take X at $1, with
+  100 in stock, and U1 has an unapproved Y at $1.10. At 60 boards U2 is short and no card mentions Y,
+  though approving it makes the order whole, for $122.00. With U2 listed first, the tip appears. Should
+  it appear either way? README.md says that the page "says when approving it would help".
+- **An approved substitute stays approved when its part number is retyped.** In the line's form, change
+  an approved Y to Z and save, and the order buys Z. The switch is in sight, but nobody pressed it for Z.
+  Should a new number start out unapproved, as a new substitute does?
+- **The surplus chart can miss far more than "a narrow step".** With one piece a board and no waste, on
+  reels of 1,000 at $15 a piece, it's flat at $0 from 21,000 boards to 100,000, on round sizes alone. Yet
+  30,001 boards leave $14,985.00. Should it chart the peaks too, or say that it's a sample?
