@@ -2,6 +2,7 @@ import random
 import ./board { Part, Substitute, max_boards, max_per_board }
 import ./fixtures { OfferSeed, line_of, lots_of, offer_of, own_part, penny_substitute, tape_offer }
 import ./offer { Offer, max_pieces }
+import ./page_fixtures { board_of }
 import ./random_boards { Limits, random_board, random_lots, tight_board }
 import ./slow_model { can_cover, lowest_stock, offers_on, slow_costs, slow_picks }
 
@@ -60,6 +61,33 @@ test "a line doesn't buy surplus that a later line needs, even to pay less" {
   expect rows(quote_build(twins(each(90, 100, 144)), 25)) == ["R1 OWN 45", "R2 OWN 45"]
   expect rows(quote_build(twins(145), 25)) == ["R1 OWN 100", "R2 OWN 45"]
   expect rows(quote_build(twins(89), 25)) == ["R1 OWN 45"]
+}
+
+// U1 and U2 both want S. R2 is short unless R1 passes up its price break.
+fn two_contests(u2_substitutes: [Text]) -> List<Line> {
+  before: List<Text> = [
+    "U1,,1,0,A,main,1,100000,1=10,,,",
+    "U1,,,,S,approved,1,100,1=1,,,",
+    "U2,,1,0,S,main,1,100,1=1,,,",
+  ]
+  after: List<Text> = ["R1,,1,0,R,main,1,250,1=0.10; 250=0.02,,,", "R2,,1,0,R,main,1,250,1=0.10,,,"]
+  board_of(before + u2_substitutes + after).lines
+}
+
+test "a line keeps its cheap part when giving it up would help no short line" {
+  lines = two_contests([
+    "U2,,,,T,approved,1,100000,1=1.10,,,",
+    "U2,,,,R,{each("approved", "not approved")},1,250,1=5,,,",
+  ])
+  quoted = quote_build(lines, 100)
+  expect rows(quoted) == ["U1 S 100", "U2 T 100", "R1 R 100", "R2 R 100"]
+  expect quoted.total() == 230.00
+}
+
+test "it gives that up when the later line has nothing else" {
+  quoted = quote_build(two_contests([]), 100)
+  expect rows(quoted) == ["U1 A 100", "U2 S 100", "R1 R 100", "R2 R 100"]
+  expect quoted.total() == 1120.00
 }
 
 fn on_tape(stock: Pieces, id: Int) -> Line {
