@@ -3,7 +3,7 @@ import ./board { Part, Substitute, max_boards, max_per_board }
 import ./fixtures { OfferSeed, line_of, lots_of, offer_of, own_part, penny_substitute, tape_offer }
 import ./offer { Offer, max_pieces }
 import ./page_fixtures { board_of }
-import ./random_boards { Limits, random_board, random_lots, tight_board }
+import ./random_boards { Limits, crowded_board, random_board, random_lots, tight_board }
 import ./slow_model { can_cover, lowest_stock, offers_on, slow_costs, slow_picks }
 
 fn rows(quoted: Quote) -> List<Text> {
@@ -359,4 +359,40 @@ test "no line loses its turn at the shelf if sharing out the stock would do" (se
 
 test "the usual steps are enough for a board on which asking for a lot would work too" {
   expect_turns_kept(6_778_888_993_866_304_019, sharing.usual_max_steps)
+}
+
+// A line's turn is what it would take and buy for itself, from all that the earlier lines left.
+fn expect_no_needless_giving_way(lines: [Line], boards: Boards, lots: [Lot], max_steps: Size) {
+  quotes = quote_build(lines, boards, lots, max_steps).lines
+  var unsold = Stock.stated_on(lines), left = picking.remnants_of(lots)
+  for at, it in quotes {
+    turn = quote_line(it.line, boards, unsold, left, Held())
+    if not it.is_short() and it.share() != turn.share() {
+      earlier = quotes[..at] + [turn]
+      later = quotes[at + 1..].filter(other => not other.is_short()).map(other => other.line)
+      expect not can_cover(later, boards, left_after(earlier, lines), lots_after(earlier, lots))
+    }
+
+    take_stock(edit unsold, it.purchases)
+    picking.take_picks(edit left, it.picks)
+  }
+}
+
+test "a line gives up its turn only if a later line would otherwise be short" (seed: u64) {
+  set_time_limit(120s)
+  var rng = random.new(seed)
+  for _ in 0..10 {
+    lots = random_lots(edit rng, 3 * rng.below(2), 4)
+    expect_no_needless_giving_way(crowded_board(edit rng), 1, lots, sharing.usual_max_steps)
+  }
+}
+
+test "that holds with reels, minimums and waste too" (seed: u64) {
+  set_time_limit(120s)
+  var rng = random.new(seed)
+  lines = random_board(edit rng, Limits { stock: 30, price: 0.20, per_board: 3 })
+  lots = random_lots(edit rng, 3 * rng.below(2), 9)
+
+  // A few such boards need more than the usual steps, so the search is given room.
+  for boards in 1..=20 { expect_no_needless_giving_way(lines, boards, lots, 500_000) }
 }

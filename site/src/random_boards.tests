@@ -1,4 +1,4 @@
-// Boards whose lines share three parts.
+// Boards whose lines share a few parts.
 import random { Rng }
 import ./board { Line, Part, PartNumber, PerBoard, Substitute }
 import ./fixtures { line_of, offer_of }
@@ -75,7 +75,30 @@ pub fn tight_board(edit rng: Rng, line_count: Size) -> List<Line> {
   })
 }
 
-// Up to `most_lots` lots of those three parts.
+// Its five lines each take a few pieces, and have little stock to share, so several give way.
+pub fn crowded_board(edit rng: Rng) -> List<Line> {
+  var numbers: List<PartNumber> = ["A", "B", "C", "D", "E"]
+  stocks = Map.of(numbers, it => (it, 2 + rng.below(7)))
+  var lines = List<Line>()
+  for id in 0..5 {
+    var listed = List<Substitute>()
+    rng.shuffle(edit numbers)
+    for number in numbers[..1 + rng.below(3)] {
+      tape = offer_of(1 + rng.below(4) / 3, stocks[number], [
+        (1, FineUsd.units(1000 * (1 + rng.below(20)))),
+        (2 + rng.below(6), FineUsd.units(1000 * (1 + rng.below(20)))),
+      ])
+      listed.push(Substitute { part: Part { number, tape }, is_approved: rng.below(4) > 0 })
+    }
+
+    (per_board, waste) = (1 + rng.below(4), rng.below(4) / 3)
+    lines.push(Line { ..line_of(listed[0].part, listed[1..], id: id), per_board, waste })
+  }
+
+  lines
+}
+
+// Up to `most_lots` lots of A, B and C.
 pub fn random_lots(edit rng: Rng, most_lots: Size, most_pieces: Quantity) -> List<Lot> {
   numbers: List<PartNumber> = ["A", "B", "C"]
   List.filled_by(rng.below(most_lots + 1), _ => Lot {
