@@ -44,6 +44,12 @@ The owner has settled these:
 
 - **Buying enough comes before paying less.** A line passes up a larger, cheaper quantity, or a
   cheaper substitute, if a line would otherwise be short. It never goes short itself to make room.
+- **A line gives way only when it has to.** It keeps what it would take and buy on its turn, if the
+  earlier lines can buy as they do and the same lines can still be covered. One that has to give way
+  may give up more than the least that would do. The search for a way to keep a line's turn stops
+  after looking at about 20,000 offers and lots. Once an order's searches have looked at 100,000 in
+  all, the rest stop after 200. The order is gone over ten times at most. Where any of those limits
+  is reached, a line may give way needlessly, and the page doesn't say so. No line goes short by it.
 - **Each reel is one loading, and so is each strip,** however long. Splicing isn't assumed. A spare
   reel stays sealed, and is all surplus.
 - **A short line orders nothing.** The order is marked incomplete, and has no cost per board.
@@ -172,8 +178,7 @@ The proofs stop in these places:
 
 - **They don't say that the order is the cheapest.** The board might cost much less, or a shortage be
   avoided, if an earlier line bought differently.
-- **They don't say which lines give way to a short one, or how much.** A line can lose its turn at the
-  stock when that helps no short line, and pay much more (see [REVIEWS.md](REVIEWS.md)). Where lines
+- **They don't say which lines give way to a short one, or how much.** That's only tested. Where lines
   give way, "more when it costs less" holds only within the stock that isn't kept for later lines, and
   "the shelf comes first" is only tested. The other rules hold in full.
 - **They cover the working out, and not the page around it.** It's only tested that the page quotes
@@ -191,13 +196,15 @@ These are **only tested**:
 - Lines give way to a short line whenever that would cover it, and give up no more than the others
   buy. Small boards are compared with a model that tries every order of the whole board. This search
   can stop early too, where several lines compete for several parts.
+- A line gives up its turn only if a later line would otherwise be short. That's compared with the
+  same model, for the stock and the shelf, and tried on a board of 1,000 lines.
 - A shortage that's stated as fact is certain. That's compared with the same model, wherever the
   search stops, and tried on boards of up to ten lines whose whole order takes every piece.
 - Which lots a line picks, and in what order. That's compared with a model of the rule's wording.
 - Lines give way on the shelf whenever that would cover a short line, and keep their turns at it if
-  sharing out the stock would do. Both are compared with a model that tries every use of every lot,
-  and both can be missed where the search stops early. A board that can be bought whole without the
-  shelf is whole with it.
+  sharing out the stock would do, beside the earlier lines' turns. Both are compared with a model that
+  tries every use of every lot, and both can be missed where the search stops early. A board that can
+  be bought whole without the shelf is whole with it.
 - How a build's surplus is divided into lots, and that a whole build is refused only if the shelf
   would pass 1,000 of them.
 - A combined line's reference, description, prices and stock, the order of its substitutes, and that
@@ -212,7 +219,8 @@ These are **only tested**:
 These are **checked as the page runs**, whenever a line is entered, imported or loaded: its numbers
 are within the limits, its breaks ascend, and it names no part twice. A lot's pieces and the number
 of lots are checked in the same way. The proofs rely on that. When lines give way, it's checked that
-the order as a whole has fewer short lines, and no new one. It isn't checked that each had to give way.
+the order as a whole has fewer short lines, and no new one, and then that giving lines back their turns
+leaves none short.
 
 ## Where the brief was silent
 
@@ -221,9 +229,10 @@ the order as a whole has fewer short lines, and no new one. It isn't checked tha
   A lot has no packaging, so all three ways in the comparison use the shelf first. If approving a
   substitute would take the last of its lots from a later line, the saving shown is the whole
   order's, and there's no advice if that's nothing.
-- **Giving way on the shelf is the last resort.** Lines first try to share out the stock alone. A line
-  may give up just part of a lot. If the search stops with a shortage unsettled, it's run once more
-  without the shelf, and the lines keep to that sharing of the stock if it covers more of them.
+- **Giving way on the shelf is the last resort,** except that an earlier line's turn comes first, even
+  if it's only at the stock. Otherwise lines first try to share out the stock alone. A line may give up
+  just part of a lot. If the search stops with a shortage unsettled, it's run once more without the
+  shelf, and the lines keep to that sharing of the stock if it covers more of them.
 - **Of two equal lots, the one that's first on the shelf is loaded.** New lots go at the end.
 - **A build can be recorded with the switch off.** Its surplus is shelved, and no lot is touched. A
   recording is a step of Undo even if it leaves the shelf as it was. The switch isn't one.
@@ -251,8 +260,8 @@ the order as a whole has fewer short lines, and no new one. It isn't checked tha
 
 It's all in site/src. The rules have no vars or views, and build on each other in this order:
 `offer`, `source`, `purchase`, `stock`, `supply`, `search`, `plan`, `shelf`, `picking`, `sharing`,
-`quote`, `recording` and `combining`. `search` only suggests how to share out a line, and `sharing`
-how to share out the stock and the shelf. `plan` and `quote` turn any suggestion into an order that
+`turns`, `quote`, `recording` and `combining`. `search` only suggests how to share out a line,
+`sharing` how to share out the stock and the shelf, and `turns` which lines needn't give way. `plan` and `quote` turn any suggestion into an order that
 keeps the rules, but take `sharing`'s word that a shortage is certain. `desk`, `tracer` and
 `previews` hold the state, and the views start at `app`.
 

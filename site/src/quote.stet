@@ -11,6 +11,7 @@ import ./shelf { Lot }
 import ./source { Source }
 import ./stock { Item, Stock }
 import ./supply
+import ./turns { Turns }
 
 // `available` is the most pieces that the line's approved stock and lots could put on boards, and
 // `on_shelf` is the lots' part of that. A line that needs more is short, and takes and buys
@@ -215,6 +216,12 @@ spec fn is_within_shelf(quoted: Quote, lots: [Lot]) -> Bool {
     and every turn, it in quoted.lines { finds_what_is_left(it, lots, quoted.lines[..turn]) }
 }
 
+spec fn is_sound(quoted: Quote, lines: [Line], boards: Boards, lots: [Lot]) -> Bool {
+  is_quote_for(quoted, lines, boards)
+    and is_within_stock(quoted, lines)
+    and is_within_shelf(quoted, lots)
+}
+
 // Lines that share a part draw on its lots and its stock in the order that they're listed. If that
 // leaves one short, the others give way to it where they can, even if they then pay more.
 pub fn quote_build(
@@ -230,42 +237,67 @@ pub fn quote_build(
   spec unshared = quote_in_turn(lines, boards, lots, [])
   claim is_same_but_for_doubts(result, unshared) or has_fewer_short(result, unshared)
 
-  quoted = quote_sharing(lines, boards, lots, max_steps)
+  in_turn = quote_in_turn(lines, boards, lots, [])
+  quoted = quote_covering(in_turn, lines, boards, lots, max_steps)
+  if not has_fewer_short(quoted, in_turn) { return quoted }
+  kept = with_turns_kept(quoted, lines, boards, lots, max_steps)
+  proof stays_sound(with_same_doubts(kept, quoted), kept, lines, boards, lots)
+  with_same_doubts(kept, quoted)
+}
+
+// Covers as many more lines than `in_turn` does as it can, whatever that costs the others.
+fn quote_covering(
+  in_turn: Quote,
+  lines: [Line],
+  boards: Boards,
+  lots: [Lot],
+  max_steps: Size,
+) -> Quote {
+  proved require is_sound(in_turn, lines, boards, lots)
+  claim is_sound(result, lines, boards, lots)
+  claim is_same_but_for_doubts(result, in_turn) or has_fewer_short(result, in_turn)
+
+  quoted = quote_sharing(in_turn, lines, boards, lots, max_steps)
   if lots.is_empty() or not quoted.lines.any(it => it.is_unsettled) { return quoted }
 
   // Lots give the search more to try, so it may have stopped where it wouldn't without them.
-  bought = quote_sharing(lines, boards, [], max_steps).shares()
-  retried = quote_around(lines, boards, lots, bought)
+  bought = quote_sharing(quote_in_turn(lines, boards, [], []), lines, boards, [], max_steps)
+  retried = quote_around(lines, boards, lots, bought.shares())
   if not has_fewer_short(retried, quoted) { return quoted }
-  positions: List<Size> = List.filled_by(lines.size, at => at)
-  with_doubts(retried, positions.filter(at => not quoted.lines[at].is_unsettled))
+  proof stays_sound(with_same_doubts(retried, quoted), retried, lines, boards, lots)
+  with_same_doubts(retried, quoted)
 }
 
-fn quote_sharing(lines: [Line], boards: Boards, lots: [Lot], max_steps: Size) -> Quote {
-  claim is_quote_for(result, lines, boards)
-  claim is_within_stock(result, lines) and is_within_shelf(result, lots)
+fn quote_sharing(
+  in_turn: Quote,
+  lines: [Line],
+  boards: Boards,
+  lots: [Lot],
+  max_steps: Size,
+) -> Quote {
+  proved require is_sound(in_turn, lines, boards, lots)
+  claim is_sound(result, lines, boards, lots)
+  claim is_same_but_for_doubts(result, in_turn) or has_fewer_short(result, in_turn)
 
-  spec unshared = quote_in_turn(lines, boards, lots, [])
-  claim is_same_but_for_doubts(result, unshared) or has_fewer_short(result, unshared)
-
-  in_turn = quote_in_turn(lines, boards, lots, [])
   if in_turn.is_complete() { return in_turn }
-  (opening, whole_lots) = (Stock.stated_on(lines), picking.remnants_of(lots))
-  demands = in_turn.lines.map(it => Demand {
-    need: it.need,
-    sources: supply.sources(it.line, opening),
-    share: it.share(),
-    lots: picking.loadable(it.line, whole_lots, Held()),
-    lot_waste: it.line.waste,
-  })
-
-  found = sharing.cover_more(demands, max_steps)
+  found = sharing.cover_more(in_turn.demands(), max_steps)
   shares = found.shares else return with_doubts(in_turn, found.ruled_out)
   shared = quote_around(lines, boards, lots, shares)
   if has_fewer_short(shared, in_turn) { return with_doubts(shared, found.ruled_out) }
 
   // What was ruled out beside those shares may be possible without them.
   with_doubts(in_turn, [])
+}
+
+fn Quote.demands(self) -> List<Demand> {
+  (opening, whole_lots) = (Stock.stated_on(@lines.map(it => it.line)), picking.remnants_of(@lots))
+  @lines.map(it => Demand {
+    need: it.need,
+    sources: supply.sources(it.line, opening),
+    share: it.share(),
+    lots: picking.loadable(it.line, whole_lots, Held()),
+    lot_waste: it.line.waste,
+  })
 }
 
 spec fn is_same_but_for_doubts(after: Quote, before: Quote) -> Bool {
@@ -276,6 +308,13 @@ spec fn is_same_but_for_doubts(after: Quote, before: Quote) -> Bool {
       after.lines[at]
         == LineQuote { ..it, is_unsettled: after.lines[at].is_unsettled and it.is_short() }
     }
+}
+
+proof fn stays_sound(after: Quote, before: Quote, lines: [Line], boards: Boards, lots: [Lot]) {
+  require is_sound(before, lines, boards, lots) and is_same_but_for_doubts(after, before)
+  claim is_sound(after, lines, boards, lots)
+
+  prove every item: Item { ordered(item, after.lines) == ordered(item, before.lines) }
 }
 
 // A shortage is unsettled unless covering its line has been ruled out.
@@ -289,6 +328,28 @@ fn with_doubts(take quoted: Quote, ruled_out: [Size]) -> Quote {
   quoted
 }
 
+// What was ruled out beside the lines that `earlier` covers is ruled out beside more of them too.
+fn with_same_doubts(take quoted: Quote, earlier: Quote) -> Quote {
+  claim is_same_but_for_doubts(result, quoted)
+
+  positions: List<Size> = List.filled_by(earlier.lines.size, at => at)
+  with_doubts(quoted, positions.filter(at => not earlier.lines[at].is_unsettled))
+}
+
+fn has_no_new_short(after: Quote, before: Quote) -> Bool {
+  claim result
+    == (after.lines.size == before.lines.size and every at, it in after.lines {
+      if it.is_short() { before.lines[at].is_short() }
+    })
+
+  if after.lines.size != before.lines.size { return false }
+  for at, it in after.lines {
+    if it.is_short() and not before.lines[at].is_short() { return false }
+  }
+
+  true
+}
+
 fn has_fewer_short(after: Quote, before: Quote) -> Bool {
   claim result
     == (after.lines.size == before.lines.size
@@ -297,15 +358,7 @@ fn has_fewer_short(after: Quote, before: Quote) -> Bool {
       })
       and any at, it in after.lines { not it.is_short() and before.lines[at].is_short() })
 
-  if after.lines.size != before.lines.size { return false }
-  var has_gained = false
-  for at, it in after.lines {
-    if it.is_short() == before.lines[at].is_short() { continue }
-    if it.is_short() { return false }
-    has_gained = true
-  }
-
-  has_gained
+  has_no_new_short(after, before) and not has_no_new_short(before, after)
 }
 
 // Two or three rounds are usual. The limit is there in case lines keep trading equal offers.
@@ -326,6 +379,60 @@ fn quote_around(lines: [Line], boards: Boards, lots: [Lot], take shares: List<Sh
     if bought == shares or rounds == max_rounds { return quoted }
     shares = bought
   }
+}
+
+// Gives each line its turn, unless a later line that's covered would then be short.
+fn with_turns_kept(
+  quoted: Quote,
+  lines: [Line],
+  boards: Boards,
+  lots: [Lot],
+  max_steps: Size,
+) -> Quote {
+  proved require is_sound(quoted, lines, boards, lots)
+  claim is_sound(result, lines, boards, lots) and has_no_new_short(result, quoted)
+
+  holds = holds_for(quoted, max_steps) else return quoted
+  kept = quote_in_turn(lines, boards, lots, holds.map(it => it.0), holds.map(it => it.1))
+  if has_no_new_short(kept, quoted) { kept } else { quoted }
+}
+
+// What each line has to leave for later ones, which is nothing if it can have its turn. It's none
+// if the order would stay as it is. As in quote_around, this is repeated until nothing changes.
+fn holds_for(quoted: Quote, max_steps: Size) -> List<(Stock, Held)>? {
+  opening = Stock.stated_on(quoted.lines.map(it => it.line))
+  var turns = Turns(quoted.demands(), max_steps), found: List<(Stock, Held)>? = none
+  for round in 0..max_rounds {
+    var holds = List<(Stock, Held)>(), has_changed = false
+    var unsold = copy opening, left = picking.remnants_of(quoted.lots)
+    for at, it in quoted.lines {
+      had = turns.share(at)
+      var taken = quote_line(it.line, quoted.boards, unsold, left, Held())
+
+      // If the earlier lines buy as they did, the last round's search would only be repeated.
+      may_search = round == 0 or has_changed
+      wanted = taken.share()
+      if not had.is_empty() and (wanted == had or (may_search and turns.make_way(at, wanted))) {
+        holds.push((Stock(), Held()))
+      } else {
+        // An earlier line's turn may have moved this one further than it has to go.
+        if round == 0 { _ = turns.make_way(at, it.share()) }
+        (of_stock, of_lots) = turns.held_from(at)
+        taken = quote_line(it.line, quoted.boards, unsold.without(of_stock), left, of_lots)
+        turns.give(at, taken.share())
+        holds.push((of_stock, of_lots))
+      }
+
+      has_changed = has_changed or taken.share() != had
+      take_stock(edit unsold, taken.purchases)
+      picking.take_picks(edit left, taken.picks)
+    }
+
+    if round > 0 or has_changed { found = holds }
+    if not has_changed { break }
+  }
+
+  found
 }
 
 // Whether a line is offered exactly the stock that `earlier` lines have left, less what's held.

@@ -326,6 +326,19 @@ test "a board that can be bought whole without the shelf is whole with it" (seed
 
 test "even where the lots make the search stop" { expect_no_harm_from_lots(911) }
 
+// A line's turn is what it would take and buy for itself, from all that the earlier lines left.
+fn turns_in(quoted: Quote) -> List<LineQuote> {
+  var unsold = Stock.stated_on(quoted.lines.map(it => it.line))
+  var left = picking.remnants_of(quoted.lots), found = List<LineQuote>()
+  for it in quoted.lines {
+    found.push(quote_line(it.line, quoted.boards, unsold, left, Held()))
+    take_stock(edit unsold, it.purchases)
+    picking.take_picks(edit left, it.picks)
+  }
+
+  found
+}
+
 fn expect_turns_kept(seed: u64, max_steps: Size) {
   var rng = random.new(seed)
   lines = random_board(edit rng, Limits { stock: 30, price: 0.20, per_board: 3 })
@@ -335,8 +348,9 @@ fn expect_turns_kept(seed: u64, max_steps: Size) {
     if not quoted.is_complete() { break }
 
     // These lines need just what's missing once each has had its turn at the shelf.
-    var left = lots_after([], lots), to_buy = List<Line>(), has_lost_turn = false
-    for it in quoted.lines {
+    var left = lots_after([], lots), to_buy = List<Line>(), has_lost_turn = false, settled = 0
+    for position, turn in turns_in(quoted) {
+      it = quoted.lines[position]
       picks = slow_picks(it.line, it.need, left)
       for (at, placed) in picks { left[at].1 -= placed + it.line.waste }
       missing = it.need - picks.sum(picked => picked.1)
@@ -344,9 +358,12 @@ fn expect_turns_kept(seed: u64, max_steps: Size) {
       if it.picks.map(picked => (Int(picked.lot), Int(picked.placed))) != picks {
         has_lost_turn = true
       }
+
+      // A line that has its whole turn isn't asked to give that up for a later line's lot.
+      if not has_lost_turn and it.share() == turn.share() { (to_buy, settled) = ([], position + 1) }
     }
 
-    expect not (has_lost_turn and can_cover(to_buy, 1, lowest_stock(lines)))
+    expect not (has_lost_turn and can_cover(to_buy, 1, left_after(quoted.lines[..settled], lines)))
   }
 }
 
@@ -361,20 +378,36 @@ test "the usual steps are enough for a board on which asking for a lot would wor
   expect_turns_kept(6_778_888_993_866_304_019, sharing.usual_max_steps)
 }
 
-// A line's turn is what it would take and buy for itself, from all that the earlier lines left.
-fn expect_no_needless_giving_way(lines: [Line], boards: Boards, lots: [Lot], max_steps: Size) {
-  quotes = quote_build(lines, boards, lots, max_steps).lines
-  var unsold = Stock.stated_on(lines), left = picking.remnants_of(lots)
-  for at, it in quotes {
-    turn = quote_line(it.line, boards, unsold, left, Held())
-    if not it.is_short() and it.share() != turn.share() {
-      earlier = quotes[..at] + [turn]
-      later = quotes[at + 1..].filter(other => not other.is_short()).map(other => other.line)
-      expect not can_cover(later, boards, left_after(earlier, lines), lots_after(earlier, lots))
-    }
+test "a line keeps its turn at the stock, though a later line then gives way on the shelf" {
+  lines = board_of([
+    "U1,,1,0,A,main,1,100,1=1,,,",
+    "U1,,,,B,approved,1,1000,1=10,,,",
+    "U2,,1,0,X,main,1,0,1=1,,,",
+    "U2,,,,Y,approved,1,1000,1=2,,,",
+    "U3,,1,0,X,main,1,0,1=1,,,",
+    "U3,,,,A,approved,1,100,1=1,,,",
+  ]).lines
 
-    take_stock(edit unsold, it.purchases)
-    picking.take_picks(edit left, it.picks)
+  quoted = quote_build(lines, 100, lots_of("X", [100]))
+  expect quoted.is_complete() and rows(quoted) == ["U1 A 100", "U2 Y 100"]
+}
+
+// Whether the later lines that are covered still could be, if the line at `at` had `instead`.
+fn would_leave_enough(quoted: Quote, at: Size, instead: LineQuote) -> Bool {
+  earlier = quoted.lines[..at] + [instead]
+  left = left_after(earlier, quoted.lines.map(it => it.line))
+  lots = lots_after(earlier, quoted.lots)
+  later = quoted.lines[at + 1..].filter(it => not it.is_short()).map(it => it.line)
+  left.all((_, pieces) => pieces >= 0)
+    and lots.all(it => it.1 >= 0)
+    and can_cover(later, quoted.boards, left, lots)
+}
+
+fn expect_no_needless_giving_way(lines: [Line], boards: Boards, lots: [Lot], max_steps: Size) {
+  quoted = quote_build(lines, boards, lots, max_steps)
+  for at, turn in turns_in(quoted) {
+    it = quoted.lines[at]
+    expect it.is_short() or it.share() == turn.share() or not would_leave_enough(quoted, at, turn)
   }
 }
 
@@ -395,4 +428,46 @@ test "that holds with reels, minimums and waste too" (seed: u64) {
 
   // A few such boards need more than the usual steps, so the search is given room.
   for boards in 1..=20 { expect_no_needless_giving_way(lines, boards, lots, 500_000) }
+}
+
+test "giving one line back its turn costs another no more than it has to" (seed: u64) {
+  set_time_limit(120s)
+  var rng = random.new(seed)
+  for _ in 0..10 {
+    lines = crowded_board(edit rng)
+    before = quote_covering(quote_in_turn(lines, 1, [], []), lines, 1, [], sharing.usual_max_steps)
+    after = quote_build(lines, 1)
+    for at, was in before.lines {
+      expect was.is_short()
+        or after.lines[at].spend().total() <= was.spend().total()
+        or not would_leave_enough(after, at, was)
+    }
+  }
+}
+
+test "every line keeps its cheap part on a board that has 250 such contests" {
+  set_time_limit(120s)
+  lines = board_of(List.filled_by(250, at => at).flat_map(at => [
+    "U{at}A,,1,0,A,main,1,100000,1=10,,,",
+    "U{at}A,,,,S{at},approved,1,100,1=1,,,",
+    "U{at}B,,1,0,S{at},main,1,100,1=1,,,",
+    "U{at}B,,,,T,approved,1,100000,1=1.10,,,",
+    "U{at}B,,,,R{at},approved,1,250,1=5,,,",
+    "R{at}A,,1,0,R{at},main,1,250,1=0.10; 250=0.02,,,",
+    "R{at}B,,1,0,R{at},main,1,250,1=0.10,,,",
+  ])).lines
+
+  expect quote_build(lines, 100).total() == 57_500.00
+}
+
+test "and after a contest so large that it uses up the steps" {
+  set_time_limit(120s)
+  var listed = List<Text>()
+  for at in 0..500 {
+    listed.push("C{at},,1,0,{if at < 250 { "DEAR" } else { "CAP" }},main,1,25000,1=2,,,")
+    if at < 250 { listed.push("C{at},,,,CAP,approved,1,25000,1=1,,,") }
+  }
+
+  contests = two_contests(["U2,,,,T,approved,1,100000,1=1.10,,,", "U2,,,,R,approved,1,250,1=5,,,"])
+  expect quote_build(board_of(listed).lines + contests, 100).total() == 100_230.00
 }

@@ -31,6 +31,16 @@ pub data Demand {
   lot_waste: Pieces = 0,
 }
 
+fn Demand.has_enough_alone(self) -> Bool {
+  @need <= @sources.sum(source => source.capacity()) + picking.capacity(@lots, @lot_waste)
+}
+
+// The pools that a line may use, and the pieces in each.
+pub fn Demand.pools(self) -> List<(Pool, Pieces)> {
+  @sources.map(it => (Pool.stock(item_of(it)), it.offer.stock))
+    + @lots.map(it => (Pool.lot(it.lot), it.free))
+}
+
 // `shares` has one for each line, or is none if no more lines are covered than before. `ruled_out`
 // has the positions of the lines that no order could cover together with those that have a share.
 pub data Findings { shares: List<Share>?, ruled_out: List<Size> }
@@ -40,18 +50,15 @@ pub fn cover_more(take demands: List<Demand>, max_steps: Size = usual_max_steps)
   var hopeful = List<Size>(), ruled_out = List<Size>(), has_gained = false
   for at, it in demands {
     if not it.share.is_empty() { continue }
-    if it.need
-        <= it.sources.sum(source => source.capacity()) + picking.capacity(it.lots, it.lot_waste) {
-      hopeful.push(at)
-    } else {
-      ruled_out.push(at)
-    }
+    if it.has_enough_alone() { hopeful.push(at) } else { ruled_out.push(at) }
   }
 
   if hopeful.is_empty() { return Findings { shares: none, ruled_out } }
   outline = Outline(demands)
+  var spent = 0
   for short in hopeful {
-    match make_room(demands, outline, short, max_steps / hopeful.size) {
+    group = competitors(demands, outline, short)
+    match make_room(demands, outline, group, max_steps / hopeful.size, edit spent) {
       :shared(shares) => {
         for (at, share) in shares { demands[at].share = share }
         has_gained = true
@@ -62,6 +69,22 @@ pub fn cover_more(take demands: List<Demand>, max_steps: Size = usual_max_steps)
   }
 
   Findings { shares: if has_gained { demands.map(it => it.share) } else { none }, ruled_out }
+}
+
+// A share for every one of these lines, if it finds a way. The line at `neediest` is looked to
+// first. The steps that it takes are added to `spent`.
+pub fn cover_all(
+  demands: [Demand],
+  neediest: Size,
+  max_steps: Size,
+  edit spent: Int,
+) -> List<Share>? {
+  if not demands.all(it => it.has_enough_alone()) { return none }
+  positions: List<Size> = List.filled_by(demands.size, at => at)
+  group = [neediest] + positions.filter(at => at != neediest)
+  :shared(shares) =
+    make_room(demands, Outline(demands), group, max_steps, edit spent) else return none
+  shares.sorted_by(it => it.0).map(it => it.1)
 }
 
 // For each line, the stock that the lines after it are counting on.
@@ -130,27 +153,32 @@ fn Outline.supplies(self, lines: [Size]) -> Set<Supply> {
 // `shared` has the position of each line that took part, and its share.
 type Outcome = shared(List<(Size, Share)>) | no_way | stopped
 
-fn make_room(demands: [Demand], outline: Outline, short: Size, max_steps: Size) -> Outcome {
-  group = competitors(demands, outline, short)
-
+// `group` has the position of a short line, and then those of the lines that may make room for it.
+fn make_room(
+  demands: [Demand],
+  outline: Outline,
+  group: [Size],
+  max_steps: Size,
+  edit spent: Int,
+) -> Outcome {
   // A plain shortage shows in the sums, either for all the supplies or for the short line's own.
-  for supplies in [outline.supplies(group), outline.supplies([short])] {
+  for supplies in [outline.supplies(group), outline.supplies(group[..1])] {
     needed = group.sum(at => least_taken(demands[at], outline.capacities[at], supplies))
     if needed > supplies.map(it => outline.totals[it]).sum() { return :no_way }
   }
 
   lot_count = group.sum(at => demands[at].lots.size)
-  if lot_count == 0 { return share_out(demands, group, max_steps) }
+  if lot_count == 0 { return share_out(demands, group, max_steps, edit spent) }
   if lot_count > max_steps { return :stopped }
 
   // It's best if every line keeps its turn at the shelf. Failing that, they keep it until they're
   // asked for a lot. That's one lot at a time, so where many have to move, the short line goes
   // first.
   (as_listed, steps) = (group.sorted(), max_steps / 3)
-  stock_only = share_out(demands, as_listed, steps, may_ask_for_lots: false)
+  stock_only = share_out(demands, as_listed, steps, edit spent, may_ask_for_lots: false)
   if stock_only is :shared(_) { return stock_only }
-  in_turn = share_out(demands, as_listed, steps)
-  if in_turn is :stopped { share_out(demands, group, steps) } else { in_turn }
+  in_turn = share_out(demands, as_listed, steps, edit spent)
+  if in_turn is :stopped { share_out(demands, group, steps, edit spent) } else { in_turn }
 }
 
 // A short line, then the covered lines that may use any supply that it may, and so on from those.
@@ -211,6 +239,7 @@ fn share_out(
   demands: [Demand],
   group: [Size],
   max_steps: Size,
+  edit spent: Int,
   may_ask_for_lots: Bool = true,
 ) -> Outcome {
   var draws = List<Draw>(), pools = Map<Pool, Size>(), stocks = List<Int>()
@@ -228,6 +257,7 @@ fn share_out(
   pending.push_back(draws.map(it => Range { low: 0, high: it.source.offer.stock }))
   for _ in 0..=max_steps / draws.size {
     ranges = pending.pop_front() else partial.pop_front() else break
+    spent += draws.size
     match attempt(demands, group, draws, ranges, stocks, may_ask_for_lots) {
       :covered(quantities) => return :shared(shares_of(draws, pools.keys(), quantities))
       :hopeless => {}

@@ -1,0 +1,155 @@
+// Gives a line back its turn, where the later lines can make do without what it wants. `sharing`
+// ignores prices, so the way that it finds to end a shortage may move lines that needn't move.
+import ./offer { Offer, Pieces }
+import ./picking { Held, Loadable }
+import ./sharing { Demand, Pool, Share }
+import ./source { Source }
+import ./stock { Stock }
+import ./supply { item_of }
+
+// Between calls, every line that has a share is covered by it. `spare` is what no share has of each
+// pool, and `holders` has the pieces that each does have, by its line's position.
+pub type Turns {
+  demands: List<Demand>,
+  spare: Map<Pool, Int> = Map(),
+  holders: Map<Pool, Map<Size, Pieces>> = Map(),
+  max_steps: Size,
+  spent: Int = 0,
+}
+
+pub fn Turns.new(demands: [Demand], max_steps: Size) -> Turns {
+  var turns = Turns { demands: demands.map(it => Demand { ..it, share: [] }), max_steps }
+  for it in demands {
+    for (pool, pieces) in it.pools() {
+      turns.spare[pool] = pieces
+      turns.holders[pool] = Map()
+    }
+  }
+
+  for at, it in demands { turns.give(at, it.share) }
+  turns
+}
+
+pub fn Turns.share(self, at: Size) -> Share { @demands[at].share }
+
+pub fn Turns.give(edit self, at: Size, share: Share) {
+  for (pool, count) in @share(at) {
+    @spare[pool] += count
+    _ = @holders[pool].swap_remove(at)
+  }
+
+  for (pool, count) in share {
+    @spare[pool] -= count
+    @holders[pool][at] = count
+  }
+
+  @demands[at].share = copy share
+}
+
+fn Turns.held_after(self, at: Size, pool: Pool) -> Pieces {
+  @holders[pool].map((holder, count) => if holder > at { count } else { 0 }).sum()
+}
+
+// What the later lines are counting on, of the stock and the lots that this one may use.
+pub fn Turns.held_from(self, at: Size) -> (Stock, Held) {
+  var of_stock = Stock(), of_lots = Held()
+  for (pool, _) in @demands[at].pools() {
+    match pool {
+      :stock(item) => of_stock.add(item, @held_after(at, pool))
+      :lot(lot) => of_lots[lot] = @held_after(at, pool)
+    }
+  }
+
+  (of_stock, of_lots)
+}
+
+// Gives a line the share that it wants, and moves later lines to make room. Returns false, and
+// moves none, if earlier lines have those pieces or it finds no way to keep the later ones covered.
+pub fn Turns.make_way(edit self, at: Size, wanted: Share) -> Bool {
+  had = @share(at)
+  @give(at, wanted)
+  overdrawn = wanted.map(it => it.0).filter(it => @spare[it] < 0)
+  if overdrawn.is_empty() { return true }
+  is_there = overdrawn.all(it => @spare[it] + @held_after(at, it) >= 0)
+  if is_there and @move_over(@holding(overdrawn, after: at), at) { return true }
+  @give(at, had)
+  false
+}
+
+// Hundreds of lines may each want a search. Once those have had five times the usual steps, the
+// rest get a hundredth, which still settles a contest among a few lines.
+fn Turns.allowance(self) -> Size {
+  if @spent < 5 * @max_steps { @max_steps } else { @max_steps / 100 }
+}
+
+fn Turns.move_over(edit self, displaced: [Size], after: Size) -> Bool {
+  steps = @allowance()
+  if @count_pools(displaced) > steps { return false }
+
+  // It's quickest, and changes the least, if they can move without moving any other line.
+  if @share_again(displaced, steps / 10) { return true }
+  @with_rivals(displaced, after, steps) is some(group) and @share_again(group, steps)
+}
+
+fn Turns.count_pools(self, lines: [Size]) -> Int {
+  lines.sum(at => @demands[at].sources.size + @demands[at].lots.size)
+}
+
+// The positions of the later lines that have some of these pools.
+fn Turns.holding(self, pools: [Pool], after: Size) -> List<Size> {
+  var found = Set<Size>()
+  for pool in pools {
+    for holder, _ in @holders[pool] {
+      if holder > after { found.add(holder) }
+    }
+  }
+
+  found.map(it => it).sorted()
+}
+
+// These lines, then the later lines that have anything that they may use, and so on from those.
+// It's none if just looking at all their offers and lots would take too many steps.
+fn Turns.with_rivals(edit self, lines: [Size], after: Size, max_steps: Size) -> List<Size>? {
+  var group = Set.of(lines), seen = Set<Pool>(), newest: List<Size> = copy lines, steps = 0
+  while not newest.is_empty() {
+    steps += @count_pools(newest)
+    if steps > max_steps { return none }
+    @spent += @count_pools(newest)
+    var pools = List<Pool>()
+    for (pool, _) in newest.flat_map(at => @demands[at].pools()) {
+      if seen.add(pool) { pools.push(pool) }
+    }
+
+    newest = @holding(pools, after).filter(it => not group.has(it))
+    for it in newest { group.add(it) }
+  }
+
+  group.map(it => it)
+}
+
+// Covers these lines afresh from what the others leave. Returns false, and moves none, if it can't.
+fn Turns.share_again(edit self, group: [Size], max_steps: Size) -> Bool {
+  @spent += @count_pools(group)
+  as_listed = group.sorted()
+  had = as_listed.map(at => @share(at))
+  for at in group { @give(at, []) }
+  demands = as_listed.map(at => within(@demands[at], @spare))
+  first = as_listed.partition_point(at => at < group[0])
+  found = sharing.cover_all(demands, first, max_steps, edit @spent)
+  for position, share in found else had { @give(as_listed[position], share) }
+  found is not none
+}
+
+// A demand as it is when its pools have only these pieces.
+fn within(demand: Demand, pieces: Map<Pool, Int>) -> Demand {
+  Demand {
+    ..demand,
+    sources: demand.sources.map(it => Source {
+      ..it,
+      offer: Offer { ..it.offer, stock: pieces[:stock(item_of(it))] },
+    }),
+    lots: demand.lots
+      .map(it => Loadable { ..it, pieces: pieces[:lot(it.lot)], free: pieces[:lot(it.lot)] })
+      .filter(it => it.free > demand.lot_waste),
+  }
+}
