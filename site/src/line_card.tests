@@ -1,7 +1,8 @@
-import test_tabs { css, role }
+import test_tabs { BrowserTab, css, role }
 import ./board { Board, Line, Part, Substitute }
-import ./fixtures { line_of, offer_of, own_part, penny_substitute, reel_offer, tape_offer }
-import ./page_fixtures { build, open_board, order_rows }
+import ./fixtures { line_of, lots_of, offer_of, own_part, penny_substitute, reel_offer, tape_offer }
+import ./offer { Quantity }
+import ./page_fixtures { board_of, build, open_board, order_rows, totals }
 
 with test_tabs
 
@@ -130,4 +131,67 @@ test "a line says when the search stopped early, and only then" {
   expect tab.texts(css(".cost strong")) == ["$0.62"]
   build(tab, "60")
   expect tab.count(css(".line .note")) == 0
+}
+
+fn advice_on(tab: BrowserTab) -> List<Text> { tab.texts(css(".line .note:has(> button) > span")) }
+
+// U1 would like Y, of which there are 100. U2 has it now, and falls back on Z.
+fn open_scarce_y(boards: Int, z_price: Str) -> BrowserTab {
+  open_board(boards, board_of([
+    "U1,,1,0,X,main,1,100000,1=1,,,",
+    "U1,,,,Y,not approved,1,100,1=0.90,,,",
+    "U2,,1,0,Y,main,1,100,1=0.90,,,",
+    "U2,,,,Z,approved,1,100000,1={z_price},,,",
+  ]))
+}
+
+test "there's no advice to approve a part that a later line would pay more to do without" {
+  tab = open_scarce_y(60, "10")
+  expect totals(tab)[0] == "$114.00" and advice_on(tab).is_empty()
+  build(tab, "50")
+  expect totals(tab)[0] == "$95.00"
+  expect advice_on(tab)
+    == ["Y isn't approved for this line. It would save $5.00 on the whole order."]
+  tab.click("Approve Y for U1")
+  expect totals(tab)[0] == "$90.00"
+}
+
+test "the saving is the whole order's" {
+  tab = open_scarce_y(60, "0.95")
+  expect totals(tab)[0] == "$114.00"
+  expect advice_on(tab)
+    == ["Y isn't approved for this line. It would save $5.00 on the whole order."]
+  tab.click("Approve Y for U1")
+  expect totals(tab)[0] == "$109.00"
+    and order_rows(tab) == [
+      "U1 | Y substitute | Cut tape | 60 | 0 | 0 | 60 | $0.90 | $54.00",
+      "U2 | Y | Cut tape | 40 | 0 | 0 | 40 | $0.90 | $36.00",
+      "U2 | Z substitute | Cut tape | 20 | 0 | 0 | 20 | $0.95 | $19.00",
+    ]
+}
+
+// U2 takes Y from the shelf, and wastes 20 on each loading.
+fn open_shelved_y(price: Str, lots: [Quantity]) -> BrowserTab {
+  rows: List<Text> = [
+    "U1,,1,0,X,main,1,100000,1=1,,,",
+    "U1,,,,Y,not approved,1,100000,1={price},,,",
+    "U2,,1,20,Y,main,1,100000,1={price},,,",
+  ]
+  open_board(60, board_of(rows), lots_of("Y", lots))
+}
+
+test "nor is there advice to take a lot that's worth more to a later line" {
+  tab = open_shelved_y("10", [80, 30, 30])
+  expect totals(tab)[0] == "$60.00" and advice_on(tab).is_empty()
+}
+
+test "even if the part is cheaper to buy, until the shelf is switched off" {
+  tab = open_shelved_y("0.90", [80])
+  expect totals(tab)[0] == "$60.00" and advice_on(tab).is_empty()
+  tab.click("Use the shelf")
+  expect totals(tab)[0] == "$132.00"
+  expect advice_on(tab)
+    == ["Y isn't approved for this line. It would save $6.00 on the whole order."]
+  tab.click("Approve Y for U1")
+  expect totals(tab)[0] == "$126.00"
 }
