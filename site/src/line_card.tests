@@ -1,8 +1,13 @@
+import json
+import random
 import test_tabs { BrowserTab, css, role }
 import ./board { Board, Line, Part, Substitute }
 import ./fixtures { line_of, lots_of, offer_of, own_part, penny_substitute, reel_offer, tape_offer }
+import ./money { Usd, dollars }
 import ./offer { Quantity }
 import ./page_fixtures { board_of, build, open_board, order_rows, totals }
+import ./random_boards { crowded_board, random_lots }
+import ./shelf { Shelf }
 
 with test_tabs
 
@@ -194,4 +199,58 @@ test "even if the part is cheaper to buy, until the shelf is switched off" {
     == ["Y isn't approved for this line. It would save $6.00 on the whole order."]
   tab.click("Approve Y for U1")
   expect totals(tab)[0] == "$126.00"
+}
+
+fn total_on(tab: BrowserTab) -> Usd {
+  Usd.read(totals(tab)[0].replace("$", "").replace(",", "")) else panic("it's an amount")
+}
+
+fn short_lines(tab: BrowserTab) -> List<Text> { tab.texts(css(".short .reference")) }
+
+// Presses one line's first Approve, and checks the page against what its tip said.
+fn expect_true_tip(tab: BrowserTab, reference: Str) {
+  said = tab.texts(css("[aria-label={reference}] .note:has(> button) > span"))[0]
+  (total, short) = (total_on(tab), short_lines(tab))
+  tab.press_in("Approve {said.cut(' ').0} for {reference}", "enter")
+  expect short_lines(tab).all(it => short.has(it))
+  covered = short.filter(it => not short_lines(tab).has(it))
+  if covered.has(reference) {
+    expect said.ends_with("It would end the shortage.")
+  } else if not covered.is_empty() {
+    expect said.ends_with("It would end the shortage on {covered.join("; ")}.")
+  } else {
+    expect total_on(tab) < total
+      and said.contains("It would save {dollars(total - total_on(tab))} ")
+  }
+}
+
+test "pressing any Approve does what its tip said" {
+  set_time_limit(120s)
+  var rng = random.new(u64(each(0..30)))
+  var lines = crowded_board(edit rng)
+  for edit line in lines {
+    for edit it in line.substitutes { it.is_approved = rng.below(3) == 0 }
+  }
+
+  tab = open_board(1, Board { name: "Drawn", lines }, random_lots(edit rng, 3, 4))
+  if rng.below(3) == 0 { tab.click("Use the shelf") }
+  while not advice_on(tab).is_empty() {
+    cards = tab.texts(css(".line:has(.note > button) .reference"))
+    expect_true_tip(tab, cards[rng.below(cards.size)])
+  }
+}
+
+test "Approve does nothing but say so if another tab has just changed the quote" {
+  tab = open_scarce_y(50, "10")
+  board = tab.stored(:local, "board") else panic("it was stored")
+  (key, value) = each(
+    ("board", board.replace(`"per_board":1`, `"per_board":2`)),
+    ("boards", "60"),
+    ("shelf", json.encode(Shelf { lots: lots_of("X", [50]) })),
+    ("use-shelf", "false"),
+  )
+  tab.store(:local, key, value, is_heard: false)
+  tab.click("Approve Y for U1")
+  expect tab.has_text(css(".toasts"), "Another tab has changed the quote")
+  expect tab.stored(:local, "board") == if key == "board" { value } else { board }
 }
