@@ -27,7 +27,7 @@ and it asks before you leave with a line, a lot or the board's name half typed.
 - **Choose a build size** by typing, dragging the slider or clicking the chart. Each reel and strip
   is colored by what's placed, what's lost in loading and what's left over.
 - **Add a line** for each part, with its waste per loading, stock, order multiples, price breaks and
-  substitutes. A substitute starts out unapproved, and the page says when approving it would help.
+  substitutes. A substitute starts out unapproved, and its line's card may advise approving it.
   If another tab changes a line while its form is open, you choose whether to replace that.
 - **Press a line's chart button** to compare its mix with tape alone and reels alone.
 - **Press "Combine these lines"** where several lines take one part, to buy for them together.
@@ -70,6 +70,10 @@ The owner has settled these:
 - **A substitute uses its line's waste and pieces per board.** A parts list is refused if a
   substitute's row gives anything else for either, and the message names the row and the line's
   figure. A blank cell, or the same number, is fine.
+- **A card advises approving a substitute only if that helps the whole order.** Pressing Approve would
+  end a shortage or lower the order's total, and would leave no other line newly short. The saving
+  shown is the whole order's, for stock and shelf alike, and Approve lowers the total by exactly that.
+  On a large board the advice takes a moment, and an earlier figure is never shown meanwhile.
 - **Both order files have the page's rows, quantities and amounts,** and a row for each short line.
   The supplier's has each part number and reference exactly as the page shows it, except that one
   beginning with `=`, `+`, `-` or `@` has a `'` before it, so that a spreadsheet can't run it.
@@ -156,6 +160,9 @@ These are **proved**, for every board and build size that gets a quote:
 - **The money adds up.** A row's money in placed parts, waste and surplus adds up to its amount, none
   of it is negative, and its surplus is valued at the price paid. The order has a row for each
   purchase, and its total and its money in surplus are the sums of theirs.
+- **The advice to approve is true.** With that substitute approved, no line would be newly short, and
+  either the shortage that it names would end or the total would fall by exactly its saving. Each
+  substitute that's tried gets advice if that's so. Choosing which to try is only tested.
 
 These are proved of changes to the board and the shelf:
 
@@ -211,6 +218,8 @@ These are **only tested**:
   its waste is no more than the largest. Those are compared with a model that retypes the lines.
 - Which cards offer to combine, and that a press saves the very board whose total was beside the
   button. That's tried on drawn boards and shelves, and with two tabs.
+- That Approve saves the very board that its advice was worked out for, and that every substitute
+  which would help its own line is tried. Both are tried on drawn boards and shelves.
 - Boards with numbers up to the limits get a quote.
 - Reading what's typed or imported, saving, Undo, and that an Approve button reaches only its line.
 - The cost per board, the charts, the drawings, the tips, the comparison, the warnings about stock, a
@@ -225,10 +234,10 @@ leaves none short.
 ## Where the brief was silent
 
 - **A line may mix its own part with approved substitutes.** On a tie, it keeps to its own part.
-- **A line's tips and its comparison use only the stock and the lots that the other lines leave it.**
-  A lot has no packaging, so all three ways in the comparison use the shelf first. If approving a
-  substitute would take the last of its lots from a later line, the saving shown is the whole
-  order's, and there's no advice if that's nothing.
+- **A line's comparison, and its "more costs less", use only the stock and the lots that the other
+  lines leave it.** A lot has no packaging, so all three ways in the comparison use the shelf first.
+- **Advice that would end a shortage gives no figure,** and names the lines if they're not its own.
+  While the same lines would stay short, a saving is in the total so far.
 - **Giving way on the shelf is the last resort,** except that an earlier line's turn comes first, even
   if it's only at the stock. Otherwise lines first try to share out the stock alone. A line may give up
   just part of a lot. If the search stops with a shortage unsettled, it's run once more without the
@@ -239,8 +248,8 @@ leaves none short.
 - **A shelf's file may have no lots,** and then empties the shelf. Other columns are ignored.
 - **On a large board, the totals for combining take a moment.** Until they're ready the cards say so,
   and never show an earlier one. The buttons work meanwhile.
-- **If another tab has changed the quote just before "Combine these lines" is pressed,** nothing is
-  combined. The page says so, and shows the new total.
+- **If another tab has changed the quote just before Approve or "Combine these lines" is pressed,**
+  nothing is approved or combined. The page says so, and shows the new figures.
 - **Part numbers are read in capitals,** with plain dashes and spaces and no invisible characters.
   Letters of different alphabets that look alike are still different.
 - **A break's price applies to the whole row,** and the first break is the minimum order. Reels and
@@ -260,7 +269,7 @@ leaves none short.
 
 It's all in site/src. The rules have no vars or views, and build on each other in this order:
 `offer`, `source`, `purchase`, `stock`, `supply`, `search`, `plan`, `shelf`, `picking`, `sharing`,
-`turns`, `quote`, `recording` and `combining`. `search` only suggests how to share out a line,
+`turns`, `quote`, `recording`, `approving` and `combining`. `search` only suggests how to share out a line,
 `sharing` how to share out the stock and the shelf, and `turns` which lines needn't give way. `plan` and `quote` turn any suggestion into an order that
 keeps the rules, but take `sharing`'s word that a shortage is certain. `desk`, `tracer` and
 `previews` hold the state, and the views start at `app`.

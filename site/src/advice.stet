@@ -7,19 +7,10 @@ import ./picking { Held }
 import ./quote { LineQuote, Quote }
 import ./stock { Overruled }
 
-// A line's quote, beside the other ways to buy it.
-pub data Review {
-  quoted: LineQuote,
-  tape_only: LineQuote,
-  worth_approving: List<Approval>,
-  overruled: List<Overruled>,
-}
+// A line's quote, beside what it would cost on tape alone.
+pub data Review { quoted: LineQuote, tape_only: LineQuote, overruled: List<Overruled> }
 
-// `saving` is none if the line is short without this substitute.
-pub data Approval { key number: Text, saving: Usd? }
-
-// Each line's other ways are quoted from the stock and the lots that the rest of the order leaves
-// it.
+// Each line's other way is quoted from the stock and the lots that the rest of the order leaves it.
 pub fn reviews(whole: Quote) -> List<Review> {
   var found = List<Review>(), unsold = whole.unsold(), lots = picking.remnants_of(whole.lots)
   held = whole.lots_held()
@@ -27,48 +18,12 @@ pub fn reviews(whole: Quote) -> List<Review> {
   for at, quoted in whole.lines {
     quote.put_back(edit unsold, quoted.purchases)
     tape_only = quote.quote_line(only_in(:tape, quoted.line), whole.boards, unsold, lots, held[at])
-    worth_approving = quoted.line.substitutes.filter_map(substitute => {
-      if substitute.is_approved { return none }
-      var line = quoted.line
-      line.approve(substitute.part.number)
-      approved = quote.quote_line(line, whole.boards, unsold, lots, held[at])
-      worth = try approval(substitute.part.number, quoted, approved)
-      if worth.saving is none or not would_displace(approved, worth.number, whole.lines[at + 1..]) {
-        return worth
-      }
-
-      Approval { ..worth, saving: try saving_in_all(whole, at, line) }
-    })
-
-    found.push(Review { quoted, tape_only, worth_approving, overruled: overruled[at] })
+    found.push(Review { quoted, tape_only, overruled: overruled[at] })
     quote.take_stock(edit unsold, quoted.purchases)
     picking.take_picks(edit lots, quoted.picks)
   }
 
   found
-}
-
-fn approval(number: Str, before: LineQuote, after: LineQuote) -> Approval? {
-  cost = try after.cost()
-  was = before.cost() else return Approval { number, saving: none }
-  if cost < was { Approval { number, saving: was - cost } } else { none }
-}
-
-// Whether the line wants more of a part's lots than later lines leave it. Once that part was
-// approved, it would take theirs, and they might pay more than it saved.
-fn would_displace(approved: LineQuote, number: Str, later: [LineQuote]) -> Bool {
-  not approved.purchases.is_empty()
-    and approved.picks.any(it => it.number == number)
-    and later.any(it => it.picks.any(picked => picked.number == number))
-}
-
-// What the whole order would save with this line at that position, if anything.
-fn saving_in_all(whole: Quote, position: Size, line: Line) -> Usd? {
-  var lines = whole.lines.map(it => it.line)
-  lines[position] = copy line
-  after = quote.quote_build(lines, whole.boards, whole.lots)
-  if after.shortages() != whole.shortages() or after.total() >= whole.total() { return none }
-  whole.total() - after.total()
 }
 
 // The line as it would be if its parts came in just one packaging.

@@ -4,6 +4,7 @@ import storage
 import extra/undo
 import widgets/dialog
 import widgets/toasts
+import ./approving
 import ./board { Board, Boards, Line, PartNumber }
 import ./combining
 import ./offer { Quantity }
@@ -91,20 +92,23 @@ pub fn rename(typed: Str) {
 }
 
 pub fn approve(line_id: Int, number: Str) {
-  change(it => {
-    for edit line in it.lines {
-      if line.id == line_id { line.approve(number) }
-    }
-  })
+  position = @lines.find_where(it => it.id == line_id) else return
+  if not accept(approving.approved(@this_build, position, number).board) {
+    toasts.show("Another tab has changed the quote, so {number} wasn't approved.")
+  }
 }
 
-// The button gave a total for the build that's shown, so it's good for that build only.
 pub fn combine_lines(number: PartNumber) {
-  seen = copy @this_build
-  after = combining.combined(seen, number)
-  if not is_still(seen) or not change(it => replacing.swap(edit it, seen.board, after.board)) {
+  if not accept(combining.combined(@this_build, number).board) {
     toasts.show("Another tab has changed the quote, so the lines weren't combined.")
   }
+}
+
+// A card's figure is for the build that's shown, so the board that it offers is good for that build
+// only. Returns false, and saves nothing, if the build has changed.
+fn accept(offered: Board) -> Bool {
+  seen = copy @this_build
+  is_still(seen) and change(it => replacing.swap(edit it, seen.board, offered))
 }
 
 // Another tab may have saved something that this one hasn't yet heard of.

@@ -1,6 +1,7 @@
 // One line of the board, with the packages that were picked for it.
 import icons { Icon }
-import ./advice { Approval, MoreForLess, Review }
+import ./advice { MoreForLess, Review }
+import ./approving { Approval }
 import ./board { Line }
 import ./combine_offer { CombineOffer }
 import ./combining { Proposal }
@@ -10,6 +11,7 @@ import ./offer { Packaging }
 import ./order
 import ./package_art { Packages }
 import ./picking { Pick }
+import ./previews
 import ./purchase { Purchase }
 import ./quote { LineQuote }
 import ./stock { Overruled }
@@ -18,6 +20,7 @@ import ./stock { Overruled }
 pub view LineCard(review: Review, proposal: Proposal?, children: view()) {
   live quoted = review.quoted
   live line = @quoted.line
+  live approvals = previews.approvals.get(@line.id) else []
 
   <article class="line" class.short={@quoted.is_short()} aria-label={@line.reference}>
     <header>
@@ -44,7 +47,7 @@ pub view LineCard(review: Review, proposal: Proposal?, children: view()) {
       <OverruledNote subject="This line" figure={figure}/>
     }
     for at, found in review.more_for_less() key at { <MoreForLessNote found={found}/> }
-    for approval in review.worth_approving { <ApprovalNote line={@line} approval={approval}/> }
+    for approval in @approvals { <ApprovalNote line={@line} approval={approval}/> }
     if proposal is some(it) { <CombineOffer proposal={it}/> }
   </article>
 }
@@ -135,10 +138,10 @@ view ApprovalNote(line: Line, approval: Approval) {
     <span>
       <span class="part-number">{approval.number}</span>
       " isn't approved for this line. "
-      if approval.saving is some(saving) {
-        "It would save {dollars(saving)} here."
-      } else {
-        "It would end the shortage."
+      match approval.gain {
+        :covered => "It would end the shortage."
+        :others_covered(references) => "It would end the shortage on {references.join("; ")}."
+        :saving(amount) => "It would save {dollars(amount)} on the whole order."
       }
     </span>
     <button

@@ -64,7 +64,7 @@ test "a short line says how far its stock goes" {
 test "a cheaper substitute is pointed out, and is bought only once it's approved" {
   tab = open_board(500)
   expect tab.texts(css(".line .idea > span"))
-    == ["ALT isn't approved for this line. It would save $23.80 here."]
+    == ["ALT isn't approved for this line. It would save $23.80 on the whole order."]
   expect not tab.has_text(css("#order"), "ALT")
   tab.click("Approve ALT for R1")
   expect order_rows(tab)[0]

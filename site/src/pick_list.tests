@@ -52,7 +52,7 @@ test "a substitute's lot waits for approval, and the card says what that would s
   add_lot(tab, "y", "100")
   expect order_rows(tab) == ["U1 | X | Cut tape | 60 | 0 | 0 | 60 | $1.00 | $60.00"]
   expect pick_rows(tab).is_empty() and without_shelf(tab).is_empty()
-  expect tab.is_visible("Y isn't approved for this line. It would save $60.00 here.")
+  expect tab.is_visible("Y isn't approved for this line. It would save $60.00 on the whole order.")
   tab.click("Approve Y for U1")
   expect totals(tab)[0] == "$0.00" and pick_rows(tab) == ["U1 | Y substitute | 100 | 60 | 0 | 40"]
 }

@@ -1,10 +1,12 @@
-// Keeps the totals beside "Combine these lines" up to date. Each is a quote of the whole board, so
-// they're done in slices, as the curve is.
+// Keeps the totals beside "Combine these lines", and the advice to approve, up to date. Each is a
+// quote of the whole board, so they're done in slices, as the curve is.
+import ./approving { Approval }
 import ./board { PartNumber }
 import ./combining
 import ./desk
 import ./money { Usd }
 import ./recording { Build }
+import ./stock { Stock }
 import ./tracer { slice_time }
 
 var previewed: Build? = none
@@ -30,4 +32,31 @@ task work_out_totals {
   }
 
   (@previewed, @found) = (build, so_far)
+}
+
+var advised: Build? = none
+var advice = Map<Int, List<Approval>>()
+
+// These are by their lines' ids, and arrive a slice at a time. None is ever for an earlier build.
+pub live approvals = if @is_advice_current { @advice } else { Map<Int, List<Approval>>() }
+live is_advice_current = @advised == desk.this_build
+
+task work_out_advice {
+  restart on desk.this_build
+
+  (build, shown) = (copy desk.this_build, copy desk.quoted)
+  (@advised, @advice) = (copy build, Map())
+  opening = Stock.stated_on(build.board.lines)
+  var slice_start = Clock.monotonic()
+  for position, line in build.board.lines {
+    for number in approving.worth_trying(shown, position, opening) {
+      if Clock.monotonic() - slice_start > slice_time {
+        await sleep(1ms)
+        slice_start = Clock.monotonic()
+      }
+
+      gain = approving.gain(build, shown, position, number) else continue
+      @advice.get_or_insert(line.id, []).push(Approval { number, gain })
+    }
+  }
 }

@@ -336,7 +336,7 @@ fn with_same_doubts(take quoted: Quote, earlier: Quote) -> Quote {
   with_doubts(quoted, positions.filter(at => not earlier.lines[at].is_unsettled))
 }
 
-fn has_no_new_short(after: Quote, before: Quote) -> Bool {
+pub fn has_no_new_short(after: Quote, before: Quote) -> Bool {
   claim result
     == (after.lines.size == before.lines.size and every at, it in after.lines {
       if it.is_short() { before.lines[at].is_short() }
