@@ -1,6 +1,6 @@
 import json
 import random
-import test_tabs { BrowserTab, css, role }
+import test_tabs { BrowserTab, becomes_true, css, role }
 import ./board { Board, Line, Part, Substitute }
 import ./fixtures { line_of, lots_of, offer_of, own_part, penny_substitute, reel_offer, tape_offer }
 import ./money { Usd, dollars }
@@ -253,4 +253,22 @@ test "Approve does nothing but say so if another tab has just changed the quote"
   tab.click("Approve Y for U1")
   expect tab.has_text(css(".toasts"), "Another tab has changed the quote")
   expect tab.stored(:local, "board") == if key == "board" { value } else { board }
+}
+
+test "a large board's advice takes a moment, and no earlier figure is shown meanwhile" {
+  set_time_limit(120s)
+  rows = List.filled_by(120, at => {
+    "R{at},,1,0,P{at},main,1,100000,1=1,,,\nR{at},,,,S,not approved,1,100000,1=0.90,,,"
+  })
+
+  tab = open_board(100, board_of(rows))
+  (earlier, later) = ("It would save $10.00 on", "It would save $1.00 on")
+  expect becomes_true(10s, () => advice_on(tab).count(it => it.contains(earlier)) == 120)
+  always(
+    () => totals(tab)[0] == "$12,000.00" or not tab.has_text(css(".parts"), earlier),
+    () => {
+      tab.click("10")
+      expect becomes_true(10s, () => advice_on(tab).count(it => it.contains(later)) == 120)
+    },
+  )
 }

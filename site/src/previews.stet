@@ -6,8 +6,8 @@ import ./combining
 import ./desk
 import ./money { Usd }
 import ./recording { Build }
+import ./slices { Slice }
 import ./stock { Stock }
-import ./tracer { slice_time }
 
 var previewed: Build? = none
 var found = Map<PartNumber, Usd?>()
@@ -21,13 +21,9 @@ task work_out_totals {
   restart on desk.this_build
 
   build = copy desk.this_build
-  var so_far = Map<PartNumber, Usd?>(), slice_start = Clock.monotonic()
+  var so_far = Map<PartNumber, Usd?>(), slice = Slice()
   for it in @proposals.values().filter(it => it.too_large is none) {
-    if Clock.monotonic() - slice_start > slice_time {
-      await sleep(1ms)
-      slice_start = Clock.monotonic()
-    }
-
+    await slice.allow(build.board.lines.size)
     so_far[it.number] = combining.total_after(build, it.number)
   }
 
@@ -37,7 +33,7 @@ task work_out_totals {
 var advised: Build? = none
 var advice = Map<Int, List<Approval>>()
 
-// These are by their lines' ids, and arrive a slice at a time. None is ever for an earlier build.
+// These are by their lines' ids. None is ever for an earlier build.
 pub live approvals = if @is_advice_current { @advice } else { Map<Int, List<Approval>>() }
 live is_advice_current = @advised == desk.this_build
 
@@ -45,18 +41,21 @@ task work_out_advice {
   restart on desk.this_build
 
   (build, shown) = (copy desk.this_build, copy desk.quoted)
-  (@advised, @advice) = (copy build, Map())
   opening = Stock.stated_on(build.board.lines)
-  var slice_start = Clock.monotonic()
+  var so_far = Map<Int, List<Approval>>(), slice = Slice(), last_shown = Clock.monotonic()
   for position, line in build.board.lines {
+    await slice.allow(line.substitutes.size)
     for number in approving.worth_trying(shown, position, opening) {
-      if Clock.monotonic() - slice_start > slice_time {
-        await sleep(1ms)
-        slice_start = Clock.monotonic()
-      }
-
+      await slice.allow(build.board.lines.size)
       gain = approving.gain(build, shown, position, number) else continue
-      @advice.get_or_insert(line.id, []).push(Approval { number, gain })
+      so_far.get_or_insert(line.id, []).push(Approval { number, gain })
+    }
+
+    // Laying out a long page takes more time than a slice does, so it's not done for each.
+    if Clock.monotonic() - last_shown > 1s {
+      (@advised, @advice, last_shown) = (copy build, copy so_far, Clock.monotonic())
     }
   }
+
+  (@advised, @advice) = (build, so_far)
 }

@@ -3,8 +3,7 @@
 import ./curve { Sample }
 import ./desk
 import ./sizes
-
-pub const slice_time = 25ms
+import ./slices { Slice }
 
 var traced = List<Sample>()
 
@@ -17,13 +16,10 @@ task trace_curve {
   restart on desk.lines, desk.lots_in_use, @top
 
   @is_busy = true
-  var found = List<Sample>(), slice_start = Clock.monotonic()
+  var found = List<Sample>(), slice = Slice()
   for size in sizes.up_to(@top) {
+    await slice.allow(desk.lines.size)
     curve.extend_to(edit found, desk.lines, size, desk.lots_in_use)
-    if Clock.monotonic() - slice_start > slice_time {
-      await sleep(1ms)
-      slice_start = Clock.monotonic()
-    }
   }
 
   (@traced, @is_busy) = (found, false)
