@@ -1,5 +1,5 @@
 import test_tabs { BrowserTab, css, open_tab, role }
-import ./page_fixtures { open_board, order_rows, totals }
+import ./page_fixtures { board_of, open_board, order_rows, totals }
 
 with test_tabs
 
@@ -116,15 +116,6 @@ test "so does a reload, and only while there are changes to lose" {
   expect tab.browser_messages() == ["Leave site?"]
 }
 
-test "a line that another tab removes meanwhile is still saved" {
-  tab = open_board(500)
-  tab.click("Edit R1")
-  tab.type("Reference", "R7")
-  open_tab("/").click("Remove R1")
-  tab.click("Save line")
-  expect tab.texts(css(".reference")) == ["U1", "R7"]
-}
-
 test "a form that was opened earlier doesn't bring back an approval that another tab withdrew" {
   tab = open_board(500)
   tab.click("Approve ALT for R1")
@@ -164,4 +155,39 @@ test "it says that the line has changed, and can replace that or be added beside
     == ["Another tab has changed this line since you opened it."]
   tab.click(choice)
   expect other.texts(css(".reference")).join(" ") == references and tab.count(css("form")) == 0
+}
+
+const gone = "This line is no longer on the board."
+
+fn capacitor(reference: Str, per_board: Int) -> Text {
+  "{reference},,{per_board},50,CAP,main,,,,10000,100000,10000=0.0021"
+}
+
+// The second tab has one line's form open, with a waste of 60 typed in it.
+fn edit_capacitor(reference: Str) -> (BrowserTab, BrowserTab) {
+  first = open_board(400, board_of([capacitor("C1", 2), capacitor("C2", 3)]))
+  second = open_tab("/")
+  second.click("Edit {reference}")
+  second.type("Waste per loading", "60")
+  (first, second)
+}
+
+test "a line that another tab has combined comes back only if that's chosen" {
+  (first, second) = edit_capacitor("C2")
+  first.click("Combine these lines")
+  second.press_in("Waste per loading", "enter")
+  expect first.texts(css(".reference")) == ["C1, C2"]
+  expect second.texts(css("form [role=alert]")) == [gone]
+  expect second.value("Waste per loading") == "60"
+  if each(true, false) {
+    second.click("Cancel")
+    expect first.texts(css(".reference")) == ["C1, C2"] and totals(first)[0] == "$21.00"
+  } else {
+    second.click("Add as a new line")
+    expect first.texts(css(".reference")) == ["C1, C2", "C2"] and totals(first)[0] == "$42.00"
+    expect first.texts(css("[aria-label=C2] hgroup p"))
+      == ["3 a board, 1,200 in all · 60 lost per loading"]
+  }
+
+  expect second.count(css("form")) == 0
 }
