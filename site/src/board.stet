@@ -101,17 +101,16 @@ pub fn changed_line(lines: [Line], original: Line?) -> Line? {
 // Puts a line in the place of `original`. It goes at the end if it's new, or if that has gone.
 // Returns false if `original` has been changed meanwhile.
 pub fn Board.save_line(edit self, line: Line, original: Line?) -> Bool {
-  spec was_there = (old @lines).any(it => it.id == original?.id)
-  claim result == (not was_there or (old @lines).any(it => it == original))
+  claim result == (original is none or (old @lines).any(it => it == original))
   claim if result {
     any saved in @lines { saved == Line { ..line, id: saved.id } }
   } else {
     self == old self
   }
 
-  // Nothing is overwritten that the person hasn't seen, and an edit never doubles its line.
+  // Nothing is overwritten that the person hasn't seen, and an edit never adds a line.
   claim every at, was in old @lines { was == original or @lines[at] == was }
-  claim if was_there { @lines.size == (old @lines).size }
+  claim if original is not none { @lines.size == (old @lines).size }
 
   // An approval finds its line by id, so two lines with one id would share their approvals.
   claim if (old @lines).all_distinct(it => it.id) { @lines.all_distinct(it => it.id) }

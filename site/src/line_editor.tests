@@ -1,5 +1,5 @@
 import test_tabs { BrowserTab, css, open_tab, role }
-import ./page_fixtures { board_of, open_board, order_rows, totals }
+import ./page_fixtures { board_of, choose, drop_file, open_board, parts_list, order_rows, totals }
 
 with test_tabs
 
@@ -190,4 +190,68 @@ test "a line that another tab has combined comes back only if that's chosen" {
   }
 
   expect second.count(css("form")) == 0
+}
+
+fn replace_board(tab: BrowserTab, item: Str, rows: [Text] = []) {
+  choose(tab, item)
+  if not rows.is_empty() { drop_file(tab, "Other.csv", parts_list(rows)) }
+  tab.click("Replace")
+}
+
+// Several of these leave some other line where the one at `reference` was.
+fn take_away(tab: BrowserTab, reference: Str, way: Int) {
+  match way {
+    0 => tab.click("Combine these lines")
+    1 => tab.click("Remove {reference}")
+    2 => replace_board(tab, "Start a blank board")
+    3 => replace_board(tab, "Open the sample board")
+    4 => replace_board(tab, "Open a parts list…", [capacitor("J1", 1)])
+    5 => replace_board(tab, "Open a parts list…", [capacitor("J1", 1), capacitor("J2", 1)])
+    else => {
+      tab.click("Remove C2")
+      tab.click("Remove C1")
+      for added in ["J1", "J2"] {
+        tab.click("Add a line")
+        fill(tab, [
+          ("Reference", added), ("Waste per loading", "0"), ("Part number", added),
+          ("Pieces in stock", "1000"), ("Cut tape quantity 1", "1"), ("Cut tape price 1", "1"),
+        ])
+        tab.click("Save line")
+      }
+    }
+  }
+}
+
+test "however a line goes, its form says so, and saves nothing until it's added as a new line" {
+  set_time_limit(120s)
+  reference = each("C2", "C1")
+  (first, second) = edit_capacitor(reference)
+  take_away(first, reference, each(0..7))
+  (saved, left) = (first.stored(:local, "board"), first.texts(css(".reference")))
+  expect second.texts(css("form [role=alert]")) == [gone]
+  expect second.texts(css("form footer button")) == ["Cancel", "Add as a new line"]
+  second.press_in("Waste per loading", "enter")
+  expect first.stored(:local, "board") == saved and second.value("Waste per loading") == "60"
+  second.click("Add as a new line")
+  expect first.texts(css(".reference")) == left + ["{reference}"]
+}
+
+test "that's so even if the form hasn't yet heard that it went" {
+  tab = open_board(500)
+  tab.click("Edit R1")
+  emptied = `{"name":"Emptied","lines":[]}`
+  tab.store(:local, "board", emptied, is_heard: false)
+  if each(true, false) { tab.press_in("Save line", "enter") } else { tab.press("enter") }
+  tab.press("enter")
+  expect tab.stored(:local, "board") == emptied and tab.texts(css("form [role=alert]")) == [gone]
+}
+
+test "once Undo has brought the line back, its form saves in its place" {
+  (first, second) = edit_capacitor("C2")
+  take_away(first, "C2", each(0..3))
+  first.click("Undo")
+  expect second.count(css("form [role=alert]")) == 0
+  second.click("Save line")
+  expect first.texts(css(".reference")) == ["C1", "C2"]
+  expect first.has_text(css("[aria-label=C2]"), "60 lost per loading")
 }
