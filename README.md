@@ -29,6 +29,7 @@ and it asks before you leave with a line, a lot or the board's name half typed.
 - **Add a line** for each part, with its waste per loading, stock, order multiples, price breaks and
   substitutes. A substitute starts out unapproved, and its line's card may advise approving it.
   If another tab changes a line while its form is open, you choose whether to replace that.
+  If the line has gone, you choose whether to add it again.
 - **Press a line's chart button** to compare its mix with tape alone and reels alone.
 - **Press "Combine these lines"** where several lines take one part, to buy for them together.
 - **Print** the chart, the order and the pick list, or download the order as CSV, for a spreadsheet
@@ -74,6 +75,9 @@ The owner has settled these:
   end a shortage or lower the order's total, and would leave no other line newly short. The saving
   shown is the whole order's, for stock and shelf alike, and Approve lowers the total by exactly that.
   On a large board the advice takes a moment, and an earlier figure is never shown meanwhile.
+- **A line that has left the board never comes back from an open form unless you choose that.**
+  However it went, the form says that it's no longer on the board, keeps what you typed, and offers
+  "Add as a new line" and "Cancel". Nothing is saved until you choose, even by Enter.
 - **Both order files have the page's rows, quantities and amounts,** and a row for each short line.
   The supplier's has each part number and reference exactly as the page shows it, except that one
   beginning with `=`, `+`, `-` or `@` has a `'` before it, so that a spreadsheet can't run it.
@@ -166,9 +170,9 @@ These are **proved**, for every board and build size that gets a quote:
 
 These are proved of changes to the board and the shelf:
 
-- **Saving a line overwrites only the line that you saw.** If another tab has edited it meanwhile,
-  nothing is saved until you choose. But if that line has gone, yours is added at the end without a
-  question, even if it went by being combined or the board was replaced.
+- **Saving an edit replaces only the line that you saw, and never adds one.** If another tab has
+  changed or removed that line meanwhile, nothing is saved. What the form then says and offers is
+  only tested.
 - **Adding, recounting or removing a lot changes no other lot.**
 - **It asks first.** Replacing the board, replacing the shelf and recording a build each need a yes to
   a question about that board, shelf or build. An empty board, the untouched sample and an empty shelf
@@ -250,6 +254,9 @@ leaves none short.
   and never show an earlier one. The buttons work meanwhile.
 - **If another tab has changed the quote just before Approve or "Combine these lines" is pressed,**
   nothing is approved or combined. The page says so, and shows the new figures.
+- **All of the lines that are combined have gone,** even the first, as far as an open form is concerned.
+  So have all those of a board that's replaced, even if the new one has a line just like it. If Undo
+  brings the line back, its form saves as usual.
 - **Part numbers are read in capitals,** with plain dashes and spaces and no invisible characters.
   Letters of different alphabets that look alike are still different.
 - **A break's price applies to the whole row,** and the first break is the minimum order. Reels and

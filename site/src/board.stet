@@ -91,15 +91,25 @@ pub fn Line.approve(edit self, number: Str) {
 pub data Board { name: Text, lines: List<Line> = [] }
 pub Board is Json
 
-// The line that now has `original`'s id, if that's no longer the same. Another tab may have edited
-// it, or opened a board in which the id is some other line's.
-pub fn changed_line(lines: [Line], original: Line?) -> Line? {
-  was = try original
-  if lines.has(was) { none } else { lines.first_where(it => it.id == was.id) }
+// What has become of a line since its form was opened.
+pub type Meanwhile = nothing | changed(Line) | gone
+
+pub fn meanwhile(lines: [Line], original: Line?) -> Meanwhile {
+  was = original else return :nothing
+  if lines.has(was) { return :nothing }
+  :changed(lines.first_where(it => it.id == was.id) else return :gone)
 }
 
-// Puts a line in the place of `original`. It goes at the end if it's new, or if that has gone.
-// Returns false if `original` has been changed meanwhile.
+// That's `drawn`, unless a line has it already.
+pub fn Board.unused_id(self, drawn: Int) -> Int {
+  claim every it in @lines { it.id != result }
+
+  ids = @lines.map(it => it.id)
+  if ids.has(drawn) { 1 + (ids.max() else drawn) } else { drawn }
+}
+
+// Puts a line in the place of `original`, or at the end if it's new. Returns false if `original`
+// has been changed meanwhile, or has gone.
 pub fn Board.save_line(edit self, line: Line, original: Line?) -> Bool {
   claim result == (original is none or (old @lines).any(it => it == original))
   claim if result {
@@ -115,11 +125,11 @@ pub fn Board.save_line(edit self, line: Line, original: Line?) -> Bool {
   // An approval finds its line by id, so two lines with one id would share their approvals.
   claim if (old @lines).all_distinct(it => it.id) { @lines.all_distinct(it => it.id) }
 
-  if changed_line(@lines, original) is not none { return false }
-  if @lines.find_where(it => it == original) is some(at) {
-    @lines[at] = Line { ..line, id: @lines[at].id }
+  if original is some(was) {
+    at = @lines.find(was) else return false
+    @lines[at] = Line { ..line, id: was.id }
   } else {
-    @lines.push(Line { ..line, id: 1 + (@lines.map(it => it.id).max() else 0) })
+    @lines.push(Line { ..line, id: @unused_id(line.id) })
   }
 
   true

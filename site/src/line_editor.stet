@@ -36,7 +36,7 @@ pub view LineEditor(original: Line?, on.close) {
 
   // The message goes as soon as its mistake is mended.
   live mistake = if @typed.mistake() == @reported { @reported } else { none }
-  live theirs = board.changed_line(desk.lines, original)
+  live meanwhile = board.meanwhile(desk.lines, original)
   live has_changes = @typed != first_entry(original)
 
   task guard_changes {
@@ -70,19 +70,23 @@ pub view LineEditor(original: Line?, on.close) {
       <PartTabs parts={edit @typed.parts} open_part={edit @open_part}/>
       <footer>
         if @mistake is some(found) { <p class="danger" role="alert">{found.message}</p> }
-        if @theirs is not none {
+        if @meanwhile is :changed(_) {
           <p class="danger" role="alert">
             "Another tab has changed this line since you opened it."
           </p>
+        } else if @meanwhile is :gone {
+          <p class="danger" role="alert">"This line is no longer on the board."</p>
         }
         <button type="button" on.click={on.close()}>"Cancel"</button>
-        if @theirs is some(theirs) {
+        if @meanwhile is :nothing {
+          <button class="primary">"Save line"</button>
+        } else {
           <button type="button" on.click={save(none)}>"Add as a new line"</button>
+        }
+        if @meanwhile is :changed(theirs) {
           <button type="button" on.click={save(theirs)}>
             "Replace {unicode.truncate(theirs.reference, 20)}"
           </button>
-        } else {
-          <button class="primary">"Save line"</button>
         }
       </footer>
     </form>
