@@ -1,6 +1,8 @@
-import test_tabs { BrowserTab, css }
+import json
+import test_tabs { BrowserTab, becomes_true, css, open_tab }
+import ./board { Board }
 import ./fixtures { lots_of }
-import ./page_fixtures { build, open_board, open_resistor }
+import ./page_fixtures { board_of, build, open_board, open_resistor, totals }
 import ./sizes
 
 with test_tabs
@@ -85,4 +87,34 @@ test "the chart has only that line if every size is free" {
   expect tab.texts(css(".rule")) == ["$0.00"]
   line = corners_of(tab, ".costs polyline")
   expect (line.first(), line.last()) == (some("0.00,100.00"), some("100.00,100.00"))
+}
+
+const not_ready = "The chart isn't ready yet. To include it, print again in a moment."
+
+// Its curve takes several slices to trace.
+fn large_board(line_count: Size) -> Board {
+  board_of(List.filled_by(line_count, at => at + 1).flat_map(n => [
+    "R{n},,1,0,P{n},main,1,100000,1=1,5000,100000,5000=0.90",
+    "R{n},,,,S,approved,1,20000,1=2,,,",
+  ]))
+}
+
+fn highest_shown(tab: BrowserTab) -> List<Text> { tab.texts(css(".plots h3 small")) }
+
+test "a large board that's printed at once doesn't have the last board's chart" {
+  set_time_limit(120s)
+  tab = open_tab("/")
+  tab.set_printing(true)
+  samples: List<Text> = ["highest shown: $483.88"]
+  expect highest_shown(tab) == samples
+  always(
+    () => totals(tab)[0] == "$880.61" or highest_shown(tab) != samples,
+    () => {
+      tab.store(:local, "board", json.encode(large_board(200)))
+      expect totals(tab)[0] == "$50,000.00"
+      expect becomes_true(10s, () => highest_shown(tab) == ["highest shown: $90,000.00"])
+    },
+  )
+
+  expect not tab.has_text(css(".chart"), not_ready)
 }
