@@ -3,6 +3,7 @@ import test_tabs { BrowserTab, becomes_true, css, open_tab }
 import ./board { Board }
 import ./fixtures { lots_of }
 import ./page_fixtures { board_of, build, open_board, open_resistor, totals }
+import ./shelf { Shelf }
 import ./sizes
 
 with test_tabs
@@ -117,4 +118,43 @@ test "a large board that's printed at once doesn't have the last board's chart" 
   )
 
   expect not tab.has_text(css(".chart"), not_ready)
+}
+
+// The curve and the words around it, or none if the chart isn't on the page.
+fn plotted(tab: BrowserTab) -> List<Text>? {
+  if not tab.is_visible(css(".plots")) { return none }
+  tab.texts(css(".plots")) + corners_of(tab, ".costs polyline")
+}
+
+// Returns the chart that the page has when it's loaded afresh with this saved.
+fn plotted_with(tab: BrowserTab, key: Str, value: Str?) -> List<Text>? {
+  tab.store(:local, key, value)
+  tab.reload()
+  expect becomes_true(10s, () => tab.count(css(".chart.stale")) == 0)
+  plotted(tab)
+}
+
+test "after any change, a printout has that very build's chart, or says that it isn't ready" {
+  set_time_limit(120s)
+  tab = open_board(250, large_board(50), lots_of("P1", [100]))
+  tab.set_printing(true)
+  (key, value) = each(
+    ("board", json.encode(large_board(51))),
+    ("shelf", json.encode(Shelf { lots: lots_of("P2", [200]) })),
+    ("use-shelf", "false"),
+    ("boards", "10001"),
+  )
+  (was, old_total) = (tab.stored(:local, key), totals(tab)[0])
+  right = plotted_with(tab, key, value)
+  expect right is not none and plotted_with(tab, key, was) != right
+  always(
+    () => {
+      is_waiting = tab.has_text(css(".chart"), not_ready)
+      totals(tab)[0] == old_total or plotted(tab) == if is_waiting { none } else { copy right }
+    },
+    () => {
+      tab.store(:local, key, value)
+      expect becomes_true(10s, () => plotted(tab) == right)
+    },
+  )
 }
