@@ -78,6 +78,8 @@ The owner has settled these:
 - **A line that has left the board never comes back from an open form unless you choose that.**
   However it went, the form says that it's no longer on the board, keeps what you typed, and offers
   "Add as a new line" and "Cancel". Nothing is saved until you choose, even by Enter.
+- **A printout has the chart for the board and shelf that it quotes,** or says in its place that the
+  chart isn't ready. The screen keeps a paler, earlier chart meanwhile.
 - **Both order files have the page's rows, quantities and amounts,** and a row for each short line.
   The supplier's has each part number and reference exactly as the page shows it, except that one
   beginning with `=`, `+`, `-` or `@` has a `'` before it, so that a spreadsheet can't run it.
@@ -224,6 +226,8 @@ These are **only tested**:
   button. That's tried on drawn boards and shelves, and with two tabs.
 - That Approve saves the very board that its advice was worked out for, and that every substitute
   which would help its own line is tried. Both are tried on drawn boards and shelves.
+- A printout never has an earlier chart, nor a card earlier advice. Both are checked at each pause in
+  the work on a large board.
 - Boards with numbers up to the limits get a quote.
 - Reading what's typed or imported, saving, Undo, and that an Approve button reaches only its line.
 - The cost per board, the charts, the drawings, the tips, the comparison, the warnings about stock, a

@@ -47,4 +47,8 @@ polyline {
 @media print {
   .chart { break-inside: avoid; }
   .costs { height: 16rem; }
+
+  /* The screen keeps an earlier curve until the next is ready, but on paper it would mislead. */
+  .stale :is(.plots, .readout, figcaption .paper-only) { display: none; }
+  .not-ready { margin-top: 0.6rem; }
 }

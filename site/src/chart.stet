@@ -73,6 +73,11 @@ pub view Chart() {
       <Readout shown={@shown}/>
       <div class="paper-only"><Legend/></div>
     </figcaption>
+    if tracer.is_busy {
+      <p class="paper-only not-ready">
+        "The chart isn't ready yet. To include it, print again in a moment."
+      </p>
+    }
     // The slider above does the same job for a keyboard.
     <div
       class="plots"
