@@ -1,5 +1,5 @@
 import test_tabs { css }
-import ./page_fixtures { open_board, open_resistor, open_rivals, open_two_chips, totals }
+import ./page_fixtures { board_of, open_board, open_resistor, open_rivals, open_two_chips, totals }
 
 with test_tabs
 
@@ -17,6 +17,17 @@ test "a slightly larger build is offered when it's cheaper by the board" {
   expect tab.texts(css(".tips span")) == ["For $0.48 more, 23 boards come to $1.28 each."]
   tab.click("Build 23")
   expect totals(tab)[..2] == ["$29.48", "$1.28"]
+}
+
+test "but not when its cost per board reads the same" {
+  tab = open_board(250, board_of(["R1,,1,0,RES,main,1,100000,1=0.0124; 300=0.0118,,,"]))
+  expect totals(tab)[..2] == ["$3.10", "$0.012"] and tab.texts(css(".tips span")).is_empty()
+}
+
+test "the same break is offered where the saving shows" {
+  tab = open_board(250, board_of(["R1,,1,0,RES,main,1,100000,1=1.24; 300=1.18,,,"]))
+  expect totals(tab)[0] == "$310.00"
+  expect tab.texts(css(".tips span")) == ["For $44.00 more, 300 boards come to $1.18 each."]
 }
 
 test "a short build offers the largest that the stock allows" {
