@@ -20,6 +20,26 @@ test "a better size is a little larger, and clearly cheaper by the board" {
   expect better_size([now, slightly, clearly, distant], now)?.boards == 125
 }
 
+// The cost per board, as someone reads it off the page.
+fn as_read(total: Usd, boards: Size) -> F64 {
+  money.each_of(total, boards).replace("$", "").replace(",", "").to_float()
+    else panic("it's a number")
+}
+
+test "a size is offered just when it saves over 2% a board, and reads as cheaper" (seed: u64) {
+  var rng = random.new(seed)
+  cents = 1 + rng.below([30, 1000, 100_000][rng.below(3)])
+  (total, larger_total) = (Usd.units(cents), Usd.units(cents + rng.below(cents / 4 + 1)))
+  now = Sample { boards: 250, spend: Spend { placed: total } }
+  larger = Sample { boards: 300, spend: Spend { placed: larger_total } }
+
+  // At exactly 2%, it depends on how floats are rounded.
+  margin = 98 * total.units * 300 - 100 * larger_total.units * 250
+  if margin == 0 { return }
+  expect (better_size([now, larger], now) is not none)
+    == (margin > 0 and as_read(larger_total, 300) < as_read(total, 250))
+}
+
 test "the order and the shelf do cover as many boards as they're said to" (seed: u64) {
   var rng = random.new(seed)
   lines = random_board(edit rng, Limits { stock: 600, price: 0.20, per_board: 3 })
