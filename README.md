@@ -80,6 +80,7 @@ The owner has settled these:
   "Add as a new line" and "Cancel". Nothing is saved until you choose, even by Enter.
 - **A printout has the chart for the board and shelf that it quotes,** or says in its place that the
   chart isn't ready. The screen keeps a paler, earlier chart meanwhile.
+- **No tip offers a larger build whose cost per board reads the same** as the one that's shown.
 - **Both order files have the page's rows, quantities and amounts,** and a row for each short line.
   The supplier's has each part number and reference exactly as the page shows it, except that one
   beginning with `=`, `+`, `-` or `@` has a `'` before it, so that a spreadsheet can't run it.

@@ -114,10 +114,17 @@ fn stretches_to(whole: Quote, boards: Size) -> Bool {
 }
 
 // The build with the lowest cost per board, of those up to a quarter larger, if it saves over 2%.
+// On a very cheap board even that may not show, and then there's none.
 pub fn better_size(samples: [Sample], current: Sample) -> Priced? {
   now = Priced { boards: current.boards, spend: try current.spend }
   nearby =
     curve.priced(samples).filter(it => now.boards < it.boards <= (now.boards * 5).ceil_div(4))
   best = try nearby.min_by(it => it.per_board())
-  if best.per_board() < 0.98 * now.per_board() { best } else { none }
+  if best.per_board() < 0.98 * now.per_board() and as_shown(best) != as_shown(now) {
+    best
+  } else {
+    none
+  }
 }
+
+fn as_shown(size: Priced) -> Text { money.each_of(size.spend.total(), size.boards) }
