@@ -12,13 +12,6 @@ been tried only in Chromium.
     stet prove          # proves the claims
     stet release        # writes the site to site/dist
 
-## A question for the owner
-
-**Should a combined line approve a substitute that only some of its lines approved?** For now it
-doesn't. The ticket is silent, and the brief allows a substitute only on a line that it's approved
-for. So the substitute is listed, but is approved only if every one of the lines approved it. The card
-says so beforehand, its total allows for that, and you can approve it again afterward.
-
 ## Using it
 
 It opens on a sample board, whose prices are made up. Your changes are saved in the browser,
@@ -37,7 +30,8 @@ and it asks before you leave with a line, a lot or the board's name half typed.
 - **The shelf** is at the foot of the page. Add, recount and remove its lots there, or save and open
   it as CSV. "Use the shelf" is above the totals, and "Record this build" is above the order.
 - **The Board menu** starts a blank board, and saves or opens a parts list as CSV. Changes to the
-  board and the shelf can be undone until the page is reloaded or another tab changes either.
+  board and the shelf can be undone until the page is reloaded or another tab changes either. Undo
+  keeps 100 steps.
 
 ## The rules
 
@@ -75,11 +69,14 @@ The owner has settled these:
   end a shortage or lower the order's total, and would leave no other line newly short. The saving
   shown is the whole order's, for stock and shelf alike, and Approve lowers the total by exactly that.
   On a large board the advice takes a moment, and an earlier figure is never shown meanwhile.
+- **An approval that would help only another line may get no tip.**
+- **A substitute keeps its approval when its number is retyped.**
 - **A line that has left the board never comes back from an open form unless you choose that.**
   However it went, the form says that it's no longer on the board, keeps what you typed, and offers
   "Add as a new line" and "Cancel". Nothing is saved until you choose, even by Enter.
 - **A printout has the chart for the board and shelf that it quotes,** or says in its place that the
   chart isn't ready. The screen keeps a paler, earlier chart meanwhile.
+- **The surplus chart shows only the quoted sizes, and can miss high peaks between them.**
 - **No tip offers a larger build whose cost per board reads the same** as the one that's shown.
 - **Both order files have the page's rows, quantities and amounts,** and a row for each short line.
   The supplier's has each part number and reference exactly as the page shows it, except that one
@@ -129,6 +126,8 @@ And these, for combining lines:
   is the largest of theirs. It lists each of their substitutes once, in the order that they first
   appear. For each part and packaging, it has the prices and multiple of the first of them that offers
   it, and the lowest stock that any of them states.
+- **A combined line approves a substitute only if every one of its lines did.** The card says
+  beforehand which would lose their approval, and its total allows for that.
 - **Lines are combined only by that button.** Nothing is asked, it's one step of Undo, and the result
   is an ordinary line. If that would pass 10,000 pieces a board or 20 substitutes, the card says
   which, in place of the button and the total.
@@ -272,7 +271,7 @@ leaves none short.
   number or reference that a spreadsheet would take for a number, such as 0022232021, has a `'` before
   it. One that looks like a date, such as MAR-6, hasn't. The supplier's file is plain UTF-8, with no
   byte order mark.
-- **The chart joins a few hundred quoted sizes,** so it can miss a narrow step between two of them.
+- **The chart joins a few hundred quoted sizes,** so it can miss a step between two of them.
   Sizes that cost nothing run along a line for $0.00, under the logarithmic axis.
 - **The limits** are 1,000,000 boards, 10,000 of a part on a board, 100,000,000 in stock, $10,000 a
   piece, and 20 substitutes on a line.

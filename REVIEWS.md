@@ -1,5 +1,8 @@
 # Reviews
 
+Bugs 1 to 5 below have since been fixed, and the owner has left the other points as they are.
+README.md says what holds today.
+
 ## 2027-01-08, of 82e7713
 
 I read the code and drove the built page in Chromium. I found four bugs, and changed no code.
