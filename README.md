@@ -168,7 +168,8 @@ These are **proved**, for every board and build size that gets a quote:
   purchase, and its total and its money in surplus are the sums of theirs.
 - **The advice to approve is true.** With that substitute approved, no line would be newly short, and
   either the shortage that it names would end or the total would fall by exactly its saving. Each
-  substitute that's tried gets advice if that's so. Choosing which to try is only tested.
+  substitute that's tried gets advice if that's so. Choosing which to try, and that the card and its
+  button go by the build on the screen, are only tested.
 
 These are proved of changes to the board and the shelf:
 
@@ -237,7 +238,7 @@ These are **checked as the page runs**, whenever a line is entered, imported or 
 are within the limits, its breaks ascend, and it names no part twice. A lot's pieces and the number
 of lots are checked in the same way. The proofs rely on that. When lines give way, it's checked that
 the order as a whole has fewer short lines, and no new one, and then that giving lines back their turns
-leaves none short.
+leaves none newly short.
 
 ## Where the brief was silent
 
@@ -280,10 +281,11 @@ leaves none short.
 
 It's all in site/src. The rules have no vars or views, and build on each other in this order:
 `offer`, `source`, `purchase`, `stock`, `supply`, `search`, `plan`, `shelf`, `picking`, `sharing`,
-`turns`, `quote`, `recording`, `approving` and `combining`. `search` only suggests how to share out a line,
-`sharing` how to share out the stock and the shelf, and `turns` which lines needn't give way. `plan` and `quote` turn any suggestion into an order that
-keeps the rules, but take `sharing`'s word that a shortage is certain. `desk`, `tracer` and
-`previews` hold the state, and the views start at `app`.
+`turns`, `quote`, `recording`, `approving` and `combining`. `search` only suggests how to share out a
+line, `sharing` how to share out the stock and the shelf, and `turns` which lines needn't give way.
+`plan` and `quote` turn any suggestion into an order that keeps the rules, but take `sharing`'s word
+that a shortage is certain. `desk`, `tracer` and `previews` hold the state, and the last two do their
+work in `slices`. The views start at `app`.
 
 The page uses Stet's look, data table, undo, uploads, icons, dialogs, tabs, menus, toasts, tooltips
 and shortcuts. It leaves the data table's editable grid, which might have held the price breaks. That

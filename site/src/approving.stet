@@ -18,6 +18,9 @@ pub fn approved(build: Build, position: Size, number: Str) -> Build {
   claim result == Build { ..build, board: Board { ..build.board, lines: result.board.lines } }
   claim result.board.lines.size == build.board.lines.size
   claim every at, was in build.board.lines { at == position or result.board.lines[at] == was }
+  claim every it in result.board.lines[position].substitutes {
+    if it.part.number == number { it.is_approved }
+  }
 
   var after = copy build
   after.board.lines[position].approve(number)
