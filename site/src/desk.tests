@@ -22,6 +22,15 @@ test "removing a line can be undone and redone" {
   expect totals(tab)[0] == "$448.00"
 }
 
+test "Undo keeps 100 steps" {
+  set_time_limit(120s)
+  references = List.filled_by(103, at => "R{at + 1}")
+  tab = open_board(1, board_of(references.map(it => "{it},,1,0,P{it},main,1,10,1=1,,,")))
+  for it in references { tab.press_in("Remove {it}", "enter") }
+  for _ in 0..100 { tab.click("Undo") }
+  expect tab.texts(css(".reference")) == references[3..] and tab.is_disabled("Undo")
+}
+
 test "an approval can be undone, and the chart follows it both ways" {
   tab = open_board(500)
   at_first = tab.texts(css(".plots h3 small"))

@@ -140,6 +140,8 @@ test "a line says when the search stopped early, and only then" {
 
 fn advice_on(tab: BrowserTab) -> List<Text> { tab.texts(css(".line .note:has(> button) > span")) }
 
+fn short_lines(tab: BrowserTab) -> List<Text> { tab.texts(css(".short .reference")) }
+
 // U1 would like Y, of which there are 100. U2 has it now, and falls back on Z.
 fn open_scarce_y(boards: Int, z_price: Str) -> BrowserTab {
   open_board(boards, board_of([
@@ -201,11 +203,76 @@ test "even if the part is cheaper to buy, until the shelf is switched off" {
   expect totals(tab)[0] == "$126.00"
 }
 
+// U1 and U2 both take X, and there's enough for one of them. Y isn't approved for U1.
+fn open_scarce_x(y_price: Str) -> BrowserTab {
+  open_board(60, board_of([
+    "U1,,1,0,X,main,1,100,1=1,,,",
+    "U1,,,,Y,not approved,1,100000,1={y_price},,,",
+    "U2,,1,0,X,main,1,100,1=1,,,",
+  ]))
+}
+
+test "advice names the other line whose shortage a cheaper substitute would end" {
+  tab = open_scarce_x("0.90")
+  expect short_lines(tab) == ["U2"] and tab.texts(css(".order-total")) == ["Total so far $60.00"]
+  expect advice_on(tab) == ["Y isn't approved for this line. It would end the shortage on U2."]
+  tab.click("Approve Y for U1")
+  expect tab.texts(css(".order-total")) == ["Total $114.00"]
+}
+
+test "a dearer substitute that would help only another line gets no advice, but can be approved" {
+  tab = open_scarce_x("1.10")
+  expect short_lines(tab) == ["U2"] and advice_on(tab).is_empty()
+  tab.click("Edit U1")
+  tab.click(role(:tab, "Y"))
+  tab.click("Approved for this line")
+  tab.click("Save line")
+  expect tab.texts(css(".order-total")) == ["Total $122.00"]
+  expect order_rows(tab) == [
+    "U1 | X | Cut tape | 40 | 0 | 0 | 40 | $1.00 | $40.00",
+    "U1 | Y substitute | Cut tape | 20 | 0 | 0 | 20 | $1.10 | $22.00",
+    "U2 | X | Cut tape | 60 | 0 | 0 | 60 | $1.00 | $60.00",
+  ]
+}
+
+test "while another line stays short, a saving is in the total so far" {
+  tab = open_board(60, board_of([
+    "U1,,1,0,X,main,1,100000,1=1,,,",
+    "U1,,,,Y,not approved,1,100000,1=0.90,,,",
+    "U2,,1,0,Z,main,1,10,1=1,,,",
+  ]))
+
+  expect short_lines(tab) == ["U2"] and tab.texts(css(".order-total")) == ["Total so far $60.00"]
+  expect advice_on(tab)
+    == ["Y isn't approved for this line. It would save $6.00 on the whole order."]
+  tab.click("Approve Y for U1")
+  expect short_lines(tab) == ["U2"] and tab.texts(css(".order-total")) == ["Total so far $54.00"]
+}
+
+test "a double click approves one substitute, or removes one line" {
+  tab = open_board(100, board_of([
+    "U1,,1,0,X,main,1,100000,1=1,,,",
+    "U1,,,,Y,not approved,1,100000,1=0.90,,,",
+    "U1,,,,Z,not approved,1,100000,1=0.80,,,",
+    "U2,,1,0,W,main,1,100000,1=1,,,",
+  ]))
+
+  expect totals(tab)[0] == "$200.00"
+  expect advice_on(tab) == [
+    "Y isn't approved for this line. It would save $10.00 on the whole order.",
+    "Z isn't approved for this line. It would save $20.00 on the whole order.",
+  ]
+  tab.double_click("Approve Y for U1")
+  expect totals(tab)[0] == "$190.00"
+  expect advice_on(tab)
+    == ["Z isn't approved for this line. It would save $10.00 on the whole order."]
+  tab.double_click("Remove U1")
+  expect tab.texts(css(".reference")) == ["U2"] and totals(tab)[0] == "$100.00"
+}
+
 fn total_on(tab: BrowserTab) -> Usd {
   Usd.read(totals(tab)[0].replace("$", "").replace(",", "")) else panic("it's an amount")
 }
-
-fn short_lines(tab: BrowserTab) -> List<Text> { tab.texts(css(".short .reference")) }
 
 // Presses one line's first Approve, and checks the page against what its tip said.
 fn expect_true_tip(tab: BrowserTab, reference: Str) {

@@ -69,6 +69,19 @@ test "a new substitute isn't bought until it's approved, nor after that's withdr
   }
 }
 
+test "a substitute keeps its approval when its number is retyped" {
+  tab = open_board(60, board_of([
+    "U1,,1,0,X,main,1,100000,1=1,,,",
+    "U1,,,,Y,approved,1,100000,1=0.50,,,",
+  ]))
+
+  tab.click("Edit U1")
+  tab.click(role(:tab, "Y"))
+  tab.type("Part number", "Z")
+  tab.click("Save line")
+  expect order_rows(tab) == ["U1 | Z substitute | Cut tape | 60 | 0 | 0 | 60 | $0.50 | $30.00"]
+}
+
 test "a half-filled substitute stops the save, and the focus goes to what's missing" {
   tab = open_board(500)
   tab.click("Edit U1")

@@ -27,6 +27,28 @@ test "a file that can't be read changes nothing, and the dialog says why" {
   expect totals(tab)[0] == "$448.00" and tab.is_disabled("Undo")
 }
 
+test "a parts list is refused for an unclosed quote or a missing heading" {
+  tab = open_board(500)
+  choose(tab, "Open a parts list…")
+  drop_file(tab, "Mine.csv", parts_list(["U1,,1,0,X,main,1,10,1=1,,,", `U2,"open`]))
+  expect tab.texts(css("dialog [role=alert]"))
+    == ["Mine.csv wasn't opened. a quote isn't closed, on line 3"]
+  drop_file(tab, "Mine.csv", parts_list([]).replace("Role", "Kind"))
+  expect tab.texts(css("dialog [role=alert]"))
+    == ["Mine.csv wasn't opened. It has no column called “Role”."]
+}
+
+test "a shelf's file is refused for an unclosed quote or a missing heading, naming the row" {
+  tab = open_board(500)
+  tab.click("Open a shelf…")
+  drop_file(tab, "Mine.csv", "Part number,Pieces\nA,1\n\"B,5")
+  expect tab.texts(css("dialog [role=alert]"))
+    == ["Mine.csv wasn't opened. Row 3: It can't be read as CSV, since a quote isn't closed."]
+  drop_file(tab, "Mine.csv", "Part number,Qty\nA,1")
+  expect tab.texts(css("dialog [role=alert]"))
+    == ["Mine.csv wasn't opened. Row 1: It has no column called “Pieces”."]
+}
+
 fn list_with_substitute(per_board: Str, waste: Str) -> Text {
   parts_list([
     "R1,,1,5,A,main,1,1000,1=0.10,,,",

@@ -1,5 +1,7 @@
 import test_tabs { css }
-import ./page_fixtures { board_of, open_board, open_resistor, open_rivals, open_two_chips, totals }
+import ./page_fixtures {
+  board_of, build, open_board, open_resistor, open_rivals, open_two_chips, totals,
+}
 
 with test_tabs
 
@@ -9,6 +11,16 @@ test "the surplus is offered as extra boards, which cost nothing more" {
   expect totals(tab)[0] == "$95.00"
   tab.click("Build 98")
   expect totals(tab)[0] == "$95.00" and tab.count(css(".tips .good")) == 0
+}
+
+test "whole reels leave no surplus and get no tip, and one board more gets both" {
+  tab = open_board(30_000, board_of(["U1,,1,0,X,main,,,,1000,1000000,1000=15"]))
+  expect totals(tab) == ["$450,000.00", "$15.00", "$0.00", "$0.00"]
+  expect tab.texts(css(".tips span")).is_empty()
+  build(tab, "30001")
+  expect tab.texts(css(".what")) == ["31 reels of 1,000 at $15.00"]
+  expect totals(tab) == ["$465,000.00", "$15.50", "$14,985.00", "$0.00"]
+  expect tab.texts(css(".tips span")) == ["This same order has the parts for 31,000 boards."]
 }
 
 test "a slightly larger build is offered when it's cheaper by the board" {

@@ -1,7 +1,9 @@
 import test_tabs { BrowserTab, css, open_tab }
 import ./board { Board }
 import ./fixtures { line_of, lots_of, own_part, penny_substitute }
-import ./page_fixtures { open_board, open_rivals, open_two_chips }
+import ./page_fixtures {
+  board_of, open_board, open_rivals, open_two_chips, order_rows, pick_rows, totals,
+}
 
 with test_tabs
 
@@ -89,4 +91,25 @@ test "even if they're listed later" {
   tab = open_rivals(60)
   tab.click("Compare ways to buy U1")
   expect tab.texts(css(".price")) == ["$120.00", "$120.00", "Not enough on offer"]
+}
+
+test "a line that keeps its lot and gives way on the stock is compared without that stock" {
+  rows: List<Text> = [
+    "U1,,1,0,X,main,1,100,1=1,,,",
+    "U1,,,,Y,approved,1,100000,1=2,50,100000,50=1.50",
+    "U2,,1,0,X,main,1,100,1=1,,,",
+  ]
+  tab = open_board(100, board_of(rows), lots_of("X", [40]))
+  expect pick_rows(tab) == ["U1 | X | 40 | 40 | 0 | 0"]
+  expect order_rows(tab) == [
+    "U1 | Y substitute | 1 reel of 50 | 50 | 0 | 0 | 50 | $1.50 | $75.00",
+    "U1 | Y substitute | Cut tape | 10 | 0 | 0 | 10 | $2.00 | $20.00",
+    "U2 | X | Cut tape | 100 | 0 | 0 | 100 | $1.00 | $100.00",
+  ]
+  expect totals(tab)[0] == "$195.00"
+  expect tab.has_text(css(".shelf-note"), "the total would be $250.00.")
+
+  tab.click("Compare ways to buy U1")
+  expect tab.texts(css(".price strong")) == ["$95.00", "$120.00", "$150.00"]
+  expect tab.texts(css(".contents")).count(it => it.starts_with("40 off the shelf + ")) == 3
 }
