@@ -4,7 +4,8 @@ import ./curve { Priced, Sample }
 import ./money { Usd }
 import ./offer { Packaging }
 import ./picking { Held }
-import ./quote { LineQuote, Quote }
+import ./quoting/line_quote { LineQuote }
+import ./quoting/quote { Quote }
 import ./stock { Overruled }
 
 // A line's quote, beside what it would cost on tape alone.
@@ -16,10 +17,11 @@ pub fn reviews(whole: Quote) -> List<Review> {
   held = whole.lots_held()
   overruled = stock.overruled(whole.lines.map(it => it.line))
   for at, quoted in whole.lines {
-    quote.put_back(edit unsold, quoted.purchases)
-    tape_only = quote.quote_line(only_in(:tape, quoted.line), whole.boards, unsold, lots, held[at])
+    line_quote.put_back(edit unsold, quoted.purchases)
+    tape_only =
+      line_quote.quote_line(only_in(:tape, quoted.line), whole.boards, unsold, lots, held[at])
     found.push(Review { quoted, tape_only, overruled: overruled[at] })
-    quote.take_stock(edit unsold, quoted.purchases)
+    line_quote.take_stock(edit unsold, quoted.purchases)
     picking.take_picks(edit lots, quoted.picks)
   }
 

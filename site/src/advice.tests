@@ -1,14 +1,15 @@
 import random
 import ./fixtures { line_of, own_part }
 import ./purchase { Spend }
+import ./quoting/stages
 import ./random_boards { Limits, random_board, random_lots }
 
 test "the line with the least to spare sets how many boards an order covers" {
   lines = [line_of(own_part()), Line { ..line_of(own_part(), id: 2), per_board: 3 }]
 
   // Each line buys 100, of which 80 can be placed.
-  expect boards_covered(quote.quote_build(lines, 22)) == 26
-  expect boards_covered(quote.quote_build([], 22)) is none
+  expect boards_covered(stages.quote_build(lines, 22)) == 26
+  expect boards_covered(stages.quote_build([], 22)) is none
 }
 
 test "a better size is a little larger, and clearly cheaper by the board" {
@@ -43,7 +44,7 @@ test "a size is offered just when it saves over 2% a board, and reads as cheaper
 test "the order and the shelf do cover as many boards as they're said to" (seed: u64) {
   var rng = random.new(seed)
   lines = random_board(edit rng, Limits { stock: 600, price: 0.20, per_board: 3 })
-  quoted = quote.quote_build(lines, 1 + rng.below(30), random_lots(edit rng, 8, 150))
+  quoted = stages.quote_build(lines, 1 + rng.below(30), random_lots(edit rng, 8, 150))
   if not quoted.is_complete() { return }
   covered = boards_covered(quoted) else panic("it has lines")
   expect covered >= quoted.boards
@@ -51,7 +52,7 @@ test "the order and the shelf do cover as many boards as they're said to" (seed:
   // That many boards take no more pieces than there are, whichever lines the lots go to.
   expect lines.sum(it => it.per_board * covered)
     <= quoted.lines.sum(it => it.pieces()) + quoted.lots.sum(it => Int(it.pieces))
-  for at, it in quote.quote_build(lines, covered, quoted.lots).lines {
+  for at, it in stages.quote_build(lines, covered, quoted.lots).lines {
     bought = quoted.lines[at].purchases.sum(row => Int(row.source.usable(row.quantity)))
     expect it.purchases.sum(row => Int(row.placed)) <= bought
   }

@@ -3,7 +3,8 @@
 import ./board { Board, Line, PartNumber }
 import ./money { Usd }
 import ./picking { Held }
-import ./quote { LineQuote, Quote }
+import ./quoting/line_quote { LineQuote }
+import ./quoting/quote { Quote }
 import ./recording { Build }
 import ./stock { Stock }
 
@@ -75,7 +76,8 @@ pub fn worth_trying(shown: Quote, position: Size, opening: Stock) -> List<PartNu
   unapproved.filter(number => {
     var line = copy quoted.line
     line.approve(number)
-    alone = quote.quote_line(line, shown.boards, opening, picking.remnants_of(shown.lots), Held())
+    alone =
+      line_quote.quote_line(line, shown.boards, opening, picking.remnants_of(shown.lots), Held())
     alone.cost() is some(cost) and (quoted.is_short() or cost < quoted.spend().total())
   })
 }

@@ -3,7 +3,8 @@ import ./advice
 import ./board { Boards, Line, max_boards }
 import ./money { Usd }
 import ./picking { Held, Remnant }
-import ./quote { LineQuote, Quote }
+import ./quoting/line_quote { LineQuote }
+import ./quoting/quote { Quote }
 import ./stock { Stock }
 
 pub table Way | label: Str {
@@ -24,7 +25,7 @@ pub fn top_for(boards: Boards) -> Boards { (Int(boards) * 4).clamp(20, max_board
 pub fn compare(whole: Quote, position: Size) -> List<Outcome> {
   chosen = whole.lines[position]
   var unsold = whole.unsold(), lots = picking.remnants_of(whole.lots)
-  quote.put_back(edit unsold, chosen.purchases)
+  line_quote.put_back(edit unsold, chosen.purchases)
   for earlier in whole.lines[..position] { picking.take_picks(edit lots, earlier.picks) }
   held = whole.lots_held()[position]
 
@@ -35,7 +36,7 @@ pub fn compare(whole: Quote, position: Size) -> List<Outcome> {
       quoted: if way == :mix {
         chosen
       } else {
-        quote.quote_line(line, whole.boards, unsold, lots, held)
+        line_quote.quote_line(line, whole.boards, unsold, lots, held)
       },
       costs: costs_up_to(top_for(whole.boards), line, unsold, lots, held),
     }
@@ -61,7 +62,7 @@ fn costs_up_to(
   var costs = List<(Boards, Usd)>()
   for step in 1..=count {
     boards: Boards = top * step / count
-    cost = quote.quote_line(line, boards, unsold, lots, held).cost() else break
+    cost = line_quote.quote_line(line, boards, unsold, lots, held).cost() else break
     costs.push((boards, cost))
   }
 

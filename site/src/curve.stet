@@ -2,7 +2,8 @@
 import ./board { Boards, Line }
 import ./money { Usd }
 import ./purchase { Spend }
-import ./quote { Quote }
+import ./quoting/quote { Quote }
+import ./quoting/stages
 import ./shelf { Lot }
 
 // `spend` is none for a build that's short, since part of a board has no fair price.
@@ -19,7 +20,7 @@ pub fn sample_of(quoted: Quote) -> Sample {
 // Adds the next size. If the stock runs out or comes back since the last one, it first adds the two
 // sizes between which that happens.
 pub fn extend_to(edit samples: List<Sample>, lines: [Line], boards: Boards, lots: [Lot] = []) {
-  next = sample_of(quote.quote_build(lines, boards, lots))
+  next = sample_of(stages.quote_build(lines, boards, lots))
   if samples.last() is some(last) and (last.spend is none) != (next.spend is none) {
     (before, after) = edge_between(lines, lots, last, next)
     if before.boards > last.boards { samples.push(before) }
@@ -36,7 +37,7 @@ fn edge_between(
   take high: Sample,
 ) -> (Sample, Sample) {
   while high.boards - low.boards > 1 {
-    middle = sample_of(quote.quote_build(lines, (low.boards + high.boards) / 2, lots))
+    middle = sample_of(stages.quote_build(lines, (low.boards + high.boards) / 2, lots))
     if (middle.spend is none) == (low.spend is none) { low = middle } else { high = middle }
   }
 

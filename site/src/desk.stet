@@ -8,7 +8,7 @@ import ./approving
 import ./board { Board, Boards, Line, PartNumber }
 import ./combining
 import ./offer { Quantity }
-import ./quote
+import ./quoting/stages
 import ./recording { Build }
 import ./replacing
 import ./sample
@@ -45,7 +45,7 @@ pub live lots = @saved_shelf.value.lots
 pub live is_shelf_on = @saved_switch.value
 pub live lots_in_use: List<Lot> = if @is_shelf_on { @lots } else { [] }
 pub live quoted = @this_build.quoted()
-pub live without_shelf = quote.quote_build(@lines, @boards)
+pub live without_shelf = stages.quote_build(@lines, @boards)
 pub live is_unreadable = @saved_board.is_unreadable
 pub live is_shelf_unreadable = @saved_shelf.is_unreadable
 pub live can_undo = @history.can_undo()

@@ -13,7 +13,7 @@ import ./package_art { Packages }
 import ./picking { Pick }
 import ./previews
 import ./purchase { Purchase }
-import ./quote { LineQuote }
+import ./quoting/line_quote { LineQuote }
 import ./stock { Overruled }
 
 // `children` are its buttons.
@@ -164,7 +164,7 @@ view Warnings(quoted: LineQuote) {
   if quoted.is_unsettled {
     <p class="note idea">
       <Icon name={icons.info}/>
-      <span>"There are too many ways to try them all, so {quote.unsettled_words}."</span>
+      <span>"There are too many ways to try them all, so {line_quote.unsettled_words}."</span>
     </p>
   }
   if not quoted.is_cheapest {

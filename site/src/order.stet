@@ -5,7 +5,8 @@ import ./board { Line }
 import ./money { FineUsd, Usd }
 import ./picking { Pick }
 import ./purchase { Purchase }
-import ./quote { LineQuote, Quote, Shortages }
+import ./quoting/line_quote { LineQuote }
+import ./quoting/quote { Quote, Shortages }
 
 pub data OrderRow {
   id: Text,
@@ -134,7 +135,7 @@ pub fn quantity_words(bought: Purchase) -> Text {
 
 pub fn unsettled_sentence(references: [Text]) -> Text {
   each_of = if references.size > 1 { "Each of " } else { "" }
-  "{each_of}{references.join("; ")} is short, but {quote.unsettled_words}."
+  "{each_of}{references.join("; ")} is short, but {line_quote.unsettled_words}."
 }
 
 // Each sentence has a space before it.
@@ -186,7 +187,7 @@ fn file_rows(quoted: Quote) -> List<List<Text>> {
 
   for it in quoted.lines {
     if not it.is_short() { continue }
-    why = if it.is_unsettled { "SHORT: {quote.unsettled_words}" } else { "NOT ENOUGH STOCK" }
+    why = if it.is_unsettled { "SHORT: {line_quote.unsettled_words}" } else { "NOT ENOUGH STOCK" }
     found.push([it.line.reference, it.line.part.number, why, "0", "", ""])
   }
 

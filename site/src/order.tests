@@ -1,6 +1,7 @@
 import random { Rng }
 import ./board { Part }
 import ./fixtures { line_of, own_part }
+import ./quoting/stages
 import ./random_boards { Limits, random_board, tight_board }
 import ./slow_model { can_cover, lowest_stock }
 
@@ -8,7 +9,7 @@ import ./slow_model { can_cover, lowest_stock }
 fn cells_for(text: Str) -> List<List<Text>> {
   line = Line { ..line_of(Part { ..own_part(), number: text }), reference: text }
   [1, 1_000_000].map(boards => {
-    csv.rows(spreadsheet_csv(quote.quote_build([line], boards)), ',')[1][..2].map(it => copy it)
+    csv.rows(spreadsheet_csv(stages.quote_build([line], boards)), ',')[1][..2].map(it => copy it)
   })
 }
 
@@ -40,7 +41,7 @@ test "wherever the search stops, a line is called short outright only if no orde
   // Lines compete the most just after the first of them goes short.
   var shortages = 0
   for boards in 1..=200 {
-    quoted = quote.quote_build(lines, boards, max_steps: rng.below(100))
+    quoted = stages.quote_build(lines, boards, max_steps: rng.below(100))
     covered = quoted.lines.filter(it => not it.is_short()).map(it => it.line)
     for line in certainly_short(quoted) {
       expect not can_cover([line] + covered, boards, lowest_stock(lines))
@@ -55,7 +56,7 @@ test "no line is called short outright on a board that has a whole order" (seed:
   set_time_limit(120s)
   var rng = random.new(seed)
   lines = tight_board(edit rng, 2 + rng.below(9))
-  expect certainly_short(quote.quote_build(lines, 1)).map(it => it.reference) == []
+  expect certainly_short(stages.quote_build(lines, 1)).map(it => it.reference) == []
 }
 
 // Text made of what a spreadsheet or a CSV reader would take for something else.
@@ -73,6 +74,6 @@ test "a supplier reads every name as the page has it, unless it could run as a f
   expected = [reference, number].map(it => if "=+-@".bytes.has(it[0]) { "'{it}" } else { it })
 
   // The line is covered at one size, and short at the other.
-  file = supplier_csv(quote.quote_build([line], each(1, 1_000_000)))
+  file = supplier_csv(stages.quote_build([line], each(1, 1_000_000)))
   expect csv.rows(file, ',')[1][..2] == expected
 }

@@ -4,14 +4,16 @@ import ./order
 import ./packages
 import ./picking { Pick, Remnant }
 import ./purchase { Purchase }
-import ./quote { LineQuote, Quote, Shortages }
+import ./quoting/line_quote { LineQuote }
+import ./quoting/quote { Quote, Shortages }
+import ./quoting/stages
 import ./shelf { Lot, Shelf, max_lots }
 
 // All that a quote depends on.
 pub data Build { board: Board, boards: Boards, shelf: Shelf, is_shelf_on: Bool }
 
 pub fn Build.quoted(self) -> Quote {
-  quote.quote_build(@board.lines, @boards, if @is_shelf_on { @shelf.lots[..] } else { [] })
+  stages.quote_build(@board.lines, @boards, if @is_shelf_on { @shelf.lots[..] } else { [] })
 }
 
 pub type Refusal = short(Shortages) | too_many_lots(Int)

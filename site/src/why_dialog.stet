@@ -7,7 +7,7 @@ import ./icon_button { IconButton }
 import ./money { Usd, dollars }
 import ./order
 import ./package_art { Packages }
-import ./quote { LineQuote }
+import ./quoting/line_quote { LineQuote }
 import ./scale { Spot }
 
 pub view WhyDialog(line_id: Int, on.close) {

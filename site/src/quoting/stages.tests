@@ -1,10 +1,15 @@
 import random
-import ./board { Part, Substitute, max_boards, max_per_board }
-import ./fixtures { OfferSeed, line_of, lots_of, offer_of, own_part, penny_substitute, tape_offer }
-import ./offer { Offer, max_pieces }
-import ./page_fixtures { board_of }
-import ./random_boards { Limits, crowded_board, random_board, random_lots, tight_board }
-import ./slow_model { can_cover, lowest_stock, offers_on, slow_costs, slow_picks }
+import ../board { Part, Substitute, max_boards, max_per_board }
+import ../fixtures { OfferSeed, line_of, lots_of, offer_of, own_part, penny_substitute, tape_offer }
+import ../offer { Offer, Pieces, max_pieces }
+import ../page_fixtures { board_of }
+import ../purchase { Purchase, Spend }
+import ../random_boards { Limits, crowded_board, random_board, random_lots, tight_board }
+import ../slow_model { can_cover, lowest_stock, offers_on, slow_costs, slow_picks }
+import ../source { Source }
+import ../supply
+import ./line_quote { LineQuote }
+import ./quote { Shortages }
 
 fn rows(quoted: Quote) -> List<Text> {
   quoted.lines.flat_map(it => it.purchases.map(bought => {
