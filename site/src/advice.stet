@@ -3,9 +3,10 @@ import ./board { Line, Part, Substitute }
 import ./curve { Priced, Sample }
 import ./money { Usd }
 import ./offer { Packaging }
-import ./picking { Held }
+import ./picking
 import ./quoting/line_quote { LineQuote }
 import ./quoting/quote { Quote }
+import ./room { Room }
 import ./stock { Overruled }
 
 // A line's quote, beside what it would cost on tape alone.
@@ -13,16 +14,12 @@ pub data Review { quoted: LineQuote, tape_only: LineQuote, overruled: List<Overr
 
 // Each line's other way is quoted from the stock and the lots that the rest of the order leaves it.
 pub fn reviews(whole: Quote) -> List<Review> {
-  var found = List<Review>(), unsold = whole.unsold(), lots = picking.remnants_of(whole.lots)
-  held = whole.lots_held()
-  overruled = stock.overruled(whole.lines.map(it => it.line))
+  var found = List<Review>(), room = Room(whole)
+  overruled = stock.overruled(whole.listed())
   for at, quoted in whole.lines {
-    line_quote.put_back(edit unsold, quoted.purchases)
-    tape_only =
-      line_quote.quote_line(only_in(:tape, quoted.line), whole.boards, unsold, lots, held[at])
+    room.move_to(at)
+    tape_only = room.quote(only_in(:tape, quoted.line), whole.boards)
     found.push(Review { quoted, tape_only, overruled: overruled[at] })
-    line_quote.take_stock(edit unsold, quoted.purchases)
-    picking.take_picks(edit lots, quoted.picks)
   }
 
   found
@@ -77,12 +74,7 @@ pub fn boards_covered(whole: Quote) -> Int? {
   var low = try whole.lines.map(it => boards_with(it, picking.count_placed(it.picks))).min()
   lots = picking.remnants_of(whole.lots)
   var high = try whole.lines
-    .map(
-      it => boards_with(
-        it,
-        picking.capacity(picking.loadable(it.line, lots, Held()), it.line.waste),
-      )
-    )
+    .map(it => boards_with(it, picking.capacity(picking.loadable(it.line, lots), it.line.waste)))
     .min()
 
   // Lines may share what's left on the shelf, so it's somewhere between those.
@@ -103,11 +95,7 @@ fn boards_with(quoted: LineQuote, from_shelf: Int) -> Int {
 fn stretches_to(whole: Quote, boards: Size) -> Bool {
   var lots = picking.remnants_of(whole.lots)
   for it in whole.lines {
-    picks = picking.pick(
-      picking.loadable(it.line, lots, Held()),
-      it.line.per_board * boards,
-      it.line.waste,
-    )
+    picks = picking.pick(picking.loadable(it.line, lots), it.line.per_board * boards, it.line.waste)
     if boards_with(it, picking.count_placed(picks)) < boards { return false }
     picking.take_picks(edit lots, picks)
   }

@@ -1,12 +1,11 @@
 // Which substitutes are worth approving. A line that's given one may take stock or lots from other
 // lines, so each is judged by quoting the whole build as it would then be.
 import ./board { Board, Line, PartNumber }
+import ./leftovers { Leftovers }
 import ./money { Usd }
-import ./picking { Held }
 import ./quoting/line_quote { LineQuote }
 import ./quoting/quote { Quote }
 import ./recording { Build }
-import ./stock { Stock }
 
 // `others_covered` has the references of the lines whose shortage would end.
 pub type Gain = covered | others_covered(List<Text>) | saving(Usd)
@@ -70,14 +69,13 @@ pub fn gain(build: Build, shown: Quote, position: Size, number: Str) -> Gain? {
 
 // The substitutes that could help their own line, if it had the `opening` stock and the shelf to
 // itself. Quoting the whole build for the rest would take too long.
-pub fn worth_trying(shown: Quote, position: Size, opening: Stock) -> List<PartNumber> {
+pub fn worth_trying(shown: Quote, position: Size, opening: Leftovers) -> List<PartNumber> {
   quoted = shown.lines[position]
   unapproved = quoted.line.substitutes.filter(it => not it.is_approved).map(it => it.part.number)
   unapproved.filter(number => {
     var line = copy quoted.line
     line.approve(number)
-    alone =
-      line_quote.quote_line(line, shown.boards, opening, picking.remnants_of(shown.lots), Held())
+    alone = line_quote.quote_line(line, shown.boards, opening)
     alone.cost() is some(cost) and (quoted.is_short() or cost < quoted.spend().total())
   })
 }

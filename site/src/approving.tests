@@ -17,7 +17,7 @@ fn approvals(
 ) -> List<Approval> {
   build = build_of(lines, boards, lots)
   shown = build.quoted()
-  worth_trying(shown, position, Stock.stated_on(lines))
+  worth_trying(shown, position, shown.opening())
     .filter_map(number => Approval { number, gain: try gain(build, shown, position, number) })
 }
 
@@ -117,7 +117,7 @@ test "no substitute is left untried that would help its own line" (seed: u64) {
   build = build_of(crowded_board(edit rng), 1, random_lots(edit rng, 3, 4))
   shown = build.quoted()
   for position, before in shown.lines {
-    tried = worth_trying(shown, position, Stock.stated_on(build.board.lines))
+    tried = worth_trying(shown, position, shown.opening())
     for it in before.line.substitutes {
       cost = approved(build, position, it.part.number).quoted().lines[position].cost() else continue
       expect tried.has(it.part.number) or (before.cost() is some(was) and was <= cost)

@@ -2,10 +2,9 @@
 import ./advice
 import ./board { Boards, Line, max_boards }
 import ./money { Usd }
-import ./picking { Held, Remnant }
 import ./quoting/line_quote { LineQuote }
 import ./quoting/quote { Quote }
-import ./stock { Stock }
+import ./room { Room }
 
 pub table Way | label: Str {
   mix         | "Best mix"
@@ -24,21 +23,14 @@ pub fn top_for(boards: Boards) -> Boards { (Int(boards) * 4).clamp(20, max_board
 // At every size, the line has the stock and the lots that the other lines leave it in this build.
 pub fn compare(whole: Quote, position: Size) -> List<Outcome> {
   chosen = whole.lines[position]
-  var unsold = whole.unsold(), lots = picking.remnants_of(whole.lots)
-  line_quote.put_back(edit unsold, chosen.purchases)
-  for earlier in whole.lines[..position] { picking.take_picks(edit lots, earlier.picks) }
-  held = whole.lots_held()[position]
-
+  var room = Room(whole)
+  room.move_to(position)
   Way.all.map(way => {
     line = restricted(chosen.line, way)
     Outcome {
       way,
-      quoted: if way == :mix {
-        chosen
-      } else {
-        line_quote.quote_line(line, whole.boards, unsold, lots, held)
-      },
-      costs: costs_up_to(top_for(whole.boards), line, unsold, lots, held),
+      quoted: if way == :mix { chosen } else { room.quote(line, whole.boards) },
+      costs: costs_up_to(top_for(whole.boards), line, room),
     }
   })
 }
@@ -51,18 +43,12 @@ fn restricted(line: Line, way: Way) -> Line {
   }
 }
 
-fn costs_up_to(
-  top: Boards,
-  line: Line,
-  unsold: Stock,
-  lots: [Remnant],
-  held: Held,
-) -> List<(Boards, Usd)> {
+fn costs_up_to(top: Boards, line: Line, room: Room) -> List<(Boards, Usd)> {
   count = min(top, most_sizes)
   var costs = List<(Boards, Usd)>()
   for step in 1..=count {
     boards: Boards = top * step / count
-    cost = line_quote.quote_line(line, boards, unsold, lots, held).cost() else break
+    cost = room.quote(line, boards).cost() else break
     costs.push((boards, cost))
   }
 

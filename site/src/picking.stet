@@ -1,6 +1,7 @@
 // Which of the shelf's lots a line loads, and what becomes of their pieces.
 import ./board { Line, PartNumber }
 import ./offer { Pieces, Quantity }
+import ./reserving { Reserved }
 import ./shelf { Lot }
 
 // A lot partway through a build, when it may have been emptied.
@@ -10,11 +11,8 @@ pub fn remnants_of(lots: [Lot]) -> List<Remnant> {
   lots.map(it => Remnant { number: it.number, pieces: it.pieces })
 }
 
-// How many pieces a line has to leave for later lines, by each lot's position on the shelf.
-pub type Held = Map<Size, Size>
-
 // A lot that a line may load. `lot` is its position, and `rank` is its part's on the line. `free`
-// is how many of its pieces aren't held.
+// is how many of its pieces aren't reserved.
 pub data Loadable { lot: Size, number: PartNumber, rank: Size, pieces: Pieces, free: Pieces }
   where free <= pieces
 
@@ -52,23 +50,23 @@ pub spec fn all_it_could_place(line: Line, lots: [Remnant]) -> Int {
 }
 
 // A lot is passed over if loading it would waste all that's free.
-pub fn loadable(line: Line, lots: [Remnant], held: Held) -> List<Loadable> {
+pub fn loadable(line: Line, lots: [Remnant], reserved: Reserved = Reserved()) -> List<Loadable> {
   claim every it in result { is_loadable(it, line, lots) and it.free > line.waste }
   claim result.all_distinct(it => it.lot)
-  claim if held.is_empty() {
+  claim if reserved.has_no_lots() {
     room_in(result, line.waste) == all_it_could_place(line, lots)
   }
 
   var found = List<Loadable>()
   for lot, it in lots {
-    invariant if held.is_empty() {
+    invariant if reserved.has_no_lots() {
       room_in(found, line.waste) == all_it_could_place(line, lots[..lot])
     }
 
     invariant found.all_distinct(it => it.lot) and every earlier in found { earlier.lot < lot }
 
     rank = rank_on(line, it.number) else continue
-    free = it.pieces - (held.get(lot) else 0)
+    free = it.pieces - reserved.lot(lot)
     if free > line.waste {
       found.push(Loadable { lot, number: it.number, rank, pieces: it.pieces, free })
     }
@@ -121,7 +119,7 @@ pub fn pick(lots: [Loadable], need: Size, waste: Pieces) -> List<Pick> {
       continue
     }
 
-    // "Smallest" goes by the whole lot, so that holding back what a line wouldn't have taken
+    // "Smallest" goes by the whole lot, so that reserving what a line wouldn't have taken
     // doesn't change its choice.
     smallest = in_order[at..]
         .filter(it => it.rank == largest.rank and it.free - waste >= missing)

@@ -1,11 +1,14 @@
 import random
 import ./fixtures { line_of, lots_of, own_part, penny_substitute }
 import ./random_boards { Limits, random_board, random_lots }
+import ./reserving { Share }
 import ./slow_model { slow_picks }
 
-// Each pick's part, and its pieces then, placed and left.
-fn picked(line: Line, need: Size, lots: [Lot], held: Held = Held()) -> List<Text> {
-  pick(loadable(line, remnants_of(lots), held), need, line.waste)
+// Each pick's part, and its pieces then, placed and left. `later` is what a later line has.
+fn picked(line: Line, need: Size, lots: [Lot], later: Share = []) -> List<Text> {
+  var reserved = Reserved()
+  reserved.add(later)
+  pick(loadable(line, remnants_of(lots), reserved), need, line.waste)
     .map(it => "{it.number} {it.had} {it.placed} {it.left()}")
 }
 
@@ -27,16 +30,15 @@ test "its own part comes first, and a substitute only if it's approved" {
 
 test "it leaves what's held, and changes its choice only if it has to" {
   (line, lots) = (Line { ..line_of(own_part()), waste: 0 }, lots_of("OWN", [300, 500]))
-  expect picked(line, 100, lots, Map.of([1], at => (at, 350))) == ["OWN 300 100 200"]
-  expect picked(line, 400, lots, Map.of([1], at => (at, 450)))
-    == ["OWN 300 300 0", "OWN 500 50 450"]
+  expect picked(line, 100, lots, [(:lot(1), 350)]) == ["OWN 300 100 200"]
+  expect picked(line, 400, lots, [(:lot(1), 450)]) == ["OWN 300 300 0", "OWN 500 50 450"]
 }
 
 test "it picks as the rule's plain wording does" (seed: u64) {
   var rng = random.new(seed)
   line = random_board(edit rng, Limits { stock: 60, price: 0.20, per_board: 3 })[0]
   (lots, need) = (random_lots(edit rng, 12, 15), 1 + rng.below(50))
-  picks = pick(loadable(line, remnants_of(lots), Held()), need, line.waste)
+  picks = pick(loadable(line, remnants_of(lots)), need, line.waste)
   expect picks.map(it => (Int(it.lot), Int(it.placed)))
     == slow_picks(line, need, lots.map(it => (it.number, it.pieces)))
 }

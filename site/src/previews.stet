@@ -7,7 +7,6 @@ import ./desk
 import ./money { Usd }
 import ./recording { Build }
 import ./slices { Slice }
-import ./stock { Stock }
 
 var previewed: Build? = none
 var found = Map<PartNumber, Usd?>()
@@ -41,7 +40,7 @@ task work_out_advice {
   restart on desk.this_build
 
   (build, shown) = (copy desk.this_build, copy desk.quoted)
-  opening = Stock.stated_on(build.board.lines)
+  opening = shown.opening()
   var so_far = Map<Int, List<Approval>>(), slice = Slice(), last_shown = Clock.monotonic()
   for position, line in build.board.lines {
     await slice.allow(line.substitutes.size)

@@ -6,20 +6,15 @@
 // up the difference. That line may give all of it, none or some, and each of those is a branch. A
 // branch ends when a line has nobody left to ask.
 import ./offer { Offer, Pieces, PriceBreak }
-import ./picking { Held, Loadable }
+import ./picking { Loadable }
+import ./reserving { Pool, Share }
 import ./source { Source }
-import ./stock { Item, Stock }
+import ./stock { Item }
 import ./supply { item_of }
 
 // The work is counted in offers and lots looked at. Showing that there's no way can take far more
 // of it than finding one, so the search stops here, and the line's shortage is left unsettled.
 pub const usual_max_steps = 20_000
-
-// What lines draw on: a supplier's stock of an item, or the lot at a position on the shelf.
-pub type Pool = stock(Item) | lot(Size)
-
-// How much of each pool one line gets.
-pub type Share = List<(Pool, Pieces)>
 
 // `sources` have the whole stock and `lots` are whole too, as they are before any line's turn.
 // Loading one of those loses `lot_waste`. A short line's `share` is empty.
@@ -85,32 +80,6 @@ pub fn cover_all(
   :shared(shares) =
     make_room(demands, Outline(demands), group, max_steps, edit spent) else return none
   shares.sorted_by(it => it.0).map(it => it.1)
-}
-
-// For each line, the stock that the lines after it are counting on.
-pub fn held_back(shares: [Share]) -> List<Stock> {
-  var held = List<Stock>(), later = Stock()
-  for share in reverse shares {
-    held.push(copy later)
-    for (pool, count) in share {
-      if pool is :stock(item) { later.add(item, count) }
-    }
-  }
-
-  held.reversed()
-}
-
-// And the pieces on the shelf that they're counting on.
-pub fn lots_held_back(shares: [Share]) -> List<Held> {
-  var held = List<Held>(), later = Held()
-  for share in reverse shares {
-    held.push(copy later)
-    for (pool, count) in share {
-      if pool is :lot(at) { later.get_or_insert(at, 0) += count }
-    }
-  }
-
-  held.reversed()
 }
 
 // A pool, except that all of a part's lots count as one, since there may be a great many.

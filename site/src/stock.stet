@@ -6,9 +6,7 @@ import ./offer { Packaging, Pieces }
 // A part number in one packaging, which is what a supplier keeps stock of.
 pub type Item = (Text, Packaging)
 
-pub type Stock { pieces: Map<Item, Pieces> = Map() }
-
-pub fn Stock.new() -> Stock { Stock {} }
+pub type Stock { pieces: Map<Item, Pieces> }
 
 pub fn Stock.left(self, item: Item) -> Pieces { @pieces.get(item) else 0 }
 
@@ -67,17 +65,6 @@ pub fn Stock.remove(edit self, item: Item, count: Pieces) {
   }
 
   @pieces[item] = @left(item) - count
-}
-
-pub fn Stock.add(edit self, item: Item, count: Pieces) { @pieces[item] = @left(item) + count }
-
-// What's left once `held` has been set aside.
-pub fn Stock.without(self, held: Stock) -> Stock {
-  claim every item: Item { result.left(item) == max(0, @left(item) - held.left(item)) }
-
-  var pieces = copy @pieces
-  for item, count in held.pieces { pieces[item] = max(0, @left(item) - count) }
-  Stock { pieces }
 }
 
 // A figure of one line's that isn't used, because the line at `reference` states only `lowest`.

@@ -1,6 +1,8 @@
-// Where a line may buy: its own part and its approved substitutes, with the stock that's left.
+// Where a line may buy: its own part and its approved substitutes, with the stock that's left for
+// it.
 import ./board { Line, Part }
 import ./offer { Offer, Packaging }
+import ./reserving { Reserved }
 import ./source { Source }
 import ./stock { Item, Stock }
 
@@ -37,24 +39,28 @@ pub spec fn has_every_offer(found: [Source], line: Line, packaging: Packaging) -
 }
 
 // The reels come first, since they're loaded first and tape makes up the rest.
-pub fn sources(line: Line, unsold: Stock) -> List<Source> {
-  claim every source in result { is_allowed(source, line, unsold.left(item_of(source))) }
+pub fn sources(line: Line, unsold: Stock, reserved: Reserved = Reserved()) -> List<Source> {
+  claim every source in result {
+    is_allowed(source, line, reserved.free_of(unsold, item_of(source)))
+  }
+
   claim result.all_distinct(item_of)
   claim every packaging: Packaging { has_every_offer(result, line, packaging) }
 
-  sources_in(:reel, line, unsold) + sources_in(:tape, line, unsold)
+  sources_in(:reel, line, unsold, reserved) + sources_in(:tape, line, unsold, reserved)
 }
 
-fn sources_in(packaging: Packaging, line: Line, unsold: Stock) -> List<Source> {
+fn sources_in(packaging: Packaging, line: Line, unsold: Stock, reserved: Reserved) -> List<Source> {
   claim every source in result {
-    source.packaging == packaging and is_allowed(source, line, unsold.left(item_of(source)))
+    source.packaging == packaging
+      and is_allowed(source, line, reserved.free_of(unsold, item_of(source)))
   }
 
   claim result.all_distinct(item_of)
   claim has_every_offer(result, line, packaging)
 
   var found = List<Source>()
-  if source_for(line, line.part, packaging, unsold) is some(own) { found.push(own) }
+  if source_for(line, line.part, packaging, unsold, reserved) is some(own) { found.push(own) }
   for at, substitute in line.substitutes {
     // Nothing that's approved has been passed over so far.
     invariant has_offer(found, line.part, packaging)
@@ -69,19 +75,27 @@ fn sources_in(packaging: Packaging, line: Line, unsold: Stock) -> List<Source> {
     }
 
     if not substitute.is_approved { continue }
-    if source_for(line, substitute.part, packaging, unsold) is some(other) { found.push(other) }
+    if source_for(line, substitute.part, packaging, unsold, reserved) is some(other) {
+      found.push(other)
+    }
   }
 
   found
 }
 
-fn source_for(line: Line, part: Part, packaging: Packaging, unsold: Stock) -> Source? {
+fn source_for(
+  line: Line,
+  part: Part,
+  packaging: Packaging,
+  unsold: Stock,
+  reserved: Reserved,
+) -> Source? {
   stated = try part.offer_in(packaging)
   Source {
     part_number: part.number,
     is_substitute: part.number != line.part.number,
     packaging,
-    offer: Offer { ..stated, stock: unsold.left((part.number, packaging)) },
+    offer: Offer { ..stated, stock: reserved.free_of(unsold, (part.number, packaging)) },
     waste: line.waste,
   }
 }

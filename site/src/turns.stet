@@ -1,10 +1,10 @@
 // Gives a line back its turn, where the later lines can make do without what it wants. `sharing`
 // ignores prices, so the way that it finds to end a shortage may move lines that needn't move.
 import ./offer { Offer, Pieces }
-import ./picking { Held, Loadable }
-import ./sharing { Demand, Pool, Share }
+import ./picking { Loadable }
+import ./reserving { Pool, Reserved, Share }
+import ./sharing { Demand }
 import ./source { Source }
-import ./stock { Stock }
 import ./supply { item_of }
 
 // Between calls, every line that has a share is covered by it. `spare` is what no share has of each
@@ -51,16 +51,10 @@ fn Turns.held_after(self, at: Size, pool: Pool) -> Pieces {
 }
 
 // What the later lines are counting on, of the stock and the lots that this one may use.
-pub fn Turns.held_from(self, at: Size) -> (Stock, Held) {
-  var of_stock = Stock(), of_lots = Held()
-  for (pool, _) in @demands[at].pools() {
-    match pool {
-      :stock(item) => of_stock.add(item, @held_after(at, pool))
-      :lot(lot) => of_lots[lot] = @held_after(at, pool)
-    }
-  }
-
-  (of_stock, of_lots)
+pub fn Turns.reserved_for(self, at: Size) -> Reserved {
+  var reserved = Reserved()
+  reserved.add(@demands[at].pools().map(((pool, _)) => (pool, @held_after(at, pool))))
+  reserved
 }
 
 // Gives a line the share that it wants, and moves later lines to make room. Returns false, and

@@ -1,11 +1,13 @@
 // Quotes the lines one after another, each from what the earlier ones have left. Every Quote is
 // made here, so this is where it's proved to keep within the stock and the shelf.
 import ../board { Boards, Line }
+import ../leftovers { Leftovers }
 import ../offer { Pieces }
-import ../picking { Held }
+import ../picking
+import ../reserving { Reserved }
 import ../shelf { Lot }
 import ../stock { Item, Stock }
-import ./line_quote { LineQuote, is_line_for, keeps_to_supply, ordered, quote_line, take_stock }
+import ./line_quote { LineQuote, is_line_for, keeps_to_supply, ordered, quote_line }
 import ./quote { Quote }
 
 // The supplier is never asked for more of a part than any line says there is.
@@ -58,52 +60,56 @@ spec fn counts_every_lot(quoted: LineQuote, lots: [Lot], earlier: [LineQuote]) -
   })
 }
 
-// `held` has the stock that each line must leave unsold, and `lots_held` what it must leave on the
-// shelf. They're empty if there's none.
-internal fn quote_in_turn(
+// Each line takes and buys what's best for itself, and leaves nothing on purpose.
+internal fn quote_in_turn(lines: [Line], boards: Boards, lots: [Lot]) -> Quote {
+  claim is_sound(result, lines, boards, lots)
+  claim every at, quoted in result.lines {
+    keeps_to_supply(quoted, Stock.stated_on(lines), result.lines[..at], Reserved())
+  }
+
+  claim every at, quoted in result.lines { counts_every_lot(quoted, lots, result.lines[..at]) }
+
+  quote_with_reserves(lines, boards, lots, List.filled(lines.size, Reserved()))
+}
+
+// `reserved` has what each line must leave for later ones.
+internal fn quote_with_reserves(
   lines: [Line],
   boards: Boards,
   lots: [Lot],
-  held: [Stock],
-  lots_held: [Held] = [],
+  reserved: [Reserved],
 ) -> Quote {
-  claim is_quote_for(result, lines, boards)
-  claim is_within_stock(result, lines) and is_within_shelf(result, lots)
+  require reserved.size == lines.size
+  claim is_sound(result, lines, boards, lots)
   claim every at, quoted in result.lines {
-    keeps_to_supply(quoted, Stock.stated_on(lines), result.lines[..at], held.get(at))
+    keeps_to_supply(quoted, Stock.stated_on(lines), result.lines[..at], reserved[at])
   }
 
-  claim if lots_held.is_empty() {
-    every at, quoted in result.lines { counts_every_lot(quoted, lots, result.lines[..at]) }
+  claim every at, quoted in result.lines {
+    if reserved[at].has_no_lots() { counts_every_lot(quoted, lots, result.lines[..at]) }
   }
 
-  var quotes = List<LineQuote>(), unsold = Stock.stated_on(lines), left = picking.remnants_of(lots)
-  spec opening = unsold
+  var quotes = List<LineQuote>(), left = Leftovers(lines, lots)
+  spec opening = left.unsold
   for done, line in lines {
     invariant every item: Item {
-      unsold.left(item) == opening.left(item) - ordered(item, quotes)
+      left.unsold.left(item) == opening.left(item) - ordered(item, quotes)
     }
 
     invariant every at, it in quotes { is_line_for(it, lines[at], boards) }
-    invariant left.size == lots.size and every at, lot in lots {
-      left[at].number == lot.number and left[at].pieces == lot.pieces - taken_from(at, quotes)
+    invariant left.lots.size == lots.size and every at, lot in lots {
+      left.lots[at].number == lot.number
+        and left.lots[at].pieces == lot.pieces - taken_from(at, quotes)
     }
 
     invariant every turn, it in quotes { finds_what_is_left(it, lots, quotes[..turn]) }
-    invariant if lots_held.is_empty() {
-      every turn, it in quotes { counts_every_lot(it, lots, quotes[..turn]) }
+    invariant every turn, it in quotes {
+      if reserved[turn].has_no_lots() { counts_every_lot(it, lots, quotes[..turn]) }
     }
 
-    to_leave = lots_held.get(done) else Held()
-    quoted = if held.get(done) is some(set_aside) {
-      quote_line(line, boards, unsold.without(set_aside), left, to_leave)
-    } else {
-      quote_line(line, boards, unsold, left, to_leave)
-    }
-
-    prove if lots_held.is_empty() { counts_every_lot(quoted, lots, quotes) }
-    take_stock(edit unsold, quoted.purchases)
-    picking.take_picks(edit left, quoted.picks)
+    quoted = quote_line(line, boards, left, reserved[done])
+    prove if reserved[done].has_no_lots() { counts_every_lot(quoted, lots, quotes) }
+    left.remove(quoted.purchases, quoted.picks)
     quotes.push(quoted)
   }
 

@@ -1,12 +1,13 @@
 // What one line takes from the shelf and buys, for one size of build.
 import ../board { Boards, Line }
+import ../leftovers { Leftovers, pieces_of }
 import ../money { Usd }
 import ../offer { Packaging, Quantity }
-import ../picking { Held, Pick, Remnant }
+import ../picking { Pick, Remnant }
 import ../plan
 import ../purchase { Purchase, Spend }
+import ../reserving { Pool, Reserved, Share }
 import ../search
-import ../sharing { Pool, Share }
 import ../source { Source }
 import ../stock { Item, Stock }
 import ../supply
@@ -107,14 +108,6 @@ spec fn covers(quoted: LineQuote, line: Line, boards: Boards) -> Bool {
     and if quoted.is_short() { quoted.picks.is_empty() }
 }
 
-internal spec fn pieces_of(item: Item, purchases: [Purchase]) -> Int {
-  purchases.sum(bought => if supply.item_of(bought.source) == item {
-    Int(bought.quantity)
-  } else {
-    0
-  })
-}
-
 internal spec fn ordered(item: Item, lines: [LineQuote]) -> Int {
   lines.sum(quoted => pieces_of(item, quoted.purchases))
 }
@@ -124,47 +117,49 @@ internal spec fn is_line_for(quoted: LineQuote, line: Line, boards: Boards) -> B
     and every source in quoted.sources { supply.is_allowed(source, line, source.offer.stock) }
 }
 
-// Whether a line is offered exactly the stock that `earlier` lines have left, less what's held.
+// Whether a line is offered exactly the stock that `earlier` lines have left, less what's reserved.
 internal spec fn keeps_to_supply(
   quoted: LineQuote,
   opening: Stock,
   earlier: [LineQuote],
-  held: Stock?,
+  reserved: Reserved,
 ) -> Bool {
   every source in quoted.sources {
     item = supply.item_of(source)
-    set_aside = if held is some(it) { Int(it.left(item)) } else { 0 }
-    source.offer.stock == max(0, opening.left(item) - ordered(item, earlier) - set_aside)
+    source.offer.stock == max(0, opening.left(item) - ordered(item, earlier) - reserved.stock(item))
   }
 }
 
+// Quotes a line from what earlier lines have `left`, without the pieces `reserved` for later ones.
 pub fn quote_line(
   line: Line,
   boards: Boards,
-  unsold: Stock,
-  lots: [Remnant],
-  held: Held,
+  left: Leftovers,
+  reserved: Reserved = Reserved(),
 ) -> LineQuote {
   claim covers(result, line, boards)
 
   // So the order stays within the stock without any help from the guard in Stock.remove.
-  claim every item: Item { pieces_of(item, result.purchases) <= unsold.left(item) }
+  claim every item: Item { pieces_of(item, result.purchases) <= left.unsold.left(item) }
   claim every source in result.sources {
-    supply.is_allowed(source, line, unsold.left(supply.item_of(source)))
+    supply.is_allowed(source, line, reserved.free_of(left.unsold, supply.item_of(source)))
   }
 
   // The shelf comes first, so a line buys only once its lots have placed all that they can.
   claim every it in result.picks {
-    lots.get(it.lot) == Remnant { number: it.number, pieces: it.had }
+    left.lots.get(it.lot) == Remnant { number: it.number, pieces: it.had }
   }
 
-  claim if held.is_empty() { result.on_shelf == picking.all_it_could_place(line, lots) }
+  claim if reserved.has_no_lots() {
+    result.on_shelf == picking.all_it_could_place(line, left.lots)
+  }
+
   claim if not result.is_short() {
     picking.placed_by(result.picks) == min(result.need, result.on_shelf)
   }
 
-  sources = supply.sources(line, unsold)
-  loadable = picking.loadable(line, lots, held)
+  sources = supply.sources(line, left.unsold, reserved)
+  loadable = picking.loadable(line, left.lots, reserved)
   need: Size = line.per_board * boards
   on_shelf = picking.capacity(loadable, line.waste)
   available = on_shelf + plan.capacity(sources)
@@ -184,18 +179,4 @@ pub fn quote_line(
     is_cheapest: found.is_cheapest,
     sources: proof_only(sources),
   }
-}
-
-pub fn take_stock(edit unsold: Stock, purchases: [Purchase]) {
-  claim every item: Item {
-    unsold.left(item) == (old unsold).left(item) - pieces_of(item, purchases)
-  }
-
-  for bought in purchases {
-    unsold.remove(supply.item_of(bought.source), bought.quantity)
-  }
-}
-
-pub fn put_back(edit unsold: Stock, purchases: [Purchase]) {
-  for bought in purchases { unsold.add(supply.item_of(bought.source), bought.quantity) }
 }

@@ -1,23 +1,27 @@
 // The order for one size of build, and what it comes to.
-import ../board { Boards }
+import ../board { Boards, Line }
+import ../leftovers { Leftovers }
 import ../money { Usd }
-import ../picking { Held }
+import ../picking
 import ../purchase { Spend }
-import ../sharing { Demand, Share }
+import ../reserving { Share }
+import ../sharing { Demand }
 import ../shelf { Lot }
-import ../stock { Stock }
 import ../supply
-import ./line_quote { LineQuote, take_stock }
+import ./line_quote { LineQuote }
 
 // `lots` are the shelf's, before any line's turn.
 pub data Quote { boards: Boards, lines: List<LineQuote>, lots: List<Lot> }
 
+// The board's lines, as they're listed.
+pub fn Quote.listed(self) -> List<Line> { @lines.map(it => it.line) }
+
+// The stock and the lots before any line's turn.
+pub fn Quote.opening(self) -> Leftovers { Leftovers(@listed(), @lots) }
+
 pub fn Quote.uses_shelf(self) -> Bool { @lines.any(it => not it.picks.is_empty()) }
 
 pub fn Quote.shares(self) -> List<Share> { @lines.map(it => it.share()) }
-
-// For each line, the pieces on the shelf that the lines after it take.
-pub fn Quote.lots_held(self) -> List<Held> { sharing.lots_held_back(@shares()) }
 
 pub fn Quote.is_complete(self) -> Bool {
   claim result == every it in @lines { it.available >= it.need }
@@ -36,13 +40,6 @@ pub fn Quote.total(self) -> Usd {
   claim result.units == @lines.sum(it => it.charged())
 
   @spend().total()
-}
-
-// The stock that no line has bought.
-pub fn Quote.unsold(self) -> Stock {
-  var unsold = Stock.stated_on(@lines.map(it => it.line))
-  for it in @lines { take_stock(edit unsold, it.purchases) }
-  unsold
 }
 
 // The references of the short lines.
@@ -75,12 +72,12 @@ pub fn Quote.shortages(self) -> Shortages {
 }
 
 pub fn Quote.demands(self) -> List<Demand> {
-  (opening, whole_lots) = (Stock.stated_on(@lines.map(it => it.line)), picking.remnants_of(@lots))
+  opening = @opening()
   @lines.map(it => Demand {
     need: it.need,
-    sources: supply.sources(it.line, opening),
+    sources: supply.sources(it.line, opening.unsold),
     share: it.share(),
-    lots: picking.loadable(it.line, whole_lots, Held()),
+    lots: picking.loadable(it.line, opening.lots),
     lot_waste: it.line.waste,
   })
 }

@@ -1,12 +1,14 @@
 // The stages in which a build is quoted.
 import ../board { Boards, Line }
-import ../picking { Held }
-import ../sharing { Share }
+import ../reserving { Reserved, Share }
+import ../sharing
 import ../shelf { Lot }
-import ../stock { Item, Stock }
+import ../stock { Item }
 import ../turns { Turns }
-import ./in_turn { is_quote_for, is_sound, is_within_shelf, is_within_stock, quote_in_turn }
-import ./line_quote { is_same_but_for_doubt, ordered, quote_line, take_stock }
+import ./in_turn {
+  is_quote_for, is_sound, is_within_shelf, is_within_stock, quote_in_turn, quote_with_reserves,
+}
+import ./line_quote { is_same_but_for_doubt, ordered, quote_line }
 import ./quote { Quote, has_fewer_short, has_no_new_short }
 
 // Lines that share a part draw on its lots and its stock in the order that they're listed. If that
@@ -21,10 +23,10 @@ pub fn quote_build(
   claim is_within_stock(result, lines) and is_within_shelf(result, lots)
 
   // No line gives way unless that ends a shortage, and none goes short by it.
-  spec unshared = quote_in_turn(lines, boards, lots, [])
+  spec unshared = quote_in_turn(lines, boards, lots)
   claim is_same_but_for_doubts(result, unshared) or has_fewer_short(result, unshared)
 
-  in_turn = quote_in_turn(lines, boards, lots, [])
+  in_turn = quote_in_turn(lines, boards, lots)
   quoted = quote_covering(in_turn, lines, boards, lots, max_steps)
   if not has_fewer_short(quoted, in_turn) { return quoted }
   kept = with_turns_kept(quoted, lines, boards, lots, max_steps)
@@ -48,7 +50,7 @@ fn quote_covering(
   if lots.is_empty() or not quoted.lines.any(it => it.is_unsettled) { return quoted }
 
   // Lots give the search more to try, so it may have stopped where it wouldn't without them.
-  bought = quote_sharing(quote_in_turn(lines, boards, [], []), lines, boards, [], max_steps)
+  bought = quote_sharing(quote_in_turn(lines, boards, []), lines, boards, [], max_steps)
   retried = quote_around(lines, boards, lots, bought.shares())
   if not has_fewer_short(retried, quoted) { return quoted }
   proof stays_sound(with_same_doubts(retried, quoted), retried, lines, boards, lots)
@@ -120,8 +122,7 @@ fn quote_around(lines: [Line], boards: Boards, lots: [Lot], take shares: List<Sh
 
   var rounds = 0
   loop {
-    quoted =
-      quote_in_turn(lines, boards, lots, sharing.held_back(shares), sharing.lots_held_back(shares))
+    quoted = quote_with_reserves(lines, boards, lots, reserving.for_later_lines(shares))
     bought = quoted.shares()
     rounds += 1
     if bought == shares or rounds == max_rounds { return quoted }
@@ -141,39 +142,38 @@ fn with_turns_kept(
   claim is_sound(result, lines, boards, lots) and has_no_new_short(result, quoted)
 
   holds = holds_for(quoted, max_steps) else return quoted
-  kept = quote_in_turn(lines, boards, lots, holds.map(it => it.0), holds.map(it => it.1))
+  kept = quote_with_reserves(lines, boards, lots, holds)
   if has_no_new_short(kept, quoted) { kept } else { quoted }
 }
 
 // What each line has to leave for later ones, which is nothing if it can have its turn. It's none
 // if the order would stay as it is. As in quote_around, this is repeated until nothing changes.
-fn holds_for(quoted: Quote, max_steps: Size) -> List<(Stock, Held)>? {
-  opening = Stock.stated_on(quoted.lines.map(it => it.line))
-  var turns = Turns(quoted.demands(), max_steps), found: List<(Stock, Held)>? = none
+fn holds_for(quoted: Quote, max_steps: Size) -> List<Reserved>? {
+  opening = quoted.opening()
+  var turns = Turns(quoted.demands(), max_steps), found: List<Reserved>? = none
   for round in 0..max_rounds {
-    var holds = List<(Stock, Held)>(), has_changed = false
-    var unsold = copy opening, left = picking.remnants_of(quoted.lots)
+    var holds = List<Reserved>(), has_changed = false
+    var left = copy opening
     for at, it in quoted.lines {
       had = turns.share(at)
-      var taken = quote_line(it.line, quoted.boards, unsold, left, Held())
+      var taken = quote_line(it.line, quoted.boards, left)
 
       // If the earlier lines buy as they did, the last round's search would only be repeated.
       may_search = round == 0 or has_changed
       wanted = taken.share()
       if not had.is_empty() and (wanted == had or (may_search and turns.make_way(at, wanted))) {
-        holds.push((Stock(), Held()))
+        holds.push(Reserved())
       } else {
         // An earlier line's turn may have moved this one further than it has to go.
         if round == 0 { _ = turns.make_way(at, it.share()) }
-        (of_stock, of_lots) = turns.held_from(at)
-        taken = quote_line(it.line, quoted.boards, unsold.without(of_stock), left, of_lots)
+        reserved = turns.reserved_for(at)
+        taken = quote_line(it.line, quoted.boards, left, reserved)
         turns.give(at, taken.share())
-        holds.push((of_stock, of_lots))
+        holds.push(reserved)
       }
 
       has_changed = has_changed or taken.share() != had
-      take_stock(edit unsold, taken.purchases)
-      picking.take_picks(edit left, taken.picks)
+      left.remove(taken.purchases, taken.picks)
     }
 
     if round > 0 or has_changed { found = holds }

@@ -7,6 +7,7 @@ import ../purchase { Purchase, Spend }
 import ../random_boards { Limits, crowded_board, random_board, random_lots, tight_board }
 import ../slow_model { can_cover, lowest_stock, offers_on, slow_costs, slow_picks }
 import ../source { Source }
+import ../stock { Stock }
 import ../supply
 import ./line_quote { LineQuote }
 import ./quote { Shortages }
@@ -188,7 +189,7 @@ test "taken in turn, each line is short, or costs, just as trying every order sa
   var rng = random.new(seed)
   lines = random_board(edit rng, Limits { stock: 60, price: 0.20, per_board: 3 })
   boards = 1 + rng.below(20)
-  quotes = quote_in_turn(lines, boards, [], []).lines
+  quotes = quote_in_turn(lines, boards, []).lines
   for at, it in quotes {
     expect_cheapest(it, lines[at], boards, left_after(quotes[..at], lines))
   }
@@ -241,7 +242,7 @@ test "boards near the limits get a quote, and no one offer alone would be cheape
     random_board(edit rng, Limits { stock: max_pieces, price: 10_000, per_board: max_per_board })
   boards = 1 + rng.below(10_000)
   expect quote_build(lines, boards).lines.size == lines.size
-  first = quote_in_turn(lines, boards, [], []).lines[0]
+  first = quote_in_turn(lines, boards, []).lines[0]
   for it in supply.sources(lines[0], Stock.stated_on(lines)) {
     if first.need > it.capacity() { continue }
     expect first.purchases.sum(bought => bought.source.offer.cost(bought.quantity))
@@ -261,7 +262,7 @@ test "taken in turn, each line picks by the rule, and buys the rest as cheaply a
   var rng = random.new(seed)
   lines = random_board(edit rng, Limits { stock: 60, price: 0.20, per_board: 3 })
   (boards, lots) = (1 + rng.below(25), random_lots(edit rng, 8, 25))
-  quotes = quote_in_turn(lines, boards, lots, []).lines
+  quotes = quote_in_turn(lines, boards, lots).lines
   for at, it in quotes {
     left = lots_after(quotes[..at], lots)
     expect_cheapest(it, lines[at], boards, left_after(quotes[..at], lines), left)
@@ -333,12 +334,10 @@ test "even where the lots make the search stop" { expect_no_harm_from_lots(911) 
 
 // A line's turn is what it would take and buy for itself, from all that the earlier lines left.
 fn turns_in(quoted: Quote) -> List<LineQuote> {
-  var unsold = Stock.stated_on(quoted.lines.map(it => it.line))
-  var left = picking.remnants_of(quoted.lots), found = List<LineQuote>()
+  var left = quoted.opening(), found = List<LineQuote>()
   for it in quoted.lines {
-    found.push(quote_line(it.line, quoted.boards, unsold, left, Held()))
-    take_stock(edit unsold, it.purchases)
-    picking.take_picks(edit left, it.picks)
+    found.push(quote_line(it.line, quoted.boards, left))
+    left.remove(it.purchases, it.picks)
   }
 
   found
@@ -440,7 +439,7 @@ test "giving one line back its turn costs another no more than it has to" (seed:
   var rng = random.new(seed)
   for _ in 0..10 {
     lines = crowded_board(edit rng)
-    before = quote_covering(quote_in_turn(lines, 1, [], []), lines, 1, [], sharing.usual_max_steps)
+    before = quote_covering(quote_in_turn(lines, 1, []), lines, 1, [], sharing.usual_max_steps)
     after = quote_build(lines, 1)
     for at, was in before.lines {
       expect was.is_short()
