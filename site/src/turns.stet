@@ -1,15 +1,91 @@
-// Gives a line back its turn, where the later lines can make do without what it wants. `sharing`
+// Gives lines back their turns, where the later lines can make do without what they want. `sharing`
 // ignores prices, so the way that it finds to end a shortage may move lines that needn't move.
+import ./board { Boards, Line }
+import ./leftovers { Leftovers }
 import ./offer { Offer, Pieces }
 import ./picking { Loadable }
+import ./quoting/line_quote { LineQuote, quote_line }
+import ./quoting/quote { Quote }
 import ./reserving { Pool, Reserved, Share }
 import ./sharing { Demand }
 import ./source { Source }
 import ./supply { item_of }
 
+// What each line has to leave for later ones, which is nothing if it can have its turn. It's none
+// if the order would stay as it is. One line's turn can make room for another's, so the lines are
+// gone over until nothing changes.
+pub fn least_reserves(quoted: Quote, max_steps: Size, max_rounds: Size) -> List<Reserved>? {
+  blank = Round { boards: quoted.boards, left: quoted.opening() }
+  var turns = Turns(quoted.demands(), max_steps)
+  var round = turns.first_round(blank, quoted.lines)
+  if not round.has_changed { return none }
+  for _ in 1..max_rounds {
+    round = turns.later_round(blank, quoted.lines)
+    if not round.has_changed { break }
+  }
+
+  round.reserved
+}
+
+// One pass down the lines. `reserved` has what each line so far had to leave, and `has_changed` is
+// whether any of them has a different share for it.
+type Round {
+  boards: Boards,
+  left: Leftovers,
+  reserved: List<Reserved> = [],
+  has_changed: Bool = false,
+}
+
+fn Round.add(edit self, taken: LineQuote, take reserved: Reserved, is_changed: Bool) {
+  @left.remove(taken.purchases, taken.picks)
+  @reserved.push(reserved)
+  @has_changed = @has_changed or is_changed
+}
+
+fn Turns.first_round(edit self, take round: Round, lines: [LineQuote]) -> Round {
+  for at, it in lines {
+    if @keep_turn(edit round, at, it.line, may_search: true) { continue }
+
+    // An earlier line's turn may have moved this one further than it has to go.
+    _ = @make_way(at, it.share())
+    @give_way(edit round, at, it.line)
+  }
+
+  round
+}
+
+fn Turns.later_round(edit self, take round: Round, lines: [LineQuote]) -> Round {
+  for at, it in lines {
+    // While the earlier lines buy as they did, the last round's search would only be repeated.
+    may_search = round.has_changed
+    if not @keep_turn(edit round, at, it.line, may_search) { @give_way(edit round, at, it.line) }
+  }
+
+  round
+}
+
+// Gives a covered line its turn, if it has that already or a search can move the later lines out of
+// its way. Otherwise it returns false, and moves none.
+fn Turns.keep_turn(edit self, edit round: Round, at: Size, line: Line, may_search: Bool) -> Bool {
+  if @share(at).is_empty() { return false }
+  turn = quote_line(line, round.boards, round.left)
+  is_changed = turn.share() != @share(at)
+  if is_changed and not (may_search and @make_way(at, turn.share())) { return false }
+  round.add(turn, Reserved(), is_changed)
+  true
+}
+
+// Gives a line the best that it can have while the later lines keep their shares.
+fn Turns.give_way(edit self, edit round: Round, at: Size, line: Line) {
+  reserved = @reserved_for(at)
+  taken = quote_line(line, round.boards, round.left, reserved)
+  round.add(taken, reserved, taken.share() != @share(at))
+  @give(at, taken.share())
+}
+
 // Between calls, every line that has a share is covered by it. `spare` is what no share has of each
 // pool, and `holders` has the pieces that each does have, by its line's position.
-pub type Turns {
+type Turns {
   demands: List<Demand>,
   spare: Map<Pool, Int> = Map(),
   holders: Map<Pool, Map<Size, Pieces>> = Map(),
@@ -17,7 +93,7 @@ pub type Turns {
   spent: Int = 0,
 }
 
-pub fn Turns.new(demands: [Demand], max_steps: Size) -> Turns {
+fn Turns.new(demands: [Demand], max_steps: Size) -> Turns {
   var turns = Turns { demands: demands.map(it => Demand { ..it, share: [] }), max_steps }
   for it in demands {
     for (pool, pieces) in it.pools() {
@@ -30,9 +106,9 @@ pub fn Turns.new(demands: [Demand], max_steps: Size) -> Turns {
   turns
 }
 
-pub fn Turns.share(self, at: Size) -> Share { @demands[at].share }
+fn Turns.share(self, at: Size) -> Share { @demands[at].share }
 
-pub fn Turns.give(edit self, at: Size, share: Share) {
+fn Turns.give(edit self, at: Size, share: Share) {
   for (pool, count) in @share(at) {
     @spare[pool] += count
     _ = @holders[pool].swap_remove(at)
@@ -51,7 +127,7 @@ fn Turns.held_after(self, at: Size, pool: Pool) -> Pieces {
 }
 
 // What the later lines are counting on, of the stock and the lots that this one may use.
-pub fn Turns.reserved_for(self, at: Size) -> Reserved {
+fn Turns.reserved_for(self, at: Size) -> Reserved {
   var reserved = Reserved()
   reserved.add(@demands[at].pools().map(((pool, _)) => (pool, @held_after(at, pool))))
   reserved
@@ -59,7 +135,7 @@ pub fn Turns.reserved_for(self, at: Size) -> Reserved {
 
 // Gives a line the share that it wants, and moves later lines to make room. Returns false, and
 // moves none, if earlier lines have those pieces or it finds no way to keep the later ones covered.
-pub fn Turns.make_way(edit self, at: Size, wanted: Share) -> Bool {
+fn Turns.make_way(edit self, at: Size, wanted: Share) -> Bool {
   had = @share(at)
   @give(at, wanted)
   overdrawn = wanted.map(it => it.0).filter(it => @spare[it] < 0)

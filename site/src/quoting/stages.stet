@@ -1,14 +1,14 @@
 // The stages in which a build is quoted.
 import ../board { Boards, Line }
-import ../reserving { Reserved, Share }
+import ../reserving { Share }
 import ../sharing
 import ../shelf { Lot }
 import ../stock { Item }
-import ../turns { Turns }
+import ../turns
 import ./in_turn {
   is_quote_for, is_sound, is_within_shelf, is_within_stock, quote_in_turn, quote_with_reserves,
 }
-import ./line_quote { is_same_but_for_doubt, ordered, quote_line }
+import ./line_quote { is_same_but_for_doubt, ordered }
 import ./quote { Quote, has_fewer_short, has_no_new_short }
 
 // Lines that share a part draw on its lots and its stock in the order that they're listed. If that
@@ -141,44 +141,7 @@ fn with_turns_kept(
   proved require is_sound(quoted, lines, boards, lots)
   claim is_sound(result, lines, boards, lots) and has_no_new_short(result, quoted)
 
-  holds = holds_for(quoted, max_steps) else return quoted
-  kept = quote_with_reserves(lines, boards, lots, holds)
+  reserved = turns.least_reserves(quoted, max_steps, max_rounds) else return quoted
+  kept = quote_with_reserves(lines, boards, lots, reserved)
   if has_no_new_short(kept, quoted) { kept } else { quoted }
-}
-
-// What each line has to leave for later ones, which is nothing if it can have its turn. It's none
-// if the order would stay as it is. As in quote_around, this is repeated until nothing changes.
-fn holds_for(quoted: Quote, max_steps: Size) -> List<Reserved>? {
-  opening = quoted.opening()
-  var turns = Turns(quoted.demands(), max_steps), found: List<Reserved>? = none
-  for round in 0..max_rounds {
-    var holds = List<Reserved>(), has_changed = false
-    var left = copy opening
-    for at, it in quoted.lines {
-      had = turns.share(at)
-      var taken = quote_line(it.line, quoted.boards, left)
-
-      // If the earlier lines buy as they did, the last round's search would only be repeated.
-      may_search = round == 0 or has_changed
-      wanted = taken.share()
-      if not had.is_empty() and (wanted == had or (may_search and turns.make_way(at, wanted))) {
-        holds.push(Reserved())
-      } else {
-        // An earlier line's turn may have moved this one further than it has to go.
-        if round == 0 { _ = turns.make_way(at, it.share()) }
-        reserved = turns.reserved_for(at)
-        taken = quote_line(it.line, quoted.boards, left, reserved)
-        turns.give(at, taken.share())
-        holds.push(reserved)
-      }
-
-      has_changed = has_changed or taken.share() != had
-      left.remove(taken.purchases, taken.picks)
-    }
-
-    if round > 0 or has_changed { found = holds }
-    if not has_changed { break }
-  }
-
-  found
 }

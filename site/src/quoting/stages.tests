@@ -9,7 +9,7 @@ import ../slow_model { can_cover, lowest_stock, offers_on, slow_costs, slow_pick
 import ../source { Source }
 import ../stock { Stock }
 import ../supply
-import ./line_quote { LineQuote }
+import ./line_quote { LineQuote, quote_line }
 import ./quote { Shortages }
 
 fn rows(quoted: Quote) -> List<Text> {
