@@ -2,56 +2,13 @@
 // made here, so this is where it's proved to keep within the stock and the shelf.
 import ../board { Boards, Line }
 import ../leftovers { Leftovers }
-import ../offer { Pieces }
 import ../picking
 import ../reserving { Reserved }
 import ../shelf { Lot }
 import ../stock { Item, Stock }
 import ./line_quote { LineQuote, is_line_for, keeps_to_supply, ordered, quote_line }
 import ./quote { Quote }
-
-// The supplier is never asked for more of a part than any line says there is.
-internal spec fn is_within_stock(quoted: Quote, lines: [Line]) -> Bool {
-  every line in lines {
-    every item: Item {
-      every pieces: Pieces {
-        if stock.states(line, item, pieces) { ordered(item, quoted.lines) <= pieces }
-      }
-    }
-  }
-}
-
-// Whether each line is quoted, and buys only what it may.
-internal spec fn is_quote_for(quoted: Quote, lines: [Line], boards: Boards) -> Bool {
-  quoted.boards == boards
-    and quoted.lines.size == lines.size
-    and every at, it in quoted.lines { is_line_for(it, lines[at], boards) }
-}
-
-spec fn taken_from(lot: Int, lines: [LineQuote]) -> Int {
-  lines.sum(it => picking.taken_from(lot, it.picks))
-}
-
-// Whether each pick is of a lot that's there, and finds in it just what `earlier` lines have left.
-spec fn finds_what_is_left(quoted: LineQuote, lots: [Lot], earlier: [LineQuote]) -> Bool {
-  every it in quoted.picks {
-    it.lot < lots.size
-      and it.number == lots[it.lot].number
-      and it.had == lots[it.lot].pieces - taken_from(it.lot, earlier)
-  }
-}
-
-// No lot gives more than it holds.
-internal spec fn is_within_shelf(quoted: Quote, lots: [Lot]) -> Bool {
-  (every at, lot in lots { taken_from(at, quoted.lines) <= lot.pieces })
-    and every turn, it in quoted.lines { finds_what_is_left(it, lots, quoted.lines[..turn]) }
-}
-
-internal spec fn is_sound(quoted: Quote, lines: [Line], boards: Boards, lots: [Lot]) -> Bool {
-  is_quote_for(quoted, lines, boards)
-    and is_within_stock(quoted, lines)
-    and is_within_shelf(quoted, lots)
-}
+import ./soundness { finds_what_is_left, is_quote_for, is_same_build, is_sound, taken_from }
 
 // Whether a line counts all that it could place from the lots that `earlier` lines have left.
 spec fn counts_every_lot(quoted: LineQuote, lots: [Lot], earlier: [LineQuote]) -> Bool {
@@ -62,7 +19,7 @@ spec fn counts_every_lot(quoted: LineQuote, lots: [Lot], earlier: [LineQuote]) -
 
 // Each line takes and buys what's best for itself, and leaves nothing on purpose.
 internal fn quote_in_turn(lines: [Line], boards: Boards, lots: [Lot]) -> Quote {
-  claim is_sound(result, lines, boards, lots)
+  claim is_quote_for(result, lines, boards, lots) and is_sound(result)
   claim every at, quoted in result.lines {
     keeps_to_supply(quoted, Stock.stated_on(lines), result.lines[..at], Reserved())
   }
@@ -72,15 +29,22 @@ internal fn quote_in_turn(lines: [Line], boards: Boards, lots: [Lot]) -> Quote {
   quote_with_reserves(lines, boards, lots, List.filled(lines.size, Reserved()))
 }
 
-// `reserved` has what each line must leave for later ones.
-internal fn quote_with_reserves(
+// Quotes the same build again. `reserved` has what each line must now leave for later ones.
+internal fn quote_again(quoted: Quote, reserved: [Reserved]) -> Quote {
+  require reserved.size == quoted.lines.size
+  claim is_same_build(result, quoted) and is_sound(result)
+
+  quote_with_reserves(quoted.listed(), quoted.boards, quoted.lots, reserved)
+}
+
+fn quote_with_reserves(
   lines: [Line],
   boards: Boards,
   lots: [Lot],
   reserved: [Reserved],
 ) -> Quote {
   require reserved.size == lines.size
-  claim is_sound(result, lines, boards, lots)
+  claim is_quote_for(result, lines, boards, lots) and is_sound(result)
   claim every at, quoted in result.lines {
     keeps_to_supply(quoted, Stock.stated_on(lines), result.lines[..at], reserved[at])
   }

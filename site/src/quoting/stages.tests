@@ -7,7 +7,7 @@ import ../purchase { Purchase, Spend }
 import ../random_boards { Limits, crowded_board, random_board, random_lots, tight_board }
 import ../slow_model { can_cover, lowest_stock, offers_on, slow_costs, slow_picks }
 import ../source { Source }
-import ../stock { Stock }
+import ../stock { Item, Stock }
 import ../supply
 import ./line_quote { LineQuote, quote_line }
 import ./quote { Shortages }
@@ -439,7 +439,7 @@ test "giving one line back its turn costs another no more than it has to" (seed:
   var rng = random.new(seed)
   for _ in 0..10 {
     lines = crowded_board(edit rng)
-    before = quote_covering(quote_in_turn(lines, 1, []), lines, 1, [], sharing.usual_max_steps)
+    before = end_shortages(quote_in_turn(lines, 1, []), sharing.usual_max_steps)
     after = quote_build(lines, 1)
     for at, was in before.lines {
       expect was.is_short()
