@@ -1,6 +1,8 @@
 import random
 import ./fixtures { offer_of, source_of }
-import ./offer { Packaging, Quantity }
+import ./offer { Packaging, Pieces, Quantity }
+import ./picking { Loadable }
+import ./source { Source }
 
 fn on_offer(
   number: Str,

@@ -1,13 +1,14 @@
 // Gives lines back their turns, where the later lines can make do without what they want. `sharing`
 // ignores prices, so the way that it finds to end a shortage may move lines that needn't move.
 import ./board { Boards, Line }
+import ./demand { Demand }
 import ./leftovers { Leftovers }
 import ./offer { Offer, Pieces }
 import ./picking { Loadable }
 import ./quoting/line_quote { LineQuote, quote_line }
 import ./quoting/quote { Quote }
 import ./reserving { Pool, Reserved, Share }
-import ./sharing { Demand }
+import ./sharing
 import ./source { Source }
 import ./supply { item_of }
 

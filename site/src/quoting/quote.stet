@@ -1,11 +1,11 @@
 // The order for one size of build, and what it comes to.
 import ../board { Boards, Line }
+import ../demand { Demand }
 import ../leftovers { Leftovers }
 import ../money { Usd }
 import ../picking
 import ../purchase { Spend }
 import ../reserving { Share }
-import ../sharing { Demand }
 import ../shelf { Lot }
 import ../supply
 import ./line_quote { LineQuote }
