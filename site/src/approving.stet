@@ -1,11 +1,11 @@
 // Which substitutes are worth approving. A line that's given one may take stock or lots from other
 // lines, so each is judged by quoting the whole build as it would then be.
 import ./board { Board, Line, PartNumber }
+import ./build { Build }
 import ./leftovers { Leftovers }
 import ./money { Usd }
 import ./quoting/line_quote { LineQuote }
 import ./quoting/quote { Quote }
-import ./recording { Build }
 
 // `others_covered` has the references of the lines whose shortage would end.
 pub type Gain = covered | others_covered(List<Text>) | saving(Usd)

@@ -1,9 +1,9 @@
 // Putting one line in the place of all those that have the same own part.
 import ./board { Board, Line, Part, PartNumber, Substitute, max_per_board, max_substitutes }
+import ./build { Build }
 import ./money { Usd }
 import ./offer { Offer, Packaging }
 import ./picking
-import ./recording { Build }
 
 // What the one line would have, where that's more than a line may.
 pub data TooLarge { per_board: Int?, substitutes: Int? }

@@ -6,10 +6,11 @@ import widgets/dialog
 import widgets/toasts
 import ./approving
 import ./board { Board, Boards, Line, PartNumber }
+import ./build { Build }
 import ./combining
 import ./offer { Quantity }
 import ./quoting/stages
-import ./recording { Build }
+import ./recording
 import ./replacing
 import ./sample
 import ./shelf { Lot, Shelf }
@@ -188,7 +189,7 @@ pub action record_build() {
 
   loop {
     seen = copy @this_build
-    after = seen.shelf_after() catch refusal {
+    after = recording.shelf_after(seen) catch refusal {
       toasts.show(recording.reason(refusal), kind: :error, duration: 10s)
       return
     }

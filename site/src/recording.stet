@@ -1,20 +1,12 @@
 // What's on the shelf once a build has been made.
-import ./board { Board, Boards }
+import ./build { Build }
 import ./order
 import ./packages
 import ./picking { Pick, Remnant }
 import ./purchase { Purchase }
 import ./quoting/line_quote { LineQuote }
-import ./quoting/quote { Quote, Shortages }
-import ./quoting/stages
+import ./quoting/quote { Shortages }
 import ./shelf { Lot, Shelf, max_lots }
-
-// All that a quote depends on.
-pub data Build { board: Board, boards: Boards, shelf: Shelf, is_shelf_on: Bool }
-
-pub fn Build.quoted(self) -> Quote {
-  stages.quote_build(@board.lines, @boards, if @is_shelf_on { @shelf.lots[..] } else { [] })
-}
 
 pub type Refusal = short(Shortages) | too_many_lots(Int)
 
@@ -48,13 +40,13 @@ spec fn used(number: Text, picks: [Pick]) -> Int {
   picks.sum(it => if it.number == number { it.placed + it.wasted } else { 0 })
 }
 
-pub fn Build.shelf_after(self) -> Shelf {
+pub fn shelf_after(build: Build) -> Shelf {
   // No piece appears or vanishes.
-  spec made = @quoted()
+  spec made = build.quoted()
   claim if succeeds {
     every number: Text {
       count_of(number, result.lots)
-        == count_of(number, @shelf.lots)
+        == count_of(number, build.shelf.lots)
           + made.lines.sum(it => spare(number, it.purchases))
           - made.lines.sum(it => used(number, it.picks))
     }
@@ -62,14 +54,14 @@ pub fn Build.shelf_after(self) -> Shelf {
 
   claim if succeeds { made.is_complete() }
 
-  quoted = @quoted()
+  quoted = build.quoted()
   if not quoted.is_complete() { fail Refusal.short(quoted.shortages()) }
   picks = quoted.lines.flat_map(it => it.picks)
   prove every number: Text {
     used(number, picks) == quoted.lines.sum(it => used(number, it.picks))
   }
 
-  kept = lots_left(@shelf.lots, picks)
+  kept = lots_left(build.shelf.lots, picks)
 
   // An order can have millions of sealed reels, so they're counted before any lot is made.
   count = kept.size + quoted.lines.sum(it => it.purchases.sum(count_surplus_lots))

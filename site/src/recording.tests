@@ -1,4 +1,5 @@
 import random
+import ./board { Board, Boards }
 import ./fixtures { lots_of }
 import ./page_fixtures { board_of }
 import ./random_boards { Limits, random_board, random_lots }
@@ -11,27 +12,27 @@ const leds = "D1,,1,10,LED,main,,,,100,100000,100=1; 500=0.30"
 
 test "each sealed reel becomes a lot, and so does the rest of an opened one" {
   expect build_of(leds, 150).quoted().total() == 150.00
-  expect build_of(leds, 150).shelf_after().lots == lots_of("LED", [30, 100, 100, 100])
-  expect build_of(leds, 180).shelf_after().lots == lots_of("LED", [100, 100, 100])
-  expect build_of(leds, 450).shelf_after().lots.is_empty()
+  expect shelf_after(build_of(leds, 150)).lots == lots_of("LED", [30, 100, 100, 100])
+  expect shelf_after(build_of(leds, 180)).lots == lots_of("LED", [100, 100, 100])
+  expect shelf_after(build_of(leds, 450)).lots.is_empty()
 }
 
 test "with the switch off, the lots stay as they are and the surplus joins them" {
   build = Build { ..build_of(leds, 80, lots_of("LED", [500])), is_shelf_on: false }
-  expect build.shelf_after().lots == lots_of("LED", [500, 10])
+  expect shelf_after(build).lots == lots_of("LED", [500, 10])
 }
 
 test "the shelf may reach 1,000 lots, once the empty ones are dropped, but not pass that" {
   // The lot of 20 is emptied, and the order leaves four.
   lots = lots_of("LED", [20]) + lots_of("OTHER", List.filled(996, 1))
-  expect build_of(leds, 160, lots).shelf_after().lots.size == 1000
-  expect build_of(leds, 160, lots + lots_of("OTHER", [1]))
-    .shelf_after() fails Refusal.too_many_lots(1001)
+  expect shelf_after(build_of(leds, 160, lots)).lots.size == 1000
+  overfull = build_of(leds, 160, lots + lots_of("OTHER", [1]))
+  expect shelf_after(overfull) fails Refusal.too_many_lots(1001)
 }
 
 test "an order with a hundred million reels is refused at once" {
-  expect build_of("D1,,1,0,LED,main,,,,1,100000000,100000000=1", 1)
-    .shelf_after() fails Refusal.too_many_lots(99_999_999)
+  build = build_of("D1,,1,0,LED,main,,,,1,100000000,100000000=1", 1)
+  expect shelf_after(build) fails Refusal.too_many_lots(99_999_999)
 }
 
 fn count_of(number: Str, lots: [Lot]) -> Int {
@@ -52,11 +53,11 @@ test "over a run of builds, no piece appears or vanishes" (seed: u64) {
     build = Build { board, boards: 1 + rng.below(15), shelf: saved, is_shelf_on: rng.below(5) > 0 }
     quoted = build.quoted()
     if not quoted.is_complete() {
-      expect build.shelf_after() fails Refusal.short(_)
+      expect shelf_after(build) fails Refusal.short(_)
       continue
     }
 
-    (ordered, picked, after) = (order.rows(quoted), order.pick_rows(quoted), build.shelf_after())
+    (ordered, picked, after) = (order.rows(quoted), order.pick_rows(quoted), shelf_after(build))
     expect ordered.sum(it => it.placed) + picked.sum(it => it.placed)
       == board.lines.sum(it => it.per_board * build.boards)
     for number in ["A", "B", "C"] {

@@ -37,12 +37,7 @@ internal fn quote_again(quoted: Quote, reserved: [Reserved]) -> Quote {
   quote_with_reserves(quoted.listed(), quoted.boards, quoted.lots, reserved)
 }
 
-fn quote_with_reserves(
-  lines: [Line],
-  boards: Boards,
-  lots: [Lot],
-  reserved: [Reserved],
-) -> Quote {
+fn quote_with_reserves(lines: [Line], boards: Boards, lots: [Lot], reserved: [Reserved]) -> Quote {
   require reserved.size == lines.size
   claim is_quote_for(result, lines, boards, lots) and is_sound(result)
   claim every at, quoted in result.lines {
