@@ -1,5 +1,6 @@
 // The board that's being quoted, the size of its build and the shelf, which are saved in the
 // browser. Other files can change them only through the functions here.
+import json { Json }
 import storage
 import extra/undo
 import widgets/dialog
@@ -54,7 +55,7 @@ pub live can_redo = @history.can_redo()
 
 pub fn set_boards(count: Boards) { @saved_boards.set(count) }
 pub fn switch_shelf(is_on: Bool) { @saved_switch.set(is_on) }
-pub fn remove_line(id: Int) { change(it => it.lines.retain(line => line.id != id)) }
+pub fn remove_line(id: Int) { change_board(it => it.lines.retain(line => line.id != id)) }
 
 // An open form knows its line by id, so a line mustn't get the id of one that has gone, even from
 // an earlier board or in another tab. So ids are drawn, and not counted.
@@ -63,7 +64,7 @@ fn draw_id() -> Int { Random.below(1 << 50) }
 // Returns false, and saves nothing, if `original` has been changed meanwhile, or has gone.
 pub fn save_line(line: Line, original: Line?) -> Bool {
   numbered = Line { ..line, id: draw_id() }
-  change(it => it.save_line(numbered, original))
+  change_board(it => it.save_line(numbered, original))
 }
 
 // A yes is for the board that was asked about, so if another tab changes that, this asks again.
@@ -95,11 +96,11 @@ pub fn may_replace(seen: Board, other: Board) -> Bool {
 
 // A claim in app.stet says when this may be called.
 pub fn replace_board(seen: Board, other: Board) -> Bool {
-  change(it => replacing.swap(edit it, seen, other))
+  change_board(it => replacing.swap(edit it, seen, other))
 }
 
 pub fn rename(typed: Str) {
-  if not typed.is_blank() { change(it => it.name = typed.trim()) }
+  if not typed.is_blank() { change_board(it => it.name = typed.trim()) }
 }
 
 pub fn approve(line_id: Int, number: Str) {
@@ -127,7 +128,7 @@ pub fn combine_lines(number: PartNumber) {
 // only. Returns false, and saves nothing, if the build has changed.
 fn accept(offered: Board) -> Bool {
   seen = copy @this_build
-  is_still(seen) and change(it => replacing.swap(edit it, seen.board, offered))
+  is_still(seen) and change_board(it => replacing.swap(edit it, seen.board, offered))
 }
 
 // Another tab may have saved something that this one hasn't yet heard of.
@@ -137,17 +138,6 @@ fn is_still(seen: Build) -> Bool {
   @saved_shelf.read_again()
   @saved_switch.read_again()
   @this_build == seen
-}
-
-// Saves a change to the board as one step of Undo.
-fn change<R: Owned>(make_change: pure fn(edit Board) -> R) -> R {
-  (before, outcome) = @saved_board.change(it => {
-    unchanged = copy it
-    (unchanged, make_change(edit it))
-  })
-
-  if before != @saved_board.value { @history.record(Work { ..@work, board: before }) }
-  outcome
 }
 
 // Returns false if the shelf is full.
@@ -181,7 +171,9 @@ pub fn may_replace_shelf(seen: Shelf, other: Shelf) -> Bool {
 }
 
 // A claim in app.stet says when this may be called.
-pub fn replace_shelf(seen: Shelf, other: Shelf) -> Bool { change_shelf(it => it.swap(seen, other)) }
+pub fn replace_shelf(seen: Shelf, other: Shelf) -> Bool {
+  change_shelf(it => replacing.swap(edit it, seen, other))
+}
 
 // A yes is for the build that was asked about, so if another tab changes that, this asks again.
 pub action record_build() {
@@ -215,7 +207,8 @@ pub fn may_record(seen: Build, after: Shelf) -> Bool {
 // Returns false, and saves nothing, if the build is no longer the one that was `seen`. A claim in
 // app.stet says when this may be called.
 pub fn shelve(seen: Build, after: Shelf) -> Bool {
-  if not is_still(seen) or not @saved_shelf.change(it => it.swap(seen.shelf, after)) {
+  if not is_still(seen)
+      or not @saved_shelf.change(it => replacing.swap(edit it, seen.shelf, after)) {
     return false
   }
 
@@ -224,14 +217,27 @@ pub fn shelve(seen: Build, after: Shelf) -> Bool {
   true
 }
 
-// Saves a change to the shelf as one step of Undo.
+fn change_board<R: Owned>(make_change: pure fn(edit Board) -> R) -> R {
+  change(@saved_board, make_change, board => Work { ..@work, board })
+}
+
 fn change_shelf<R: Owned>(make_change: pure fn(edit Shelf) -> R) -> R {
-  (before, outcome) = @saved_shelf.change(it => {
+  change(@saved_shelf, make_change, shelf => Work { ..@work, shelf })
+}
+
+// Saves a change as one step of Undo. `work_with` gives the work with an earlier value in its
+// place.
+fn change<T: Json + Equal + Copy + Owned, R: Owned>(
+  saved: storage.slot<T>,
+  make_change: pure fn(edit T) -> R,
+  work_with: fn(T) -> Work,
+) -> R {
+  (before, outcome) = saved.change(it => {
     unchanged = copy it
     (unchanged, make_change(edit it))
   })
 
-  if before != @saved_shelf.value { @history.record(Work { ..@work, shelf: before }) }
+  if before != saved.value { @history.record(work_with(before)) }
   outcome
 }
 

@@ -1,4 +1,4 @@
-// When one board may take another's place.
+// When one board, or one shelf, may take another's place.
 import ./board { Board, Line }
 import ./sample
 
@@ -20,8 +20,10 @@ pub fn holds_work(shown: Board) -> Bool {
   not shown.lines.is_empty() and not are_alike(shown, sample.firefly_badge())
 }
 
-// Returns false, and changes nothing, if the saved board is no longer the one that was `seen`.
-pub fn swap(edit saved: Board, seen: Board, other: Board) -> Bool {
+// Returns false, and changes nothing, if what's saved is no longer what was `seen`.
+pub fn swap<T: Equal + Copy + Owned>(edit saved: T, seen: T, other: T) -> Bool {
+  from other
+
   claim result == (old saved == seen)
   claim saved == if result { other } else { old saved }
 

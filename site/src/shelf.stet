@@ -44,13 +44,3 @@ pub fn Shelf.remove(edit self, at: Size, seen: Lot) {
 
   if @lots.get(at) == seen { @lots = @lots[..at] + @lots[at + 1..] }
 }
-
-// Returns false, and changes nothing, if this is no longer the shelf that was `seen`.
-pub fn Shelf.swap(edit self, seen: Shelf, other: Shelf) -> Bool {
-  claim result == (old self == seen)
-  claim self == if result { other } else { old self }
-
-  if self != seen { return false }
-  self = copy other
-  true
-}
