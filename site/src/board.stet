@@ -100,17 +100,21 @@ pub fn meanwhile(lines: [Line], original: Line?) -> Meanwhile {
   :changed(lines.first_where(it => it.id == was.id) else return :gone)
 }
 
-// That's `drawn`, unless a line has it already.
+// Every line that joins a board gets its id here. That's `drawn`, unless a line has it already.
 pub fn Board.unused_id(self, drawn: Int) -> Int {
   claim every it in @lines { it.id != result }
 
-  ids = @lines.map(it => it.id)
-  if ids.has(drawn) { 1 + (ids.max() else drawn) } else { drawn }
+  if not @lines.any(it => it.id == drawn) { return drawn }
+  1 + (@lines.map(it => it.id).max() else drawn)
+}
+
+pub fn Board.add_line(edit self, line: Line, drawn: Int) {
+  @lines.push(Line { ..line, id: @unused_id(drawn) })
 }
 
 // Puts a line in the place of `original`, or at the end if it's new. Returns false if `original`
 // has been changed meanwhile, or has gone.
-pub fn Board.save_line(edit self, line: Line, original: Line?) -> Bool {
+pub fn Board.save_line(edit self, line: Line, original: Line?, drawn: Int) -> Bool {
   claim result == (original is none or (old @lines).any(it => it == original))
   claim if result {
     any saved in @lines { saved == Line { ..line, id: saved.id } }
@@ -129,7 +133,7 @@ pub fn Board.save_line(edit self, line: Line, original: Line?) -> Bool {
     at = @lines.find(was) else return false
     @lines[at] = Line { ..line, id: was.id }
   } else {
-    @lines.push(Line { ..line, id: @unused_id(line.id) })
+    @add_line(line, drawn)
   }
 
   true

@@ -5,6 +5,9 @@ import ./money { Usd }
 import ./offer { Offer, Packaging }
 import ./picking
 
+// No figure depends on a line's id, so this stands in for it until the lines are combined.
+const any_id = 0
+
 // What the one line would have, where that's more than a line may.
 pub data TooLarge { per_board: Int?, substitutes: Int? }
 
@@ -25,29 +28,33 @@ pub fn proposals(lines: [Line]) -> Map<Int, Proposal> {
 
 fn proposal_for(lines: [Line]) -> Proposal {
   (number, others) = (lines[0].part.number, lines[1..].map(it => it.reference))
-  one = as_one(lines) catch too_large { return Proposal { number, others, too_large } }
+  one = as_one(lines, any_id) catch too_large { return Proposal { number, others, too_large } }
   unapproved = one.substitutes.filter(it => not it.is_approved).map(it => it.part.number)
   losing_approval = unapproved.filter(it => lines.any(line => approves(line, it)))
   Proposal { number, others, losing_approval }
 }
 
-pub fn combined(build: Build, number: PartNumber) -> Build {
+// The one line is a new line, and not an edit of the first of them, so an id is `drawn` for it.
+pub fn combined(build: Build, number: PartNumber, drawn: Int) -> Build {
   // The shelf, its switch, the size and the board's name stay as they were.
   claim result == Build { ..build, board: Board { ..build.board, lines: result.board.lines } }
   claim is_combined(result.board.lines, build.board.lines, number)
 
   var after = copy build
-  combine(edit after.board, number) catch _ { panic("lines that are too large have no button") }
+  combine(edit after.board, number, drawn) catch _ {
+    panic("lines that are too large have no button")
+  }
+
   after
 }
 
 // It's none if the order would be incomplete. The whole board is quoted again, since the one line
 // may leave other lines more or less of the stock and the shelf.
 pub fn total_after(build: Build, number: PartNumber) -> Usd? {
-  spec after = combined(build, number).quoted()
+  spec after = combined(build, number, any_id).quoted()
   claim result == if after.is_complete() { some(after.total()) } else { none }
 
-  quoted = combined(build, number).quoted()
+  quoted = combined(build, number, any_id).quoted()
   if quoted.is_complete() { quoted.total() } else { none }
 }
 
@@ -81,12 +88,12 @@ spec fn is_safe_for(one: Line, line: Line) -> Bool {
 }
 
 // Puts one line where the first of those with this own part was, and removes the rest.
-fn combine(edit shown: Board, number: PartNumber) {
+fn combine(edit shown: Board, number: PartNumber, drawn: Int) {
   claim shown.name == old shown.name
   claim if succeeds { is_combined(shown.lines, old shown.lines, number) }
 
   first = shown.lines.find_where(it => it.part.number == number) else return
-  line = as_one(shown.lines.filter(it => it.part.number == number))
+  line = as_one(shown.lines.filter(it => it.part.number == number), shown.unused_id(drawn))
   (earlier, rest) = (shown.lines[..first], shown.lines[first..])
   later = rest.filter(it => it.part.number != number)
   prove shown.lines == earlier + rest
@@ -99,7 +106,7 @@ fn combine(edit shown: Board, number: PartNumber) {
   shown.lines = earlier + [line] + later
 }
 
-fn as_one(lines: [Line]) -> Line {
+fn as_one(lines: [Line], id: Int) -> Line {
   require lines.size >= 1 and lines.all(it => it.part.number == lines[0].part.number)
   claim if succeeds {
     result.part.number == lines[0].part.number
@@ -125,7 +132,7 @@ fn as_one(lines: [Line]) -> Line {
   }
 
   Line {
-    id: lines[0].id,
+    id,
     reference: lines.map(it => it.reference).join(", "),
     description: lines.first_where(it => not it.description.is_blank())?.description else "",
     per_board,

@@ -5,7 +5,7 @@ import ./random_boards { Limits, random_board }
 
 fn after_combining_x(rows: [Text]) -> List<Line> {
   var shown = board_of(rows)
-  combine(edit shown, "X")
+  combine(edit shown, "X", any_id)
   shown.lines.map(it => Line { ..it, id: 0 })
 }
 
@@ -28,6 +28,13 @@ test "one line takes the first one's place, and the others keep their order" {
       "R2,,,,X,approved,1,5,1=2.00,,,",
       "R3,,1,0,A,main,1,10,1=1.00,,,",
     ])
+}
+
+test "the one line never has the id of a line that was there, even if that's the one drawn" {
+  var shown = board_of(["A", "X", "X"].map(it => "U1,,1,0,{it},main,1,10,1=1,,,"))
+  ids = shown.lines.map(it => it.id)
+  combine(edit shown, "X", ids[each(0..3)])
+  expect not ids.has(shown.lines[1].id)
 }
 
 test "each part and packaging has the first terms, and the lowest stock, approved or not" {
@@ -55,7 +62,8 @@ test "a substitute stays approved only if every line lists it and approves it" {
     "U2,,,,LAST ONLY,approved,1,10,1=1,,,",
     "U2,,,,DISPUTED,not approved,1,10,1=1,,,",
   ]
-  expect as_one(board_of(rows).lines).substitutes.map(it => "{it.part.number} {it.is_approved}")
+  expect as_one(board_of(rows).lines, any_id).substitutes
+      .map(it => "{it.part.number} {it.is_approved}")
     == ["FIRST ONLY false", "DISPUTED false", "BOTH true", "LAST ONLY false"]
 }
 
@@ -70,32 +78,32 @@ fn line_with(per_board: board.PerBoard, from: Size = 0, to: Size = 0) -> Line {
 }
 
 test "a line may reach its limits, and the refusal says which it would pass" {
-  full = as_one([line_with(5000, to: 15), line_with(5000, from: 5, to: 20)])
+  full = as_one([line_with(5000, to: 15), line_with(5000, from: 5, to: 20)], any_id)
   expect full.per_board == 10_000 and full.substitutes.size == 20
-  expect as_one([line_with(5000), line_with(5001)]) fails TooLarge {
+  expect as_one([line_with(5000), line_with(5001)], any_id) fails TooLarge {
     per_board: some(10_001),
     substitutes: none,
   }
 
-  expect as_one([line_with(1, to: 15), line_with(1, from: 5, to: 21)]) fails TooLarge {
+  expect as_one([line_with(1, to: 15), line_with(1, from: 5, to: 21)], any_id) fails TooLarge {
     per_board: none,
     substitutes: some(21),
   }
 
-  expect as_one([line_with(10_000, to: 20), line_with(10_000, from: 20, to: 40)]) fails TooLarge {
-    per_board: some(20_000),
-    substitutes: some(40),
-  }
+  expect as_one(
+    [line_with(10_000, to: 20), line_with(10_000, from: 20, to: 40)],
+    any_id,
+  ) fails TooLarge { per_board: some(20_000), substitutes: some(40) }
 }
 
-// The slow model retypes the lines by hand, adding one at a time to the first.
-fn retyped(lines: [Line], number: Str) -> List<Line> {
+// The slow model retypes the lines by hand, adding one at a time to the first, which has `id`.
+fn retyped(lines: [Line], number: Str, id: Int) -> List<Line> {
   var typed = List<Line>()
   for line in lines {
     if line.part.number == number and typed.find_where(it => it.part.number == number) is some(at) {
       add_line(edit typed[at], line)
     } else {
-      typed.push(line)
+      typed.push(if line.part.number == number { Line { ..line, id } } else { line })
     }
   }
 
@@ -142,6 +150,6 @@ test "combining agrees with retyping the lines" (seed: u64) {
 
   number: PartNumber = each("A", "B", "C")
   var shown = Board { name: "Drawn", lines }
-  combine(edit shown, number)
-  expect shown == Board { name: "Drawn", lines: retyped(lines, number) }
+  combine(edit shown, number, 99)
+  expect shown == Board { name: "Drawn", lines: retyped(lines, number, 99) }
 }

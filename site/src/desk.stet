@@ -58,22 +58,21 @@ pub fn switch_shelf(is_on: Bool) { @saved_switch.set(is_on) }
 pub fn remove_line(id: Int) { change_board(it => it.lines.retain(line => line.id != id)) }
 
 // An open form knows its line by id, so a line mustn't get the id of one that has gone, even from
-// an earlier board or in another tab. So ids are drawn, and not counted.
+// an earlier board or in another tab. So each new line's is drawn, and not counted.
 fn draw_id() -> Int { Random.below(1 << 50) }
 
 // Returns false, and saves nothing, if `original` has been changed meanwhile, or has gone.
 pub fn save_line(line: Line, original: Line?) -> Bool {
-  numbered = Line { ..line, id: draw_id() }
-  change_board(it => it.save_line(numbered, original))
+  drawn = draw_id()
+  change_board(it => it.save_line(line, original, drawn))
 }
 
 // A yes is for the board that was asked about, so if another tab changes that, this asks again.
 pub action open(opened: Board) {
   queue if running
 
-  var other = copy opened
-  first_id = draw_id()
-  for at, edit line in other.lines { line.id = first_id + at }
+  var other = Board { ..opened, lines: [] }
+  for line in opened.lines { other.add_line(line, draw_id()) }
   loop {
     seen = copy @saved_board.value
     if replacing.are_alike(seen, other) { return }
@@ -111,15 +110,7 @@ pub fn approve(line_id: Int, number: Str) {
 }
 
 pub fn combine_lines(number: PartNumber) {
-  var after = combining.combined(@this_build, number).board
-
-  // It's a new line, and not an edit of the first of them.
-  id = after.unused_id(draw_id())
-  for edit line in after.lines {
-    if line.part.number == number { line.id = id }
-  }
-
-  if not accept(after) {
+  if not accept(combining.combined(@this_build, number, draw_id()).board) {
     toasts.show("Another tab has changed the quote, so the lines weren't combined.")
   }
 }
