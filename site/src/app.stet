@@ -7,7 +7,7 @@ import ./build_panel { BuildSize, ShelfNote, ShelfSwitch, Totals }
 import ./chart { Chart }
 import ./desk
 import ./order_sheet { OrderSheet }
-import ./parts_list { Parts }
+import ./parts_panel { PartsPanel }
 import ./pick_list { PickList }
 import ./replacing
 import ./sample
@@ -78,7 +78,7 @@ view Page() {
             <Tips/>
           }
         </section>
-        <Parts/>
+        <PartsPanel/>
       </div>
       <OrderSheet/>
       if desk.quoted.uses_shelf() { <PickList/> }

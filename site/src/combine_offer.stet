@@ -1,6 +1,7 @@
 // The foot of the first card of those that have the same own part.
 import icons { Icon }
 import ./board { PartNumber, max_per_board, max_substitutes }
+import ./buttons { AcceptButton }
 import ./combining { Proposal, TooLarge }
 import ./desk
 import ./money { dollars }
@@ -29,10 +30,9 @@ pub view CombineOffer(proposal: Proposal) {
 
 view CombineButton(number: PartNumber) {
   <p class="action">
-    // The second half of a double click could land on another card's button.
-    <button class="small" on.click={if event.click_count <= 1 { desk.combine_lines(number) }}>
+    <AcceptButton on.press={desk.combine_lines(number)}>
       <Icon name={icons.merge}/>"Combine these lines"
-    </button>
+    </AcceptButton>
     <span class="outcome">
       match previews.totals.get(number) {
         none => "Working out the total…"

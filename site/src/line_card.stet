@@ -3,6 +3,7 @@ import icons { Icon }
 import ./advice { MoreForLess, Review }
 import ./approving { Approval }
 import ./board { Line }
+import ./buttons { AcceptButton }
 import ./combine_offer { CombineOffer }
 import ./combining { Proposal }
 import ./desk
@@ -10,6 +11,7 @@ import ./money { dollars }
 import ./offer { Packaging }
 import ./order
 import ./package_art { Packages }
+import ./part_label { PartLabel }
 import ./picking { Pick }
 import ./previews
 import ./purchase { Purchase }
@@ -77,8 +79,7 @@ view FromShelf(picks: [Pick], line: Line) {
         " from {picks.size.with_noun("lot", "lots")}"
       </p>
       <p class="which">
-        <span class="part-number">{picks[0].number}</span>
-        if picks[0].number != line.part.number { " " <span class="badge">"substitute"</span> }
+        <PartLabel number={picks[0].number} is_substitute={picks[0].number != line.part.number}/>
         " · {placed.with_commas()} placed, {wasted.with_commas()} wasted"
       </p>
     </div>
@@ -94,8 +95,7 @@ view Bought(bought: Purchase) {
         " at {money.unit_dollars(bought.unit_price())}"
       </p>
       <p class="which">
-        <span class="part-number">{bought.source.part_number}</span>
-        if bought.source.is_substitute { " " <span class="badge">"substitute"</span> }
+        <PartLabel number={bought.source.part_number} is_substitute={bought.source.is_substitute}/>
       </p>
     </div>
   </li>
@@ -144,16 +144,12 @@ view ApprovalNote(line: Line, approval: Approval) {
         :saving(amount) => "It would save {dollars(amount)} on the whole order."
       }
     </span>
-    <button
-      class="small"
+    <AcceptButton
       aria-label="Approve {approval.number} for {line.reference}"
-      on.click={
-        // The second half of a double click would land on the next substitute's button.
-        if event.click_count <= 1 { desk.approve(line.id, approval.number) }
-      }
+      on.press={desk.approve(line.id, approval.number)}
     >
       "Approve"
-    </button>
+    </AcceptButton>
   </p>
 }
 

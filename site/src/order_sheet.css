@@ -12,7 +12,7 @@
 small { color: var(--surplus-text); }
 
 /* Long text wraps, so that it can't push the quantities and amounts out of sight. */
-.designators, .part-number {
+.designators, .wrapping-number {
   display: inline-block;
   max-width: 14rem;
   white-space: normal;
@@ -25,6 +25,6 @@ small { color: var(--surplus-text); }
 }
 
 @media (width < 36rem) {
-  .part-number { max-width: 12rem; }
+  .wrapping-number { max-width: 12rem; }
   h2 { flex-basis: 100%; }
 }

@@ -4,6 +4,7 @@ import ./desk
 import ./line_card { OverruledNote }
 import ./money
 import ./order { OrderRow }
+import ./part_label { PartLabel }
 import ./spreadsheets
 import ./stock
 
@@ -85,10 +86,11 @@ view StockWarnings() {
 view OrderCell(row: OrderRow, field: Str) {
   match field {
     "reference" => <b class="designators">{row.reference}</b>
-    "part_number" => {
-      <span class="part-number">{row.part_number}</span>
-      if row.is_substitute { " " <span class="badge">"substitute"</span> }
-    }
+    "part_number" => <PartLabel
+      class="wrapping-number"
+      number={row.part_number}
+      is_substitute={row.is_substitute}
+    />
     "packaging" => "{row.packaging}"
     "placed" => "{row.placed.with_commas()}"
     "wasted" => "{row.wasted.with_commas()}"

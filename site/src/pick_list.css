@@ -1,5 +1,5 @@
 /* Long text wraps, so that it can't push the counts out of sight. */
-.designators, .part-number {
+.designators, .wrapping-number {
   display: inline-block;
   max-width: 12rem;
   white-space: normal;

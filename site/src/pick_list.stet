@@ -2,6 +2,7 @@
 import extra/data_table { column }
 import ./desk
 import ./order { PickRow }
+import ./part_label { PartLabel }
 
 pub view PickList() {
   live columns = [
@@ -34,10 +35,11 @@ pub view PickList() {
 view PickCell(row: PickRow, field: Str) {
   match field {
     "reference" => <b class="designators">{row.reference}</b>
-    "part_number" => {
-      <span class="part-number">{row.part_number}</span>
-      if row.is_substitute { " " <span class="badge">"substitute"</span> }
-    }
+    "part_number" => <PartLabel
+      class="wrapping-number"
+      number={row.part_number}
+      is_substitute={row.is_substitute}
+    />
     "had" => <b>{row.had.with_commas()}</b>
     "placed" => "{row.placed.with_commas()}"
     "wasted" => "{row.wasted.with_commas()}"

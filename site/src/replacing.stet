@@ -22,8 +22,6 @@ pub fn holds_work(shown: Board) -> Bool {
 
 // Returns false, and changes nothing, if what's saved is no longer what was `seen`.
 pub fn swap<T: Equal + Copy + Owned>(edit saved: T, seen: T, other: T) -> Bool {
-  from other
-
   claim result == (old saved == seen)
   claim saved == if result { other } else { old saved }
 

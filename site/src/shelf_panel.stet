@@ -2,8 +2,8 @@
 import fields
 import icons { Icon }
 import extra/data_table { column }
+import ./buttons { IconButton, RemoveButton }
 import ./desk
-import ./icon_button { IconButton }
 import ./lot_editor { LotEditor }
 import ./shelf { Lot }
 import ./spreadsheets
@@ -68,12 +68,7 @@ view Lots(lots: [Lot], on.recount: Size) {
         else => {
           name = "lot {row.at + 1}, {row.number}"
           <IconButton label="Recount {name}" icon={icons.pencil} on.click={on.recount(row.at)}/>
-          // The second half of a double click would land on the next lot's button.
-          <IconButton
-            label="Remove {name}"
-            icon={icons.trash_2}
-            on.click={if event.click_count <= 1 { desk.remove_lot(row.at, lots[row.at]) }}
-          />
+          <RemoveButton label="Remove {name}" on.press={desk.remove_lot(row.at, lots[row.at])}/>
         }
       }
     }

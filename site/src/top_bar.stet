@@ -2,8 +2,8 @@ import icons { Icon }
 import router
 import widgets/menus
 import ./board { Board }
+import ./buttons { IconButton }
 import ./desk
-import ./icon_button { IconButton }
 import ./package_art { Reel }
 import ./packages { Batch }
 import ./sample

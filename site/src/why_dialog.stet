@@ -1,9 +1,9 @@
 // Shows why a line got its packages, by setting them beside tape alone and reels alone.
 import icons
 import widgets/dialog
+import ./buttons { IconButton }
 import ./comparison { Outcome }
 import ./desk
-import ./icon_button { IconButton }
 import ./money { Usd, dollars }
 import ./order
 import ./package_art { Packages }

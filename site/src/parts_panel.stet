@@ -1,8 +1,9 @@
+// A card for each of the board's lines, and the dialogs that their buttons open.
 import icons { Icon }
 import ./advice
 import ./board { Line }
+import ./buttons { IconButton, RemoveButton }
 import ./desk
-import ./icon_button { IconButton }
 import ./line_card { LineCard }
 import ./line_editor { LineEditor }
 import ./package_art { Legend }
@@ -11,7 +12,7 @@ import ./why_dialog { WhyDialog }
 
 type Opened = nothing | editor(Line?) | comparison(line_id: Int)
 
-pub view Parts() {
+pub view PartsPanel() {
   var opened = Opened.nothing
 
   <section class="parts" aria-label="Parts" tabindex="-1">
@@ -35,12 +36,7 @@ pub view Parts() {
           icon={icons.pencil}
           on.click={@opened = :editor(line)}
         />
-        // The second half of a double click would land on the next line's button.
-        <IconButton
-          label="Remove {line.reference}"
-          icon={icons.trash_2}
-          on.click={if event.click_count <= 1 { desk.remove_line(line.id) }}
-        />
+        <RemoveButton label="Remove {line.reference}" on.press={desk.remove_line(line.id)}/>
       </LineCard>
     }
     if desk.lines.is_empty() {
