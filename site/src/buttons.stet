@@ -10,12 +10,18 @@ pub view IconButton(label: Str, icon: icons.Drawing, ...button) {
 
 // Removes the row or the card that it's on.
 pub view RemoveButton(label: Str, on.press) {
-  <IconButton label={label} icon={icons.trash_2} on.click={if is_first_click(event) { on.press() }}/>
+  <IconButton
+    label={label}
+    icon={icons.trash_2}
+    on.click={if is_first_click(event) { on.press() }}
+  />
 }
 
 // Accepts what a card offers, after which the offer goes.
 pub view AcceptButton(children: view(), on.press, ...button) {
-  <button class="small" on.click={if is_first_click(event) { on.press() }} ...>children()</button>
+  <button class="small" on.click={if is_first_click(event) { on.press() }} ...>
+    children()
+  </button>
 }
 
 // Those buttons go when they're pressed, so the second half of a double click would land on the one

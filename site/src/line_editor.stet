@@ -1,11 +1,10 @@
 // The dialog in which a line is added or changed. The board isn't touched until it's saved.
 import icons { Icon }
-import router
 import unicode
-import widgets/dialog
 import widgets/tabs
 import ./board { Line, max_substitutes }
 import ./desk
+import ./editor_dialog { EditorDialog }
 import ./entry { LineEntry, Mistake, OfferEntry, PartEntry }
 import ./part_fields { PartFields, with_spare_rows }
 
@@ -19,15 +18,6 @@ fn first_entry(original: Line?) -> LineEntry {
   LineEntry { ..typed, parts: typed.parts.map(it => with_spare_rows(it)) }
 }
 
-pub fn may_discard() -> Bool {
-  await dialog.confirm(
-    "Discard your changes?",
-    accept: "Discard",
-    decline: "Keep editing",
-    is_destructive: true,
-  )
-}
-
 // `original` is none for a new line.
 pub view LineEditor(original: Line?, on.close) {
   var typed = first_entry(original)
@@ -37,13 +27,6 @@ pub view LineEditor(original: Line?, on.close) {
   // The message goes as soon as its mistake is mended.
   live mistake = if @typed.mistake() == @reported { @reported } else { none }
   live meanwhile = board.meanwhile(desk.lines, original)
-  live has_changes = @typed != first_entry(original)
-
-  task guard_changes {
-    run while @has_changes
-
-    await router.ask_before_leaving("Discard your changes?")
-  }
 
   fn save(in_place_of: Line?) {
     line = @typed.to_line(0) catch found {
@@ -58,11 +41,11 @@ pub view LineEditor(original: Line?, on.close) {
 
   live title = if original is some(line) { "Edit {line.reference}" } else { "New line" }
 
-  <dialog.AlertDialog
+  <EditorDialog
     class="editor"
-    role="dialog"
     aria-labelledby="editor-title"
-    on.close={if not @has_changes or await may_discard() { await on.close() }}
+    has_changes={@typed != first_entry(original)}
+    on.close={await on.close()}
   >
     <form on.submit={save(original)} autocomplete="off">
       <h2 id="editor-title">{@title}</h2>
@@ -90,7 +73,7 @@ pub view LineEditor(original: Line?, on.close) {
         }
       </footer>
     </form>
-  </dialog.AlertDialog>
+  </EditorDialog>
 }
 
 view LineFields(edit typed: LineEntry) {

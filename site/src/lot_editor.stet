@@ -1,9 +1,7 @@
 // The dialog in which a lot is added or recounted. The shelf isn't touched until it's saved.
-import router
-import widgets/dialog
 import ./desk
+import ./editor_dialog { EditorDialog }
 import ./entry { LotEntry }
-import ./line_editor
 import ./shelf { Lot, max_lots }
 
 fn first_entry(original: (Size, Lot)?) -> LotEntry {
@@ -15,14 +13,6 @@ fn first_entry(original: (Size, Lot)?) -> LotEntry {
 pub view LotEditor(original: (Size, Lot)?, on.close) {
   var typed = first_entry(original)
   var problem: Text? = none
-
-  live has_changes = @typed != first_entry(original)
-
-  task guard_changes {
-    run while @has_changes
-
-    await router.ask_before_leaving("Discard your changes?")
-  }
 
   fn save() {
     lot = @typed.to_lot() catch mistake {
@@ -40,10 +30,10 @@ pub view LotEditor(original: (Size, Lot)?, on.close) {
     }
   }
 
-  <dialog.AlertDialog
-    role="dialog"
+  <EditorDialog
     aria-labelledby="lot-title"
-    on.close={if not @has_changes or await line_editor.may_discard() { await on.close() }}
+    has_changes={@typed != first_entry(original)}
+    on.close={await on.close()}
   >
     <form on.submit={save()} on.input={@problem = none} autocomplete="off">
       <h2 id="lot-title">
@@ -64,5 +54,5 @@ pub view LotEditor(original: (Size, Lot)?, on.close) {
         <button class="primary">"Save lot"</button>
       </footer>
     </form>
-  </dialog.AlertDialog>
+  </EditorDialog>
 }

@@ -3,6 +3,7 @@
 import csv
 import unicode
 import ./board { Line }
+import ./csv_file { Unreadable, cell, is_blank_row, missing_column, on_row }
 import ./entry { BreakEntry, LineEntry, OfferEntry, PartEntry }
 
 const columns: List<Text> = [
@@ -15,8 +16,6 @@ table Role   | words: Str {
   approved   | "approved"
   unapproved | "not approved"
 }
-
-pub data Unreadable { message: Text }
 
 pub fn write(lines: [Line]) -> Text {
   // Text columns are marked so that a spreadsheet won't turn a part number like 0402 into 402.
@@ -86,12 +85,9 @@ fn check_figure(row: Size, written: Str, figure: Int, label: Str) {
 
 fn gather(text: Str) -> List<Gathered> {
   var file = csv.named_reader(text, ','), gathered = List<Gathered>()
-  if columns.first_where(name => not file.names.has(name)) is some(missing) {
-    fail Unreadable { message: "It has no column called “{missing}”." }
-  }
-
+  if missing_column(file, columns) is some(message) { fail Unreadable { message } }
   while file.next() {
-    if not file.row.all(it => it.is_blank()) { add_row(edit gathered, file) }
+    if not is_blank_row(file) { add_row(edit gathered, file) }
   }
 
   gathered
@@ -135,13 +131,4 @@ fn offer_from(multiple: Str, stock: Str, prices: Str) -> OfferEntry {
     stock,
     breaks,
   }
-}
-
-pub fn cell(file: csv.Reader, name: Str) -> Text {
-  written = csv.unescape_formula(file.get(name) else panic("the columns were checked"))
-  written.trim()
-}
-
-pub fn on_row(row: Size, message: Str) -> Unreadable {
-  Unreadable { message: "Row {row}: {message}" }
 }

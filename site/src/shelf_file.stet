@@ -1,7 +1,7 @@
 // The shelf as a spreadsheet, with a row for each lot.
 import csv
+import ./csv_file { Unreadable, cell, is_blank_row, missing_column, on_row }
 import ./entry { LotEntry }
-import ./parts_file { Unreadable, cell, on_row }
 import ./shelf { Lot, Shelf, max_lots }
 
 const columns: List<Text> = ["Part number", "Pieces"]
@@ -17,16 +17,14 @@ pub fn write(lots: [Lot]) -> Text {
 // Reads every lot, or else fails with the first thing that's wrong.
 pub fn read(text: Str) -> Shelf {
   var file = csv.named_reader(text, ',') catch problem { fail not_csv(problem, 0) }
-  if columns.first_where(name => not file.names.has(name)) is some(missing) {
-    fail on_row(file.row_number, "It has no column called “{missing}”.")
-  }
+  if missing_column(file, columns) is some(message) { fail on_row(file.row_number, message) }
 
   var lots = List<Lot>(), breaks_in_cells = 0
   loop {
     has_row = file.next() catch problem { fail not_csv(problem, breaks_in_cells) }
     if not has_row { return Shelf { lots } }
     breaks_in_cells += file.row.sum(it => it.bytes.count(byte => byte == '\n'))
-    if file.row.all(it => it.is_blank()) { continue }
+    if is_blank_row(file) { continue }
     if lots.size >= max_lots {
       fail on_row(file.row_number, "The shelf holds {max_lots.with_commas()} lots at most.")
     }

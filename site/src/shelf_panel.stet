@@ -36,7 +36,7 @@ pub view ShelfPanel() {
   match @opened {
     :nothing => {}
     :editor(original) => <LotEditor original={original} on.close={@opened = :nothing}/>
-    :file => <spreadsheets.ShelfImportDialog
+    :file => <spreadsheets.ShelfFileDialog
       on.open={
         @opened = :nothing
         desk.open_shelf(value)

@@ -3,9 +3,10 @@ import browser
 import uploads
 import widgets/dialog
 import ./board { Board }
+import ./csv_file { Unreadable }
 import ./desk
 import ./order
-import ./parts_file { Unreadable }
+import ./parts_file
 import ./sample
 import ./shelf { Shelf }
 import ./shelf_file
@@ -26,22 +27,11 @@ fn order_name() -> Text { "{desk.name} order for {desk.boards}" }
 // Excel needs the byte order mark to read µ and Ω.
 fn download(name: Str, text: Str) { Files.download(File(["\u{feff}{text}"], "{name}.csv")) }
 
-pub view ImportDialog(on.open: Board, on.close) {
-  var problem: Text? = none
-
-  fn open_list(file: TextFile) {
-    lines = parts_file.read(file.text) catch unreadable {
-      @problem = file.refusal(unreadable)
-      return
-    }
-
-    on.open(Board { name: file.name.cut_last('.').0, lines })
-  }
-
+pub view PartsListDialog(on.open: Board, on.close) {
   <FileDialog
     title="Open a parts list"
-    problem={edit @problem}
-    on.read={open_list(value)}
+    read={read_board}
+    on.open={on.open(value)}
     on.close={on.close()}
   >
     "It's a CSV file with a row for each part. The role is " <code>"main"</code>
@@ -53,24 +43,8 @@ pub view ImportDialog(on.open: Board, on.close) {
   </FileDialog>
 }
 
-pub view ShelfImportDialog(on.open: Shelf, on.close) {
-  var problem: Text? = none
-
-  fn open_shelf(file: TextFile) {
-    other = shelf_file.read(file.text) catch unreadable {
-      @problem = file.refusal(unreadable)
-      return
-    }
-
-    on.open(other)
-  }
-
-  <FileDialog
-    title="Open a shelf"
-    problem={edit @problem}
-    on.read={open_shelf(value)}
-    on.close={on.close()}
-  >
+pub view ShelfFileDialog(on.open: Shelf, on.close) {
+  <FileDialog title="Open a shelf" read={read_shelf} on.open={on.open(value)} on.close={on.close()}>
     "It's a CSV file with the columns " <code>"Part number,Pieces"</code>
     " and a row for each lot. It replaces the whole shelf."
   </FileDialog>
@@ -78,10 +52,22 @@ pub view ShelfImportDialog(on.open: Shelf, on.close) {
 
 type TextFile { name: Text, text: Text }
 
-fn TextFile.refusal(self, why: Unreadable) -> Text { "{@name} wasn't opened. {why.message}" }
+fn read_board(file: TextFile) -> Board {
+  Board { name: file.name.cut_last('.').0, lines: parts_file.read(file.text) }
+}
+
+fn read_shelf(file: TextFile) -> Shelf { shelf_file.read(file.text) }
 
 // `children` say what the file should have in it.
-view FileDialog(title: Str, edit problem: Text?, children: view(), on.read: TextFile, on.close) {
+view FileDialog<T: Copy + Owned>(
+  title: Str,
+  read: fn(TextFile) -> T fails Unreadable,
+  children: view(),
+  on.open: T,
+  on.close,
+) {
+  var problem: Text? = none
+
   action open_file(files: List<File>) {
     restart if running
 
@@ -92,7 +78,12 @@ view FileDialog(title: Str, edit problem: Text?, children: view(), on.read: Text
       return
     }
 
-    await on.read(TextFile { name, text })
+    opened = read(TextFile { name, text }) catch unreadable {
+      @problem = "{name} wasn't opened. {unreadable.message}"
+      return
+    }
+
+    await on.open(opened)
   }
 
   <dialog.Dialog aria-labelledby="import-title" on.close={on.close()}>

@@ -45,7 +45,7 @@ view Tools() {
     </a>
   </div>
   if @is_importing {
-    <spreadsheets.ImportDialog
+    <spreadsheets.PartsListDialog
       on.open={
         @is_importing = false
         desk.open(value)
