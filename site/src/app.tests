@@ -2,7 +2,7 @@ import test_tabs { becomes_true, css, open_tab }
 import ./board { Board, Line, Part }
 import ./fixtures { line_of, lots_of, own_part, tape_offer }
 import ./page_fixtures {
-  build, choose, drop_file, open_board, open_two_chips, order_rows, pick_rows, totals,
+  build, choose, drop_file, open_board, open_two_chips, order_rows, pick_rows, total, totals,
 }
 import ./shelf_file
 
@@ -211,7 +211,7 @@ test "a board of 150 lines is quoted and charted" {
   tab = open_board(2000, Board { name: "Large", lines })
   expect totals(tab) == ["$6,600.00", "$3.30", "$240.00", "$240.00"]
   tab.click("100")
-  expect totals(tab)[0] == "$720.00"
+  expect total(tab) == "$720.00"
   expect becomes_true(10s, () => tab.count(css(".chart:not(.stale) polyline")) == 1)
 }
 
@@ -220,7 +220,7 @@ test "a file of 1,000 lots is opened, picked from, printed and recorded" {
   tab = open_board(10_000, Board { name: "Large", lines: [line_of(own_part())] })
   tab.click("Open a shelf…")
   drop_file(tab, "Full.csv", shelf_file.write(lots_of("OWN", List.filled(1000, 30))))
-  expect totals(tab)[0] == "$0.00"
+  expect total(tab) == "$0.00"
   tab.set_printing(true)
   expect pick_rows(tab) == List.filled(1000, "R1 | OWN | 30 | 10 | 20 | 0")
   tab.set_printing(false)

@@ -1,13 +1,10 @@
 import random
-import ./board { Board, Boards, Line, Part, Substitute }
-import ./fixtures { line_of, lots_of, offer_of, own_part, penny_substitute, tape_offer }
-import ./page_fixtures { board_of }
-import ./random_boards { crowded_board, random_lots }
-import ./shelf { Lot, Shelf }
-
-fn build_of(lines: [Line], boards: Boards, lots: [Lot]) -> Build {
-  Build { board: Board { name: "Listed", lines }, boards, shelf: Shelf { lots }, is_shelf_on: true }
+import ./board { Boards, Line, Part, Substitute }
+import ./fixtures {
+  board_of, build_of, line_of, lots_of, offer_of, own_part, penny_substitute, tape_offer,
 }
+import ./random_boards { crowded_board, random_lots }
+import ./shelf { Lot }
 
 fn approvals(
   lines: [Line],

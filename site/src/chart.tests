@@ -1,8 +1,8 @@
 import json
 import test_tabs { BrowserTab, becomes_true, css, open_tab }
 import ./board { Board }
-import ./fixtures { lots_of }
-import ./page_fixtures { board_of, build, open_board, open_resistor, totals }
+import ./fixtures { board_of, lots_of }
+import ./page_fixtures { build, open_board, open_resistor, total }
 import ./shelf { Shelf }
 import ./sizes
 
@@ -109,10 +109,10 @@ test "a large board that's printed at once doesn't have the last board's chart" 
   samples: List<Text> = ["highest shown: $483.88"]
   expect highest_shown(tab) == samples
   always(
-    () => totals(tab)[0] == "$880.61" or highest_shown(tab) != samples,
+    () => total(tab) == "$880.61" or highest_shown(tab) != samples,
     () => {
       tab.store(:local, "board", json.encode(large_board(200)))
-      expect totals(tab)[0] == "$50,000.00"
+      expect total(tab) == "$50,000.00"
       expect becomes_true(10s, () => highest_shown(tab) == ["highest shown: $90,000.00"])
     },
   )
@@ -144,13 +144,13 @@ test "after any change, a printout has that very build's chart, or says that it 
     ("use-shelf", "false"),
     ("boards", "10001"),
   )
-  (was, old_total) = (tab.stored(:local, key), totals(tab)[0])
+  (was, old_total) = (tab.stored(:local, key), total(tab))
   right = plotted_with(tab, key, value)
   expect right is not none and plotted_with(tab, key, was) != right
   always(
     () => {
       is_waiting = tab.has_text(css(".chart"), not_ready)
-      totals(tab)[0] == old_total or plotted(tab) == if is_waiting { none } else { copy right }
+      total(tab) == old_total or plotted(tab) == if is_waiting { none } else { copy right }
     },
     () => {
       tab.store(:local, key, value)

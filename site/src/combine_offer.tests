@@ -1,13 +1,11 @@
-import json
 import random
 import test_tabs { BrowserTab, becomes_true, css, open_tab }
 import ./board { Board }
-import ./fixtures { lots_of }
+import ./fixtures { board_of, lots_of }
 import ./page_fixtures {
-  board_of, build, choose, drop_file, open_board, order_rows, shelf_rows, totals,
+  build, choose, drop_file, open_board, order_rows, shelf_rows, store_unheard_change, total,
 }
 import ./random_boards { Limits, random_board, random_lots }
-import ./shelf { Shelf }
 
 with test_tabs
 
@@ -37,7 +35,7 @@ fn open_capacitors() -> BrowserTab {
 
 test "three lines of one capacitor become one, which buys one reel and can be saved" {
   tab = open_capacitors()
-  expect totals(tab)[0] == "$67.00" and tab.count(button) == 1
+  expect total(tab) == "$67.00" and tab.count(button) == 1
   expect tab.texts(css("[aria-label=C1] .combine-offer button")) == [button]
   expect remarks(tab) == ["CAP is also on C2; C3."]
   expect outcomes(tab) == ["The order's total would be $25.00."]
@@ -49,7 +47,7 @@ test "three lines of one capacitor become one, which buys one reel and can be sa
     "R1",
     "1 a board, 400 in all · 0 lost per loading",
   ]
-  expect tab.texts(css(".line hgroup > *")) == cards and totals(tab)[0] == "$25.00"
+  expect tab.texts(css(".line hgroup > *")) == cards and total(tab) == "$25.00"
 
   choose(tab, "Save the parts list")
   saved = tab.downloads()[0]
@@ -57,7 +55,7 @@ test "three lines of one capacitor become one, which buys one reel and can be sa
   tab.click("Replace")
   choose(tab, "Open a parts list…")
   drop_file(tab, saved.name, saved.body)
-  expect tab.texts(css(".line hgroup > *")) == cards and totals(tab)[0] == "$25.00"
+  expect tab.texts(css(".line hgroup > *")) == cards and total(tab) == "$25.00"
 }
 
 test "combining is one step of Undo" {
@@ -66,9 +64,9 @@ test "combining is one step of Undo" {
   tab.click(button)
   if each(false, true) { tab.click("Undo") } else { tab.press("ctrl+z") }
   expect tab.stored(:local, "board") == before and tab.is_disabled("Undo")
-  expect references(tab) == ["C1", "R1", "C2", "C3"] and totals(tab)[0] == "$67.00"
+  expect references(tab) == ["C1", "R1", "C2", "C3"] and total(tab) == "$67.00"
   tab.click("Redo")
-  expect references(tab) == ["C1, C2, C3", "R1"] and totals(tab)[0] == "$25.00"
+  expect references(tab) == ["C1, C2, C3", "R1"] and total(tab) == "$25.00"
 }
 
 test "the combined line can be edited, and is there after a reload" {
@@ -78,7 +76,7 @@ test "the combined line can be edited, and is there after a reload" {
   tab.type("Pieces per board", "25")
   tab.click("Save line")
   tab.reload()
-  expect references(tab) == ["C1, C2, C3", "R1"] and totals(tab)[0] == "$46.00"
+  expect references(tab) == ["C1, C2, C3", "R1"] and total(tab) == "$46.00"
 }
 
 test "it has the largest waste, the first prices, the lowest stock and every packaging" {
@@ -87,11 +85,11 @@ test "it has the largest waste, the first prices, the lowest stock and every pac
     "U2,,1,5,CHIP,main,1,400,1=0.90,100,100000,100=0.80",
   ]
   tab = open_board(60, board_of(rows))
-  expect totals(tab)[0] == "$120.50" and outcomes(tab) == ["The order's total would be $110.00."]
+  expect total(tab) == "$120.50" and outcomes(tab) == ["The order's total would be $110.00."]
   tab.click(button)
   expect saved_rows(tab) == ["U1, U2,,2,5,CHIP,main,1,400,1=1.00,100,100000,100=0.80"]
   expect tab.texts(css(".what")) == ["1 reel of 100 at $0.80", "30 on cut tape at $1.00"]
-  expect totals(tab)[0] == "$110.00"
+  expect total(tab) == "$110.00"
 }
 
 test "it lists each substitute once, and is offered even if it saves nothing" {
@@ -103,7 +101,7 @@ test "it lists each substitute once, and is offered even if it saves nothing" {
     "U2,,,,Y,approved,1,100000,1=2,,,",
   ]
   tab = open_board(40, board_of(rows))
-  expect totals(tab)[0] == "$110.00" and outcomes(tab) == ["The order's total would be $110.00."]
+  expect total(tab) == "$110.00" and outcomes(tab) == ["The order's total would be $110.00."]
   expect remarks(tab) == ["X is also on U2."]
   tab.click(button)
   expect saved_rows(tab)[1..]
@@ -122,25 +120,25 @@ test "a substitute that only one line approves isn't used for both until it's ap
     each("", "U2,,,,Y,not approved,1,100000,1=0.50,,,"),
   ]
   tab = open_board(10, board_of(rows), lots_of("Y", [4]))
-  expect totals(tab)[0] == "$13.00" and outcomes(tab) == ["The order's total would be $20.00."]
+  expect total(tab) == "$13.00" and outcomes(tab) == ["The order's total would be $20.00."]
   expect remarks(tab)[1]
     == "The combined line wouldn't approve Y, which only some of these lines approve."
   tab.click(button)
   expect order_rows(tab) == ["U1, U2 | X | Cut tape | 20 | 0 | 0 | 20 | $1.00 | $20.00"]
   tab.click("Approve Y for U1, U2")
-  expect totals(tab)[0] == "$8.00"
+  expect total(tab) == "$8.00"
 }
 
 test "the total follows the shelf's switch, and the shelf is left alone" {
   rows = ["R1", "R2"].map(it => "{it},,1,5,A,main,1,100000,1=0.10,,,")
   tab = open_board(50, board_of(rows), lots_of("A", [105]))
-  expect totals(tab)[0] == "$1.00" and outcomes(tab) == ["The order's total would be $0.00."]
+  expect total(tab) == "$1.00" and outcomes(tab) == ["The order's total would be $0.00."]
   tab.click("Use the shelf")
-  expect totals(tab)[0] == "$11.00" and outcomes(tab) == ["The order's total would be $10.50."]
+  expect total(tab) == "$11.00" and outcomes(tab) == ["The order's total would be $10.50."]
   is_shelf_on = each(false, true)
   if is_shelf_on { tab.click("Use the shelf") }
   tab.click(button)
-  expect totals(tab)[0] == if is_shelf_on { "$0.00" } else { "$10.50" }
+  expect total(tab) == if is_shelf_on { "$0.00" } else { "$10.50" }
   expect shelf_rows(tab) == ["A 105"]
 }
 
@@ -179,7 +177,7 @@ fn open_large(per_board: Int, substitutes: Size) -> BrowserTab {
 test "lines can be combined right up to the limits" {
   tab = open_large(5000, each(0, 20))
   tab.click(button)
-  expect references(tab) == ["U1, U2"] and totals(tab)[0] == "$10,000.00"
+  expect references(tab) == ["U1, U2"] and total(tab) == "$10,000.00"
 }
 
 test "past them, the card says which, in place of the button and the total" {
@@ -233,7 +231,7 @@ test "the total beside any button is the one that pressing it gives" {
     said = outcomes(tab)[at]
     tab.press_in(css("[aria-label={cards[at]}] .combine-offer button"), "enter")
     if tab.is_visible("Order total") {
-      expect said == "The order's total would be {totals(tab)[0]}."
+      expect said == "The order's total would be {total(tab)}."
     } else {
       expect said == "The order would be incomplete."
     }
@@ -247,26 +245,19 @@ test "the total follows another tab, and so do the lines once they're combined" 
   second.click("Remove R1")
   expect outcomes(first) == ["The order's total would be $21.00."]
   first.click(button)
-  expect references(second) == ["C1, C2, C3"] and totals(second)[0] == "$21.00"
+  expect references(second) == ["C1, C2, C3"] and total(second) == "$21.00"
   expect second.count(button) == 0 and second.is_disabled("Undo")
 }
 
 test "a press does nothing but say so if another tab has just changed the quote" {
   tab = open_capacitors()
-  board = tab.stored(:local, "board") else panic("it was stored")
-  (key, value) = each(
-    ("board", board.replace(`"per_board":3`, `"per_board":30`)),
-    ("boards", "4000"),
-    ("shelf", json.encode(Shelf { lots: lots_of("CAP", [5000]) })),
-    ("use-shelf", "false"),
-  )
-  tab.store(:local, key, value, is_heard: false)
+  (key, value) = store_unheard_change(tab, (3, 30), 4000, lots_of("CAP", [5000]))
   tab.click(button)
   expect tab.has_text(css(".toasts"), "Another tab has changed the quote")
   expect references(tab).size == 4 and tab.stored(:local, key) == value
   said = outcomes(tab)
   tab.click(button)
-  expect references(tab).size == 2 and said == ["The order's total would be {totals(tab)[0]}."]
+  expect references(tab).size == 2 and said == ["The order's total would be {total(tab)}."]
 }
 
 test "lines are combined when the browser has no room to save" {
@@ -274,7 +265,7 @@ test "lines are combined when the browser has no room to save" {
   tab.set_storage_full(true)
   tab.click("Remove R1")
   tab.click(button)
-  expect references(tab) == ["C1, C2, C3"] and totals(tab)[0] == "$21.00"
+  expect references(tab) == ["C1, C2, C3"] and total(tab) == "$21.00"
 }
 
 test "a double click combines one set of lines" {

@@ -1,6 +1,5 @@
 import random
-import ./fixtures { line_of, offer_of, own_part }
-import ./page_fixtures { board_of }
+import ./fixtures { board_of, line_of, offer_of, own_part }
 import ./random_boards { Limits, random_board }
 
 fn after_combining_x(rows: [Text]) -> List<Line> {

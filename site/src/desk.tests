@@ -1,9 +1,9 @@
 import json
 import test_tabs { BrowserTab, css, open_blank_tab, open_tab }
-import ./fixtures { lots_of }
+import ./fixtures { board_of, lots_of }
 import ./page_fixtures {
-  board_of, build, open_board, open_resistor, open_rivals, open_two_chips, pick_rows, shelf_rows,
-  test_board, totals,
+  build, open_board, open_resistor, open_rivals, open_two_chips, pick_rows, questions, shelf_rows,
+  test_board, total,
 }
 import ./sample
 
@@ -13,13 +13,13 @@ test "removing a line can be undone and redone" {
   tab = open_board(500)
   expect tab.is_disabled("Undo")
   tab.click("Remove R1")
-  expect totals(tab)[0] == "$404.00"
+  expect total(tab) == "$404.00"
   tab.click("Undo")
   expect tab.texts(css(".reference")) == ["R1", "U1"]
   tab.press("ctrl+shift+z")
   expect tab.texts(css(".reference")) == ["U1"]
   tab.press("ctrl+z")
-  expect totals(tab)[0] == "$448.00"
+  expect total(tab) == "$448.00"
 }
 
 test "Undo keeps 100 steps" {
@@ -95,7 +95,7 @@ test "two tabs share the board, and one's Undo can't erase the other's work" {
   second = open_tab("/")
   first.click("Approve ALT for R1")
   second.click("Remove U1")
-  expect totals(first)[0] == "$20.20" and totals(second)[0] == "$20.20"
+  expect total(first) == "$20.20" and total(second) == "$20.20"
   expect first.is_disabled("Undo")
 }
 
@@ -130,8 +130,6 @@ fn record(tab: BrowserTab) {
   tab.click("Record")
 }
 
-fn questions(tab: BrowserTab) -> List<Text> { tab.texts(css("dialog[open] h2")) }
-
 test "recording asks first, and then drops the emptied lots and leaves the board as typed" {
   tab = open_resistor(900)
   typed = tab.stored(:local, "board")
@@ -152,13 +150,13 @@ test "a reel lasts for several builds, and each is one step of Undo" {
   tab = open_capacitor()
   var seen = List<Text>()
   for _ in 0..3 {
-    cost = totals(tab)[0]
+    cost = total(tab)
     record(tab)
     seen.push("{cost} leaves {shelf_rows(tab).join(", ")}")
   }
 
   expect seen == ["$21.00 leaves CAP 7,150", "$0.00 leaves CAP 4,300", "$0.00 leaves CAP 1,450"]
-  expect pick_rows(tab) == ["C1 | CAP | 1,450 | 1,400 | 50 | 0"] and totals(tab)[0] == "$21.00"
+  expect pick_rows(tab) == ["C1 | CAP | 1,450 | 1,400 | 50 | 0"] and total(tab) == "$21.00"
   record(tab)
   expect shelf_rows(tab) == ["CAP 8,550"]
   tab.click("Undo")
@@ -173,9 +171,9 @@ test "two lines empty a lot, and what's left of a strip takes its place" {
 
 test "a board that was saved before there was a shelf opens with one that's empty, and can fill it" {
   tab = open_board(250, sample.firefly_badge())
-  expect tab.has_text(css("#shelf"), "The shelf is empty.") and totals(tab)[0] == "$880.61"
+  expect tab.has_text(css("#shelf"), "The shelf is empty.") and total(tab) == "$880.61"
   record(tab)
-  expect totals(tab)[0] == "$719.71"
+  expect total(tab) == "$719.71"
   expect tab.has_text(css(".shelf-note"), "Without the shelf, the total would be $880.61.")
 }
 

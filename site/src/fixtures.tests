@@ -1,8 +1,12 @@
-// Small price lists that the tests share, with numbers that are easy to work out by hand.
-import ./board { Line, Part, PartNumber, Substitute }
+// Small price lists and boards that the tests share, with numbers that are easy to work out by
+// hand.
+import random { Rng }
+import ./board { Board, Boards, Line, Part, PartNumber, Substitute }
+import ./build { Build }
 import ./money { FineUsd, UnitPrice }
 import ./offer { Offer, Packaging, Pieces, PriceBreak, Quantity }
-import ./shelf { Lot }
+import ./parts_file
+import ./shelf { Lot, Shelf }
 import ./source { Source }
 
 pub fn offer_of(multiple: Quantity, stock: Pieces, prices: [(Quantity, UnitPrice)]) -> Offer {
@@ -51,4 +55,21 @@ pub fn penny_substitute(is_approved: Bool, stock: Pieces = 100_000) -> Substitut
 
 pub fn lots_of(number: PartNumber, sizes: [Quantity]) -> List<Lot> {
   sizes.map(pieces => Lot { number, pieces })
+}
+
+// A parts list with these rows under its headings.
+pub fn parts_list(rows: [Text]) -> Text { parts_file.write([]) + rows.join("\n") }
+
+pub fn board_of(rows: [Text]) -> Board {
+  Board { name: "Listed", lines: parts_file.read(parts_list(rows)) }
+}
+
+pub fn build_of(lines: [Line], boards: Boards, lots: [Lot] = []) -> Build {
+  Build { board: Board { name: "Listed", lines }, boards, shelf: Shelf { lots }, is_shelf_on: true }
+}
+
+// Text made of what a spreadsheet or a CSV reader would take for something else.
+pub fn awkward_text(edit rng: Rng) -> Text {
+  pieces: List<Text> = ["0", "17", "-", "+", "=", "@", "E", "'", ",", ";", `"`, "A B", "TRUE", "μ"]
+  List.filled_by(1 + rng.below(4), _ => pieces[rng.below(pieces.size)]).join("")
 }

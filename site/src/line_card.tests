@@ -1,13 +1,13 @@
-import json
 import random
 import test_tabs { BrowserTab, becomes_true, css, role }
 import ./board { Board, Line, Part, Substitute }
-import ./fixtures { line_of, lots_of, offer_of, own_part, penny_substitute, reel_offer, tape_offer }
+import ./fixtures {
+  board_of, line_of, lots_of, offer_of, own_part, penny_substitute, reel_offer, tape_offer,
+}
 import ./money { Usd, dollars }
 import ./offer { Quantity }
-import ./page_fixtures { board_of, build, open_board, order_rows, totals }
+import ./page_fixtures { build, open_board, order_rows, store_unheard_change, total }
 import ./random_boards { crowded_board, random_lots }
-import ./shelf { Shelf }
 
 with test_tabs
 
@@ -154,22 +154,22 @@ fn open_scarce_y(boards: Int, z_price: Str) -> BrowserTab {
 
 test "there's no advice to approve a part that a later line would pay more to do without" {
   tab = open_scarce_y(60, "10")
-  expect totals(tab)[0] == "$114.00" and advice_on(tab).is_empty()
+  expect total(tab) == "$114.00" and advice_on(tab).is_empty()
   build(tab, "50")
-  expect totals(tab)[0] == "$95.00"
+  expect total(tab) == "$95.00"
   expect advice_on(tab)
     == ["Y isn't approved for this line. It would save $5.00 on the whole order."]
   tab.click("Approve Y for U1")
-  expect totals(tab)[0] == "$90.00"
+  expect total(tab) == "$90.00"
 }
 
 test "the saving is the whole order's" {
   tab = open_scarce_y(60, "0.95")
-  expect totals(tab)[0] == "$114.00"
+  expect total(tab) == "$114.00"
   expect advice_on(tab)
     == ["Y isn't approved for this line. It would save $5.00 on the whole order."]
   tab.click("Approve Y for U1")
-  expect totals(tab)[0] == "$109.00"
+  expect total(tab) == "$109.00"
     and order_rows(tab) == [
       "U1 | Y substitute | Cut tape | 60 | 0 | 0 | 60 | $0.90 | $54.00",
       "U2 | Y | Cut tape | 40 | 0 | 0 | 40 | $0.90 | $36.00",
@@ -189,18 +189,18 @@ fn open_shelved_y(price: Str, lots: [Quantity]) -> BrowserTab {
 
 test "nor is there advice to take a lot that's worth more to a later line" {
   tab = open_shelved_y("10", [80, 30, 30])
-  expect totals(tab)[0] == "$60.00" and advice_on(tab).is_empty()
+  expect total(tab) == "$60.00" and advice_on(tab).is_empty()
 }
 
 test "even if the part is cheaper to buy, until the shelf is switched off" {
   tab = open_shelved_y("0.90", [80])
-  expect totals(tab)[0] == "$60.00" and advice_on(tab).is_empty()
+  expect total(tab) == "$60.00" and advice_on(tab).is_empty()
   tab.click("Use the shelf")
-  expect totals(tab)[0] == "$132.00"
+  expect total(tab) == "$132.00"
   expect advice_on(tab)
     == ["Y isn't approved for this line. It would save $6.00 on the whole order."]
   tab.click("Approve Y for U1")
-  expect totals(tab)[0] == "$126.00"
+  expect total(tab) == "$126.00"
 }
 
 // U1 and U2 both take X, and there's enough for one of them. Y isn't approved for U1.
@@ -257,27 +257,27 @@ test "a double click approves one substitute, or removes one line" {
     "U2,,1,0,W,main,1,100000,1=1,,,",
   ]))
 
-  expect totals(tab)[0] == "$200.00"
+  expect total(tab) == "$200.00"
   expect advice_on(tab) == [
     "Y isn't approved for this line. It would save $10.00 on the whole order.",
     "Z isn't approved for this line. It would save $20.00 on the whole order.",
   ]
   tab.double_click("Approve Y for U1")
-  expect totals(tab)[0] == "$190.00"
+  expect total(tab) == "$190.00"
   expect advice_on(tab)
     == ["Z isn't approved for this line. It would save $10.00 on the whole order."]
   tab.double_click("Remove U1")
-  expect tab.texts(css(".reference")) == ["U2"] and totals(tab)[0] == "$100.00"
+  expect tab.texts(css(".reference")) == ["U2"] and total(tab) == "$100.00"
 }
 
 fn total_on(tab: BrowserTab) -> Usd {
-  Usd.read(totals(tab)[0].replace("$", "").replace(",", "")) else panic("it's an amount")
+  Usd.read(total(tab).replace("$", "").replace(",", "")) else panic("it's an amount")
 }
 
 // Presses one line's first Approve, and checks the page against what its tip said.
 fn expect_true_tip(tab: BrowserTab, reference: Str) {
   said = tab.texts(css("[aria-label={reference}] .note:has(> button) > span"))[0]
-  (total, short) = (total_on(tab), short_lines(tab))
+  (before, short) = (total_on(tab), short_lines(tab))
   tab.press_in("Approve {said.cut(' ').0} for {reference}", "enter")
   expect short_lines(tab).all(it => short.has(it))
   covered = short.filter(it => not short_lines(tab).has(it))
@@ -286,8 +286,8 @@ fn expect_true_tip(tab: BrowserTab, reference: Str) {
   } else if not covered.is_empty() {
     expect said.ends_with("It would end the shortage on {covered.join("; ")}.")
   } else {
-    expect total_on(tab) < total
-      and said.contains("It would save {dollars(total - total_on(tab))} ")
+    expect total_on(tab) < before
+      and said.contains("It would save {dollars(before - total_on(tab))} ")
   }
 }
 
@@ -310,13 +310,7 @@ test "pressing any Approve does what its tip said" {
 test "Approve does nothing but say so if another tab has just changed the quote" {
   tab = open_scarce_y(50, "10")
   board = tab.stored(:local, "board") else panic("it was stored")
-  (key, value) = each(
-    ("board", board.replace(`"per_board":1`, `"per_board":2`)),
-    ("boards", "60"),
-    ("shelf", json.encode(Shelf { lots: lots_of("X", [50]) })),
-    ("use-shelf", "false"),
-  )
-  tab.store(:local, key, value, is_heard: false)
+  (key, value) = store_unheard_change(tab, (1, 2), 60, lots_of("X", [50]))
   tab.click("Approve Y for U1")
   expect tab.has_text(css(".toasts"), "Another tab has changed the quote")
   expect tab.stored(:local, "board") == if key == "board" { value } else { board }
@@ -332,7 +326,7 @@ test "a large board's advice takes a moment, and no earlier figure is shown mean
   (earlier, later) = ("It would save $10.00 on", "It would save $1.00 on")
   expect becomes_true(10s, () => advice_on(tab).count(it => it.contains(earlier)) == 120)
   always(
-    () => totals(tab)[0] == "$12,000.00" or not tab.has_text(css(".parts"), earlier),
+    () => total(tab) == "$12,000.00" or not tab.has_text(css(".parts"), earlier),
     () => {
       tab.click("10")
       expect becomes_true(10s, () => advice_on(tab).count(it => it.contains(later)) == 120)

@@ -1,5 +1,6 @@
 import test_tabs { BrowserTab, css, open_tab, role }
-import ./page_fixtures { board_of, choose, drop_file, open_board, parts_list, order_rows, totals }
+import ./fixtures { board_of, parts_list }
+import ./page_fixtures { choose, drop_file, open_board, order_rows, total }
 
 with test_tabs
 
@@ -59,13 +60,13 @@ test "a new substitute isn't bought until it's approved, nor after that's withdr
     ("Cut tape price 1", "0.5"),
   ])
   tab.click("Save line")
-  expect totals(tab)[0] == "$448.00"
-  for total in ["$295.00", "$448.00"] {
+  expect total(tab) == "$448.00"
+  for expected in ["$295.00", "$448.00"] {
     tab.click("Edit U1")
     tab.click(role(:tab, "CLONE"))
     tab.click("Approved for this line")
     tab.click("Save line")
-    expect totals(tab)[0] == total
+    expect total(tab) == expected
   }
 }
 
@@ -194,10 +195,10 @@ test "a line that another tab has combined comes back only if that's chosen" {
   expect second.value("Waste per loading") == "60"
   if each(true, false) {
     second.click("Cancel")
-    expect first.texts(css(".reference")) == ["C1, C2"] and totals(first)[0] == "$21.00"
+    expect first.texts(css(".reference")) == ["C1, C2"] and total(first) == "$21.00"
   } else {
     second.click("Add as a new line")
-    expect first.texts(css(".reference")) == ["C1, C2", "C2"] and totals(first)[0] == "$42.00"
+    expect first.texts(css(".reference")) == ["C1, C2", "C2"] and total(first) == "$42.00"
     expect first.texts(css("[aria-label=C2] hgroup p"))
       == ["3 a board, 1,200 in all · 60 lost per loading"]
   }

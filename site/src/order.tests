@@ -1,8 +1,8 @@
-import random { Rng }
+import random
 import ./board { Part }
-import ./fixtures { line_of, own_part }
+import ./fixtures { awkward_text, line_of, own_part }
 import ./quoting/stages
-import ./random_boards { Limits, random_board, tight_board }
+import ./random_boards { Limits, covered_lines, random_board, tight_board, up_to_shortages }
 import ./slow_model { can_cover, lowest_stock }
 
 // The reference and the part number of a line's row, both when it's covered and when it's short.
@@ -37,18 +37,12 @@ test "wherever the search stops, a line is called short outright only if no orde
   set_time_limit(120s)
   var rng = random.new(seed)
   lines = random_board(edit rng, Limits { stock: 30, price: 0.20, per_board: 3 })
-
-  // Lines compete the most just after the first of them goes short.
-  var shortages = 0
-  for boards in 1..=200 {
-    quoted = stages.quote_build(lines, boards, max_steps: rng.below(100))
-    covered = quoted.lines.filter(it => not it.is_short()).map(it => it.line)
+  quotes =
+    up_to_shortages(3, boards => stages.quote_build(lines, boards, max_steps: rng.below(100)))
+  for quoted in quotes {
     for line in certainly_short(quoted) {
-      expect not can_cover([line] + covered, boards, lowest_stock(lines))
+      expect not can_cover([line] + covered_lines(quoted), quoted.boards, lowest_stock(lines))
     }
-
-    if not quoted.is_complete() { shortages += 1 }
-    if shortages == 3 { break }
   }
 }
 
@@ -57,12 +51,6 @@ test "no line is called short outright on a board that has a whole order" (seed:
   var rng = random.new(seed)
   lines = tight_board(edit rng, 2 + rng.below(9))
   expect certainly_short(stages.quote_build(lines, 1)).map(it => it.reference) == []
-}
-
-// Text made of what a spreadsheet or a CSV reader would take for something else.
-fn awkward_text(edit rng: Rng) -> Text {
-  pieces: List<Text> = ["0", "17", "-", "+", "=", "@", "E", "'", ",", ";", `"`, "A B", "TRUE", "μ"]
-  List.filled_by(1 + rng.below(4), _ => pieces[rng.below(pieces.size)]).join("")
 }
 
 test "a supplier reads every name as the page has it, unless it could run as a formula" (

@@ -2,7 +2,8 @@ import csv
 import random
 import test_tabs { css }
 import ./board { Board }
-import ./page_fixtures { board_of, downloaded_rows, open_board, order_rows }
+import ./fixtures { board_of }
+import ./page_fixtures { downloaded_rows, open_board, order_rows }
 import ./random_boards { Limits, random_board }
 
 with test_tabs

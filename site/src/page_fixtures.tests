@@ -2,8 +2,7 @@
 import json
 import test_tabs { BrowserTab, css, open_blank_tab }
 import ./board { Board, Line, Part }
-import ./fixtures { line_of, lots_of, offer_of, own_part, penny_substitute }
-import ./parts_file
+import ./fixtures { board_of, line_of, lots_of, offer_of, own_part, penny_substitute }
 import ./shelf { Lot, Shelf }
 
 // R1 takes 4 a board and wastes 20 a loading. Its tape is 10¢, or 4¢ from 100 and 3¢ from 500, and
@@ -18,13 +17,6 @@ pub fn test_board() -> Board {
       Line { id: 2, reference: "U1", description: "Chip", per_board: 1, waste: 2, part: chip },
     ],
   }
-}
-
-// A parts list with these rows under its headings.
-pub fn parts_list(rows: [Text]) -> Text { parts_file.write([]) + rows.join("\n") }
-
-pub fn board_of(rows: [Text]) -> Board {
-  Board { name: "Listed", lines: parts_file.read(parts_list(rows)) }
 }
 
 pub fn open_board(boards: Int, shown: Board = test_board(), lots: [Lot] = []) -> BrowserTab {
@@ -54,6 +46,11 @@ pub fn drop_file(tab: BrowserTab, name: Str, contents: [u8]) {
 // The total, the cost per board, the surplus and the waste.
 pub fn totals(tab: BrowserTab) -> List<Text> { tab.texts(css(".totals dd")) }
 
+pub fn total(tab: BrowserTab) -> Text { totals(tab)[0] }
+
+// The titles of the dialogs that are open.
+pub fn questions(tab: BrowserTab) -> List<Text> { tab.texts(css("dialog[open] h2")) }
+
 pub fn order_rows(tab: BrowserTab) -> List<Text> {
   tab.texts(css("#order tbody td")).chunks(9).map(row => row.join(" | "))
 }
@@ -82,6 +79,26 @@ pub fn downloaded_rows(tab: BrowserTab, button: Str) -> List<Text> {
   tab.click(button)
   files = tab.downloads()
   files[files.size - 1].body.utf8_lossy().lines()[1..].map(row => "{row}")
+}
+
+// Another tab changes one of the four things that a quote depends on, and this one hasn't yet
+// heard. The test runs once for each. `per_board` has a line's figure and what it becomes. Returns
+// the key that was stored, and its value.
+pub fn store_unheard_change(
+  tab: BrowserTab,
+  per_board: (Int, Int),
+  boards: Int,
+  lots: [Lot],
+) -> (Text, Text) {
+  saved = tab.stored(:local, "board") else panic("it was stored")
+  (key, value) = each(
+    ("board", saved.replace("\"per_board\":{per_board.0}", "\"per_board\":{per_board.1}")),
+    ("boards", "{boards}"),
+    ("shelf", json.encode(Shelf { lots })),
+    ("use-shelf", "false"),
+  )
+  tab.store(:local, key, value, is_heard: false)
+  (key, value)
 }
 
 // R1 takes A at 10¢, and wastes 5.

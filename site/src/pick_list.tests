@@ -1,8 +1,8 @@
 import test_tabs { BrowserTab, css }
-import ./fixtures { lots_of }
+import ./fixtures { board_of, lots_of }
 import ./page_fixtures {
-  add_lot, board_of, build, downloaded_rows, open_board, open_resistor, open_rivals, open_two_chips,
-  order_rows, pick_rows, totals,
+  add_lot, build, downloaded_rows, open_board, open_resistor, open_rivals, open_two_chips,
+  order_rows, pick_rows, total, totals,
 }
 
 with test_tabs
@@ -54,7 +54,7 @@ test "a substitute's lot waits for approval, and the card says what that would s
   expect pick_rows(tab).is_empty() and without_shelf(tab).is_empty()
   expect tab.is_visible("Y isn't approved for this line. It would save $60.00 on the whole order.")
   tab.click("Approve Y for U1")
-  expect totals(tab)[0] == "$0.00" and pick_rows(tab) == ["U1 | Y substitute | 100 | 60 | 0 | 40"]
+  expect total(tab) == "$0.00" and pick_rows(tab) == ["U1 | Y substitute | 100 | 60 | 0 | 40"]
 }
 
 test "two lines share a lot, which is on the printout and in neither order file" {

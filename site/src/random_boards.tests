@@ -1,9 +1,10 @@
-// Boards whose lines share a few parts.
+// Boards whose lines share a few parts, and the sizes at which those run short.
 import random { Rng }
-import ./board { Line, Part, PartNumber, PerBoard, Substitute }
+import ./board { Boards, Line, Part, PartNumber, PerBoard, Substitute }
 import ./fixtures { line_of, offer_of }
 import ./money { FineUsd, UnitPrice }
 import ./offer { Offer, Quantity }
+import ./quoting/quote { Quote }
 import ./shelf { Lot }
 
 // The largest numbers that a board may have.
@@ -105,4 +106,20 @@ pub fn random_lots(edit rng: Rng, most_lots: Size, most_pieces: Quantity) -> Lis
     number: numbers[rng.below(3)],
     pieces: 1 + rng.below(most_pieces),
   })
+}
+
+// The quotes for 1 board, 2 boards and so on, until this many of them have a shortage. Lines
+// compete the most just after the first of them goes short.
+pub fn up_to_shortages(count: Size, quote_for: fn(Boards) -> Quote) -> List<Quote> {
+  var quotes = List<Quote>()
+  for boards in 1..=200 {
+    quotes.push(quote_for(boards))
+    if quotes.count(it => not it.is_complete()) == count { break }
+  }
+
+  quotes
+}
+
+pub fn covered_lines(quoted: Quote) -> List<Line> {
+  quoted.lines.filter(it => not it.is_short()).map(it => it.line)
 }

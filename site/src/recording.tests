@@ -1,37 +1,34 @@
 import random
-import ./board { Board, Boards }
-import ./fixtures { lots_of }
-import ./page_fixtures { board_of }
+import ./board { Board, Line }
+import ./fixtures { board_of, build_of, lots_of }
 import ./random_boards { Limits, random_board, random_lots }
 
-fn build_of(row: Text, boards: Boards, lots: [Lot] = []) -> Build {
-  Build { board: board_of([row]), boards, shelf: Shelf { lots }, is_shelf_on: true }
+fn leds() -> List<Line> {
+  board_of(["D1,,1,10,LED,main,,,,100,100000,100=1; 500=0.30"]).lines
 }
 
-const leds = "D1,,1,10,LED,main,,,,100,100000,100=1; 500=0.30"
-
 test "each sealed reel becomes a lot, and so does the rest of an opened one" {
-  expect build_of(leds, 150).quoted().total() == 150.00
-  expect shelf_after(build_of(leds, 150)).lots == lots_of("LED", [30, 100, 100, 100])
-  expect shelf_after(build_of(leds, 180)).lots == lots_of("LED", [100, 100, 100])
-  expect shelf_after(build_of(leds, 450)).lots.is_empty()
+  expect build_of(leds(), 150).quoted().total() == 150.00
+  expect shelf_after(build_of(leds(), 150)).lots == lots_of("LED", [30, 100, 100, 100])
+  expect shelf_after(build_of(leds(), 180)).lots == lots_of("LED", [100, 100, 100])
+  expect shelf_after(build_of(leds(), 450)).lots.is_empty()
 }
 
 test "with the switch off, the lots stay as they are and the surplus joins them" {
-  build = Build { ..build_of(leds, 80, lots_of("LED", [500])), is_shelf_on: false }
+  build = Build { ..build_of(leds(), 80, lots_of("LED", [500])), is_shelf_on: false }
   expect shelf_after(build).lots == lots_of("LED", [500, 10])
 }
 
 test "the shelf may reach 1,000 lots, once the empty ones are dropped, but not pass that" {
   // The lot of 20 is emptied, and the order leaves four.
   lots = lots_of("LED", [20]) + lots_of("OTHER", List.filled(996, 1))
-  expect shelf_after(build_of(leds, 160, lots)).lots.size == 1000
-  overfull = build_of(leds, 160, lots + lots_of("OTHER", [1]))
+  expect shelf_after(build_of(leds(), 160, lots)).lots.size == 1000
+  overfull = build_of(leds(), 160, lots + lots_of("OTHER", [1]))
   expect shelf_after(overfull) fails Refusal.too_many_lots(1001)
 }
 
 test "an order with a hundred million reels is refused at once" {
-  build = build_of("D1,,1,0,LED,main,,,,1,100000000,100000000=1", 1)
+  build = build_of(board_of(["D1,,1,0,LED,main,,,,1,100000000,100000000=1"]).lines, 1)
   expect shelf_after(build) fails Refusal.too_many_lots(99_999_999)
 }
 

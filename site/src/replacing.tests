@@ -1,5 +1,6 @@
 import test_tabs { BrowserTab, css, open_tab }
-import ./page_fixtures { choose, drop_file, open_board, parts_list, test_board }
+import ./fixtures { parts_list }
+import ./page_fixtures { choose, drop_file, open_board, questions, test_board }
 
 with test_tabs
 
@@ -12,8 +13,6 @@ fn start_replacing(tab: BrowserTab, way: Str) {
     drop_file(tab, "Mine.csv", parts_list(["J9,,1,0,A,main,1,1000,1=0.10,,,"]))
   }
 }
-
-fn questions(tab: BrowserTab) -> List<Text> { tab.texts(css("dialog[open] h2")) }
 
 test "an opened list takes the sample's place at once, and then isn't replaced without a yes" {
   tab = open_tab("/")

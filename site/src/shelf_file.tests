@@ -1,5 +1,5 @@
 import random
-import ./fixtures { lots_of }
+import ./fixtures { awkward_text, lots_of }
 
 fn refusal(text: Str) -> Text {
   _ = read(text) catch unreadable { return unreadable.message }
@@ -18,9 +18,8 @@ test "part numbers and counts are read as they are in a form" {
 
 test "a saved shelf opens as it was, whatever its part numbers look like" (seed: u64) {
   var rng = random.new(seed)
-  bits: List<Text> = ["0", "17", "-", "+", "=", "@", "E", "'", ",", ";", `"`, "A B", "TRUE", "μ"]
   lots = List.filled_by(rng.below(5), _ => Lot {
-    number: List.filled_by(1 + rng.below(4), _ => bits[rng.below(bits.size)]).join(""),
+    number: awkward_text(edit rng),
     pieces: 1 + rng.below(100_000_000),
   })
 

@@ -1,6 +1,6 @@
 import test_tabs { BrowserTab, css, open_blank_tab, open_tab }
 import ./fixtures { lots_of }
-import ./page_fixtures { add_lot, choose, drop_file, open_board, shelf_rows }
+import ./page_fixtures { add_lot, choose, drop_file, open_board, questions, shelf_rows }
 
 with test_tabs
 
@@ -110,8 +110,6 @@ fn open_file(tab: BrowserTab, contents: [u8]) {
   tab.click("Open a shelf…")
   drop_file(tab, "Mine.csv", contents)
 }
-
-fn questions(tab: BrowserTab) -> List<Text> { tab.texts(css("dialog[open] h2")) }
 
 test "a file fills an empty shelf without a question, and a bad one changes nothing" {
   three: List<Text> = ["0022232021 40", "A 300", "A 300"]

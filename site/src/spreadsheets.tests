@@ -1,6 +1,7 @@
 import test_tabs { css }
 import ./board { Board }
-import ./page_fixtures { choose, drop_file, open_board, order_rows, parts_list, totals }
+import ./fixtures { parts_list }
+import ./page_fixtures { choose, drop_file, open_board, order_rows, total }
 
 with test_tabs
 
@@ -12,7 +13,7 @@ test "a saved parts list opens again as the same quote" {
   tab.click("Replace")
   choose(tab, "Open a parts list…")
   drop_file(tab, saved.name, saved.body)
-  expect totals(tab)[0] == "$448.00" and tab.value("Board name") == "Test board"
+  expect total(tab) == "$448.00" and tab.value("Board name") == "Test board"
   expect tab.count(css(".drop-zone")) == 0
 }
 
@@ -24,7 +25,7 @@ test "a file that can't be read changes nothing, and the dialog says why" {
   drop_file(tab, "book.xlsx", [0xff, 0xc0])
   expect tab.has_text(css("dialog [role=alert]"), "book.xlsx isn't UTF-8 text.")
   tab.click("Cancel")
-  expect totals(tab)[0] == "$448.00" and tab.is_disabled("Undo")
+  expect total(tab) == "$448.00" and tab.is_disabled("Undo")
 }
 
 test "a parts list is refused for an unclosed quote or a missing heading" {
@@ -67,7 +68,7 @@ test "a list is refused if a substitute has its own waste or pieces per board" {
   ]
 
   tab.click("Cancel")
-  expect totals(tab)[0] == "$448.00" and tab.is_disabled("Undo")
+  expect total(tab) == "$448.00" and tab.is_disabled("Undo")
 }
 
 test "a substitute may repeat its line's figures" {

@@ -1,6 +1,7 @@
 import test_tabs { css }
+import ./fixtures { board_of }
 import ./page_fixtures {
-  board_of, build, open_board, open_resistor, open_rivals, open_two_chips, totals,
+  build, open_board, open_resistor, open_rivals, open_two_chips, total, totals,
 }
 
 with test_tabs
@@ -8,9 +9,9 @@ with test_tabs
 test "the surplus is offered as extra boards, which cost nothing more" {
   tab = open_board(90)
   expect tab.texts(css(".tips span")) == ["This same order has the parts for 98 boards."]
-  expect totals(tab)[0] == "$95.00"
+  expect total(tab) == "$95.00"
   tab.click("Build 98")
-  expect totals(tab)[0] == "$95.00" and tab.count(css(".tips .good")) == 0
+  expect total(tab) == "$95.00" and tab.count(css(".tips .good")) == 0
 }
 
 test "whole reels leave no surplus and get no tip, and one board more gets both" {
@@ -38,7 +39,7 @@ test "but not when its cost per board reads the same" {
 
 test "the same break is offered where the saving shows" {
   tab = open_board(250, board_of(["R1,,1,0,RES,main,1,100000,1=1.24; 300=1.18,,,"]))
-  expect totals(tab)[0] == "$310.00"
+  expect total(tab) == "$310.00"
   expect tab.texts(css(".tips span")) == ["For $44.00 more, 300 boards come to $1.18 each."]
 }
 
@@ -46,14 +47,14 @@ test "a short build offers the largest that the stock allows" {
   tab = open_board(5000)
   expect tab.texts(css(".tips span")) == ["Short of stock: U1"]
   tab.click("Build 2,998")
-  expect totals(tab)[0] == "$2,590.08"
+  expect total(tab) == "$2,590.08"
 }
 
 test "what's left on the shelf is offered as extra boards too" {
   tab = open_resistor(100)
   expect tab.texts(css(".tips span")) == ["The shelf has the parts for 825 boards."]
   tab.click("Build 825")
-  expect totals(tab)[0] == "$0.00" and tab.count(css(".tips .good")) == 0
+  expect total(tab) == "$0.00" and tab.count(css(".tips .good")) == 0
 }
 
 test "a lot that two lines share is counted once" {
@@ -65,11 +66,11 @@ test "a lot that two lines share is counted once" {
   expect tab.texts(css(".tips .good span"))
     == ["This same order and the shelf have the parts for 98 boards."]
   tab.click("Build 98")
-  expect totals(tab)[0] == "$40.00"
+  expect total(tab) == "$40.00"
 }
 
 test "the largest build that's offered counts on the shelf" {
   tab = open_rivals(61)
   tab.click("Build 60")
-  expect totals(tab)[0] == "$120.00"
+  expect total(tab) == "$120.00"
 }

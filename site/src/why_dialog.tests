@@ -1,9 +1,7 @@
 import test_tabs { BrowserTab, css, open_tab }
 import ./board { Board }
-import ./fixtures { line_of, lots_of, own_part, penny_substitute }
-import ./page_fixtures {
-  board_of, open_board, open_rivals, open_two_chips, order_rows, pick_rows, totals,
-}
+import ./fixtures { board_of, line_of, lots_of, own_part, penny_substitute }
+import ./page_fixtures { open_board, open_rivals, open_two_chips, order_rows, pick_rows, total }
 
 with test_tabs
 
@@ -106,7 +104,7 @@ test "a line that keeps its lot and gives way on the stock is compared without t
     "U1 | Y substitute | Cut tape | 10 | 0 | 0 | 10 | $2.00 | $20.00",
     "U2 | X | Cut tape | 100 | 0 | 0 | 100 | $1.00 | $100.00",
   ]
-  expect totals(tab)[0] == "$195.00"
+  expect total(tab) == "$195.00"
   expect tab.has_text(css(".shelf-note"), "the total would be $250.00.")
 
   tab.click("Compare ways to buy U1")

@@ -1,10 +1,13 @@
 import random
 import ../board { Part, Substitute, max_boards, max_per_board }
-import ../fixtures { OfferSeed, line_of, lots_of, offer_of, own_part, penny_substitute, tape_offer }
+import ../fixtures {
+  OfferSeed, board_of, line_of, lots_of, offer_of, own_part, penny_substitute, tape_offer,
+}
 import ../offer { Offer, Pieces, max_pieces }
-import ../page_fixtures { board_of }
 import ../purchase { Purchase, Spend }
-import ../random_boards { Limits, crowded_board, random_board, random_lots, tight_board }
+import ../random_boards {
+  Limits, covered_lines, crowded_board, random_board, random_lots, tight_board, up_to_shortages,
+}
 import ../slow_model { can_cover, lowest_stock, offers_on, slow_costs, slow_picks }
 import ../source { Source }
 import ../stock { Item, Stock }
@@ -209,18 +212,10 @@ test "a line that gives way gives up no more than the other lines buy" (seed: u6
 fn expect_no_needless_shortage(seed: u64, max_steps: Size) {
   var rng = random.new(seed)
   lines = random_board(edit rng, Limits { stock: 30, price: 0.20, per_board: 3 })
-
-  // Lines compete the most just after the first of them goes short.
-  var shortages = 0
-  for boards in 1..=200 {
-    quoted = quote_build(lines, boards, max_steps: max_steps)
-    covered = quoted.lines.filter(it => not it.is_short()).map(it => it.line)
-    for it in quoted.lines {
-      expect not (it.is_short() and can_cover([it.line] + covered, boards, lowest_stock(lines)))
+  for quoted in up_to_shortages(3, boards => quote_build(lines, boards, max_steps: max_steps)) {
+    for it in quoted.lines.filter(it => it.is_short()) {
+      expect not can_cover([it.line] + covered_lines(quoted), quoted.boards, lowest_stock(lines))
     }
-
-    if not quoted.is_complete() { shortages += 1 }
-    if shortages == 3 { break }
   }
 }
 
@@ -293,20 +288,14 @@ test "no use of the shelf would cover a line that's called short outright" (seed
   (lots, max_steps) =
     (random_lots(edit rng, 3, 9), if rng.below(2) == 0 { rng.below(200) } else { 2_000_000 })
 
-  var shortages = 0
-  for boards in 1..=200 {
-    quoted = quote_build(lines, boards, lots, max_steps)
-    covered = quoted.lines.filter(it => not it.is_short()).map(it => it.line)
-    for it in quoted.lines {
+  for quoted in up_to_shortages(2, boards => quote_build(lines, boards, lots, max_steps)) {
+    for it in quoted.lines.filter(it => it.is_short()) {
       // Given room, the search finds a way if there is one, though it may not show that there's
       // none.
       if it.is_unsettled and max_steps < 200 { continue }
-      expect not (it.is_short()
-        and can_cover([it.line] + covered, boards, lowest_stock(lines), lots_after([], lots)))
+      wanted = [it.line] + covered_lines(quoted)
+      expect not can_cover(wanted, quoted.boards, lowest_stock(lines), lots_after([], lots))
     }
-
-    if not quoted.is_complete() { shortages += 1 }
-    if shortages == 2 { break }
   }
 }
 
