@@ -161,7 +161,7 @@ test "no text that's typed makes the printout wider than the paper" {
   expect not tab.overflows_horizontally(css("html"))
 }
 
-test "nor the page or a dialog wider than the screen" {
+test "no text that's typed makes the page or a dialog wider than the screen" {
   tab = open_board(1000, wordy_board())
   tab.resize(each(360, 1280), 740)
   expect not tab.overflows_horizontally(css("html"))
@@ -169,7 +169,7 @@ test "nor the page or a dialog wider than the screen" {
   expect not tab.overflows_horizontally(css("dialog[open]"))
 }
 
-test "nor the question before the board is replaced" {
+test "a long name doesn't widen the question before the board is replaced" {
   tab = open_board(1000, wordy_board())
   tab.resize(360, 740)
   choose(tab, "Start a blank board")

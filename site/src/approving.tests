@@ -28,7 +28,7 @@ test "a substitute is worth approving if it's cheaper, or ends a shortage" {
   expect approvals([line_of(sold_out, [penny_substitute(false, stock: 29)])], 0).is_empty()
 }
 
-test "a dearer one isn't" {
+test "a dearer substitute isn't worth approving" {
   dear = Part { number: "ALT", tape: offer_of(1, 1000, [(1, 5.00)]) }
   expect approvals([line_of(own_part(), [Substitute { part: dear, is_approved: false }])], 0)
     .is_empty()
@@ -40,13 +40,13 @@ test "a substitute isn't suggested once an earlier line has taken its stock" {
   expect approvals([first, second], 1).is_empty()
 }
 
-test "nor if a later line needs that stock" {
+test "a substitute isn't suggested if a later line needs its stock" {
   first = line_of(own_part(), [penny_substitute(false, stock: 30)])
   second = line_of(penny_substitute(false, stock: 30).part, id: 2)
   expect approvals([first, second], 0).is_empty()
 }
 
-test "its saving goes by the lowest stock that's stated, even on a later line" {
+test "a substitute's saving goes by the lowest stock that's stated, even on a later line" {
   first = line_of(own_part(), [penny_substitute(false)])
   second = line_of(own_part(), [penny_substitute(false, stock: 29)], id: 2)
 
@@ -72,7 +72,7 @@ test "a substitute's lot is worth only what the other lines leave of it" {
   expect advice_on_y(100, "5", each(true, false)).is_empty()
 }
 
-test "and less what a later line would then have to buy" {
+test "the saving from a substitute's lot allows for what a later line would then have to buy" {
   // U1 would take 70 and save $70, and U2 would buy 40.
   expect advice_on_y(70, "1.50", true) == [:saving(10.00)]
   expect advice_on_y(70, "5", true).is_empty()
@@ -89,7 +89,7 @@ test "a short line is advised to approve a part that an earlier line would give 
   expect approvals(lines, 1) == [Approval { number: "Y", gain: :covered }]
 }
 
-test "but not one that would only pass its shortage on to a later line" {
+test "a short line isn't advised to approve a part that would only leave a later line short" {
   lines = board_of([
     "U1,,1,0,X,main,1,0,1=1,,,",
     "U1,,,,Y,not approved,1,10,1=0.50,,,",

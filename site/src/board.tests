@@ -31,10 +31,10 @@ test "a part number is read the same however it's spelled, and keeps all that ca
   expect read_part_number(typed) == usual
 }
 
-test "one that can't be seen at all is refused" {
+test "a part number that can't be seen at all is refused" {
   for it in invisible { expect read_part_number(" {it} ") is none }
 }
 
-test "reading one again doesn't change it" (typed: Text) {
+test "reading a part number again doesn't change it" (typed: Text) {
   if read_part_number(typed) is some(number) { expect read_part_number(number) == number }
 }

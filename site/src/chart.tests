@@ -20,7 +20,7 @@ fn spot_for(boards: F64, cost: F64) -> Text {
   "{(25.0 * boards.log10()).to_fixed(2)},{(100.0 - up).to_fixed(2)}"
 }
 
-test "the line and its bands go through costs that were worked out by hand" {
+test "the curve and its bands go through costs that were worked out by hand" {
   tab = open_board(20)
   line = corners_of(tab, ".costs polyline")
   expect line.first() == spot_for(1.0, 7.40) and line.has(spot_for(500.0, 0.896))
@@ -30,7 +30,7 @@ test "the line and its bands go through costs that were worked out by hand" {
   expect tab.texts(css(".size-tick")) == ["1", "10", "100", "1,000", "10,000"]
 }
 
-test "the line stops where the stock does" {
+test "the curve stops where the stock does" {
   tab = open_board(5000)
   expect corners_of(tab, ".costs polyline").last() == spot_for(2998.0, 2590.08 / 2998.0)
   expect tab.is_visible("Not enough stock")
@@ -83,7 +83,7 @@ test "sizes that the shelf covers run along a line for $0.00, clear of all that 
   expect not corners_of(tab, ".costs polyline").any(it => it.ends_with(",100.00"))
 }
 
-test "the chart has only that line if every size is free" {
+test "the chart has only the line for $0.00 if every size is free" {
   tab = open_board(100, lots: lots_of("OWN", [1_000_000]) + lots_of("CHIP", [1_000_000]))
   expect tab.texts(css(".rule")) == ["$0.00"]
   line = corners_of(tab, ".costs polyline")

@@ -79,7 +79,7 @@ test "the combined line can be edited, and is there after a reload" {
   expect references(tab) == ["C1, C2, C3", "R1"] and total(tab) == "$46.00"
 }
 
-test "it has the largest waste, the first prices, the lowest stock and every packaging" {
+test "a combined line has the most waste, the first prices, the least stock and every packaging" {
   rows: List<Text> = [
     "U1,,1,2,CHIP,main,1,500,1=1,,,",
     "U2,,1,5,CHIP,main,1,400,1=0.90,100,100000,100=0.80",
@@ -92,7 +92,7 @@ test "it has the largest waste, the first prices, the lowest stock and every pac
   expect total(tab) == "$110.00"
 }
 
-test "it lists each substitute once, and is offered even if it saves nothing" {
+test "a combined line lists each substitute once, and is offered even if it saves nothing" {
   rows: List<Text> = [
     "U1,,1,0,X,main,1,50,1=1,,,",
     "U1,,,,Y,approved,1,100000,1=2,,,",
@@ -129,7 +129,7 @@ test "a substitute that only one line approves isn't used for both until it's ap
   expect total(tab) == "$8.00"
 }
 
-test "the total follows the shelf's switch, and the shelf is left alone" {
+test "the total for combining follows the shelf's switch, and the shelf is left alone" {
   rows = ["R1", "R2"].map(it => "{it},,1,5,A,main,1,100000,1=0.10,,,")
   tab = open_board(50, board_of(rows), lots_of("A", [105]))
   expect total(tab) == "$1.00" and outcomes(tab) == ["The order's total would be $0.00."]
@@ -152,7 +152,7 @@ test "combining may end a shortage, and works even if it doesn't" {
   expect tab.texts(css(".short .reference")) == ["U1, U2"]
 }
 
-test "there's no total while some other line would be short" {
+test "there's no total for combining while some other line would be short" {
   tab = open_capacitors()
   tab.click("Edit R1")
   tab.type("Pieces in stock", "399")
@@ -180,7 +180,7 @@ test "lines can be combined right up to the limits" {
   expect references(tab) == ["U1, U2"] and total(tab) == "$10,000.00"
 }
 
-test "past them, the card says which, in place of the button and the total" {
+test "if combining would pass a limit, the card says which, in place of the button and the total" {
   pieces = "A line takes 10,000 a board at most, and they take 10,001."
   parts = "A line has 20 substitutes at most, and they list 21."
   (tab, words) = match each(0..3) {
@@ -193,7 +193,7 @@ test "past them, the card says which, in place of the button and the total" {
   expect tab.count(button) == 0 and outcomes(tab).is_empty()
 }
 
-test "a part that's merely another line's substitute doesn't count, and the sample has no button" {
+test "there's no offer to combine for a part that's merely a substitute, or on the sample" {
   rows: List<Text> = [
     "U1,,1,0,X,main,1,100000,1=1,,,",
     "U1,,,,Y,approved,1,100000,1=1,,,",
@@ -203,7 +203,7 @@ test "a part that's merely another line's substitute doesn't count, and the samp
   expect references(tab).size >= 2 and tab.count(css(".combine-offer")) == 0
 }
 
-test "each of a large board's buttons has its own total, which follows the size" {
+test "each of a large board's offers to combine has its own total, which follows the size" {
   set_time_limit(120s)
   rows = List.filled_by(100, at => "R{at},,1,{1 + at % 50},P{at % 50},main,1,100000,1=1,,,")
   tab = open_board(1, board_of(rows))
@@ -215,7 +215,7 @@ test "each of a large board's buttons has its own total, which follows the size"
 }
 
 // Each run takes a couple of seconds, so it has twenty seeds.
-test "the total beside any button is the one that pressing it gives" {
+test "the total beside any button to combine is the one that pressing it gives" {
   set_time_limit(120s)
   var rng = random.new(u64(each(0..20)))
   most = Limits { stock: 300, price: 0.20, per_board: 4 }
@@ -240,7 +240,7 @@ test "the total beside any button is the one that pressing it gives" {
   expect references(tab).size <= 3 and shelf_rows(tab) == lots
 }
 
-test "the total follows another tab, and so do the lines once they're combined" {
+test "the total for combining follows another tab, and so do the lines once they're combined" {
   (first, second) = (open_capacitors(), open_tab("/"))
   second.click("Remove R1")
   expect outcomes(first) == ["The order's total would be $21.00."]
@@ -249,7 +249,7 @@ test "the total follows another tab, and so do the lines once they're combined" 
   expect second.count(button) == 0 and second.is_disabled("Undo")
 }
 
-test "a press does nothing but say so if another tab has just changed the quote" {
+test "combining does nothing but say so if another tab has just changed the quote" {
   tab = open_capacitors()
   (key, value) = store_unheard_change(tab, (3, 30), 4000, lots_of("CAP", [5000]))
   tab.click(button)
@@ -275,7 +275,7 @@ test "a double click combines one set of lines" {
   expect references(tab) == ["R0, R2", "R1", "R3"]
 }
 
-test "none of it is printed" {
+test "an offer to combine isn't printed" {
   tab = open_capacitors()
   expect tab.is_visible(css(".combine-offer"))
   tab.set_printing(true)

@@ -10,7 +10,7 @@ fn after_combining_x(rows: [Text]) -> List<Line> {
 
 fn lines_of(rows: [Text]) -> List<Line> { board_of(rows).lines.map(it => Line { ..it, id: 0 }) }
 
-test "one line takes the first one's place, and the others keep their order" {
+test "a combined line takes the first one's place, and the other lines keep their order" {
   expect after_combining_x([
     "R1,,1,0,A,main,1,10,1=1.00,,,",
     "U1,,2,3,X,main,1,10,1=1.00,,,",
@@ -29,14 +29,14 @@ test "one line takes the first one's place, and the others keep their order" {
     ])
 }
 
-test "the one line never has the id of a line that was there, even if that's the one drawn" {
+test "a combined line never has the id of a line that was there, even if that's the one drawn" {
   var shown = board_of(["A", "X", "X"].map(it => "U1,,1,0,{it},main,1,10,1=1,,,"))
   ids = shown.lines.map(it => it.id)
   combine(edit shown, "X", ids[each(0..3)])
   expect not ids.has(shown.lines[1].id)
 }
 
-test "each part and packaging has the first terms, and the lowest stock, approved or not" {
+test "each of a combined line's offers has the first terms and the lowest stock, approved or not" {
   expect after_combining_x([
     "U1,,1,0,X,main,2,500,2=1.00; 10=0.95,,,",
     "U1,,,,Y,not approved,,,,50,900,50=3.00",
@@ -76,7 +76,7 @@ fn line_with(per_board: board.PerBoard, from: Size = 0, to: Size = 0) -> Line {
   Line { ..line_of(own_part(), substitutes), per_board }
 }
 
-test "a line may reach its limits, and the refusal says which it would pass" {
+test "a combined line may reach its limits, and the refusal says which it would pass" {
   full = as_one([line_with(5000, to: 15), line_with(5000, from: 5, to: 20)], any_id)
   expect full.per_board == 10_000 and full.substitutes.size == 20
   expect as_one([line_with(5000), line_with(5001)], any_id) fails TooLarge {

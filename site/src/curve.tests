@@ -28,13 +28,13 @@ test "there's no gap where an earlier line can move to reels and free the shared
 }
 
 // That can happen where the search for a way to share the stock stops early.
-test "a gap can close again" {
+test "the curve starts again after sizes that are short" {
   var samples: List<Sample> = [Sample { boards: 100, spend: none }]
   extend_to(edit samples, [line_of(own_part())], 500)
   expect sizes_in(samples) == [[100], [101, 500]]
 }
 
-test "the build's own size goes in once, in order" {
+test "the build's own size goes into the curve once, in order" {
   samples = traced([line_of(own_part())], [10, 100])
   expect including(samples, Sample { boards: 55, spend: none }).map(it => Int(it.boards))
     == [10, 55, 100]

@@ -78,7 +78,7 @@ test "a finished name is one step of Undo, and leaves nothing to ask about" {
   expect tab.value("Board name") == "Rev B" and tab.browser_messages().is_empty()
 }
 
-test "nor does a name that's typed back as it was, which then follows another tab's" {
+test "a name that's typed back as it was leaves nothing to ask about, and follows another tab's" {
   tab = open_board(500)
   tab.type("Board name", "Test board")
   tab.press("tab")
@@ -109,7 +109,7 @@ test "a saved board that can't be read is reported" {
 }
 
 // The proofs take these for granted, so they have to be checked on the way in.
-test "so is one that lists a part twice on a line, or whose terms make no sense" {
+test "a saved board is reported if it lists a part twice on a line, or its terms make no sense" {
   (good, bad) = each(
     (`"ALT"`, `"OWN"`),
     (`"ALT"`, `"own"`),
@@ -187,7 +187,7 @@ test "a build with a short line isn't recorded" {
   expect questions(tab).is_empty() and shelf_rows(tab) == ["X 60"]
 }
 
-test "nor is one that would overfill the shelf" {
+test "a build that would overfill the shelf isn't recorded" {
   tab = open_board(500, lots: lots_of("OTHER", List.filled(999, 1)))
   tab.click("Record this build")
   expect tab.has_text(
@@ -204,7 +204,7 @@ test "double clicks record one build" {
   expect questions(tab).is_empty() and shelf_rows(tab) == ["CAP 7,150"]
 }
 
-test "a build that leaves the shelf as it was is a step of Undo too" {
+test "recording a build is a step of Undo even if it leaves the shelf as it was" {
   tab = open_board(3)
   tab.click("Remove R1")
   record(tab)
@@ -212,7 +212,7 @@ test "a build that leaves the shelf as it was is a step of Undo too" {
   expect shelf_rows(tab).is_empty() and tab.texts(css(".reference")) == ["U1"]
 }
 
-test "it asks again if another tab changes the board, the size, the switch or the shelf" {
+test "recording asks again if another tab changes the board, the size, the switch or the shelf" {
   tab = open_board(500)
   tab.click("Record this build")
   other = open_tab("/")

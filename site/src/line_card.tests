@@ -46,7 +46,7 @@ test "a reel is drawn in the shares that are wasted, placed and left" {
   expect tab.attribute(css(".line .wound.surplus"), "stroke-dasharray") == "18.0 100"
 }
 
-test "so is a strip" {
+test "a strip is drawn in the shares that are wasted, placed and left" {
   tab = open_board(1)
   expect tab.is_visible(role(:img, "Strip: 1 placed, 2 wasted, 2 surplus"))
   expect tab.attribute(css("[aria-label=U1] .carrier.placed"), "x") == "16"
@@ -163,7 +163,7 @@ test "there's no advice to approve a part that a later line would pay more to do
   expect total(tab) == "$90.00"
 }
 
-test "the saving is the whole order's" {
+test "the saving in advice to approve is the whole order's" {
   tab = open_scarce_y(60, "0.95")
   expect total(tab) == "$114.00"
   expect advice_on(tab)
@@ -187,12 +187,12 @@ fn open_shelved_y(price: Str, lots: [Quantity]) -> BrowserTab {
   open_board(60, board_of(rows), lots_of("Y", lots))
 }
 
-test "nor is there advice to take a lot that's worth more to a later line" {
+test "there's no advice to take a lot that's worth more to a later line" {
   tab = open_shelved_y("10", [80, 30, 30])
   expect total(tab) == "$60.00" and advice_on(tab).is_empty()
 }
 
-test "even if the part is cheaper to buy, until the shelf is switched off" {
+test "a cheaper part that would take a later line's lot is advised only with the shelf off" {
   tab = open_shelved_y("0.90", [80])
   expect total(tab) == "$60.00" and advice_on(tab).is_empty()
   tab.click("Use the shelf")

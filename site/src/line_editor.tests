@@ -100,7 +100,7 @@ test "a half-filled substitute stops the save, and the focus goes to what's miss
   expect tab.count(css("form")) == 0 and tab.is_disabled("Undo")
 }
 
-test "Escape asks before it throws changes away" {
+test "Escape asks before it throws away a form's changes" {
   tab = open_board(500)
   tab.click("Edit R1")
   tab.type("Pieces per board", "9")
@@ -115,7 +115,7 @@ test "Escape asks before it throws changes away" {
   expect tab.count(css("form")) == 0
 }
 
-test "so does a reload, and only while there are changes to lose" {
+test "a reload asks first while a line's form has changes to lose, and only then" {
   tab = open_board(500)
   tab.click("Edit R1")
   tab.reload()
@@ -145,7 +145,7 @@ test "a form that was opened earlier doesn't bring back an approval that another
   expect tab.value("Description") == "Pull-ups"
 }
 
-test "nor does it order a line twice once another tab has changed its reference" {
+test "an open form doesn't order a line twice once another tab has changed its reference" {
   tab = open_board(500)
   tab.click("Edit R1")
   other = open_tab("/")
@@ -156,7 +156,7 @@ test "nor does it order a line twice once another tab has changed its reference"
   expect other.texts(css(".reference")) == ["R1-R4", "U1"]
 }
 
-test "it says that the line has changed, and can replace that or be added beside it" {
+test "a form says that its line has changed, and can replace that or be added beside it" {
   (choice, references) = each(("Replace R1-R4", "R9 U1"), ("Add as a new line", "R1-R4 U1 R9"))
   tab = open_board(500)
   tab.click("Edit R1")
@@ -250,7 +250,7 @@ test "however a line goes, its form says so, and saves nothing until it's added 
   expect first.texts(css(".reference")) == left + ["{reference}"]
 }
 
-test "that's so even if the form hasn't yet heard that it went" {
+test "a form saves nothing for a line that has gone, even if it hasn't yet heard of that" {
   tab = open_board(500)
   tab.click("Edit R1")
   emptied = `{"name":"Emptied","lines":[]}`

@@ -18,7 +18,7 @@ test "a part number that a spreadsheet would take for a number is marked as text
   expect cells_for(text) == List.filled(2, ["'{text}", "'{text}"])
 }
 
-test "any other is left as it is" {
+test "a part number that a spreadsheet would take for text is left as it is" {
   text = each("RC0603FR-07330RL", "1N4148", "7447709100")
   expect cells_for(text) == List.filled(2, ["{text}", "{text}"])
 }

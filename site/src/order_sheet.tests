@@ -38,13 +38,13 @@ test "a shortage that the page hasn't settled isn't stated as fact" {
   expect tab.texts(css("#order .alert")) == ["This order is incomplete. R5 is short, but {doubt}."]
 }
 
-test "nor is it where the ways to buy the line are compared" {
+test "a line's comparison doesn't state an unsettled shortage as fact" {
   tab = open_board(100, board_of(tight_rows))
   tab.click("Compare ways to buy R5")
   expect tab.has_text(css("dialog[open]"), doubt)
 }
 
-test "a certain shortage has no such note" {
+test "a certain shortage is stated as fact, with no note that the stock might cover it" {
   (boards, short, rows) = each(
     (60, "U2", "U1,CHIP,Cut tape,60,1.00,60.00 U2,CHIP,NOT ENOUGH STOCK,0,,"),
     (101, "U1; U2", "U1,CHIP,NOT ENOUGH STOCK,0,, U2,CHIP,NOT ENOUGH STOCK,0,,"),
@@ -58,7 +58,7 @@ test "a certain shortage has no such note" {
   expect not tab.has_text(css("body"), "might still")
 }
 
-test "a board with both kinds tells them apart" {
+test "a board with a certain shortage and an unsettled one tells them apart" {
   tab = open_board(100, board_of(["U1,,1,0,CHIP,main,1,99,1=1,,,"] + tight_rows))
   expect tab.texts(css("#order .alert"))
     == ["This order is incomplete. There isn't enough stock for U1. R5 is short, but {doubt}."]
@@ -93,7 +93,7 @@ test "the supplier's file has the part numbers that the supplier lists" {
     .starts_with("Reference,Part number,Packaging,Quantity,Unit price,Amount\r\n")
 }
 
-test "both files have the page's rows, and then one for each short line" {
+test "both order files have the page's rows, and then one for each short line" {
   var rng = random.new(each(0..8))
   lines = random_board(edit rng, Limits { stock: 600, price: 0.20, per_board: 3 })
   tab = open_board(1 + rng.below(250), Board { name: "Drawn", lines })
@@ -125,7 +125,7 @@ test "the printout says why an unapproved substitute's figure leaves a line shor
     == ["U2 states 1,000 of Y in stock on tape, but U1 states 0. The lower figure is used."]
 }
 
-test "it has every warning that the cards have, even when the order is whole" {
+test "the printout has all of the cards' warnings about stock, even when the order is whole" {
   var rng = random.new(each(0..3))
   lines = random_board(edit rng, Limits { stock: 600, price: 0.20, per_board: 3 })
   tab = open_board(1, Board { name: "Drawn", lines })

@@ -28,7 +28,7 @@ test "a substitute joins the line that it names, and not the nearest" {
   expect lines.map(line => line.substitutes.size) == [1, 0]
 }
 
-test "what's wrong is reported with its row" {
+test "what's wrong with a parts list is reported with its row" {
   expect complaint([good_row, ",,,,,,,,,,,"]) == "none"
   expect complaint([]) == "It has no parts in it."
   expect complaint([good_row, "R1,,,,B,,1,10,1=1,,,"])

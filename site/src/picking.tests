@@ -21,20 +21,20 @@ test "a line loads the smallest lot that would finish it, or else the largest" {
   expect picked(line, 900, lots) == ["OWN 500 495 0", "OWN 300 295 0", "OWN 40 35 0"]
 }
 
-test "its own part comes first, and a substitute only if it's approved" {
+test "a line loads its own part's lots first, and a substitute's only if it's approved" {
   lots = lots_of("ALT", [500]) + lots_of("OWN", [21]) + lots_of("OTHER", [500])
   expect picked(line_of(own_part(), [penny_substitute(true)]), 100, lots)
     == ["OWN 21 1 0", "ALT 500 99 381"]
   expect picked(line_of(own_part(), [penny_substitute(false)]), 100, lots) == ["OWN 21 1 0"]
 }
 
-test "it leaves what's held, and changes its choice only if it has to" {
+test "a line leaves what's reserved, and changes its choice of lot only if it has to" {
   (line, lots) = (Line { ..line_of(own_part()), waste: 0 }, lots_of("OWN", [300, 500]))
   expect picked(line, 100, lots, [(:lot(1), 350)]) == ["OWN 300 100 200"]
   expect picked(line, 400, lots, [(:lot(1), 450)]) == ["OWN 300 300 0", "OWN 500 50 450"]
 }
 
-test "it picks as the rule's plain wording does" (seed: u64) {
+test "a line picks lots as the rule's plain wording does" (seed: u64) {
   var rng = random.new(seed)
   line = random_board(edit rng, Limits { stock: 60, price: 0.20, per_board: 3 })[0]
   (lots, need) = (random_lots(edit rng, 12, 15), 1 + rng.below(50))

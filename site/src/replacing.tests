@@ -49,7 +49,7 @@ test "every way of replacing the board asks, and only a yes changes anything" {
   expect tab.stored(:local, "board") == saved and tab.is_disabled("Undo")
 }
 
-test "a board with no lines goes without a question" {
+test "a board with no lines is replaced without a question" {
   tab = open_board(500, Board { name: "Named, but empty" })
   start_replacing(tab, each(ways))
   expect questions(tab).is_empty() and tab.value("Board name") != "Named, but empty"
@@ -71,7 +71,7 @@ test "the board's own parts list changes nothing, though it numbers the lines af
   expect questions(tab).is_empty() and tab.is_disabled("Undo")
 }
 
-test "a yes doesn't cover what another tab did while the question was open" {
+test "a yes to replacing the board doesn't cover what another tab did while the question was open" {
   tab = open_board(500)
   choose(tab, "Start a blank board")
   other = open_tab("/")
@@ -85,7 +85,7 @@ test "a yes doesn't cover what another tab did while the question was open" {
   expect other.value("Board name") == "Rev B"
 }
 
-test "one yes is enough when the browser has no room to save" {
+test "one yes replaces the board when the browser has no room to save" {
   tab = open_board(500)
   tab.set_storage_full(true)
   tab.click("Remove U1")

@@ -48,7 +48,7 @@ test "equal prices can use up the search, after it has found the cheapest answer
   expect not found.is_cheapest and found.shares.sum() == 62
 }
 
-test "among nine approved parts, it finds the one with enough reels to reach a break" {
+test "among nine approved parts, the search finds the one with enough reels to reach a break" {
   reels = List.filled_by(9, at => {
     terms = offer_of(5000, if at == 8 { 35_000 } else { 10_000 }, [(5000, 0.003), (25_000, 0.002)])
     source_of(:reel, terms, 60)
@@ -72,7 +72,10 @@ fn expect_cheapest(sources: [Source], most: Size, every_nth: Quantity, max_branc
   }
 }
 
-test "nothing is cheaper, with odd little price lists" (seeds: [OfferSeed; 4], waste: u8) {
+test "no mix is cheaper than the search's, with odd little price lists" (
+  seeds: [OfferSeed; 4],
+  waste: u8,
+) {
   sources = List.filled_by(4, at => {
     packaging = if at < 2 { Packaging.reel } else { Packaging.tape }
     source = source_of(packaging, seeds[at].offer(if at < 2 { 12 } else { 3 }), Int(waste) % 4)
@@ -83,7 +86,7 @@ test "nothing is cheaper, with odd little price lists" (seeds: [OfferSeed; 4], w
   expect_cheapest(sources, 100, 7, 1_000_000)
 }
 
-test "nothing is cheaper, with prices that fall as a supplier's do" {
+test "no mix is cheaper than the search's, with prices that fall as a supplier's do" {
   var rng = random.new(u64(each(0..12))), sources = List<Source>()
   waste = rng.below(12)
   for at in 0..6 {
@@ -106,7 +109,7 @@ test "nothing is cheaper, with prices that fall as a supplier's do" {
   expect_cheapest(sources, 1500, 7, usual_max_branches)
 }
 
-test "wherever it stops, no one offer would cover the need for less" (
+test "wherever the search stops, no one offer would cover the need for less" (
   seeds: [OfferSeed; 6],
   waste: u8,
   drawn: u8,

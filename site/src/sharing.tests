@@ -104,7 +104,7 @@ test "a line gives up only the part of a lot that the short line can't buy" {
   expect cover_more(demands).shares == [tape("Y", 35) + lot(0, 25), tape("X", 25) + lot(0, 35)]
 }
 
-test "it keeps its lot if giving up surplus stock is enough" {
+test "a line keeps its lot if giving up surplus stock is enough" {
   (x, lots) = (on_offer("X", 100), lots_of_x([60]))
   demands = [
     Demand { need: 80, sources: [x], lots, share: tape("X", 100) + lot(0, 60) },

@@ -6,7 +6,7 @@ fn refusal(text: Str) -> Text {
   "none"
 }
 
-test "the file has a row for each lot, and an empty shelf's opens too" {
+test "a shelf's file has a row for each lot, and an empty shelf's opens too" {
   expect write(lots_of("A", [300, 300])) == "Part number,Pieces\r\nA,300\r\nA,300\r\n"
   expect read(write([])).lots.is_empty()
 }
@@ -32,12 +32,12 @@ test "a bad row is named as a spreadsheet numbers it" {
   expect refusal("Part number,Pieces\n\n\"A\nB\",1\n{row}\nA,1\n").starts_with("Row 4: ")
 }
 
-test "so is a missing heading" {
+test "a missing heading is named, as being in row 1" {
   expect refusal("Part number,Qty\nA,1") == "Row 1: It has no column called “Pieces”."
   expect refusal(each("", "A,1")) == "Row 1: It has no column called “Part number”."
 }
 
-test "and the row of a lot too many" {
+test "a file of more than 1,000 lots is refused, naming the row of the first one too many" {
   full = write(lots_of("A", List.filled(1000, 1)))
   expect read(full).lots.size == 1000
   expect refusal("{full}A,1") == "Row 1002: The shelf holds 1,000 lots at most."

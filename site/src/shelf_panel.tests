@@ -145,7 +145,7 @@ test "a shelf that has lots is replaced only after a yes, which can be undone" {
   expect shelf_rows(tab) == ["A 5", "A 6"]
 }
 
-test "that yes doesn't cover a lot that another tab added meanwhile" {
+test "a yes to replacing the shelf doesn't cover a lot that another tab added meanwhile" {
   tab = open_board(500, lots: lots_of("A", [5]))
   open_file(tab, "Part number,Pieces\nB,7\n")
   add_lot(open_tab("/"), "C", "8")

@@ -32,12 +32,12 @@ test "a slightly larger build is offered when it's cheaper by the board" {
   expect totals(tab)[..2] == ["$29.48", "$1.28"]
 }
 
-test "but not when its cost per board reads the same" {
+test "a larger build isn't offered when its cost per board reads the same" {
   tab = open_board(250, board_of(["R1,,1,0,RES,main,1,100000,1=0.0124; 300=0.0118,,,"]))
   expect totals(tab)[..2] == ["$3.10", "$0.012"] and tab.texts(css(".tips span")).is_empty()
 }
 
-test "the same break is offered where the saving shows" {
+test "a larger build that reaches a price break is offered when the saving shows" {
   tab = open_board(250, board_of(["R1,,1,0,RES,main,1,100000,1=1.24; 300=1.18,,,"]))
   expect total(tab) == "$310.00"
   expect tab.texts(css(".tips span")) == ["For $44.00 more, 300 boards come to $1.18 each."]
@@ -50,14 +50,14 @@ test "a short build offers the largest that the stock allows" {
   expect total(tab) == "$2,590.08"
 }
 
-test "what's left on the shelf is offered as extra boards too" {
+test "what's left on the shelf is offered as extra boards" {
   tab = open_resistor(100)
   expect tab.texts(css(".tips span")) == ["The shelf has the parts for 825 boards."]
   tab.click("Build 825")
   expect total(tab) == "$0.00" and tab.count(css(".tips .good")) == 0
 }
 
-test "a lot that two lines share is counted once" {
+test "a lot that two lines share is counted once toward extra boards" {
   expect open_two_chips(20).texts(css(".tips .good span"))
     == ["The shelf has the parts for 48 boards."]
 

@@ -31,7 +31,7 @@ test "a way that can't supply the build has no price" {
   expect tab.texts(css(".price")) == ["$404.00", "$404.00", "Not enough on offer"]
 }
 
-test "stock that an earlier line took isn't on offer here" {
+test "a comparison leaves out stock that an earlier line took" {
   shared = penny_substitute(true, stock: 30)
   lines = [line_of(own_part(), [shared]), line_of(own_part(), [shared], id: 2)]
   tab = open_board(10, Board { name: "Shared", lines })
@@ -39,7 +39,7 @@ test "stock that an earlier line took isn't on offer here" {
   expect tab.texts(css(".price"))[0] == "$3.00"
 }
 
-test "nor is stock that a later line needs" {
+test "a comparison leaves out stock that a later line needs" {
   shared = penny_substitute(true, stock: 30)
   lines = [line_of(own_part(), [shared]), line_of(shared.part, id: 2)]
   tab = open_board(10, Board { name: "Shared", lines })
@@ -47,7 +47,7 @@ test "nor is stock that a later line needs" {
   expect tab.texts(css(".price")) == ["$3.00", "$3.00", "$20.00 +$17.00"]
 }
 
-test "nor is stock that a later line says isn't there" {
+test "a comparison leaves out stock that a later line says isn't there" {
   lines = [
     line_of(own_part(), [penny_substitute(true)]),
     line_of(own_part(), [penny_substitute(true, stock: 29)], id: 2),
@@ -57,7 +57,7 @@ test "nor is stock that a later line says isn't there" {
   expect tab.texts(css(".contents"))[0] == "21 on cut tape + 29 on cut tape"
 }
 
-test "it closes for good if another tab removes its line" {
+test "a comparison closes for good if another tab removes its line" {
   tab = open_board(500)
   tab.click("Compare ways to buy U1")
   other = open_tab("/")
@@ -66,7 +66,7 @@ test "it closes for good if another tab removes its line" {
   expect tab.count(css(".price")) == 0 and tab.count(css(".line")) == 2
 }
 
-test "every way uses the shelf first" {
+test "every way in a comparison uses the shelf first" {
   // The lot places 1,000 of the 2,000.
   tab = open_board(500, lots: lots_of("OWN", [1020]))
   tab.click("Compare ways to buy R1")
@@ -79,13 +79,13 @@ test "every way uses the shelf first" {
   expect passes_through(tab, each("mix", "tape", "reels"), "12.50,100.00")
 }
 
-test "but only what the other lines leave on it" {
+test "a comparison uses only what earlier lines leave on the shelf" {
   tab = open_two_chips(70)
   tab.click("Compare ways to buy U2")
   expect tab.texts(css(".contents")) == List.filled(2, "28 off the shelf + 100 on cut tape")
 }
 
-test "even if they're listed later" {
+test "a comparison leaves out a lot that a later line takes" {
   tab = open_rivals(60)
   tab.click("Compare ways to buy U1")
   expect tab.texts(css(".price")) == ["$120.00", "$120.00", "Not enough on offer"]

@@ -93,7 +93,7 @@ test "a line keeps its cheap part when giving it up would help no short line" {
   expect quoted.total() == 230.00
 }
 
-test "it gives that up when the later line has nothing else" {
+test "a line gives up its cheap part when a later line has nothing else" {
   quoted = quote_build(two_contests([]), 100)
   expect rows(quoted) == ["U1 A 100", "U2 S 100", "R1 R 100", "R2 R 100"]
   expect quoted.total() == 1120.00
@@ -319,7 +319,9 @@ test "a board that can be bought whole without the shelf is whole with it" (seed
   expect_no_harm_from_lots(seed)
 }
 
-test "even where the lots make the search stop" { expect_no_harm_from_lots(911) }
+test "a board that's whole without the shelf stays whole where the lots make the search stop" {
+  expect_no_harm_from_lots(911)
+}
 
 // A line's turn is what it would take and buy for itself, from all that the earlier lines left.
 fn turns_in(quoted: Quote) -> List<LineQuote> {
@@ -413,7 +415,9 @@ test "a line gives up its turn only if a later line would otherwise be short" (s
   }
 }
 
-test "that holds with reels, minimums and waste too" (seed: u64) {
+test "with reels, minimums and waste too, a line gives up its turn only to save a later line" (
+  seed: u64,
+) {
   set_time_limit(120s)
   var rng = random.new(seed)
   lines = random_board(edit rng, Limits { stock: 30, price: 0.20, per_board: 3 })
@@ -438,7 +442,7 @@ test "giving one line back its turn costs another no more than it has to" (seed:
   }
 }
 
-test "every line keeps its cheap part on a board that has 250 such contests" {
+test "every line keeps its cheap part on a board that has 250 separate contests" {
   set_time_limit(120s)
   lines = board_of(List.filled_by(250, at => at).flat_map(at => [
     "U{at}A,,1,0,A,main,1,100000,1=10,,,",
@@ -453,7 +457,7 @@ test "every line keeps its cheap part on a board that has 250 such contests" {
   expect quote_build(lines, 100).total() == 57_500.00
 }
 
-test "and after a contest so large that it uses up the steps" {
+test "a line keeps its cheap part even after a contest so large that it uses up the steps" {
   set_time_limit(120s)
   var listed = List<Text>()
   for at in 0..500 {
