@@ -11,8 +11,12 @@ pub type Share = List<(Pool, Pieces)>
 // The pieces of each pool that one line must leave for later lines.
 pub type Reserved { of_stock: Map<Item, Size> = Map(), of_lots: Map<Size, Size> = Map() }
 
-// Nothing is reserved at first.
-pub fn Reserved.new() -> Reserved { Reserved {} }
+pub fn Reserved.new() -> Reserved {
+  // Nothing is reserved at first, so a line that's given this is offered all that's left.
+  claim result.has_no_lots() and every item: Item { result.stock(item) == 0 }
+
+  Reserved {}
+}
 
 pub fn Reserved.stock(self, item: Item) -> Size { @of_stock.get(item) else 0 }
 pub fn Reserved.lot(self, position: Size) -> Size { @of_lots.get(position) else 0 }

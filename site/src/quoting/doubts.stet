@@ -13,8 +13,8 @@ internal spec fn is_same_but_for_doubts(after: Quote, before: Quote) -> Bool {
 
 // A shortage is unsettled unless covering its line has been ruled out.
 internal fn with_doubts(take quoted: Quote, ruled_out: [Size]) -> Quote {
-  proved require is_sound(quoted)
-  claim is_same_but_for_doubts(result, quoted) and is_sound(result)
+  claim is_same_but_for_doubts(result, quoted)
+  claim if is_sound(quoted) { is_sound(result) }
   claim every at, it in result.lines {
     it.is_unsettled == (it.is_short() and not ruled_out.has(at))
   }
@@ -27,16 +27,16 @@ internal fn with_doubts(take quoted: Quote, ruled_out: [Size]) -> Quote {
 
 // What was ruled out beside the lines that `earlier` covers is ruled out beside more of them too.
 internal fn with_same_doubts(take quoted: Quote, earlier: Quote) -> Quote {
-  proved require is_sound(quoted)
-  claim is_same_but_for_doubts(result, quoted) and is_sound(result)
+  claim is_same_but_for_doubts(result, quoted)
+  claim if is_sound(quoted) { is_sound(result) }
 
   positions: List<Size> = List.filled_by(earlier.lines.size, at => at)
   with_doubts(quoted, positions.filter(at => not earlier.lines[at].is_unsettled))
 }
 
 proof fn stays_sound(after: Quote, before: Quote) {
-  require is_sound(before) and is_same_but_for_doubts(after, before)
-  claim is_sound(after)
+  require is_same_but_for_doubts(after, before)
+  claim if is_sound(before) { is_sound(after) }
 
   prove every item: Item { ordered(item, after.lines) == ordered(item, before.lines) }
 }
