@@ -25,7 +25,8 @@ pub spec fn Reserved.has_no_lots(self) -> Bool { @of_lots.is_empty() }
 
 // How much of an item the line may buy.
 pub fn Reserved.free_of(self, unsold: Stock, item: Item) -> Pieces {
-  claim result == max(0, unsold.left(item) - @stock(item))
+  // Every piece that's unsold is either free or reserved.
+  claim result + min(@stock(item), unsold.left(item)) == unsold.left(item)
 
   max(0, unsold.left(item) - @stock(item))
 }
