@@ -1,6 +1,6 @@
 import test_tabs { becomes_true, css, open_tab }
 import ./board { Board, Line, Part }
-import ./fixtures { line_of, lots_of, own_part, tape_offer }
+import ./fixtures { line_of, lots_of, own_part, parts_list, tape_offer }
 import ./page_fixtures {
   build, choose, drop_file, open_board, open_two_chips, order_rows, pick_rows, total, totals,
 }
@@ -11,6 +11,26 @@ with test_tabs
 test "a first visit quotes the sample board" {
   tab = open_tab("/")
   expect tab.is_visible("Order for 250 boards") and tab.is_visible("Order total")
+}
+
+test "README.md's example gives the order that it shows" {
+  tab = open_tab("/")
+  choose(tab, "Open a parts list…")
+  drop_file(tab, "Timer.csv", parts_list([
+    "R1-R4,Resistor,4,20,RES-A,main,1,100000,1=0.10; 100=0.04,1000,100000,1000=0.02",
+    "R1-R4,,,,RES-B,not approved,1,100000,1=0.01,,,",
+    "U1,Timer,1,2,NE555,main,5,3000,5=1.00; 100=0.80,,,",
+  ]))
+
+  build(tab, "500")
+  expect order_rows(tab) == [
+    "R1-R4 | RES-A | 2 reels of 1,000 | 1,960 | 40 | 0 | 2,000 | $0.02 | $40.00",
+    "R1-R4 | RES-A | Cut tape | 40 | 20 | ($1.60) 40 | 100 | $0.04 | $4.00",
+    "U1 | NE555 | Cut tape | 500 | 2 | ($2.40) 3 | 505 | $0.80 | $404.00",
+  ]
+  expect total(tab) == "$448.00"
+  expect tab.has_text(css(".parts"), "60 on tape would do, for $6.00, but these 100 cost $4.00.")
+  expect tab.has_text(css(".parts"), "RES-B isn't approved for this line. It would save $23.80 ")
 }
 
 test "the order mixes reels and tape, and its figures add up" {
